@@ -1,0 +1,35 @@
+# Notes
+
+## Open questions
+The brief is silent on these. Each says what the app does until the owner decides.
+
+- **Is spacing measured between edges or between centers?** Between edges: it's the timber that's left standing. So is the distance from an end.
+- **Can one request have a different position in each beam?** No. It's a straight run, with one position, measured from each beam's marked end to the hole's center. Holes sit at mid-height.
+- **What is "every other opening"?** Every trade's approved and cut holes, and also the joints that the lead lists on a beam, such as mortises and bolt holes.
+- **May the lead tighten a limit that an approved or cut hole would then break?** No. An approval can be taken back first. A cut can't, so such a limit can't be entered at all.
+- **What if a request is withdrawn after the workshop has drilled it, but before it's marked as cut?** The lead can still mark it as cut. If its place has gone to another request, that approval has to be taken back first. If both were drilled, the app can't record it, and the beam needs an engineer.
+- **Can a mistaken "cut" be undone?** No, so the page asks first.
+- **Should the page be in German?** It's in English, like the brief.
+
+## Rules that always hold
+Who may see and do what:
+- A lead sees every project. Only a lead changes projects, crews and beams.
+- An installer sees only the projects whose crew they're on. There they see every beam and every trade's requests.
+- A visitor, or someone who has only just joined, sees no project.
+- Only someone on a project's crew asks for holes in it, in their own name and for their own trade.
+- Only a lead approves a request, declines it, takes an approval back or marks it as cut.
+- Only its author changes or withdraws a request.
+
+Holes:
+- Two clashing requests are never both approved, whichever trades they're from.
+- No approved or cut hole is too large for its beam, too near an end, or too near a joint.
+- A request is approved in all of its beams or in none.
+- What was approved is what gets cut: an approved request's size, position and beams don't change.
+- A hole that's been cut stays in every later check, even if its request is withdrawn.
+- The position that's offered passes in all of the request's beams, and no nearer one does.
+
+## Other rules
+- Every measure is a whole number of millimeters, from 1 to 30000. Exactly the limit passes, and half a millimeter less, which an odd diameter can leave, doesn't. Gaps are shown rounded down.
+- Measures have no thousands separator, since "1,250" is a fraction in Germany.
+- Of two positions that are equally near, the one nearer the marked end is offered.
+- A request that doesn't pass can't be sent. One that's waiting holds no place, so it can stop passing when another is approved.
