@@ -1,0 +1,28 @@
+import test_tabs { css }
+import server/scenarios { anonymous }
+import ./account { joined, signed_in }
+import ./main { play }
+
+test "a lead adds projects, and sees the newest first" with scenarios, test_tabs {
+  play(() => {
+    tab = signed_in("lead").open_tab("/")
+    expect tab.is_visible("No projects yet")
+    for name in ["Barn", "School"] {
+      tab.type("New project", name)
+      tab.click("Add project")
+      tab.visit("/")
+    }
+
+    expect tab.texts(css(".project h2")) == ["School", "Barn"]
+  })
+}
+
+test "nobody else adds a project, or sees one" with scenarios {
+  play(() => {
+    _ = signed_in("lead").send(Server.projects.add("Barn"))
+    newcomer = joined("nora")
+    expect newcomer.send(Server.projects.list()).is_empty()
+    expect newcomer.send(Server.projects.add("Shed")) fails e and e.kind is :forbidden
+    expect anonymous().send(Server.projects.list()) fails e and e.kind is :signed_out
+  })
+}
