@@ -4,6 +4,8 @@ import server/two_worlds
 import ./account { joined, signed_in }
 import ./main { play }
 import ./people { invited }
+import ./projects
+import ./crew
 
 // This finds each export by itself, and fails if one lets an installer see or change what isn't
 // theirs, or use what's only for a lead.
@@ -29,13 +31,19 @@ test "only a lead can tell what someone's email address is" with scenarios {
 
 // This is called for each of two users, on one server.
 fn set_up_users(name: Str) -> Customer {
-  (user, signed_out, lead) = (joined(name), joined("old-{name}"), signed_in("lead"))
+  ((user, user_id), signed_out, lead) = (invited(name), joined("old-{name}"), signed_in("lead"))
   expect signed_out.post("/_calls/sign_out", "").status() == 204
   (leaver, leaver_id) = invited("left-{name}", :lead)
+  project_id = lead.send(Server.projects.add("{name}'s barn"))
+  lead.send(Server.crew.add(project_id, user_id, :plumbing))
+  lead.send(Server.crew.add(project_id, leaver_id, :electrical))
   Customer {
     people: [user],
     staff: [copy lead],
-    staff_only: ["/_calls/people/*", "/_calls/projects/add"],
+    staff_only: [
+      "/_calls/people/*", "/_calls/projects/add", "/_calls/projects/rename", "/_calls/crew/add",
+      "/_calls/crew/remove",
+    ],
     refused: [(signed_out, "/_calls/account/me")],
     leavers: [(leaver, lead.new_call(Server.people.set_disabled(leaver_id, true)))],
   }

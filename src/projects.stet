@@ -1,15 +1,41 @@
 // The workshop's projects.
+import calls { Edit }
 import server/backend { Staff, Tx, User }
-import ./state { Name, State }
+import ../share/trades { Trade }
+import ./state { Name, State, Viewer }
 
-pub data Project { key id: Text, name: Name }
+// A project, and the part that the caller has in it.
+pub data Project { key id: Text, name: Name, is_lead: Bool, trade: Trade? }
+
+fn shown(db: State, viewer: Viewer) -> Project {
+  Project {
+    id: viewer.project_id,
+    name: db.project(viewer).name,
+    is_lead: viewer.is_lead,
+    trade: viewer.trade,
+  }
+}
 
 export query list(user: User, db: State) -> List<Project> {
-  db.projects_for(user).map(((id, project)) => Project { id, name: project.name })
+  db.viewers(user).map(viewer => shown(db, viewer))
 }
+
+export query one(user: User, db: State, id: Text) -> Project { shown(db, db.viewer(user, id)) }
 
 export mutation add(_: Staff, edit db: State, edit tx: Tx, name: Name) -> Text {
   id = tx.new_id()
   db.put_project(id, state.Project { name })
   id
+}
+
+export mutation rename(
+  _: Staff,
+  edit db: State,
+  edit tx: Tx,
+  id: Text,
+  change: Edit<Name>,
+) -> Name {
+  name = change.over(db.project(db.actor(tx, id)).name)
+  db.put_project(id, state.Project { name })
+  name
 }

@@ -2,6 +2,7 @@ import test_tabs { css }
 import server/scenarios { anonymous }
 import ./account { joined, signed_in }
 import ./main { play }
+import ./workshop { open_workshop }
 
 test "a lead adds projects, and sees the newest first" with scenarios, test_tabs {
   play(() => {
@@ -24,5 +25,17 @@ test "nobody else adds a project, or sees one" with scenarios {
     expect newcomer.send(Server.projects.list()).is_empty()
     expect newcomer.send(Server.projects.add("Shed")) fails e and e.kind is :forbidden
     expect anonymous().send(Server.projects.list()) fails e and e.kind is :signed_out
+  })
+}
+
+test "a lead renames a project, and an installer can't" with scenarios, test_tabs {
+  play(() => {
+    shop = open_workshop()
+    tab = shop.lead.open_tab("/projects/{shop.id}/crew")
+    tab.type("Project name", "Hay barn")
+    tab.click("Rename")
+    expect tab.texts(css(".project-name")) == ["Hay barn"]
+    renaming = Server.projects.rename(shop.id, Edit.of("Hay barn", "Mine"))
+    expect shop.paul.send(renaming) fails e and e.kind is :forbidden
   })
 }

@@ -24,4 +24,5 @@ test "only a lead sets someone else's name" {
 test "only a lead sets up a project" {
   who = each("lead", "paul")
   expect is_allowed(who, db => db.projects.put("barn", Project { name: "Shed" })) == (who == "lead")
+  expect is_allowed(who, db => db.crew.put(("barn", "nora"), :plumbing)) == (who == "lead")
 }

@@ -3,10 +3,12 @@
 part access
 part rules
 
+import calls
 import server/backend { User }
 import server/members
 import server/saved_state
 import server/store
+import ../share/trades { Trade }
 import ./roles
 import ./roles { Role }
 
@@ -21,6 +23,7 @@ pub type State {
   // By user id. These are shown to others, in place of email addresses.
   pub names: store.Table<Text, Name> = store.Table(),
   projects: store.Table<Text, Project> = store.Table(),
+  crew: store.Table<(Text, Text), Trade> = store.Table(),  // by project and user
 }
 
 pub State is store.Tables
@@ -39,3 +42,11 @@ pub const store_options: saved_state.Options = saved_state.Options {
 // ## Changing rows
 
 pub fn State.put_project(edit self, id: Str, take project: Project) { @projects.put(id, project) }
+
+pub fn State.put_on_crew(edit self, viewer: Viewer, person_id: Str, trade: Trade) {
+  @crew.put((viewer.project_id, person_id), trade)
+}
+
+pub fn State.take_off_crew(edit self, viewer: Viewer, person_id: Str) {
+  @crew.remove((viewer.project_id, person_id))
+}

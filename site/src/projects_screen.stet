@@ -41,5 +41,5 @@ view NewProjectForm() {
 }
 
 view ProjectCard(project: Project) {
-  <div class="card stack project"><h2>{project.name}</h2></div>
+  <a class="card stack project" href="/projects/{project.id}/crew"><h2>{project.name}</h2></a>
 }

@@ -1,0 +1,4 @@
+pub table Trade | label: Str   | worker: Str {
+  plumbing      | "Plumbing"   | "Plumber"
+  electrical    | "Electrical" | "Electrician"
+}

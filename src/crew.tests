@@ -1,0 +1,38 @@
+import test_tabs { css, role }
+import server/scenarios
+import ./main { play }
+import ./people { invited }
+import ./projects
+import ./workshop { open_workshop }
+
+test "an installer sees a project just while they're on its crew" with scenarios, test_tabs {
+  play(() => {
+    (shop, (nora, _)) = (open_workshop(), invited("nora"))
+    expect nora.send(Server.projects.one(shop.id)) fails e and e.kind is :not_found
+
+    tab = shop.lead.open_tab("/projects/{shop.id}/crew")
+    tab.type("Person", "nor")
+    tab.click(role(:option, "nora (nora@example.com)"))
+    tab.type("Trade", "Electrician")
+    tab.click("Add to crew")
+    expect tab.texts(css(".installer small")) == ["Electrician", "Electrician", "Plumber"]
+    expect nora.open_tab("/").texts(css(".project h2")) == ["Barn"]
+
+    tab.click("Remove nora")
+    tab.click("Take off")
+    expect nora.send(Server.projects.list()).is_empty()
+    expect nora.send(Server.crew.list(shop.id)) fails e and e.kind is :not_found
+  })
+}
+
+test "an installer can't change the crew" with scenarios, test_tabs {
+  play(() => {
+    shop = open_workshop()
+    tab = shop.elke.open_tab("/projects/{shop.id}/crew")
+    expect tab.count(css(".installer")) == 2 and tab.count(css("main button")) == 0
+    expect shop.elke.send(Server.crew.remove(shop.id, shop.paul_id)) fails e
+      and e.kind is :forbidden
+    expect shop.paul.send(Server.crew.add(shop.id, shop.paul_id, :electrical)) fails e
+      and e.kind is :forbidden
+  })
+}
