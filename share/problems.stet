@@ -1,0 +1,63 @@
+// Says in words why a hole doesn't pass.
+import ./fit
+import ./timber { Beam, Hole, Opening }
+
+// The timber between two openings, rounded down. It's negative if they overlap.
+pub fn gap(a: Opening, b: Opening) -> Int {
+  (2 * (a.position - b.position).abs() - a.width - b.width).floor_div(2)
+}
+
+// The timber between an opening and the marked end, rounded down.
+pub fn gap_to_start(opening: Opening) -> Int { (2 * opening.position - opening.width).floor_div(2) }
+
+pub fn gap_to_end(beam: Beam, opening: Opening) -> Int {
+  (2 * (beam.spec.length - opening.position) - opening.width).floor_div(2)
+}
+
+// A sentence for each problem, after the names of the beams that have it.
+pub fn explain(beams: [Beam], hole: Opening) -> List<Text> {
+  var beam_names = Map<Text, List<Text>>()
+  for beam in beams {
+    if problem_in(beam, hole) is some(problem) {
+      beam_names.get_or_insert(problem, []).push(beam.spec.name)
+    }
+  }
+
+  beam_names.map((problem, names) => "{names.join(", ")}: {problem}")
+}
+
+fn problem_in(beam: Beam, hole: Opening) -> Text? {
+  claim (result is none) == fit.passes_in(beam, hole)
+
+  limits = beam.spec.limits
+  if hole.width > limits.max_diameter {
+    return "Ø {hole.width} mm is over the limit of {limits.max_diameter} mm."
+  }
+
+  if gap_to_start(hole) < limits.end_distance {
+    return too_near("the marked end", gap_to_start(hole), limits.end_distance)
+  }
+
+  if gap_to_end(beam, hole) < limits.end_distance {
+    return too_near("the far end", gap_to_end(beam, hole), limits.end_distance)
+  }
+
+  if beam.holes.first_where(it => gap(hole, it.opening) < limits.spacing) is some(other) {
+    return too_near(name_of(other), gap(hole, other.opening), limits.spacing)
+  }
+
+  joint = try beam.spec.joints.first_where(it => gap(hole, it.opening) < limits.spacing)
+  too_near("the joint “{joint.name}”", gap(hole, joint.opening), limits.spacing)
+}
+
+fn name_of(hole: Hole) -> Text {
+  "{if hole.is_cut { "cut" } else { "approved" }} {hole.trade.name} hole #{hole.number}"
+}
+
+fn too_near(what: Str, left: Int, needed: Int) -> Text {
+  if left < 0 {
+    "runs into {what}, and has to stay {needed} mm from it."
+  } else {
+    "leaves {left} mm to {what}, and needs {needed} mm."
+  }
+}

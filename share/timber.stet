@@ -1,0 +1,37 @@
+// Beams, and the openings in them. A position is measured from a beam's marked end to the center of
+// an opening.
+import ./trades { Trade }
+
+pub const longest_beam = 30_000
+
+pub type Millimeters = Int
+  where 1 <= it <= longest_beam, "Enter whole millimeters, from 1 to 30000."
+
+pub type Label = Text
+  where not it.is_blank() and it.char_count() <= 40, "Enter a name of up to 40 characters."
+
+// Anything that's cut out of a beam. A round hole's width is its diameter.
+pub data Opening { position: Millimeters, width: Millimeters }
+
+// One of the workshop's own openings, such as a mortise. Holes keep their distance from it, but it
+// isn't bound by their limits.
+pub data Joint { key id: Int, name: Label, opening: Opening }
+
+// `end_distance` and `spacing` are the least timber that has to be left beside a hole's edge.
+pub data Limits { max_diameter: Millimeters, end_distance: Millimeters, spacing: Millimeters }
+
+// What the lead says about a beam. Its `assembly` is the ceiling, wall or roof that it belongs to.
+pub data BeamSpec {
+  name: Label,
+  assembly: Label,
+  length: Millimeters,
+  height: Millimeters,
+  limits: Limits,
+  joints: List<Joint> = [],
+}
+
+// A hole that's approved or cut. `number` is its request's.
+pub data Hole { key number: Int, trade: Trade, opening: Opening, is_cut: Bool }
+
+// A beam with all that a new hole has to be checked against.
+pub data Beam { key id: Text, spec: BeamSpec, holes: List<Hole> = [] }
