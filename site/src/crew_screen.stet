@@ -71,6 +71,7 @@ view AddInstallerForm(project_id: Text) {
   <form
     class="card"
     on.submit={
+      // allow(unchecked-edit): The form only adds, and starts from no saved value.
       await Server.crew.add(project_id, form)
       form.reset()
     }

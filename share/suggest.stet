@@ -1,0 +1,110 @@
+// Finds the positions at which a hole would pass.
+import ./fit
+import ./timber { Beam, Millimeters, Opening, longest_beam }
+
+// Positions along a beam, including both ends.
+pub data Stretch { first: Millimeters, last: Millimeters } where first <= last
+
+spec fn covers(stretches: [Stretch], position: Int) -> Bool {
+  any stretch in stretches { stretch.first <= position <= stretch.last }
+}
+
+// The position nearest to the wanted one that passes in all of the beams.
+pub fn nearest(beams: [Beam], wanted: Opening) -> Millimeters? {
+  claim if result is some(position) { fit.passes(beams, Opening { position, width: wanted.width }) }
+
+  // If any position passes, one is offered. None is nearer, and a tie goes to the lower.
+  claim every position: Millimeters {
+    if fit.passes(beams, Opening { position, width: wanted.width }) {
+      result is some(offered) and not is_nearer(position, offered, wanted.position)
+    }
+  }
+
+  nearest_among(free_stretches(beams, wanted.width), wanted.position)
+}
+
+fn is_nearer(a: Millimeters, b: Millimeters, wanted: Millimeters) -> Bool {
+  (a - wanted).abs() < (b - wanted).abs() or ((a - wanted).abs() == (b - wanted).abs() and a < b)
+}
+
+fn nearest_among(stretches: [Stretch], wanted: Millimeters) -> Millimeters? {
+  claim if result is some(position) { covers(stretches, position) }
+  claim every position: Millimeters {
+    if covers(stretches, position) {
+      result is some(found) and not is_nearer(position, found, wanted)
+    }
+  }
+
+  var best: Millimeters? = none
+  for stretch in stretches {
+    candidate = wanted.clamp(stretch.first, stretch.last)
+    if best is some(so_far) and not is_nearer(candidate, so_far, wanted) { continue }
+    best = candidate
+  }
+
+  best
+}
+
+// Everywhere that a hole of this diameter passes in all of the beams.
+pub fn free_stretches(beams: [Beam], width: Millimeters) -> List<Stretch> {
+  claim every position: Millimeters {
+    covers(result, position) == fit.passes(beams, Opening { position, width })
+  }
+
+  var free: List<Stretch> = [Stretch { first: 1, last: longest_beam }]
+  for beam in beams { free = free_in(beam, width, free) }
+
+  free
+}
+
+fn free_in(beam: Beam, width: Millimeters, among: [Stretch]) -> List<Stretch> {
+  claim every position: Millimeters {
+    covers(result, position)
+      == (covers(among, position) and fit.passes_in(beam, Opening { position, width }))
+  }
+
+  limits = beam.spec.limits
+  if width > limits.max_diameter { return [] }
+
+  margin = limits.end_distance + width.ceil_div(2)
+  var free = without(without(among, 1, margin - 1), beam.spec.length - margin + 1, longest_beam)
+  for joint in beam.spec.joints { free = away_from(joint.opening, width, limits.spacing, free) }
+  for hole in beam.holes { free = away_from(hole.opening, width, limits.spacing, free) }
+
+  free
+}
+
+fn away_from(
+  other: Opening,
+  width: Millimeters,
+  spacing: Millimeters,
+  among: [Stretch],
+) -> List<Stretch> {
+  claim every position: Millimeters {
+    covers(result, position)
+      == (covers(among, position) and fit.are_apart(Opening { position, width }, other, spacing))
+  }
+
+  reach = spacing + (width + other.width).ceil_div(2) - 1
+  without(among, other.position - reach, other.position + reach)
+}
+
+// Takes the positions from `low` to `high` out of the stretches.
+fn without(stretches: [Stretch], low: Int, high: Int) -> List<Stretch> {
+  claim every position: Millimeters {
+    covers(result, position) == (covers(stretches, position) and not low <= position <= high)
+  }
+
+  var left = List<Stretch>()
+  for stretch in stretches {
+    if stretch.first < low {
+      left.push(Stretch { first: stretch.first, last: min(stretch.last, low - 1) })
+    }
+
+    if stretch.last > high {
+      left.push(Stretch { first: max(stretch.first, high + 1), last: stretch.last })
+    }
+  }
+
+  left
+}
