@@ -33,3 +33,4 @@ Holes:
 - Measures have no thousands separator, since "1,250" is a fraction in Germany.
 - Of two positions that are equally near, the one nearer the marked end is offered.
 - A request that doesn't pass can't be sent. One that's waiting holds no place, so it can stop passing when another is approved.
+- A project's beams have different names, whatever their case. Up to 50 identical ones are added at once, all or none. A beam's largest hole has to be smaller than its height.

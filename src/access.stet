@@ -48,3 +48,21 @@ pub fn State.project(self, viewer: Viewer) -> Project {
 pub fn State.crew_of(self, viewer: Viewer) -> List<(Text, Trade)> {
   @crew.all().under(viewer.project_id).map(row => (row.key().1, row.value()))
 }
+
+// Each beam's id, and what the lead has said about it.
+pub fn State.beam_specs(self, viewer: Viewer) -> List<(Text, BeamSpec)> {
+  @beams.all().under(viewer.project_id).map(row => (row.key().1, row.value().spec))
+}
+
+// The beams, by assembly and then by name.
+pub fn State.beams_of(self, viewer: Viewer) -> List<Beam> {
+  var beams = @beam_specs(viewer).map(((id, spec)) => Beam { id, spec })
+  text_order.sort_by(edit beams, beam => beam.spec.name)
+  text_order.sort_by(edit beams, beam => beam.spec.assembly)
+  beams
+}
+
+pub fn State.beam(self, viewer: Viewer, id: Str) -> Beam {
+  @beams_of(viewer).first_where(beam => beam.id == id)
+    else fail calls.not_found("That beam has been removed.")
+}

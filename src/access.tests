@@ -1,7 +1,9 @@
 import server/access_test { Customer }
 import server/scenarios { anonymous }
 import server/two_worlds
+import ../share/fit { joist }
 import ./account { joined, signed_in }
+import ./beams
 import ./main { play }
 import ./people { invited }
 import ./projects
@@ -29,6 +31,11 @@ test "only a lead can tell what someone's email address is" with scenarios {
   })
 }
 
+const only_for_leads: List<Text> = [
+  "/_calls/people/*", "/_calls/projects/add", "/_calls/projects/rename", "/_calls/crew/add",
+  "/_calls/crew/remove", "/_calls/beams/add", "/_calls/beams/update", "/_calls/beams/remove",
+]
+
 // This is called for each of two users, on one server.
 fn set_up_users(name: Str) -> Customer {
   ((user, user_id), signed_out, lead) = (invited(name), joined("old-{name}"), signed_in("lead"))
@@ -37,13 +44,11 @@ fn set_up_users(name: Str) -> Customer {
   project_id = lead.send(Server.projects.add("{name}'s barn"))
   lead.send(Server.crew.add(project_id, user_id, :plumbing))
   lead.send(Server.crew.add(project_id, leaver_id, :electrical))
+  lead.send(Server.beams.add(project_id, joist("{name} 1"), 2))
   Customer {
     people: [user],
     staff: [copy lead],
-    staff_only: [
-      "/_calls/people/*", "/_calls/projects/add", "/_calls/projects/rename", "/_calls/crew/add",
-      "/_calls/crew/remove",
-    ],
+    staff_only: only_for_leads,
     refused: [(signed_out, "/_calls/account/me")],
     leavers: [(leaver, lead.new_call(Server.people.set_disabled(leaver_id, true)))],
   }

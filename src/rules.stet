@@ -8,7 +8,7 @@ pub State is saved_state.Stored {
   staff_role = Role.lead.rank()
 
   fn rules(before: State, after: State, edit tx: saved_state.Tx) {
-    State { names, projects, crew } = after
+    State { names, projects, crew, beams } = after
     is_lead = roles.is_lead(tx.role)
 
     only_own_name = names.all_changes(before.names, (id, _, _) => id == tx.user_id)
@@ -16,6 +16,7 @@ pub State is saved_state.Stored {
 
     is_setup_unchanged = projects.all_changes(before.projects, (_, _, _) => false)
       and crew.all_changes(before.crew, (_, _, _) => false)
+      and beams.all_changes(before.beams, (_, _, _) => false)
     kept_setup = tx.keeps_rule("only a lead sets up a project", is_lead or is_setup_unchanged)
     proved require kept_setup
   }

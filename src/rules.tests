@@ -1,5 +1,6 @@
 // These tests break each rule on purpose. The mutations never do, so nothing else would notice if a
 // rule were weakened or removed.
+import ../share/fit { joist }
 
 fn sample_state() -> State {
   var sample = State {}
@@ -25,4 +26,6 @@ test "only a lead sets up a project" {
   who = each("lead", "paul")
   expect is_allowed(who, db => db.projects.put("barn", Project { name: "Shed" })) == (who == "lead")
   expect is_allowed(who, db => db.crew.put(("barn", "nora"), :plumbing)) == (who == "lead")
+  expect is_allowed(who, db => db.beams.put(("barn", "b9"), SavedBeam { spec: joist("B9") }))
+    == (who == "lead")
 }

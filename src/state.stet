@@ -4,10 +4,12 @@ part access
 part rules
 
 import calls
+import extra/text_order
 import server/backend { User }
 import server/members
 import server/saved_state
 import server/store
+import ../share/timber { Beam, BeamSpec }
 import ../share/trades { Trade }
 import ./roles
 import ./roles { Role }
@@ -19,11 +21,15 @@ pub type Name = Text
 // One building's timber frame.
 pub data Project { name: Name }
 
+// A beam's holes aren't saved with it. They're found from the requests, so the two can't disagree.
+pub data SavedBeam { spec: BeamSpec }
+
 pub type State {
   // By user id. These are shown to others, in place of email addresses.
   pub names: store.Table<Text, Name> = store.Table(),
   projects: store.Table<Text, Project> = store.Table(),
-  crew: store.Table<(Text, Text), Trade> = store.Table(),  // by project and user
+  crew: store.Table<(Text, Text), Trade> = store.Table(),       // by project and user
+  beams: store.Table<(Text, Text), SavedBeam> = store.Table(),  // by project and id
 }
 
 pub State is store.Tables
@@ -49,4 +55,12 @@ pub fn State.put_on_crew(edit self, viewer: Viewer, person_id: Str, trade: Trade
 
 pub fn State.take_off_crew(edit self, viewer: Viewer, person_id: Str) {
   @crew.remove((viewer.project_id, person_id))
+}
+
+pub fn State.put_beam(edit self, viewer: Viewer, id: Str, take beam: BeamSpec) {
+  @beams.put((viewer.project_id, id), SavedBeam { spec: beam })
+}
+
+pub fn State.remove_beam(edit self, viewer: Viewer, id: Str) {
+  @beams.remove((viewer.project_id, id))
 }

@@ -1,0 +1,82 @@
+// A project's beams, which the lead lists.
+import calls { Edit, Seen }
+import unicode
+import server/backend { Staff, Tx, User }
+import ../share/series
+import ../share/timber { Beam, BeamSpec, Label }
+import ./state { State, Viewer }
+
+export query list(user: User, db: State, project_id: Text) -> List<Beam> {
+  db.beams_of(db.viewer(user, project_id))
+}
+
+export query one(user: User, db: State, project_id: Text, id: Text) -> Beam {
+  db.beam(db.viewer(user, project_id), id)
+}
+
+// Adds `count` identical beams, whose names count on from the one that's given.
+export mutation add(
+  _: Staff,
+  edit db: State,
+  edit tx: Tx,
+  project_id: Text,
+  beam: BeamSpec,
+  count: series.Count,
+) {
+  lead = db.actor(tx, project_id)
+  check_shape(beam)
+  for text in series.names(beam.name, count) {
+    name = Label.of(text) else fail calls.invalid("“{text}” is too long a name.", field: "name")
+    id = tx.new_id()
+    check_name_is_free(db, lead, id, name)
+    db.put_beam(lead, id, BeamSpec { ..beam, name })
+  }
+}
+
+export mutation update(
+  _: Staff,
+  edit db: State,
+  edit tx: Tx,
+  project_id: Text,
+  id: Text,
+  change: Edit<BeamSpec>,
+) -> BeamSpec {
+  lead = db.actor(tx, project_id)
+  beam = change.over(db.beam(lead, id).spec)
+  check_shape(beam)
+  check_name_is_free(db, lead, id, beam.name)
+  db.put_beam(lead, id, beam)
+  beam
+}
+
+export mutation remove(_: Staff, edit db: State, edit tx: Tx, project_id: Text, seen: Seen<Beam>) {
+  lead = db.actor(tx, project_id)
+  seen.check_unchanged(db.beam(lead, seen.value.id))
+  db.remove_beam(lead, seen.value.id)
+}
+
+fn check_shape(beam: BeamSpec) {
+  if beam.limits.max_diameter >= beam.height {
+    fail calls.invalid(
+      "A hole has to be smaller than the beam's height.",
+      field: "limits.max_diameter",
+    )
+  }
+
+  if beam.joints.first_where(it => it.opening.position > beam.length) is some(joint) {
+    fail calls.invalid("The joint “{joint.name}” is past the end of the beam.")
+  }
+
+  if Set.of(beam.joints.map(joint => joint.id)).size < beam.joints.size {
+    fail calls.invalid("A joint is listed twice.")
+  }
+}
+
+// The workshop finds a beam by its name, so two with the same one could get each other's holes.
+fn check_name_is_free(db: State, lead: Viewer, id: Str, name: Str) {
+  for (other_id, other) in db.beam_specs(lead) {
+    if other_id != id and unicode.name_key(other.name) == unicode.name_key(name) {
+      fail calls.invalid("This project already has a beam called {other.name}.", field: "name")
+    }
+  }
+}
