@@ -3,9 +3,13 @@
 @palette { color: #9a4f1c; gray: warm }
 
 :root {
-  --timber: light-dark(#ecd3a5, #7a6040);
-  --timber-edge: light-dark(#b08a52, #b3946a);
+  --timber: light-dark(#ecd3a5, #54412a);
+  --timber-edge: light-dark(#b08a52, #94764d);
+  --joint: light-dark(#7a5a33, #c9ab7f);
 }
+
+.plumbing { --trade: light-dark(#14619e, #7cc0f5) }
+.electrical { --trade: light-dark(#8334a8, #dba4f5) }
 
 .account-link { text-decoration: none }
 .short-form { max-width: 28rem }

@@ -4,6 +4,7 @@ import calls { CallError }
 import site
 import ./layout { Doorway }
 import ./account_screen
+import ./beams_screen
 import ./crew_screen
 import ./people_screen
 import ./projects_screen

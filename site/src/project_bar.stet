@@ -4,15 +4,23 @@ import router
 import ../../src/projects { Project }
 
 pub view ProjectBar(project: Project) {
-  live section = router.segments().get(2) else ""
-
   <title>{project.name}</title>
   <div class="project-bar">
     <p class="project-name">{project.name}</p>
     <nav aria-label="Project">
-      <a href="/projects/{project.id}/crew" aria-current={if @section == "crew" { "page" }}>
+      <SectionLink project={project} section="beams"><Icon name={icons.ruler}/>"Beams"</SectionLink>
+      <SectionLink project={project} section="crew">
         <Icon name={icons.hard_hat}/>"Crew"
-      </a>
+      </SectionLink>
     </nav>
   </div>
+}
+
+view SectionLink(project: Project, section: Str, children: view()) {
+  <a
+    href="/projects/{project.id}/{section}"
+    aria-current={if router.segments().get(2) == section { "page" }}
+  >
+    children()
+  </a>
 }
