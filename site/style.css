@@ -13,6 +13,9 @@
 
 .account-link { text-decoration: none }
 .short-form { max-width: 28rem }
+.fields { display: grid; align-items: start; gap: 1rem; grid-template-columns: repeat(auto-fill, minmax(min(12rem, 45%), 1fr)) }
+.fields > button { place-self: end start }
+.sheet-of-paper { width: 100%; padding: 2.5rem 1.5rem 4rem }
 
 .sign-in { width: 100%; max-width: 24rem; margin-inline: auto }
 .signed-out { visibility: hidden }

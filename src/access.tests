@@ -1,7 +1,8 @@
 import server/access_test { Customer }
 import server/scenarios { anonymous }
 import server/two_worlds
-import ../share/fit { joist }
+import ../share/fit { joist, opening }
+import ../share/timber { BeamSpec, Joint }
 import ./account { joined, signed_in }
 import ./beams
 import ./main { play }
@@ -44,7 +45,8 @@ fn set_up_users(name: Str) -> Customer {
   project_id = lead.send(Server.projects.add("{name}'s barn"))
   lead.send(Server.crew.add(project_id, user_id, :plumbing))
   lead.send(Server.crew.add(project_id, leaver_id, :electrical))
-  lead.send(Server.beams.add(project_id, joist("{name} 1"), 2))
+  joints = List.filled_by(2, id => Joint { id, name: "{name}'s bolt", opening: opening(100, 18) })
+  lead.send(Server.beams.add(project_id, BeamSpec { ..joist("{name} 1"), joints }, 2))
   Customer {
     people: [user],
     staff: [copy lead],

@@ -5,7 +5,7 @@ import ../share/timber { BeamSpec, Joint }
 import ./beams
 import ./main { play }
 import ./projects
-import ./workshop { open_workshop }
+import ./workshop { beam_named, open_workshop }
 
 with scenarios, test_tabs
 
@@ -31,5 +31,62 @@ test "a project with no beams says so" {
     lead = open_workshop().lead
     tab = lead.open_tab("/projects/{lead.send(Server.projects.add("School"))}/beams")
     expect tab.is_visible("No beams yet")
+  })
+}
+
+test "the lead adds a row of beams, after correcting a mistake" {
+  play(() => {
+    shop = open_workshop()
+    tab = shop.lead.open_tab("/projects/{shop.id}/beams")
+    tab.click("Add beams")
+    tab.click("Add a joint")
+    typed: [(Str, Str)] = [
+      ("Name", "R1"),
+      ("Assembly", "Roof"),
+      ("Length", "5000"),
+      ("Height", "200"),
+      ("How many", "2"),
+      ("Largest diameter", "200"),
+      ("Distance from the ends", "400"),
+      ("Spacing", "250"),
+      ("Joint 1", "Bolt"),
+      ("Center of joint 1", "4850"),
+      ("Width of joint 1", "18"),
+    ]
+    for (label, text) in typed { tab.type(label, text) }
+    tab.click("Add to project")
+    expect tab.is_visible("A hole has to be smaller than the beam's height.")
+    tab.type("Largest diameter", "60")
+    tab.click("Add to project")
+
+    tab.click("R2")
+    expect tab.texts(css(".stats dd")) == ["5000 × 200", "60 mm", "400 mm", "250 mm"]
+    expect tab.texts(css("tbody td")) == ["Bolt", "4850", "18", "141", ""]
+  })
+}
+
+test "two leads who edit one beam don't undo each other" {
+  play(() => {
+    shop = open_workshop()
+    editor = "/projects/{shop.id}/beams/{beam_named(shop, "B1").id}/edit"
+    (office, floor) = (shop.lead.open_tab(editor), shop.lead.open_tab(editor, browser: "tablet"))
+    office.type("Spacing", "250")
+    floor.type("Spacing", "150")
+    office.click("Save")
+    floor.click("Save")
+    expect floor.has_text(css("form"), "while you were editing")
+    expect beam_named(shop, "B1").spec.limits.spacing == 250
+  })
+}
+
+test "the lead removes a beam, and an installer isn't offered that" {
+  play(() => {
+    shop = open_workshop()
+    address = "/projects/{shop.id}/beams/{beam_named(shop, "B2").id}"
+    expect not shop.paul.open_tab(address).is_visible("Remove")
+    tab = shop.lead.open_tab(address)
+    tab.click("Remove")
+    tab.click("Remove beam")
+    expect tab.texts(css(".row-label a")) == ["B1", "B3"]
   })
 }

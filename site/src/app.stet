@@ -4,6 +4,8 @@ import calls { CallError }
 import site
 import ./layout { Doorway }
 import ./account_screen
+import ./beam_forms
+import ./beam_screen
 import ./beams_screen
 import ./crew_screen
 import ./people_screen

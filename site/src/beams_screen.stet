@@ -15,6 +15,9 @@ view BeamsScreen(project_id: Text) at "/projects/{project_id}/beams" in Shell {
       <h1>"Beams"</h1>
       <p>"Drawn to scale, in millimeters from the marked end on the left."</p>
     </hgroup>
+    if @project.is_lead {
+      <a class="button primary" href="/projects/{project_id}/beams/new">"Add beams"</a>
+    }
   </header>
   if @all_beams.is_empty() {
     <Empty heading="No beams yet">

@@ -70,6 +70,18 @@ pub view Shell(children: view()) in Layout {
 // the div.
 pub view Field(label: Str, ...input) {<div><label>{label} <input .../></label></div>}
 
+pub view MeasureField(label: Str, hint: Str = "", ...input) {
+  <div>
+    <label>
+      {label}
+      <span class="input">
+        <input type="number" inputmode="numeric" aria-label={label} required .../>"mm"
+      </span>
+      if not hint.is_empty() { <small>{hint}</small> }
+    </label>
+  </div>
+}
+
 pub view Empty(heading: Str, children: view()) {
   <div class="empty"><h2>{heading}</h2><p>children()</p></div>
 }

@@ -1,0 +1,148 @@
+// The screens where the lead adds beams and edits one.
+import editing { Draft }
+import icons { Icon }
+import router
+import ../../share/timber { Beam, BeamSpec, Joint }
+import ../../src/beams
+import ../../src/projects
+import ./drawing { BeamDrawing, Ruler }
+import ./layout { Field, MeasureField, Shell }
+import ./project_bar { ProjectBar }
+
+view NewBeamsScreen(project_id: Text) at "/projects/{project_id}/beams/new" in Shell {
+  live project = await Server.projects.one(project_id)
+  var draft = Draft<BeamSpec>.blank()
+
+  <ProjectBar project={@project}/>
+  <h1>"Add beams"</h1>
+  <form
+    edits={edit @draft}
+    key={project_id}
+    on.submit={
+      await Server.beams.add(project_id, form)
+      form.reset()
+      router.push("/projects/{project_id}/beams")
+    }
+  >
+    <BeamFields project_id={project_id} beam={edit @draft}>
+      <div>
+        <label>
+          "How many"
+          <input name="count" aria-label="How many" type="number" value="1" required/>
+          <small>"D1 and 6 make D1 to D6."</small>
+        </label>
+      </div>
+    </BeamFields>
+    <footer>
+      <button class="primary">"Add to project"</button>
+      <button type="button" on.click={router.push("/projects/{project_id}/beams")}>"Cancel"</button>
+    </footer>
+  </form>
+}
+
+view EditBeamScreen(
+  project_id: Text,
+  id: Text,
+) at "/projects/{project_id}/beams/{id}/edit" in Shell {
+  live project = await Server.projects.one(project_id)
+  live beam = await Server.beams.one(project_id, id)
+  var draft = Draft.of(@beam.spec)
+
+  <ProjectBar project={@project}/>
+  <h1>"Edit {@beam.spec.name}"</h1>
+  <form
+    edits={edit @draft}
+    key={id}
+    on.submit={
+      await Server.beams.update(project_id, id, form)
+      router.push("/projects/{project_id}/beams/{id}")
+    }
+  >
+    <BeamFields project_id={project_id} beam={edit @draft} holes={@beam.holes}/>
+    <footer>
+      <button class="primary">"Save"</button>
+      <button type="button" on.click={router.push("/projects/{project_id}/beams/{id}")}>
+        "Cancel"
+      </button>
+    </footer>
+  </form>
+}
+
+view BeamFields(
+  project_id: Str,
+  edit beam: Draft<BeamSpec>,
+  holes: List<timber.Hole> = [],
+  children: view(),
+) {
+  <div class="fields">
+    <Field label="Name" placeholder="D1" value={edit @beam.name} required/>
+    <Field
+      label="Assembly"
+      placeholder="Ground floor ceiling"
+      value={edit @beam.assembly}
+      required
+    />
+    <MeasureField label="Length" value={edit @beam.length}/>
+    <MeasureField label="Height" value={edit @beam.height}/>
+    children()
+  </div>
+  <h2>"Limits for holes"</h2>
+  <div class="fields">
+    <MeasureField label="Largest diameter" value={edit @beam.limits.max_diameter}/>
+    <MeasureField
+      label="Distance from the ends"
+      hint="From each end to a hole's edge."
+      value={edit @beam.limits.end_distance}
+    />
+    <MeasureField
+      label="Spacing"
+      hint="From a hole's edge to the next opening's."
+      value={edit @beam.limits.spacing}
+    />
+  </div>
+  <JointFields joints={edit @beam.joints}/>
+  if @beam.value() is some(typed) {
+    preview = Beam { id: "", spec: typed, holes }
+    <div>
+      <BeamDrawing project_id={project_id} beam={preview} span={drawing.span_of([preview])}/>
+      <Ruler span={drawing.span_of([preview])}/>
+    </div>
+  }
+}
+
+view JointFields(edit joints: Draft<List<Joint>>) {
+  <hgroup>
+    <h2>"Joints"</h2>
+    <p>
+      "The workshop's own openings, such as mortises and bolt holes. Holes keep their spacing from these too."
+    </p>
+  </hgroup>
+  for index, _joint in @joints {
+    <div class="fields">
+      <Field
+        label="Joint {index + 1}"
+        placeholder="Mortise"
+        value={edit @joints[index].name}
+        required
+      />
+      <MeasureField
+        label="Center of joint {index + 1}"
+        value={edit @joints[index].opening.position}
+      />
+      <MeasureField label="Width of joint {index + 1}" value={edit @joints[index].opening.width}/>
+      <button
+        type="button"
+        class="ghost"
+        aria-label="Remove joint {index + 1}"
+        on.click={_ = @joints.remove(index)}
+      >
+        "Remove"
+      </button>
+    </div>
+  }
+  <div>
+    <button type="button" on.click={@joints.add().id.set(Random.below(1 << 50))}>
+      <Icon name={icons.plus}/>"Add a joint"
+    </button>
+  </div>
+}

@@ -1,0 +1,117 @@
+// One beam, with its limits and the measures of each opening.
+import calls
+import fields
+import router
+import extra/data_table
+import extra/zoomable { Zoomable }
+import widgets/dialog
+import ../../share/problems
+import ../../share/timber { Beam, Opening }
+import ../../src/beams
+import ../../src/projects
+import ./drawing { BeamDrawing, Legend, Ruler }
+import ./layout { Shell }
+import ./project_bar { ProjectBar }
+
+view BeamScreen(project_id: Text, id: Text) at "/projects/{project_id}/beams/{id}" in Shell {
+  live project = await Server.projects.one(project_id)
+  live beam = await Server.beams.one(project_id, id)
+  live limits = @beam.spec.limits
+  live span = drawing.span_of([@beam])
+
+  <ProjectBar project={@project}/>
+  <header>
+    <hgroup><h1>{@beam.spec.name}</h1><p>{@beam.spec.assembly}</p></hgroup>
+    if @project.is_lead {
+      <RemoveButton project_id={project_id} beam={@beam}/>
+      <a class="button" href="/projects/{project_id}/beams/{id}/edit">"Edit"</a>
+    }
+  </header>
+  <dl class="stats">
+    <div><dt>"Length × height"</dt><dd>"{@beam.spec.length} × {@beam.spec.height}"</dd></div>
+    <div><dt>"Largest diameter"</dt><dd>"{@limits.max_diameter} mm"</dd></div>
+    <div><dt>"Distance from the ends"</dt><dd>"{@limits.end_distance} mm"</dd></div>
+    <div><dt>"Spacing"</dt><dd>"{@limits.spacing} mm"</dd></div>
+  </dl>
+  <Zoomable label="{@beam.spec.name}, to zoom in on">
+    <div class="sheet-of-paper">
+      <BeamDrawing project_id={project_id} beam={@beam} span={@span}/>
+      <Ruler span={@span}/>
+    </div>
+  </Zoomable>
+  <Legend/>
+  <OpeningsTable beam={@beam}/>
+}
+
+view RemoveButton(project_id: Text, beam: Beam) {
+  live decision = calls.deciding_on(beam)
+
+  fn remove() {
+    if await dialog.confirm(
+      "Remove {beam.spec.name}?",
+      accept: "Remove beam",
+      is_destructive: true,
+    ) {
+      await Server.beams.remove(project_id, @decision.seen)
+      router.replace("/projects/{project_id}/beams")
+    }
+  }
+
+  <button class="ghost" on.click={await remove()}>"Remove"</button>
+}
+
+data OpeningRow { id: Text, name: Text, position: Int, width: Int, to_end: Int, to_neighbor: Int? }
+
+OpeningRow is fields.Fields
+
+view OpeningsTable(beam: Beam) {
+  live columns = [
+    data_table.column("name", "Opening"),
+    data_table.column("position", "Center (mm)"),
+    data_table.column("width", "Size (mm)"),
+    data_table.column("to_end", "Timber to nearer end"),
+    data_table.column("to_neighbor", "Timber to nearest opening"),
+  ]
+  live table = data_table.table(
+    rows_for(beam),
+    row => row.id,
+    @columns,
+    default_sort: "position",
+    is_paged: false,
+  )
+
+  <data_table.Table
+    table={@table}
+    label="Openings"
+    empty="This beam has no joints or approved holes yet."
+  />
+}
+
+fn rows_for(beam: Beam) -> List<OpeningRow> {
+  var named: List<(Text, Opening)> =
+    beam.spec.joints.map(joint => (Text(joint.name), joint.opening))
+  for hole in beam.holes {
+    named.push(
+      (
+        "#{hole.number} {hole.trade.label}, {if hole.is_cut { "cut" } else { "approved" }}",
+        hole.opening,
+      )
+    )
+  }
+
+  var rows = List<OpeningRow>()
+  for index, (name, opening) in named {
+    others = named[..index] + named[index + 1..]
+    rows.push(OpeningRow {
+      id: "{index}",
+      name,
+      position: opening.position,
+      width: opening.width,
+      // A joint may reach an end or overlap another joint, which leaves no timber.
+      to_end: max(0, min(problems.gap_to_start(opening), problems.gap_to_end(beam, opening))),
+      to_neighbor: others.map(((_, other)) => max(0, problems.gap(opening, other))).min(),
+    })
+  }
+
+  rows
+}
