@@ -8,7 +8,7 @@ pub State is saved_state.Stored {
   staff_role = Role.lead.rank()
 
   fn rules(before: State, after: State, edit tx: saved_state.Tx) {
-    State { names, projects, crew, beams } = after
+    State { names, projects, crew, beams, requests } = after
     is_lead = roles.is_lead(tx.role)
 
     only_own_name = names.all_changes(before.names, (id, _, _) => id == tx.user_id)
@@ -19,5 +19,87 @@ pub State is saved_state.Stored {
       and beams.all_changes(before.beams, (_, _, _) => false)
     kept_setup = tx.keeps_rule("only a lead sets up a project", is_lead or is_setup_unchanged)
     proved require kept_setup
+
+    is_own = requests.all_changes(before.requests, (key, was, now) => {
+      request = now else return false
+      earlier = was
+        else return request.author_id == tx.user_id
+          and crew.get((key.0, tx.user_id)) == request.trade
+          and request.status is :waiting
+
+      request.author_id == earlier.author_id and request.trade == earlier.trade
+    })
+
+    kept_own = tx.keeps_rule("a request is sent by one of the crew, and stays theirs", is_own)
+    proved require kept_own
+
+    is_decided_by_lead = requests.all_changes(before.requests, (_, was, now) => {
+      (some(earlier), some(later)) = (was, now) else return true
+      is_lead or not is_decision(earlier.status, later.status)
+    })
+
+    kept_decisions = tx.keeps_rule("only a lead decides on a request", is_decided_by_lead)
+    proved require kept_decisions
+
+    is_changed_by_author = requests.all_changes(before.requests, (_, was, now) => {
+      (some(earlier), some(later)) = (was, now) else return true
+      earlier.author_id == tx.user_id
+        or (later.plan == earlier.plan
+          and later.status.is_withdrawn() == earlier.status.is_withdrawn())
+    })
+
+    kept_authors =
+      tx.keeps_rule("only its author changes or withdraws a request", is_changed_by_author)
+    proved require kept_authors
+
+    is_as_approved = requests.all_changes(before.requests, (_, was, now) => {
+      (some(earlier), some(later)) = (was, now) else return true
+      follows_approval(earlier, later)
+    })
+
+    kept_approvals = tx.keeps_rule("what was approved is what gets cut", is_as_approved)
+    proved require kept_approvals
+
+    do_cuts_stay = requests.all_changes(before.requests, (_, was, now) => {
+      earlier = was else return true
+      not earlier.status.is_cut()
+        or (now is some(later) and later.status.is_cut() and later.plan == earlier.plan)
+    })
+
+    kept_cuts = tx.keeps_rule("a hole that's been cut stays", do_cuts_stay)
+    proved require kept_cuts
   }
+
+  // A hole can stop passing through a change to a request or to a beam, so each has a rule.
+  fn invariants(before: State, after: State, edit checks: saved_state.Checks) {
+    do_holes_pass = after.requests.all_changes(before.requests, (key, _, now) => {
+      request = now else return true
+      not request.status.holds_place() or after.has_room(key.0, key.1, request.plan)
+    })
+
+    checks.guard_rule("an approved or cut hole passes in all of its beams", do_holes_pass)
+
+    do_beams_suit = after.beams.all_changes(before.beams, (key, _, now) => {
+      beam = now else return not after.is_named(key.0, key.1)
+      after.suits_its_holes(key.0, key.1, beam.spec)
+    })
+
+    checks.guard_rule("a beam isn't changed or removed from under its holes", do_beams_suit)
+  }
+}
+
+// These two don't use `Status.after`, so that a mistake in that table can't loosen them.
+fn is_decision(earlier: Status, later: Status) -> Bool {
+  (later != earlier and later is :approved | :declined)
+    or (earlier is :approved and later is :waiting)
+    or later.is_cut() != earlier.is_cut()
+}
+
+fn follows_approval(earlier: Request, later: Request) -> Bool {
+  if was_approved(earlier.status) { return later.plan == earlier.plan }
+  not was_approved(later.status) or (later.status is :approved and later.plan == earlier.plan)
+}
+
+fn was_approved(status: Status) -> Bool {
+  status.holds_place() or status is :withdrawn_after_approval
 }

@@ -1,6 +1,7 @@
 // What the server saves. The tables are private to this module, whose other parts say who may read
 // them and what every change has to obey.
 part access
+part clearance
 part rules
 
 import calls
@@ -9,7 +10,9 @@ import server/backend { User }
 import server/members
 import server/saved_state
 import server/store
-import ../share/timber { Beam, BeamSpec }
+import ../share/fit
+import ../share/lifecycle { Plan, Status, Step }
+import ../share/timber { Beam, BeamSpec, Opening }
 import ../share/trades { Trade }
 import ./roles
 import ./roles { Role }
@@ -24,12 +27,24 @@ pub data Project { name: Name }
 // A beam's holes aren't saved with it. They're found from the requests, so the two can't disagree.
 pub data SavedBeam { spec: BeamSpec }
 
+// One status covers all of a request's beams, so it can't be approved or cut in only some of them.
+pub data Request { author_id: Text, trade: Trade, plan: Plan, status: Status, history: List<Event> }
+
+pub data Event { step: Step, user_id: Text, at: Moment, note: Text = "" }
+
+fn Request.has_hole_in(self, beam_id: Str) -> Bool {
+  @status.holds_place() and @plan.beam_ids.has(beam_id)
+}
+
+type Requests = store.Table<(Text, Int), Request>
+
 pub type State {
   // By user id. These are shown to others, in place of email addresses.
   pub names: store.Table<Text, Name> = store.Table(),
   projects: store.Table<Text, Project> = store.Table(),
   crew: store.Table<(Text, Text), Trade> = store.Table(),       // by project and user
   beams: store.Table<(Text, Text), SavedBeam> = store.Table(),  // by project and id
+  requests: Requests = store.Table(),                           // by project and number
 }
 
 pub State is store.Tables

@@ -1,0 +1,84 @@
+// The test that every approved or cut hole has to pass, against the saved rows.
+part of state
+
+// Whether a request's hole passes in all of its beams, beside every other request's.
+fn State.has_room(self, project_id: Str, number: Int, plan: Plan) -> Bool {
+  claim result == every beam_id in plan.beam_ids {
+    @beams.row((project_id, beam_id)) is some(beam)
+      and fits(@requests, project_id, number, plan.hole, beam_id, beam.spec)
+  }
+
+  for beam_id in plan.beam_ids {
+    beam = @beams.get((project_id, beam_id)) else return false
+    if not @has_room_in(project_id, number, plan.hole, beam_id, beam.spec) { return false }
+  }
+
+  true
+}
+
+// Whether all of a beam's holes would pass if it had these measures.
+fn State.suits_its_holes(self, project_id: Str, beam_id: Str, beam: BeamSpec) -> Bool {
+  claim result == every number: Int {
+    if @requests.row((project_id, number)) is some(request) and request.has_hole_in(beam_id) {
+      fits(@requests, project_id, number, request.plan.hole, beam_id, beam)
+    }
+  }
+
+  for row in @requests.all().under(project_id) {
+    request = row.value()
+    if not request.has_hole_in(beam_id) { continue }
+    if not @has_room_in(project_id, row.key().1, request.plan.hole, beam_id, beam) { return false }
+  }
+
+  true
+}
+
+fn State.has_room_in(
+  self,
+  project_id: Str,
+  number: Int,
+  hole: Opening,
+  beam_id: Str,
+  beam: BeamSpec,
+) -> Bool {
+  claim result == fits(@requests, project_id, number, hole, beam_id, beam)
+
+  for row in @requests.all().under(project_id) {
+    other = row.value()
+    prove @requests.row((project_id, row.key().1)) is some(saved) and identical(saved, other)
+    if row.key().1 == number or not other.has_hole_in(beam_id) { continue }
+    if not fit.are_apart(hole, other.plan.hole, beam.limits.spacing) { return false }
+  }
+
+  fit.keeps_limits(beam, hole)
+}
+
+// Whether any request names this beam, whatever has become of the request.
+fn State.is_named(self, project_id: Str, beam_id: Str) -> Bool {
+  claim result == any number: Int {
+    @requests.row((project_id, number)) is some(request) and request.plan.beam_ids.has(beam_id)
+  }
+
+  for row in @requests.all().under(project_id) {
+    if row.value().plan.beam_ids.has(beam_id) { return true }
+  }
+
+  false
+}
+
+spec fn fits(
+  requests: Requests,
+  project_id: Str,
+  number: Int,
+  hole: Opening,
+  beam_id: Str,
+  beam: BeamSpec,
+) -> Bool {
+  fit.keeps_limits(beam, hole) and every other_number: Int {
+    if other_number != number
+        and requests.row((project_id, other_number)) is some(other)
+        and other.has_hole_in(beam_id) {
+      fit.are_apart(hole, other.plan.hole, beam.limits.spacing)
+    }
+  }
+}
