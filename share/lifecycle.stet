@@ -9,14 +9,14 @@ pub type BeamIds = List<Text> where 1 <= it.size <= 100, "Choose from 1 to 100 b
 // A straight run of pipe or cable, which needs the same hole in each of its beams.
 pub data Plan { purpose: Purpose, hole: Opening, beam_ids: BeamIds }
 
-pub table Status | label: Str {
-  waiting | "Waiting"
-  declined | "Declined"
-  approved | "Approved"
-  cut | "Cut"
-  withdrawn | "Withdrawn"
+pub table Status           | label: Str {
+  waiting                  | "Waiting"
+  declined                 | "Declined"
+  approved                 | "Approved"
+  cut                      | "Cut"
+  withdrawn                | "Withdrawn"
   withdrawn_after_approval | "Withdrawn after approval"
-  withdrawn_after_cut | "Cut, then withdrawn"
+  withdrawn_after_cut      | "Cut, then withdrawn"
 }
 
 pub fn Status.is_cut(self) -> Bool { self is :cut | :withdrawn_after_cut }
@@ -24,29 +24,31 @@ pub fn Status.is_cut(self) -> Bool { self is :cut | :withdrawn_after_cut }
 // Whether other holes have to keep their distance from this request's.
 pub fn Status.holds_place(self) -> Bool { self is :approved or @is_cut() }
 
-pub fn Status.is_withdrawn(self) -> Bool { self is :withdrawn | :withdrawn_after_approval | :withdrawn_after_cut }
+pub fn Status.is_withdrawn(self) -> Bool {
+  self is :withdrawn | :withdrawn_after_approval | :withdrawn_after_cut
+}
 
 pub table Step | done: Str {
-  send | "Sent"
-  revise | "Changed"
-  approve | "Approved"
-  decline | "Declined"
-  take_back | "Set back to waiting"
-  mark_cut | "Marked as cut"
-  withdraw | "Withdrawn"
+  send         | "Sent"
+  revise       | "Changed"
+  approve      | "Approved"
+  decline      | "Declined"
+  take_back    | "Set back to waiting"
+  mark_cut     | "Marked as cut"
+  withdraw     | "Withdrawn"
 }
 
 // The status that a step leads to, or none if it can't be taken now.
 pub table Status.after(self, step: Step) -> Status? {
-  :waiting or :declined | :revise => :waiting
-  :waiting or :declined | :withdraw => :withdrawn
-  :waiting | :approve => :approved
-  :waiting | :decline => :declined
-  :approved | :take_back => :waiting
-  :approved | :mark_cut => :cut
-  :approved | :withdraw => :withdrawn_after_approval
-  :cut | :withdraw => :withdrawn_after_cut
+  :waiting or :declined     | :revise    => :waiting
+  :waiting or :declined     | :withdraw  => :withdrawn
+  :waiting                  | :approve   => :approved
+  :waiting                  | :decline   => :declined
+  :approved                 | :take_back => :waiting
+  :approved                 | :mark_cut  => :cut
+  :approved                 | :withdraw  => :withdrawn_after_approval
+  :cut                      | :withdraw  => :withdrawn_after_cut
   // The workshop may have drilled it before hearing of the withdrawal.
-  :withdrawn_after_approval | :mark_cut => :withdrawn_after_cut
-  _ | _ => none
+  :withdrawn_after_approval | :mark_cut  => :withdrawn_after_cut
+  _                         | _          => none
 }

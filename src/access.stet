@@ -54,15 +54,89 @@ pub fn State.beam_specs(self, viewer: Viewer) -> List<(Text, BeamSpec)> {
   @beams.all().under(viewer.project_id).map(row => (row.key().1, row.value().spec))
 }
 
-// The beams, by assembly and then by name.
+// The beams with their holes, by assembly and then by name.
 pub fn State.beams_of(self, viewer: Viewer) -> List<Beam> {
-  var beams = @beam_specs(viewer).map(((id, spec)) => Beam { id, spec })
+  requests = @requests_of(viewer)
+  var beams =
+    @beam_specs(viewer).map(((id, spec)) => Beam { id, spec, holes: holes_in(id, requests) })
   text_order.sort_by(edit beams, beam => beam.spec.name)
   text_order.sort_by(edit beams, beam => beam.spec.assembly)
   beams
 }
 
+fn holes_in(beam_id: Str, requests: [(Int, Request)]) -> List<Hole> {
+  var holes = List<Hole>()
+  for (number, request) in requests {
+    if not request.has_hole_in(beam_id) { continue }
+    holes.push(Hole {
+      number,
+      trade: request.trade,
+      opening: request.plan.hole,
+      is_cut: request.status.is_cut(),
+    })
+  }
+
+  holes
+}
+
 pub fn State.beam(self, viewer: Viewer, id: Str) -> Beam {
   @beams_of(viewer).first_where(beam => beam.id == id)
     else fail calls.not_found("That beam has been removed.")
+}
+
+// Each request and its number, oldest first.
+pub fn State.requests_of(self, viewer: Viewer) -> List<(Int, Request)> {
+  @requests.all().under(viewer.project_id).map(row => (row.key().1, row.value()))
+}
+
+pub fn State.request(self, viewer: Viewer, number: Int) -> Request {
+  @requests.get((viewer.project_id, number)) else fail calls.not_found("There's no such request.")
+}
+
+// No request is ever removed, so a number isn't used twice.
+pub fn State.next_number(self, viewer: Viewer) -> Int {
+  @requests.count_under(viewer.project_id) + 1
+}
+
+pub fn State.would_pass(self, viewer: Viewer, number: Int, plan: Plan) -> Bool {
+  @has_room(viewer.project_id, number, plan)
+}
+
+// ## Who may take each step
+
+pub fn Viewer.own_trade(self) -> Trade {
+  @trade else fail calls.forbidden("Only the project's crew can ask for holes.")
+}
+
+table refusal(step: Step, is_lead: Bool, is_author: Bool) -> Str? {
+  :send or :revise or :withdraw | _     | true  => none
+  :send or :revise or :withdraw | _     | false => "Only whoever sent a request can do that."
+  _                             | true  | _     => none
+  _                             | false | _     => "Only the workshop lead can do that."
+}
+
+pub fn Viewer.may_take(self, request: Request, step: Step) -> Bool {
+  refusal(step, @is_lead, request.author_id == @user_id) is none
+    and request.status.after(step) is not none
+}
+
+// Returns the request as it is after this step, or fails with the reason that it can't be taken.
+pub fn Viewer.take_step(
+  self,
+  take request: Request,
+  step: Step,
+  now: Moment,
+  note: Str = "",
+) -> Request {
+  claim succeeds == @may_take(old request, step)
+
+  if refusal(step, @is_lead, request.author_id == @user_id) is some(reason) {
+    fail calls.forbidden(reason)
+  }
+
+  request.status = request.status.after(step) else fail calls.invalid(
+    "That can't be done to a request that's {request.status.label.lower_ascii()}."
+  )
+  request.history.push(Event { step, user_id: @user_id, at: now, note })
+  request
 }

@@ -4,9 +4,11 @@ import server/http
 import ./account
 import ./account_mail
 import ./beams
+import ./board
 import ./crew
 import ./people
 import ./projects
+import ./requests
 import ./reset
 import ./state { database }
 
@@ -21,9 +23,11 @@ pub fn config() -> http.Config {
 pub fn add(edit router: backend.Router) {
   account.add_routes(edit router)
   beams.add_routes(edit router)
+  board.add_routes(edit router)
   crew.add_routes(edit router)
   people.add_routes(edit router)
   projects.add_routes(edit router)
+  requests.add_routes(edit router)
   reset.add_routes(edit router)
   backend.add_sign_out(edit router, database)
   router.background(() => account_mail.send_codes(database))

@@ -12,7 +12,7 @@ import server/saved_state
 import server/store
 import ../share/fit
 import ../share/lifecycle { Plan, Status, Step }
-import ../share/timber { Beam, BeamSpec, Opening }
+import ../share/timber { Beam, BeamSpec, Hole, Opening }
 import ../share/trades { Trade }
 import ./roles
 import ./roles { Role }
@@ -78,4 +78,12 @@ pub fn State.put_beam(edit self, viewer: Viewer, id: Str, take beam: BeamSpec) {
 
 pub fn State.remove_beam(edit self, viewer: Viewer, id: Str) {
   @beams.remove((viewer.project_id, id))
+}
+
+pub fn State.add_request(edit self, viewer: Viewer, number: Int, take request: Request) {
+  @requests.insert((viewer.project_id, number), request)
+}
+
+pub fn State.put_request(edit self, viewer: Viewer, number: Int, take request: Request) {
+  @requests.put((viewer.project_id, number), request)
 }

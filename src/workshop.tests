@@ -1,12 +1,16 @@
 // The people and the project that most scenes start from.
+import calls { Seen }
 import server/scenarios { TestClient }
 import ../share/fit { joist }
-import ../share/timber { Beam }
+import ../share/lifecycle { Plan }
+import ../share/timber { Beam, Opening }
 import ./account { signed_in }
 import ./beams
+import ./board { Card }
 import ./crew
 import ./people { invited }
 import ./projects
+import ./requests { Version }
 
 // Paul is a plumber and Elke is an electrician. `id` is their project's.
 pub data Workshop { id: Text, lead: TestClient, paul: TestClient, elke: TestClient, paul_id: Text }
@@ -25,3 +29,19 @@ pub fn beam_named(shop: Workshop, name: Str) -> Beam {
   shop.lead.send(Server.beams.list(shop.id)).first_where(beam => beam.spec.name == name)
     else panic("no such beam")
 }
+
+pub fn plan(shop: Workshop, hole: Opening, beam_names: [Str]) -> Plan {
+  Plan { purpose: "Kitchen", hole, beam_ids: beam_names.map(name => beam_named(shop, name).id) }
+}
+
+// Sends a request, and returns its number.
+pub fn ask(shop: Workshop, installer: TestClient, hole: Opening, beam_names: [Str]) -> Int {
+  installer.send(Server.requests.send(shop.id, plan(shop, hole, beam_names)))
+}
+
+// A request as the lead sees it now.
+pub fn card(shop: Workshop, number: Int) -> Card {
+  shop.lead.send(Server.board.card(shop.id, number))
+}
+
+pub fn seen(shop: Workshop, number: Int) -> Seen<Version> { Seen.of(card(shop, number).version) }

@@ -1,0 +1,114 @@
+// These scenes call the server directly, as anyone could.
+import server/scenarios { anonymous }
+import ../share/fit { opening }
+import ./board
+import ./main { play }
+import ./people { invited }
+import ./workshop { Workshop, ask, beam_named, card, open_workshop, plan, seen }
+
+with scenarios
+
+fn holes_in(shop: Workshop) -> List<List<Int>> {
+  ["B1", "B2", "B3"].map(name => beam_named(shop, name).holes.map(hole => hole.number))
+}
+
+test "of two trades' clashing requests, the second isn't approved in any of its beams" {
+  play(() => {
+    shop = open_workshop()
+    drain = ask(shop, shop.paul, opening(1000, 60), ["B1", "B2"])
+    lights = ask(shop, shop.elke, opening(1239, 20), ["B3", "B2"])
+    shop.lead.send(Server.requests.approve(seen(shop, drain)))
+    expect shop.lead.send(Server.requests.approve(seen(shop, lights))) fails e
+      and e.message
+        == "That hole doesn't pass. B2: leaves 199 mm to approved plumbing hole #1, and needs 200 mm. The nearest position that passes is 1240 mm."
+    expect holes_in(shop) == [[1], [1], []]
+
+    expect shop.elke.send(Server.requests.move(seen(shop, lights), 761)) fails e
+      and e.kind is :invalid
+    shop.elke.send(Server.requests.move(seen(shop, lights), 1240))
+    shop.lead.send(Server.requests.approve(seen(shop, lights)))
+    expect holes_in(shop) == [[1], [1, 2], [2]]
+  })
+}
+
+test "a withdrawal frees a hole's place, unless it's been cut" {
+  play(() => {
+    (shop, is_cut) = (open_workshop(), each(false, true))
+    drain = ask(shop, shop.paul, opening(1000, 60), ["B1"])
+    shop.lead.send(Server.requests.approve(seen(shop, drain)))
+    if is_cut { shop.lead.send(Server.requests.mark_cut(seen(shop, drain))) }
+    shop.paul.send(Server.requests.withdraw(seen(shop, drain)))
+
+    asking = Server.requests.send(shop.id, plan(shop, opening(1000, 20), ["B1"]))
+    if is_cut {
+      expect shop.elke.send(asking) fails e and e.message.contains("runs into cut plumbing hole #1")
+    } else {
+      shop.lead.send(Server.requests.approve(seen(shop, shop.elke.send(asking))))
+    }
+  })
+}
+
+test "a hole that was drilled before its withdrawal can be recorded, once its place is clear" {
+  play(() => {
+    shop = open_workshop()
+    drain = ask(shop, shop.paul, opening(1000, 60), ["B1"])
+    lights = ask(shop, shop.elke, opening(1100, 20), ["B1"])
+    shop.lead.send(Server.requests.approve(seen(shop, drain)))
+    shop.paul.send(Server.requests.withdraw(seen(shop, drain)))
+    shop.lead.send(Server.requests.approve(seen(shop, lights)))
+    expect shop.lead.send(Server.requests.mark_cut(seen(shop, drain))) fails e
+      and e.message.contains("approved electrical hole #2")
+
+    shop.lead.send(Server.requests.take_back(seen(shop, lights)))
+    shop.lead.send(Server.requests.mark_cut(seen(shop, drain)))
+    expect card(shop, drain).status is :withdrawn_after_cut and holes_in(shop) == [[1], [], []]
+  })
+}
+
+test "a declined request waits again once it's changed, and an approved one can't be changed" {
+  play(() => {
+    shop = open_workshop()
+    (first, second) = (plan(shop, opening(1000, 60), ["B1"]), plan(shop, opening(900, 50), ["B2"]))
+    drain = shop.paul.send(Server.requests.send(shop.id, first))
+    shop.lead.send(Server.requests.decline(seen(shop, drain), "There's a knot."))
+    _ = shop.paul.send(Server.requests.revise(shop.id, drain, Edit.of(first, second)))
+    shop.lead.send(Server.requests.approve(seen(shop, drain)))
+    expect shop.paul.send(Server.requests.revise(shop.id, drain, Edit.of(second, first))) fails e
+      and e.message == "That can't be done to a request that's approved."
+    expect card(shop, drain).plan == second
+  })
+}
+
+test "each step is refused to everyone who isn't offered it" {
+  play(() => {
+    (shop, (stranger, _)) = (open_workshop(), invited("nora"))
+    drain = ask(shop, shop.paul, opening(1000, 60), ["B1"])
+    offers = [shop.lead, shop.paul, shop.elke].map(
+      who => who.send(Server.board.card(shop.id, drain)).steps
+    )
+    expect offers == [[:approve, :decline], [:revise, :withdraw], []]
+
+    version = seen(shop, drain)
+    for call in [
+      Server.requests.approve(version),
+      Server.requests.decline(version, "No"),
+      Server.requests.take_back(version),
+      Server.requests.mark_cut(version),
+    ] {
+      expect shop.paul.send(call) fails e and e.message == "Only the workshop lead can do that."
+      expect stranger.send(call) fails e and e.kind is :not_found
+      expect anonymous().send(call) fails e and e.kind is :signed_out
+    }
+
+    for call in [Server.requests.withdraw(version), Server.requests.move(version, 900)] {
+      expect shop.elke.send(call) fails e
+        and e.message == "Only whoever sent a request can do that."
+      expect shop.lead.send(call) fails e and e.kind is :forbidden
+    }
+
+    asking = Server.requests.send(shop.id, card(shop, drain).plan)
+    expect shop.lead.send(asking) fails e
+      and e.message == "Only the project's crew can ask for holes."
+    expect shop.lead.send(Server.requests.mark_cut(version)) fails e and e.kind is :invalid
+  })
+}
