@@ -102,6 +102,12 @@ pub fn State.would_pass(self, viewer: Viewer, number: Int, plan: Plan) -> Bool {
   @has_room(viewer.project_id, number, plan)
 }
 
+pub fn State.would_suit(self, viewer: Viewer, beam_id: Str, beam: BeamSpec) -> Bool {
+  @suits_its_holes(viewer.project_id, beam_id, beam)
+}
+
+pub fn State.is_requested(self, viewer: Viewer, beam_id: Str) -> Bool { @is_named(viewer.project_id, beam_id) }
+
 // ## Who may take each step
 
 pub fn Viewer.own_trade(self) -> Trade {

@@ -2,6 +2,7 @@
 import calls { Edit, Seen }
 import unicode
 import server/backend { Staff, Tx, User }
+import ../share/problems
 import ../share/series
 import ../share/timber { Beam, BeamSpec, Label }
 import ./state { State, Viewer }
@@ -45,6 +46,10 @@ export mutation update(
   beam = change.over(db.beam(lead, id).spec)
   check_shape(beam)
   check_name_is_free(db, lead, id, beam.name)
+  if not db.would_suit(lead, id, beam) {
+    fail calls.invalid(why_not(Beam { ..db.beam(lead, id), spec: beam }))
+  }
+
   db.put_beam(lead, id, beam)
   beam
 }
@@ -52,7 +57,23 @@ export mutation update(
 export mutation remove(_: Staff, edit db: State, edit tx: Tx, project_id: Text, seen: Seen<Beam>) {
   lead = db.actor(tx, project_id)
   seen.check_unchanged(db.beam(lead, seen.value.id))
+  if db.is_requested(lead, seen.value.id) {
+    fail calls.invalid("A request goes through this beam, so it can't be removed.")
+  }
+
   db.remove_beam(lead, seen.value.id)
+}
+
+// Explains the first hole that would stop passing in a changed beam.
+fn why_not(beam: Beam) -> Text {
+  for hole in beam.holes {
+    without_it = Beam { ..beam, holes: beam.holes.filter(other => other.number != hole.number) }
+    if problems.explain([without_it], hole.opening).first() is some(problem) {
+      return "Hole #{hole.number} would no longer pass. {problem}"
+    }
+  }
+
+  "One of its holes would no longer pass."
 }
 
 fn check_shape(beam: BeamSpec) {

@@ -3,7 +3,8 @@ import ../share/fit { joist, opening }
 import ../share/timber { Joint }
 import ./main { play }
 import ./projects
-import ./workshop { Workshop, beam_named, open_workshop }
+import ./requests
+import ./workshop { Workshop, ask, beam_named, open_workshop, plan, seen }
 
 with scenarios
 
@@ -58,5 +59,42 @@ test "an installer can't add, change or remove a beam" {
       and e.kind is :forbidden
     expect shop.paul.send(Server.beams.remove(shop.id, Seen.of(beam))) fails e
       and e.kind is :forbidden
+  })
+}
+
+test "a beam can't be shortened so that a withdrawn but cut hole is too near its end" {
+  play(() => {
+    shop = open_workshop()
+    drain = ask(shop, shop.paul, opening(3000, 60), ["B1"])
+    shop.lead.send(Server.requests.approve(seen(shop, drain)))
+    shop.lead.send(Server.requests.mark_cut(seen(shop, drain)))
+    shop.paul.send(Server.requests.withdraw(seen(shop, drain)))
+
+    beam = beam_named(shop, "B1")
+    too_short = Edit.of(beam.spec, BeamSpec { ..beam.spec, length: 3329 })
+    expect shop.lead.send(Server.beams.update(shop.id, beam.id, too_short)) fails e
+      and e.message
+        == "Hole #1 would no longer pass. B1: leaves 299 mm to the far end, and needs 300 mm."
+    long_enough = Edit.of(beam.spec, BeamSpec { ..beam.spec, length: 3330 })
+    expect shop.lead.send(Server.beams.update(shop.id, beam.id, long_enough)).length == 3330
+  })
+}
+
+test "a request never names a beam that's been removed, or is another project's" {
+  play(() => {
+    shop = open_workshop()
+    _ = ask(shop, shop.paul, opening(1000, 60), ["B1"])
+    expect shop.lead.send(Server.beams.remove(shop.id, Seen.of(beam_named(shop, "B1")))) fails e
+      and e.message == "A request goes through this beam, so it can't be removed."
+
+    var stale = plan(shop, opening(1000, 60), ["B2", "B3"])
+    shop.lead.send(Server.beams.remove(shop.id, Seen.of(beam_named(shop, "B3"))))
+    expect shop.paul.send(Server.requests.send(shop.id, stale)) fails e
+      and e.message == "One of those beams has been removed."
+
+    school = shop.lead.send(Server.projects.add("School"))
+    shop.lead.send(Server.beams.add(school, joist("S1"), 1))
+    stale.beam_ids = [shop.lead.send(Server.beams.list(school))[0].id]
+    expect shop.paul.send(Server.requests.send(shop.id, stale)) fails e and e.kind is :invalid
   })
 }
