@@ -106,7 +106,9 @@ pub fn State.would_suit(self, viewer: Viewer, beam_id: Str, beam: BeamSpec) -> B
   @suits_its_holes(viewer.project_id, beam_id, beam)
 }
 
-pub fn State.is_requested(self, viewer: Viewer, beam_id: Str) -> Bool { @is_named(viewer.project_id, beam_id) }
+pub fn State.is_requested(self, viewer: Viewer, beam_id: Str) -> Bool {
+  @is_named(viewer.project_id, beam_id)
+}
 
 // ## Who may take each step
 

@@ -1,0 +1,95 @@
+// What happens between people: races, screens that are out of date, and crashes.
+import calls { Edit, Seen }
+import tasks
+import server/scenarios { kill, start }
+import ../share/fit { opening }
+import ../share/timber { BeamSpec, Opening }
+import ./beams
+import ./board
+import ./main { play }
+import ./requests
+import ./workshop { Workshop, ask, beam_named, card, open_workshop, plan, seen }
+
+with scenarios
+
+test "of four clashing requests that are approved at once, exactly one is" {
+  play(() => {
+    shop = open_workshop()
+    versions = List.filled_by(4, i => seen(shop, ask(shop, shop.paul, opening(1000 + 50 * i, 40), [
+      "B1", "B2",
+    ])))
+    simulate(only: [], () => {
+      replies = tasks.map_index(4, i => shop.lead.post_call(Server.requests.approve(versions[i])))
+      expect replies.count(reply => reply.contains("That hole doesn't pass.")) == 3
+    })
+
+    expect beam_named(shop, "B1").holes.size == 1
+    expect beam_named(shop, "B1").holes == beam_named(shop, "B2").holes
+  })
+}
+
+test "an approval and a tighter limit race, and only one of them wins" {
+  play(() => {
+    shop = open_workshop()
+    (drain, beam) =
+      (seen(shop, ask(shop, shop.paul, opening(3000, 60), ["B1"])), beam_named(shop, "B1"))
+    shorter = Edit.of(beam.spec, BeamSpec { ..beam.spec, length: 3100 })
+    simulate(only: [], () => {
+      _ = tasks.map_index(2, i => if i == 0 {
+        shop.lead.post_call(Server.requests.approve(drain))
+      } else {
+        shop.lead.post_call(Server.beams.update(shop.id, beam.id, shorter))
+      })
+    })
+
+    after = beam_named(shop, "B1")
+    expect (after.holes.size, after.spec.length) is (1, 4000) | (0, 3100)
+  })
+}
+
+test "the lead can't approve a request that has moved since they saw it" {
+  play(() => {
+    shop = open_workshop()
+    as_it_was = seen(shop, ask(shop, shop.paul, opening(1000, 60), ["B1"]))
+    shop.paul.send(Server.requests.move(as_it_was, 2000))
+    expect shop.lead.send(Server.requests.approve(as_it_was)) fails e
+      and e.code == "changed_elsewhere"
+  })
+}
+
+test "a late approval doesn't undo taking one back" {
+  play(() => {
+    shop = open_workshop()
+    approval = Server.requests.approve(seen(shop, ask(shop, shop.paul, opening(1000, 60), ["B1"])))
+    shop.lead.send(approval)
+    shop.lead.send(Server.requests.take_back(seen(shop, 1)))
+    expect shop.lead.send(approval) fails e and e.code == "changed_elsewhere"
+  })
+}
+
+test "a request is saved once, even if the server crashes or its disk fails" {
+  set_time_limit(3m)
+  play(() => {
+    shop = open_workshop()
+    asking = Server.requests.send(shop.id, plan(shop, opening(1000, 60), ["B1", "B2"]))
+    same_call = shop.paul.with_header("idempotency-key", "first")
+    _ = simulate(() => same_call.post_call(asking))
+    expect same_call.send(asking) == 1
+    expect shop.lead.send(Server.board.cards(shop.id)).size == 1
+  })
+}
+
+test "a cut hole is still in the way after a withdrawal and a restart" {
+  play(() => {
+    shop = open_workshop()
+    drain = ask(shop, shop.paul, opening(1000, 60), ["B1"])
+    lights = ask(shop, shop.elke, opening(1100, 20), ["B1"])
+    shop.lead.send(Server.requests.approve(seen(shop, drain)))
+    shop.lead.send(Server.requests.mark_cut(seen(shop, drain)))
+    shop.paul.send(Server.requests.withdraw(seen(shop, drain)))
+    kill()
+    start([])
+    expect shop.lead.send(Server.requests.approve(seen(shop, lights))) fails e
+      and e.message.contains("cut plumbing hole #1")
+  })
+}
