@@ -17,6 +17,11 @@
 .fields > button { place-self: end start }
 .sheet-of-paper { width: 100%; padding: 2.5rem 1.5rem 4rem }
 
+.finding { display: flex; gap: 0.4rem; font-size: 0.9rem }
+.finding svg { flex: none; margin-top: 0.15rem }
+.steps { --gap: 0.3rem }
+.steps:empty { display: none }
+
 .sign-in { width: 100%; max-width: 24rem; margin-inline: auto }
 .signed-out { visibility: hidden }
 .sign-in-again { width: 26rem; border: 0; background: none; box-shadow: none }

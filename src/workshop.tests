@@ -1,7 +1,7 @@
 // The people and the project that most scenes start from.
 import calls { Seen }
 import server/scenarios { TestClient }
-import ../share/fit { joist }
+import ../share/fit { joist, opening }
 import ../share/lifecycle { Plan }
 import ../share/timber { Beam, Opening }
 import ./account { signed_in }
@@ -45,3 +45,22 @@ pub fn card(shop: Workshop, number: Int) -> Card {
 }
 
 pub fn seen(shop: Workshop, number: Int) -> Seen<Version> { Seen.of(card(shop, number).version) }
+
+// #1 and #7 are approved, #2 waits but clashes with #1, #3 was cut and then withdrawn, #4 waits and
+// passes, #5 is withdrawn, and #6 is declined.
+pub fn busy_workshop() -> Workshop {
+  shop = open_workshop()
+  _ = ask(shop, shop.paul, opening(1000, 60), ["B1", "B2"])
+  _ = ask(shop, shop.elke, opening(1100, 25), ["B3", "B2"])
+  _ = ask(shop, shop.paul, opening(3000, 80), ["B1", "B2"])
+  _ = ask(shop, shop.paul, opening(2000, 20), ["B3"])
+  _ = ask(shop, shop.elke, opening(2500, 20), ["B2"])
+  _ = ask(shop, shop.elke, opening(3500, 20), ["B2"])
+  _ = ask(shop, shop.elke, opening(500, 30), ["B2"])
+  for number in [1, 3, 7] { shop.lead.send(Server.requests.approve(seen(shop, number))) }
+  shop.lead.send(Server.requests.mark_cut(seen(shop, 3)))
+  shop.paul.send(Server.requests.withdraw(seen(shop, 3)))
+  shop.elke.send(Server.requests.withdraw(seen(shop, 5)))
+  shop.lead.send(Server.requests.decline(seen(shop, 6), "There's a knot."))
+  shop
+}

@@ -7,6 +7,7 @@ import ./account_screen
 import ./beam_forms
 import ./beam_screen
 import ./beams_screen
+import ./board_screen
 import ./crew_screen
 import ./people_screen
 import ./projects_screen

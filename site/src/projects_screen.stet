@@ -41,5 +41,5 @@ view NewProjectForm() {
 }
 
 view ProjectCard(project: Project) {
-  <a class="card stack project" href="/projects/{project.id}/beams"><h2>{project.name}</h2></a>
+  <a class="card stack project" href="/projects/{project.id}/requests"><h2>{project.name}</h2></a>
 }

@@ -1,0 +1,123 @@
+// The parts of a request that both the board and its own screen show.
+import calls
+import icons { Icon }
+import locale
+import widgets/dialog
+import widgets/toasts
+import ../../share/lifecycle { Status, Step }
+import ../../src/board { Card }
+import ../../src/requests
+import ./layout { Field }
+
+pub fn measures(card: Card) -> Text { "Ø {card.plan.hole.width} at {card.plan.hole.position} mm" }
+
+table tone(status: Status) -> Literal {
+  :waiting => "warning"
+  :declined => "danger"
+  :approved => "success"
+  :cut or :withdrawn_after_cut => "primary"
+  else => "muted"
+}
+
+pub view StatusBadge(status: Status) {<span class="badge {tone(status)}">{status.label}</span>}
+
+// What someone needs to know before they act on a request.
+pub view Findings(card: Card) {
+  match card.verdict {
+    some(:passes(rivals)) => {
+      <p class="finding success"><Icon name={icons.circle_check}/>"Passes in every beam."</p>
+      if not rivals.is_empty() {
+        <p class="finding warning">
+          <Icon name={icons.triangle_alert}/>
+          "Can't be approved together with {locale.list(rivals.map(number => "#{number}"), list_type: :disjunction)}."
+        </p>
+      }
+    }
+    some(:blocked(problems, nearest)) => <Problems problems={problems} nearest={nearest}/>
+    none => {}
+  }
+  if card.status is :declined {
+    <p class="finding"><Icon name={icons.message_square}/>{card.note}</p>
+  }
+  if card.status is :withdrawn_after_cut {
+    <p class="finding muted"><Icon name={icons.info}/>"Withdrawn, but its holes stay in every check."</p>
+  }
+}
+
+pub view Problems(problems: [Text], nearest: Int?) {
+  for problem in problems { <p class="finding danger"><Icon name={icons.circle_x}/>{problem}</p> }
+  <p class="finding">
+    <Icon name={icons.move_horizontal}/>
+    match nearest {
+      some(position) => "The nearest position that passes is {position} mm."
+      none => "No position passes at this diameter."
+    }
+  </p>
+}
+
+// A button for each step that the server says this person may take.
+pub view StepButtons(card: Card) {
+  live decision = calls.deciding_on(card.version)
+  live name = "#{card.number}"
+  var is_declining = false
+
+  fn approve() {
+    await Server.requests.approve(@decision.seen)
+    toasts.show("{@name} is approved.", kind: :success)
+  }
+
+  fn mark_cut() {
+    detail = "{measures(card)}, in {card.beam_names.join(", ")}. This can't be undone."
+    if await dialog.confirm("Has {@name} been cut?", detail: detail, accept: "Yes, it's cut") {
+      await Server.requests.mark_cut(@decision.seen)
+    }
+  }
+
+  fn withdraw() {
+    detail = if card.status.is_cut() { "Its holes have been cut, so they'll stay in every check." } else { "Its place will be free for others." }
+    if await dialog.confirm("Withdraw {@name}?", detail: detail, accept: "Withdraw it", is_destructive: true) {
+      await Server.requests.withdraw(@decision.seen)
+    }
+  }
+
+  <div class="row steps">
+    if card.steps.has(:approve) and card.verdict is some(:passes(_)) {
+      <button class="small" aria-label="Approve {@name}" on.click={await approve()}><Icon name={icons.check}/>"Approve"</button>
+    }
+    if card.steps.has(:mark_cut) {
+      <button class="small" aria-label="Mark as cut {@name}" on.click={await mark_cut()}><Icon name={icons.drill}/>"Mark as cut"</button>
+    }
+    if card.steps.has(:revise) {
+      if card.verdict is some(:blocked(_, some(position))) {
+        <button class="small" on.click={await Server.requests.move(@decision.seen, position)}>"Move to {position} mm"</button>
+      }
+    }
+    if card.steps.has(:decline) {
+      <button class="small ghost" aria-label="Decline {@name}" on.click={@is_declining = true}>"Decline"</button>
+    }
+    if card.steps.has(:take_back) {
+      <button class="small ghost" aria-label="Take back approval {@name}" on.click={await Server.requests.take_back(@decision.seen)}>"Take back approval"</button>
+    }
+    if card.steps.has(:withdraw) {
+      <button class="small ghost" aria-label="Withdraw {@name}" on.click={await withdraw()}>"Withdraw"</button>
+    }
+  </div>
+  if @is_declining {
+    <dialog.Dialog aria-label="Decline a request" on.close={@is_declining = false}>
+      <form
+        on.submit={
+          await Server.requests.decline(@decision.seen, form)
+          @is_declining = false
+        }
+      >
+        <h2>"Decline {@name}?"</h2>
+        <p>"{card.author} will see your reason, and can change the request."</p>
+        <Field label="Reason" name="reason" required autofocus/>
+        <footer>
+          <button class="danger">"Decline it"</button>
+          <button type="button" on.click={@is_declining = false}>"Cancel"</button>
+        </footer>
+      </form>
+    </dialog.Dialog>
+  }
+}

@@ -1,0 +1,93 @@
+import test_tabs { BrowserTab, css }
+import server/scenarios { becomes_true }
+import ../share/fit { opening }
+import ./main { play }
+import ./workshop { Workshop, ask, busy_workshop, open_workshop, seen }
+
+with scenarios, test_tabs
+
+fn findings(tab: BrowserTab, number: Int) -> List<Text> {
+  tab.texts(css("#request-{number} .finding"))
+}
+
+test "each request is in its lane, with its measures" {
+  play(() => {
+    shop = busy_workshop()
+    tab = shop.elke.open_tab("/projects/{shop.id}/requests")
+    expect tab.texts(css(".lane h2, .measures")) == [
+      "Waiting 2", "Ø 25 at 1100 mm in B2, B3", "Ø 20 at 2000 mm in B3",
+      "Declined 1", "Ø 20 at 3500 mm in B2",
+      "Approved 2", "Ø 60 at 1000 mm in B1, B2", "Ø 30 at 500 mm in B2",
+      "Cut 1", "Ø 80 at 3000 mm in B1, B2",
+      "Withdrawn 1", "Ø 20 at 2500 mm in B2",
+    ]
+    expect findings(tab, 3) == ["Withdrawn, but its holes stay in every check."]
+    expect findings(tab, 6) == ["There's a knot."]
+
+    tab.type("Search", "b3")
+    expect tab.texts(css("h3")) == ["#2 Kitchen", "#4 Kitchen"]
+    tab.click("Only mine")
+    expect tab.texts(css("h3")) == ["#2 Kitchen"] and tab.is_visible("Showing 1 of 7 requests.")
+  })
+}
+
+test "an approval blocks its rival, whose author takes the position that's offered" {
+  play(() => {
+    shop = open_workshop()
+    _ = ask(shop, shop.paul, opening(1000, 60), ["B1", "B2"])
+    _ = ask(shop, shop.elke, opening(1100, 20), ["B2"])
+    _ = ask(shop, shop.elke, opening(1100, 20), ["B3"])
+    address = "/projects/{shop.id}/requests"
+    (office, van) = (shop.lead.open_tab(address), shop.elke.open_tab(address))
+    expect findings(office, 1) == ["Passes in every beam.", "Can't be approved together with #2."]
+    expect findings(office, 3) == ["Passes in every beam."]
+
+    office.click("Approve #1")
+    expect not office.is_visible("Approve #2")
+    expect becomes_true(15s, () => van.is_visible("Move to 1240 mm"))
+    expect findings(van, 2) == [
+      "B2: leaves 60 mm to approved plumbing hole #1, and needs 200 mm.",
+      "The nearest position that passes is 1240 mm.",
+    ]
+    van.click("Move to 1240 mm")
+    expect van.texts(css("#request-2 p")) == ["Ø 20 at 1240 mm in B2", "Passes in every beam."]
+  })
+}
+
+test "of two leads who approve rivals, the slower is told what's in the way" {
+  play(() => {
+    shop = open_workshop()
+    _ = ask(shop, shop.paul, opening(1000, 60), ["B1"])
+    _ = ask(shop, shop.elke, opening(1100, 20), ["B1"])
+    tab = shop.lead.open_tab("/projects/{shop.id}/requests")
+    tab.set_network(:late_request(2s))
+    tab.click("Approve #2")
+    shop.lead.send(Server.requests.approve(seen(shop, 1)))
+    expect becomes_true(
+      10s,
+      () => tab.has_text(css("body"), "That hole doesn't pass. B1: leaves 60 mm"),
+    )
+  })
+}
+
+test "the lead declines, takes back and cuts, and an installer withdraws" {
+  play(() => {
+    shop = busy_workshop()
+    office = shop.lead.open_tab("/projects/{shop.id}/requests")
+    office.click("Decline #4")
+    office.type("Reason", "Use the shaft.")
+    office.click("Decline it")
+    office.click("Take back approval #7")
+    office.click("Mark as cut #1")
+    office.click("Yes, it's cut")
+
+    van = shop.paul.open_tab("/projects/{shop.id}/requests")
+    expect findings(van, 4) == ["Use the shaft."]
+    van.click("Withdraw #1")
+    expect van.is_visible("Its holes have been cut, so they'll stay in every check.")
+    van.click("Withdraw it")
+    expect findings(van, 1) == ["Withdrawn, but its holes stay in every check."]
+    expect van.texts(css(".lane h2"))
+      == ["Waiting 2", "Declined 2", "Approved 0", "Cut 2", "Withdrawn 1"]
+  })
+}
