@@ -8,14 +8,17 @@ import widgets/dialog
 import ../../share/problems
 import ../../share/timber { Beam, Opening }
 import ../../src/beams
+import ../../src/board
 import ../../src/projects
 import ./drawing { BeamDrawing, Legend, Ruler }
 import ./layout { Shell }
 import ./project_bar { ProjectBar }
+import ./request_parts { waiting_marks }
 
 view BeamScreen(project_id: Text, id: Text) at "/projects/{project_id}/beams/{id}" in Shell {
   live project = await Server.projects.one(project_id)
   live beam = await Server.beams.one(project_id, id)
+  live cards = await Server.board.cards(project_id)
   live limits = @beam.spec.limits
   live span = drawing.span_of([@beam])
 
@@ -35,7 +38,7 @@ view BeamScreen(project_id: Text, id: Text) at "/projects/{project_id}/beams/{id
   </dl>
   <Zoomable label="{@beam.spec.name}, to zoom in on">
     <div class="sheet-of-paper">
-      <BeamDrawing project_id={project_id} beam={@beam} span={@span}/>
+      <BeamDrawing project_id={project_id} beam={@beam} span={@span} others={waiting_marks(@cards, id)}/>
       <Ruler span={@span}/>
     </div>
   </Zoomable>

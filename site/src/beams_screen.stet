@@ -1,13 +1,16 @@
 // All of a project's beams, drawn by assembly.
 import ../../src/beams
+import ../../src/board { Card }
 import ../../src/projects
 import ./drawing { Assembly, BeamDrawing, DrawingRow, Legend, Ruler }
 import ./layout { Empty, Shell }
 import ./project_bar { ProjectBar }
+import ./request_parts { waiting_marks }
 
 view BeamsScreen(project_id: Text) at "/projects/{project_id}/beams" in Shell {
   live project = await Server.projects.one(project_id)
   live all_beams = await Server.beams.list(project_id)
+  live cards = await Server.board.cards(project_id)
 
   <ProjectBar project={@project}/>
   <header>
@@ -27,11 +30,11 @@ view BeamsScreen(project_id: Text) at "/projects/{project_id}/beams" in Shell {
     <Legend/>
   }
   for assembly in drawing.assemblies(@all_beams) {
-    <AssemblyDrawing project_id={project_id} assembly={assembly}/>
+    <AssemblyDrawing project_id={project_id} assembly={assembly} cards={@cards}/>
   }
 }
 
-view AssemblyDrawing(project_id: Str, assembly: Assembly) {
+view AssemblyDrawing(project_id: Str, assembly: Assembly, cards: [Card]) {
   live span = drawing.span_of(assembly.beams)
 
   <section>
@@ -42,7 +45,7 @@ view AssemblyDrawing(project_id: Str, assembly: Assembly) {
           view label() {
             <a href="/projects/{project_id}/beams/{beam.id}">{beam.spec.name}</a>
           }
-          <BeamDrawing project_id={project_id} beam={beam} span={@span}/>
+          <BeamDrawing project_id={project_id} beam={beam} span={@span} others={waiting_marks(cards, beam.id)}/>
         </DrawingRow>
       }
       <DrawingRow><Ruler span={@span}/></DrawingRow>

@@ -1,7 +1,8 @@
 svg { display: block; width: 100%; height: auto; overflow: visible }
-rect, circle { vector-effect: non-scaling-stroke }
+rect, circle, line { vector-effect: non-scaling-stroke }
 .timber { fill: var(--timber); stroke: var(--timber-edge) }
 .joint { --trade: var(--joint); fill: var(--joint) }
+.center-line { stroke: var(--foreground); stroke-dasharray: 6 2 1 2 }
 
 /* A hole's color is its trade's, and it fills in as it goes from waiting to cut. */
 .waiting { --fill: transparent }

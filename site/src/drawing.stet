@@ -72,6 +72,11 @@ view JointShape(joint: Joint, height: Int) {
   />
 }
 
+// Picks out one position in a BeamDrawing.
+pub view CenterLine(position: Int, height: Int) {
+  <line class="center-line" x1={position} x2={position} y1="0" y2={height + height / 5}/>
+}
+
 // Each hole's number, above it. A tag's box reaches to the next hole, but is never narrower than
 // the tag, so crowded tags push each other aside and don't overlap.
 view Tags(project_id: Str, marks: [Mark], span: Int) {

@@ -7,9 +7,22 @@ import widgets/toasts
 import ../../share/lifecycle { Status, Step }
 import ../../src/board { Card }
 import ../../src/requests
+import ./drawing { Mark }
 import ./layout { Field }
 
 pub fn measures(card: Card) -> Text { "Ø {card.plan.hole.width} at {card.plan.hole.position} mm" }
+
+// The holes that waiting requests would make in a beam.
+pub fn waiting_marks(cards: [Card], beam_id: Str) -> List<Mark> {
+  var marks = List<Mark>()
+  for card in cards {
+    if card.status is not :waiting or not card.plan.beam_ids.has(beam_id) { continue }
+    look: drawing.Look = if card.verdict is some(:passes(_)) { :waiting } else { :blocked }
+    marks.push(Mark { number: card.number, trade: card.trade, opening: card.plan.hole, look })
+  }
+
+  marks
+}
 
 table tone(status: Status) -> Literal {
   :waiting => "warning"

@@ -1,0 +1,56 @@
+import test_tabs { BrowserTab, css }
+import server/scenarios
+import ./main { play }
+import ./workshop { beam_named, busy_workshop }
+
+with scenarios, test_tabs
+
+// The center and the radius of a hole that's drawn in a beam.
+fn circle(tab: BrowserTab, beam: Str, classes: Str) -> Text {
+  target = css("[aria-label='Drawing of {beam}'] circle{classes}")
+  "{tab.attribute(target, "cx") else "?"} r{tab.attribute(target, "r") else "?"}"
+}
+
+test "a request's screen has just its beams, and says who did what" {
+  play(() => {
+    shop = busy_workshop()
+    tab = shop.elke.open_tab("/projects/{shop.id}/requests")
+    tab.click("#3 Kitchen")
+    expect tab.is_visible("Ø 80 at 3000 mm · Plumbing · paul")
+      and tab.is_visible("Cut, then withdrawn")
+    expect tab.texts(css(".row-label a")) == ["B1", "B2"]
+    expect tab.texts(css(".history span")) == [
+      "Sent by paul",
+      "Approved by Workshop lead",
+      "Marked as cut by Workshop lead",
+      "Withdrawn by paul",
+    ]
+    tab.visit("/projects/{shop.id}/requests/99")
+    expect tab.is_visible("There's no such request.")
+  })
+}
+
+test "waiting, approved and cut holes are drawn, and the rest aren't" {
+  play(() => {
+    shop = busy_workshop()
+    tab = shop.paul.open_tab("/projects/{shop.id}/beams")
+    expect tab.texts(css(".row-label a, .tags a")).join(" ") == "B1 1 3 B2 7 1 2 3 B3 2 4"
+    expect circle(tab, "B2", ".plumbing.approved") == "1000 r30"
+    expect circle(tab, "B2", ".electrical.approved") == "500 r15"
+    expect circle(tab, "B2", ".plumbing.cut") == "3000 r40"
+    expect circle(tab, "B3", ".blocked") == "1100 r12.5"
+    expect circle(tab, "B3", ".waiting") == "2000 r10"
+  })
+}
+
+test "a beam's screen gives the timber that's left beside each hole" {
+  play(() => {
+    shop = busy_workshop()
+    tab = shop.paul.open_tab("/projects/{shop.id}/beams/{beam_named(shop, "B2").id}")
+    expect tab.texts(css("tbody td")).chunks(5).list().map(row => row.join(" | ")) == [
+      "#7 Electrical, approved | 500 | 30 | 485 | 455",
+      "#1 Plumbing, approved | 1000 | 60 | 970 | 455",
+      "#3 Plumbing, cut | 3000 | 80 | 960 | 1930",
+    ]
+  })
+}
