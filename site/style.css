@@ -3,6 +3,7 @@
 @palette { color: #9a4f1c; gray: warm }
 
 :root {
+  --tag-height: 1.35rem;
   --timber: light-dark(#ecd3a5, #54412a);
   --timber-edge: light-dark(#b08a52, #94764d);
   --joint: light-dark(#7a5a33, #c9ab7f);

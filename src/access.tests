@@ -1,4 +1,4 @@
-import calls { Seen }
+import calls { Edit, Seen }
 import server/access_test { Customer }
 import server/scenarios { TestClient, anonymous }
 import server/two_worlds
@@ -87,6 +87,14 @@ fn add_requests(lead: TestClient, installer: TestClient, project_id: Str, name: 
     _ = installer.send(Server.requests.send(project_id, drain))
     version = lead.send(Server.board.card(project_id, number)).version
     if number <= 2 { lead.send(Server.requests.approve(Seen.of(version))) }
-    if number == 3 { installer.send(Server.requests.move(Seen.of(version), 1600)) }
+    if number == 4 {
+      lead.send(Server.requests.decline(Seen.of(version), "Not there, {name}."))
+    }
+
+    if number == 5 {
+      _ = installer.send(Server.requests.revise(project_id, number, Edit.of(drain, drain)))
+    }
+
+    if number == 6 { installer.send(Server.requests.move(Seen.of(version), 1600)) }
   }
 }

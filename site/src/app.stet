@@ -11,6 +11,7 @@ import ./board_screen
 import ./crew_screen
 import ./people_screen
 import ./projects_screen
+import ./request_forms
 import ./request_screen
 import ./reset_screens
 import ./sign_in { SignInForm }

@@ -38,7 +38,12 @@ view BeamScreen(project_id: Text, id: Text) at "/projects/{project_id}/beams/{id
   </dl>
   <Zoomable label="{@beam.spec.name}, to zoom in on">
     <div class="sheet-of-paper">
-      <BeamDrawing project_id={project_id} beam={@beam} span={@span} others={waiting_marks(@cards, id)}/>
+      <BeamDrawing
+        project_id={project_id}
+        beam={@beam}
+        span={@span}
+        others={waiting_marks(@cards, id)}
+      />
       <Ruler span={@span}/>
     </div>
   </Zoomable>

@@ -45,7 +45,12 @@ view AssemblyDrawing(project_id: Str, assembly: Assembly, cards: [Card]) {
           view label() {
             <a href="/projects/{project_id}/beams/{beam.id}">{beam.spec.name}</a>
           }
-          <BeamDrawing project_id={project_id} beam={beam} span={@span} others={waiting_marks(cards, beam.id)}/>
+          <BeamDrawing
+            project_id={project_id}
+            beam={beam}
+            span={@span}
+            others={waiting_marks(cards, beam.id)}
+          />
         </DrawingRow>
       }
       <DrawingRow><Ruler span={@span}/></DrawingRow>

@@ -7,23 +7,27 @@ import ./layout { Shell }
 import ./project_bar { ProjectBar }
 import ./request_parts { Findings, StepButtons, measures }
 
-table Lane | title: Str | if_empty: Str? {
-  waiting | "Waiting" | "Nothing is waiting."
-  declined | "Declined" | none
-  approved | "Approved" | "Nothing is ready to cut."
-  cut | "Cut" | "Nothing has been cut."
+table Lane  | title: Str  | if_empty: Str? {
+  waiting   | "Waiting"   | "Nothing is waiting."
+  declined  | "Declined"  | none
+  approved  | "Approved"  | "Nothing is ready to cut."
+  cut       | "Cut"       | "Nothing has been cut."
   withdrawn | "Withdrawn" | none
 }
 
 table lane_for(status: Status) -> Lane {
-  :waiting => :waiting
-  :declined => :declined
-  :approved => :approved
-  :cut or :withdrawn_after_cut => :cut
+  :waiting                                => :waiting
+  :declined                               => :declined
+  :approved                               => :approved
+  :cut or :withdrawn_after_cut            => :cut
   :withdrawn or :withdrawn_after_approval => :withdrawn
 }
 
-view BoardScreen(project_id: Text, edit search: Text = "", edit only_mine: Bool = false) at "/projects/{project_id}/requests" in Shell {
+view BoardScreen(
+  project_id: Text,
+  edit search: Text = "",
+  edit only_mine: Bool = false,
+) at "/projects/{project_id}/requests" in Shell {
   live project = await Server.projects.one(project_id)
   live cards = await Server.board.cards(project_id)
   live shown = @cards.filter(card => (card.is_mine or not @only_mine) and is_match(card, @search))
@@ -34,10 +38,20 @@ view BoardScreen(project_id: Text, edit search: Text = "", edit only_mine: Bool 
     if @project.trade is not none {
       <label><input type="checkbox" role="switch" checked={edit @only_mine}/>"Only mine"</label>
     }
-    <input type="search" aria-label="Search" placeholder="Beam, trade, person…" value={edit @search}/>
+    <input
+      type="search"
+      aria-label="Search"
+      placeholder="Beam, trade, person…"
+      value={edit @search}
+    />
+    if @project.trade is not none {
+      <a class="button primary" href="/projects/{project_id}/requests/new">"Ask for holes"</a>
+    }
   </header>
   if @shown.size < @cards.size {
-    <p class="muted" role="status">"Showing {@shown.size} of {@cards.size.with_noun("request", "requests")}."</p>
+    <p class="muted" role="status">
+      "Showing {@shown.size} of {@cards.size.with_noun("request", "requests")}."
+    </p>
   }
   <div class="board" tabindex="-1">
     <div><LaneOf lane={:waiting} cards={@shown}/><LaneOf lane={:declined} cards={@shown}/></div>
@@ -65,7 +79,11 @@ view LaneOf(lane: Lane, cards: [Card]) {
 view RequestCard(card: Card) {
   <article class="card request {card.trade.name}" id="request-{card.number}">
     <div>
-      <h3><a href="/projects/{card.version.project_id}/requests/{card.number}">"#{card.number} {card.plan.purpose}"</a></h3>
+      <h3>
+        <a href="/projects/{card.version.project_id}/requests/{card.number}">
+          "#{card.number} {card.plan.purpose}"
+        </a>
+      </h3>
       <small class="muted"><span class="trade">{card.trade.label}</span> " · {card.author}"</small>
     </div>
     <p class="measures"><strong>{measures(card)}</strong> " in {card.beam_names.join(", ")}"</p>

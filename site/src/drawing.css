@@ -13,7 +13,7 @@ rect, circle, line { vector-effect: non-scaling-stroke }
 .hole { fill: var(--fill); stroke: var(--trade); stroke-width: 1.5 }
 .hole:is(.waiting, .blocked) { stroke-dasharray: 3 2 }
 
-.tags { display: flex; height: 1.35rem }
+.tags { display: flex; height: var(--tag-height) }
 .tags > span { display: flex; align-items: start; min-width: max-content }
 .tag { min-width: 1.1rem; height: 1.1rem; padding-inline: 0.2rem; border: 1px solid var(--trade); border-radius: 1rem; background: var(--fill); color: var(--trade); font-size: 0.7rem; font-weight: 650; line-height: 1rem; text-align: center; text-decoration: none; print-color-adjust: exact }
 .tags .tag { translate: -50% }
@@ -21,7 +21,7 @@ rect, circle, line { vector-effect: non-scaling-stroke }
 .tag.cut { color: var(--background) }
 
 .drawing-row { display: grid; grid-template-columns: clamp(3.5rem, 12%, 6rem) minmax(0, 1fr); align-items: center; gap: 0.5rem; padding: 0.2rem 1rem 0.2rem 0; break-inside: avoid }
-.row-label { padding-top: 1.35rem; font-weight: 600; line-height: 1.15; overflow-wrap: anywhere }
+.row-label { padding-top: var(--tag-height); font-weight: 600; line-height: 1.15; overflow-wrap: anywhere }
 
 .ruler { position: relative; height: 1.5rem; margin-top: 0.5rem; border-top: 1px solid var(--input); color: var(--muted-foreground); font-size: 0.7rem }
 .ruler span { position: absolute; translate: -50% }

@@ -8,7 +8,9 @@ pub view ProjectBar(project: Project) {
   <div class="project-bar">
     <p class="project-name">{project.name}</p>
     <nav aria-label="Project">
-      <SectionLink project={project} section="requests"><Icon name={icons.clipboard_list}/>"Requests"</SectionLink>
+      <SectionLink project={project} section="requests">
+        <Icon name={icons.clipboard_list}/>"Requests"
+      </SectionLink>
       <SectionLink project={project} section="beams"><Icon name={icons.ruler}/>"Beams"</SectionLink>
       <SectionLink project={project} section="crew">
         <Icon name={icons.hard_hat}/>"Crew"

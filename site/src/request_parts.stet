@@ -25,14 +25,14 @@ pub fn waiting_marks(cards: [Card], beam_id: Str) -> List<Mark> {
 }
 
 table tone(status: Status) -> Literal {
-  :waiting => "warning"
-  :declined => "danger"
-  :approved => "success"
+  :waiting                     => "warning"
+  :declined                    => "danger"
+  :approved                    => "success"
   :cut or :withdrawn_after_cut => "primary"
-  else => "muted"
+  else                         => "muted"
 }
 
-pub view StatusBadge(status: Status) {<span class="badge {tone(status)}">{status.label}</span>}
+pub view StatusBadge(status: Status) { <span class="badge {tone(status)}">{status.label}</span> }
 
 // What someone needs to know before they act on a request.
 pub view Findings(card: Card) {
@@ -53,12 +53,16 @@ pub view Findings(card: Card) {
     <p class="finding"><Icon name={icons.message_square}/>{card.note}</p>
   }
   if card.status is :withdrawn_after_cut {
-    <p class="finding muted"><Icon name={icons.info}/>"Withdrawn, but its holes stay in every check."</p>
+    <p class="finding muted">
+      <Icon name={icons.info}/>"Withdrawn, but its holes stay in every check."
+    </p>
   }
 }
 
 pub view Problems(problems: [Text], nearest: Int?) {
-  for problem in problems { <p class="finding danger"><Icon name={icons.circle_x}/>{problem}</p> }
+  for problem in problems {
+    <p class="finding danger"><Icon name={icons.circle_x}/>{problem}</p>
+  }
   <p class="finding">
     <Icon name={icons.move_horizontal}/>
     match nearest {
@@ -87,32 +91,65 @@ pub view StepButtons(card: Card) {
   }
 
   fn withdraw() {
-    detail = if card.status.is_cut() { "Its holes have been cut, so they'll stay in every check." } else { "Its place will be free for others." }
-    if await dialog.confirm("Withdraw {@name}?", detail: detail, accept: "Withdraw it", is_destructive: true) {
+    detail = if card.status.is_cut() {
+      "Its holes have been cut, so they'll stay in every check."
+    } else {
+      "Its place will be free for others."
+    }
+
+    if await dialog.confirm(
+      "Withdraw {@name}?",
+      detail: detail,
+      accept: "Withdraw it",
+      is_destructive: true,
+    ) {
       await Server.requests.withdraw(@decision.seen)
     }
   }
 
   <div class="row steps">
     if card.steps.has(:approve) and card.verdict is some(:passes(_)) {
-      <button class="small" aria-label="Approve {@name}" on.click={await approve()}><Icon name={icons.check}/>"Approve"</button>
+      <button class="small" aria-label="Approve {@name}" on.click={await approve()}>
+        <Icon name={icons.check}/>"Approve"
+      </button>
     }
     if card.steps.has(:mark_cut) {
-      <button class="small" aria-label="Mark as cut {@name}" on.click={await mark_cut()}><Icon name={icons.drill}/>"Mark as cut"</button>
+      <button class="small" aria-label="Mark as cut {@name}" on.click={await mark_cut()}>
+        <Icon name={icons.drill}/>"Mark as cut"
+      </button>
     }
     if card.steps.has(:revise) {
       if card.verdict is some(:blocked(_, some(position))) {
-        <button class="small" on.click={await Server.requests.move(@decision.seen, position)}>"Move to {position} mm"</button>
+        <button class="small" on.click={await Server.requests.move(@decision.seen, position)}>
+          "Move to {position} mm"
+        </button>
       }
+      <a
+        class="button small ghost"
+        aria-label="Change {@name}"
+        href="/projects/{card.version.project_id}/requests/{card.number}/edit"
+      >
+        "Change"
+      </a>
     }
     if card.steps.has(:decline) {
-      <button class="small ghost" aria-label="Decline {@name}" on.click={@is_declining = true}>"Decline"</button>
+      <button class="small ghost" aria-label="Decline {@name}" on.click={@is_declining = true}>
+        "Decline"
+      </button>
     }
     if card.steps.has(:take_back) {
-      <button class="small ghost" aria-label="Take back approval {@name}" on.click={await Server.requests.take_back(@decision.seen)}>"Take back approval"</button>
+      <button
+        class="small ghost"
+        aria-label="Take back approval {@name}"
+        on.click={await Server.requests.take_back(@decision.seen)}
+      >
+        "Take back approval"
+      </button>
     }
     if card.steps.has(:withdraw) {
-      <button class="small ghost" aria-label="Withdraw {@name}" on.click={await withdraw()}>"Withdraw"</button>
+      <button class="small ghost" aria-label="Withdraw {@name}" on.click={await withdraw()}>
+        "Withdraw"
+      </button>
     }
   </div>
   if @is_declining {

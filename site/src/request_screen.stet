@@ -9,7 +9,10 @@ import ./layout { Shell }
 import ./project_bar { ProjectBar }
 import ./request_parts { Findings, StatusBadge, StepButtons, measures, waiting_marks }
 
-view RequestScreen(project_id: Text, number: Int) at "/projects/{project_id}/requests/{number}" in Shell {
+view RequestScreen(
+  project_id: Text,
+  number: Int,
+) at "/projects/{project_id}/requests/{number}" in Shell {
   live project = await Server.projects.one(project_id)
   live card = await Server.board.card(project_id, number)
   live history = await Server.board.history(project_id, number)
@@ -28,7 +31,11 @@ view RequestScreen(project_id: Text, number: Int) at "/projects/{project_id}/req
     <div><StatusBadge status={@card.status}/></div>
     <Findings card={@card}/>
   </div>
-  <RunDrawing card={@card} run={@all_beams.filter(beam => @card.plan.beam_ids.has(beam.id))} cards={@cards}/>
+  <RunDrawing
+    card={@card}
+    run={@all_beams.filter(beam => @card.plan.beam_ids.has(beam.id))}
+    cards={@cards}
+  />
   <Legend/>
   <History lines={@history}/>
 }
@@ -40,8 +47,15 @@ view RunDrawing(card: Card, run: [Beam], cards: [Card]) {
   <div>
     for beam in run {
       <DrawingRow>
-        view label() { <a href="/projects/{@project_id}/beams/{beam.id}">{beam.spec.name}</a> }
-        <BeamDrawing project_id={@project_id} beam={beam} span={@span} others={waiting_marks(cards, beam.id)}>
+        view label() {
+          <a href="/projects/{@project_id}/beams/{beam.id}">{beam.spec.name}</a>
+        }
+        <BeamDrawing
+          project_id={@project_id}
+          beam={beam}
+          span={@span}
+          others={waiting_marks(cards, beam.id)}
+        >
           <CenterLine position={card.plan.hole.position} height={beam.spec.height}/>
         </BeamDrawing>
       </DrawingRow>

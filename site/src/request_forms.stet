@@ -1,0 +1,133 @@
+// The screens where an installer asks for holes or changes a request. They check the hole as it's
+// typed, and the server checks it again when it's sent.
+import editing { Draft }
+import icons { Icon }
+import router
+import ../../share/fit
+import ../../share/lifecycle { Plan }
+import ../../share/problems
+import ../../share/suggest
+import ../../share/timber { Beam, Millimeters, Opening }
+import ../../src/beams
+import ../../src/board { Card }
+import ../../src/projects
+import ../../src/requests
+import ./beam_picker { BeamPicker }
+import ./layout { Field, MeasureField, Shell }
+import ./project_bar { ProjectBar }
+import ./request_parts { Problems }
+
+view NewRequestScreen(project_id: Text) at "/projects/{project_id}/requests/new" in Shell {
+  live project = await Server.projects.one(project_id)
+  live all_beams = await Server.beams.list(project_id)
+  live cards = await Server.board.cards(project_id)
+  var draft = Draft<Plan>.blank()
+
+  <ProjectBar project={@project}/>
+  <h1>"Ask for holes"</h1>
+  <form
+    edits={edit @draft}
+    key={project_id}
+    on.submit={
+      number = await Server.requests.send(project_id, form)
+      form.reset()
+      router.push("/projects/{project_id}/requests/{number}")
+    }
+  >
+    <PlanEditor project_id={project_id} plan={edit @draft} all_beams={@all_beams} cards={@cards}>
+      <button class="primary">"Send request"</button>
+      <button type="button" on.click={router.push("/projects/{project_id}/requests")}>
+        "Cancel"
+      </button>
+    </PlanEditor>
+  </form>
+}
+
+view EditRequestScreen(
+  project_id: Text,
+  number: Int,
+) at "/projects/{project_id}/requests/{number}/edit" in Shell {
+  live project = await Server.projects.one(project_id)
+  live card = await Server.board.card(project_id, number)
+  live all_beams = await Server.beams.list(project_id)
+  live cards = await Server.board.cards(project_id)
+  live others = @cards.filter(other => other.number != number)
+  var draft = Draft.of(@card.plan)
+
+  <ProjectBar project={@project}/>
+  <h1>"Change #{number}"</h1>
+  <form
+    edits={edit @draft}
+    key={number}
+    on.submit={
+      await Server.requests.revise(project_id, number, form)
+      router.push("/projects/{project_id}/requests/{number}")
+    }
+  >
+    <PlanEditor project_id={project_id} plan={edit @draft} all_beams={@all_beams} cards={@others}>
+      <button class="primary">"Send again"</button>
+      <button type="button" on.click={router.push("/projects/{project_id}/requests/{number}")}>
+        "Cancel"
+      </button>
+    </PlanEditor>
+  </form>
+}
+
+// `children` are the form's buttons.
+view PlanEditor(
+  project_id: Str,
+  edit plan: Draft<Plan>,
+  all_beams: [Beam],
+  cards: [Card],
+  children: view(),
+) {
+  live chosen = all_beams.filter(beam => @plan.beam_ids.any(id => id.value() == beam.id))
+
+  // A beam that the lead has just removed has no box left to untick.
+  task drop_removed_beams {
+    restart on @chosen
+
+    @plan.beam_ids.retain(id => all_beams.any(beam => id.value() == beam.id))
+  }
+
+  <div class="plan">
+    <div class="card stack panel">
+      <Field label="What it's for" placeholder="Kitchen drain" value={edit @plan.purpose} required/>
+      <div class="pair">
+        <MeasureField label="Diameter" value={edit @plan.hole.width}/>
+        <MeasureField label="Position" value={edit @plan.hole.position}/>
+      </div>
+      <div class="stack verdict" role="status">
+        if @plan.hole.value() is some(hole) and not @chosen.is_empty() {
+          <LiveCheck chosen={@chosen} hole={hole} on.move={@plan.hole.position.set(value)}/>
+        } else {
+          <p class="muted">
+            "Tick the beams. Then click in the drawing, or type the distance from the marked end to the hole's center."
+          </p>
+        }
+      </div>
+      <div class="row">children()</div>
+    </div>
+    <BeamPicker
+      project_id={project_id}
+      plan={edit @plan}
+      all_beams={all_beams}
+      chosen={@chosen}
+      cards={cards}
+    />
+  </div>
+}
+
+view LiveCheck(chosen: [Beam], hole: Opening, on.move: Millimeters) {
+  if fit.passes(chosen, hole) {
+    <p class="finding success">
+      <Icon name={icons.circle_check}/>"Passes in {chosen.size.with_noun("beam", "beams")}."
+    </p>
+  } else {
+    nearest = suggest.nearest(chosen, hole)
+    <Problems problems={problems.explain(chosen, hole)} nearest={nearest}/>
+    if nearest is some(position) {
+      <button type="button" on.click={on.move(position)}>"Use {position} mm"</button>
+    }
+  }
+}

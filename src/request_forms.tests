@@ -1,0 +1,108 @@
+import calls { Seen }
+import test_tabs { BrowserTab, css }
+import server/scenarios { wait }
+import ../share/fit { opening }
+import ./beams
+import ./board
+import ./main { play }
+import ./workshop { Workshop, beam_named, busy_workshop, card, open_workshop }
+
+with scenarios, test_tabs
+
+fn fill_in(shop: Workshop, diameter: Str, position: Str, beam_names: [Str]) -> BrowserTab {
+  tab = shop.elke.open_tab("/projects/{shop.id}/requests")
+  tab.click("Ask for holes")
+  tab.type("What it's for", "Cooker")
+  tab.type("Diameter", diameter)
+  tab.type("Position", position)
+  for name in beam_names { tab.click(name) }
+
+  tab
+}
+
+test "a clash is explained as it's typed, and the offered position can be sent" {
+  play(() => {
+    tab = fill_in(busy_workshop(), "41", "2950", ["B3"])
+    expect tab.texts(css(".finding")) == ["Passes in 1 beam."]
+    tab.click("Tick all of Ceiling")
+    expect tab.texts(css(".finding")) == [
+      "B1, B2: runs into cut plumbing hole #3, and has to stay 200 mm from it.",
+      "The nearest position that passes is 2739 mm.",
+    ]
+    expect tab.count(css(".proposed")) == 3 and tab.count(css(".failing")) == 2
+    tab.click("Send request")
+    expect tab.has_text(css("form"), "That hole doesn't pass.")
+
+    tab.click("Use 2739 mm")
+    tab.click("Send request")
+    expect tab.is_visible("#8 Cooker") and tab.is_visible("Ø 41 at 2739 mm · Electrical · elke")
+    expect tab.texts(css(".row-label a")) == ["B1", "B2", "B3"]
+  })
+}
+
+test "the green stretches are where the hole passes in all of the ticked beams" {
+  play(() => {
+    tab = fill_in(busy_workshop(), "40", "", ["B1", "B3"])
+    expect tab.count(css(".free")) == 6
+    for (first, last) in [(320, 750), (1250, 2740), (3260, 3680)] {
+      expect tab.count(css(".free[x='{first}'][width='{last - first}']")) == 2
+    }
+  })
+}
+
+test "clicking in the drawing ticks the beam and places the hole" {
+  play(() => {
+    tab = fill_in(open_workshop(), "40", "", [])
+    tab.click(css(".pointer-area:has([aria-label='Drawing of B2']) .target"))
+    expect tab.value("Position") == "2000" and tab.is_checked("B2") and not tab.is_checked("B1")
+  })
+}
+
+test "mistakes are explained" {
+  play(() => {
+    tab = fill_in(open_workshop(), "0", "2000", [])
+    tab.click("Send request")
+    expect tab.has_text(css("form"), "Enter whole millimeters, from 1 to 30000.")
+    expect tab.has_text(css("form"), "Choose from 1 to 100 beams.")
+    tab.type("Diameter", "81")
+    tab.click("B1")
+    expect tab.texts(css(".finding"))
+      == ["B1: Ø 81 mm is over the limit of 80 mm.", "No position passes at this diameter."]
+  })
+}
+
+test "a request is sent once, whatever the network does" {
+  play(() => {
+    shop = open_workshop()
+    tab = fill_in(shop, "20", "2000", ["B1"])
+    tab.set_network(each(:lost_request(1), :lost_reply(1), :repeat(5s)))
+    tab.click("Send request")
+    wait(45s)
+    expect shop.lead.send(Server.board.cards(shop.id)).size == 1
+  })
+}
+
+test "a ticked beam that's removed meanwhile drops out of the form" {
+  play(() => {
+    shop = open_workshop()
+    tab = fill_in(shop, "20", "2000", ["B1", "B2"])
+    shop.lead.send(Server.beams.remove(shop.id, Seen.of(beam_named(shop, "B2"))))
+    wait(15s)
+    tab.click("Send request")
+    expect card(shop, 1).beam_names == ["B1"]
+  })
+}
+
+test "a declined request is changed and sent again" {
+  play(() => {
+    shop = busy_workshop()
+    tab = shop.elke.open_tab("/projects/{shop.id}/requests")
+    tab.click("Change #6")
+    tab.type("Position", "3400")
+    tab.click("B3")
+    tab.click("Send again")
+    changed = card(shop, 6)
+    expect changed.status is :waiting and changed.plan.hole == opening(3400, 20)
+    expect changed.beam_names == ["B2", "B3"]
+  })
+}
