@@ -54,3 +54,21 @@ test "a beam's screen gives the timber that's left beside each hole" {
     ]
   })
 }
+
+test "the cutting list has the approved holes that aren't cut, along each beam" {
+  play(() => {
+    shop = busy_workshop()
+    tab = shop.lead.open_tab("/projects/{shop.id}/cutting")
+    expect tab.has_text(css("hgroup"), "3 holes to cut")
+    expect tab.texts(css("tbody td"))
+        .filter(text => text != "")
+        .chunks(6)
+        .list()
+        .map(row => row.join(" | "))
+      == [
+        "B1 | Ceiling | Plumbing | #1 | 1000 | Ø 60",
+        "B2 | Ceiling | Electrical | #7 | 500 | Ø 30",
+        "B2 | Ceiling | Plumbing | #1 | 1000 | Ø 60",
+      ]
+  })
+}

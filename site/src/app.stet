@@ -9,6 +9,7 @@ import ./beam_screen
 import ./beams_screen
 import ./board_screen
 import ./crew_screen
+import ./cutting_screen
 import ./people_screen
 import ./projects_screen
 import ./request_forms

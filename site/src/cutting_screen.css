@@ -1,0 +1,2 @@
+@media screen { .cuts { max-height: 70vh } }
+@media print { button { display: none } }

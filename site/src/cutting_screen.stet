@@ -1,0 +1,54 @@
+// The holes that are approved and not yet cut, beam by beam, for the workshop floor.
+import fields
+import icons { Icon }
+import extra/data_table
+import ../../share/timber { Beam }
+import ../../src/beams
+import ../../src/projects
+import ./layout { Shell }
+import ./project_bar { ProjectBar }
+
+data Cut { beam: Text, assembly: Text, position: Int, diameter: Int, number: Int, trade: Text }
+
+Cut is fields.Fields
+
+view CuttingScreen(project_id: Text) at "/projects/{project_id}/cutting" in Shell {
+  live project = await Server.projects.one(project_id)
+  live all_beams = await Server.beams.list(project_id)
+  live cuts = @all_beams.flat_map(beam => cuts_in(beam))
+  live columns = [
+    data_table.column("beam", "Beam"),
+    data_table.column("assembly", "Assembly", filter: true),
+    data_table.column("trade", "Trade"),
+    data_table.column("number", "Request"),
+    data_table.column("position", "Center (mm)"),
+    data_table.column("diameter", "Diameter (mm)"),
+  ]
+  live table = data_table.table(@cuts, cut => "{cut.number} {cut.beam}", @columns, is_paged: false)
+
+  <ProjectBar project={@project}/>
+  <header>
+    <hgroup>
+      <h1>"Cutting list"</h1>
+      <p>"{@cuts.size.with_noun("hole", "holes")} to cut, at mid-height, measured from the marked end."</p>
+    </hgroup>
+    <button on.click={Window.print()}><Icon name={icons.printer}/>"Print"</button>
+  </header>
+  <data_table.Toolbar table={@table}/>
+  <data_table.Table table={@table} label="Holes to cut" empty="Approved holes are listed here until they're cut." class="cuts">
+    view cell(cut, field) {
+      match field {
+        "number" => <a href="/projects/{project_id}/requests/{cut.number}">"#{cut.number}"</a>
+        "position" => <strong>{cut.position}</strong>
+        "diameter" => <strong>"Ø {cut.diameter}"</strong>
+        else => "{@table.cell_text(cut, field)}"
+      }
+    }
+  </data_table.Table>
+}
+
+fn cuts_in(beam: Beam) -> List<Cut> {
+  beam.holes.filter(hole => not hole.is_cut).sorted_by(hole => hole.opening.position).map(hole => Cut {
+    beam: beam.spec.name, assembly: beam.spec.assembly, position: hole.opening.position, diameter: hole.opening.width, number: hole.number, trade: hole.trade.label,
+  })
+}
