@@ -16,8 +16,22 @@ fn shown(db: State, viewer: Viewer) -> Project {
   }
 }
 
-export query list(user: User, db: State) -> List<Project> {
-  db.viewers(user).map(viewer => shown(db, viewer))
+// A project, and how many of its requests are at each stage.
+pub data Summary { key id: Text, name: Name, waiting: Int, approved: Int, cut: Int }
+
+export query list(user: User, db: State) -> List<Summary> {
+  db.viewers(user).map(viewer => summary(db, viewer))
+}
+
+fn summary(db: State, viewer: Viewer) -> Summary {
+  statuses = db.requests_of(viewer).map(((_, request)) => request.status)
+  Summary {
+    id: viewer.project_id,
+    name: db.project(viewer).name,
+    waiting: statuses.count(status => status is :waiting),
+    approved: statuses.count(status => status is :approved),
+    cut: statuses.count(status => status.is_cut()),
+  }
 }
 
 export query one(user: User, db: State, id: Text) -> Project { shown(db, db.viewer(user, id)) }

@@ -1,6 +1,7 @@
 // The first screen, which lists the projects that this person may open.
+import router
 import ../../src/account
-import ../../src/projects { Project }
+import ../../src/projects { Summary }
 import ./layout { Empty, Shell }
 
 view ProjectsScreen() at "/" in Shell {
@@ -29,8 +30,9 @@ view NewProjectForm() {
   <form
     class="row"
     on.submit={
-      _ = await Server.projects.add(form)
+      id = await Server.projects.add(form)
       form.reset()
+      router.push("/projects/{id}/beams")
     }
   >
     <div>
@@ -40,6 +42,13 @@ view NewProjectForm() {
   </form>
 }
 
-view ProjectCard(project: Project) {
-  <a class="card stack project" href="/projects/{project.id}/requests"><h2>{project.name}</h2></a>
+view ProjectCard(project: Summary) {
+  <a class="card stack project" href="/projects/{project.id}/requests">
+    <h2>{project.name}</h2>
+    <div class="row">
+      <span class="badge" class.warning={project.waiting > 0}>"{project.waiting} waiting"</span>
+      <span class="badge" class.success={project.approved > 0}>"{project.approved} approved"</span>
+      <span class="badge">"{project.cut} cut"</span>
+    </div>
+  </a>
 }
