@@ -16,8 +16,11 @@
 .short-form { max-width: 28rem }
 .fields { display: grid; align-items: start; gap: 1rem; grid-template-columns: repeat(auto-fill, minmax(min(12rem, 45%), 1fr)) }
 .fields > button { place-self: end start }
-.sheet-of-paper { width: 100%; padding: 2.5rem 1.5rem 4rem }
+.full-form { max-width: none }
+.unit { padding-inline: 0.2rem 0.5rem; color: var(--muted-foreground) }
+[role=combobox] { width: 100% }
 
+.verdict { --gap: 0.5rem }
 .finding { display: flex; gap: 0.4rem; font-size: 0.9rem }
 .finding svg { flex: none; margin-top: 0.15rem }
 .steps { --gap: 0.3rem }

@@ -21,6 +21,7 @@ test "an assembly's beams are drawn to one scale, with their joints" {
       == ["Ceiling", "B1", "B2", "B3", "B4", "Roof", "A1"]
     expect tab.attribute(css("[aria-label='Drawing of B1']"), "viewBox") == "0 0 5000 240"
     expect tab.attribute(css("[aria-label='Drawing of B1'] .timber"), "width") == "4000"
+    expect tab.attribute(css("[aria-label='Drawing of B1'] .end-zone[x]"), "x") == "3700"
     expect tab.attribute(css("svg .joint"), "x") == "1940"
     expect tab.texts(css(".ruler span"))[..6] == ["0", "1000", "2000", "3000", "4000", "5000"]
   })

@@ -16,6 +16,7 @@ view NewBeamsScreen(project_id: Text) at "/projects/{project_id}/beams/new" in S
   <ProjectBar project={@project}/>
   <h1>"Add beams"</h1>
   <form
+    class="full-form"
     edits={edit @draft}
     key={project_id}
     on.submit={
@@ -51,6 +52,7 @@ view EditBeamScreen(
   <ProjectBar project={@project}/>
   <h1>"Edit {@beam.spec.name}"</h1>
   <form
+    class="full-form"
     edits={edit @draft}
     key={id}
     on.submit={

@@ -26,7 +26,9 @@ view BeamScreen(project_id: Text, id: Text) at "/projects/{project_id}/beams/{id
   <header>
     <hgroup><h1>{@beam.spec.name}</h1><p>{@beam.spec.assembly}</p></hgroup>
     if @project.is_lead {
-      <RemoveButton project_id={project_id} beam={@beam}/>
+      if not @cards.any(card => card.plan.beam_ids.has(id)) {
+        <RemoveButton project_id={project_id} beam={@beam}/>
+      }
       <a class="button" href="/projects/{project_id}/beams/{id}/edit">"Edit"</a>
     }
   </header>
@@ -36,17 +38,19 @@ view BeamScreen(project_id: Text, id: Text) at "/projects/{project_id}/beams/{id
     <div><dt>"Distance from the ends"</dt><dd>"{@limits.end_distance} mm"</dd></div>
     <div><dt>"Spacing"</dt><dd>"{@limits.spacing} mm"</dd></div>
   </dl>
-  <Zoomable label="{@beam.spec.name}, to zoom in on">
-    <div class="sheet-of-paper">
-      <BeamDrawing
-        project_id={project_id}
-        beam={@beam}
-        span={@span}
-        others={waiting_marks(@cards, id)}
-      />
-      <Ruler span={@span}/>
-    </div>
-  </Zoomable>
+  <div class="card frame">
+    <Zoomable label="{@beam.spec.name}, to zoom in on">
+      <div class="paper">
+        <BeamDrawing
+          project_id={project_id}
+          beam={@beam}
+          span={@span}
+          others={waiting_marks(@cards, id)}
+        />
+        <Ruler span={@span}/>
+      </div>
+    </Zoomable>
+  </div>
   <Legend/>
   <OpeningsTable beam={@beam}/>
 }

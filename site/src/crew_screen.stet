@@ -79,7 +79,13 @@ view AddInstallerForm(project_id: Text) {
     <h2>"Add an installer"</h2>
     <label>
       "Person"
-      <SearchableSelect name="person_id" options={@options} on.search={@search = value} required/>
+      <SearchableSelect
+        name="person_id"
+        placeholder="Name or email"
+        options={@options}
+        on.search={@search = value}
+        required
+      />
     </label>
     <label>
       "Trade"

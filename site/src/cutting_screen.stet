@@ -30,12 +30,19 @@ view CuttingScreen(project_id: Text) at "/projects/{project_id}/cutting" in Shel
   <header>
     <hgroup>
       <h1>"Cutting list"</h1>
-      <p>"{@cuts.size.with_noun("hole", "holes")} to cut, at mid-height, measured from the marked end."</p>
+      <p>
+        "{@cuts.size.with_noun("hole", "holes")} to cut, at mid-height, measured from the marked end."
+      </p>
     </hgroup>
     <button on.click={Window.print()}><Icon name={icons.printer}/>"Print"</button>
   </header>
   <data_table.Toolbar table={@table}/>
-  <data_table.Table table={@table} label="Holes to cut" empty="Approved holes are listed here until they're cut." class="cuts">
+  <data_table.Table
+    table={@table}
+    label="Holes to cut"
+    empty="Approved holes are listed here until they're cut."
+    class="cuts"
+  >
     view cell(cut, field) {
       match field {
         "number" => <a href="/projects/{project_id}/requests/{cut.number}">"#{cut.number}"</a>
@@ -48,7 +55,15 @@ view CuttingScreen(project_id: Text) at "/projects/{project_id}/cutting" in Shel
 }
 
 fn cuts_in(beam: Beam) -> List<Cut> {
-  beam.holes.filter(hole => not hole.is_cut).sorted_by(hole => hole.opening.position).map(hole => Cut {
-    beam: beam.spec.name, assembly: beam.spec.assembly, position: hole.opening.position, diameter: hole.opening.width, number: hole.number, trade: hole.trade.label,
-  })
+  beam.holes
+    .filter(hole => not hole.is_cut)
+    .sorted_by(hole => hole.opening.position)
+    .map(hole => Cut {
+      beam: beam.spec.name,
+      assembly: beam.spec.assembly,
+      position: hole.opening.position,
+      diameter: hole.opening.width,
+      number: hole.number,
+      trade: hole.trade.label,
+    })
 }

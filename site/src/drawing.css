@@ -1,12 +1,13 @@
 svg { display: block; width: 100%; height: auto; overflow: visible }
 rect, circle, line { vector-effect: non-scaling-stroke }
 .timber { fill: var(--timber); stroke: var(--timber-edge) }
+.end-zone { --trade: color-mix(in srgb, var(--timber-edge) 35%, var(--timber)); fill: var(--timber-edge); fill-opacity: 0.35 }
 .joint { --trade: var(--joint); fill: var(--joint) }
 .center-line { stroke: var(--foreground); stroke-dasharray: 6 2 1 2 }
 
 /* A hole's color is its trade's, and it fills in as it goes from waiting to cut. */
-.waiting { --fill: transparent }
-.blocked { --trade: var(--destructive); --fill: transparent }
+.waiting { --fill: var(--background) }
+.blocked { --trade: var(--destructive); --fill: var(--background) }
 .approved { --fill: color-mix(in srgb, var(--trade) 18%, var(--background)) }
 .cut { --fill: var(--trade) }
 
@@ -20,7 +21,7 @@ rect, circle, line { vector-effect: non-scaling-stroke }
 .tag:is(.waiting, .blocked) { border-style: dashed }
 .tag.cut { color: var(--background) }
 
-.drawing-row { display: grid; grid-template-columns: clamp(3.5rem, 12%, 6rem) minmax(0, 1fr); align-items: center; gap: 0.5rem; padding: 0.2rem 1rem 0.2rem 0; break-inside: avoid }
+.drawing-row { display: grid; grid-template-columns: clamp(4.5rem, 12%, 6rem) minmax(0, 1fr); align-items: center; gap: 0.5rem; padding: 0.3rem 0.5rem 0.3rem 0; break-inside: avoid }
 .row-label { padding-top: var(--tag-height); font-weight: 600; line-height: 1.15; overflow-wrap: anywhere }
 
 .ruler { position: relative; height: 1.5rem; margin-top: 0.5rem; border-top: 1px solid var(--input); color: var(--muted-foreground); font-size: 0.7rem }

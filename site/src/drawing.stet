@@ -32,12 +32,15 @@ pub view BeamDrawing(
   children: view(),
 ) {
   live height = beam.spec.height
+  live end_zone = min(beam.spec.limits.end_distance, beam.spec.length)
   live marks = (marks_in(beam) + others).sorted_by(mark => mark.opening.position)
 
   <div class="beam-drawing">
     <Tags project_id={project_id} marks={@marks} span={span}/>
     <svg viewBox="0 0 {span} {@height}" role="img" aria-label="Drawing of {beam.spec.name}">
       <rect class="timber" width={beam.spec.length} height={@height}/>
+      <rect class="end-zone" width={@end_zone} height={@height}/>
+      <rect class="end-zone" x={beam.spec.length - @end_zone} width={@end_zone} height={@height}/>
       for joint in beam.spec.joints { <JointShape joint={joint} height={@height}/> }
       for mark in @marks {
         <circle
@@ -120,5 +123,6 @@ pub view Legend() {
     <li><i class="tag approved"></i>"Approved"</li>
     <li><i class="tag cut"></i>"Cut"</li>
     <li><i class="swatch joint"></i>"Joint"</li>
+    <li><i class="swatch end-zone"></i>"Too near an end"</li>
   </ul>
 }

@@ -75,7 +75,8 @@ pub view MeasureField(label: Str, hint: Str = "", ...input) {
     <label>
       {label}
       <span class="input">
-        <input type="number" inputmode="numeric" aria-label={label} required .../>"mm"
+        <input type="number" inputmode="numeric" aria-label={label} required .../>
+        <span class="unit">"mm"</span>
       </span>
       if not hint.is_empty() { <small>{hint}</small> }
     </label>

@@ -12,7 +12,9 @@ pub view ProjectBar(project: Project) {
         <Icon name={icons.clipboard_list}/>"Requests"
       </SectionLink>
       <SectionLink project={project} section="beams"><Icon name={icons.ruler}/>"Beams"</SectionLink>
-      <SectionLink project={project} section="cutting"><Icon name={icons.drill}/>"Cutting list"</SectionLink>
+      <SectionLink project={project} section="cutting">
+        <Icon name={icons.drill}/>"Cutting list"
+      </SectionLink>
       <SectionLink project={project} section="crew">
         <Icon name={icons.hard_hat}/>"Crew"
       </SectionLink>

@@ -26,6 +26,7 @@ view NewRequestScreen(project_id: Text) at "/projects/{project_id}/requests/new"
   <ProjectBar project={@project}/>
   <h1>"Ask for holes"</h1>
   <form
+    class="full-form"
     edits={edit @draft}
     key={project_id}
     on.submit={
@@ -57,6 +58,7 @@ view EditRequestScreen(
   <ProjectBar project={@project}/>
   <h1>"Change #{number}"</h1>
   <form
+    class="full-form"
     edits={edit @draft}
     key={number}
     on.submit={
