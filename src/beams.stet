@@ -25,12 +25,9 @@ export mutation add(
   count: series.Count,
 ) {
   lead = db.actor(tx, project_id)
-  check_shape(beam)
   for text in series.names(beam.name, count) {
     name = Label.of(text) else fail calls.invalid("“{text}” is too long a name.", field: "name")
-    id = tx.new_id()
-    check_name_is_free(db, lead, id, name)
-    db.put_beam(lead, id, BeamSpec { ..beam, name })
+    save(edit db, lead, tx.new_id(), BeamSpec { ..copy beam, name })
   }
 }
 
@@ -44,13 +41,7 @@ export mutation update(
 ) -> BeamSpec {
   lead = db.actor(tx, project_id)
   beam = change.over(db.beam(lead, id).spec)
-  check_shape(beam)
-  check_name_is_free(db, lead, id, beam.name)
-  if not db.would_suit(lead, id, beam) {
-    fail calls.invalid(why_not(Beam { ..db.beam(lead, id), spec: beam }))
-  }
-
-  db.put_beam(lead, id, beam)
+  save(edit db, lead, id, beam)
   beam
 }
 
@@ -62,6 +53,16 @@ export mutation remove(_: Staff, edit db: State, edit tx: Tx, project_id: Text, 
   }
 
   db.remove_beam(lead, seen.value.id)
+}
+
+fn save(edit db: State, lead: Viewer, id: Str, beam: BeamSpec) {
+  check_shape(beam)
+  check_name_is_free(db, lead, id, beam.name)
+  if not db.would_suit(lead, id, beam) {
+    fail calls.invalid(why_not(Beam { ..db.beam(lead, id), spec: beam }))
+  }
+
+  db.put_beam(lead, id, beam)
 }
 
 // Explains the first hole that would stop passing in a changed beam.

@@ -77,14 +77,26 @@ pub State is saved_state.Stored {
       not request.status.holds_place() or after.has_room(key.0, key.1, request.plan)
     })
 
-    checks.guard_rule("an approved or cut hole passes in all of its beams", do_holes_pass)
+    kept_holes =
+      checks.keeps_rule("an approved or cut hole passes in all of its beams", do_holes_pass)
+    proved require kept_holes
 
     do_beams_suit = after.beams.all_changes(before.beams, (key, _, now) => {
       beam = now else return not after.is_named(key.0, key.1)
       after.suits_its_holes(key.0, key.1, beam.spec)
     })
 
-    checks.guard_rule("a beam isn't changed or removed from under its holes", do_beams_suit)
+    kept_beams =
+      checks.keeps_rule("a beam isn't changed or removed from under its holes", do_beams_suit)
+    proved require kept_beams
+
+    // A start compares the saved rows with an empty State. From there on, the two rules above are
+    // proved to keep all of the rows sound, though they only look at those that changed.
+    checks.guard_rule(
+      "all of the saved holes pass",
+      before.requests.size() > 0 or after.do_all_holes_pass(),
+    )
+    proved require if before.is_sound() and checks.have_passed() { after.is_sound() }
   }
 }
 

@@ -3,6 +3,7 @@
 part access
 part clearance
 part rules
+part soundness
 
 import calls
 import extra/text_order

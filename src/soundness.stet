@@ -1,0 +1,50 @@
+// The proof that testing the rows which changed keeps all of the rows free of clashes.
+part of state
+
+// Every approved or cut hole passes in each of its beams, beside every other such hole.
+spec fn State.is_sound(self) -> Bool {
+  every project_id: Text {
+    every number: Int {
+      every beam_id: Text { @is_sound_at(project_id, number, beam_id) }
+    }
+  }
+}
+
+spec fn State.is_sound_at(self, project_id: Str, number: Int, beam_id: Str) -> Bool {
+  if @requests.row((project_id, number)) is some(request) and request.has_hole_in(beam_id) {
+    @beams.row((project_id, beam_id)) is some(beam)
+      and fits(@requests, project_id, number, request.plan.hole, beam_id, beam.spec)
+  }
+}
+
+fn State.do_all_holes_pass(self) -> Bool {
+  claim if result { @is_sound() }
+
+  for row in @requests.all() {
+    ((project_id, number), request) = (row.key(), row.value())
+    if request.status.holds_place() and not @has_room(project_id, number, request.plan) {
+      return false
+    }
+  }
+
+  true
+}
+
+pub proof fn a_new_server_is_sound() { claim State {}.is_sound() }
+
+// The harm that all this prevents, in words that share no function with the checks.
+pub proof fn no_two_holes_clash(db: State, project_id: Text, beam_id: Text, left: Int, right: Int) {
+  require db.is_sound() and left != right
+  claim if db.requests.row((project_id, left)) is some(a)
+      and db.requests.row((project_id, right)) is some(b)
+      and a.status is :approved | :cut | :withdrawn_after_cut
+      and b.status is :approved | :cut | :withdrawn_after_cut
+      and a.plan.beam_ids.has(beam_id)
+      and b.plan.beam_ids.has(beam_id)
+      and a.plan.hole.position <= b.plan.hole.position {
+    db.beams.row((project_id, beam_id)) is some(beam)
+      and (2 * b.plan.hole.position - b.plan.hole.width)
+          - (2 * a.plan.hole.position + a.plan.hole.width)
+        >= 2 * beam.spec.limits.spacing
+  }
+}
