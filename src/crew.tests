@@ -1,7 +1,7 @@
 import test_tabs { css, role }
 import server/scenarios
 import ./main { play }
-import ./people { invited }
+import ./people { id_of, invited }
 import ./projects
 import ./workshop { open_workshop }
 
@@ -34,5 +34,18 @@ test "an installer can't change the crew" with scenarios, test_tabs {
       and e.kind is :forbidden
     expect shop.paul.send(Server.crew.add(shop.id, shop.paul_id, :electrical)) fails e
       and e.kind is :forbidden
+  })
+}
+
+test "someone whose invitation is deleted leaves the crew too" with scenarios {
+  play(() => {
+    shop = open_workshop()
+    shop.lead.send(Server.people.invite("nora", "nora@example.com", :installer))
+    nora_id = id_of(shop.lead, "nora")
+    shop.lead.send(Server.crew.add(shop.id, nora_id, :plumbing))
+    shop.lead.send(Server.people.withdraw(nora_id))
+    expect shop.lead.send(Server.crew.list(shop.id)).map(it => it.name) == ["elke", "paul"]
+    expect shop.lead.send(Server.crew.add(shop.id, nora_id, :plumbing)) fails e
+      and e.message == "That person no longer has an account."
   })
 }

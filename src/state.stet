@@ -73,6 +73,10 @@ pub fn State.take_off_crew(edit self, viewer: Viewer, person_id: Str) {
   @crew.remove((viewer.project_id, person_id))
 }
 
+pub fn State.take_off_every_crew(edit self, person_id: Str) {
+  for project_id in @projects.all().keys() { @crew.remove((project_id, person_id)) }
+}
+
 pub fn State.put_beam(edit self, viewer: Viewer, id: Str, take beam: BeamSpec) {
   @beams.put((viewer.project_id, id), SavedBeam { spec: beam })
 }
