@@ -12,6 +12,7 @@
 .plumbing { --trade: light-dark(#14619e, #7cc0f5) }
 .electrical { --trade: light-dark(#8334a8, #dba4f5) }
 
+.error-page { max-width: 36rem; margin-inline: auto; padding: 10vh 1rem }
 .account-link { text-decoration: none }
 .short-form { max-width: 28rem }
 .fields { display: grid; align-items: start; gap: 1rem; grid-template-columns: repeat(auto-fill, minmax(min(12rem, 45%), 1fr)) }
@@ -33,3 +34,5 @@
 .sign-in-again > .row { order: -1 }
 .sign-in-again::backdrop { background: var(--background) }
 fieldset[name=code] { display: contents }
+
+@media print { .shell > header { display: none } }

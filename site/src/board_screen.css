@@ -10,6 +10,7 @@ input[type=search] { flex: 0 1 15rem; width: auto; min-width: 0 }
 .count { margin-inline-start: 0.2rem; color: var(--muted-foreground); font-weight: 400 }
 
 .request { display: grid; gap: 0.5rem; padding: 0.8rem 0.9rem; overflow-wrap: anywhere }
+.request > div { margin: 0 }
 .request h3 { font-size: 0.95rem }
 .request h3 a { color: inherit; text-decoration: none }
 .request h3 a:hover { text-decoration: underline }

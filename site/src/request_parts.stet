@@ -52,6 +52,11 @@ pub view Findings(card: Card) {
   if card.status is :declined {
     <p class="finding"><Icon name={icons.message_square}/>{card.note}</p>
   }
+  if card.status is :withdrawn_after_approval {
+    <p class="finding muted">
+      <Icon name={icons.info}/>"If it had been drilled already, the lead should mark it as cut."
+    </p>
+  }
   if card.status is :withdrawn_after_cut {
     <p class="finding muted">
       <Icon name={icons.info}/>"Withdrawn, but its holes stay in every check."

@@ -8,6 +8,12 @@ pub view SignInForm() {
   var is_joining = false
 
   <div class="card stack sign-in">
+    <svg class="emblem" viewBox="0 0 340 56" aria-hidden="true">
+      <rect x="1" y="1" width="338" height="54" rx="2"/>
+      <circle class="plumbing" cx="85" cy="28" r="14"/>
+      <circle class="electrical" cx="180" cy="28" r="6"/>
+      <circle class="plumbing" cx="260" cy="28" r="9"/>
+    </svg>
     <hgroup>
       <h1>"Holes in Timber Beams"</h1>
       <p>
