@@ -34,3 +34,9 @@ Holes:
 - Of two positions that are equally near, the one nearer the marked end is offered.
 - A request that doesn't pass can't be sent. One that's waiting holds no place, so it can stop passing when another is approved.
 - A project's beams have different names, whatever their case. Up to 50 identical ones are added at once, all or none. A beam's largest hole has to be smaller than its height.
+- A beam that any request names, even a withdrawn one, can be edited but not removed.
+- A request goes through at most 100 beams. Clicking in the drawing places it to the nearest 10 mm, and typing to the millimeter.
+- Declining takes a reason. The author can then change the request and send it again. A withdrawal is final, and no request is ever deleted.
+- A decision is refused if the request has changed since the person saw it.
+- Someone who is taken off a crew leaves their requests and holes behind. The lead can still decide on them.
+- A lead who puts themselves on a crew can ask for holes, and approve their own.
