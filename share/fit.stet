@@ -23,7 +23,7 @@ pub fn passes_in(beam: Beam, hole: Opening) -> Bool {
 
 pub fn passes(beams: [Beam], hole: Opening) -> Bool { beams.all(beam => passes_in(beam, hole)) }
 
-// ## The harm that these tests prevent
+// ## The harm that these checks prevent
 
 // Whether an opening takes the timber at a point, which is given in half millimeters.
 spec fn removes(opening: Opening, point: Int) -> Bool {
@@ -48,4 +48,11 @@ pub proof fn ends_stay_whole(beam: BeamSpec, hole: Opening, point: Int) {
   claim if keeps_limits(beam, hole) and removes(hole, point) {
     2 * beam.limits.end_distance <= point <= 2 * (beam.length - beam.limits.end_distance)
   }
+}
+
+// No hole is over the size limit, or has less than the spacing between it and a joint.
+pub proof fn size_and_joints_count(beam: BeamSpec, hole: Opening) {
+  require keeps_limits(beam, hole)
+  claim hole.width <= beam.limits.max_diameter
+  claim every joint in beam.joints { are_apart(joint.opening, hole, beam.limits.spacing) }
 }
