@@ -91,3 +91,12 @@ test "the lead declines, takes back and cuts, and an installer withdraws" {
       == ["Waiting 2", "Declined 2", "Approved 0", "Cut 2", "Withdrawn 1"]
   })
 }
+
+test "a withdrawn or declined request is nobody's rival" {
+  play(() => {
+    shop = busy_workshop()
+    number = ask(shop, shop.paul, opening(each(2500, 3500), 20), ["B2"])
+    tab = shop.lead.open_tab("/projects/{shop.id}/requests")
+    expect findings(tab, number) == ["Passes in every beam."]
+  })
+}

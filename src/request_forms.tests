@@ -93,6 +93,14 @@ test "a ticked beam that's removed meanwhile drops out of the form" {
   })
 }
 
+test "a request that is being changed is drawn once" {
+  play(() => {
+    shop = busy_workshop()
+    tab = shop.elke.open_tab("/projects/{shop.id}/requests/2/edit")
+    expect tab.count(css(".proposed[cx='1100']")) == 2 and not tab.texts(css(".tags a")).has("2")
+  })
+}
+
 test "a declined request is changed and sent again" {
   play(() => {
     shop = busy_workshop()

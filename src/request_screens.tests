@@ -72,3 +72,20 @@ test "the cutting list has the approved holes that aren't cut, along each beam" 
       ]
   })
 }
+
+test "a hole's tag, its center line and the ruler all line up with it" {
+  play(() => {
+    shop = busy_workshop()
+    tab = shop.paul.open_tab("/projects/{shop.id}/requests/3")
+    hole = middle_of(tab, css("circle.cut"))
+    for target in [css(".tags .cut"), css(".center-line"), css(".ruler span", text: "3000")] {
+      expect (middle_of(tab, target) - hole).abs() < 1.0
+    }
+  })
+}
+
+// How far across the window the first match is centered, in pixels.
+fn middle_of(tab: BrowserTab, target: Str) -> F64 {
+  box = copy tab.bounding_boxes(target)[0]
+  box.x + box.width / 2.0
+}
