@@ -33,16 +33,14 @@ pub State is saved_state.Stored {
     kept_own = tx.keeps_rule("a request is sent by one of the crew, and stays theirs", is_own)
     proved require kept_own
 
-    is_decided_by_lead = requests.all_changes(before.requests, (_, was, now) => {
-      (some(earlier), some(later)) = (was, now) else return true
+    is_decided_by_lead = all_edits(before, after, (earlier, later) => {
       is_lead or not is_decision(earlier.status, later.status)
     })
 
     kept_decisions = tx.keeps_rule("only a lead decides on a request", is_decided_by_lead)
     proved require kept_decisions
 
-    is_changed_by_author = requests.all_changes(before.requests, (_, was, now) => {
-      (some(earlier), some(later)) = (was, now) else return true
+    is_changed_by_author = all_edits(before, after, (earlier, later) => {
       earlier.author_id == tx.user_id
         or (later.plan == earlier.plan
           and later.status.is_withdrawn() == earlier.status.is_withdrawn())
@@ -52,10 +50,8 @@ pub State is saved_state.Stored {
       tx.keeps_rule("only its author changes or withdraws a request", is_changed_by_author)
     proved require kept_authors
 
-    is_as_approved = requests.all_changes(before.requests, (_, was, now) => {
-      (some(earlier), some(later)) = (was, now) else return true
-      follows_approval(earlier, later)
-    })
+    is_as_approved =
+      all_edits(before, after, (earlier, later) => { follows_approval(earlier, later) })
 
     kept_approvals = tx.keeps_rule("what was approved is what gets cut", is_as_approved)
     proved require kept_approvals
@@ -68,6 +64,25 @@ pub State is saved_state.Stored {
 
     kept_cuts = tx.keeps_rule("a hole that's been cut stays", do_cuts_stay)
     proved require kept_cuts
+
+    stays_withdrawn = all_edits(before, after, (earlier, later) => {
+      not earlier.status.is_withdrawn()
+        or (later.status.is_withdrawn() and later.plan == earlier.plan)
+    })
+
+    kept_withdrawals = tx.keeps_rule("a withdrawal is final", stays_withdrawn)
+    proved require kept_withdrawals
+
+    // The workshop may have drilled it already, so it has to be possible to mark it as cut.
+    is_approval_kept = all_edits(before, after, (earlier, later) => {
+      not was_approved(earlier.status)
+        or was_approved(later.status)
+        or (is_lead and earlier.status is :approved and later.status is :waiting)
+    })
+
+    kept_drilled =
+      tx.keeps_rule("an approval is remembered unless a lead takes it back", is_approval_kept)
+    proved require kept_drilled
   }
 
   // A hole can stop passing through a change to a request or to a beam, so each has a rule.
@@ -98,6 +113,14 @@ pub State is saved_state.Stored {
     )
     proved require if before.is_sound() and checks.have_passed() { after.is_sound() }
   }
+}
+
+// Tests each request that was there before, and has been edited.
+fn all_edits(before: State, after: State, rule: fn(Request, Request) -> Bool) -> Bool {
+  after.requests.all_changes(before.requests, (_, was, now) => {
+    (some(earlier), some(later)) = (was, now) else return true
+    rule(earlier, later)
+  })
 }
 
 // These two don't use `Status.after`, so that a mistake in that table can't loosen them.

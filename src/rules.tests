@@ -46,12 +46,23 @@ fn may_move(user_id: Str, number: Int) -> Bool {
 }
 
 fn is_allowed(user_id: Str, make_edit: fn(edit State)) -> Bool {
+  broken_rule(sample_state(), user_id, make_edit) is none
+}
+
+// The first rule that an edit breaks.
+fn broken_rule(before: State, user_id: Str, make_edit: fn(edit State)) -> Text? {
   role = if user_id == "lead" { Role.lead } else { Role.installer }
-  before = sample_state()
   var after = copy before, tx = saved_state.fake_tx(user_id, Moment.epoch(), role.rank())
   make_edit(edit after)
   saved_state.run_rules(before, after, edit tx)
-  tx.broken_rule is none
+  (tx.broken_rule?.text()).map(line => copy Str(line))
+}
+
+// The same for an edit of number 1, once it has this status.
+fn broken_from(status: Status, user_id: Str, make_edit: fn(edit Request)) -> Text? {
+  var before = sample_state()
+  change(edit before, 1, it => { it.status = status })
+  broken_rule(before, user_id, db => change(edit db, 1, make_edit))
 }
 
 test "only a lead sets someone else's name" {
@@ -103,6 +114,21 @@ test "a hole that's been cut stays" {
   status = Status.all[each(0..7)]
   expect may_set("paul", 3, status) == (status is :cut | :withdrawn_after_cut)
   expect may_set("lead", 3, status) == (status is :cut)
+}
+
+test "a withdrawal is final" {
+  rule = "a withdrawal is final"
+  expect broken_from(:withdrawn, "paul", it => { it.status = :waiting }) == rule
+  expect broken_from(:withdrawn, "paul", it => { it.plan.hole.position += 1 }) == rule
+  expect broken_from(:withdrawn_after_approval, "paul", it => { it.status = :waiting }) == rule
+  expect broken_from(:withdrawn_after_cut, "paul", it => { it.status = :cut }) == rule
+}
+
+test "an approval is remembered unless a lead takes it back" {
+  rule = "an approval is remembered unless a lead takes it back"
+  status = each(Status.approved, Status.withdrawn_after_approval)
+  expect broken_from(status, "paul", it => { it.status = :withdrawn }) == rule
+  expect broken_from(:approved, "lead", it => { it.status = :declined }) == rule
 }
 
 test "an approved or cut hole passes in all of its beams" {
