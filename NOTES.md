@@ -18,7 +18,7 @@ Who may see and do what:
 - A visitor, or someone who has only just joined, sees no project.
 - Only someone on a project's crew asks for holes in it, in their own name and for their own trade.
 - Only a lead approves a request, declines it, takes an approval back or marks it as cut.
-- Only its author changes or withdraws a request.
+- Only its author changes a request, sends it again or withdraws it, and only while they're on the crew.
 
 Holes:
 - Two clashing requests are never both approved, whichever trades they're from.
@@ -39,4 +39,4 @@ Holes:
 - Declining takes a reason. The author can then change the request and send it again. A withdrawal is final, and no request is ever deleted.
 - A decision is refused if the request has changed since the person saw it.
 - Someone who is taken off a crew leaves their requests and holes behind. The lead can still decide on them.
-- A lead who puts themselves on a crew can ask for holes, and approve their own.
+- A lead who puts themselves on a crew can ask for holes, and approve their own. Once they're off it, they can only decide on those.

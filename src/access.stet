@@ -116,16 +116,19 @@ pub fn Viewer.own_trade(self) -> Trade {
   @trade else fail calls.forbidden("Only the project's crew can ask for holes.")
 }
 
-table refusal(step: Step, is_lead: Bool, is_author: Bool) -> Str? {
-  :send or :revise or :withdraw | _     | true  => none
-  :send or :revise or :withdraw | _     | false => "Only whoever sent a request can do that."
-  _                             | true  | _     => none
-  _                             | false | _     => "Only the workshop lead can do that."
+fn Viewer.refusal(self, request: Request, step: Step) -> Text? {
+  if step is :approve | :decline | :take_back | :mark_cut {
+    return if @is_lead { none } else { "Only the workshop lead can do that." }
+  }
+
+  if request.author_id != @user_id { return "Only whoever sent a request can do that." }
+
+  // A lead still sees a project after leaving its crew.
+  if @trade is none { "Only the project's crew can do that." } else { none }
 }
 
 pub fn Viewer.may_take(self, request: Request, step: Step) -> Bool {
-  refusal(step, @is_lead, request.author_id == @user_id) is none
-    and request.status.after(step) is not none
+  @refusal(request, step) is none and request.status.after(step) is not none
 }
 
 // Returns the request as it is after this step, or fails with the reason that it can't be taken.
@@ -138,9 +141,7 @@ pub fn Viewer.take_step(
 ) -> Request {
   claim succeeds == @may_take(old request, step)
 
-  if refusal(step, @is_lead, request.author_id == @user_id) is some(reason) {
-    fail calls.forbidden(reason)
-  }
+  if @refusal(request, step) is some(reason) { fail calls.forbidden(reason) }
 
   request.status = request.status.after(step) else fail calls.invalid(
     "That can't be done to a request that's {request.status.label.lower_ascii()}."

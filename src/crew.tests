@@ -1,9 +1,11 @@
 import test_tabs { css, role }
 import server/scenarios
+import ../share/fit { opening }
 import ./main { play }
 import ./people { id_of, invited }
 import ./projects
-import ./workshop { open_workshop }
+import ./requests
+import ./workshop { ask, card, open_workshop, seen }
 
 test "an installer sees a project just while they're on its crew" with scenarios, test_tabs {
   play(() => {
@@ -47,5 +49,24 @@ test "someone whose invitation is deleted leaves the crew too" with scenarios {
     expect shop.lead.send(Server.crew.list(shop.id)).map(it => it.name) == ["elke", "paul"]
     expect shop.lead.send(Server.crew.add(shop.id, nora_id, :plumbing)) fails e
       and e.message == "That person no longer has an account."
+  })
+}
+
+test "a lead who leaves the crew can still decide on their request, but not change it"
+    with scenarios {
+  play(() => {
+    shop = open_workshop()
+    lead_id = id_of(shop.lead, "lead")
+    shop.lead.send(Server.crew.add(shop.id, lead_id, :plumbing))
+    drain = ask(shop, shop.lead, opening(1000, 60), ["B1"])
+    shop.lead.send(Server.crew.remove(shop.id, lead_id))
+
+    version = seen(shop, drain)
+    for call in [Server.requests.move(version, 2000), Server.requests.withdraw(version)] {
+      expect shop.lead.send(call) fails e and e.message == "Only the project's crew can do that."
+    }
+
+    expect card(shop, drain).steps == [:approve, :decline]
+    shop.lead.send(Server.requests.approve(version))
   })
 }

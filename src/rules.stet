@@ -33,6 +33,15 @@ pub State is saved_state.Stored {
     kept_own = tx.keeps_rule("a request is sent by one of the crew, and stays theirs", is_own)
     proved require kept_own
 
+    // An author who has left the crew has left their requests behind, even if they're a lead.
+    is_from_crew = requests.all_changes(before.requests, (key, was, now) => {
+      (some(earlier), some(later)) = (was, now) else return true
+      before.crew.has((key.0, tx.user_id)) or (is_lead and not is_authors_step(earlier, later))
+    })
+
+    kept_crew = tx.keeps_rule("someone who isn't on the crew can only decide", is_from_crew)
+    proved require kept_crew
+
     is_decided_by_lead = all_edits(before, after, (earlier, later) => {
       is_lead or not is_decision(earlier.status, later.status)
     })
@@ -41,9 +50,7 @@ pub State is saved_state.Stored {
     proved require kept_decisions
 
     is_changed_by_author = all_edits(before, after, (earlier, later) => {
-      earlier.author_id == tx.user_id
-        or (later.plan == earlier.plan
-          and later.status.is_withdrawn() == earlier.status.is_withdrawn())
+      earlier.author_id == tx.user_id or not is_authors_step(earlier, later)
     })
 
     kept_authors =
@@ -123,11 +130,18 @@ fn all_edits(before: State, after: State, rule: fn(Request, Request) -> Bool) ->
   })
 }
 
-// These two don't use `Status.after`, so that a mistake in that table can't loosen them.
+// These don't use `Status.after`, so that a mistake in that table can't loosen them.
 fn is_decision(earlier: Status, later: Status) -> Bool {
   (later != earlier and later is :approved | :declined)
     or (earlier is :approved and later is :waiting)
     or later.is_cut() != earlier.is_cut()
+}
+
+// Whether a request has been changed, sent again or withdrawn.
+fn is_authors_step(earlier: Request, later: Request) -> Bool {
+  later.plan != earlier.plan
+    or (earlier.status is :declined and later.status != earlier.status)
+    or later.status.is_withdrawn() != earlier.status.is_withdrawn()
 }
 
 fn follows_approval(earlier: Request, later: Request) -> Bool {

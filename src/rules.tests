@@ -93,6 +93,20 @@ test "a request is sent by one of the crew, and stays theirs" {
   expect not is_allowed(each("paul", "lead"), db => db.requests.remove(("barn", 1)))
 }
 
+test "someone who isn't on the crew can only decide" {
+  rule = "someone who isn't on the crew can only decide"
+  var before = sample_state()
+  author = each("paul", "lead")
+  before.crew.remove(("barn", "paul"))
+  before.crew.put(("school", author), :plumbing)
+  change(edit before, 1, it => { it.author_id = author })
+  expect broken_rule(before, author, db => change(edit db, 1, it => { it.plan.hole.position += 1 }))
+    == rule
+  expect broken_rule(before, author, db => change(edit db, 1, it => { it.status = :withdrawn }))
+    == rule
+  expect broken_from(:declined, "nora", it => { it.status = :waiting }) == rule
+}
+
 test "only a lead decides on a request" {
   (number, status) =
     each((1, Status.approved), (1, Status.declined), (2, Status.waiting), (2, Status.cut))
@@ -102,6 +116,7 @@ test "only a lead decides on a request" {
 test "only its author changes or withdraws a request" {
   who = each("paul", "elke", "lead")
   expect may_set(who, 1, :withdrawn) == (who == "paul") and may_move(who, 1) == (who == "paul")
+  expect (broken_from(:declined, who, it => { it.status = :waiting }) is none) == (who == "paul")
 }
 
 test "what was approved is what gets cut" {
