@@ -90,6 +90,16 @@ pub State is saved_state.Stored {
     kept_drilled =
       tx.keeps_rule("an approval is remembered unless a lead takes it back", is_approval_kept)
     proved require kept_drilled
+
+    // A decision from a screen that's out of date is noticed by the history's length.
+    is_recorded = requests.all_changes(before.requests, (_, was, now) => {
+      later = now else return true
+      event = later.history.last() else return false
+      event.user_id == tx.user_id and event.at == tx.now and ends_history(event, was, later)
+    })
+
+    kept_history = tx.keeps_rule("each change is one step, added to the history", is_recorded)
+    proved require kept_history
   }
 
   // A hole can stop passing through a change to a request or to a beam, so each has a rule.
@@ -130,7 +140,16 @@ fn all_edits(before: State, after: State, rule: fn(Request, Request) -> Bool) ->
   })
 }
 
-// These don't use `Status.after`, so that a mistake in that table can't loosen them.
+// Whether this event is all that was added to a request's history, and says what happened to it.
+fn ends_history(event: Event, was: Request?, later: Request) -> Bool {
+  earlier = was else return later.history.size == 1 and event.step is :send
+  later.history.size == earlier.history.size + 1
+    and later.history[..earlier.history.size] == earlier.history
+    and earlier.status.after(event.step) == later.status
+    and (later.plan == earlier.plan or event.step is :revise)
+}
+
+// The rest don't use `Status.after`, so that a mistake in that table can't loosen them.
 fn is_decision(earlier: Status, later: Status) -> Bool {
   (later != earlier and later is :approved | :declined)
     or (earlier is :approved and later is :waiting)
@@ -140,7 +159,8 @@ fn is_decision(earlier: Status, later: Status) -> Bool {
 // Whether a request has been changed, sent again or withdrawn.
 fn is_authors_step(earlier: Request, later: Request) -> Bool {
   later.plan != earlier.plan
-    or (earlier.status is :declined and later.status != earlier.status)
+    or later.status == earlier.status
+    or earlier.status is :declined
     or later.status.is_withdrawn() != earlier.status.is_withdrawn()
 }
 

@@ -1,5 +1,5 @@
 // These tests break each rule on purpose. The mutations never do, so nothing else would notice if a
-// rule were weakened or removed.
+// rule were weakened or removed. The rules overlap, so each test names the one that has to refuse.
 import ../share/fit { joist, opening }
 
 // Paul has three requests through B1 and B2. Number 1 is waiting at 1000, 2 is approved at 2000,
@@ -22,7 +22,7 @@ fn sample_state() -> State {
     trade: :electrical,
     plan,
     status: :waiting,
-    history: [],
+    history: [event(:send, "elke")],
   })
 
   sample
@@ -30,23 +30,29 @@ fn sample_state() -> State {
 
 fn pauls(position: timber.Millimeters, status: Status) -> Request {
   plan = Plan { purpose: "Drain", hole: opening(position, 60), beam_ids: ["B1", "B2"] }
-  Request { author_id: "paul", trade: :plumbing, plan, status, history: [] }
+  Request { author_id: "paul", trade: :plumbing, plan, status, history: [event(:send, "paul")] }
+}
+
+fn event(step: Step, user_id: Str) -> Event { Event { step, user_id, at: Moment.epoch() } }
+
+// The sample, once number 1 has this status.
+fn sample_with(status: Status) -> State {
+  var sample = sample_state()
+  change(edit sample, 1, it => { it.status = status })
+  sample
 }
 
 fn change(edit db: State, number: Int, make_edit: fn(edit Request)) {
   expect db.requests.update(("barn", number), make_edit)
 }
 
-fn may_set(user_id: Str, number: Int, status: Status) -> Bool {
-  is_allowed(user_id, db => change(edit db, number, it => { it.status = status }))
-}
-
-fn may_move(user_id: Str, number: Int) -> Bool {
-  is_allowed(user_id, db => change(edit db, number, it => { it.plan.hole.position += 1 }))
-}
-
-fn is_allowed(user_id: Str, make_edit: fn(edit State)) -> Bool {
-  broken_rule(sample_state(), user_id, make_edit) is none
+// Gives a request any status, moves it by `shift`, and writes any step in its history.
+fn record(edit db: State, number: Int, user_id: Str, step: Step, status: Status, shift: Int = 0) {
+  change(edit db, number, it => {
+    it.status = status
+    it.plan.hole.position += shift
+    it.history.push(event(step, user_id))
+  })
 }
 
 // The first rule that an edit breaks.
@@ -55,42 +61,43 @@ fn broken_rule(before: State, user_id: Str, make_edit: fn(edit State)) -> Text? 
   var after = copy before, tx = saved_state.fake_tx(user_id, Moment.epoch(), role.rank())
   make_edit(edit after)
   saved_state.run_rules(before, after, edit tx)
-  (tx.broken_rule?.text()).map(line => copy Str(line))
+  tx.broken_rule.map(error => "{error.text()}")
 }
 
-// The same for an edit of number 1, once it has this status.
-fn broken_from(status: Status, user_id: Str, make_edit: fn(edit Request)) -> Text? {
-  var before = sample_state()
-  change(edit before, 1, it => { it.status = status })
-  broken_rule(before, user_id, db => change(edit db, 1, make_edit))
+fn broken_by(user_id: Str, make_edit: fn(edit State)) -> Text? {
+  broken_rule(sample_state(), user_id, make_edit)
+}
+
+// The first rule that's broken by a step of number 1.
+fn broken_step(user_id: Str, from: Status, step: Step, to: Status, shift: Int = 0) -> Text? {
+  broken_rule(sample_with(from), user_id, db => record(edit db, 1, user_id, step, to, shift: shift))
 }
 
 test "only a lead sets someone else's name" {
-  expect is_allowed(each("paul", "lead"), db => db.names.put("paul", "Paul"))
-  expect not is_allowed("elke", db => db.names.put("paul", "Paul"))
+  expect broken_by(each("paul", "lead"), db => db.names.put("paul", "Paul")) is none
+  expect broken_by("elke", db => db.names.put("paul", "Paul"))
+    == "only a lead sets someone else's name"
 }
 
 test "only a lead sets up a project" {
-  who = each("lead", "paul")
-  expect is_allowed(who, db => db.projects.put("barn", Project { name: "Shed" })) == (who == "lead")
-  expect is_allowed(who, db => db.crew.put(("barn", "nora"), :plumbing)) == (who == "lead")
-  expect is_allowed(who, db => db.beams.put(("barn", "b9"), SavedBeam { spec: joist("B9") }))
-    == (who == "lead")
+  (who, rule) = each(("lead", none), ("paul", some("only a lead sets up a project")))
+  expect broken_by(who, db => db.projects.put("barn", Project { name: "Shed" })) == rule
+  expect broken_by(who, db => db.crew.put(("barn", "nora"), :plumbing)) == rule
+  expect broken_by(who, db => db.beams.put(("barn", "b9"), SavedBeam { spec: joist("B9") })) == rule
 }
 
 test "a request is sent by one of the crew, and stays theirs" {
-  request = pauls(500, :waiting)
-  expect is_allowed("paul", db => db.requests.put(("barn", 5), request))
-  expect not is_allowed(each("elke", "lead"), db => db.requests.put(("barn", 5), request))
-  expect not is_allowed("paul", db => db.requests.put(("school", 1), request))
-  expect not is_allowed("paul", db => db.requests.put(("barn", 5), Request {
-    ..request,
-    trade: :electrical,
-  }))
+  (rule, request) = ("a request is sent by one of the crew, and stays theirs", pauls(500, :waiting))
+  expect broken_by("paul", db => db.requests.put(("barn", 5), request)) is none
+  expect broken_by(each("elke", "lead"), db => db.requests.put(("barn", 5), request)) == rule
+  expect broken_by("paul", db => db.requests.put(("school", 1), request)) == rule
 
-  expect not is_allowed("paul", db => db.requests.put(("barn", 5), pauls(500, :approved)))
-  expect not is_allowed("paul", db => change(edit db, 1, it => { it.author_id = "elke" }))
-  expect not is_allowed(each("paul", "lead"), db => db.requests.remove(("barn", 1)))
+  as_electrician = Request { ..request, trade: :electrical }
+  expect broken_by("paul", db => db.requests.put(("barn", 5), as_electrician)) == rule
+  expect broken_by("paul", db => db.requests.put(("barn", 5), pauls(500, :approved))) == rule
+  expect broken_by("paul", db => change(edit db, 1, it => { it.author_id = "elke" })) == rule
+  expect broken_by("paul", db => change(edit db, 1, it => { it.trade = :electrical })) == rule
+  expect broken_by(each("paul", "lead"), db => db.requests.remove(("barn", 1))) == rule
 }
 
 test "someone who isn't on the crew can only decide" {
@@ -100,64 +107,145 @@ test "someone who isn't on the crew can only decide" {
   before.crew.remove(("barn", "paul"))
   before.crew.put(("school", author), :plumbing)
   change(edit before, 1, it => { it.author_id = author })
-  expect broken_rule(before, author, db => change(edit db, 1, it => { it.plan.hole.position += 1 }))
+  expect broken_rule(before, author, db => record(edit db, 1, author, :revise, :waiting, shift: 1))
     == rule
-  expect broken_rule(before, author, db => change(edit db, 1, it => { it.status = :withdrawn }))
+  expect broken_rule(before, author, db => record(edit db, 1, author, :withdraw, :withdrawn))
     == rule
-  expect broken_from(:declined, "nora", it => { it.status = :waiting }) == rule
+  expect broken_rule(before, "lead", db => record(edit db, 1, "lead", :approve, :approved)) is none
+  expect broken_step("nora", :declined, :revise, :waiting) == rule
+  expect broken_by("nora", db => change(edit db, 2, it => it.history.clear())) == rule
 }
 
 test "only a lead decides on a request" {
-  (number, status) =
-    each((1, Status.approved), (1, Status.declined), (2, Status.waiting), (2, Status.cut))
-  expect may_set("lead", number, status) and not may_set("paul", number, status)
+  (from, step, to) = each(
+    (Status.waiting, Step.approve, Status.approved),
+    (Status.waiting, Step.decline, Status.declined),
+    (Status.approved, Step.take_back, Status.waiting),
+    (Status.approved, Step.mark_cut, Status.cut),
+  )
+  expect broken_step("lead", from, step, to) is none
+  expect broken_step("paul", from, step, to) == "only a lead decides on a request"
 }
 
 test "only its author changes or withdraws a request" {
-  who = each("paul", "elke", "lead")
-  expect may_set(who, 1, :withdrawn) == (who == "paul") and may_move(who, 1) == (who == "paul")
-  expect (broken_from(:declined, who, it => { it.status = :waiting }) is none) == (who == "paul")
+  var before = sample_with(each(Status.waiting, Status.declined))
+  before.crew.put(("barn", "lead"), :plumbing)
+  (step, to, shift) = each(
+    (Step.withdraw, Status.withdrawn, 0),
+    (Step.revise, Status.waiting, 0),
+    (Step.revise, Status.waiting, 1),
+  )
+  for who in ["paul", "elke", "lead"] {
+    expect broken_rule(before, who, db => record(edit db, 1, who, step, to, shift: shift))
+      == if who == "paul" { none } else { "only its author changes or withdraws a request" }
+  }
 }
 
 test "what was approved is what gets cut" {
-  expect not may_move("paul", 2)
-  expect not may_set("lead", 1, :cut)
-  expect not may_set("paul", 1, :withdrawn_after_approval)
+  rule = "what was approved is what gets cut"
+  expect broken_step("paul", :approved, :revise, :approved, shift: 1) == rule
+  expect broken_step("lead", :waiting, :mark_cut, :cut) == rule
+  expect broken_step("paul", :waiting, :withdraw, :withdrawn_after_approval) == rule
 }
 
 test "a hole that's been cut stays" {
-  status = Status.all[each(0..7)]
-  expect may_set("paul", 3, status) == (status is :cut | :withdrawn_after_cut)
-  expect may_set("lead", 3, status) == (status is :cut)
+  expect broken_step("lead", :cut, :take_back, each(Status.approved, Status.waiting))
+    == "a hole that's been cut stays"
 }
 
 test "a withdrawal is final" {
   rule = "a withdrawal is final"
-  expect broken_from(:withdrawn, "paul", it => { it.status = :waiting }) == rule
-  expect broken_from(:withdrawn, "paul", it => { it.plan.hole.position += 1 }) == rule
-  expect broken_from(:withdrawn_after_approval, "paul", it => { it.status = :waiting }) == rule
-  expect broken_from(:withdrawn_after_cut, "paul", it => { it.status = :cut }) == rule
+  expect broken_step("paul", :withdrawn, :revise, :waiting) == rule
+  expect broken_step("paul", :withdrawn, :revise, :withdrawn, shift: 1) == rule
+  expect broken_step("paul", :withdrawn_after_approval, :revise, :waiting) == rule
+  expect broken_step("paul", :withdrawn_after_cut, :revise, :cut) == rule
 }
 
 test "an approval is remembered unless a lead takes it back" {
   rule = "an approval is remembered unless a lead takes it back"
-  status = each(Status.approved, Status.withdrawn_after_approval)
-  expect broken_from(status, "paul", it => { it.status = :withdrawn }) == rule
-  expect broken_from(:approved, "lead", it => { it.status = :declined }) == rule
+  from = each(Status.approved, Status.withdrawn_after_approval)
+  expect broken_step("paul", from, :withdraw, :withdrawn) == rule
+  expect broken_step("lead", :approved, :decline, :declined) == rule
+}
+
+test "each change is one step, added to the history" {
+  rule = "each change is one step, added to the history"
+  (sent, cut) = (event(:send, "paul"), event(:mark_cut, "lead"))
+  histories: List<List<Event>> = [
+    [],
+    [copy sent],
+    [copy cut],
+    [copy sent, copy cut, copy cut],
+    [Event { ..copy sent, note: "Rewritten" }, copy cut],
+    [copy sent, event(:mark_cut, "paul")],
+    [copy sent, event(:approve, "lead")],
+    [copy sent, Event { ..copy cut, at: Moment.epoch() + 1s }],
+  ]
+  for history in histories {
+    marked = Request { ..pauls(2000, :cut), history }
+    expect broken_by("lead", db => db.requests.put(("barn", 2), marked)) == rule
+  }
+
+  expect broken_by("paul", db => change(edit db, 2, it => it.history.clear())) == rule
+  for history in [List<Event>(), [event(:approve, "paul")], [copy sent, copy sent]] {
+    request = Request { ..pauls(500, :waiting), history }
+    expect broken_by("paul", db => db.requests.put(("barn", 5), request)) == rule
+  }
+}
+
+// Every step that NOTES.md allows. This is written out, so that it doesn't follow `Status.after`.
+table is_fair(from: Status, step: Step, to: Status, is_lead: Bool, is_author: Bool) -> Bool {
+  :waiting or :declined     | :revise    | :waiting                  | _    | true => true
+  :waiting or :declined     | :withdraw  | :withdrawn                | _    | true => true
+  :approved                 | :withdraw  | :withdrawn_after_approval | _    | true => true
+  :cut                      | :withdraw  | :withdrawn_after_cut      | _    | true => true
+  :waiting                  | :approve   | :approved                 | true | _    => true
+  :waiting                  | :decline   | :declined                 | true | _    => true
+  :approved                 | :take_back | :waiting                  | true | _    => true
+  :approved                 | :mark_cut  | :cut                      | true | _    => true
+  :withdrawn_after_approval | :mark_cut  | :withdrawn_after_cut      | true | _    => true
+  _                         | _          | _                         | _    | _    => false
+}
+
+test "of all that anyone could do to a request, the rules allow just the fair steps" {
+  (who, is_author, is_on_crew) = (each("elke", "lead"), each(false, true), each(false, true))
+  for from in Status.all {
+    var before = sample_with(from)
+    if is_author {
+      change(edit before, 1, it => { it.author_id = who })
+    }
+
+    before.crew.remove(("barn", who))
+    if is_on_crew { before.crew.put(("barn", who), :plumbing) }
+
+    for step in Step.all {
+      for to in Status.all {
+        for shift in 0..=1 {
+          is_allowed = is_fair(from, step, to, who == "lead", is_author and is_on_crew)
+            and (shift == 0 or step is :revise)
+          broken = broken_rule(before, who, db => record(edit db, 1, who, step, to, shift: shift))
+          expect (broken is none) == is_allowed
+        }
+      }
+    }
+  }
 }
 
 test "an approved or cut hole passes in all of its beams" {
-  expect not may_set("lead", 4, :approved)
-  expect is_allowed("lead", db => {
-    change(edit db, 2, it => { it.status = :waiting })
-    change(edit db, 4, it => { it.status = :approved })
-  })
+  expect broken_by("lead", db => record(edit db, 4, "lead", :approve, :approved))
+    == "an approved or cut hole passes in all of its beams"
+  expect broken_by("lead", db => {
+    record(edit db, 2, "lead", :take_back, :waiting)
+    record(edit db, 4, "lead", :approve, :approved)
+  }) is none
 }
 
 test "a beam isn't changed or removed from under its holes" {
+  rule = "a beam isn't changed or removed from under its holes"
   var beam = SavedBeam { spec: joist("B1") }
-  beam.spec.limits.spacing = each(940, 941)
-  expect is_allowed("lead", db => db.beams.put(("barn", "B1"), beam))
-    == (beam.spec.limits.spacing == 940)
-  expect not is_allowed("lead", db => db.beams.remove(("barn", each("B1", "B3"))))
+  beam.spec.limits.spacing = 940
+  expect broken_by("lead", db => db.beams.put(("barn", "B1"), beam)) is none
+  beam.spec.limits.spacing = 941
+  expect broken_by("lead", db => db.beams.put(("barn", "B1"), beam)) == rule
+  expect broken_by("lead", db => db.beams.remove(("barn", each("B1", "B3")))) == rule
 }
