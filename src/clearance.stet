@@ -16,6 +16,16 @@ fn State.has_room(self, project_id: Str, number: Int, plan: Plan) -> Bool {
   true
 }
 
+fn State.has_beams(self, project_id: Str, plan: Plan) -> Bool {
+  claim result == every beam_id in plan.beam_ids { @beams.row((project_id, beam_id)) is not none }
+
+  for beam_id in plan.beam_ids {
+    if not @beams.has((project_id, beam_id)) { return false }
+  }
+
+  true
+}
+
 // Whether all of a beam's holes would pass if it had these measures.
 fn State.suits_its_holes(self, project_id: Str, beam_id: Str, beam: BeamSpec) -> Bool {
   claim result == every number: Int {

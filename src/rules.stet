@@ -104,6 +104,15 @@ pub State is saved_state.Stored {
 
   // A hole can stop passing through a change to a request or to a beam, so each has a rule.
   fn invariants(before: State, after: State, edit checks: saved_state.Checks) {
+    do_beams_exist = after.requests.all_changes(before.requests, (key, was, now) => {
+      request = now else return true
+      (was is some(earlier) and earlier.plan == request.plan)
+        or after.has_beams(key.0, request.plan)
+    })
+
+    kept_names = checks.keeps_rule("a request's beams are in its project", do_beams_exist)
+    proved require kept_names
+
     do_holes_pass = after.requests.all_changes(before.requests, (key, _, now) => {
       request = now else return true
       not request.status.holds_place() or after.has_room(key.0, key.1, request.plan)
@@ -122,7 +131,7 @@ pub State is saved_state.Stored {
       checks.keeps_rule("a beam isn't changed or removed from under its holes", do_beams_suit)
     proved require kept_beams
 
-    // A start compares the saved rows with an empty State. From there on, the two rules above are
+    // A start compares the saved rows with an empty State. From there on, the rules above are
     // proved to keep all of the rows sound, though they only look at those that changed.
     checks.guard_rule(
       "all of the saved holes pass",

@@ -231,6 +231,14 @@ test "of all that anyone could do to a request, the rules allow just the fair st
   }
 }
 
+test "a request's beams are in its project" {
+  var before = sample_state(), request = pauls(500, :waiting)
+  before.beams.put(("school", "S1"), SavedBeam { spec: joist("S1") })
+  request.plan.beam_ids = ["B1", each("B9", "S1")]
+  expect broken_rule(before, "paul", db => db.requests.put(("barn", 5), request))
+    == "a request's beams are in its project"
+}
+
 test "an approved or cut hole passes in all of its beams" {
   expect broken_by("lead", db => record(edit db, 4, "lead", :approve, :approved))
     == "an approved or cut hole passes in all of its beams"

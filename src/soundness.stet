@@ -1,8 +1,9 @@
 // The proof that testing the rows which changed keeps all of the rows free of clashes.
 part of state
 
-// Every approved or cut hole passes in each of its beams, beside every other such hole.
-spec fn State.is_sound(self) -> Bool {
+// Every request's beams exist, and every approved or cut hole passes in each of its beams, beside
+// every other such hole.
+pub spec fn State.is_sound(self) -> Bool {
   every project_id: Text {
     every number: Int {
       every beam_id: Text { @is_sound_at(project_id, number, beam_id) }
@@ -11,9 +12,10 @@ spec fn State.is_sound(self) -> Bool {
 }
 
 spec fn State.is_sound_at(self, project_id: Str, number: Int, beam_id: Str) -> Bool {
-  if @requests.row((project_id, number)) is some(request) and request.has_hole_in(beam_id) {
+  if @requests.row((project_id, number)) is some(request) and request.plan.beam_ids.has(beam_id) {
     @beams.row((project_id, beam_id)) is some(beam)
-      and fits(@requests, project_id, number, request.plan.hole, beam_id, beam.spec)
+      and (not request.status.holds_place()
+        or fits(@requests, project_id, number, request.plan.hole, beam_id, beam.spec))
   }
 }
 
@@ -22,6 +24,7 @@ fn State.do_all_holes_pass(self) -> Bool {
 
   for row in @requests.all() {
     ((project_id, number), request) = (row.key(), row.value())
+    if not @has_beams(project_id, request.plan) { return false }
     if request.status.holds_place() and not @has_room(project_id, number, request.plan) {
       return false
     }
