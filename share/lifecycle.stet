@@ -1,5 +1,5 @@
 // What a request asks for, and the steps that it goes through.
-import ./timber { Opening }
+import ./timber { Beam, Opening }
 
 pub type Purpose = Text
   where not it.is_blank() and it.char_count() <= 80, "Say what it's for, in up to 80 characters."
@@ -8,6 +8,10 @@ pub type BeamIds = List<Text> where 1 <= it.size <= 100, "Choose from 1 to 100 b
 
 // A straight run of pipe or cable, which needs the same hole in each of its beams.
 pub data Plan { purpose: Purpose, hole: Opening, beam_ids: BeamIds }
+
+pub fn Plan.beams_among(self, beams: [Beam]) -> List<Beam> {
+  beams.filter(beam => @beam_ids.has(beam.id))
+}
 
 pub table Status           | label: Str {
   waiting                  | "Waiting"

@@ -56,15 +56,45 @@ pub fn State.beam_specs(self, viewer: Viewer) -> List<(Text, BeamSpec)> {
 
 // The beams with their holes, by assembly and then by name.
 pub fn State.beams_of(self, viewer: Viewer) -> List<Beam> {
+  claim @are_its_beams(viewer.project_id, result)
+
+  var beams = @unsorted_beams(viewer)
+  spec unsorted = beams
+  beams.sort_by(
+    beam => (text_order.sort_key(beam.spec.assembly), text_order.sort_key(beam.spec.name))
+  )
+  proof order_is_immaterial(self, viewer.project_id, unsorted, beams)
+  beams
+}
+
+fn State.unsorted_beams(self, viewer: Viewer) -> List<Beam> {
+  claim @are_its_beams(viewer.project_id, result)
+
   requests = @requests_of(viewer)
-  var beams =
-    @beam_specs(viewer).map(((id, spec)) => Beam { id, spec, holes: holes_in(id, requests) })
-  text_order.sort_by(edit beams, beam => beam.spec.name)
-  text_order.sort_by(edit beams, beam => beam.spec.assembly)
+  var beams = List<Beam>()
+  for row in @beams.all().under(viewer.project_id) {
+    id = row.key().1
+    beam = Beam { id, spec: row.value().spec, holes: holes_in(id, requests) }
+    prove @is_as_saved(viewer.project_id, beam)
+    beams.push(beam)
+  }
+
   beams
 }
 
 fn holes_in(beam_id: Str, requests: [(Int, Request)]) -> List<Hole> {
+  claim every hole in result {
+    any (number, request) in requests {
+      request.has_hole_in(beam_id) and shows(hole, number, request)
+    }
+  }
+
+  claim every (number, request) in requests {
+    if request.has_hole_in(beam_id) {
+      any hole in result { shows(hole, number, request) }
+    }
+  }
+
   var holes = List<Hole>()
   for (number, request) in requests {
     if not request.has_hole_in(beam_id) { continue }
@@ -86,7 +116,25 @@ pub fn State.beam(self, viewer: Viewer, id: Str) -> Beam {
 
 // Each request and its number, oldest first.
 pub fn State.requests_of(self, viewer: Viewer) -> List<(Int, Request)> {
-  @requests.all().under(viewer.project_id).map(row => (row.key().1, row.value()))
+  claim @are_its_requests(viewer.project_id, result)
+
+  var requests = List<(Int, Request)>()
+  for row in @requests.all().under(viewer.project_id) {
+    invariant every (number, request) in requests {
+      @saved_request(viewer.project_id, number) == request
+    }
+
+    invariant every number: Int {
+      if @saved_request(viewer.project_id, number) is some(request) {
+        _rest.rows_left().has((viewer.project_id, number))
+          or any listed in requests { listed.0 == number and listed.1 == request }
+      }
+    }
+
+    requests.push((row.key().1, row.value()))
+  }
+
+  requests
 }
 
 pub fn State.request(self, viewer: Viewer, number: Int) -> Request {
@@ -99,6 +147,8 @@ pub fn State.next_number(self, viewer: Viewer) -> Int {
 }
 
 pub fn State.would_pass(self, viewer: Viewer, number: Int, plan: Plan) -> Bool {
+  claim result == @would_pass_at(viewer.project_id, number, plan, plan.hole.position)
+
   @has_room(viewer.project_id, number, plan)
 }
 

@@ -8,6 +8,8 @@ import ../share/timber { Beam, BeamSpec, Label }
 import ./state { State, Viewer }
 
 export query list(user: User, db: State, project_id: Text) -> List<Beam> {
+  claim if succeeds { db.are_its_beams(project_id, result) }
+
   db.beams_of(db.viewer(user, project_id))
 }
 

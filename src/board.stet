@@ -30,12 +30,20 @@ pub type Verdict = passes(rivals: List<Int>) | blocked(problems: List<Text>, nea
 pub data HistoryLine { step: Step, name: Text, at: Moment, note: Text }
 
 export query cards(user: User, db: State, project_id: Text) -> List<Card> {
+  claim if succeeds and db.is_sound() {
+    every shown in result { is_right(db, project_id, shown) }
+  }
+
   viewer = db.viewer(user, project_id)
   (beams, all) = (db.beams_of(viewer), db.requests_of(viewer))
   all.map(((number, request)) => card_for(db, viewer, number, request, beams, all))
 }
 
 export query card(user: User, db: State, project_id: Text, number: Int) -> Card {
+  claim if succeeds and db.is_sound() {
+    result.number == number and is_right(db, project_id, result)
+  }
+
   viewer = db.viewer(user, project_id)
   card_for(
     db,
@@ -56,6 +64,22 @@ export query history(user: User, db: State, project_id: Text, number: Int) -> Li
   })
 }
 
+// A card shows the saved request. If that's waiting, it says what an approval's check would find.
+spec fn is_right(db: State, project_id: Str, shown: Card) -> Bool {
+  (number, plan) = (shown.number, shown.plan)
+  request = db.saved_request(project_id, number) else return false
+  would_pass = db.would_pass_at(project_id, number, plan, plan.hole.position)
+  plan == request.plan
+    and shown.status == request.status
+    and (shown.verdict is not none) == (request.status is :waiting)
+    and match shown.verdict {
+      some(:passes(_)) => would_pass
+      some(:blocked(_, offer)) =>
+        not would_pass and db.is_best_offer(project_id, number, plan, offer)
+      none => true
+    }
+}
+
 fn card_for(
   db: State,
   viewer: Viewer,
@@ -64,7 +88,14 @@ fn card_for(
   all_beams: [Beam],
   all_requests: [(Int, Request)],
 ) -> Card {
-  beams = all_beams.filter(beam => request.plan.beam_ids.has(beam.id))
+  proved require db.are_its_beams(viewer.project_id, all_beams)
+    and db.are_its_requests(viewer.project_id, all_requests)
+  proved require db.saved_request(viewer.project_id, number) == request
+  claim result.number == number
+  claim if db.is_sound() { is_right(db, viewer.project_id, result) }
+
+  beams = request.plan.beams_among(all_beams)
+  proof state.both_checks_agree(db, viewer.project_id, number, request.plan, all_beams)
   Card {
     number,
     version: requests.version_of(viewer.project_id, number, request),

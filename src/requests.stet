@@ -104,7 +104,7 @@ fn check_passes(db: State, viewer: Viewer, number: Int, plan: Plan) {
 }
 
 fn why_not(db: State, viewer: Viewer, plan: Plan) -> Text {
-  beams = db.beams_of(viewer).filter(beam => plan.beam_ids.has(beam.id))
+  beams = plan.beams_among(db.beams_of(viewer))
   if not plan.beam_ids.all(id => beams.any(beam => beam.id == id)) {
     return "One of those beams has been removed."
   }

@@ -2,6 +2,7 @@
 // them and what every change has to obey.
 part access
 part clearance
+part offers
 part rules
 part soundness
 
@@ -13,7 +14,7 @@ import server/saved_state
 import server/store
 import ../share/fit
 import ../share/lifecycle { Plan, Status, Step }
-import ../share/timber { Beam, BeamSpec, Hole, Opening }
+import ../share/timber { Beam, BeamSpec, Hole, Millimeters, Opening }
 import ../share/trades { Trade }
 import ./roles
 import ./roles { Role }

@@ -1,0 +1,108 @@
+// The proof that the beams and holes which are shown, and which offers are made from, are the ones
+// that an approval is checked against.
+part of state
+
+// These are all of a project's beams, each with its saved measures and all of its holes.
+pub spec fn State.are_its_beams(self, project_id: Str, beams: [Beam]) -> Bool {
+  (every beam in beams { @is_as_saved(project_id, beam) }) and every id: Text {
+    if @beams.row((project_id, id)) is not none {
+      any beam in beams { beam.id == id }
+    }
+  }
+}
+
+proof fn order_is_immaterial(db: State, project_id: Str, unsorted: [Beam], sorted: [Beam]) {
+  require db.are_its_beams(project_id, unsorted) and is_permutation(sorted, unsorted)
+  claim db.are_its_beams(project_id, sorted)
+
+  prove every beam in sorted { unsorted.has(beam) }
+  prove every beam in unsorted { sorted.has(beam) }
+}
+
+spec fn State.is_as_saved(self, project_id: Str, beam: Beam) -> Bool {
+  opaque
+  @beams.row((project_id, beam.id)) is some(saved)
+    and saved.spec == beam.spec
+    and (every hole in beam.holes {
+      @requests.row((project_id, hole.number)) is some(request)
+        and request.has_hole_in(beam.id)
+        and shows(hole, hole.number, request)
+    })
+    and every number: Int {
+      if @requests.row((project_id, number)) is some(request) and request.has_hole_in(beam.id) {
+        any hole in beam.holes { shows(hole, number, request) }
+      }
+    }
+}
+
+spec fn shows(hole: Hole, number: Int, request: Request) -> Bool {
+  hole.number == number
+    and hole.trade == request.trade
+    and hole.opening == request.plan.hole
+    and hole.is_cut == request.status.is_cut()
+}
+
+// These are all of a project's requests, each with its number.
+pub spec fn State.are_its_requests(self, project_id: Str, requests: [(Int, Request)]) -> Bool {
+  (every (number, request) in requests { @saved_request(project_id, number) == request })
+    and every number: Int {
+      if @saved_request(project_id, number) is some(request) {
+        any listed in requests { listed.0 == number and listed.1 == request }
+      }
+    }
+}
+
+pub spec fn State.saved_request(self, project_id: Str, number: Int) -> Request? {
+  @requests.row((project_id, number))
+}
+
+// Whether the check that an approval makes would pass this plan, if it were moved to `position`.
+pub spec fn State.would_pass_at(
+  self,
+  project_id: Str,
+  number: Int,
+  plan: Plan,
+  position: Millimeters,
+) -> Bool {
+  hole = Opening { position, width: plan.hole.width }
+  every beam_id in plan.beam_ids {
+    @beams.row((project_id, beam_id)) is some(beam)
+      and fits(@requests, project_id, number, hole, beam_id, beam.spec)
+  }
+}
+
+// The offer would pass that check, and no nearer position would. It's none only if none would.
+pub spec fn State.is_best_offer(
+  self,
+  project_id: Str,
+  number: Int,
+  plan: Plan,
+  offer: Millimeters?,
+) -> Bool {
+  wanted = plan.hole.position
+  (if offer is some(offered) { @would_pass_at(project_id, number, plan, offered) })
+    and every position: Millimeters {
+      if @would_pass_at(project_id, number, plan, position) {
+        offer is some(offered) and (offered - wanted).abs() <= (position - wanted).abs()
+      }
+    }
+}
+
+// A plan passes in the beams that are shown just where it passes against the saved rows. That isn't
+// so of a request that holds its place already, since its own hole is among those shown.
+pub proof fn both_checks_agree(
+  db: State,
+  project_id: Str,
+  number: Int,
+  plan: Plan,
+  all_beams: [Beam],
+) {
+  require db.are_its_beams(project_id, all_beams)
+  claim every position: Millimeters {
+    if db.has_beams(project_id, plan)
+        and db.saved_request(project_id, number)?.status.holds_place() != true {
+      fit.passes(plan.beams_among(all_beams), Opening { position, width: plan.hole.width })
+        == db.would_pass_at(project_id, number, plan, position)
+    }
+  }
+}
