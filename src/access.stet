@@ -38,6 +38,12 @@ fn State.admit(self, user_id: Str, rank: Int, project_id: Str) -> Viewer? {
   Viewer { project_id, user_id, is_lead, trade }
 }
 
+pub spec fn State.has_project(self, project_id: Str) -> Bool { @projects.has(project_id) }
+
+pub spec fn State.is_on_crew(self, project_id: Str, user_id: Str) -> Bool {
+  @projects.has(project_id) and @crew.has((project_id, user_id))
+}
+
 // ## A project's rows
 
 pub fn State.project(self, viewer: Viewer) -> Project {
@@ -144,6 +150,10 @@ pub fn State.request(self, viewer: Viewer, number: Int) -> Request {
 // No request is ever removed, so a number isn't used twice.
 pub fn State.next_number(self, viewer: Viewer) -> Int {
   @requests.count_under(viewer.project_id) + 1
+}
+
+pub spec fn State.unused_number(self, project_id: Str) -> Int {
+  @requests.count_in(:under(project_id)) + 1
 }
 
 pub fn State.would_pass(self, viewer: Viewer, number: Int, plan: Plan) -> Bool {

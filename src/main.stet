@@ -11,6 +11,7 @@ import server/config
 import server/earlier_pages
 import server/http
 import server/saved_state
+import ./acceptance  // so that its claim is proved
 import ./people
 import ./routes
 import ./state { database }

@@ -56,6 +56,14 @@ pub spec fn State.saved_request(self, project_id: Str, number: Int) -> Request? 
   @requests.row((project_id, number))
 }
 
+// No project, crew, beam or other request has changed.
+pub spec fn State.differs_only_at(self, before: State, project_id: Str, number: Int) -> Bool {
+  identical(@projects, before.projects)
+    and identical(@crew, before.crew)
+    and identical(@beams, before.beams)
+    and @requests.differs_only_at(before.requests, (project_id, number))
+}
+
 // Whether the check that an approval makes would pass this plan, if it were moved to `position`.
 pub spec fn State.would_pass_at(
   self,
@@ -105,4 +113,18 @@ pub proof fn both_checks_agree(
         == db.would_pass_at(project_id, number, plan, position)
     }
   }
+}
+
+// A request is only checked against the others, so saving it doesn't change where it would pass.
+pub proof fn own_row_is_immaterial(
+  before: State,
+  after: State,
+  project_id: Str,
+  number: Int,
+  plan: Plan,
+  position: Millimeters,
+) {
+  require after.differs_only_at(before, project_id, number)
+  require before.would_pass_at(project_id, number, plan, position)
+  claim after.would_pass_at(project_id, number, plan, position)
 }

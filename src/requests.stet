@@ -4,7 +4,8 @@ import server/backend { Tx }
 import ../share/lifecycle { Plan, Step }
 import ../share/problems
 import ../share/suggest
-import ../share/timber { Millimeters }
+import ../share/timber { Millimeters, Opening }
+import ./roles
 import ./state { Event, Request, State, Viewer }
 
 pub type Reason = Text
@@ -22,6 +23,13 @@ pub fn version_of(project_id: Str, number: Int, request: Request) -> Version {
 
 // Returns the new request's number.
 export mutation send(edit db: State, edit tx: Tx, project_id: Text, plan: Plan) -> Int {
+  claim succeeds == may_send(old db, tx, project_id, plan)
+  claim if succeeds {
+    db.saved_request(project_id, result) is some(sent)
+      and sent.plan == plan
+      and sent.status is :waiting
+  }
+
   author = db.actor(tx, project_id)
   trade = author.own_trade()
   number = db.next_number(author)
@@ -55,6 +63,23 @@ export mutation revise(
 
 // Takes up the position that was offered.
 export mutation move(edit db: State, edit tx: Tx, seen: Seen<Version>, position: Millimeters) {
+  spec version = seen.value
+  claim succeeds
+    == (current(old db, version) is some(request)
+      and request.status is :waiting | :declined
+      and request.author_id == tx.user_id
+      and (old db).is_on_crew(version.project_id, tx.user_id)
+      and (old db).would_pass_at(version.project_id, version.number, request.plan, position))
+
+  claim db.differs_only_at(old db, version.project_id, version.number)
+  claim if succeeds {
+    saved(old db, version) is some(earlier)
+      and saved(db, version) is some(later)
+      and later.status is :waiting
+      and later.plan.beam_ids == earlier.plan.beam_ids
+      and later.plan.hole == Opening { position, width: earlier.plan.hole.width }
+  }
+
   (author, number) = (db.actor(tx, seen.value.project_id), seen.value.number)
   var request = author.take_step(as_seen(db, author, seen), :revise, tx.now)
   request.plan.hole.position = position
@@ -69,6 +94,11 @@ export mutation withdraw(edit db: State, edit tx: Tx, seen: Seen<Version>) {
 // ## The lead's steps
 
 export mutation approve(edit db: State, edit tx: Tx, seen: Seen<Version>) {
+  claim succeeds
+    == (lead_finds_room(old db, tx, seen.value)
+      and current(old db, seen.value)?.status is some(:waiting))
+  claim if succeeds { saved(db, seen.value)?.status is some(:approved) }
+
   change_status(edit db, tx, seen, :approve)
 }
 
@@ -81,12 +111,23 @@ export mutation take_back(edit db: State, edit tx: Tx, seen: Seen<Version>) {
 }
 
 export mutation mark_cut(edit db: State, edit tx: Tx, seen: Seen<Version>) {
+  claim succeeds
+    == (lead_finds_room(old db, tx, seen.value)
+      and current(old db, seen.value)?.status is some(:approved | :withdrawn_after_approval))
+  claim if succeeds {
+    saved(db, seen.value)?.status is some(:cut | :withdrawn_after_cut)
+  }
+
   change_status(edit db, tx, seen, :mark_cut)
 }
 
 // ## What the steps share
 
 fn change_status(edit db: State, tx: Tx, seen: Seen<Version>, step: Step, note: Str = "") {
+  // Nothing is done to a request that has changed since the person saw it.
+  claim if succeeds { current(old db, seen.value) is not none }
+  claim db.differs_only_at(old db, seen.value.project_id, seen.value.number)
+
   (actor, number) = (db.actor(tx, seen.value.project_id), seen.value.number)
   request = actor.take_step(as_seen(db, actor, seen), step, tx.now, note: note)
   if request.status.holds_place() { check_passes(db, actor, number, request.plan) }
@@ -115,4 +156,30 @@ fn why_not(db: State, viewer: Viewer, plan: Plan) -> Text {
   }
 
   "That hole doesn't pass. {problems.explain(beams, plan.hole).join(" ")} {offer}"
+}
+
+// ## What the claims share
+
+spec fn saved(db: State, version: Version) -> Request? {
+  db.saved_request(version.project_id, version.number)
+}
+
+// The request, unless it has taken a step since this version.
+spec fn current(db: State, version: Version) -> Request? {
+  request = try saved(db, version)
+  if request.history.size == version.revision { request } else { none }
+}
+
+// The caller is a lead, and the request passes where it is.
+spec fn lead_finds_room(db: State, tx: Tx, version: Version) -> Bool {
+  plan = saved(db, version)?.plan else return false
+  roles.is_lead(tx.role)
+    and db.has_project(version.project_id)
+    and db.would_pass_at(version.project_id, version.number, plan, plan.hole.position)
+}
+
+// The caller is on the crew, and the plan passes.
+spec fn may_send(db: State, tx: Tx, project_id: Str, plan: Plan) -> Bool {
+  db.is_on_crew(project_id, tx.user_id)
+    and db.would_pass_at(project_id, db.unused_number(project_id), plan, plan.hole.position)
 }
