@@ -22,13 +22,19 @@ pub fn State.actor(self, tx: saved_state.Tx, project_id: Str) -> Viewer {
 
 // A Viewer for each project that this user may see, newest first.
 pub fn State.viewers(self, user: User) -> List<Viewer> {
+  claim every viewer in result { @may_see(viewer.project_id, user.id, user.role) }
+
   @projects.all().reversed().keys().filter_map(id => @admit(user.id, user.role, id))
 }
 
 // A stranger can't tell from this whether the project exists.
-const no_such_project = "There's no such project, or you aren't on its crew."
+pub const no_such_project = "There's no such project, or you aren't on its crew."
 
 fn State.admit(self, user_id: Str, rank: Int, project_id: Str) -> Viewer? {
+  claim if result is some(viewer) {
+    viewer.project_id == project_id and viewer.user_id == user_id
+  }
+
   claim (result is not none)
     == (@projects.has(project_id)
       and (rank >= Role.lead.rank() or @crew.has((project_id, user_id))))
@@ -44,6 +50,11 @@ pub spec fn State.is_on_crew(self, project_id: Str, user_id: Str) -> Bool {
   @projects.has(project_id) and @crew.has((project_id, user_id))
 }
 
+// A lead sees every project, and anyone else sees those whose crew they're on.
+pub spec fn State.may_see(self, project_id: Str, user_id: Str, rank: Int) -> Bool {
+  @has_project(project_id) and (rank >= Role.lead.rank() or @is_on_crew(project_id, user_id))
+}
+
 // ## A project's rows
 
 pub fn State.project(self, viewer: Viewer) -> Project {
@@ -52,11 +63,15 @@ pub fn State.project(self, viewer: Viewer) -> Project {
 
 // Each installer's id and trade.
 pub fn State.crew_of(self, viewer: Viewer) -> List<(Text, Trade)> {
+  claim every (id, trade) in result { @crew.row((viewer.project_id, id)) == trade }
+
   @crew.all().under(viewer.project_id).map(row => (row.key().1, row.value()))
 }
 
 // Each beam's id, and what the lead has said about it.
 pub fn State.beam_specs(self, viewer: Viewer) -> List<(Text, BeamSpec)> {
+  claim every (id, spec) in result { @beams.row((viewer.project_id, id))?.spec == spec }
+
   @beams.all().under(viewer.project_id).map(row => (row.key().1, row.value().spec))
 }
 

@@ -13,6 +13,7 @@ import server/http
 import server/saved_state
 import ./acceptance  // so that its claim is proved
 import ./people
+import ./privacy  // likewise
 import ./routes
 import ./state { database }
 

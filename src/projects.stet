@@ -20,6 +20,10 @@ fn shown(db: State, viewer: Viewer) -> Project {
 pub data Summary { key id: Text, name: Name, waiting: Int, approved: Int, cut: Int }
 
 export query list(user: User, db: State) -> List<Summary> {
+  claim if succeeds {
+    every listed in result { db.may_see(listed.id, user.id, user.role) }
+  }
+
   db.viewers(user).map(viewer => summary(db, viewer))
 }
 

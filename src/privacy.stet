@@ -1,0 +1,94 @@
+// Proves that someone outside a project learns nothing by asking about it. Nothing runs this code.
+import calls { CallError, Edit, Seen }
+import error
+import server/backend { Tx, User }
+import ../share/lifecycle { Plan }
+import ../share/timber { Millimeters }
+import ./beams
+import ./board
+import ./crew
+import ./projects
+import ./requests { Reason, Version }
+import ./state { State }
+
+// Every query that names a project, with its other arguments. Add a case for each new one.
+pub type Query =
+  | project
+  | crew
+  | beams
+  | beam(id: Text)
+  | cards
+  | card(number: Int)
+  | history(number: Int)
+
+// The same for each mutation that doesn't take `Staff`.
+pub type Mutation =
+  | send(Plan)
+  | revise(number: Int, change: Edit<Plan>)
+  | move(Seen<Version>, position: Millimeters)
+  | withdraw(Seen<Version>)
+  | approve(Seen<Version>)
+  | decline(Seen<Version>, reason: Reason)
+  | take_back(Seen<Version>)
+  | mark_cut(Seen<Version>)
+
+// An outsider gets one fixed refusal, whatever is saved, and whether or not the project exists.
+pub fn an_outsider_reads_nothing(db: State, user: User, project_id: Text, query: Query) -> Bool
+    fails nothing {
+  proved require not db.may_see(project_id, user.id, user.role)
+  claim result
+
+  is_turned_away(() => match query {
+    :project => { _ = projects.one(user, db, project_id) }
+    :crew => { _ = crew.list(user, db, project_id) }
+    :beams => { _ = beams.list(user, db, project_id) }
+    :beam(id) => { _ = beams.one(user, db, project_id, id) }
+    :cards => { _ = board.cards(user, db, project_id) }
+    :card(number) => { _ = board.card(user, db, project_id, number) }
+    :history(number) => { _ = board.history(user, db, project_id, number) }
+  })
+}
+
+// They get the same one if they try to change a request, even with a good guess at its version.
+pub fn an_outsider_changes_nothing(
+  edit db: State,
+  edit tx: Tx,
+  project_id: Text,
+  mutation: Mutation,
+) -> Bool fails nothing {
+  proved require not db.may_see(project_id, tx.user_id, tx.role) and is_about(mutation, project_id)
+  claim result
+
+  is_turned_away(() => match mutation {
+    :send(plan) => { _ = requests.send(edit db, edit tx, project_id, plan) }
+    :revise(number, change) => {
+      _ = requests.revise(edit db, edit tx, project_id, number, change)
+    }
+    :move(seen, position) => requests.move(edit db, edit tx, seen, position)
+    :withdraw(seen) => requests.withdraw(edit db, edit tx, seen)
+    :approve(seen) => requests.approve(edit db, edit tx, seen)
+    :decline(seen, reason) => requests.decline(edit db, edit tx, seen, reason)
+    :take_back(seen) => requests.take_back(edit db, edit tx, seen)
+    :mark_cut(seen) => requests.mark_cut(edit db, edit tx, seen)
+  })
+}
+
+spec fn is_about(mutation: Mutation, project_id: Str) -> Bool {
+  match mutation {
+    :send(_) | :revise(_, _) => true
+    :move(seen, _)
+      | :decline(seen, _)
+      | :withdraw(seen)
+      | :approve(seen)
+      | :take_back(seen)
+      | :mark_cut(seen) => seen.value.project_id == project_id
+  }
+}
+
+fn is_turned_away(call: fn() fails CallError | error.Error) -> Bool {
+  call() catch failure {
+    return failure is CallError(refusal) and refusal == calls.not_found(state.no_such_project)
+  }
+
+  false
+}
