@@ -61,18 +61,39 @@ pub fn State.project(self, viewer: Viewer) -> Project {
   @projects.get(viewer.project_id) else fail calls.not_found(no_such_project)
 }
 
+fn rows_in<K: store.SavedKey + Ordered, V: Copy + Owned>(
+  table: store.Table<(Text, K), V>,
+  project_id: Str,
+) -> List<((Text, K), V)> {
+  claim every (key, row) in result { key.0 == project_id and identical(table.row(key), some(row)) }
+  claim every id: K {
+    if table.row((project_id, id)) is some(row) {
+      any listed in result { identical(listed, ((Text(project_id), id), row)) }
+    }
+  }
+
+  claim every i in 1..result.size { result[i - 1].0.1 < result[i].0.1 }
+
+  table.all().under(project_id).to_list()
+}
+
 // Each installer's id and trade.
 pub fn State.crew_of(self, viewer: Viewer) -> List<(Text, Trade)> {
   claim every (id, trade) in result { @crew.row((viewer.project_id, id)) == trade }
 
-  @crew.all().under(viewer.project_id).map(row => (row.key().1, row.value()))
+  rows_in(@crew, viewer.project_id).map(((key, trade)) => (key.1, trade))
 }
 
 // Each beam's id, and what the lead has said about it.
 pub fn State.beam_specs(self, viewer: Viewer) -> List<(Text, BeamSpec)> {
   claim every (id, spec) in result { @beams.row((viewer.project_id, id))?.spec == spec }
+  claim every id: Text {
+    if @beams.row((viewer.project_id, id)) is not none {
+      any listed in result { listed.0 == id }
+    }
+  }
 
-  @beams.all().under(viewer.project_id).map(row => (row.key().1, row.value().spec))
+  rows_in(@beams, viewer.project_id).map(((key, beam)) => (key.1, beam.spec))
 }
 
 // The beams with their holes, by assembly and then by name.
@@ -92,15 +113,7 @@ fn State.unsorted_beams(self, viewer: Viewer) -> List<Beam> {
   claim @are_its_beams(viewer.project_id, result)
 
   requests = @requests_of(viewer)
-  var beams = List<Beam>()
-  for row in @beams.all().under(viewer.project_id) {
-    id = row.key().1
-    beam = Beam { id, spec: row.value().spec, holes: holes_in(id, requests) }
-    prove @is_as_saved(viewer.project_id, beam)
-    beams.push(beam)
-  }
-
-  beams
+  @beam_specs(viewer).map(((id, spec)) => Beam { id, spec, holes: holes_in(id, requests) })
 }
 
 fn holes_in(beam_id: Str, requests: [(Int, Request)]) -> List<Hole> {
@@ -139,23 +152,7 @@ pub fn State.beam(self, viewer: Viewer, id: Str) -> Beam {
 pub fn State.requests_of(self, viewer: Viewer) -> List<(Int, Request)> {
   claim @are_its_requests(viewer.project_id, result)
 
-  var requests = List<(Int, Request)>()
-  for row in @requests.all().under(viewer.project_id) {
-    invariant every (number, request) in requests {
-      @saved_request(viewer.project_id, number) == request
-    }
-
-    invariant every number: Int {
-      if @saved_request(viewer.project_id, number) is some(request) {
-        _rest.rows_left().has((viewer.project_id, number))
-          or any listed in requests { listed.0 == number and listed.1 == request }
-      }
-    }
-
-    requests.push((row.key().1, row.value()))
-  }
-
-  requests
+  rows_in(@requests, viewer.project_id).map(((key, request)) => (key.1, request))
 }
 
 pub fn State.request(self, viewer: Viewer, number: Int) -> Request {

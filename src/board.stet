@@ -8,7 +8,7 @@ import ../share/timber { Beam, Millimeters }
 import ../share/trades { Trade }
 import ./account
 import ./requests { Version }
-import ./state { Request, State, Viewer }
+import ./state { Names, Request, State, Viewer }
 
 pub data Card {
   key number: Int,
@@ -36,7 +36,15 @@ export query cards(user: User, db: State, project_id: Text) -> List<Card> {
 
   viewer = db.viewer(user, project_id)
   (beams, all) = (db.beams_of(viewer), db.requests_of(viewer))
-  all.map(((number, request)) => card_for(db, viewer, number, request, beams, all))
+  prove every (number, request) in all {
+    if db.is_sound() and card_for(db.names, viewer, number, request, beams, all) returns shown {
+      is_right(db, project_id, shown)
+    }
+  } by {
+    card_is_right(db, viewer, number, request, beams, all)
+  }
+
+  all_cards(db.names, viewer, beams, all)
 }
 
 export query card(user: User, db: State, project_id: Text, number: Int) -> Card {
@@ -45,14 +53,9 @@ export query card(user: User, db: State, project_id: Text, number: Int) -> Card 
   }
 
   viewer = db.viewer(user, project_id)
-  card_for(
-    db,
-    viewer,
-    number,
-    db.request(viewer, number),
-    db.beams_of(viewer),
-    db.requests_of(viewer),
-  )
+  (request, beams, all) = (db.request(viewer, number), db.beams_of(viewer), db.requests_of(viewer))
+  proof card_is_right(db, viewer, number, request, beams, all)
+  card_for(db.names, viewer, number, request, beams, all)
 }
 
 export query history(user: User, db: State, project_id: Text, number: Int) -> List<HistoryLine> {
@@ -80,26 +83,40 @@ spec fn is_right(db: State, project_id: Str, shown: Card) -> Bool {
     }
 }
 
-fn card_for(
+proof fn card_is_right(
   db: State,
+  viewer: Viewer,
+  number: Int,
+  request: Request,
+  beams: [Beam],
+  all: [(Int, Request)],
+) {
+  require db.are_its_beams(viewer.project_id, beams)
+  require db.saved_request(viewer.project_id, number) == request
+  claim if db.is_sound() {
+    is_right(db, viewer.project_id, card_for(db.names, viewer, number, request, beams, all))
+  }
+
+  state.both_checks_agree(db, viewer.project_id, number, request.plan, beams)
+}
+
+fn all_cards(names: Names, viewer: Viewer, beams: [Beam], all: [(Int, Request)]) -> List<Card> {
+  all.map(((number, request)) => card_for(names, viewer, number, request, beams, all))
+}
+
+fn card_for(
+  names: Names,
   viewer: Viewer,
   number: Int,
   request: Request,
   all_beams: [Beam],
   all_requests: [(Int, Request)],
 ) -> Card {
-  proved require db.are_its_beams(viewer.project_id, all_beams)
-    and db.are_its_requests(viewer.project_id, all_requests)
-  proved require db.saved_request(viewer.project_id, number) == request
-  claim result.number == number
-  claim if db.is_sound() { is_right(db, viewer.project_id, result) }
-
   beams = request.plan.beams_among(all_beams)
-  proof state.both_checks_agree(db, viewer.project_id, number, request.plan, all_beams)
   Card {
     number,
     version: requests.version_of(viewer.project_id, number, request),
-    author: account.name_of(db, request.author_id),
+    author: names.get(request.author_id) else "",
     is_mine: request.author_id == viewer.user_id,
     trade: request.trade,
     plan: request.plan,

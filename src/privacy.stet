@@ -1,4 +1,5 @@
-// Proves that someone outside a project learns nothing by asking about it. Nothing runs this code.
+// Proves that someone outside a project learns nothing about it, whether they ask about that
+// project or about their own. Nothing runs this code.
 import calls { CallError, Edit, Seen }
 import error
 import server/backend { Tx, User }
@@ -14,6 +15,7 @@ import ./state { State }
 // Every query that names a project, with its other arguments. Add a case for each new one.
 pub type Query =
   | project
+  | summary  // its line in the list of projects
   | crew
   | beams
   | beam(id: Text)
@@ -40,6 +42,7 @@ pub fn an_outsider_reads_nothing(db: State, user: User, project_id: Text, query:
 
   is_turned_away(() => match query {
     :project => { _ = projects.one(user, db, project_id) }
+    :summary => { _ = projects.summary(db, db.viewer(user, project_id)) }
     :crew => { _ = crew.list(user, db, project_id) }
     :beams => { _ = beams.list(user, db, project_id) }
     :beam(id) => { _ = beams.one(user, db, project_id, id) }
@@ -71,6 +74,41 @@ pub fn an_outsider_changes_nothing(
     :take_back(seen) => requests.take_back(edit db, edit tx, seen)
     :mark_cut(seen) => requests.mark_cut(edit db, edit tx, seen)
   })
+}
+
+// What anyone is told about one project, refusals included, doesn't depend on any other's rows.
+pub fn other_projects_make_no_difference(
+  a: State,
+  b: State,
+  user: User,
+  project_id: Text,
+  query: Query,
+) -> ProofOnly<Bool> fails nothing {
+  proved require a.agrees_with(b, project_id)
+  claim result
+
+  proof state.same_rows_in(a, b, project_id)
+  match query {
+    :project => is_alike(a, b, db => projects.one(user, db, project_id))
+    :summary => is_alike(a, b, db => projects.summary(db, db.viewer(user, project_id)))
+    :crew => is_alike(a, b, db => crew.list(user, db, project_id))
+    :beams => is_alike(a, b, db => beams.list(user, db, project_id))
+    :beam(id) => is_alike(a, b, db => beams.one(user, db, project_id, id))
+    :cards => is_alike(a, b, db => board.cards(user, db, project_id))
+    :card(number) => is_alike(a, b, db => board.card(user, db, project_id, number))
+    :history(number) => is_alike(a, b, db => board.history(user, db, project_id, number))
+  }
+}
+
+type Outcome<T, E> = replied(T) | refused(E)
+
+fn outcome<T, E>(call: fn() -> T fails E) -> Outcome<T, E> {
+  :replied(call() catch failure { return :refused(failure) })
+}
+
+fn is_alike<T, E>(a: State, b: State, query: fn(State) -> T fails E) -> ProofOnly<Bool> {
+  (in_a, in_b) = (outcome(() => query(a)), outcome(() => query(b)))
+  proof_only(identical(in_a, in_b))
 }
 
 spec fn is_about(mutation: Mutation, project_id: Str) -> Bool {

@@ -27,7 +27,7 @@ export query list(user: User, db: State) -> List<Summary> {
   db.viewers(user).map(viewer => summary(db, viewer))
 }
 
-fn summary(db: State, viewer: Viewer) -> Summary {
+pub fn summary(db: State, viewer: Viewer) -> Summary {
   statuses = db.requests_of(viewer).map(((_, request)) => request.status)
   Summary {
     id: viewer.project_id,

@@ -2,6 +2,7 @@
 // them and what every change has to obey.
 part access
 part clearance
+part isolation
 part offers
 part rules
 part soundness
@@ -38,6 +39,7 @@ fn Request.has_hole_in(self, beam_id: Str) -> Bool {
   @status.holds_place() and @plan.beam_ids.has(beam_id)
 }
 
+pub type Names = store.Table<Text, Name>
 type Requests = store.Table<(Text, Int), Request>
 
 pub type State {
