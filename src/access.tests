@@ -1,6 +1,6 @@
 import calls { Edit, Seen }
 import server/access_test { Customer }
-import server/scenarios { TestClient, anonymous }
+import server/scenarios { Reply, TestClient, anonymous }
 import server/two_worlds
 import ../share/fit { joist, opening }
 import ../share/timber { BeamSpec, Joint }
@@ -8,10 +8,10 @@ import ./account { joined, signed_in }
 import ./beams
 import ./board
 import ./main { play }
-import ./people { invited }
+import ./people { id_of, invited }
 import ./projects
 import ./requests
-import ./workshop { open_workshop, plan }
+import ./workshop { Workshop, ask, beam_named, card, open_workshop, plan, seen }
 import ./crew
 
 // This finds each export by itself, and fails if one lets an installer see or change what isn't
@@ -50,6 +50,85 @@ test "nobody outside a project can tell what's been asked for in it" with scenar
       () => shop.paul.post_call(asking),
     )
   })
+}
+
+// The steps of `use_every_route` happen in one world only, in a project that both worlds have.
+test "nobody outside a project can tell what's been done in it" with scenarios {
+  set_time_limit(5m)
+  two_worlds.run(play, worlds => {
+    shop = open_workshop()
+    (school, (nora, nora_id)) = (add_school(shop), invited("nora"))
+    shop.lead.send(Server.crew.add(school.id, nora_id, :plumbing))
+
+    // Elke has asked for a hole in the barn, and has since left it for the school.
+    _ = ask(shop, shop.elke, opening(3500, 20), ["B1"])
+    elke_id = id_of(shop.lead, "elke")
+    shop.lead.send(Server.crew.remove(shop.id, elke_id))
+    shop.lead.send(Server.crew.add(school.id, elke_id, :electrical))
+    (version, beam_ids) = (seen(shop, 1), ["B2", "B3"].map(name => beam_named(shop, name).id))
+
+    _ = worlds.secretly(
+      owner: shop.lead,
+      outsiders: [copy nora, copy shop.elke],
+      () => use_every_route(shop),
+    )
+
+    for id in beam_ids {
+      _ = shop.elke.post_call(Server.beams.one(shop.id, id))
+      _ = shop.elke.post_call(Server.beams.one(school.id, id))
+    }
+
+    // Only one world has this version of the request, and only the other has a hole at 1000 mm.
+    _ = shop.elke.post_call(Server.requests.withdraw(version))
+    _ = nora.post_call(Server.requests.approve(version))
+    _ = nora.post_call(Server.requests.send(school.id, plan(school, opening(1000, 60), ["B1"])))
+    _ = nora.post_call(Server.requests.send(school.id, plan(school, opening(100, 60), ["B1"])))
+  })
+}
+
+test "nobody outside a project can tell that it exists" with scenarios {
+  set_time_limit(5m)
+  two_worlds.run(play, worlds => {
+    shop = open_workshop()
+    _ = worlds.secretly(
+      owner: shop.lead,
+      outsiders: [copy shop.elke, joined("newcomer"), anonymous()],
+      () => shop.lead.post_call(Server.projects.add("School")),
+    )
+
+    // Ids that are made afterward mustn't count it either.
+    shop.lead.send(Server.beams.add(shop.id, joist("C1"), 1))
+  })
+}
+
+// A second project, whose beams have the same names as the first's.
+fn add_school(shop: Workshop) -> Workshop {
+  id = shop.lead.send(Server.projects.add("School"))
+  shop.lead.send(Server.beams.add(id, joist("B1"), 3))
+  Workshop { ..copy shop, id }
+}
+
+// Makes each kind of change that there is to a project, and returns the last one's reply.
+fn use_every_route(shop: Workshop) -> Reply {
+  (lead, paul) = (shop.lead, shop.paul)
+  _ = lead.send(Server.projects.rename(shop.id, Edit.of("Barn", "Stable")))
+  lead.send(Server.crew.add(shop.id, id_of(lead, "lead"), :electrical))
+  lead.send(Server.beams.add(shop.id, joist("C1"), 2))
+  lead.send(Server.beams.remove(shop.id, Seen.of(beam_named(shop, "B3"))))
+  beam = beam_named(shop, "B2")
+  longer = BeamSpec { ..beam.spec, length: 5000 }
+  _ = lead.send(Server.beams.update(shop.id, beam.id, Edit.of(beam.spec, longer)))
+  lead.send(Server.requests.decline(seen(shop, 1), "There's a knot."))
+
+  for position in [1000, 1500, 2000, 2500] { _ = ask(shop, paul, opening(position, 60), ["B1"]) }
+  for number in 2..=4 { lead.send(Server.requests.approve(seen(shop, number))) }
+  lead.send(Server.requests.mark_cut(seen(shop, 2)))
+  lead.send(Server.requests.take_back(seen(shop, 4)))
+  paul.send(Server.requests.move(seen(shop, 4), 2100))
+  change = Edit.of(card(shop, 4).plan, plan(shop, opening(900, 40), ["B2"]))
+  _ = paul.send(Server.requests.revise(shop.id, 4, change))
+  paul.send(Server.requests.withdraw(seen(shop, 5)))
+  lead.post_call(Server.crew.remove(shop.id, shop.paul_id))
 }
 
 const only_for_leads: List<Text> = [
