@@ -1,108 +1,139 @@
-// Plays long runs of random steps against the server and against a slow model that shares no code
-// with it. This covers what feeds the proved checks, such as which holes a beam is found to have.
-import random
-import server/scenarios
-import ../share/fit { opening }
-import ./board
-import ./main { play }
-import ./requests
-import ./workshop { Workshop, open_workshop, plan, seen }
+// A slow model of one project, written from SPEC.md and NOTES.md. It shares the server's types and
+// none of its functions. random_runs.tests compares the two.
+import ../share/lifecycle { Plan, Status, Step }
+import ../share/timber { BeamSpec, Opening }
+import ../share/trades { Trade }
 
-type Stage = waiting | approved | cut | gone
+pub type Person = lead | paul | elke
+pub type Stage = waiting | declined | approved | cut
 
-data Wish {
-  position: Int,
-  diameter: Int,
-  beams: List<Text>,
+pub data Wish {
+  author: Person,
+  trade: Trade,
+  plan: Plan,
+  history: List<(Step, Person, Text)>,  // with each step's note
   stage: Stage = :waiting,
   is_withdrawn: Bool = false,
 }
 
-// The limits are those of `fit.joist`. Halves are exact in floating point.
-fn is_free(wishes: [Wish], wish: Wish, position: Int) -> Bool {
-  (left, right) = edges(position, wish.diameter)
-  if wish.diameter > 80 or left < 300.0 or right > 3700.0 { return false }
-  for other in wishes {
-    if other.stage is :waiting | :gone or not other.beams.any(it => wish.beams.has(it)) { continue }
-    (other_left, other_right) = edges(other.position, other.diameter)
-    if left < other_right + 200.0 and other_left < right + 200.0 { return false }
+// A wish's number is one more than its index.
+pub data Site {
+  id: Text,
+  crew: Map<Person, Trade> = Map(),
+  beams: Map<Text, BeamSpec> = Map(),
+  wishes: List<Wish> = [],
+}
+
+pub fn Site.is_seen_by(self, person: Person) -> Bool { person is :lead or @crew.has(person) }
+
+// ## A request's steps
+
+pub fn Wish.status(self) -> Status {
+  match (@stage, @is_withdrawn) {
+    (:waiting, false) => :waiting
+    (:declined, false) => :declined
+    (:approved, false) => :approved
+    (:cut, false) => :cut
+    (:waiting | :declined, true) => :withdrawn
+    (:approved, true) => :withdrawn_after_approval
+    (:cut, true) => :withdrawn_after_cut
+  }
+}
+
+pub fn Wish.is_hole(self) -> Bool { @stage is :cut or (@stage is :approved and not @is_withdrawn) }
+
+pub fn Wish.is_waiting(self) -> Bool { @stage is :waiting and not @is_withdrawn }
+
+pub fn Wish.is_ready_for(self, step: Step) -> Bool {
+  match step {
+    :send => false
+    :revise => @stage is :waiting | :declined and not @is_withdrawn
+    :approve | :decline => @is_waiting()
+    :take_back => @stage is :approved and not @is_withdrawn
+    :mark_cut => @stage is :approved
+    :withdraw => not @is_withdrawn
+  }
+}
+
+pub fn Site.entitles(self, person: Person, wish: Wish, step: Step) -> Bool {
+  if step is :revise | :withdraw { person == wish.author and @crew.has(person) } else { person is :lead }
+}
+
+pub fn Wish.take_step(edit self, step: Step, person: Person, note: Str) {
+  @history.push((step, person, note))
+  match step {
+    :send | :revise | :take_back => @stage = :waiting
+    :approve => @stage = :approved
+    :decline => @stage = :declined
+    :mark_cut => @stage = :cut
+    :withdraw => @is_withdrawn = true
+  }
+}
+
+// ## Geometry
+
+// Halves are exact in floating point.
+fn edges(position: Int, width: Int) -> (F64, F64) {
+  (F64(position) - F64(width) / 2.0, F64(position) + F64(width) / 2.0)
+}
+
+fn crowds(position: Int, width: Int, other: Opening, spacing: Int) -> Bool {
+  (left, right) = edges(position, width)
+  (other_left, other_right) = edges(other.position, other.width)
+  left < other_right + F64(spacing) and other_left < right + F64(spacing)
+}
+
+// Whether wish `number` could have this plan, at this position.
+pub fn Site.is_free(self, number: Int, plan: Plan, position: Int) -> Bool {
+  width = plan.hole.width
+  (left, right) = edges(position, width)
+  for id in plan.beam_ids {
+    beam = @beams.get(id) else return false
+    (end_distance, spacing) = (beam.limits.end_distance, beam.limits.spacing)
+    if width > beam.limits.max_diameter { return false }
+    if left < F64(end_distance) or right > F64(beam.length - end_distance) { return false }
+    if beam.joints.any(joint => crowds(position, width, joint.opening, spacing)) { return false }
+    for index, other in @wishes {
+      if index + 1 == number or not other.is_hole() or not other.plan.beam_ids.has(id) { continue }
+      if crowds(position, width, other.plan.hole, spacing) { return false }
+    }
   }
 
   true
 }
 
-fn edges(position: Int, diameter: Int) -> (F64, F64) {
-  (F64(position) - F64(diameter) / 2.0, F64(position) + F64(diameter) / 2.0)
-}
+pub const longest = 3000
 
-fn nearest_free(wishes: [Wish], wish: Wish) -> Int? {
-  for distance in 0..4000 {
-    for position in [wish.position - distance, wish.position + distance] {
-      if is_free(wishes, wish, position) { return position }
+pub fn Site.nearest_free(self, number: Int, plan: Plan) -> Int? {
+  for distance in 0..longest {
+    for position in [plan.hole.position - distance, plan.hole.position + distance] {
+      if @is_free(number, plan, position) { return position }
     }
   }
 
   none
 }
 
-fn send_wish(shop: Workshop, edit wishes: List<Wish>, wish: Wish) {
-  wanted = plan(shop, opening(wish.position, wish.diameter), wish.beams.map(it => it[..]))
-  is_refused = shop.paul.send(Server.requests.send(shop.id, wanted)) fails _
-  expect is_refused != is_free(wishes, wish, wish.position)
-  if not is_refused { wishes.push(wish) }
-}
-
-fn advance(shop: Workshop, edit wishes: List<Wish>, index: Int) {
-  version = seen(shop, index + 1)
-  if wishes[index].stage is :approved {
-    shop.lead.send(Server.requests.mark_cut(version))
-    wishes[index].stage = :cut
-  } else if wishes[index].stage is :waiting {
-    is_refused = shop.lead.send(Server.requests.approve(version)) fails _
-    expect is_refused != is_free(wishes, wishes[index], wishes[index].position)
-    if not is_refused { wishes[index].stage = :approved }
+// The waiting wishes that would keep this one from passing, if they were holes.
+pub fn Site.rivals(self, number: Int) -> List<Int> {
+  plan = @wishes[number - 1].plan
+  var rivals = List<Int>()
+  for index, other in @wishes {
+    if not other.is_waiting() { continue }
+    var imagined = copy self
+    imagined.wishes[index].stage = :approved
+    if not imagined.is_free(number, plan, plan.hole.position) { rivals.push(index + 1) }
   }
+
+  rivals
 }
 
-fn withdraw_wish(shop: Workshop, edit wish: Wish, number: Int) {
-  if wish.is_withdrawn { return }
-  shop.paul.send(Server.requests.withdraw(seen(shop, number)))
-  wish.is_withdrawn = true
-  if wish.stage is not :cut { wish.stage = :gone }
-}
-
-fn compare_offers(shop: Workshop, wishes: [Wish]) {
-  for index, card in shop.lead.send(Server.board.cards(shop.id)) {
-    wish = wishes[index]
-    match card.verdict {
-      some(:passes(_)) => expect is_free(wishes, wish, wish.position)
-      some(:blocked(_, offer)) =>
-        expect offer == nearest_free(wishes, wish) and offer != wish.position
-      none => expect wish.stage is not :waiting
+pub fn Site.do_all_holes_pass(self) -> Bool {
+  for index, wish in @wishes {
+    if wish.is_hole() and not @is_free(index + 1, wish.plan, wish.plan.hole.position) {
+      return false
     }
   }
-}
 
-test "the server accepts, refuses and offers just what the model does" with scenarios {
-  set_time_limit(2m)
-  seed = each(1..=4)
-  play(() => {
-    shop = open_workshop()
-    var rng = random.new(seed), wishes = List<Wish>()
-    for _ in 0..50 {
-      beams: List<Text> = ["B{1 + rng.below(3)}", "B{1 + rng.below(3)}"]
-      send_wish(shop, edit wishes, Wish {
-        position: 1 + rng.below(4000),
-        diameter: 1 + rng.below(85),
-        beams,
-      })
-
-      if wishes.is_empty() { continue }
-
-      advance(shop, edit wishes, rng.below(wishes.size))
-      index = rng.below(4 * wishes.size)
-      if index < wishes.size { withdraw_wish(shop, edit wishes[index], index + 1) }
-      compare_offers(shop, wishes)
-    }
-  })
+  true
 }

@@ -1,0 +1,400 @@
+// Plays random steps in two projects, against the server and against the model in model.tests, and
+// compares the answer to each step and all that's shown after it.
+import calls { Edit, Seen }
+import random
+import server/scenarios { TestClient, kill, start }
+import ../share/fit { opening }
+import ../share/lifecycle { Plan, Step }
+import ../share/timber { BeamSpec, Hole, Joint, Limits }
+import ../share/trades { Trade }
+import ./account { signed_in }
+import ./beams
+import ./board
+import ./crew
+import ./main { play }
+import ./model { Person, Site, Wish }
+import ./people { id_of, invited }
+import ./projects
+import ./requests { Version }
+import ./state
+
+type Answer = accepted | unseen | forbidden | out_of_date | invalid
+
+// `people` has each Person's client and id. `tried` has each kind of step and answer so far.
+type Run { rng: random.Rng, people: List<(TestClient, Text)>, tried: Set<(Text, Answer)> = Set() }
+
+fn Run.between(edit self, low: Int, high: Int) -> Int { low + @rng.below(high - low + 1) }
+
+fn Run.one_in(edit self, count: Int) -> Bool { @rng.below(count) == 0 }
+
+fn Run.pick<T: Copy>(edit self, choices: [T]) -> T { copy choices[@rng.below(choices.size)] }
+
+// Usually the person whose job it is.
+fn Run.usually(edit self, person: Person) -> Person {
+  if @one_in(5) { @pick(Person.all) } else { person }
+}
+
+fn Run.client(self, person: Person) -> read TestClient { @people[Int(person)].0 }
+
+// Makes a call, and returns whether it was accepted. It has to be unless the model has an
+// objection, and then the refusal has to be for one of those. An outsider is only ever told that
+// it's not there.
+fn Run.call<T: Owned>(
+  edit self,
+  kind: Str,
+  site: Site,
+  person: Person,
+  call: calls.ExportCall<T>,
+  objections: [(Answer, Bool)],
+) -> Bool {
+  answer = answer_to(@client(person), call)
+  @tried.add((kind, answer))
+  reasons = objections.filter(((_, applies)) => applies).map(((reason, _)) => reason)
+  if not site.is_seen_by(person) {
+    expect answer is :unseen
+  } else if reasons.is_empty() {
+    expect answer is :accepted
+  } else {
+    expect reasons.has(answer)
+  }
+
+  answer is :accepted
+}
+
+fn answer_to<T: Owned>(client: TestClient, call: calls.ExportCall<T>) -> Answer {
+  _ = client.send(call) catch refusal {
+    if refusal.code == "changed_elsewhere" { return :out_of_date }
+    return match refusal.kind {
+      :not_found => :unseen
+      :forbidden => :forbidden
+      :invalid => :invalid
+      else => panic("no model gives this: {refusal.message}")
+    }
+  }
+
+  :accepted
+}
+
+// ## Requests
+
+// Most of these are within a millimeter of where they'd just pass.
+fn Run.some_position(edit self, site: Site, number: Int, plan: Plan) -> Int {
+  var probe = copy plan
+  probe.hole.position = @between(1, model.longest)
+  edge = site.nearest_free(number, probe) else return probe.hole.position
+  if @one_in(4) { probe.hole.position } else { edge + @pick([-1, 0, 0, 0, 1]) }
+}
+
+fn Run.some_plan(edit self, site: Site, number: Int) -> Plan {
+  ids = site.beams.keys()
+  var plan = Plan {
+    purpose: "Pipe {@between(1, 99)}",
+    hole: opening(1, @between(1, 65)),
+    beam_ids: [@pick(ids)],
+  }
+
+  for _ in 0..@between(0, 2) { plan.beam_ids.push(@pick(ids)) }
+  plan.hole.position = @some_position(site, number, plan)
+  plan
+}
+
+fn Run.send(edit self, edit site: Site) {
+  (author, number) = (@pick(Person.all), site.wishes.size + 1)
+  plan = @some_plan(site, number)
+  asking = Server.requests.send(site.id, plan)
+  is_sent = @call("send", site, author, asking, [
+    (:forbidden, not site.crew.has(author)),
+    (:invalid, not site.is_free(number, plan, plan.hole.position)),
+  ])
+  trade = site.crew.get(author) else return
+  if is_sent {
+    site.wishes.push(Wish { author, trade, plan, history: [(:send, author, "")] })
+    return
+  }
+
+  offer = match site.nearest_free(number, plan) {
+    some(position) => "The nearest position that passes is {position} mm."
+    none => "No position passes at this diameter."
+  }
+
+  expect @client(author).send(asking) fails e and e.message.ends_with(offer)
+}
+
+fn Run.take_step(edit self, edit site: Site, step: Step) {
+  if site.wishes.is_empty() { return }
+  var number = @between(1, site.wishes.size)
+  for _ in 0..3 {
+    if not site.wishes[number - 1].is_ready_for(step) { number = @between(1, site.wishes.size) }
+  }
+
+  wish = copy site.wishes[number - 1]
+  person = @usually(if step is :revise | :withdraw { wish.author } else { :lead })
+  is_stale = @one_in(8)
+  revision = wish.history.size - if is_stale { 1 } else { 0 }
+  seen = Seen.of(Version { project_id: site.id, number, revision })
+  is_move = step is :revise and @one_in(2)
+  var plan = copy wish.plan
+  if is_move {
+    plan.hole.position = @some_position(site, number, plan)
+  } else if step is :revise {
+    plan = @some_plan(site, number)
+  }
+
+  needs_room = step is :revise | :approve | :mark_cut
+  objections: List<(Answer, Bool)> = [
+    (:out_of_date, is_stale),
+    (:forbidden, not site.entitles(person, wish, step)),
+    (:invalid, not wish.is_ready_for(step)),
+    (:invalid, needs_room and not site.is_free(number, plan, plan.hole.position)),
+  ]
+  note = if step is :decline { "Knot {@between(1, 99)}" } else { "" }
+  is_taken = if step is :revise and not is_move {
+    as_seen = if is_stale { Plan { ..copy wish.plan, purpose: "Older" } } else { copy wish.plan }
+    revising = Server.requests.revise(site.id, number, Edit.of(as_seen, plan))
+    @call("revise", site, person, revising, objections)
+  } else {
+    call = match step {
+      :send | :revise => Server.requests.move(seen, plan.hole.position)
+      :approve => Server.requests.approve(seen)
+      :decline => Server.requests.decline(seen, note)
+      :take_back => Server.requests.take_back(seen)
+      :mark_cut => Server.requests.mark_cut(seen)
+      :withdraw => Server.requests.withdraw(seen)
+    }
+
+    @call(if is_move { "move" } else { step.name }, site, person, call, objections)
+  }
+
+  if is_taken {
+    site.wishes[number - 1].plan = plan
+    site.wishes[number - 1].take_step(step, person, note)
+  }
+}
+
+// ## Beams and crews
+
+fn Run.some_beam(edit self, name: timber.Label) -> BeamSpec {
+  length = @between(1500, model.longest)
+  limits = Limits {
+    max_diameter: @between(50, 90),
+    end_distance: @between(50, 300),
+    spacing: @between(40, 250),
+  }
+
+  var beam = BeamSpec { name, assembly: @pick(["Ceiling", "Wall"]), length, height: 240, limits }
+  for id in 0..@between(0, 2) {
+    beam.joints.push(Joint {
+      id,
+      name: "Mortise",
+      opening: opening(@between(1, length), @between(10, 120)),
+    })
+  }
+
+  beam
+}
+
+fn Run.add_beam(edit self, edit site: Site) {
+  beam = @some_beam("B{@between(1, 6)}")
+  is_taken = site.beams.any((_, other) => other.name == beam.name)
+  if @call("add_beam", site, :lead, Server.beams.add(site.id, beam, 1), [(:invalid, is_taken)]) {
+    for listed in @client(:lead).send(Server.beams.list(site.id)) {
+      if not site.beams.has(listed.id) { site.beams[listed.id] = beam }
+    }
+  }
+}
+
+fn Run.edit_beam(edit self, edit site: Site) {
+  id = @pick(site.beams.keys())
+  before = site.beams.get(id) else panic("it was picked from these")
+  (other, was) = (@some_beam(before.name), copy before)
+  var beam = copy was
+  match @between(1, 5) {
+    1 => beam.limits.max_diameter = @between(20, 90)
+    2 => beam.limits.end_distance += @pick([-10, 1, 100])
+    3 => beam.limits.spacing += @pick([-5, 1, 100])
+    4 => beam = BeamSpec { ..beam, length: other.length, joints: other.joints }
+    else => beam = other
+  }
+
+  var edited = copy site
+  edited.beams[id] = beam
+  editing = Server.beams.update(site.id, id, Edit.of(was, beam))
+  if @call("edit_beam", site, :lead, editing, [(:invalid, not edited.do_all_holes_pass())]) {
+    site = edited
+  }
+}
+
+fn Run.remove_beam(edit self, edit site: Site) {
+  if site.beams.size == 1 { return }
+  id = @pick(site.beams.keys())
+  is_named = site.wishes.any(wish => wish.plan.beam_ids.has(id))
+  removing =
+    Server.beams.remove(site.id, Seen.of(@client(:lead).send(Server.beams.one(site.id, id))))
+  if @call("remove_beam", site, :lead, removing, [(:invalid, is_named)]) {
+    _ = site.beams.swap_remove(id)
+  }
+}
+
+fn Run.set_trade(edit self, edit site: Site, person: Person, trade: Trade?) {
+  id = @people[Int(person)].1
+  if trade is some(given) {
+    @client(:lead).send(Server.crew.add(site.id, id, given))
+    site.crew[person] = given
+  } else {
+    @client(:lead).send(Server.crew.remove(site.id, id))
+    _ = site.crew.swap_remove(person)
+  }
+}
+
+// ## What's shown
+
+fn name_of(person: Person) -> Str {
+  if person is :lead { "Workshop lead" } else { person.name }
+}
+
+fn compare_beams(client: TestClient, site: Site) {
+  listed = client.send(Server.beams.list(site.id))
+  expect listed.map(beam => beam.spec)
+    == site.beams.values().sorted_by(it => (it.assembly[..], it.name[..]))
+  for beam in listed {
+    var holes = List<Hole>()
+    for index, wish in site.wishes {
+      if not wish.is_hole() or not wish.plan.beam_ids.has(beam.id) { continue }
+      holes.push(Hole {
+        number: index + 1,
+        trade: wish.trade,
+        opening: wish.plan.hole,
+        is_cut: wish.stage is :cut,
+      })
+    }
+
+    expect site.beams.get(beam.id) == beam.spec and beam.holes == holes
+  }
+}
+
+fn Run.compare_cards(edit self, site: Site, person: Person) {
+  cards = @client(person).send(Server.board.cards(site.id))
+  expect cards.size == site.wishes.size
+  for index, card in cards {
+    (number, wish) = (index + 1, site.wishes[index])
+    expect (card.number, card.status, card.plan, card.trade)
+      == (number, wish.status(), wish.plan, wish.trade)
+    expect card.author == name_of(wish.author) and card.is_mine == (wish.author == person)
+    expect card.note == wish.history.last()?.2
+    expect card.version == Version { project_id: site.id, number, revision: wish.history.size }
+    expect card.steps
+      == Step.all.filter(step => site.entitles(person, wish, step) and wish.is_ready_for(step))
+    match card.verdict {
+      none => expect not wish.is_waiting()
+      some(:passes(rivals)) => {
+        expect wish.is_waiting() and site.is_free(number, wish.plan, wish.plan.hole.position)
+        expect rivals == site.rivals(number)
+        if not rivals.is_empty() { @tried.add(("rivals", :accepted)) }
+      }
+      some(:blocked(problems, offer)) => {
+        expect wish.is_waiting() and not problems.is_empty()
+        expect offer == site.nearest_free(number, wish.plan) and offer != wish.plan.hole.position
+        @tried.add(("offer", :accepted))
+      }
+    }
+  }
+}
+
+fn Run.compare(edit self, site: Site, person: Person) {
+  client = copy @client(person)
+  summary = client.send(Server.projects.list()).first_where(it => it.id == site.id)
+  if not @call("look", site, person, Server.projects.one(site.id), []) {
+    expect summary is none
+    return
+  }
+
+  expect summary?.waiting == site.wishes.count(wish => wish.is_waiting())
+  expect summary?.approved == site.wishes.count(wish => wish.is_hole() and wish.stage is :approved)
+  expect summary?.cut == site.wishes.count(wish => wish.stage is :cut)
+  compare_beams(client, site)
+  @compare_cards(site, person)
+}
+
+fn compare_histories(lead: TestClient, site: Site) {
+  for index, wish in site.wishes {
+    expect lead.send(Server.board.history(site.id, index + 1))
+        .map(it => (it.step, it.name, it.note))
+      == wish.history.map(((step, person, note)) => (step, Text(name_of(person)), note))
+  }
+}
+
+// ## The runs
+
+fn Run.open_site(edit self, name: state.Name) -> Site {
+  var site = Site { id: @client(:lead).send(Server.projects.add(name)) }
+  @set_trade(edit site, :paul, :plumbing)
+  @set_trade(edit site, :elke, :electrical)
+  for _ in 0..3 { @add_beam(edit site) }
+
+  site
+}
+
+fn Run.act(edit self, edit site: Site) {
+  match @between(1, 40) {
+    1..=11 => @send(edit site)
+    12..=17 => @take_step(edit site, :approve)
+    18..=21 => @take_step(edit site, :revise)
+    22..=31 => @take_step(edit site, @pick([Step.decline, :take_back, :mark_cut, :withdraw]))
+    32..=34 => @edit_beam(edit site)
+    35 => @add_beam(edit site)
+    36 => @remove_beam(edit site)
+    37..=39 => @set_trade(
+      edit site,
+      @pick(Person.all),
+      @pick([some(Trade.plumbing), some(Trade.electrical), none]),
+    )
+    else => {
+      kill()
+      start([])
+    }
+  }
+}
+
+// Returns each kind of step and answer that came up.
+fn play_run(seed: Int, steps: Int) -> Set<(Text, Answer)> {
+  lead = signed_in("lead")
+  var run = Run {
+    rng: random.new(seed),
+    people: [(copy lead, id_of(lead, "lead")), invited("paul"), invited("elke")],
+  }
+
+  var sites = [run.open_site("Barn"), run.open_site("School")]
+  for _ in 0..steps {
+    index = if run.one_in(4) { 1 } else { 0 }
+    run.act(edit sites[index])
+    run.compare(sites[index], run.pick(Person.all))
+  }
+
+  for site in sites {
+    run.compare(site, :lead)
+    compare_histories(lead, site)
+  }
+
+  run.tried
+}
+
+test "the server accepts, refuses and shows just what the model does" (seed: u32) with scenarios {
+  set_time_limit(3m)
+  play(() => { _ = play_run(seed, 60) })
+}
+
+test "a long run agrees too, and has each kind of step both accepted and refused" with scenarios {
+  set_time_limit(3m)
+  play(() => {
+    tried = play_run(1, 500)
+    for kind in [
+      "send", "revise", "move", "approve", "decline", "take_back", "mark_cut", "withdraw",
+      "add_beam", "edit_beam", "remove_beam", "look",
+    ] {
+      expect tried.has((kind, :accepted)) and Answer.all.count(it => tried.has((kind, it))) > 1
+    }
+
+    expect tried.has(("rivals", :accepted)) and tried.has(("offer", :accepted))
+    expect Answer.all.all(answer => tried.has(("approve", answer)))
+  })
+}
