@@ -47,6 +47,50 @@ test "an approval and a tighter limit race, and only one of them wins" {
   })
 }
 
+test "a withdrawal and a cut race, and the hole can be recorded whichever wins" {
+  play(() => {
+    shop = open_workshop()
+    drain = ask(shop, shop.paul, opening(1000, 60), ["B1"])
+    shop.lead.send(Server.requests.approve(seen(shop, drain)))
+    version = seen(shop, drain)
+    simulate(only: [], () => {
+      replies = tasks.map_index(2, i => if i == 0 {
+        shop.lead.post_call(Server.requests.mark_cut(version))
+      } else {
+        shop.paul.post_call(Server.requests.withdraw(version))
+      })
+
+      expect replies.count(reply => reply.contains("changed_elsewhere")) == 1
+    })
+
+    if card(shop, drain).status is :cut {
+      shop.paul.send(Server.requests.withdraw(seen(shop, drain)))
+    } else {
+      shop.lead.send(Server.requests.mark_cut(seen(shop, drain)))
+    }
+
+    expect card(shop, drain).status is :withdrawn_after_cut
+  })
+}
+
+test "a request and the removal of its beam race, and only one of them wins" {
+  play(() => {
+    shop = open_workshop()
+    asking = Server.requests.send(shop.id, plan(shop, opening(1000, 60), ["B1", "B2"]))
+    removing = Server.beams.remove(shop.id, Seen.of(beam_named(shop, "B2")))
+    simulate(only: [], () => {
+      _ = tasks.map_index(2, i => if i == 0 {
+        shop.paul.post_call(asking)
+      } else {
+        shop.lead.post_call(removing)
+      })
+    })
+
+    cards = shop.lead.send(Server.board.cards(shop.id))
+    expect (cards.size, shop.lead.send(Server.beams.list(shop.id)).size) is (1, 3) | (0, 2)
+  })
+}
+
 test "the lead can't approve a request that has moved since they saw it" {
   play(() => {
     shop = open_workshop()
