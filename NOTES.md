@@ -8,6 +8,8 @@ The brief is silent on these. Each says what the app does until the owner decide
 - **What is "every other opening"?** Every trade's approved and cut holes, and also the joints that the lead lists on a beam, such as mortises and bolt holes.
 - **May the lead tighten a limit that an approved or cut hole would then break?** No. An approval can be taken back first. A cut can't, so such a limit can't be entered at all.
 - **What if a request is withdrawn after the workshop has drilled it, but before it's marked as cut?** The lead can still mark it as cut. If its place has gone to another request, that approval has to be taken back first. If both were drilled, the app can't record it, and the beam needs an engineer.
+- **May a lead who has left a crew still change or withdraw their own requests there?** No, just as an installer can't. They can rejoin the crew first.
+- **If an installer's trade is changed, what becomes of their requests?** Each keeps the trade that it was sent for, and they can still change it.
 - **Can a mistaken "cut" be undone?** No, so the page asks first.
 - **Should the page be in German?** It's in English, like the brief.
 
@@ -20,13 +22,20 @@ Who may see and do what:
 - Only a lead approves a request, declines it, takes an approval back or marks it as cut.
 - Only its author changes a request, sends it again or withdraws it, and only while they're on the crew.
 
+Requests:
+- A withdrawal is final, and no request is ever deleted.
+- A request that's withdrawn while it's approved can still be marked as cut, if its place is clear.
+- Each change to a request adds one step to its history, which is never rewritten.
+- A decision is refused if the request has changed since the person saw it.
+- Every beam that a request names is in its project, so such a beam can be edited but not removed, even after a withdrawal.
+
 Holes:
 - Two clashing requests are never both approved, whichever trades they're from.
 - No approved or cut hole is too large for its beam, too near an end, or too near a joint.
 - A request is approved in all of its beams or in none.
 - What was approved is what gets cut: an approved request's size, position and beams don't change.
 - A hole that's been cut stays in every later check, even if its request is withdrawn.
-- The position that's offered passes in all of the request's beams, and no nearer one does.
+- The position that's offered passes in all of the request's beams, and no nearer one does. It's accepted, unless something has changed since.
 
 ## Other rules
 - Every measure is a whole number of millimeters, from 1 to 30000. Exactly the limit passes, and half a millimeter less, which an odd diameter can leave, doesn't. Gaps are shown rounded down.
@@ -34,9 +43,7 @@ Holes:
 - Of two positions that are equally near, the one nearer the marked end is offered.
 - A request that doesn't pass can't be sent. One that's waiting holds no place, so it can stop passing when another is approved.
 - A project's beams have different names, whatever their case. Up to 50 identical ones are added at once, all or none. A beam's largest hole has to be smaller than its height.
-- A beam that any request names, even a withdrawn one, can be edited but not removed.
 - A request goes through at most 100 beams. Clicking in the drawing places it to the nearest 10 mm, and typing to the millimeter.
-- Declining takes a reason. The author can then change the request and send it again. A withdrawal is final, and no request is ever deleted.
-- A decision is refused if the request has changed since the person saw it.
+- Declining takes a reason. The author can then change the request and send it again.
 - Someone who is taken off a crew leaves their requests and holes behind. The lead can still decide on them.
-- A lead who puts themselves on a crew can ask for holes, and approve their own. Once they're off it, they can only decide on those.
+- A lead who puts themselves on a crew can ask for holes, and approve their own.

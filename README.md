@@ -12,24 +12,43 @@ Open http://127.0.0.1:8081 and sign in with those, as the lead. Add a project an
 `stet prove --thorough` and `stet test --thorough --scripts` check it. The tests need Node 22.15 or later, Chromium and Python 3.
 
 ## What's proved
-No call to the server, including one that's added later, can break these. They're also checked as each change is saved. The proofs trust Stet's store.
+The proofs trust Stet's store, and its word for who is calling. They say nothing of a call that panics, which saves nothing.
+
+**Saved data.** No call to the server, including one that's added later, can break these. They're also checked as each change is saved. Data that another release saved is checked for the first three as the server starts.
 - Any two approved or cut holes in a beam have at least its spacing between them, whichever trades they're from.
 - An approved or cut request keeps to the size limit, the end distance and the spacing from joints, in every one of its beams. Editing or removing a beam can't undo that.
+- Every beam that a request names is in its project.
 - A hole that's been cut stays where it is, and in those checks, even if it's withdrawn.
 - Only what was approved gets marked as cut, and it can't be changed while it's approved.
-- Only a lead changes projects, crews and beams, or decides on a request. Only someone on the crew sends one, and only its author changes or withdraws it.
+- A withdrawal is final, and no request is deleted. One that's withdrawn while it's approved stays on record as having been approved.
+- Only a lead changes projects, crews and beams, or decides on a request. Only someone on the crew sends one. Only its author changes it, sends it again or withdraws it, and only while they're on the crew.
+- Each change to a request adds one step to its history, in the caller's name, and leaves the earlier steps alone.
 
-Given a list of beams and their holes, the position that's offered passes in all of them, no nearer one does, and there's an offer whenever any position passes. Gathering those beams and holes from the saved requests is only tested.
+**Offers and decisions.** These are about today's routes.
+- The list of beams has all of the project's beams, with just their approved and cut holes.
+- A waiting request's card says that it passes just when an approval's check would pass it. Otherwise it offers the nearest position that this check would pass, if there's any.
+- Its author can then move it there, and a lead can approve it there, as long as the author is on the crew and nothing else is saved in between.
+- A request that passes is accepted from anyone on the crew, with the plan that they asked for, and one that doesn't is refused. Moving, approving and marking as cut are accepted just when it's the right person, the request is ready for that step, and the hole passes.
+- Nothing is moved, decided or withdrawn if the request has taken a step since the person saw it.
+
+**Privacy.** These cover the routes that src/privacy.stet lists, which are today's queries about a project and its mutations of requests. They say nothing of how long a reply takes, or of when an open page refreshes.
+- Someone who is neither a lead nor on a project's crew gets one fixed refusal from each, whether or not the project exists. Their list of projects leaves it out.
+- What a query says about one project doesn't depend on any other project's name, crew, beams or requests.
+
+## What's only checked as it's saved
+- That only a lead sets someone else's name.
 
 ## What's only tested
-- That the server accepts a request that passes, and saves what was asked for. Random runs are compared with a slow model.
-- That nobody outside a project sees it. Its tables can only be read through src/access.stet, and tests try every route as an outsider.
-- Races, screens that are out of date, lost replies, crashes, and a project of 500 beams.
-- Everything on the page, including the drawings, the cutting list and the wording of refusals.
+- That changing, declining, taking back and withdrawing a request, and changes to beams and crews, are accepted when they should be, and save what was asked for. Also that the board lists every request, with its rivals and buttons, and the offer in a refusal's words. Random runs of three people in two projects, on unlike beams with joints, are compared with a slow model.
+- That a project's beams have different names, and that a beam's largest hole is smaller than its height.
+- The rest of privacy: visitors, the routes that are only for leads, email addresses, and what an installer's own changes might reveal about another project. Tests try every route as an outsider, and compare two servers that differ in every kind of change to a project.
+- Accounts and roles.
+- Races, forms that are out of date, lost replies, crashes, and a project of 500 beams.
+- Everything on the page, including the drawings, the cutting list and the wording of refusals. The request form's offer is proved nearest for the beams that it's given, and picking out the ticked ones is only tested.
 
 ## Finding your way
 - share/ has the geometry (fit.stet, suggest.stet) and a request's steps (lifecycle.stet), for both the server and the page.
-- src/ is the server. Start at state.stet and its parts, which have the data and the rules.
+- src/ is the server. Start at state.stet and its parts, which have the data and the rules. acceptance.stet and privacy.stet are only proofs.
 - site/src/ is the page, with a file for each screen.
 
 The page uses Stet's look, data tables, zoomable frame, dialogs, combobox, toasts, tooltips and icons. It leaves three parts that might have fitted. Beams are ticked in the drawing and not in a MultiSelect, so that people see what's in each one. The board isn't extra/sortable, since its cards have no order to choose, and a slip of the hand mustn't mark one as cut. A project's sections are links and not widgets/tabs, since each has its own address.

@@ -61,6 +61,8 @@ pub fn State.project(self, viewer: Viewer) -> Project {
   @projects.get(viewer.project_id) else fail calls.not_found(no_such_project)
 }
 
+// One project's rows of a table, in order. Read lists through this, since isolation.stet proves
+// that it doesn't depend on the other rows.
 fn rows_in<K: store.SavedKey + Ordered, V: Copy + Owned>(
   table: store.Table<(Text, K), V>,
   project_id: Str,

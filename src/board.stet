@@ -100,6 +100,7 @@ proof fn card_is_right(
   state.both_checks_agree(db, viewer.project_id, number, request.plan, beams)
 }
 
+// This isn't given the State, so that privacy.stet can prove what the cards depend on.
 fn all_cards(names: Names, viewer: Viewer, beams: [Beam], all: [(Int, Request)]) -> List<Card> {
   all.map(((number, request)) => card_for(names, viewer, number, request, beams, all))
 }

@@ -40,7 +40,9 @@ pub fn Wish.status(self) -> Status {
   }
 }
 
-pub fn Wish.is_hole(self) -> Bool { @stage is :cut or (@stage is :approved and not @is_withdrawn) }
+pub fn Wish.is_hole(self) -> Bool {
+  @stage is :cut or (@stage is :approved and not @is_withdrawn)
+}
 
 pub fn Wish.is_waiting(self) -> Bool { @stage is :waiting and not @is_withdrawn }
 
@@ -56,7 +58,11 @@ pub fn Wish.is_ready_for(self, step: Step) -> Bool {
 }
 
 pub fn Site.entitles(self, person: Person, wish: Wish, step: Step) -> Bool {
-  if step is :revise | :withdraw { person == wish.author and @crew.has(person) } else { person is :lead }
+  if step is :revise | :withdraw {
+    person == wish.author and @crew.has(person)
+  } else {
+    person is :lead
+  }
 }
 
 pub fn Wish.take_step(edit self, step: Step, person: Person, note: Str) {
