@@ -88,6 +88,8 @@ export mutation move(edit db: State, edit tx: Tx, seen: Seen<Version>, position:
 }
 
 export mutation withdraw(edit db: State, edit tx: Tx, seen: Seen<Version>) {
+  claim if succeeds { current(old db, seen.value) is not none }
+
   change_status(edit db, tx, seen, :withdraw)
 }
 
@@ -103,10 +105,14 @@ export mutation approve(edit db: State, edit tx: Tx, seen: Seen<Version>) {
 }
 
 export mutation decline(edit db: State, edit tx: Tx, seen: Seen<Version>, reason: Reason) {
+  claim if succeeds { current(old db, seen.value) is not none }
+
   change_status(edit db, tx, seen, :decline, note: reason)
 }
 
 export mutation take_back(edit db: State, edit tx: Tx, seen: Seen<Version>) {
+  claim if succeeds { current(old db, seen.value) is not none }
+
   change_status(edit db, tx, seen, :take_back)
 }
 
@@ -124,8 +130,6 @@ export mutation mark_cut(edit db: State, edit tx: Tx, seen: Seen<Version>) {
 // ## What the steps share
 
 fn change_status(edit db: State, tx: Tx, seen: Seen<Version>, step: Step, note: Str = "") {
-  // Nothing is done to a request that has changed since the person saw it.
-  claim if succeeds { current(old db, seen.value) is not none }
   claim db.differs_only_at(old db, seen.value.project_id, seen.value.number)
 
   (actor, number) = (db.actor(tx, seen.value.project_id), seen.value.number)
