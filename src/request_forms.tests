@@ -5,7 +5,8 @@ import ../share/fit { opening }
 import ./beams
 import ./board
 import ./main { play }
-import ./workshop { Workshop, beam_named, busy_workshop, card, open_workshop }
+import ./requests
+import ./workshop { Workshop, beam_named, busy_workshop, card, open_workshop, seen }
 
 with scenarios, test_tabs
 
@@ -112,5 +113,29 @@ test "a declined request is changed and sent again" {
     changed = card(shop, 6)
     expect changed.status is :waiting and changed.plan.hole == opening(3400, 20)
     expect changed.beam_names == ["B2", "B3"]
+  })
+}
+
+test "a change doesn't undo a decline that its author hasn't seen" {
+  play(() => {
+    shop = busy_workshop()
+    tab = shop.paul.open_tab("/projects/{shop.id}/requests/4/edit")
+    tab.type("Position", "2010")
+
+    // The decline comes either while the form is open, or while the change is on its way.
+    is_overtaken = each(false, true)
+    if is_overtaken {
+      tab.set_network(:late_request(2s))
+      tab.click("Send again")
+    }
+
+    shop.lead.send(Server.requests.decline(seen(shop, 4), "Use the shaft."))
+    wait(15s)
+    tab.set_network(:ok)
+    if not is_overtaken { tab.click("Send again") }
+    expect card(shop, 4).status is :declined and tab.is_visible("Use the shaft.")
+
+    tab.click("Send again")
+    expect card(shop, 4).status is :waiting and card(shop, 4).plan.hole.position == 2010
   })
 }
