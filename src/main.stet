@@ -14,8 +14,16 @@ import server/saved_state
 import ./acceptance  // so that its claim is proved
 import ./people
 import ./privacy  // likewise
+import ./requests
 import ./routes
-import ./state { database }
+import ./state { State, database }
+
+// Whichever route changes a request, it has first found it to be as the caller saw it.
+claim before State.put_request(_, viewer, number, _) {
+  any requests.as_seen(_, seer, seen) returned _ {
+    seer.project_id == viewer.project_id and seen.value.number == number
+  }
+}
 
 fn main() {
   system.private_file_modes()  // so that this machine's other users can't read what it saves

@@ -139,6 +139,8 @@ fn change_status(edit db: State, tx: Tx, seen: Seen<Version>, step: Step, note: 
 }
 
 fn as_seen(db: State, viewer: Viewer, seen: Seen<Version>) -> Request {
+  claim if succeeds { current(db, seen.value) == result }
+
   saved = db.request(viewer, seen.value.number)
   seen.check_unchanged(version_of(viewer.project_id, seen.value.number, saved))
   saved
