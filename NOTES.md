@@ -26,7 +26,7 @@ Requests:
 - A withdrawal is final, and no request is ever deleted.
 - A request that's withdrawn while it's approved can still be marked as cut, if its place is clear.
 - Each change to a request adds one step to its history, which is never rewritten.
-- A decision is refused if the request has changed since the person saw it.
+- A decision or a change is refused if the request has taken a step since the person saw it.
 - Every beam that a request names is in its project, so such a beam can be edited but not removed, even after a withdrawal.
 
 Holes:

@@ -29,7 +29,7 @@ The proofs trust Stet's store, and its word for who is calling. They say nothing
 - A waiting request's card says that it passes just when an approval's check would pass it. Otherwise it offers the nearest position that this check would pass, if there's any.
 - Its author can then move it there, and a lead can approve it there, as long as the author is on the crew and nothing else is saved in between.
 - A request that passes is accepted from anyone on the crew, with the plan that they asked for, and one that doesn't is refused. Moving, approving and marking as cut are accepted just when it's the right person, their screen is up to date, the request is ready for that step, and the hole passes.
-- Nothing is moved, decided or withdrawn if the request has taken a step since the person saw it.
+- Nothing is changed, moved, decided or withdrawn if the request has taken a step since the person saw it. A route that's added later has to check that too.
 
 **Privacy.** These cover the routes that src/privacy.stet lists, which are today's queries about a project and its mutations of requests. They say nothing of how long a reply takes, or of when an open page refreshes.
 - Someone who is neither a lead nor on a project's crew gets one fixed refusal from each, whether or not the project exists. Their list of projects leaves it out.

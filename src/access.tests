@@ -126,7 +126,7 @@ fn use_every_route(shop: Workshop) -> Reply {
   lead.send(Server.requests.take_back(seen(shop, 4)))
   paul.send(Server.requests.move(seen(shop, 4), 2100))
   change = Edit.of(card(shop, 4).plan, plan(shop, opening(900, 40), ["B2"]))
-  _ = paul.send(Server.requests.revise(shop.id, 4, change))
+  _ = paul.send(Server.requests.revise(seen(shop, 4), change))
   paul.send(Server.requests.withdraw(seen(shop, 5)))
   lead.post_call(Server.crew.remove(shop.id, shop.paul_id))
 }
@@ -171,7 +171,7 @@ fn add_requests(lead: TestClient, installer: TestClient, project_id: Str, name: 
     }
 
     if number == 5 {
-      _ = installer.send(Server.requests.revise(project_id, number, Edit.of(drain, drain)))
+      _ = installer.send(Server.requests.revise(Seen.of(version), Edit.of(drain, drain)))
     }
 
     if number == 6 { installer.send(Server.requests.move(Seen.of(version), 1600)) }

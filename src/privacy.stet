@@ -26,7 +26,7 @@ pub type Query =
 // The same for each mutation that doesn't take `Staff`.
 pub type Mutation =
   | send(Plan)
-  | revise(number: Int, change: Edit<Plan>)
+  | revise(Seen<Version>, change: Edit<Plan>)
   | move(Seen<Version>, position: Millimeters)
   | withdraw(Seen<Version>)
   | approve(Seen<Version>)
@@ -64,9 +64,7 @@ pub fn an_outsider_changes_nothing(
 
   is_turned_away(() => match mutation {
     :send(plan) => { _ = requests.send(edit db, edit tx, project_id, plan) }
-    :revise(number, change) => {
-      _ = requests.revise(edit db, edit tx, project_id, number, change)
-    }
+    :revise(seen, change) => { _ = requests.revise(edit db, edit tx, seen, change) }
     :move(seen, position) => requests.move(edit db, edit tx, seen, position)
     :withdraw(seen) => requests.withdraw(edit db, edit tx, seen)
     :approve(seen) => requests.approve(edit db, edit tx, seen)
@@ -113,8 +111,9 @@ fn is_alike<T, E>(a: State, b: State, query: fn(State) -> T fails E) -> ProofOnl
 
 spec fn is_about(mutation: Mutation, project_id: Str) -> Bool {
   match mutation {
-    :send(_) | :revise(_, _) => true
-    :move(seen, _)
+    :send(_) => true
+    :revise(seen, _)
+      | :move(seen, _)
       | :decline(seen, _)
       | :withdraw(seen)
       | :approve(seen)

@@ -149,8 +149,17 @@ fn Run.take_step(edit self, edit site: Site, step: Step) {
   ]
   note = if step is :decline { "Knot {@between(1, 99)}" } else { "" }
   is_taken = if step is :revise and not is_move {
-    as_seen = if is_stale { Plan { ..copy wish.plan, purpose: "Older" } } else { copy wish.plan }
-    revising = Server.requests.revise(site.id, number, Edit.of(as_seen, plan))
+    // Either the version is out of date, or the plan that the form began from is.
+    revising = if is_stale and @one_in(2) {
+      older = Plan { ..copy wish.plan, purpose: "Older" }
+      Server.requests.revise(
+        Seen.of(Version { ..seen.value, revision: wish.history.size }),
+        Edit.of(older, plan),
+      )
+    } else {
+      Server.requests.revise(seen, Edit.of(wish.plan, plan))
+    }
+
     @call("revise", site, person, revising, objections)
   } else {
     call = match step {

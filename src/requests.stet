@@ -49,12 +49,13 @@ export mutation send(edit db: State, edit tx: Tx, project_id: Text, plan: Plan) 
 export mutation revise(
   edit db: State,
   edit tx: Tx,
-  project_id: Text,
-  number: Int,
+  seen: Seen<Version>,
   change: Edit<Plan>,
 ) -> Plan {
-  author = db.actor(tx, project_id)
-  var request = author.take_step(db.request(author, number), :revise, tx.now)
+  claim if succeeds { current(old db, seen.value) is not none }
+
+  (author, number) = (db.actor(tx, seen.value.project_id), seen.value.number)
+  var request = author.take_step(as_seen(db, author, seen), :revise, tx.now)
   request.plan = change.over(request.plan)
   check_passes(db, author, number, request.plan)
   db.put_request(author, number, request)

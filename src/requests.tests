@@ -71,9 +71,9 @@ test "a declined request waits again once it's changed, and an approved one can'
     (first, second) = (plan(shop, opening(1000, 60), ["B1"]), plan(shop, opening(900, 50), ["B2"]))
     drain = shop.paul.send(Server.requests.send(shop.id, first))
     shop.lead.send(Server.requests.decline(seen(shop, drain), "There's a knot."))
-    _ = shop.paul.send(Server.requests.revise(shop.id, drain, Edit.of(first, second)))
+    _ = shop.paul.send(Server.requests.revise(seen(shop, drain), Edit.of(first, second)))
     shop.lead.send(Server.requests.approve(seen(shop, drain)))
-    expect shop.paul.send(Server.requests.revise(shop.id, drain, Edit.of(second, first))) fails e
+    expect shop.paul.send(Server.requests.revise(seen(shop, drain), Edit.of(second, first))) fails e
       and e.message == "That can't be done to a request that's approved."
     expect card(shop, drain).plan == second
   })

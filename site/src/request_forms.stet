@@ -1,5 +1,6 @@
 // The screens where an installer asks for holes or changes a request. They check the hole as it's
 // typed, and the server checks it again when it's sent.
+import calls
 import editing { Draft }
 import icons { Icon }
 import router
@@ -15,7 +16,7 @@ import ../../src/requests
 import ./beam_picker { BeamPicker }
 import ./layout { Field, MeasureField, Shell }
 import ./project_bar { ProjectBar }
-import ./request_parts { Problems }
+import ./request_parts { Findings, Problems, StatusBadge }
 
 view NewRequestScreen(project_id: Text) at "/projects/{project_id}/requests/new" in Shell {
   live project = await Server.projects.one(project_id)
@@ -53,16 +54,23 @@ view EditRequestScreen(
   live all_beams = await Server.beams.list(project_id)
   live cards = await Server.board.cards(project_id)
   live others = @cards.filter(other => other.number != number)
+  live decision = calls.deciding_on(@card.version)
   var draft = Draft.of(@card.plan)
 
   <ProjectBar project={@project}/>
   <h1>"Change #{number}"</h1>
+  if @card.status is :declined {
+    <div class="card stack verdict">
+      <div><StatusBadge status={@card.status}/></div>
+      <Findings card={@card}/>
+    </div>
+  }
   <form
     class="full-form"
     edits={edit @draft}
     key={number}
     on.submit={
-      await Server.requests.revise(project_id, number, form)
+      await Server.requests.revise(@decision.seen, form)
       router.push("/projects/{project_id}/requests/{number}")
     }
   >
