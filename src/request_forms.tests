@@ -139,3 +139,15 @@ test "a change doesn't undo a decline that its author hasn't seen" {
     expect card(shop, 4).status is :waiting and card(shop, 4).plan.hole.position == 2010
   })
 }
+
+test "a request that's approved while its form is open isn't said to clash with itself" {
+  play(() => {
+    shop = busy_workshop()
+    tab = shop.paul.open_tab("/projects/{shop.id}/requests/4/edit")
+    tab.type("What it's for", "Bath")
+    shop.lead.send(Server.requests.approve(seen(shop, 4)))
+    wait(15s)
+    expect tab.texts(css("form .finding")) == ["Passes in 1 beam."]
+    expect tab.is_disabled("Send again") and tab.value("What it's for") == "Bath"
+  })
+}
