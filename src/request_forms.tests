@@ -2,6 +2,7 @@ import calls { Seen }
 import test_tabs { BrowserTab, css }
 import server/scenarios { wait }
 import ../share/fit { opening }
+import ../share/lifecycle { Status }
 import ./beams
 import ./board
 import ./main { play }
@@ -149,5 +150,24 @@ test "a request that's approved while its form is open isn't said to clash with 
     wait(15s)
     expect tab.texts(css("form .finding")) == ["Passes in 1 beam."]
     expect tab.is_disabled("Send again") and tab.value("What it's for") == "Bath"
+  })
+}
+
+test "at every stage, the form finds what the server does, and can be sent only if it may be" {
+  play(() => {
+    shop = busy_workshop()
+    shop.elke.send(Server.requests.withdraw(seen(shop, 7)))
+    shop.lead.send(Server.requests.approve(seen(shop, 4)))
+    shop.lead.send(Server.requests.mark_cut(seen(shop, 4)))
+    person = each(copy shop.lead, copy shop.paul, copy shop.elke)
+    cards = person.send(Server.board.cards(shop.id))
+    expect Status.all.all(status => cards.any(shown => shown.status == status))
+
+    tab = person.open_tab("/")
+    for shown in cards {
+      tab.visit("/projects/{shop.id}/requests/{shown.number}/edit")
+      expect tab.is_visible(css("form .finding.danger")) == (shown.verdict is some(:blocked(_, _)))
+      expect tab.is_enabled("Send again") == shown.steps.has(:revise)
+    }
   })
 }
