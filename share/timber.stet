@@ -35,3 +35,8 @@ pub data Hole { key number: Int, trade: Trade, opening: Opening, is_cut: Bool }
 
 // A beam with all that a new hole has to be checked against.
 pub data Beam { key id: Text, spec: BeamSpec, holes: List<Hole> = [] }
+
+// The beam as one request's own hole has to be checked against it.
+pub fn Beam.without_hole(self, number: Int) -> Beam {
+  Beam { ..self, holes: @holes.filter(hole => hole.number != number) }
+}

@@ -70,7 +70,7 @@ fn save(edit db: State, lead: Viewer, id: Str, beam: BeamSpec) {
 // Explains the first hole that would stop passing in a changed beam.
 fn why_not(beam: Beam) -> Text {
   for hole in beam.holes {
-    without_it = Beam { ..beam, holes: beam.holes.filter(other => other.number != hole.number) }
+    without_it = beam.without_hole(hole.number)
     if problems.explain([without_it], hole.opening).first() is some(problem) {
       return "Hole #{hole.number} would no longer pass. {problem}"
     }

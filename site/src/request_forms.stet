@@ -54,15 +54,19 @@ view EditRequestScreen(
   live all_beams = await Server.beams.list(project_id)
   live cards = await Server.board.cards(project_id)
   live others = @cards.filter(other => other.number != number)
+  live beams_without_it = @all_beams.map(beam => beam.without_hole(number))
+  live may_change = @card.steps.has(:revise)
   live decision = calls.deciding_on(@card.version)
   var draft = Draft.of(@card.plan)
 
   <ProjectBar project={@project}/>
   <h1>"Change #{number}"</h1>
-  if @card.status is :declined {
+  // It can be approved while this is open. What's typed stays, in case that's taken back.
+  if @card.status is :declined or not @may_change {
     <div class="card stack verdict">
       <div><StatusBadge status={@card.status}/></div>
       <Findings card={@card}/>
+      if not @may_change { <p>"You can't change this request now."</p> }
     </div>
   }
   <form
@@ -74,8 +78,8 @@ view EditRequestScreen(
       router.push("/projects/{project_id}/requests/{number}")
     }
   >
-    <PlanEditor project_id={project_id} plan={edit @draft} all_beams={@all_beams} cards={@others}>
-      <button class="primary">"Send again"</button>
+    <PlanEditor project_id={project_id} plan={edit @draft} all_beams={@beams_without_it} cards={@others}>
+      <button class="primary" disabled={not @may_change}>"Send again"</button>
       <button type="button" on.click={router.push("/projects/{project_id}/requests/{number}")}>
         "Cancel"
       </button>
