@@ -1,5 +1,6 @@
 #!/usr/bin/env python3
-"""Runs a large building through the built server: 500 beams and 600 requests, some through 100 beams."""
+"""Runs a large building through the built server: 500 beams and 600 requests, some through 100 beams.
+Then floods the board with waiting requests."""
 import json, os, subprocess, tempfile, time, urllib.error, urllib.request, uuid
 
 URL = os.environ["URL"].rstrip("/")
@@ -45,16 +46,18 @@ def add_building():
     return project
 
 
-def ask_twice_and_approve_once(project, beam_ids, position):
+def ask(project, beam_ids, position):
     plan = {"purpose": "Pipe", "hole": {"position": position, "width": 50}, "beam_ids": beam_ids}
+    return call("requests/send", project_id=project, plan=plan)
+
+
+def ask_twice_and_approve_once(project, beam_ids, position):
     for _ in range(2):
-        number = call("requests/send", project_id=project, plan=plan)
+        number = ask(project, beam_ids, position)
     call("requests/approve", seen={"project_id": project, "number": number, "revision": 1})
 
 
-def run():
-    wait_for_server()
-    call("account/sign_in", email="lead@example.com", password="a-long-password")
+def check_large_building():
     project = add_building()
     ids = [beam["id"] for beam in call("beams/list", project_id=project)]
     for first in range(0, 500, 10):
@@ -67,6 +70,21 @@ def run():
     assert all(len(beam["holes"]) == 15 for beam in call("beams/list", project_id=project))
     cards = call("board/cards", project_id=project)
     assert sum("runs into" in json.dumps(card) for card in cards) == 300
+
+
+def check_crowded_spot():
+    project = add_building()
+    beam_ids = [call("beams/list", project_id=project)[0]["id"]]
+    for _ in range(8000):
+        ask(project, beam_ids, 1000)
+    assert len(call("board/cards", project_id=project)) == 8000
+
+
+def run():
+    wait_for_server()
+    call("account/sign_in", email="lead@example.com", password="a-long-password")
+    check_large_building()
+    check_crowded_spot()
     for route, seconds in slowest.items():
         print(f"{route}: at most {seconds * 1000:.0f} ms")
 
