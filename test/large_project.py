@@ -1,7 +1,7 @@
 #!/usr/bin/env python3
 """Runs a large building through the built server: 500 beams and 600 requests, some through 100 beams.
 Then floods the board with waiting requests."""
-import json, os, subprocess, tempfile, time, urllib.error, urllib.request, uuid
+import json, os, random, subprocess, tempfile, time, urllib.error, urllib.request, uuid
 
 URL = os.environ["URL"].rstrip("/")
 opener = urllib.request.build_opener(urllib.request.ProxyHandler({}))
@@ -9,7 +9,7 @@ headers = {"content-type": "application/json", "origin": URL}
 slowest = {}
 
 
-def call(route, **arguments):
+def post(route, **arguments):
     request = urllib.request.Request(
         f"{URL}/_calls/{route}",
         json.dumps(arguments).encode(),
@@ -24,7 +24,11 @@ def call(route, **arguments):
     slowest[route] = max(slowest.get(route, 0), time.monotonic() - started)
     if cookies := reply.headers.get_all("set-cookie"):
         headers["cookie"] = "; ".join(cookie.split(";")[0] for cookie in cookies)
-    return json.loads(body or "null")
+    return body
+
+
+def call(route, **arguments):
+    return json.loads(post(route, **arguments) or "null")
 
 
 def wait_for_server():
@@ -80,10 +84,43 @@ def check_crowded_spot():
     assert len(call("board/cards", project_id=project)) == 8000
 
 
+def cost_of_board(project):
+    """The least time of a few tries, and the reply's size."""
+    seconds = []
+    for _ in range(5):
+        started = time.monotonic()
+        reply = post("board/cards", project_id=project)
+        seconds.append(time.monotonic() - started)
+    return min(seconds), len(reply)
+
+
+def check_cost_of_judging(groups, spots, is_blocked):
+    """However waiting requests lie, their board costs about as much as it does once they're declined."""
+    project = add_building()
+    ids = [beam["id"] for beam in call("beams/list", project_id=project)]
+    rng = random.Random(1)
+    numbers = []
+    for _ in range(1000):
+        first = 20 * rng.randrange(groups)
+        numbers.append(ask(project, ids[first : first + 20], 1000 + 300 * rng.randrange(spots)))
+    if is_blocked:
+        call("requests/approve", seen={"project_id": project, "number": numbers.pop(), "revision": 1})
+
+    seconds, size = cost_of_board(project)
+    for number in numbers:
+        call("requests/decline", seen={"project_id": project, "number": number, "revision": 1}, reason="No")
+    plain_seconds, plain_size = cost_of_board(project)
+    costs = f"{seconds / plain_seconds:.1f} times as long, and {size / plain_size:.1f} times as large"
+    print(f"{groups} groups of beams, {spots} spots, {'blocked' if is_blocked else 'passing'}: {costs}")
+    assert seconds < 6 * plain_seconds and size < 1.5 * plain_size, costs
+
+
 def run():
     wait_for_server()
     call("account/sign_in", email="lead@example.com", password="a-long-password")
     check_large_building()
+    for groups, spots, is_blocked in [(25, 1, False), (1, 90, False), (1, 1, False), (1, 1, True)]:
+        check_cost_of_judging(groups, spots, is_blocked)
     check_crowded_spot()
     for route, seconds in slowest.items():
         print(f"{route}: at most {seconds * 1000:.0f} ms")
