@@ -43,7 +43,7 @@ The proofs trust Stet's store, and its word for who is calling. They say nothing
 - That a project's beams have different names, and that a beam's largest hole is smaller than its height.
 - The rest of privacy: visitors, the routes that are only for leads, email addresses, and what an installer's own changes might reveal about another project. Tests try every route as an outsider, and compare two servers that differ in every kind of change to a project.
 - Accounts and roles.
-- Races, forms that are out of date, lost replies, crashes, and a project of 500 beams.
+- Races, forms that are out of date, lost replies, crashes, a project of 500 beams, and a board with 8000 waiting requests.
 - Everything on the page, including the drawings, the cutting list and the wording of refusals. The request form's offer is proved nearest for the beams that it's given, and picking out the ticked ones is only tested.
 
 ## Finding your way

@@ -8,6 +8,7 @@ import ../share/timber { Beam, Millimeters }
 import ../share/trades { Trade }
 import ./account
 import ./requests { Version }
+import ./rivals { Rivals, Wanted }
 import ./state { Names, Request, State, Viewer }
 
 pub data Card {
@@ -25,7 +26,7 @@ pub data Card {
 }
 
 // `rivals` are the waiting requests that couldn't be approved along with this one.
-pub type Verdict = passes(rivals: List<Int>) | blocked(problems: List<Text>, nearest: Millimeters?)
+pub type Verdict = passes(rivals: Rivals) | blocked(problems: List<Text>, nearest: Millimeters?)
 
 pub data HistoryLine { step: Step, name: Text, at: Moment, note: Text }
 
@@ -37,11 +38,19 @@ export query cards(user: User, db: State, project_id: Text) -> List<Card> {
   viewer = db.viewer(user, project_id)
   (beams, all) = (db.beams_of(viewer), db.requests_of(viewer))
   prove every (number, request) in all {
-    if db.is_sound() and card_for(db.names, viewer, number, request, beams, all) returns shown {
+    if db.is_sound()
+        and card_for(
+          db.names,
+          viewer,
+          number,
+          request,
+          beams,
+          Wanted(all, :waiting),
+        ) returns shown {
       is_right(db, project_id, shown)
     }
   } by {
-    card_is_right(db, viewer, number, request, beams, all)
+    card_is_right(db, viewer, number, request, beams, Wanted(all, :waiting))
   }
 
   all_cards(db.names, viewer, beams, all)
@@ -53,9 +62,10 @@ export query card(user: User, db: State, project_id: Text, number: Int) -> Card 
   }
 
   viewer = db.viewer(user, project_id)
-  (request, beams, all) = (db.request(viewer, number), db.beams_of(viewer), db.requests_of(viewer))
-  proof card_is_right(db, viewer, number, request, beams, all)
-  card_for(db.names, viewer, number, request, beams, all)
+  (request, beams) = (db.request(viewer, number), db.beams_of(viewer))
+  waiting = Wanted(db.requests_of(viewer), :waiting)
+  proof card_is_right(db, viewer, number, request, beams, waiting)
+  card_for(db.names, viewer, number, request, beams, waiting)
 }
 
 export query history(user: User, db: State, project_id: Text, number: Int) -> List<HistoryLine> {
@@ -89,12 +99,12 @@ proof fn card_is_right(
   number: Int,
   request: Request,
   beams: [Beam],
-  all: [(Int, Request)],
+  waiting: Wanted,
 ) {
   require db.are_its_beams(viewer.project_id, beams)
   require db.saved_request(viewer.project_id, number) == request
   claim if db.is_sound() {
-    is_right(db, viewer.project_id, card_for(db.names, viewer, number, request, beams, all))
+    is_right(db, viewer.project_id, card_for(db.names, viewer, number, request, beams, waiting))
   }
 
   state.both_checks_agree(db, viewer.project_id, number, request.plan, beams)
@@ -102,7 +112,8 @@ proof fn card_is_right(
 
 // This isn't given the State, so that privacy.stet can prove what the cards depend on.
 fn all_cards(names: Names, viewer: Viewer, beams: [Beam], all: [(Int, Request)]) -> List<Card> {
-  all.map(((number, request)) => card_for(names, viewer, number, request, beams, all))
+  waiting = Wanted(all, :waiting)
+  all.map(((number, request)) => card_for(names, viewer, number, request, beams, waiting))
 }
 
 fn card_for(
@@ -111,7 +122,7 @@ fn card_for(
   number: Int,
   request: Request,
   all_beams: [Beam],
-  all_requests: [(Int, Request)],
+  waiting: Wanted,
 ) -> Card {
   beams = request.plan.beams_among(all_beams)
   Card {
@@ -125,7 +136,7 @@ fn card_for(
     status: request.status,
     note: request.history.last()?.note else "",
     verdict: if request.status is :waiting {
-      judge(number, request.plan, beams, all_requests)
+      judge(number, request.plan, beams, waiting)
     } else {
       none
     },
@@ -133,20 +144,10 @@ fn card_for(
   }
 }
 
-fn judge(number: Int, plan: Plan, beams: [Beam], all_requests: [(Int, Request)]) -> Verdict {
+fn judge(number: Int, plan: Plan, beams: [Beam], waiting: Wanted) -> Verdict {
   if not fit.passes(beams, plan.hole) {
     return :blocked(problems.explain(beams, plan.hole), suggest.nearest(beams, plan.hole))
   }
 
-  var rivals = List<Int>()
-  for (other_number, other) in all_requests {
-    if other_number == number or other.status is not :waiting { continue }
-    would_clash = beams.any(
-      beam => not fit.are_apart(plan.hole, other.plan.hole, beam.spec.limits.spacing)
-        and other.plan.beam_ids.has(beam.id)
-    )
-    if would_clash { rivals.push(other_number) }
-  }
-
-  :passes(rivals)
+  :passes(waiting.rivals_of(number, plan.hole, beams))
 }

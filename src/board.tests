@@ -100,3 +100,21 @@ test "a withdrawn or declined request is nobody's rival" {
     expect findings(tab, number) == ["Passes in every beam."]
   })
 }
+
+test "a card names its first ten rivals, whichever beams they're in, and says if there are more" {
+  play(() => {
+    (shop, is_mixed) = (open_workshop(), each(false, true))
+    _ = ask(shop, shop.paul, opening(1000, 60), ["B1", "B2"])
+    for number in 2..=11 {
+      beam = if is_mixed and number < 7 { "B2" } else { "B1" }
+      _ = ask(shop, shop.elke, opening(1100, 20), [beam, beam])
+    }
+
+    tab = shop.lead.open_tab("/projects/{shop.id}/requests")
+    first_nine = "Can't be approved together with #2, #3, #4, #5, #6, #7, #8, #9, #10"
+    expect findings(tab, 1)[1] == "{first_nine}, or #11."
+    _ = ask(shop, shop.elke, opening(900, 20), ["B1"])
+    tab.reload()
+    expect findings(tab, 1)[1] == "{first_nine}, #11, or others."
+  })
+}

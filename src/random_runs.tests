@@ -16,6 +16,7 @@ import ./model { Person, Site, Wish }
 import ./people { id_of, invited }
 import ./projects
 import ./requests { Version }
+import ./rivals { Rivals }
 import ./state
 
 type Answer = accepted | unseen | forbidden | out_of_date | invalid
@@ -261,6 +262,10 @@ fn name_of(person: Person) -> Str {
   if person is :lead { "Workshop lead" } else { person.name }
 }
 
+fn as_named(numbers: [Int]) -> Rivals {
+  Rivals { numbers: numbers[..min(10, numbers.size)], has_more: numbers.size > 10 }
+}
+
 fn compare_beams(client: TestClient, site: Site) {
   listed = client.send(Server.beams.list(site.id))
   expect listed.map(beam => beam.spec)
@@ -297,8 +302,8 @@ fn Run.compare_cards(edit self, site: Site, person: Person) {
       none => expect not wish.is_waiting()
       some(:passes(rivals)) => {
         expect wish.is_waiting() and site.is_free(number, wish.plan, wish.plan.hole.position)
-        expect rivals == site.rivals(number)
-        if not rivals.is_empty() { @tried.add(("rivals", :accepted)) }
+        expect rivals == as_named(site.rivals(number))
+        if not rivals.numbers.is_empty() { @tried.add(("rivals", :accepted)) }
       }
       some(:blocked(problems, offer)) => {
         expect wish.is_waiting() and not problems.is_empty()

@@ -7,6 +7,7 @@ import widgets/toasts
 import ../../share/lifecycle { Status, Step }
 import ../../src/board { Card }
 import ../../src/requests
+import ../../src/rivals { Rivals }
 import ./drawing { Mark }
 import ./layout { Field }
 
@@ -34,15 +35,21 @@ table tone(status: Status) -> Literal {
 
 pub view StatusBadge(status: Status) { <span class="badge {tone(status)}">{status.label}</span> }
 
+fn any_of(found: Rivals) -> Text {
+  var names = found.numbers.map(number => "#{number}")
+  if found.has_more { names.push("others") }
+  locale.list(names, list_type: :disjunction)
+}
+
 // What someone needs to know before they act on a request.
 pub view Findings(card: Card) {
   match card.verdict {
     some(:passes(rivals)) => {
       <p class="finding success"><Icon name={icons.circle_check}/>"Passes in every beam."</p>
-      if not rivals.is_empty() {
+      if not rivals.numbers.is_empty() {
         <p class="finding warning">
           <Icon name={icons.triangle_alert}/>
-          "Can't be approved together with {locale.list(rivals.map(number => "#{number}"), list_type: :disjunction)}."
+          "Can't be approved together with {any_of(rivals)}."
         </p>
       }
     }

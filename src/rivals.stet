@@ -1,0 +1,46 @@
+// Finds the requests that hold no place, but that a hole would clash with. Any number of them can
+// want one spot, so only the first few are looked for.
+import ../share/fit
+import ../share/lifecycle { Status }
+import ../share/timber { Beam, Opening }
+import ./state { Request }
+
+const most_named = 10
+
+// The lowest numbers of the requests that were found, and whether there are others.
+pub data Rivals { numbers: List<Int> = [], has_more: Bool = false }
+
+// The holes of the requests that have one status, by beam id and then in order of number.
+pub type Wanted { by_beam: Map<Text, List<(Int, Opening)>> }
+
+pub fn Wanted.new(requests: [(Int, Request)], status: Status) -> Wanted {
+  var by_beam = Map<Text, List<(Int, Opening)>>()
+  for (number, request) in requests {
+    if request.status != status { continue }
+    for beam_id in Set.of(request.plan.beam_ids) {
+      by_beam.get_or_insert(beam_id, []).push((number, request.plan.hole))
+    }
+  }
+
+  Wanted { by_beam }
+}
+
+pub fn Wanted.rivals_of(self, number: Int, hole: Opening, beams: [Beam]) -> Rivals {
+  var found = Set<Int>()
+  for beam in beams {
+    others = @by_beam.get(beam.id) else continue
+    var count = 0
+    for (other_number, other) in others {
+      if other_number == number or fit.are_apart(hole, other, beam.spec.limits.spacing) { continue }
+      found.add(other_number)
+      count += 1
+      if count > most_named { break }
+    }
+  }
+
+  var numbers = List<Int>()
+  for other_number in found { numbers.push(other_number) }
+  numbers.sort()
+  numbers.truncate(most_named)
+  Rivals { numbers, has_more: found.size > most_named }
+}
