@@ -118,3 +118,18 @@ test "a card names its first ten rivals, whichever beams they're in, and says if
     expect findings(tab, 1)[1] == "{first_nine}, #11, or others."
   })
 }
+
+test "the lead is warned of a hole that may have been drilled before it was withdrawn" {
+  play(() => {
+    shop = open_workshop()
+    drain = ask(shop, shop.paul, opening(1000, 60), ["B1"])
+    shop.lead.send(Server.requests.approve(seen(shop, drain)))
+    shop.paul.send(Server.requests.withdraw(seen(shop, drain)))
+    lights = ask(shop, shop.elke, opening(1200, 20), ["B1"])
+    tab = shop.lead.open_tab("/projects/{shop.id}/requests")
+    expect findings(tab, lights) == [
+      "Passes in every beam.",
+      "Too near if the workshop has drilled #1, withdrawn after approval. Check the timber first.",
+    ]
+  })
+}
