@@ -2,7 +2,7 @@ import test_tabs { BrowserTab, css }
 import server/scenarios { becomes_true }
 import ../share/fit { opening }
 import ./main { play }
-import ./workshop { Workshop, ask, busy_workshop, open_workshop, seen }
+import ./workshop { Workshop, ask, busy_workshop, card, open_workshop, seen }
 
 with scenarios, test_tabs
 
@@ -131,5 +131,24 @@ test "the lead is warned of a hole that may have been drilled before it was with
       "Passes in every beam.",
       "Too near if the workshop has drilled #1, withdrawn after approval. Check the timber first.",
     ]
+  })
+}
+
+test "a card warns just when approving it would keep a drilled hole from being recorded" {
+  play(() => {
+    shop = open_workshop()
+    drain = ask(shop, shop.paul, opening(1000, 61), ["B1", "B2"])
+    shop.lead.send(Server.requests.approve(seen(shop, drain)))
+    beams: List<Str> = each(["B3"], ["B3", "B2"])
+    lights = ask(shop, shop.elke, opening(2000, 20), beams)
+    shop.paul.send(Server.requests.withdraw(seen(shop, drain)))
+    shop.elke.send(Server.requests.move(seen(shop, lights), each(759, 760, 1000, 1240, 1241)))
+
+    tab = shop.lead.open_tab("/projects/{shop.id}/requests/{lights}")
+    is_warned = tab.is_visible(css(".finding.warning"))
+    tab.click("Approve #{lights}")
+    expect card(shop, lights).status is :approved
+    recording = shop.lead.post_call(Server.requests.mark_cut(seen(shop, drain)))
+    expect is_warned == recording.contains("That hole doesn't pass.")
   })
 }
