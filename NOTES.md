@@ -43,6 +43,7 @@ Holes:
 - Of two positions that are equally near, the one nearer the marked end is offered.
 - A request that doesn't pass can't be sent. One that's waiting holds no place, so it can stop passing when another is approved.
 - A card names at most ten of the waiting requests that it can't be approved together with, and says if there are others.
+- A card that passes also warns of any request in its way that was withdrawn after its approval, since that may have been drilled. It can still be approved.
 - A project's beams have different names, whatever their case. Up to 50 identical ones are added at once, all or none. A beam's largest hole has to be smaller than its height.
 - A request goes through at most 100 beams. Clicking in the drawing places it to the nearest 10 mm, and typing to the millimeter.
 - Declining takes a reason. The author can then change the request and send it again.

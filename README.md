@@ -39,7 +39,7 @@ The proofs trust Stet's store, and its word for who is calling. They say nothing
 - That only a lead sets someone else's name.
 
 ## What's only tested
-- That changing, declining, taking back and withdrawing a request, and changes to beams and crews, are accepted when they should be, and save what was asked for. Also that the board lists every request, with its rivals and buttons, and the offer in a refusal's words. Random runs of three people in two projects, on unlike beams with joints, are compared with a slow model.
+- That changing, declining, taking back and withdrawing a request, and changes to beams and crews, are accepted when they should be, and save what was asked for. Also that the board lists every request, with its rivals, warnings and buttons, and the offer in a refusal's words. Random runs of three people in two projects, on unlike beams with joints, are compared with a slow model.
 - That a project's beams have different names, and that a beam's largest hole is smaller than its height.
 - The rest of privacy: visitors, the routes that are only for leads, email addresses, and what an installer's own changes might reveal about another project. Tests try every route as an outsider, and compare two servers that differ in every kind of change to a project.
 - Accounts and roles.

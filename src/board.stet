@@ -8,7 +8,7 @@ import ../share/timber { Beam, Millimeters }
 import ../share/trades { Trade }
 import ./account
 import ./requests { Version }
-import ./rivals { Rivals, Wanted }
+import ./rivals { Rivals, Unplaced }
 import ./state { Names, Request, State, Viewer }
 
 pub data Card {
@@ -25,8 +25,11 @@ pub data Card {
   steps: List<Step>,  // those that the caller may take
 }
 
-// `rivals` are the waiting requests that couldn't be approved along with this one.
-pub type Verdict = passes(rivals: Rivals) | blocked(problems: List<Text>, nearest: Millimeters?)
+// `rivals` are the waiting requests that couldn't be approved along with this one, and
+// `maybe_drilled` are those in its way that were withdrawn after their approval.
+pub type Verdict =
+  | passes(rivals: Rivals, maybe_drilled: Rivals)
+  | blocked(problems: List<Text>, nearest: Millimeters?)
 
 pub data HistoryLine { step: Step, name: Text, at: Moment, note: Text }
 
@@ -39,18 +42,11 @@ export query cards(user: User, db: State, project_id: Text) -> List<Card> {
   (beams, all) = (db.beams_of(viewer), db.requests_of(viewer))
   prove every (number, request) in all {
     if db.is_sound()
-        and card_for(
-          db.names,
-          viewer,
-          number,
-          request,
-          beams,
-          Wanted(all, :waiting),
-        ) returns shown {
+        and card_for(db.names, viewer, number, request, beams, Unplaced(all)) returns shown {
       is_right(db, project_id, shown)
     }
   } by {
-    card_is_right(db, viewer, number, request, beams, Wanted(all, :waiting))
+    card_is_right(db, viewer, number, request, beams, Unplaced(all))
   }
 
   all_cards(db.names, viewer, beams, all)
@@ -63,9 +59,9 @@ export query card(user: User, db: State, project_id: Text, number: Int) -> Card 
 
   viewer = db.viewer(user, project_id)
   (request, beams) = (db.request(viewer, number), db.beams_of(viewer))
-  waiting = Wanted(db.requests_of(viewer), :waiting)
-  proof card_is_right(db, viewer, number, request, beams, waiting)
-  card_for(db.names, viewer, number, request, beams, waiting)
+  unplaced = Unplaced(db.requests_of(viewer))
+  proof card_is_right(db, viewer, number, request, beams, unplaced)
+  card_for(db.names, viewer, number, request, beams, unplaced)
 }
 
 export query history(user: User, db: State, project_id: Text, number: Int) -> List<HistoryLine> {
@@ -86,7 +82,7 @@ spec fn is_right(db: State, project_id: Str, shown: Card) -> Bool {
     and shown.status == request.status
     and (shown.verdict is not none) == (request.status is :waiting)
     and match shown.verdict {
-      some(:passes(_)) => would_pass
+      some(:passes(_, _)) => would_pass
       some(:blocked(_, offer)) =>
         not would_pass and db.is_best_offer(project_id, number, plan, offer)
       none => true
@@ -99,12 +95,12 @@ proof fn card_is_right(
   number: Int,
   request: Request,
   beams: [Beam],
-  waiting: Wanted,
+  unplaced: Unplaced,
 ) {
   require db.are_its_beams(viewer.project_id, beams)
   require db.saved_request(viewer.project_id, number) == request
   claim if db.is_sound() {
-    is_right(db, viewer.project_id, card_for(db.names, viewer, number, request, beams, waiting))
+    is_right(db, viewer.project_id, card_for(db.names, viewer, number, request, beams, unplaced))
   }
 
   state.both_checks_agree(db, viewer.project_id, number, request.plan, beams)
@@ -112,8 +108,8 @@ proof fn card_is_right(
 
 // This isn't given the State, so that privacy.stet can prove what the cards depend on.
 fn all_cards(names: Names, viewer: Viewer, beams: [Beam], all: [(Int, Request)]) -> List<Card> {
-  waiting = Wanted(all, :waiting)
-  all.map(((number, request)) => card_for(names, viewer, number, request, beams, waiting))
+  unplaced = Unplaced(all)
+  all.map(((number, request)) => card_for(names, viewer, number, request, beams, unplaced))
 }
 
 fn card_for(
@@ -122,7 +118,7 @@ fn card_for(
   number: Int,
   request: Request,
   all_beams: [Beam],
-  waiting: Wanted,
+  unplaced: Unplaced,
 ) -> Card {
   beams = request.plan.beams_among(all_beams)
   Card {
@@ -136,7 +132,7 @@ fn card_for(
     status: request.status,
     note: request.history.last()?.note else "",
     verdict: if request.status is :waiting {
-      judge(number, request.plan, beams, waiting)
+      judge(number, request.plan, beams, unplaced)
     } else {
       none
     },
@@ -144,10 +140,13 @@ fn card_for(
   }
 }
 
-fn judge(number: Int, plan: Plan, beams: [Beam], waiting: Wanted) -> Verdict {
+fn judge(number: Int, plan: Plan, beams: [Beam], unplaced: Unplaced) -> Verdict {
   if not fit.passes(beams, plan.hole) {
     return :blocked(problems.explain(beams, plan.hole), suggest.nearest(beams, plan.hole))
   }
 
-  :passes(waiting.rivals_of(number, plan.hole, beams))
+  :passes(
+    unplaced.waiting.rivals_of(number, plan.hole, beams),
+    unplaced.maybe_drilled.rivals_of(number, plan.hole, beams),
+  )
 }

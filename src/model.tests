@@ -120,14 +120,14 @@ pub fn Site.nearest_free(self, number: Int, plan: Plan) -> Int? {
   none
 }
 
-// The waiting wishes that would keep this one from passing, if they were holes.
-pub fn Site.rivals(self, number: Int) -> List<Int> {
+// The wishes with a status that would keep this one from passing, if they were holes.
+pub fn Site.rivals(self, number: Int, status: Status) -> List<Int> {
   plan = @wishes[number - 1].plan
   var rivals = List<Int>()
   for index, other in @wishes {
-    if not other.is_waiting() { continue }
+    if other.status() != status { continue }
     var imagined = copy self
-    imagined.wishes[index].stage = :approved
+    imagined.wishes[index].stage = :cut
     if not imagined.is_free(number, plan, plan.hole.position) { rivals.push(index + 1) }
   }
 

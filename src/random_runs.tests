@@ -300,9 +300,10 @@ fn Run.compare_cards(edit self, site: Site, person: Person) {
       == Step.all.filter(step => site.entitles(person, wish, step) and wish.is_ready_for(step))
     match card.verdict {
       none => expect not wish.is_waiting()
-      some(:passes(rivals)) => {
+      some(:passes(rivals, maybe_drilled)) => {
         expect wish.is_waiting() and site.is_free(number, wish.plan, wish.plan.hole.position)
-        expect rivals == as_named(site.rivals(number))
+        expect rivals == as_named(site.rivals(number, :waiting))
+        expect maybe_drilled == as_named(site.rivals(number, :withdrawn_after_approval))
         if not rivals.numbers.is_empty() { @tried.add(("rivals", :accepted)) }
       }
       some(:blocked(problems, offer)) => {

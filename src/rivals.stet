@@ -10,10 +10,20 @@ const most_named = 10
 // The lowest numbers of the requests that were found, and whether there are others.
 pub data Rivals { numbers: List<Int> = [], has_more: Bool = false }
 
-// The holes of the requests that have one status, by beam id and then in order of number.
-pub type Wanted { by_beam: Map<Text, List<(Int, Opening)>> }
+// Some requests' holes, by beam id and then in order of number.
+pub type Holes { by_beam: Map<Text, List<(Int, Opening)>> }
 
-pub fn Wanted.new(requests: [(Int, Request)], status: Status) -> Wanted {
+// A request that was withdrawn after its approval may have been drilled by then.
+pub data Unplaced { waiting: Holes, maybe_drilled: Holes }
+
+pub fn Unplaced.new(requests: [(Int, Request)]) -> Unplaced {
+  Unplaced {
+    waiting: holes_of(requests, :waiting),
+    maybe_drilled: holes_of(requests, :withdrawn_after_approval),
+  }
+}
+
+fn holes_of(requests: [(Int, Request)], status: Status) -> Holes {
   var by_beam = Map<Text, List<(Int, Opening)>>()
   for (number, request) in requests {
     if request.status != status { continue }
@@ -22,10 +32,10 @@ pub fn Wanted.new(requests: [(Int, Request)], status: Status) -> Wanted {
     }
   }
 
-  Wanted { by_beam }
+  Holes { by_beam }
 }
 
-pub fn Wanted.rivals_of(self, number: Int, hole: Opening, beams: [Beam]) -> Rivals {
+pub fn Holes.rivals_of(self, number: Int, hole: Opening, beams: [Beam]) -> Rivals {
   var found = Set<Int>()
   for beam in beams {
     others = @by_beam.get(beam.id) else continue

@@ -18,7 +18,7 @@ pub fn waiting_marks(cards: [Card], beam_id: Str) -> List<Mark> {
   var marks = List<Mark>()
   for card in cards {
     if card.status is not :waiting or not card.plan.beam_ids.has(beam_id) { continue }
-    look: drawing.Look = if card.verdict is some(:passes(_)) { :waiting } else { :blocked }
+    look: drawing.Look = if card.verdict is some(:passes(_, _)) { :waiting } else { :blocked }
     marks.push(Mark { number: card.number, trade: card.trade, opening: card.plan.hole, look })
   }
 
@@ -44,12 +44,18 @@ fn any_of(found: Rivals) -> Text {
 // What someone needs to know before they act on a request.
 pub view Findings(card: Card) {
   match card.verdict {
-    some(:passes(rivals)) => {
+    some(:passes(rivals, maybe_drilled)) => {
       <p class="finding success"><Icon name={icons.circle_check}/>"Passes in every beam."</p>
       if not rivals.numbers.is_empty() {
         <p class="finding warning">
           <Icon name={icons.triangle_alert}/>
           "Can't be approved together with {any_of(rivals)}."
+        </p>
+      }
+      if not maybe_drilled.numbers.is_empty() {
+        <p class="finding warning">
+          <Icon name={icons.triangle_alert}/>
+          "Too near if the workshop has drilled {any_of(maybe_drilled)}, withdrawn after approval. Check the timber first."
         </p>
       }
     }
@@ -120,7 +126,7 @@ pub view StepButtons(card: Card) {
   }
 
   <div class="row steps">
-    if card.steps.has(:approve) and card.verdict is some(:passes(_)) {
+    if card.steps.has(:approve) and card.verdict is some(:passes(_, _)) {
       <button class="small" aria-label="Approve {@name}" on.click={await approve()}>
         <Icon name={icons.check}/>"Approve"
       </button>
