@@ -98,3 +98,13 @@ test "a request never names a beam that's been removed, or is another project's"
     expect shop.paul.send(Server.requests.send(shop.id, stale)) fails e and e.kind is :invalid
   })
 }
+
+test "a stray space makes neither a second beam of one name, nor a second assembly" {
+  play(() => {
+    shop = open_workshop()
+    shop.lead.send(Server.beams.add(shop.id, BeamSpec { ..joist("D 1"), assembly: "Ceiling " }, 1))
+    expect beam_named(shop, "D 1").spec.assembly == "Ceiling"
+    expect shop.lead.send(Server.beams.add(shop.id, joist("D  1"), 1)) fails e
+      and e.message == "This project already has a beam called D 1."
+  })
+}
