@@ -1,6 +1,6 @@
 import server/scenarios
 import ../share/fit { joist, opening }
-import ../share/timber { Joint }
+import ../share/timber { Joint, Label }
 import ./main { play }
 import ./projects
 import ./requests
@@ -106,5 +106,45 @@ test "a stray space makes neither a second beam of one name, nor a second assemb
     expect beam_named(shop, "D 1").spec.assembly == "Ceiling"
     expect shop.lead.send(Server.beams.add(shop.id, joist("D  1"), 1)) fails e
       and e.message == "This project already has a beam called D 1."
+  })
+}
+
+// Text that reads as "Süd 1" on a screen or on paper.
+fn look_alike() -> Label {
+  (is_composed, place) = (each(true, false), each(0..3))
+  unseen: Str = each(" ", "\t", "\u{a0}", "\u{ad}", "\u{200b}", "\u{200e}", "\u{feff}")
+  word = if is_composed { "Süd" } else { "Su\u{308}d" }
+  text = match place {
+    0 => "{unseen}{word} 1"
+    1 => "{word}{unseen} 1"
+    else => "{word} 1{unseen}"
+  }
+
+  Label.of(text) else panic("it's short")
+}
+
+test "names that look the same are the same, whether a beam is added or edited" {
+  play(() => {
+    (shop, typed) = (open_workshop(), look_alike())
+    shop.lead.send(Server.beams.add(shop.id, BeamSpec { ..joist(typed), assembly: typed }, 2))
+    beam = beam_named(shop, "B1")
+    renaming = Edit.of(beam.spec, BeamSpec { ..beam.spec, name: typed })
+    expect shop.lead.send(Server.beams.update(shop.id, beam.id, renaming)) fails e
+      and e.message == "This project already has a beam called Süd 1."
+
+    moving = Edit.of(beam.spec, BeamSpec { ..beam.spec, assembly: typed })
+    expect shop.lead.send(Server.beams.update(shop.id, beam.id, moving)).assembly == "Süd 1"
+    expect shop.lead.send(Server.beams.list(shop.id))
+        .map(it => "{it.spec.assembly}: {it.spec.name}")
+      == ["Ceiling: B2", "Ceiling: B3", "Süd 1: B1", "Süd 1: Süd 1", "Süd 1: Süd 2"]
+  })
+}
+
+test "a name has to have something that shows" {
+  play(() => {
+    shop = open_workshop()
+    beam = each(joist("\u{ad}"), BeamSpec { ..joist("C1"), assembly: "\u{200e}" })
+    expect shop.lead.send(Server.beams.add(shop.id, beam, each(1, 2))) fails e
+      and e.kind is :invalid
   })
 }
