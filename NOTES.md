@@ -44,7 +44,7 @@ Holes:
 - A request that doesn't pass can't be sent. One that's waiting holds no place, so it can stop passing when another is approved.
 - A card names at most ten of the waiting requests that it can't be approved together with, and says if there are others.
 - A card that passes also warns of any request in its way that was withdrawn after its approval, since that may have been drilled. It can still be approved.
-- A project's beams have different names, whatever their case. Up to 50 identical ones are added at once, all or none. A beam's largest hole has to be smaller than its height.
+- A project's beams have different names, whatever their case. A beam's name and assembly are saved without spare spaces or invisible characters. Up to 50 identical ones are added at once, all or none. A beam's largest hole has to be smaller than its height.
 - A request goes through at most 100 beams. Clicking in the drawing places it to the nearest 10 mm, and typing to the millimeter.
 - Declining takes a reason. The author can then change the request and send it again.
 - Someone who is taken off a crew leaves their requests and holes behind. The lead can still decide on them.

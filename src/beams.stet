@@ -27,9 +27,10 @@ export mutation add(
   count: series.Count,
 ) {
   lead = db.actor(tx, project_id)
-  for text in series.names(beam.name, count) {
+  tidied = tidy(beam)
+  for text in series.names(tidied.name, count) {
     name = Label.of(text) else fail calls.invalid("“{text}” is too long a name.", field: "name")
-    save(edit db, lead, tx.new_id(), BeamSpec { ..copy beam, name })
+    save(edit db, lead, tx.new_id(), BeamSpec { ..copy tidied, name })
   }
 }
 
@@ -42,7 +43,7 @@ export mutation update(
   change: Edit<BeamSpec>,
 ) -> BeamSpec {
   lead = db.actor(tx, project_id)
-  beam = change.over(db.beam(lead, id).spec)
+  beam = tidy(change.over(db.beam(lead, id).spec))
   save(edit db, lead, id, beam)
   beam
 }
@@ -96,10 +97,33 @@ fn check_shape(beam: BeamSpec) {
   }
 }
 
+// Beams are told apart by name and grouped by assembly, so what looks the same has to be the same.
+fn tidy(take beam: BeamSpec) -> BeamSpec {
+  beam.name = tidy_label(beam.name, "name")
+  beam.assembly = tidy_label(beam.assembly, "assembly")
+  beam
+}
+
+fn tidy_label(typed: Str, field: Str) -> Label {
+  Label.of(as_shown(typed))
+    else fail calls.invalid("Enter a name of up to 40 characters.", field: field)
+}
+
+// Leaves out invisible characters and spare spaces, and has one spelling for an accented letter.
+fn as_shown(typed: Str) -> Text {
+  var visible = ""
+  for char in typed.chars {
+    if not unicode.is_default_ignorable(char) { visible.push_char(char) }
+  }
+
+  unicode.nfc(unicode.words(visible).join(" "))
+}
+
 // The workshop finds a beam by its name, so two with the same one could get each other's holes.
 fn check_name_is_free(db: State, lead: Viewer, id: Str, name: Str) {
+  key = unicode.name_key(name)
   for (other_id, other) in db.beam_specs(lead) {
-    if other_id != id and unicode.name_key(other.name) == unicode.name_key(name) {
+    if other_id != id and unicode.name_key(as_shown(other.name)) == key {
       fail calls.invalid("This project already has a beam called {other.name}.", field: "name")
     }
   }
