@@ -46,6 +46,7 @@ Holes:
 - A card that passes also warns of any request in its way that was withdrawn after its approval, since that may have been drilled. It can still be approved.
 - A project's beams have different names, whatever their case. A beam's name and assembly are saved without spare spaces or invisible characters. Up to 50 identical ones are added at once, all or none. A beam's largest hole has to be smaller than its height.
 - A request goes through at most 100 beams. Clicking in the drawing places it to the nearest 10 mm, and typing to the millimeter.
+- A beam or a request that's been typed in stays on that device, for that account, until it's sent, canceled or discarded. Signing out doesn't erase it.
 - Declining takes a reason. The author can then change the request and send it again.
 - Someone who is taken off a crew leaves their requests and holes behind. The lead can still decide on them.
 - A lead who puts themselves on a crew can ask for holes, and approve their own.

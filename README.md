@@ -51,7 +51,7 @@ The proofs trust Stet's store, and its word for who is calling. They say nothing
 - src/ is the server. Start at state.stet and its parts, which have the data and the rules. acceptance.stet and privacy.stet are only proofs.
 - site/src/ is the page, with a file for each screen.
 
-The page uses Stet's look, data tables, zoomable frame, dialogs, combobox, toasts, tooltips and icons. It leaves three parts that might have fitted. Beams are ticked in the drawing and not in a MultiSelect, so that people see what's in each one. The board isn't extra/sortable, since its cards have no order to choose, and a slip of the hand mustn't mark one as cut. A project's sections are links and not widgets/tabs, since each has its own address.
+The page uses Stet's look, data tables, zoomable frame, dialogs, drafts, combobox, toasts, tooltips and icons. It leaves three parts that might have fitted. Beams are ticked in the drawing and not in a MultiSelect, so that people see what's in each one. The board isn't extra/sortable, since its cards have no order to choose, and a slip of the hand mustn't mark one as cut. A project's sections are links and not widgets/tabs, since each has its own address.
 
 ## Putting it online
 Stet's pages are experimental.

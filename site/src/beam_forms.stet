@@ -1,7 +1,9 @@
 // The screens where the lead adds beams and edits one.
+import drafts
 import editing { Draft }
 import icons { Icon }
 import router
+import ../../share/series
 import ../../share/timber { Beam, BeamSpec, Joint }
 import ../../src/beams
 import ../../src/projects
@@ -9,9 +11,14 @@ import ./drawing { BeamDrawing, Ruler }
 import ./layout { Field, MeasureField, Shell }
 import ./project_bar { ProjectBar }
 
+// The count is in the draft so that it's kept with the rest.
+data NewBeams { beam: BeamSpec, count: series.Count = 1 }
+
 view NewBeamsScreen(project_id: Text) at "/projects/{project_id}/beams/new" in Shell {
   live project = await Server.projects.one(project_id)
-  var draft = Draft<BeamSpec>.blank()
+  var draft = Draft<NewBeams>.blank()
+
+  fn add(typed: NewBeams) { await Server.beams.add(project_id, typed.beam, typed.count) }
 
   <ProjectBar project={@project}/>
   <h1>"Add beams"</h1>
@@ -20,23 +27,24 @@ view NewBeamsScreen(project_id: Text) at "/projects/{project_id}/beams/new" in S
     edits={edit @draft}
     key={project_id}
     on.submit={
-      await Server.beams.add(project_id, form)
+      await add(form)
       form.reset()
       router.push("/projects/{project_id}/beams")
     }
   >
-    <BeamFields project_id={project_id} beam={edit @draft}>
+    <BeamFields project_id={project_id} beam={edit @draft.beam}>
       <div>
         <label>
           "How many"
-          <input name="count" aria-label="How many" type="number" value="1" required/>
+          <input aria-label="How many" type="number" value={edit @draft.count} required/>
           <small>"D1 and 6 make D1 to D6."</small>
         </label>
       </div>
     </BeamFields>
+    <drafts.Autosave name="beam"/>
     <footer>
       <button class="primary">"Add to project"</button>
-      <button type="button" on.click={router.push("/projects/{project_id}/beams")}>"Cancel"</button>
+      <button type="button" on.click={form.reset(); router.push("/projects/{project_id}/beams")}>"Cancel"</button>
     </footer>
   </form>
 }
@@ -61,9 +69,10 @@ view EditBeamScreen(
     }
   >
     <BeamFields project_id={project_id} beam={edit @draft} holes={@beam.holes}/>
+    <drafts.Autosave name="beam"/>
     <footer>
       <button class="primary">"Save"</button>
-      <button type="button" on.click={router.push("/projects/{project_id}/beams/{id}")}>
+      <button type="button" on.click={form.reset(); router.push("/projects/{project_id}/beams/{id}")}>
         "Cancel"
       </button>
     </footer>

@@ -1,6 +1,7 @@
 // The screens where an installer asks for holes or changes a request. They check the hole as it's
 // typed, and the server checks it again when it's sent.
 import calls
+import drafts
 import editing { Draft }
 import icons { Icon }
 import router
@@ -36,9 +37,10 @@ view NewRequestScreen(project_id: Text) at "/projects/{project_id}/requests/new"
       router.push("/projects/{project_id}/requests/{number}")
     }
   >
+    <drafts.Autosave name="request"/>
     <PlanEditor project_id={project_id} plan={edit @draft} all_beams={@all_beams} cards={@cards}>
       <button class="primary">"Send request"</button>
-      <button type="button" on.click={router.push("/projects/{project_id}/requests")}>
+      <button type="button" on.click={form.reset(); router.push("/projects/{project_id}/requests")}>
         "Cancel"
       </button>
     </PlanEditor>
@@ -78,9 +80,10 @@ view EditRequestScreen(
       router.push("/projects/{project_id}/requests/{number}")
     }
   >
+    <drafts.Autosave name="request"/>
     <PlanEditor project_id={project_id} plan={edit @draft} all_beams={@beams_without_it} cards={@others}>
       <button class="primary" disabled={not @may_change}>"Send again"</button>
-      <button type="button" on.click={router.push("/projects/{project_id}/requests/{number}")}>
+      <button type="button" on.click={form.reset(); router.push("/projects/{project_id}/requests/{number}")}>
         "Cancel"
       </button>
     </PlanEditor>
