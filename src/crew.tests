@@ -1,6 +1,7 @@
 import test_tabs { css, role }
 import server/scenarios
 import ../share/fit { opening }
+import ./account { joined }
 import ./main { play }
 import ./people { id_of, invited }
 import ./projects
@@ -68,5 +69,16 @@ test "a lead who leaves the crew can still decide on their request, but not chan
 
     expect card(shop, drain).steps == [:approve, :decline]
     shop.lead.send(Server.requests.approve(version))
+  })
+}
+
+test "a stranger can't pass for an installer by joining under their address"
+    with scenarios, test_tabs {
+  play(() => {
+    shop = open_workshop()
+    _ = joined("mallory", calls_self: "nora (nora@example.com)" + "\u{2800}".repeat(70))
+    tab = shop.lead.open_tab("/projects/{shop.id}/crew")
+    tab.type("Person", "nora")
+    expect tab.texts(role(:option)).count(it => it.starts_with("mallory@example.com")) == 1
   })
 }
