@@ -1,7 +1,7 @@
 import test_tabs { css, role }
 import server/scenarios
 import ../share/fit { opening }
-import ./account { joined }
+import ./account { Name, joined }
 import ./main { play }
 import ./people { id_of, invited }
 import ./projects
@@ -80,5 +80,18 @@ test "a stranger can't pass for an installer by joining under their address"
     tab = shop.lead.open_tab("/projects/{shop.id}/crew")
     tab.type("Person", "nora")
     expect tab.texts(role(:option)).count(it => it.starts_with("mallory@example.com")) == 1
+  })
+}
+
+test "whatever someone calls themselves, the lead picks them by their own address" (name: Name)
+    with scenarios, test_tabs {
+  play(() => {
+    (shop, stranger) = (open_workshop(), joined("mallory", calls_self: name))
+    tab = shop.lead.open_tab("/projects/{shop.id}/crew")
+    tab.type("Person", "mallory@example.com")
+    tab.click(css("[role=option]"))
+    expect tab.value("Person").starts_with("mallory@example.com ")
+    tab.click("Add to crew")
+    expect stranger.send(Server.projects.list()).size == 1
   })
 }
