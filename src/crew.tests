@@ -15,7 +15,7 @@ test "an installer sees a project just while they're on its crew" with scenarios
 
     tab = shop.lead.open_tab("/projects/{shop.id}/crew")
     tab.type("Person", "nor")
-    tab.click(role(:option, "nora (nora@example.com)"))
+    tab.click(role(:option, "nora@example.com (nora)"))
     tab.type("Trade", "Electrician")
     tab.click("Add to crew")
     expect tab.texts(css(".installer small")) == ["Electrician", "Electrician", "Plumber"]

@@ -100,11 +100,12 @@ view AddInstallerForm(project_id: Text) {
   </form>
 }
 
-// Anyone can join under any name, so each option has the address too, which has been confirmed.
+// Anyone can join under any name, even one that looks like an address. So each option begins with
+// the address that's been confirmed.
 fn options_among(accounts: [people.Person], search: Str) -> List<Option> {
   accounts
     .filter(person => not person.is_disabled)
-    .map(person => Option { value: person.id, label: "{person.name} ({person.email})" })
+    .map(person => Option { value: person.id, label: "{person.email} ({person.name})" })
     .filter(option => text_search.contains(option.label, search))
 }
 
