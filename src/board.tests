@@ -152,3 +152,12 @@ test "a card warns just when approving it would keep a drilled hole from being r
     expect is_warned == recording.contains("That hole doesn't pass.")
   })
 }
+
+test "a lead who's sent a link with Only mine can switch that off" {
+  play(() => {
+    shop = busy_workshop()
+    tab = shop.lead.open_tab("/projects/{shop.id}/requests?only_mine=true")
+    tab.click("Only mine")
+    expect tab.count(css(".request")) == 7
+  })
+}

@@ -1,5 +1,5 @@
 import test_tabs { BrowserTab, css }
-import server/scenarios
+import server/scenarios { wait }
 import ./main { play }
 import ./workshop { beam_named, busy_workshop }
 
@@ -88,4 +88,14 @@ test "a hole's tag, its center line and the ruler all line up with it" {
 fn middle_of(tab: BrowserTab, target: Str) -> F64 {
   box = copy tab.bounding_boxes(target)[0]
   box.x + box.width / 2.0
+}
+
+test "a cutting list that's been narrowed says so" {
+  play(() => {
+    shop = busy_workshop()
+    tab = shop.lead.open_tab("/projects/{shop.id}/cutting")
+    tab.type(css("input[type=search]"), "B1")
+    wait(2s)
+    expect tab.has_text(css("hgroup"), "Only 1 of 3 holes to cut")
+  })
 }
