@@ -161,3 +161,16 @@ test "a lead who's sent a link with Only mine can switch that off" {
     expect tab.count(css(".request")) == 7
   })
 }
+
+test "whoever opens a narrowed board is told so, and can see all of it again" {
+  play(() => {
+    shop = busy_workshop()
+    (search, only_mine) = each(("b3", false), ("", true), ("b3", true))
+    person = each(copy shop.lead, copy shop.paul)
+    tab = person.open_tab("/projects/{shop.id}/requests?search={search}&only_mine={only_mine}")
+    expect tab.is_visible("Showing {tab.count(css(".request"))} of 7 requests.")
+    tab.type("Search", "")
+    if only_mine { tab.click("Only mine") }
+    expect tab.count(css(".request")) == 7
+  })
+}

@@ -1,7 +1,11 @@
 import test_tabs { BrowserTab, css }
 import server/scenarios { wait }
+import ../share/fit { joist, opening }
+import ../share/timber { BeamSpec }
+import ./beams
 import ./main { play }
-import ./workshop { beam_named, busy_workshop }
+import ./requests
+import ./workshop { ask, beam_named, busy_workshop, seen }
 
 with scenarios, test_tabs
 
@@ -97,5 +101,28 @@ test "a cutting list that's been narrowed says so" {
     tab.type(css("input[type=search]"), "B1")
     wait(2s)
     expect tab.has_text(css("hgroup"), "Only 1 of 3 holes to cut")
+  })
+}
+
+test "however the cutting list is narrowed, its heading counts the rows that are printed" {
+  play(() => {
+    shop = busy_workshop()
+    shop.lead.send(Server.beams.add(shop.id, BeamSpec { ..joist("R1"), assembly: "Roof" }, 1))
+    shop.lead.send(Server.requests.approve(seen(shop, ask(shop, shop.paul, opening(2000, 60), [
+      "B1", "R1",
+    ]))))
+    tab = shop.lead.open_tab("/projects/{shop.id}/cutting")
+    tab.type(css("input[type=search]"), each("", "Plumbing", "B2", "Attic"))
+    wait(2s)
+    if each(false, true) {
+      tab.click(css("button:not(th *)", text: "Assembly"))
+      tab.click(css("[role=option], [role=menuitemcheckbox], label", showing: "Roof"))
+      wait(2s)
+    }
+
+    tab.set_printing(true)
+    rows = tab.count(css("tbody a"))
+    heading = if rows == 5 { "5 holes to cut" } else { "Only {rows} of 5 holes to cut" }
+    expect tab.texts(css("hgroup p"))[0].starts_with(heading)
   })
 }
