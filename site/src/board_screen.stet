@@ -35,7 +35,7 @@ view BoardScreen(
   <ProjectBar project={@project}/>
   <header>
     <h1>"Requests"</h1>
-    if @project.trade is not none {
+    if @project.trade is not none or @only_mine {
       <label><input type="checkbox" role="switch" checked={edit @only_mine}/>"Only mine"</label>
     }
     <input
