@@ -44,7 +44,15 @@ view NewBeamsScreen(project_id: Text) at "/projects/{project_id}/beams/new" in S
     <drafts.Autosave name="beam"/>
     <footer>
       <button class="primary">"Add to project"</button>
-      <button type="button" on.click={form.reset(); router.push("/projects/{project_id}/beams")}>"Cancel"</button>
+      <button
+        type="button"
+        on.click={
+          form.reset()
+          router.push("/projects/{project_id}/beams")
+        }
+      >
+        "Cancel"
+      </button>
     </footer>
   </form>
 }
@@ -72,7 +80,13 @@ view EditBeamScreen(
     <drafts.Autosave name="beam"/>
     <footer>
       <button class="primary">"Save"</button>
-      <button type="button" on.click={form.reset(); router.push("/projects/{project_id}/beams/{id}")}>
+      <button
+        type="button"
+        on.click={
+          form.reset()
+          router.push("/projects/{project_id}/beams/{id}")
+        }
+      >
         "Cancel"
       </button>
     </footer>

@@ -31,7 +31,9 @@ view CuttingScreen(project_id: Text) at "/projects/{project_id}/cutting" in Shel
     <hgroup>
       <h1>"Cutting list"</h1>
       <p>
-        if @table.total is some(shown) and shown < @cuts.size { <strong>"Only {shown} of "</strong> }
+        if @table.total is some(shown) and shown < @cuts.size {
+          <strong>"Only {shown} of "</strong>
+        }
         "{@cuts.size.with_noun("hole", "holes")} to cut, at mid-height, measured from the marked end."
       </p>
     </hgroup>

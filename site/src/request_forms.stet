@@ -40,7 +40,13 @@ view NewRequestScreen(project_id: Text) at "/projects/{project_id}/requests/new"
     <drafts.Autosave name="request"/>
     <PlanEditor project_id={project_id} plan={edit @draft} all_beams={@all_beams} cards={@cards}>
       <button class="primary">"Send request"</button>
-      <button type="button" on.click={form.reset(); router.push("/projects/{project_id}/requests")}>
+      <button
+        type="button"
+        on.click={
+          form.reset()
+          router.push("/projects/{project_id}/requests")
+        }
+      >
         "Cancel"
       </button>
     </PlanEditor>
@@ -63,6 +69,7 @@ view EditRequestScreen(
 
   <ProjectBar project={@project}/>
   <h1>"Change #{number}"</h1>
+
   // It can be approved while this is open. What's typed stays, in case that's taken back.
   if @card.status is :declined or not @may_change {
     <div class="card stack verdict">
@@ -81,9 +88,20 @@ view EditRequestScreen(
     }
   >
     <drafts.Autosave name="request"/>
-    <PlanEditor project_id={project_id} plan={edit @draft} all_beams={@beams_without_it} cards={@others}>
+    <PlanEditor
+      project_id={project_id}
+      plan={edit @draft}
+      all_beams={@beams_without_it}
+      cards={@others}
+    >
       <button class="primary" disabled={not @may_change}>"Send again"</button>
-      <button type="button" on.click={form.reset(); router.push("/projects/{project_id}/requests/{number}")}>
+      <button
+        type="button"
+        on.click={
+          form.reset()
+          router.push("/projects/{project_id}/requests/{number}")
+        }
+      >
         "Cancel"
       </button>
     </PlanEditor>
