@@ -21,7 +21,7 @@ The proofs trust Stet's store, and its word for who is calling. They say nothing
 - A hole that's been cut stays where it is, and in those checks, even if it's withdrawn.
 - Only what was approved gets marked as cut, and it can't be changed while it's approved.
 - A withdrawal is final, and no request is deleted. One that's withdrawn while it's approved stays on record as having been approved.
-- Only a lead changes projects, crews and beams, or decides on a request. Only someone on the crew sends one. Only its author changes it, sends it again or withdraws it, and only while they're on the crew.
+- Only a lead changes projects, crews and beams, or decides on a request, and neither an installer nor a newcomer counts as one. Only someone on the crew sends one. Only its author changes it, sends it again or withdraws it, and only while they're on the crew.
 - Each change to a request adds one step to its history, in the caller's name, and leaves the earlier steps alone.
 
 **Offers and decisions.** These are about today's routes.

@@ -12,6 +12,10 @@ pub table Role.rank(self) -> Int {
 
 pub fn is_lead(rank: Int) -> Bool { rank >= Role.lead.rank() }
 
+// The rules all go by `is_lead`, so they'd prove just as well if everyone were one. The store gives
+// rank 0 to whoever joins.
+claim not is_lead(0) and every role: Role { is_lead(role.rank()) == (role is :lead) }
+
 pub fn with_rank(rank: Int) -> Role {
   if is_lead(rank) { :lead } else { :installer }
 }
