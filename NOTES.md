@@ -3,11 +3,16 @@
 ## Open questions
 The brief is silent on these. Each says what the app does until the owner decides.
 
+**Decide these three before a release.** With each, the checks can miss something that's really in the timber.
+- **Should an approved request keep its place until the lead says that it wasn't drilled?** Today its place is free as soon as it's withdrawn, or its approval is taken back, though it may be on a printed cutting list. After a withdrawal, a card in its way warns the lead, who can still mark it as cut if its place is clear. After an approval is taken back, nothing warns. Holding the place would be safer, and would cost the lead a step.
+- **May the lead record something that breaks the limits?** Not today. If two clashing holes were both drilled, only one can be marked as cut, and a later hole can be approved right on top of the other. A tighter limit, a shorter length or a joint that a cut hole would break is refused too, so later holes are checked without it. (An approval that's in the way can be taken back first.) The alternative is to record it, flag the beam for an engineer, and check new holes against all of it.
+- **May a beam with approved or cut holes be renamed?** Yes, and its holes go with it. The workshop finds a beam by its name, so if B1 is renamed and another is given that name, "B1" is checked without the holes that were cut in it. The alternative is to fix the name at the first approval, which would fix its typos too.
+
+The rest:
+- **Should there be a limit on how many requests one person sends?** There's none, and none is ever deleted, so someone on a crew can make its board long and slow until they're taken off. With 1600 requests through 100 beams each, the board's reply is 7.5 MB, and an approval takes 0.2 s.
 - **Is spacing measured between edges or between centers?** Between edges: it's the timber that's left standing. So is the distance from an end.
 - **Can one request have a different position in each beam?** No. It's a straight run, with one position, measured from each beam's marked end to the hole's center. Holes sit at mid-height.
 - **What is "every other opening"?** Every trade's approved and cut holes, and also the joints that the lead lists on a beam, such as mortises and bolt holes.
-- **May the lead tighten a limit that an approved or cut hole would then break?** No. An approval can be taken back first. A cut can't, so such a limit can't be entered at all.
-- **What if a request is withdrawn after the workshop has drilled it, but before it's marked as cut?** The lead can still mark it as cut. If its place has gone to another request, that approval has to be taken back first. If both were drilled, the app can't record it, and the beam needs an engineer.
 - **May a lead who has left a crew still change or withdraw their own requests there?** No, just as an installer can't. They can rejoin the crew first.
 - **If an installer's trade is changed, what becomes of their requests?** Each keeps the trade that it was sent for, and they can still change it.
 - **Can a mistaken "cut" be undone?** No, so the page asks first.

@@ -35,12 +35,14 @@ The proofs trust Stet's store, and its word for who is calling. They say nothing
 - Someone who is neither a lead nor on a project's crew gets one fixed refusal from each, whether or not the project exists. Their list of projects leaves it out.
 - What a query says about one project doesn't depend on any other project's name, crew, beams or requests.
 
+**Where they stop.** A hole counts as cut once the lead has marked it so, and a beam is known by its id and not by its name. The top of NOTES.md says how the timber can then differ from the record.
+
 ## What's only checked as it's saved
 - That only a lead sets someone else's name.
 
 ## What's only tested
 - That changing, declining, taking back and withdrawing a request, and changes to beams and crews, are accepted when they should be, and save what was asked for. Also that the board lists every request, with its rivals, warnings and buttons, and the offer in a refusal's words. Random runs of three people in two projects, on unlike beams with joints, are compared with a slow model.
-- That a project's beams have different names, and that a beam's largest hole is smaller than its height.
+- That a project's beams have names that look different, and that a beam's largest hole is smaller than its height.
 - The rest of privacy: visitors, the routes that are only for leads, email addresses, and what an installer's own changes might reveal about another project. Tests try every route as an outsider, and compare two servers that differ in every kind of change to a project.
 - Accounts and roles.
 - Races, forms that are out of date, lost replies, crashes, a project of 500 beams, and a board with 8000 waiting requests.
