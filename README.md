@@ -29,7 +29,7 @@ The proofs trust Stet's store, and its word for who is calling. They say nothing
 - A waiting request's card says that it passes just when an approval's check would pass it. Otherwise it offers the nearest position that this check would pass, if there's any.
 - Its author can then move it there, and a lead can approve it there, as long as the author is on the crew and nothing else is saved in between.
 - A request that passes is accepted from anyone on the crew, with the plan that they asked for, and one that doesn't is refused. Moving, approving and marking as cut are accepted just when it's the right person, their screen is up to date, the request is ready for that step, and the hole passes.
-- Nothing is changed, moved, decided or withdrawn if the request has taken a step since the person saw it. A route that's added later has to check that too.
+- Nothing is changed, moved, decided or withdrawn if the request has taken a step since the person saw it. This one also covers any later route that saves a request through `State.put_request`.
 
 **Privacy.** These cover the routes that src/privacy.stet lists, which are today's queries about a project and its mutations of requests. They say nothing of how long a reply takes, or of when an open page refreshes.
 - Someone who is neither a lead nor on a project's crew gets one fixed refusal from each, whether or not the project exists. Their list of projects leaves it out.
@@ -42,7 +42,7 @@ The proofs trust Stet's store, and its word for who is calling. They say nothing
 
 ## What's only tested
 - That changing, declining, taking back and withdrawing a request, and changes to beams and crews, are accepted when they should be, and save what was asked for. Also that the board lists every request, with its rivals, warnings and buttons, and the offer in a refusal's words. Random runs of three people in two projects, on unlike beams with joints, are compared with a slow model.
-- That a project's beams have names that look different, and that a beam's largest hole is smaller than its height.
+- That a project's beams have names that differ in more than case, spare spaces or invisible characters, and that a beam's largest hole is smaller than its height.
 - The rest of privacy: visitors, the routes that are only for leads, email addresses, and what an installer's own changes might reveal about another project. Tests try every route as an outsider, and compare two servers that differ in every kind of change to a project.
 - Accounts and roles.
 - Races, forms that are out of date, lost replies, crashes, a project of 500 beams, and a board with 8000 waiting requests.
