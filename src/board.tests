@@ -6,7 +6,7 @@ import ./workshop { Workshop, ask, busy_workshop, card, open_workshop, seen }
 
 with scenarios, test_tabs
 
-fn findings(tab: BrowserTab, number: Int) -> List<Text> {
+pub fn findings(tab: BrowserTab, number: Int) -> List<Text> {
   tab.texts(css("#request-{number} .finding"))
 }
 
@@ -116,40 +116,6 @@ test "a card names its first ten rivals, whichever beams they're in, and says if
     _ = ask(shop, shop.elke, opening(900, 20), ["B1"])
     tab.reload()
     expect findings(tab, 1)[1] == "{first_nine}, #11, or others."
-  })
-}
-
-test "the lead is warned of a hole that may have been drilled before it was withdrawn" {
-  play(() => {
-    shop = open_workshop()
-    drain = ask(shop, shop.paul, opening(1000, 60), ["B1"])
-    shop.lead.send(Server.requests.approve(seen(shop, drain)))
-    shop.paul.send(Server.requests.withdraw(seen(shop, drain)))
-    lights = ask(shop, shop.elke, opening(1200, 20), ["B1"])
-    tab = shop.lead.open_tab("/projects/{shop.id}/requests")
-    expect findings(tab, lights) == [
-      "Passes in every beam.",
-      "Too near if the workshop has drilled #1, withdrawn after approval. Check the timber first.",
-    ]
-  })
-}
-
-test "a card warns just when approving it would keep a drilled hole from being recorded" {
-  play(() => {
-    shop = open_workshop()
-    drain = ask(shop, shop.paul, opening(1000, 61), ["B1", "B2"])
-    shop.lead.send(Server.requests.approve(seen(shop, drain)))
-    beams: List<Str> = each(["B3"], ["B3", "B2"])
-    lights = ask(shop, shop.elke, opening(2000, 20), beams)
-    shop.paul.send(Server.requests.withdraw(seen(shop, drain)))
-    shop.elke.send(Server.requests.move(seen(shop, lights), each(759, 760, 1000, 1240, 1241)))
-
-    tab = shop.lead.open_tab("/projects/{shop.id}/requests/{lights}")
-    is_warned = tab.is_visible(css(".finding.warning"))
-    tab.click("Approve #{lights}")
-    expect card(shop, lights).status is :approved
-    recording = shop.lead.post_call(Server.requests.mark_cut(seen(shop, drain)))
-    expect is_warned == recording.contains("That hole doesn't pass.")
   })
 }
 
