@@ -3,7 +3,8 @@ import calls { Seen }
 import server/scenarios { TestClient }
 import ../share/fit { joist, opening }
 import ../share/lifecycle { Plan }
-import ../share/timber { Beam, Opening }
+import ../share/series
+import ../share/timber { Beam, BeamSpec, Opening }
 import ./account { signed_in }
 import ./beams
 import ./board { Card }
@@ -16,12 +17,14 @@ import ./requests { Version }
 pub data Workshop { id: Text, lead: TestClient, paul: TestClient, elke: TestClient, paul_id: Text }
 
 // The project has the joists B1, B2 and B3.
-pub fn open_workshop() -> Workshop {
+pub fn open_workshop() -> Workshop { workshop_with(joist("B1"), 3) }
+
+fn workshop_with(first_beam: BeamSpec, count: series.Count) -> Workshop {
   (lead, (paul, paul_id), (elke, elke_id)) = (signed_in("lead"), invited("paul"), invited("elke"))
   id = lead.send(Server.projects.add("Barn"))
   lead.send(Server.crew.add(id, paul_id, :plumbing))
   lead.send(Server.crew.add(id, elke_id, :electrical))
-  lead.send(Server.beams.add(id, joist("B1"), 3))
+  lead.send(Server.beams.add(id, first_beam, count))
   Workshop { id, lead, paul, elke, paul_id }
 }
 
@@ -62,5 +65,21 @@ pub fn busy_workshop() -> Workshop {
   shop.paul.send(Server.requests.withdraw(seen(shop, 3)))
   shop.elke.send(Server.requests.withdraw(seen(shop, 5)))
   shop.lead.send(Server.requests.decline(seen(shop, 6), "There's a knot."))
+  shop
+}
+
+// B1 and B2 have a spacing of 100. Paul's #1 is Ø 60 at 1000 through both, and is waiting.
+pub fn waiting_drain() -> Workshop {
+  var beam = joist("B1")
+  beam.limits.spacing = 100
+  shop = workshop_with(beam, 2)
+  _ = ask(shop, shop.paul, opening(1000, 60), ["B1", "B2"])
+  shop
+}
+
+// The same, once #1 is approved.
+pub fn approved_drain() -> Workshop {
+  shop = waiting_drain()
+  shop.lead.send(Server.requests.approve(seen(shop, 1)))
   shop
 }
