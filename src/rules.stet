@@ -91,6 +91,16 @@ pub State is saved_state.Stored {
       tx.keeps_rule("an approval is remembered unless a lead takes it back", is_approval_kept)
     proved require kept_drilled
 
+    // For the same reason, no withdrawal frees a place, even if its author is a lead.
+    is_place_kept = all_edits(before, after, (earlier, later) => {
+      not earlier.status.holds_place()
+        or later.status.holds_place()
+        or (is_lead and not is_authors_step(earlier, later))
+    })
+
+    kept_places = tx.keeps_rule("only a lead's decision frees a place", is_place_kept)
+    proved require kept_places
+
     // A decision from a screen that's out of date is noticed by the history's length.
     is_recorded = requests.all_changes(before.requests, (_, was, now) => {
       later = now else return true

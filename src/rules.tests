@@ -168,6 +168,18 @@ test "an approval is remembered unless a lead takes it back" {
   expect broken_step("lead", :approved, :decline, :declined) == rule
 }
 
+test "only a lead's decision frees a place" {
+  var before = sample_with(:approved)
+  author = each("paul", "lead")
+  before.crew.put(("barn", author), :plumbing)
+  change(edit before, 1, it => { it.author_id = author })
+  expect broken_rule(
+    before,
+    author,
+    db => record(edit db, 1, author, :withdraw, :withdrawn_after_approval),
+  ) == "only a lead's decision frees a place"
+}
+
 test "each change is one step, added to the history" {
   rule = "each change is one step, added to the history"
   (sent, cut) = (event(:send, "paul"), event(:mark_cut, "lead"))
