@@ -29,14 +29,15 @@ Who may see and do what:
 
 Requests:
 - A withdrawal is final, and no request is ever deleted.
-- A request that's withdrawn while it's approved can still be marked as cut, if its place is clear.
+- A request that's withdrawn while it's approved is *unsettled*, since it may have been drilled. It keeps its place in all of its beams, and counts in every check, offer, drawing and beam edit, as an approved one does. Marking it as cut can't fail for lack of room.
 - Each change to a request adds one step to its history, which is never rewritten.
 - A decision or a change is refused if the request has taken a step since the person saw it.
 - Every beam that a request names is in its project, so such a beam can be edited but not removed, even after a withdrawal.
 
 Holes:
 - Two clashing requests are never both approved, whichever trades they're from.
-- No approved or cut hole is too large for its beam, too near an end, or too near a joint.
+- Once a request is approved, nothing that an installer does frees its place. Only a lead frees it, and never after it's cut.
+- No approved, unsettled or cut hole is too large for its beam, too near an end, or too near a joint.
 - A request is approved in all of its beams or in none.
 - What was approved is what gets cut: an approved request's size, position and beams don't change.
 - A hole that's been cut stays in every later check, even if its request is withdrawn.
@@ -48,7 +49,8 @@ Holes:
 - Of two positions that are equally near, the one nearer the marked end is offered.
 - A request that doesn't pass can't be sent. One that's waiting holds no place, so it can stop passing when another is approved.
 - A card names at most ten of the waiting requests that it can't be approved together with, and says if there are others.
-- A card that passes also warns of any request in its way that was withdrawn after its approval, since that may have been drilled. It can still be approved.
+- An unsettled request isn't among the holes to cut. Messages say that it's withdrawn and may have been drilled, and the board shows it first, apart from other withdrawn ones. The question before such a withdrawal says that the place stays held until the lead has checked.
+- In older data, a request that was already withdrawn after its approval holds no place. Until the lead settles it, it's shown with the unsettled ones, and a card in its way warns of it but can still be approved. It can be marked as cut while its place is clear.
 - A project's beams have different names, whatever their case. A beam's name and assembly are saved without spare spaces or invisible characters. Up to 50 identical ones are added at once, all or none. A beam's largest hole has to be smaller than its height.
 - A request goes through at most 100 beams. Clicking in the drawing places it to the nearest 10 mm, and typing to the millimeter.
 - A beam or a request that's been typed in stays on that device, for that account, until it's sent, canceled or discarded. Signing out doesn't erase it.

@@ -11,7 +11,7 @@ pub fn joist(name: timber.Label) -> BeamSpec {
 pub fn joist_with(name: timber.Label, holes: [Opening]) -> Beam {
   var beam = Beam { id: name, spec: joist(name) }
   for index, hole in holes {
-    beam.holes.push(Hole { number: index + 1, trade: :plumbing, opening: hole, is_cut: false })
+    beam.holes.push(Hole { number: index + 1, trade: :plumbing, opening: hole, stage: :approved })
   }
 
   beam

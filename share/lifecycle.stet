@@ -13,6 +13,9 @@ pub fn Plan.beams_among(self, beams: [Beam]) -> List<Beam> {
   beams.filter(beam => @beam_ids.has(beam.id))
 }
 
+// A request that's withdrawn while approved is `unsettled`, since the workshop may have drilled it
+// before hearing of that. Only older data has `withdrawn_after_approval`, which means the same but
+// holds no place, as another hole may have been approved there since.
 pub table Status           | label: Str {
   waiting                  | "Waiting"
   declined                 | "Declined"
@@ -21,15 +24,16 @@ pub table Status           | label: Str {
   withdrawn                | "Withdrawn"
   withdrawn_after_approval | "Withdrawn after approval"
   withdrawn_after_cut      | "Cut, then withdrawn"
+  unsettled                | "Withdrawn but may have been drilled"
 }
 
 pub fn Status.is_cut(self) -> Bool { self is :cut | :withdrawn_after_cut }
 
 // Whether other holes have to keep their distance from this request's.
-pub fn Status.holds_place(self) -> Bool { self is :approved or @is_cut() }
+pub fn Status.holds_place(self) -> Bool { self is :approved | :unsettled or @is_cut() }
 
 pub fn Status.is_withdrawn(self) -> Bool {
-  self is :withdrawn | :withdrawn_after_approval | :withdrawn_after_cut
+  self is :withdrawn | :withdrawn_after_approval | :withdrawn_after_cut | :unsettled
 }
 
 pub table Step | done: Str {
@@ -50,9 +54,9 @@ pub table Status.after(self, step: Step) -> Status? {
   :waiting                  | :decline   => :declined
   :approved                 | :take_back => :waiting
   :approved                 | :mark_cut  => :cut
-  :approved                 | :withdraw  => :withdrawn_after_approval
+  :approved                 | :withdraw  => :unsettled
   :cut                      | :withdraw  => :withdrawn_after_cut
-  // The workshop may have drilled it before hearing of the withdrawal.
+  :unsettled                | :mark_cut  => :withdrawn_after_cut
   :withdrawn_after_approval | :mark_cut  => :withdrawn_after_cut
   _                         | _          => none
 }

@@ -51,7 +51,11 @@ fn problem_in(beam: Beam, hole: Opening) -> Text? {
 }
 
 fn name_of(hole: Hole) -> Text {
-  "{if hole.is_cut { "cut" } else { "approved" }} {hole.trade.name} hole #{hole.number}"
+  name = "{hole.trade.name} hole #{hole.number}"
+  match hole.stage {
+    :approved | :cut => "{hole.stage.label} {name}"
+    :unsettled => "withdrawn {name} (may have been drilled)"
+  }
 }
 
 fn too_near(what: Str, left: Int, needed: Int) -> Text {

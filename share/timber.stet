@@ -30,8 +30,15 @@ pub data BeamSpec {
   joints: List<Joint> = [],
 }
 
-// A hole that's approved or cut. `number` is its request's.
-pub data Hole { key number: Int, trade: Trade, opening: Opening, is_cut: Bool }
+// Why a hole holds its place.
+pub table Stage | label: Str {
+  approved      | "approved"
+  unsettled     | "withdrawn but may have been drilled"
+  cut           | "cut"
+}
+
+// A hole that holds a place. `number` is its request's.
+pub data Hole { key number: Int, trade: Trade, opening: Opening, stage: Stage }
 
 // A beam with all that a new hole has to be checked against.
 pub data Beam { key id: Text, spec: BeamSpec, holes: List<Hole> = [] }

@@ -138,7 +138,11 @@ fn holes_in(beam_id: Str, requests: [(Int, Request)]) -> List<Hole> {
       number,
       trade: request.trade,
       opening: request.plan.hole,
-      is_cut: request.status.is_cut(),
+      stage: match request.status {
+        :approved => :approved
+        :unsettled => :unsettled
+        else => :cut
+      },
     })
   }
 

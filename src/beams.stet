@@ -73,7 +73,8 @@ fn why_not(beam: Beam) -> Text {
   for hole in beam.holes {
     without_it = beam.without_hole(hole.number)
     if problems.explain([without_it], hole.opening).first() is some(problem) {
-      return "Hole #{hole.number} would no longer pass. {problem}"
+      aside = if hole.stage is :unsettled { " ({hole.stage.label})" } else { "" }
+      return "Hole #{hole.number}{aside} would no longer pass. {problem}"
     }
   }
 

@@ -26,7 +26,7 @@ pub data Card {
 }
 
 // `rivals` are the waiting requests that couldn't be approved along with this one, and
-// `maybe_drilled` are those in its way that were withdrawn after their approval.
+// `maybe_drilled` are those in its way that were withdrawn after their approval, yet hold no place.
 pub type Verdict =
   | passes(rivals: Rivals, maybe_drilled: Rivals)
   | blocked(problems: List<Text>, nearest: Millimeters?)

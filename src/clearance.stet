@@ -1,4 +1,4 @@
-// The test that every approved or cut hole has to pass, against the saved rows.
+// The test that every hole that holds a place has to pass, against the saved rows.
 part of state
 
 // Whether a request's hole passes in all of its beams, beside every other request's.

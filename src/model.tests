@@ -14,6 +14,7 @@ pub data Wish {
   history: List<(Step, Person, Text)>,  // with each step's note
   stage: Stage = :waiting,
   is_withdrawn: Bool = false,
+  has_lost_place: Bool = false,  // An older release freed it, when it was withdrawn.
 }
 
 // A wish's number is one more than its index.
@@ -35,13 +36,13 @@ pub fn Wish.status(self) -> Status {
     (:approved, false) => :approved
     (:cut, false) => :cut
     (:waiting | :declined, true) => :withdrawn
-    (:approved, true) => :withdrawn_after_approval
+    (:approved, true) => if @has_lost_place { :withdrawn_after_approval } else { :unsettled }
     (:cut, true) => :withdrawn_after_cut
   }
 }
 
 pub fn Wish.is_hole(self) -> Bool {
-  @stage is :cut or (@stage is :approved and not @is_withdrawn)
+  @stage is :cut or (@stage is :approved and not @has_lost_place)
 }
 
 pub fn Wish.is_waiting(self) -> Bool { @stage is :waiting and not @is_withdrawn }

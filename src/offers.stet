@@ -39,7 +39,8 @@ spec fn shows(hole: Hole, number: Int, request: Request) -> Bool {
   hole.number == number
     and hole.trade == request.trade
     and hole.opening == request.plan.hole
-    and hole.is_cut == request.status.is_cut()
+    and (hole.stage is :approved) == (request.status is :approved)
+    and (hole.stage is :cut) == request.status.is_cut()
 }
 
 // These are all of a project's requests, each with its number.

@@ -14,7 +14,7 @@ import ./people { id_of }
 import ./projects
 import ./requests
 import ./reset
-import ./workshop { Workshop, ask, card, seen }
+import ./workshop { Workshop, ask, beam_named, card, seen }
 
 with scenarios, test_tabs
 
@@ -69,5 +69,18 @@ test "a card warns just when approving it would keep a drilled hole from being r
     expect card(shop, lights).status is :approved
     recording = shop.lead.post_call(Server.requests.mark_cut(seen(shop, 1)))
     expect is_warned == recording.contains("That hole doesn't pass.")
+  })
+}
+
+test "a hole that was drilled before its withdrawal can be recorded, once its place is clear" {
+  play_on_old_data(() => {
+    shop = old_workshop("Barn")
+    expect shop.lead.send(Server.requests.mark_cut(seen(shop, 1))) fails e
+      and e.message.contains("approved electrical hole #2")
+
+    shop.lead.send(Server.requests.take_back(seen(shop, 2)))
+    shop.lead.send(Server.requests.mark_cut(seen(shop, 1)))
+    expect card(shop, 1).status is :withdrawn_after_cut
+    expect ["B1", "B2"].map(name => beam_named(shop, name).holes.map(it => it.number)) == [[1], [1]]
   })
 }

@@ -13,6 +13,7 @@ import ./board
 import ./crew
 import ./main { play }
 import ./model { Person, Site, Wish }
+import ./old_data { old_workshop, play_on_old_data }
 import ./people { id_of, invited }
 import ./projects
 import ./requests { Version }
@@ -278,7 +279,13 @@ fn compare_beams(client: TestClient, site: Site) {
         number: index + 1,
         trade: wish.trade,
         opening: wish.plan.hole,
-        is_cut: wish.stage is :cut,
+        stage: if wish.stage is :cut {
+          :cut
+        } else if wish.is_withdrawn {
+          :unsettled
+        } else {
+          :approved
+        },
       })
     }
 
@@ -324,7 +331,8 @@ fn Run.compare(edit self, site: Site, person: Person) {
   }
 
   expect summary?.waiting == site.wishes.count(wish => wish.is_waiting())
-  expect summary?.approved == site.wishes.count(wish => wish.is_hole() and wish.stage is :approved)
+  expect summary?.approved
+    == site.wishes.count(wish => wish.stage is :approved and not wish.is_withdrawn)
   expect summary?.cut == site.wishes.count(wish => wish.stage is :cut)
   compare_beams(client, site)
   @compare_cards(site, person)
@@ -346,6 +354,31 @@ fn Run.open_site(edit self, name: state.Name) -> Site {
   @set_trade(edit site, :elke, :electrical)
   for _ in 0..3 { @add_beam(edit site) }
 
+  site
+}
+
+// The project that old_data.tests calls Shed, with its beams shortened to what the model searches.
+fn Run.open_old_site(edit self, id: Str) -> Site {
+  (lead, plan) = (copy @client(:lead), @client(:lead).send(Server.board.card(id, 1)).plan)
+  var site = Site { id }
+  @set_trade(edit site, :paul, :plumbing)
+  @set_trade(edit site, :elke, :electrical)
+  for beam in lead.send(Server.beams.list(id)) {
+    shorter = BeamSpec { ..beam.spec, length: 2000 }
+    site.beams[beam.id] = lead.send(Server.beams.update(id, beam.id, Edit.of(beam.spec, shorter)))
+  }
+
+  var drain = Wish {
+    author: :paul,
+    trade: :plumbing,
+    plan,
+    history: [(:send, :paul, "")],
+    has_lost_place: true,
+  }
+
+  drain.take_step(:approve, :lead, "")
+  drain.take_step(:withdraw, :paul, "")
+  site.wishes.push(drain)
   site
 }
 
@@ -396,6 +429,27 @@ fn play_run(seed: Int, steps: Int) -> Set<(Text, Answer)> {
 test "the server accepts, refuses and shows just what the model does" (seed: u32) with scenarios {
   set_time_limit(3m)
   play(() => { _ = play_run(seed, 60) })
+}
+
+test "it agrees on older data too, where a withdrawn request has lost its place" (seed: u32)
+    with scenarios {
+  set_time_limit(3m)
+  play_on_old_data(() => {
+    shop = old_workshop("Shed")
+    people = [(copy shop.lead, "lead"), (copy shop.paul, "paul"), (copy shop.elke, "elke")]
+    var run = Run {
+      rng: random.new(seed),
+      people: people.map(((client, name)) => (client, id_of(shop.lead, name))),
+    }
+
+    var site = run.open_old_site(shop.id)
+    for _ in 0..30 {
+      run.act(edit site)
+      run.compare(site, run.pick(Person.all))
+    }
+
+    compare_histories(shop.lead, site)
+  })
 }
 
 test "a long run agrees too, and has each kind of step both accepted and refused" with scenarios {

@@ -6,6 +6,7 @@ import ../share/lifecycle { Status }
 import ./beams
 import ./board
 import ./main { play }
+import ./old_data { old_workshop, play_on_old_data }
 import ./requests
 import ./workshop { Workshop, beam_named, busy_workshop, card, open_workshop, seen }
 
@@ -153,21 +154,34 @@ test "a request that's approved while its form is open isn't said to clash with 
   })
 }
 
+// Returns the cards whose forms were opened.
+fn check_each_form(shop: Workshop) -> List<board.Card> {
+  person = each(copy shop.lead, copy shop.paul, copy shop.elke)
+  cards = person.send(Server.board.cards(shop.id))
+  tab = person.open_tab("/")
+  for shown in cards {
+    tab.visit("/projects/{shop.id}/requests/{shown.number}/edit")
+    expect tab.is_visible(css("form .finding.danger")) == (shown.verdict is some(:blocked(_, _)))
+    expect tab.is_enabled("Send again") == shown.steps.has(:revise)
+  }
+
+  cards
+}
+
 test "at every stage, the form finds what the server does, and can be sent only if it may be" {
   play(() => {
     shop = busy_workshop()
     shop.elke.send(Server.requests.withdraw(seen(shop, 7)))
     shop.lead.send(Server.requests.approve(seen(shop, 4)))
     shop.lead.send(Server.requests.mark_cut(seen(shop, 4)))
-    person = each(copy shop.lead, copy shop.paul, copy shop.elke)
-    cards = person.send(Server.board.cards(shop.id))
-    expect Status.all.all(status => cards.any(shown => shown.status == status))
+    cards = check_each_form(shop)
+    expect Status.all.filter(status => not cards.any(shown => shown.status == status))
+      == [:withdrawn_after_approval]
+  })
+}
 
-    tab = person.open_tab("/")
-    for shown in cards {
-      tab.visit("/projects/{shop.id}/requests/{shown.number}/edit")
-      expect tab.is_visible(css("form .finding.danger")) == (shown.verdict is some(:blocked(_, _)))
-      expect tab.is_enabled("Send again") == shown.steps.has(:revise)
-    }
+test "that's so at the stage which only older data has, too" {
+  play_on_old_data(() => {
+    expect check_each_form(old_workshop("Shed"))[0].status is :withdrawn_after_approval
   })
 }

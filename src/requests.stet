@@ -120,9 +120,18 @@ export mutation take_back(edit db: State, edit tx: Tx, seen: Seen<Version>) {
 export mutation mark_cut(edit db: State, edit tx: Tx, seen: Seen<Version>) {
   claim succeeds
     == (lead_finds_room(old db, tx, seen.value)
-      and current(old db, seen.value)?.status is some(:approved | :withdrawn_after_approval))
+      and current(old db, seen.value)?.status
+        is some(:approved | :unsettled | :withdrawn_after_approval))
   claim if succeeds {
     saved(db, seen.value)?.status is some(:cut | :withdrawn_after_cut)
+  }
+
+  // A hole that has held its place is never refused for lack of room.
+  claim if (old db).is_sound()
+      and roles.is_lead(tx.role)
+      and (old db).has_project(seen.value.project_id)
+      and current(old db, seen.value)?.status is some(:approved | :unsettled) {
+    succeeds
   }
 
   change_status(edit db, tx, seen, :mark_cut)

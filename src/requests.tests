@@ -31,7 +31,7 @@ test "of two trades' clashing requests, the second isn't approved in any of its 
   })
 }
 
-test "a withdrawal frees a hole's place, unless it's been cut" {
+test "a withdrawal doesn't free a hole's place, whether or not it's been cut" {
   play(() => {
     (shop, is_cut) = (open_workshop(), each(false, true))
     drain = ask(shop, shop.paul, opening(1000, 60), ["B1"])
@@ -40,28 +40,9 @@ test "a withdrawal frees a hole's place, unless it's been cut" {
     shop.paul.send(Server.requests.withdraw(seen(shop, drain)))
 
     asking = Server.requests.send(shop.id, plan(shop, opening(1000, 20), ["B1"]))
-    if is_cut {
-      expect shop.elke.send(asking) fails e and e.message.contains("runs into cut plumbing hole #1")
-    } else {
-      shop.lead.send(Server.requests.approve(seen(shop, shop.elke.send(asking))))
-    }
-  })
-}
-
-test "a hole that was drilled before its withdrawal can be recorded, once its place is clear" {
-  play(() => {
-    shop = open_workshop()
-    drain = ask(shop, shop.paul, opening(1000, 60), ["B1"])
-    lights = ask(shop, shop.elke, opening(1100, 20), ["B1"])
-    shop.lead.send(Server.requests.approve(seen(shop, drain)))
-    shop.paul.send(Server.requests.withdraw(seen(shop, drain)))
-    shop.lead.send(Server.requests.approve(seen(shop, lights)))
-    expect shop.lead.send(Server.requests.mark_cut(seen(shop, drain))) fails e
-      and e.message.contains("approved electrical hole #2")
-
-    shop.lead.send(Server.requests.take_back(seen(shop, lights)))
-    shop.lead.send(Server.requests.mark_cut(seen(shop, drain)))
-    expect card(shop, drain).status is :withdrawn_after_cut and holes_in(shop) == [[1], [], []]
+    kind = if is_cut { "cut" } else { "withdrawn" }
+    expect shop.elke.send(asking) fails e
+      and e.message.contains("runs into {kind} plumbing hole #1")
   })
 }
 

@@ -13,7 +13,8 @@ pub data Rivals { numbers: List<Int> = [], has_more: Bool = false }
 // Some requests' holes, by beam id and then in order of number.
 pub type Holes { by_beam: Map<Text, List<(Int, Opening)>> }
 
-// A request that was withdrawn after its approval may have been drilled by then.
+// In older data, a request that was withdrawn after its approval holds no place, though it may have
+// been drilled.
 pub data Unplaced { waiting: Holes, maybe_drilled: Holes }
 
 pub fn Unplaced.new(requests: [(Int, Request)]) -> Unplaced {

@@ -95,7 +95,7 @@ pub State is saved_state.Stored {
     is_place_kept = all_edits(before, after, (earlier, later) => {
       not earlier.status.holds_place()
         or later.status.holds_place()
-        or (is_lead and not is_authors_step(earlier, later))
+        or (is_lead and later.status is :waiting)
     })
 
     kept_places = tx.keeps_rule("only a lead's decision frees a place", is_place_kept)
@@ -129,7 +129,7 @@ pub State is saved_state.Stored {
     })
 
     kept_holes =
-      checks.keeps_rule("an approved or cut hole passes in all of its beams", do_holes_pass)
+      checks.keeps_rule("a hole that holds a place passes in all of its beams", do_holes_pass)
     proved require kept_holes
 
     do_beams_suit = after.beams.all_changes(before.beams, (key, _, now) => {

@@ -145,7 +145,12 @@ test "what was approved is what gets cut" {
   rule = "what was approved is what gets cut"
   expect broken_step("paul", :approved, :revise, :approved, shift: 1) == rule
   expect broken_step("lead", :waiting, :mark_cut, :cut) == rule
-  expect broken_step("paul", :waiting, :withdraw, :withdrawn_after_approval) == rule
+  expect broken_step(
+    "paul",
+    :waiting,
+    :withdraw,
+    each(Status.unsettled, Status.withdrawn_after_approval),
+  ) == rule
 }
 
 test "a hole that's been cut stays" {
@@ -158,18 +163,19 @@ test "a withdrawal is final" {
   expect broken_step("paul", :withdrawn, :revise, :waiting) == rule
   expect broken_step("paul", :withdrawn, :revise, :withdrawn, shift: 1) == rule
   expect broken_step("paul", :withdrawn_after_approval, :revise, :waiting) == rule
+  expect broken_step("paul", :unsettled, :revise, :waiting) == rule
   expect broken_step("paul", :withdrawn_after_cut, :revise, :cut) == rule
 }
 
 test "an approval is remembered unless a lead takes it back" {
   rule = "an approval is remembered unless a lead takes it back"
-  from = each(Status.approved, Status.withdrawn_after_approval)
+  from = each(Status.approved, Status.unsettled, Status.withdrawn_after_approval)
   expect broken_step("paul", from, :withdraw, :withdrawn) == rule
   expect broken_step("lead", :approved, :decline, :declined) == rule
 }
 
 test "only a lead's decision frees a place" {
-  var before = sample_with(:approved)
+  var before = sample_with(each(Status.approved, Status.unsettled))
   author = each("paul", "lead")
   before.crew.put(("barn", author), :plumbing)
   change(edit before, 1, it => { it.author_id = author })
@@ -207,16 +213,17 @@ test "each change is one step, added to the history" {
 
 // Every step that NOTES.md allows. This is written out, so that it doesn't follow `Status.after`.
 table is_fair(from: Status, step: Step, to: Status, is_lead: Bool, is_author: Bool) -> Bool {
-  :waiting or :declined     | :revise    | :waiting                  | _    | true => true
-  :waiting or :declined     | :withdraw  | :withdrawn                | _    | true => true
-  :approved                 | :withdraw  | :withdrawn_after_approval | _    | true => true
-  :cut                      | :withdraw  | :withdrawn_after_cut      | _    | true => true
-  :waiting                  | :approve   | :approved                 | true | _    => true
-  :waiting                  | :decline   | :declined                 | true | _    => true
-  :approved                 | :take_back | :waiting                  | true | _    => true
-  :approved                 | :mark_cut  | :cut                      | true | _    => true
-  :withdrawn_after_approval | :mark_cut  | :withdrawn_after_cut      | true | _    => true
-  _                         | _          | _                         | _    | _    => false
+  :waiting or :declined     | :revise    | :waiting             | _    | true => true
+  :waiting or :declined     | :withdraw  | :withdrawn           | _    | true => true
+  :approved                 | :withdraw  | :unsettled           | _    | true => true
+  :cut                      | :withdraw  | :withdrawn_after_cut | _    | true => true
+  :waiting                  | :approve   | :approved            | true | _    => true
+  :waiting                  | :decline   | :declined            | true | _    => true
+  :approved                 | :take_back | :waiting             | true | _    => true
+  :approved                 | :mark_cut  | :cut                 | true | _    => true
+  :unsettled                | :mark_cut  | :withdrawn_after_cut | true | _    => true
+  :withdrawn_after_approval | :mark_cut  | :withdrawn_after_cut | true | _    => true
+  _                         | _          | _                    | _    | _    => false
 }
 
 test "of all that anyone could do to a request, the rules allow just the fair steps" {
@@ -251,9 +258,9 @@ test "a request's beams are in its project" {
     == "a request's beams are in its project"
 }
 
-test "an approved or cut hole passes in all of its beams" {
+test "a hole that holds a place passes in all of its beams" {
   expect broken_by("lead", db => record(edit db, 4, "lead", :approve, :approved))
-    == "an approved or cut hole passes in all of its beams"
+    == "a hole that holds a place passes in all of its beams"
   expect broken_by("lead", db => {
     record(edit db, 2, "lead", :take_back, :waiting)
     record(edit db, 4, "lead", :approve, :approved)

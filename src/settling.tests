@@ -2,9 +2,10 @@
 import test_tabs { css }
 import server/scenarios { kill, start }
 import ../share/fit { opening }
+import ./board { findings }
 import ./main { play }
 import ./requests
-import ./workshop { approved_drain, card, plan, seen }
+import ./workshop { approved_drain, ask, beam_named, card, plan, seen }
 
 with scenarios, test_tabs
 
@@ -30,5 +31,38 @@ test "a request that's withdrawn while approved keeps its place, and can be mark
 
     shop.lead.send(Server.requests.mark_cut(seen(shop, 1)))
     expect card(shop, 1).status is :withdrawn_after_cut
+  })
+}
+
+test "the plumber is told that the place stays held, and the board and the drawings show it" {
+  play(() => {
+    shop = approved_drain()
+    shop.elke.send(Server.requests.withdraw(seen(shop, ask(shop, shop.elke, opening(2000, 20), [
+      "B1",
+    ]))))
+    tab = shop.paul.open_tab("/projects/{shop.id}/requests")
+    tab.click("Withdraw #1")
+    expect tab.is_visible(
+      "It may have been drilled already, so its place stays held until the lead has checked."
+    )
+    tab.click("Withdraw it")
+    expect tab.texts(css(".lane h2, .lane h3")) == [
+      "May have been drilled 1",
+      "#1 Kitchen",
+      "Waiting 0",
+      "Approved 0",
+      "Cut 0",
+      "Withdrawn 1",
+      "#2 Kitchen",
+    ]
+    expect findings(tab, 1)
+      == ["Withdrawn, but it may have been drilled. Its place is held until the lead has checked."]
+
+    tab.visit("/projects/{shop.id}/beams/{beam_named(shop, each("B1", "B2")).id}")
+    expect tab.attribute(css("circle.plumbing.unsettled"), "cx") == "1000"
+    expect tab.attribute(css(".tags .tag"), "data-tip")
+      == "Plumbing, Ø 60 at 1000 mm, withdrawn but may have been drilled"
+    expect tab.texts(css("tbody td"))[..3]
+      == ["#1 Plumbing, withdrawn but may have been drilled", "1000", "60"]
   })
 }

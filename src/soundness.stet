@@ -1,8 +1,8 @@
 // The proof that testing the rows which changed keeps all of the rows free of clashes.
 part of state
 
-// Every request's beams exist, and every approved or cut hole passes in each of its beams, beside
-// every other such hole.
+// Every request's beams exist, and every hole that holds a place passes in each of its beams,
+// beside every other such hole.
 pub spec fn State.is_sound(self) -> Bool {
   every project_id: Text {
     every number: Int {
@@ -40,8 +40,8 @@ pub proof fn no_two_holes_clash(db: State, project_id: Text, beam_id: Text, left
   require db.is_sound() and left != right
   claim if db.requests.row((project_id, left)) is some(a)
       and db.requests.row((project_id, right)) is some(b)
-      and a.status is :approved | :cut | :withdrawn_after_cut
-      and b.status is :approved | :cut | :withdrawn_after_cut
+      and a.status is :approved | :unsettled | :cut | :withdrawn_after_cut
+      and b.status is :approved | :unsettled | :cut | :withdrawn_after_cut
       and a.plan.beam_ids.has(beam_id)
       and b.plan.beam_ids.has(beam_id)
       and a.plan.hole.position <= b.plan.hole.position {

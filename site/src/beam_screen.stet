@@ -103,12 +103,7 @@ fn rows_for(beam: Beam) -> List<OpeningRow> {
   var named: List<(Text, Opening)> =
     beam.spec.joints.map(joint => (Text(joint.name), joint.opening))
   for hole in beam.holes {
-    named.push(
-      (
-        "#{hole.number} {hole.trade.label}, {if hole.is_cut { "cut" } else { "approved" }}",
-        hole.opening,
-      )
-    )
+    named.push(("#{hole.number} {hole.trade.label}, {hole.stage.label}", hole.opening))
   }
 
   var rows = List<OpeningRow>()

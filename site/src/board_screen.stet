@@ -7,12 +7,13 @@ import ./layout { Shell }
 import ./project_bar { ProjectBar }
 import ./request_parts { Findings, StepButtons, measures }
 
-table Lane  | title: Str  | if_empty: Str? {
-  waiting   | "Waiting"   | "Nothing is waiting."
-  declined  | "Declined"  | none
-  approved  | "Approved"  | "Nothing is ready to cut."
-  cut       | "Cut"       | "Nothing has been cut."
-  withdrawn | "Withdrawn" | none
+table Lane  | title: Str              | if_empty: Str? {
+  unsettled | "May have been drilled" | none
+  waiting   | "Waiting"               | "Nothing is waiting."
+  declined  | "Declined"              | none
+  approved  | "Approved"              | "Nothing is ready to cut."
+  cut       | "Cut"                   | "Nothing has been cut."
+  withdrawn | "Withdrawn"             | none
 }
 
 table lane_for(status: Status) -> Lane {
@@ -20,7 +21,8 @@ table lane_for(status: Status) -> Lane {
   :declined                               => :declined
   :approved                               => :approved
   :cut or :withdrawn_after_cut            => :cut
-  :withdrawn or :withdrawn_after_approval => :withdrawn
+  :withdrawn                              => :withdrawn
+  :unsettled or :withdrawn_after_approval => :unsettled
 }
 
 view BoardScreen(
@@ -54,7 +56,11 @@ view BoardScreen(
     </p>
   }
   <div class="board" tabindex="-1">
-    <div><LaneOf lane={:waiting} cards={@shown}/><LaneOf lane={:declined} cards={@shown}/></div>
+    <div>
+      <LaneOf lane={:unsettled} cards={@shown}/>
+      <LaneOf lane={:waiting} cards={@shown}/>
+      <LaneOf lane={:declined} cards={@shown}/>
+    </div>
     <div><LaneOf lane={:approved} cards={@shown}/></div>
     <div><LaneOf lane={:cut} cards={@shown}/><LaneOf lane={:withdrawn} cards={@shown}/></div>
   </div>

@@ -59,7 +59,7 @@ view CuttingScreen(project_id: Text) at "/projects/{project_id}/cutting" in Shel
 
 fn cuts_in(beam: Beam) -> List<Cut> {
   beam.holes
-    .filter(hole => not hole.is_cut)
+    .filter(hole => hole.stage is :approved)
     .sorted_by(hole => hole.opening.position)
     .map(hole => Cut {
       beam: beam.spec.name,

@@ -9,6 +9,7 @@ rect, circle, line { vector-effect: non-scaling-stroke }
 .waiting { --fill: var(--background) }
 .blocked { --trade: var(--destructive); --fill: var(--background) }
 .approved { --fill: color-mix(in srgb, var(--trade) 18%, var(--background)) }
+.unsettled { --fill: light-dark(#fcd34d, #7a5200) }
 .cut { --fill: var(--trade) }
 
 .hole { fill: var(--fill); stroke: var(--trade); stroke-width: 1.5 }

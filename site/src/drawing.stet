@@ -2,7 +2,13 @@
 import ../../share/timber { Beam, Joint, Opening }
 import ../../share/trades { Trade }
 
-pub type Look = cut | approved | waiting | blocked
+pub table Look | label: Str {
+  cut          | "cut"
+  unsettled    | "withdrawn but may have been drilled"
+  approved     | "approved"
+  waiting      | "waiting"
+  blocked      | "blocked"
+}
 
 // A request's hole, as it's drawn in one beam.
 pub data Mark { key number: Int, trade: Trade, opening: Opening, look: Look }
@@ -60,7 +66,11 @@ fn marks_in(beam: Beam) -> List<Mark> {
     number: hole.number,
     trade: hole.trade,
     opening: hole.opening,
-    look: if hole.is_cut { :cut } else { :approved },
+    look: match hole.stage {
+      :approved => :approved
+      :unsettled => :unsettled
+      :cut => :cut
+    },
   })
 }
 
@@ -91,7 +101,7 @@ view Tags(project_id: Str, marks: [Mark], span: Int) {
         <a
           class="tag {mark.trade.name} {mark.look.name}"
           href="/projects/{project_id}/requests/{mark.number}"
-          data-tip="{mark.trade.label}, Ø {mark.opening.width} at {mark.opening.position} mm, {mark.look.name}"
+          data-tip="{mark.trade.label}, Ø {mark.opening.width} at {mark.opening.position} mm, {mark.look.label}"
         >
           {mark.number}
         </a>
@@ -121,6 +131,7 @@ pub view Legend() {
     <li><i class="tag waiting"></i>"Waiting"</li>
     <li><i class="tag blocked"></i>"Doesn't pass"</li>
     <li><i class="tag approved"></i>"Approved"</li>
+    <li><i class="tag unsettled"></i>"Withdrawn but may have been drilled"</li>
     <li><i class="tag cut"></i>"Cut"</li>
     <li><i class="swatch joint"></i>"Joint"</li>
     <li><i class="swatch end-zone"></i>"Too near an end"</li>

@@ -26,7 +26,7 @@ pub fn waiting_marks(cards: [Card], beam_id: Str) -> List<Mark> {
 }
 
 table tone(status: Status) -> Literal {
-  :waiting                     => "warning"
+  :waiting or :unsettled       => "warning"
   :declined                    => "danger"
   :approved                    => "success"
   :cut or :withdrawn_after_cut => "primary"
@@ -65,9 +65,16 @@ pub view Findings(card: Card) {
   if card.status is :declined {
     <p class="finding"><Icon name={icons.message_square}/>{card.note}</p>
   }
+  if card.status is :unsettled {
+    <p class="finding warning">
+      <Icon name={icons.triangle_alert}/>
+      "Withdrawn, but it may have been drilled. Its place is held until the lead has checked."
+    </p>
+  }
   if card.status is :withdrawn_after_approval {
     <p class="finding muted">
-      <Icon name={icons.info}/>"If it had been drilled already, the lead should mark it as cut."
+      <Icon name={icons.info}/>
+      "Withdrawn, and it holds no place. If it had been drilled already, the lead should mark it as cut."
     </p>
   }
   if card.status is :withdrawn_after_cut {
@@ -111,6 +118,8 @@ pub view StepButtons(card: Card) {
   fn withdraw() {
     detail = if card.status.is_cut() {
       "Its holes have been cut, so they'll stay in every check."
+    } else if card.status is :approved {
+      "It may have been drilled already, so its place stays held until the lead has checked."
     } else {
       "Its place will be free for others."
     }
