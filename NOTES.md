@@ -24,12 +24,14 @@ Who may see and do what:
 - An installer sees only the projects whose crew they're on. There they see every beam and every trade's requests.
 - A visitor, or someone who has only just joined, sees no project.
 - Only someone on a project's crew asks for holes in it, in their own name and for their own trade.
-- Only a lead approves a request, declines it, takes an approval back or marks it as cut.
+- Only a lead approves a request, declines it, takes an approval back, marks it as cut or says "Not drilled".
 - Only its author changes a request, sends it again or withdraws it, and only while they're on the crew.
 
 Requests:
 - A withdrawal is final, and no request is ever deleted.
 - A request that's withdrawn while it's approved is *unsettled*, since it may have been drilled. It keeps its place in all of its beams, and counts in every check, offer, drawing and beam edit, as an approved one does. Marking it as cut can't fail for lack of room.
+- A lead settles it by marking it as cut, or by "Not drilled", which is a step in its history and frees its place. It stays withdrawn either way.
+- "Not drilled" is said only once, and only of a request that was withdrawn while approved and isn't cut. No card warns of it afterward. If that was a mistake, the lead can still mark it as cut while its place is clear.
 - Each change to a request adds one step to its history, which is never rewritten.
 - A decision or a change is refused if the request has taken a step since the person saw it.
 - Every beam that a request names is in its project, so such a beam can be edited but not removed, even after a withdrawal.

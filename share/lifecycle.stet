@@ -25,6 +25,7 @@ pub table Status           | label: Str {
   withdrawn_after_approval | "Withdrawn after approval"
   withdrawn_after_cut      | "Cut, then withdrawn"
   unsettled                | "Withdrawn but may have been drilled"
+  not_drilled              | "Withdrawn and not drilled"
 }
 
 pub fn Status.is_cut(self) -> Bool { self is :cut | :withdrawn_after_cut }
@@ -33,30 +34,33 @@ pub fn Status.is_cut(self) -> Bool { self is :cut | :withdrawn_after_cut }
 pub fn Status.holds_place(self) -> Bool { self is :approved | :unsettled or @is_cut() }
 
 pub fn Status.is_withdrawn(self) -> Bool {
-  self is :withdrawn | :withdrawn_after_approval | :withdrawn_after_cut | :unsettled
+  self is :withdrawn | :withdrawn_after_approval | :withdrawn_after_cut | :unsettled | :not_drilled
 }
 
-pub table Step | done: Str {
-  send         | "Sent"
-  revise       | "Changed"
-  approve      | "Approved"
-  decline      | "Declined"
-  take_back    | "Set back to waiting"
-  mark_cut     | "Marked as cut"
-  withdraw     | "Withdrawn"
+pub table Step     | done: Str {
+  send             | "Sent"
+  revise           | "Changed"
+  approve          | "Approved"
+  decline          | "Declined"
+  take_back        | "Set back to waiting"
+  mark_cut         | "Marked as cut"
+  withdraw         | "Withdrawn"
+  mark_not_drilled | "Marked as not drilled"
 }
 
 // The status that a step leads to, or none if it can't be taken now.
 pub table Status.after(self, step: Step) -> Status? {
-  :waiting or :declined     | :revise    => :waiting
-  :waiting or :declined     | :withdraw  => :withdrawn
-  :waiting                  | :approve   => :approved
-  :waiting                  | :decline   => :declined
-  :approved                 | :take_back => :waiting
-  :approved                 | :mark_cut  => :cut
-  :approved                 | :withdraw  => :unsettled
-  :cut                      | :withdraw  => :withdrawn_after_cut
-  :unsettled                | :mark_cut  => :withdrawn_after_cut
-  :withdrawn_after_approval | :mark_cut  => :withdrawn_after_cut
-  _                         | _          => none
+  :waiting or :declined                   | :revise           => :waiting
+  :waiting or :declined                   | :withdraw         => :withdrawn
+  :waiting                                | :approve          => :approved
+  :waiting                                | :decline          => :declined
+  :approved                               | :take_back        => :waiting
+  :approved                               | :mark_cut         => :cut
+  :approved                               | :withdraw         => :unsettled
+  :cut                                    | :withdraw         => :withdrawn_after_cut
+  :unsettled or :withdrawn_after_approval | :mark_cut         => :withdrawn_after_cut
+  :unsettled or :withdrawn_after_approval | :mark_not_drilled => :not_drilled
+  // The lead may have been mistaken.
+  :not_drilled                            | :mark_cut         => :withdrawn_after_cut
+  _                                       | _                 => none
 }

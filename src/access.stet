@@ -195,7 +195,7 @@ pub fn Viewer.own_trade(self) -> Trade {
 }
 
 fn Viewer.refusal(self, request: Request, step: Step) -> Text? {
-  if step is :approve | :decline | :take_back | :mark_cut {
+  if step is :approve | :decline | :take_back | :mark_cut | :mark_not_drilled {
     return if @is_lead { none } else { "Only the workshop lead can do that." }
   }
 

@@ -10,7 +10,7 @@ import ./board
 import ./main { play }
 import ./people { id_of, invited }
 import ./projects
-import ./requests
+import ./requests { Version }
 import ./workshop { Workshop, ask, beam_named, card, open_workshop, plan, seen }
 import ./crew
 
@@ -128,6 +128,8 @@ fn use_every_route(shop: Workshop) -> Reply {
   change = Edit.of(card(shop, 4).plan, plan(shop, opening(900, 40), ["B2"]))
   _ = paul.send(Server.requests.revise(seen(shop, 4), change))
   paul.send(Server.requests.withdraw(seen(shop, 5)))
+  paul.send(Server.requests.withdraw(seen(shop, 3)))
+  lead.send(Server.requests.mark_not_drilled(seen(shop, 3)))
   lead.post_call(Server.crew.remove(shop.id, shop.paul_id))
 }
 
@@ -135,7 +137,7 @@ const only_for_leads: List<Text> = [
   "/_calls/people/*", "/_calls/projects/add", "/_calls/projects/rename", "/_calls/crew/add",
   "/_calls/crew/remove", "/_calls/beams/add", "/_calls/beams/update", "/_calls/beams/remove",
   "/_calls/requests/approve", "/_calls/requests/decline", "/_calls/requests/take_back",
-  "/_calls/requests/mark_cut",
+  "/_calls/requests/mark_cut", "/_calls/requests/mark_not_drilled",
 ]
 
 // This is called for each of two users, on one server.
@@ -158,14 +160,15 @@ fn set_up_users(name: Str) -> Customer {
   }
 }
 
-// Leaves some requests waiting and some approved, so that each step has one to work on.
+// Leaves some requests waiting, some approved and one unsettled, so that each step has one to work
+// on.
 fn add_requests(lead: TestClient, installer: TestClient, project_id: Str, name: Str) {
   beam_id = copy lead.send(Server.beams.list(project_id))[0].id
-  for number in 1..=6 {
-    drain = Plan { purpose: "{name}'s drain", hole: opening(500 * number, 40), beam_ids: [beam_id] }
+  for number in 1..=8 {
+    drain = Plan { purpose: "{name}'s drain", hole: opening(450 * number, 40), beam_ids: [beam_id] }
     _ = installer.send(Server.requests.send(project_id, drain))
     version = lead.send(Server.board.card(project_id, number)).version
-    if number <= 2 { lead.send(Server.requests.approve(Seen.of(version))) }
+    if number is 1 | 2 | 7 | 8 { lead.send(Server.requests.approve(Seen.of(version))) }
     if number == 4 {
       lead.send(Server.requests.decline(Seen.of(version), "Not there, {name}."))
     }
@@ -174,6 +177,13 @@ fn add_requests(lead: TestClient, installer: TestClient, project_id: Str, name: 
       _ = installer.send(Server.requests.revise(Seen.of(version), Edit.of(drain, drain)))
     }
 
-    if number == 6 { installer.send(Server.requests.move(Seen.of(version), 1600)) }
+    if number == 6 { installer.send(Server.requests.move(Seen.of(version), 1500)) }
+    if number >= 7 {
+      installer.send(Server.requests.withdraw(Seen.of(Version { ..version, revision: 2 })))
+    }
+
+    if number == 8 {
+      lead.send(Server.requests.mark_not_drilled(Seen.of(Version { ..version, revision: 3 })))
+    }
   }
 }

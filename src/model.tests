@@ -14,6 +14,7 @@ pub data Wish {
   history: List<(Step, Person, Text)>,  // with each step's note
   stage: Stage = :waiting,
   is_withdrawn: Bool = false,
+  is_undrilled: Bool = false,    // So the lead has said.
   has_lost_place: Bool = false,  // An older release freed it, when it was withdrawn.
 }
 
@@ -36,13 +37,14 @@ pub fn Wish.status(self) -> Status {
     (:approved, false) => :approved
     (:cut, false) => :cut
     (:waiting | :declined, true) => :withdrawn
+    (:approved, true) if @is_undrilled => :not_drilled
     (:approved, true) => if @has_lost_place { :withdrawn_after_approval } else { :unsettled }
     (:cut, true) => :withdrawn_after_cut
   }
 }
 
 pub fn Wish.is_hole(self) -> Bool {
-  @stage is :cut or (@stage is :approved and not @has_lost_place)
+  @stage is :cut or (@stage is :approved and not @is_undrilled and not @has_lost_place)
 }
 
 pub fn Wish.is_waiting(self) -> Bool { @stage is :waiting and not @is_withdrawn }
@@ -55,6 +57,7 @@ pub fn Wish.is_ready_for(self, step: Step) -> Bool {
     :take_back => @stage is :approved and not @is_withdrawn
     :mark_cut => @stage is :approved
     :withdraw => not @is_withdrawn
+    :mark_not_drilled => @stage is :approved and @is_withdrawn and not @is_undrilled
   }
 }
 
@@ -74,6 +77,7 @@ pub fn Wish.take_step(edit self, step: Step, person: Person, note: Str) {
     :decline => @stage = :declined
     :mark_cut => @stage = :cut
     :withdraw => @is_withdrawn = true
+    :mark_not_drilled => @is_undrilled = true
   }
 }
 

@@ -45,7 +45,7 @@ pub fn old_workshop(name: Str) -> Workshop {
   Workshop { id, paul_id: id_of(lead, "paul"), lead, paul, elke }
 }
 
-test "the lead is warned of a hole that may have been drilled before it was withdrawn" {
+test "the lead is warned of a withdrawn hole that holds no place, until they settle it" {
   play_on_old_data(() => {
     shop = old_workshop("Barn")
     expect card(shop, 2).status is :approved
@@ -54,6 +54,11 @@ test "the lead is warned of a hole that may have been drilled before it was with
       "Passes in every beam.",
       "Too near if the workshop has drilled #1, withdrawn after approval. Check the timber first.",
     ]
+    expect tab.texts(css(".lane h2, .lane h3"))[..2] == ["May have been drilled 1", "#1 Kitchen"]
+
+    tab.click("Not drilled #1")
+    tab.click("Yes, it's not drilled")
+    expect findings(tab, 3) == ["Passes in every beam."]
   })
 }
 

@@ -33,6 +33,7 @@ pub type Mutation =
   | decline(Seen<Version>, reason: Reason)
   | take_back(Seen<Version>)
   | mark_cut(Seen<Version>)
+  | mark_not_drilled(Seen<Version>)
 
 // An outsider gets one fixed refusal, whatever is saved, and whether or not the project exists.
 pub fn an_outsider_reads_nothing(db: State, user: User, project_id: Text, query: Query) -> Bool
@@ -71,6 +72,7 @@ pub fn an_outsider_changes_nothing(
     :decline(seen, reason) => requests.decline(edit db, edit tx, seen, reason)
     :take_back(seen) => requests.take_back(edit db, edit tx, seen)
     :mark_cut(seen) => requests.mark_cut(edit db, edit tx, seen)
+    :mark_not_drilled(seen) => requests.mark_not_drilled(edit db, edit tx, seen)
   })
 }
 
@@ -118,7 +120,8 @@ spec fn is_about(mutation: Mutation, project_id: Str) -> Bool {
       | :withdraw(seen)
       | :approve(seen)
       | :take_back(seen)
-      | :mark_cut(seen) => seen.value.project_id == project_id
+      | :mark_cut(seen)
+      | :mark_not_drilled(seen) => seen.value.project_id == project_id
   }
 }
 

@@ -122,13 +122,23 @@ fn Run.send(edit self, edit site: Site) {
   expect @client(author).send(asking) fails e and e.message.ends_with(offer)
 }
 
-fn Run.take_step(edit self, edit site: Site, step: Step) {
-  if site.wishes.is_empty() { return }
-  var number = @between(1, site.wishes.size)
-  for _ in 0..3 {
-    if not site.wishes[number - 1].is_ready_for(step) { number = @between(1, site.wishes.size) }
+// Usually one that's ready for the step. Many withdrawals are of approved ones, to leave some to
+// settle.
+fn Run.some_number(edit self, site: Site, step: Step) -> Int {
+  wants_approved = step is :withdraw and @one_in(2)
+  var ready = List<Int>()
+  for index, wish in site.wishes {
+    if wish.is_ready_for(step) and (wish.stage is :approved or not wants_approved) {
+      ready.push(index + 1)
+    }
   }
 
+  if ready.is_empty() or @one_in(4) { @between(1, site.wishes.size) } else { @pick(ready) }
+}
+
+fn Run.take_step(edit self, edit site: Site, step: Step) {
+  if site.wishes.is_empty() { return }
+  number = @some_number(site, step)
   wish = copy site.wishes[number - 1]
   person = @usually(if step is :revise | :withdraw { wish.author } else { :lead })
   is_stale = @one_in(8)
@@ -171,6 +181,7 @@ fn Run.take_step(edit self, edit site: Site, step: Step) {
       :take_back => Server.requests.take_back(seen)
       :mark_cut => Server.requests.mark_cut(seen)
       :withdraw => Server.requests.withdraw(seen)
+      :mark_not_drilled => Server.requests.mark_not_drilled(seen)
     }
 
     @call(if is_move { "move" } else { step.name }, site, person, call, objections)
@@ -237,8 +248,9 @@ fn Run.edit_beam(edit self, edit site: Site) {
 
 fn Run.remove_beam(edit self, edit site: Site) {
   if site.beams.size == 1 { return }
-  id = @pick(site.beams.keys())
-  is_named = site.wishes.any(wish => wish.plan.beam_ids.has(id))
+  unnamed = site.beams.keys().filter(id => not site.wishes.any(wish => wish.plan.beam_ids.has(id)))
+  id = if unnamed.is_empty() or @one_in(4) { @pick(site.beams.keys()) } else { @pick(unnamed) }
+  is_named = not unnamed.has(id)
   removing =
     Server.beams.remove(site.id, Seen.of(@client(:lead).send(Server.beams.one(site.id, id))))
   if @call("remove_beam", site, :lead, removing, [(:invalid, is_named)]) {
@@ -383,19 +395,24 @@ fn Run.open_old_site(edit self, id: Str) -> Site {
 }
 
 fn Run.act(edit self, edit site: Site) {
-  match @between(1, 40) {
+  match @between(1, 44) {
     1..=11 => @send(edit site)
     12..=17 => @take_step(edit site, :approve)
     18..=21 => @take_step(edit site, :revise)
     22..=31 => @take_step(edit site, @pick([Step.decline, :take_back, :mark_cut, :withdraw]))
     32..=34 => @edit_beam(edit site)
     35 => @add_beam(edit site)
-    36 => @remove_beam(edit site)
+    36 => {
+      @add_beam(edit site)  // Requests soon name all of the older ones.
+      @remove_beam(edit site)
+    }
     37..=39 => @set_trade(
       edit site,
       @pick(Person.all),
       @pick([some(Trade.plumbing), some(Trade.electrical), none]),
     )
+    40..=41 => @take_step(edit site, :withdraw)
+    42..=43 => @take_step(edit site, :mark_not_drilled)
     else => {
       kill()
       start([])
@@ -455,10 +472,10 @@ test "it agrees on older data too, where a withdrawn request has lost its place"
 test "a long run agrees too, and has each kind of step both accepted and refused" with scenarios {
   set_time_limit(3m)
   play(() => {
-    tried = play_run(1, 500)
+    tried = play_run(1, 800)
     for kind in [
       "send", "revise", "move", "approve", "decline", "take_back", "mark_cut", "withdraw",
-      "add_beam", "edit_beam", "remove_beam", "look",
+      "mark_not_drilled", "add_beam", "edit_beam", "remove_beam", "look",
     ] {
       expect tried.has((kind, :accepted)) and Answer.all.count(it => tried.has((kind, it))) > 1
     }

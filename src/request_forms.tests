@@ -8,7 +8,7 @@ import ./board
 import ./main { play }
 import ./old_data { old_workshop, play_on_old_data }
 import ./requests
-import ./workshop { Workshop, beam_named, busy_workshop, card, open_workshop, seen }
+import ./workshop { Workshop, ask, beam_named, busy_workshop, card, open_workshop, seen }
 
 with scenarios, test_tabs
 
@@ -174,6 +174,10 @@ test "at every stage, the form finds what the server does, and can be sent only 
     shop.elke.send(Server.requests.withdraw(seen(shop, 7)))
     shop.lead.send(Server.requests.approve(seen(shop, 4)))
     shop.lead.send(Server.requests.mark_cut(seen(shop, 4)))
+    undrilled = ask(shop, shop.paul, opening(3000, 20), ["B3"])
+    shop.lead.send(Server.requests.approve(seen(shop, undrilled)))
+    shop.paul.send(Server.requests.withdraw(seen(shop, undrilled)))
+    shop.lead.send(Server.requests.mark_not_drilled(seen(shop, undrilled)))
     cards = check_each_form(shop)
     expect Status.all.filter(status => not cards.any(shown => shown.status == status))
       == [:withdrawn_after_approval]

@@ -121,7 +121,7 @@ export mutation mark_cut(edit db: State, edit tx: Tx, seen: Seen<Version>) {
   claim succeeds
     == (lead_finds_room(old db, tx, seen.value)
       and current(old db, seen.value)?.status
-        is some(:approved | :unsettled | :withdrawn_after_approval))
+        is some(:approved | :unsettled | :withdrawn_after_approval | :not_drilled))
   claim if succeeds {
     saved(db, seen.value)?.status is some(:cut | :withdrawn_after_cut)
   }
@@ -135,6 +135,16 @@ export mutation mark_cut(edit db: State, edit tx: Tx, seen: Seen<Version>) {
   }
 
   change_status(edit db, tx, seen, :mark_cut)
+}
+
+export mutation mark_not_drilled(edit db: State, edit tx: Tx, seen: Seen<Version>) {
+  claim succeeds
+    == (roles.is_lead(tx.role)
+      and (old db).has_project(seen.value.project_id)
+      and current(old db, seen.value)?.status is some(:unsettled | :withdrawn_after_approval))
+  claim if succeeds { saved(db, seen.value)?.status is some(:not_drilled) }
+
+  change_status(edit db, tx, seen, :mark_not_drilled)
 }
 
 // ## What the steps share

@@ -75,6 +75,7 @@ test "each step is refused to everyone who isn't offered it" {
       Server.requests.decline(version, "No"),
       Server.requests.take_back(version),
       Server.requests.mark_cut(version),
+      Server.requests.mark_not_drilled(version),
     ] {
       expect shop.paul.send(call) fails e and e.message == "Only the workshop lead can do that."
       expect stranger.send(call) fails e and e.kind is :not_found

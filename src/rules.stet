@@ -95,11 +95,20 @@ pub State is saved_state.Stored {
     is_place_kept = all_edits(before, after, (earlier, later) => {
       not earlier.status.holds_place()
         or later.status.holds_place()
-        or (is_lead and later.status is :waiting)
+        or (is_lead and later.status is :waiting | :not_drilled)
     })
 
     kept_places = tx.keeps_rule("only a lead's decision frees a place", is_place_kept)
     proved require kept_places
+
+    is_settled_once = all_edits(before, after, (earlier, later) => {
+      if earlier.status is :not_drilled { return later.status.is_cut() }
+      later.status is not :not_drilled or earlier.status is :unsettled | :withdrawn_after_approval
+    })
+
+    kept_settled =
+      tx.keeps_rule("only an unsettled request is marked as not drilled, once", is_settled_once)
+    proved require kept_settled
 
     // A decision from a screen that's out of date is noticed by the history's length.
     is_recorded = requests.all_changes(before.requests, (_, was, now) => {
@@ -170,7 +179,7 @@ fn ends_history(event: Event, was: Request?, later: Request) -> Bool {
 
 // The rest don't use `Status.after`, so that a mistake in that table can't loosen them.
 fn is_decision(earlier: Status, later: Status) -> Bool {
-  (later != earlier and later is :approved | :declined)
+  (later != earlier and later is :approved | :declined | :not_drilled)
     or (earlier is :approved and later is :waiting)
     or later.is_cut() != earlier.is_cut()
 }
@@ -189,5 +198,5 @@ fn follows_approval(earlier: Request, later: Request) -> Bool {
 }
 
 fn was_approved(status: Status) -> Bool {
-  status.holds_place() or status is :withdrawn_after_approval
+  status.holds_place() or status is :withdrawn_after_approval | :not_drilled
 }

@@ -122,6 +122,8 @@ test "only a lead decides on a request" {
     (Status.waiting, Step.decline, Status.declined),
     (Status.approved, Step.take_back, Status.waiting),
     (Status.approved, Step.mark_cut, Status.cut),
+    (Status.unsettled, Step.mark_cut, Status.withdrawn_after_cut),
+    (Status.unsettled, Step.mark_not_drilled, Status.not_drilled),
   )
   expect broken_step("lead", from, step, to) is none
   expect broken_step("paul", from, step, to) == "only a lead decides on a request"
@@ -186,6 +188,22 @@ test "only a lead's decision frees a place" {
   ) == "only a lead's decision frees a place"
 }
 
+test "only an unsettled request is marked as not drilled, once" {
+  rule = "only an unsettled request is marked as not drilled, once"
+  expect broken_step(
+    "paul",
+    :not_drilled,
+    :mark_not_drilled,
+    each(Status.not_drilled, Status.unsettled),
+  ) == rule
+
+  var before = sample_with(:approved)
+  before.crew.put(("barn", "lead"), :plumbing)
+  change(edit before, 1, it => { it.author_id = "lead" })
+  expect broken_rule(before, "lead", db => record(edit db, 1, "lead", :withdraw, :not_drilled))
+    == rule
+}
+
 test "each change is one step, added to the history" {
   rule = "each change is one step, added to the history"
   (sent, cut) = (event(:send, "paul"), event(:mark_cut, "lead"))
@@ -213,17 +231,20 @@ test "each change is one step, added to the history" {
 
 // Every step that NOTES.md allows. This is written out, so that it doesn't follow `Status.after`.
 table is_fair(from: Status, step: Step, to: Status, is_lead: Bool, is_author: Bool) -> Bool {
-  :waiting or :declined     | :revise    | :waiting             | _    | true => true
-  :waiting or :declined     | :withdraw  | :withdrawn           | _    | true => true
-  :approved                 | :withdraw  | :unsettled           | _    | true => true
-  :cut                      | :withdraw  | :withdrawn_after_cut | _    | true => true
-  :waiting                  | :approve   | :approved            | true | _    => true
-  :waiting                  | :decline   | :declined            | true | _    => true
-  :approved                 | :take_back | :waiting             | true | _    => true
-  :approved                 | :mark_cut  | :cut                 | true | _    => true
-  :unsettled                | :mark_cut  | :withdrawn_after_cut | true | _    => true
-  :withdrawn_after_approval | :mark_cut  | :withdrawn_after_cut | true | _    => true
-  _                         | _          | _                    | _    | _    => false
+  :waiting or :declined     | :revise           | :waiting             | _    | true => true
+  :waiting or :declined     | :withdraw         | :withdrawn           | _    | true => true
+  :approved                 | :withdraw         | :unsettled           | _    | true => true
+  :cut                      | :withdraw         | :withdrawn_after_cut | _    | true => true
+  :waiting                  | :approve          | :approved            | true | _    => true
+  :waiting                  | :decline          | :declined            | true | _    => true
+  :approved                 | :take_back        | :waiting             | true | _    => true
+  :approved                 | :mark_cut         | :cut                 | true | _    => true
+  :unsettled                | :mark_cut         | :withdrawn_after_cut | true | _    => true
+  :unsettled                | :mark_not_drilled | :not_drilled         | true | _    => true
+  :not_drilled              | :mark_cut         | :withdrawn_after_cut | true | _    => true
+  :withdrawn_after_approval | :mark_not_drilled | :not_drilled         | true | _    => true
+  :withdrawn_after_approval | :mark_cut         | :withdrawn_after_cut | true | _    => true
+  _                         | _                 | _                    | _    | _    => false
 }
 
 test "of all that anyone could do to a request, the rules allow just the fair steps" {

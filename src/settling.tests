@@ -1,11 +1,14 @@
 // An approved request may have been drilled, so only a lead frees its place.
+import calls { Edit }
 import test_tabs { css }
 import server/scenarios { kill, start }
 import ../share/fit { opening }
+import ../share/timber
+import ./beams
 import ./board { findings }
 import ./main { play }
 import ./requests
-import ./workshop { approved_drain, ask, beam_named, card, plan, seen }
+import ./workshop { Workshop, approved_drain, ask, beam_named, card, plan, seen, waiting_drain }
 
 with scenarios, test_tabs
 
@@ -64,5 +67,82 @@ test "the plumber is told that the place stays held, and the board and the drawi
       == "Plumbing, Ø 60 at 1000 mm, withdrawn but may have been drilled"
     expect tab.texts(css("tbody td"))[..3]
       == ["#1 Plumbing, withdrawn but may have been drilled", "1000", "60"]
+  })
+}
+
+test "a rival is blocked until the lead says that the withdrawn request wasn't drilled" {
+  play(() => {
+    shop = waiting_drain()
+    lights = ask(shop, shop.elke, opening(1050, 20), ["B2"])
+    shop.lead.send(Server.requests.approve(seen(shop, 1)))
+    shop.paul.send(Server.requests.withdraw(seen(shop, 1)))
+    expect shop.lead.send(Server.requests.approve(seen(shop, lights))) fails e
+      and e.kind is :invalid
+    tab = shop.lead.open_tab("/projects/{shop.id}/requests")
+    expect findings(tab, lights)[1] == "The nearest position that passes is 1140 mm."
+
+    tab.click("Not drilled #1")
+    expect tab.is_visible(
+      "Ø 60 at 1000 mm, in B1, B2. Confirm that none of these holes has been drilled, and that they're struck off any printed list."
+    )
+    tab.click("Cancel")
+    expect card(shop, 1).status is :unsettled
+    tab.click("Not drilled #1")
+    tab.click("Yes, it's not drilled")
+    expect findings(tab, lights) == ["Passes in every beam."]
+    tab.click("Approve #{lights}")
+    expect tab.texts(css(".lane h2")) == ["Waiting 0", "Approved 1", "Cut 0", "Withdrawn 1"]
+    expect findings(tab, 1) == ["It wasn't drilled, so it holds no place."]
+    expect shop.lead.send(Server.requests.mark_cut(seen(shop, 1))) fails e
+      and e.message.contains("approved electrical hole #2")
+
+    tab.click("#1 Kitchen")
+    expect tab.texts(css(".history span")) == [
+      "Sent by paul",
+      "Approved by Workshop lead",
+      "Withdrawn by paul",
+      "Marked as not drilled by Workshop lead",
+    ]
+  })
+}
+
+test "only a lead who is up to date says Not drilled, once, and can still mark it as cut" {
+  play(() => {
+    shop = approved_drain()
+    too_early = Server.requests.mark_not_drilled(seen(shop, 1))
+    expect shop.lead.send(too_early) fails e
+      and e.message == "That can't be done to a request that's approved."
+    shop.paul.send(Server.requests.withdraw(seen(shop, 1)))
+    expect shop.lead.send(too_early) fails e and e.code == "changed_elsewhere"
+
+    in_time = Server.requests.mark_not_drilled(seen(shop, 1))
+    expect shop.paul.send(in_time) fails e and e.kind is :forbidden
+    shop.lead.send(in_time)
+    expect shop.lead.send(Server.requests.mark_not_drilled(seen(shop, 1))) fails e
+      and e.message == "That can't be done to a request that's withdrawn and not drilled."
+
+    shop.lead.send(Server.requests.mark_cut(seen(shop, 1)))
+    on_top_of_it = Server.requests.send(shop.id, plan(shop, opening(1000, 20), ["B1"]))
+    expect shop.elke.send(on_top_of_it) fails e and e.message.contains("cut plumbing hole #1")
+  })
+}
+
+fn set_end_distance(shop: Workshop, distance: timber.Millimeters) {
+  beam = beam_named(shop, "B1")
+  var edited = copy beam.spec
+  edited.limits.end_distance = distance
+  _ = shop.lead.send(Server.beams.update(shop.id, beam.id, Edit.of(beam.spec, edited)))
+}
+
+test "a beam's limits have to suit a hole that may have been drilled" {
+  play(() => {
+    shop = approved_drain()
+    shop.paul.send(Server.requests.withdraw(seen(shop, 1)))
+    set_end_distance(shop, 970)
+    expect set_end_distance(shop, 971) fails e
+      and e.message
+        == "Hole #1 (withdrawn but may have been drilled) would no longer pass. B1: leaves 970 mm to the marked end, and needs 971 mm."
+    shop.lead.send(Server.requests.mark_not_drilled(seen(shop, 1)))
+    set_end_distance(shop, 971)
   })
 }

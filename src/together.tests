@@ -8,7 +8,7 @@ import ./beams
 import ./board
 import ./main { play }
 import ./requests
-import ./workshop { Workshop, ask, beam_named, card, open_workshop, plan, seen }
+import ./workshop { Workshop, ask, beam_named, card, open_workshop, plan, seen, waiting_drain }
 
 with scenarios
 
@@ -70,6 +70,28 @@ test "a withdrawal and a cut race, and the hole can be recorded whichever wins" 
     }
 
     expect card(shop, drain).status is :withdrawn_after_cut
+  })
+}
+
+test "two leads settle a request in opposite ways while its rival is approved, and nothing clashes" {
+  play(() => {
+    shop = waiting_drain()
+    lights = seen(shop, ask(shop, shop.elke, opening(1050, 20), ["B2"]))
+    shop.lead.send(Server.requests.approve(seen(shop, 1)))
+    shop.paul.send(Server.requests.withdraw(seen(shop, 1)))
+    drain = seen(shop, 1)
+    steps = [
+      Server.requests.mark_cut(drain),
+      Server.requests.mark_not_drilled(drain),
+      Server.requests.approve(lights),
+    ]
+    simulate(only: [], () => {
+      replies = tasks.map_index(3, i => shop.lead.post_call(steps[i]))
+      expect replies.count(reply => reply.contains("changed_elsewhere")) == 1
+    })
+
+    expect (card(shop, 1).status, card(shop, 2).status) is (:withdrawn_after_cut, :waiting)
+      | (:not_drilled, :waiting | :approved)
   })
 }
 

@@ -21,7 +21,7 @@ table lane_for(status: Status) -> Lane {
   :declined                               => :declined
   :approved                               => :approved
   :cut or :withdrawn_after_cut            => :cut
-  :withdrawn                              => :withdrawn
+  :withdrawn or :not_drilled              => :withdrawn
   :unsettled or :withdrawn_after_approval => :unsettled
 }
 

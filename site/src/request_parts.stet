@@ -77,6 +77,9 @@ pub view Findings(card: Card) {
       "Withdrawn, and it holds no place. If it had been drilled already, the lead should mark it as cut."
     </p>
   }
+  if card.status is :not_drilled {
+    <p class="finding muted"><Icon name={icons.info}/>"It wasn't drilled, so it holds no place."</p>
+  }
   if card.status is :withdrawn_after_cut {
     <p class="finding muted">
       <Icon name={icons.info}/>"Withdrawn, but its holes stay in every check."
@@ -115,6 +118,19 @@ pub view StepButtons(card: Card) {
     }
   }
 
+  // Its place is about to be free for others, and the workshop may still have it on paper.
+  fn confirm_not_drilled(question: Str, accept: Str) -> Bool {
+    holes = "{measures(card)}, in {card.beam_names.join(", ")}."
+    detail = "{holes} Confirm that none of these holes has been drilled, and that they're struck off any printed list."
+    await dialog.confirm(question, detail: detail, accept: accept, is_destructive: true)
+  }
+
+  fn mark_not_drilled() {
+    if await confirm_not_drilled("Mark {@name} as not drilled?", "Yes, it's not drilled") {
+      await Server.requests.mark_not_drilled(@decision.seen)
+    }
+  }
+
   fn withdraw() {
     detail = if card.status.is_cut() {
       "Its holes have been cut, so they'll stay in every check."
@@ -143,6 +159,11 @@ pub view StepButtons(card: Card) {
     if card.steps.has(:mark_cut) {
       <button class="small" aria-label="Mark as cut {@name}" on.click={await mark_cut()}>
         <Icon name={icons.drill}/>"Mark as cut"
+      </button>
+    }
+    if card.steps.has(:mark_not_drilled) {
+      <button class="small" aria-label="Not drilled {@name}" on.click={await mark_not_drilled()}>
+        "Not drilled"
       </button>
     }
     if card.steps.has(:revise) {
