@@ -52,6 +52,7 @@ Holes:
 - A request that doesn't pass can't be sent. One that's waiting holds no place, so it can stop passing when another is approved.
 - A card names at most ten of the waiting requests that it can't be approved together with, and says if there are others.
 - An unsettled request isn't among the holes to cut. Messages say that it's withdrawn and may have been drilled, and the board shows it first, apart from other withdrawn ones. The question before such a withdrawal says that the place stays held until the lead has checked.
+- Taking an approval back frees its place at once. Before that, and before "Not drilled", the page asks the lead to confirm that none of the holes has been drilled, and that they're struck off any printed list.
 - In older data, a request that was already withdrawn after its approval holds no place. Until the lead settles it, it's shown with the unsettled ones, and a card in its way warns of it but can still be approved. It can be marked as cut while its place is clear.
 - A project's beams have different names, whatever their case. A beam's name and assembly are saved without spare spaces or invisible characters. Up to 50 identical ones are added at once, all or none. A beam's largest hole has to be smaller than its height.
 - A request goes through at most 100 beams. Clicking in the drawing places it to the nearest 10 mm, and typing to the millimeter.

@@ -78,6 +78,7 @@ test "the lead declines, takes back and cuts, and an installer withdraws" {
     office.type("Reason", "Use the shaft.")
     office.click("Decline it")
     office.click("Take back approval #7")
+    office.click("Take it back")
     office.click("Mark as cut #1")
     office.click("Yes, it's cut")
 

@@ -1,7 +1,7 @@
 // An approved request may have been drilled, so only a lead frees its place.
 import calls { Edit }
 import test_tabs { css }
-import server/scenarios { kill, start }
+import server/scenarios { kill, start, wait }
 import ../share/fit { opening }
 import ../share/timber
 import ./beams
@@ -144,5 +144,38 @@ test "a beam's limits have to suit a hole that may have been drilled" {
         == "Hole #1 (withdrawn but may have been drilled) would no longer pass. B1: leaves 970 mm to the marked end, and needs 971 mm."
     shop.lead.send(Server.requests.mark_not_drilled(seen(shop, 1)))
     set_end_distance(shop, 971)
+  })
+}
+
+test "taking an approval back frees its place, once the lead confirms that it wasn't drilled" {
+  play(() => {
+    shop = approved_drain()
+    tab = shop.lead.open_tab("/projects/{shop.id}/requests")
+    tab.click("Take back approval #1")
+    expect tab.has_text(
+      css("dialog"),
+      "none of these holes has been drilled, and that they're struck off any printed list.",
+    )
+    tab.click("Cancel")
+    expect card(shop, 1).status is :approved
+
+    tab.click("Take back approval #1")
+    tab.click("Take it back")
+    expect card(shop, 1).status is :waiting
+    expect ask(shop, shop.elke, opening(1000, 20), ["B1"]) == 2
+  })
+}
+
+test "an answer frees no place if the request has moved on while the question was open" {
+  play(() => {
+    shop = approved_drain()
+    tab = shop.lead.open_tab("/projects/{shop.id}/requests/1")
+    tab.click("Take back approval #1")
+    shop.lead.send(Server.requests.take_back(seen(shop, 1)))
+    shop.paul.send(Server.requests.move(seen(shop, 1), 2000))
+    shop.lead.send(Server.requests.approve(seen(shop, 1)))
+    wait(each(0s, 15s))
+    tab.click("Take it back")
+    expect card(shop, 1).status is :approved
   })
 }

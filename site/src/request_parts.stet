@@ -125,6 +125,12 @@ pub view StepButtons(card: Card) {
     await dialog.confirm(question, detail: detail, accept: accept, is_destructive: true)
   }
 
+  fn take_back() {
+    if await confirm_not_drilled("Take back the approval of {@name}?", "Take it back") {
+      await Server.requests.take_back(@decision.seen)
+    }
+  }
+
   fn mark_not_drilled() {
     if await confirm_not_drilled("Mark {@name} as not drilled?", "Yes, it's not drilled") {
       await Server.requests.mark_not_drilled(@decision.seen)
@@ -189,7 +195,7 @@ pub view StepButtons(card: Card) {
       <button
         class="small ghost"
         aria-label="Take back approval {@name}"
-        on.click={await Server.requests.take_back(@decision.seen)}
+        on.click={await take_back()}
       >
         "Take back approval"
       </button>
