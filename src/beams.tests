@@ -4,7 +4,7 @@ import ../share/timber { Joint, Label }
 import ./main { play }
 import ./projects
 import ./requests
-import ./workshop { Workshop, ask, beam_named, open_workshop, plan, seen }
+import ./workshop { Workshop, approved_drain, ask, beam_named, open_workshop, plan, seen }
 
 with scenarios
 
@@ -146,5 +146,41 @@ test "a name has to have something that shows" {
     beam = each(joist("\u{ad}"), BeamSpec { ..joist("C1"), assembly: "\u{200e}" })
     expect shop.lead.send(Server.beams.add(shop.id, beam, each(1, 2))) fails e
       and e.kind is :invalid
+  })
+}
+
+fn rename(shop: Workshop, from: Str, to: Label) -> Text {
+  beam = beam_named(shop, from)
+  renaming = Edit.of(beam.spec, BeamSpec { ..beam.spec, name: to })
+  shop.lead.send(Server.beams.update(shop.id, beam.id, renaming)).name
+}
+
+test "a beam with a cut hole can't be renamed, even after a withdrawal" {
+  play(() => {
+    shop = approved_drain()
+    shop.lead.send(Server.requests.mark_cut(seen(shop, 1)))
+    if each(false, true) { shop.paul.send(Server.requests.withdraw(seen(shop, 1))) }
+    expect rename(shop, "B1", "X1") fails e
+      and e.message
+        == "B1 can't be renamed, because cut plumbing hole #1 holds a place in it, and the workshop finds a beam by its name."
+    expect shop.lead.send(Server.beams.add(shop.id, joist("B1"), 1)) fails e and e.kind is :invalid
+  })
+}
+
+test "a beam keeps its name until the lead frees its hole's place, but its case and assembly can change" {
+  play(() => {
+    shop = approved_drain()
+    expect rename(shop, "B1", "X1") fails e and e.message.contains("approved plumbing hole #1")
+    shop.paul.send(Server.requests.withdraw(seen(shop, 1)))
+    expect rename(shop, "B1", "X1") fails e
+      and e.message.contains("withdrawn plumbing hole #1 (may have been drilled)")
+
+    expect rename(shop, "B1", "b1") == "b1"
+    beam = beam_named(shop, "b1")
+    moving = Edit.of(beam.spec, BeamSpec { ..beam.spec, assembly: "Roof" })
+    expect shop.lead.send(Server.beams.update(shop.id, beam.id, moving)).assembly == "Roof"
+
+    shop.lead.send(Server.requests.mark_not_drilled(seen(shop, 1)))
+    expect rename(shop, "b1", "X1") == "X1"
   })
 }
