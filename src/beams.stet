@@ -1,10 +1,10 @@
 // A project's beams, which the lead lists.
 import calls { Edit, Seen }
-import unicode
 import server/backend { Staff, Tx, User }
 import ../share/problems
 import ../share/series
 import ../share/timber { Beam, BeamSpec, Label }
+import ./beam_names
 import ./state { State, Viewer }
 
 export query list(user: User, db: State, project_id: Text) -> List<Beam> {
@@ -106,25 +106,15 @@ fn tidy(take beam: BeamSpec) -> BeamSpec {
 }
 
 fn tidy_label(typed: Str, field: Str) -> Label {
-  Label.of(as_shown(typed))
+  Label.of(beam_names.as_shown(typed))
     else fail calls.invalid("Enter a name of up to 40 characters.", field: field)
-}
-
-// Leaves out invisible characters and spare spaces, and has one spelling for an accented letter.
-fn as_shown(typed: Str) -> Text {
-  var visible = ""
-  for char in typed.chars {
-    if not unicode.is_default_ignorable(char) { visible.push_char(char) }
-  }
-
-  unicode.nfc(unicode.words(visible).join(" "))
 }
 
 // The workshop finds a beam by its name, so two with the same one could get each other's holes.
 fn check_name_is_free(db: State, lead: Viewer, id: Str, name: Str) {
-  key = unicode.name_key(name)
+  key = beam_names.key(name)
   for (other_id, other) in db.beam_specs(lead) {
-    if other_id != id and unicode.name_key(as_shown(other.name)) == key {
+    if other_id != id and beam_names.key(other.name) == key {
       fail calls.invalid("This project already has a beam called {other.name}.", field: "name")
     }
   }

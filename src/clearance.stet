@@ -76,6 +76,21 @@ fn State.is_named(self, project_id: Str, beam_id: Str) -> Bool {
   false
 }
 
+// Whether any hole holds a place in this beam.
+fn State.has_holes_in(self, project_id: Str, beam_id: Str) -> Bool {
+  claim result == any number: Int {
+    @requests.row((project_id, number)) is some(request) and request.has_hole_in(beam_id)
+  }
+
+  for row in @requests.all().under(project_id) {
+    request = row.value()
+    prove @requests.row((project_id, row.key().1)) is some(saved) and identical(saved, request)
+    if request.has_hole_in(beam_id) { return true }
+  }
+
+  false
+}
+
 spec fn fits(
   requests: Requests,
   project_id: Str,

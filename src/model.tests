@@ -28,6 +28,10 @@ pub data Site {
 
 pub fn Site.is_seen_by(self, person: Person) -> Bool { person is :lead or @crew.has(person) }
 
+pub fn Site.has_beam_called(self, name: Str) -> Bool {
+  @beams.any((_, beam) => beam.name.lower_ascii() == name.lower_ascii())
+}
+
 // ## A request's steps
 
 pub fn Wish.status(self) -> Status {

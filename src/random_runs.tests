@@ -195,6 +195,8 @@ fn Run.take_step(edit self, edit site: Site, step: Step) {
 
 // ## Beams and crews
 
+fn Run.some_name(edit self) -> timber.Label { "{@pick(["B", "b"])}{@between(1, 9)}" }
+
 fn Run.some_beam(edit self, name: timber.Label) -> BeamSpec {
   length = @between(1500, model.longest)
   limits = Limits {
@@ -216,8 +218,8 @@ fn Run.some_beam(edit self, name: timber.Label) -> BeamSpec {
 }
 
 fn Run.add_beam(edit self, edit site: Site) {
-  beam = @some_beam("B{@between(1, 6)}")
-  is_taken = site.beams.any((_, other) => other.name == beam.name)
+  beam = @some_beam(@some_name())
+  is_taken = site.has_beam_called(beam.name)
   if @call("add_beam", site, :lead, Server.beams.add(site.id, beam, 1), [(:invalid, is_taken)]) {
     for listed in @client(:lead).send(Server.beams.list(site.id)) {
       if not site.beams.has(listed.id) { site.beams[listed.id] = beam }
@@ -230,18 +232,25 @@ fn Run.edit_beam(edit self, edit site: Site) {
   before = site.beams.get(id) else panic("it was picked from these")
   (other, was) = (@some_beam(before.name), copy before)
   var beam = copy was
-  match @between(1, 5) {
+  match @between(1, 7) {
     1 => beam.limits.max_diameter = @between(20, 90)
     2 => beam.limits.end_distance += @pick([-10, 1, 100])
     3 => beam.limits.spacing += @pick([-5, 1, 100])
     4 => beam = BeamSpec { ..beam, length: other.length, joints: other.joints }
-    else => beam = other
+    5 => beam = other
+    else => beam.name = @some_name()
   }
+
+  is_renamed = beam.name.lower_ascii() != was.name.lower_ascii()
+  has_hole = site.wishes.any(wish => wish.is_hole() and wish.plan.beam_ids.has(id))
 
   var edited = copy site
   edited.beams[id] = beam
   editing = Server.beams.update(site.id, id, Edit.of(was, beam))
-  if @call("edit_beam", site, :lead, editing, [(:invalid, not edited.do_all_holes_pass())]) {
+  if @call(if is_renamed { "rename_beam" } else { "edit_beam" }, site, :lead, editing, [
+    (:invalid, not edited.do_all_holes_pass()),
+    (:invalid, is_renamed and (has_hole or site.has_beam_called(beam.name))),
+  ]) {
     site = edited
   }
 }
@@ -282,7 +291,7 @@ fn as_named(numbers: [Int]) -> Rivals {
 fn compare_beams(client: TestClient, site: Site) {
   listed = client.send(Server.beams.list(site.id))
   expect listed.map(beam => beam.spec)
-    == site.beams.values().sorted_by(it => (it.assembly[..], it.name[..]))
+    == site.beams.values().sorted_by(it => (it.assembly[..], it.name.lower_ascii()))
   for beam in listed {
     var holes = List<Hole>()
     for index, wish in site.wishes {
@@ -475,7 +484,7 @@ test "a long run agrees too, and has each kind of step both accepted and refused
     tried = play_run(1, 800)
     for kind in [
       "send", "revise", "move", "approve", "decline", "take_back", "mark_cut", "withdraw",
-      "mark_not_drilled", "add_beam", "edit_beam", "remove_beam", "look",
+      "mark_not_drilled", "add_beam", "edit_beam", "rename_beam", "remove_beam", "look",
     ] {
       expect tried.has((kind, :accepted)) and Answer.all.count(it => tried.has((kind, it))) > 1
     }

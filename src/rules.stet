@@ -20,6 +20,17 @@ pub State is saved_state.Stored {
     kept_setup = tx.keeps_rule("only a lead sets up a project", is_lead or is_setup_unchanged)
     proved require kept_setup
 
+    // The workshop finds a beam by its name, so another beam could take it, and have no holes.
+    do_names_stay = beams.all_changes(before.beams, (key, was, now) => {
+      (some(earlier), some(later)) = (was, now) else return true
+      beam_names.key(later.spec.name) == beam_names.key(earlier.spec.name)
+        or not before.has_holes_in(key.0, key.1)
+    })
+
+    kept_beam_names =
+      tx.keeps_rule("a beam keeps its name while a hole holds a place in it", do_names_stay)
+    proved require kept_beam_names
+
     is_own = requests.all_changes(before.requests, (key, was, now) => {
       request = now else return false
       earlier = was

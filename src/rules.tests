@@ -86,6 +86,24 @@ test "only a lead sets up a project" {
   expect broken_by(who, db => db.beams.put(("barn", "b9"), SavedBeam { spec: joist("B9") })) == rule
 }
 
+test "a beam keeps its name while a hole holds a place in it" {
+  rule = "a beam keeps its name while a hole holds a place in it"
+  name: timber.Label = each("X3", "B 3", "b3", " B\u{ad}3")
+  is_same = name is not "X3" | "B 3"
+  for status in Status.all {
+    var before = sample_state()
+    change(edit before, 4, it => {
+      it.status = status
+      it.plan.beam_ids = ["B3"]
+    })
+
+    is_fixed = status is :approved | :unsettled | :cut | :withdrawn_after_cut
+    expect broken_rule(before, "lead", db => db.beams.put(("barn", "B3"), SavedBeam {
+      spec: joist(name),
+    })) == if is_fixed and not is_same { rule } else { none }
+  }
+}
+
 test "a request is sent by one of the crew, and stays theirs" {
   (rule, request) = ("a request is sent by one of the crew, and stays theirs", pauls(500, :waiting))
   expect broken_by("paul", db => db.requests.put(("barn", 5), request)) is none

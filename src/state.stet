@@ -17,6 +17,7 @@ import ../share/fit
 import ../share/lifecycle { Plan, Status, Step }
 import ../share/timber { Beam, BeamSpec, Hole, Millimeters, Opening }
 import ../share/trades { Trade }
+import ./beam_names
 import ./roles
 import ./roles { Role }
 
