@@ -43,6 +43,7 @@ Holes:
 - A request is approved in all of its beams or in none.
 - What was approved is what gets cut: an approved request's size, position and beams don't change.
 - A hole that's been cut stays in every later check, even if its request is withdrawn.
+- A beam keeps its name, case and spaces aside, while a hole holds a place in it: approved, unsettled or cut.
 - The position that's offered passes in all of the request's beams, and no nearer one does. It's accepted, unless something has changed since.
 
 ## Other rules
@@ -55,6 +56,7 @@ Holes:
 - Taking an approval back frees its place at once. Before that, and before "Not drilled", the page asks the lead to confirm that none of the holes has been drilled, and that they're struck off any printed list.
 - In older data, a request that was already withdrawn after its approval holds no place. Until the lead settles it, it's shown with the unsettled ones, and a card in its way warns of it but can still be approved. It can be marked as cut while its place is clear.
 - A project's beams have different names, whatever their case. A beam's name and assembly are saved without spare spaces or invisible characters. Up to 50 identical ones are added at once, all or none. A beam's largest hole has to be smaller than its height.
+- When a beam's name is fixed, its form says so, and a refusal says why. A change of only case, spare spaces or invisible characters is still allowed, and so is a new assembly. A request that holds no place doesn't fix it, even one that warns.
 - A request goes through at most 100 beams. Clicking in the drawing places it to the nearest 10 mm, and typing to the millimeter.
 - A beam or a request that's been typed in stays on that device, for that account, until it's sent, canceled or discarded. Signing out doesn't erase it.
 - Declining takes a reason. The author can then change the request and send it again.

@@ -50,7 +50,7 @@ fn problem_in(beam: Beam, hole: Opening) -> Text? {
   too_near("the joint “{joint.name}”", gap(hole, joint.opening), limits.spacing)
 }
 
-fn name_of(hole: Hole) -> Text {
+pub fn name_of(hole: Hole) -> Text {
   name = "{hole.trade.name} hole #{hole.number}"
   match hole.stage {
     :approved | :cut => "{hole.stage.label} {name}"

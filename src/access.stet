@@ -184,6 +184,13 @@ pub fn State.would_suit(self, viewer: Viewer, beam_id: Str, beam: BeamSpec) -> B
   @suits_its_holes(viewer.project_id, beam_id, beam)
 }
 
+// A beam's name is fixed while a hole holds a place in it, apart from how it's typed.
+pub fn State.may_be_named(self, viewer: Viewer, beam_id: Str, name: Str) -> Bool {
+  saved = @beams.get((viewer.project_id, beam_id)) else return true
+  beam_names.key(name) == beam_names.key(saved.spec.name)
+    or not @has_holes_in(viewer.project_id, beam_id)
+}
+
 pub fn State.is_requested(self, viewer: Viewer, beam_id: Str) -> Bool {
   @is_named(viewer.project_id, beam_id)
 }

@@ -1,11 +1,12 @@
 import test_tabs { css }
-import server/scenarios
+import server/scenarios { wait }
 import ../share/fit { joist, opening }
 import ../share/timber { BeamSpec, Joint }
 import ./beams
 import ./main { play }
 import ./projects
-import ./workshop { beam_named, open_workshop }
+import ./requests
+import ./workshop { approved_drain, beam_named, open_workshop, seen }
 
 with scenarios, test_tabs
 
@@ -77,6 +78,23 @@ test "two leads who edit one beam don't undo each other" {
     floor.click("Save")
     expect floor.has_text(css("form"), "while you were editing")
     expect beam_named(shop, "B1").spec.limits.spacing == 250
+  })
+}
+
+test "the form says that a beam's name is fixed, for as long as it is" {
+  play(() => {
+    shop = approved_drain()
+    tab = shop.lead.open_tab("/projects/{shop.id}/beams/{beam_named(shop, "B1").id}/edit")
+    expect tab.has_text(css("form"), "Its name is fixed while a hole holds a place in it")
+    tab.type("Name", "X1")
+    tab.click("Save")
+    expect tab.has_text(css("form"), "B1 can't be renamed, because approved plumbing hole #1")
+
+    shop.lead.send(Server.requests.take_back(seen(shop, 1)))
+    wait(15s)
+    expect not tab.has_text(css("form"), "Its name is fixed")
+    tab.click("Save")
+    expect tab.texts(css("h1")) == ["X1"]
   })
 }
 

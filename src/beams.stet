@@ -60,12 +60,21 @@ export mutation remove(_: Staff, edit db: State, edit tx: Tx, project_id: Text, 
 
 fn save(edit db: State, lead: Viewer, id: Str, beam: BeamSpec) {
   check_shape(beam)
+  if not db.may_be_named(lead, id, beam.name) {
+    fail calls.invalid(why_name_is_fixed(db.beam(lead, id)), field: "name")
+  }
+
   check_name_is_free(db, lead, id, beam.name)
   if not db.would_suit(lead, id, beam) {
     fail calls.invalid(why_not(Beam { ..db.beam(lead, id), spec: beam }))
   }
 
   db.put_beam(lead, id, beam)
+}
+
+fn why_name_is_fixed(beam: Beam) -> Text {
+  hole = beam.holes.first() else panic("only a hole fixes a beam's name")
+  "{beam.spec.name} can't be renamed, because {problems.name_of(hole)} holds a place in it, and the workshop finds a beam by its name."
 }
 
 // Explains the first hole that would stop passing in a changed beam.

@@ -184,3 +184,11 @@ test "a beam keeps its name until the lead frees its hole's place, but its case 
     expect rename(shop, "b1", "X1") == "X1"
   })
 }
+
+test "a fixed name can still be typed in any way that reads the same" {
+  play(() => {
+    shop = approved_drain()
+    expect rename(shop, "B1", each(" B1 ", "B\u{ad}1", "\u{200b}B1\u{a0}")) == "B1"
+    expect rename(shop, "B1", "B 1") fails e and e.message.contains("can't be renamed")
+  })
+}

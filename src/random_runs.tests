@@ -195,7 +195,7 @@ fn Run.take_step(edit self, edit site: Site, step: Step) {
 
 // ## Beams and crews
 
-fn Run.some_name(edit self) -> timber.Label { "{@pick(["B", "b"])}{@between(1, 9)}" }
+fn Run.some_name(edit self) -> timber.Label { "{@pick(["B", "b"])}{@between(1, 6)}" }
 
 fn Run.some_beam(edit self, name: timber.Label) -> BeamSpec {
   length = @between(1500, model.longest)
@@ -238,7 +238,8 @@ fn Run.edit_beam(edit self, edit site: Site) {
     3 => beam.limits.spacing += @pick([-5, 1, 100])
     4 => beam = BeamSpec { ..beam, length: other.length, joints: other.joints }
     5 => beam = other
-    else => beam.name = @some_name()
+    6 => beam.name = @some_name()
+    else => beam.name = "X{@between(1, 9)}"
   }
 
   is_renamed = beam.name.lower_ascii() != was.name.lower_ascii()
@@ -404,12 +405,12 @@ fn Run.open_old_site(edit self, id: Str) -> Site {
 }
 
 fn Run.act(edit self, edit site: Site) {
-  match @between(1, 44) {
+  match @between(1, 46) {
     1..=11 => @send(edit site)
     12..=17 => @take_step(edit site, :approve)
     18..=21 => @take_step(edit site, :revise)
     22..=31 => @take_step(edit site, @pick([Step.decline, :take_back, :mark_cut, :withdraw]))
-    32..=34 => @edit_beam(edit site)
+    32..=34 | 44..=45 => @edit_beam(edit site)
     35 => @add_beam(edit site)
     36 => {
       @add_beam(edit site)  // Requests soon name all of the older ones.

@@ -111,6 +111,11 @@ view BeamFields(
     <MeasureField label="Height" value={edit @beam.height}/>
     children()
   </div>
+  if not holes.is_empty() {
+    <p class="muted">
+      "Its name is fixed while a hole holds a place in it, since the workshop finds a beam by its name. Only its case and spare spaces can change."
+    </p>
+  }
   <h2>"Limits for holes"</h2>
   <div class="fields">
     <MeasureField label="Largest diameter" value={edit @beam.limits.max_diameter}/>
