@@ -74,6 +74,23 @@ def check_large_building():
     assert all(len(beam["holes"]) == 15 for beam in call("beams/list", project_id=project))
     cards = call("board/cards", project_id=project)
     assert sum("runs into" in json.dumps(card) for card in cards) == 300
+    check_settling(project)
+
+
+def check_settling(project):
+    """Requests 502, 504 and so on to 520 are approved through the first 100 beams."""
+    for number in range(502, 522, 2):
+        call("requests/withdraw", seen={"project_id": project, "number": number, "revision": 2})
+    beam = call("beams/list", project_id=project)[0]
+    assert [hole["stage"] for hole in beam["holes"]] == ["approved"] * 5 + ["unsettled"] * 10
+    recased = {**beam["spec"], "name": beam["spec"]["name"].lower()}
+    call("beams/update", project_id=project, id=beam["id"], change={"was": beam["spec"], "now": recased})
+
+    for number in range(502, 522, 2):
+        step = "mark_cut" if number < 510 else "mark_not_drilled"
+        call(f"requests/{step}", seen={"project_id": project, "number": number, "revision": 3})
+    beam = call("beams/list", project_id=project)[0]
+    assert [hole["stage"] for hole in beam["holes"]] == ["approved"] * 5 + ["cut"] * 4
 
 
 def check_crowded_spot():
