@@ -113,7 +113,7 @@ view BeamFields(
   </div>
   if not holes.is_empty() {
     <p class="muted">
-      "Its name is fixed while a hole holds a place in it, since the workshop finds a beam by its name. Only its case and spare spaces can change."
+      "Its name is fixed while a hole holds a place in it, since the workshop finds a beam by its name. Only the name's case and spare spaces can change."
     </p>
   }
   <h2>"Limits for holes"</h2>
