@@ -1,7 +1,7 @@
 # Notes
 
 ## Open questions
-None.
+- Should a new height be refused while a mid-height hole holds a place in the beam? Today it's accepted if the edge distance still holds, as the ticket says of any new height. The hole then counts as being at the new mid-height, which is right if the old height was a slip, and wrong if the beam was drilled and then planed on one side.
 
 ## Rules that always hold
 Who may see and do what:
@@ -26,25 +26,34 @@ Holes:
 - Once a request is approved, nothing that an installer does frees its place. Only a lead frees it, and never after it's cut.
 - No approved, unsettled or cut hole is too large for its beam, too near an end, or too near a joint.
 - A request is approved in all of its beams or in none.
-- What was approved is what gets cut: an approved request's size, position and beams don't change.
+- What was approved is what gets cut: an approved request's size, position, depth, fall and beams don't change.
+- Once approved, a hole never moves in its beam: the checks, drawings and cutting list all have it where it was approved, unless that approval is taken back. So a beam's start or across can't change if that would move a hole that's approved, cut or can still be marked as cut, in any beam of its run. Nor can such a hole be left without an edge distance or an across that it needs. The refusal names the request.
+- No approved, unsettled or cut hole leaves less than its beam's edge distance above or below it.
 - A hole that's been cut stays in every later check, even if its request is withdrawn. Marking it as cut can't be undone, so the page asks first.
-- Nothing that breaks a beam's limits can be recorded: neither a hole, nor a joint, length or limit that one of its holes would then break.
+- Nothing that breaks a beam's limits can be recorded: neither a hole, nor a joint, length, height or limit that one of its holes would then break.
 - A beam keeps its name, case and spaces aside, while a hole holds a place in it: approved, unsettled or cut.
-- The position that's offered passes in all of the request's beams, and no nearer one does. It's accepted, unless something has changed since.
+- An offer keeps the diameter and the fall. Its position, and its depth if the request has one, pass in all of the request's beams, and no nearer one does. If either has none, there's no offer, and the message says which. An offer is accepted, unless something has changed since.
 
 ## Other rules
-- Spacing is measured between edges, since it's the timber that's left standing. So is the distance from an end.
-- A request is a straight run, with one position, measured from each beam's marked end to the hole's center. Holes sit at mid-height.
+- Spacing is measured between edges, since it's the timber that's left standing. So are the distance from an end and the edge distance. Spacing is measured along the beam alone, whatever the depths.
+- A beam's start is how far its marked end lies from the building's reference line, and is 0 by default. A beam has to end within 30000 of that line. Its across, and its edge distance, may be blank. An edge distance binds mid-height holes too.
+- A request is a straight run, with one position, measured from the reference line. In each beam, the hole's center is the position less that beam's start. A run that misses one of its beams is refused, in words that name it. Joints are measured from the marked end.
+- Holes are at mid-height unless the request has a depth, from the top edge to the center. That needs an edge distance on every beam of the run.
+- A request with a depth may have a fall of 1 to 100 mm per meter, toward higher or lower across. That needs an across on every beam of the run. The depth is then that in the most upstream beam, and each other hole is deeper by the fall over its distance across from that beam, to the nearest millimeter, with halves going deeper. The order of ticking doesn't matter.
+- A new across that leaves each of those depths as it was, once rounded, moves no hole, and is accepted.
+- A request that was marked as not drilled can still be marked as cut, so it goes on fixing its beams' starts, and the measures that it needs. Their heights and limits only have to suit the holes that hold a place.
+- When a beam is edited, a waiting request keeps its position, depth and fall, and its card is checked again.
 - The openings that a hole is checked against are every trade's approved, unsettled and cut holes, and the joints that the lead lists on a beam, such as mortises and bolt holes.
-- Every measure is a whole number of millimeters, from 1 to 30000. Exactly the limit passes, and half a millimeter less, which an odd diameter can leave, doesn't. Gaps are shown rounded down.
+- Every measure is a whole number of millimeters, from 1 to 30000, though a start, an across and a step may be 0. Exactly the limit passes, and half a millimeter less, which an odd diameter can leave, doesn't. Gaps are shown rounded down.
 - Measures have no thousands separator, since "1,250" is a fraction in Germany.
-- Of two positions that are equally near, the one nearer the marked end is offered.
+- Of two positions that are equally near, the one nearer the reference line is offered. One press takes up both the position and the depth, in the form or on a card.
+- A mid-height request that breaks an edge distance has no offer, since no position passes, and an offer doesn't give it a depth.
 - A request that doesn't pass can't be sent. One that's waiting holds no place, so it can stop passing when another is approved.
 - A card names at most ten of the waiting requests that it can't be approved together with, and says if there are others.
 - An unsettled request isn't among the holes to cut. Messages say that it's withdrawn and may have been drilled, and the board shows it first, apart from other withdrawn ones. The question before such a withdrawal says that the place stays held until the lead has checked.
 - Taking an approval back frees its place at once. Before that, and before "Not drilled", the page asks the lead to confirm that none of the holes has been drilled, and that they're struck off any printed list.
 - In older data, a request that was already withdrawn after its approval holds no place. Until the lead settles it, it's shown with the unsettled ones, and a card in its way warns of it but can still be approved. It can be marked as cut while its place is clear.
-- A project's beams have different names, whatever their case. A beam's name and assembly are saved without spare spaces or invisible characters. Up to 50 identical ones are added at once, all or none. A beam's largest hole has to be smaller than its height.
+- A project's beams have different names, whatever their case. A beam's name and assembly are saved without spare spaces or invisible characters. Up to 50 are added at once, all or none. They're alike, except that with a step each lies that much further across. A step needs an across, and the last beam's can't be over 30000. A beam's largest hole has to be smaller than its height.
 - When a beam's name is fixed, its form says so, and a refusal says why. A change of only case, spare spaces or invisible characters is still allowed, and so is a new assembly. A request that holds no place doesn't fix it, even one that warns.
 - There's no limit on how many requests someone sends.
 - A request goes through at most 100 beams. Clicking in the drawing places it to the nearest 10 mm, and typing to the millimeter.
@@ -53,4 +62,6 @@ Holes:
 - Someone who is taken off a crew leaves their requests and holes behind. The lead can still decide on them.
 - If an installer's trade is changed, each of their requests keeps the trade that it was sent for, and they can still change it.
 - A lead who puts themselves on a crew can ask for holes, and approve their own.
+- Drawings shift each beam by its start, over one ruler that's measured from the reference line and begins at the lowest start. They show each hole at its depth.
+- Cards give the depth and fall. The form and a request's page list each beam's center and depth. The cutting list gives each hole's center from its own beam's marked end, and its depth or "mid-height".
 - The page is in English.
