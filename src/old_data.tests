@@ -30,7 +30,7 @@ pub fn play_on_old_data(scene: fn()) {
 }
 
 // Scenes use fast password hashes, so no password matches one that the built server saved.
-fn with_new_password(name: Str) -> TestClient {
+pub fn with_new_password(name: Str) -> TestClient {
   since = checkpoint()
   anonymous().send(Server.reset.send_link("{name}@example.com"))
   anonymous().send(Server.reset.set_password(mailed_code(name, since), "a-password"))

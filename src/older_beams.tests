@@ -1,0 +1,45 @@
+// These scenes start from test/data_without_starts, which was saved by a release in which a beam
+// had no start, across or edge distance. Its project has the joists B1 and B2, with a spacing of
+// 100. The lead is on the crew, and #1 is Ø 60 at 1000 through both, and is cut. #2 is Ø 20 at 3000
+// in B2, and is approved, and #3 is Ø 20 at 1050 in B1, and is waiting.
+import test_tabs { css }
+import server/scenarios
+import ./board { findings }
+import ./crew
+import ./main { play_with_files }
+import ./old_data { with_new_password }
+import ./people { invited }
+import ./projects
+import ./workshop { Workshop, cutting_list }
+
+with scenarios, test_tabs
+
+const first_file: [u8] = embed "../test/data_without_starts/state.0"
+const second_file: [u8] = embed "../test/data_without_starts/state.1"
+const end_file: [u8] = embed "../test/data_without_starts/state.end"
+
+fn play_on_older_beams(scene: fn(Workshop)) {
+  play_with_files(
+    [("data/state.0", first_file), ("data/state.1", second_file), ("data/state.end", end_file)],
+    () => {
+      lead = with_new_password("lead")
+      ((paul, paul_id), (elke, _)) = (invited("paul"), invited("elke"))
+      id = copy lead.send(Server.projects.list())[0].id
+      lead.send(Server.crew.add(id, paul_id, :plumbing))
+      scene(Workshop { id, lead, paul, elke, paul_id })
+    },
+  )
+}
+
+test "every card and the cutting list have the figures that they had" {
+  play_on_older_beams(shop => {
+    tab = shop.lead.open_tab("/projects/{shop.id}/requests")
+    expect tab.texts(css(".measures"))
+      == ["Ø 20 at 1050 mm in B1", "Ø 20 at 3000 mm in B2", "Ø 60 at 1000 mm in B1, B2"]
+    expect findings(tab, 3) == [
+      "B1: leaves 10 mm to cut plumbing hole #1, and needs 100 mm.",
+      "The nearest position that passes is 1140 mm.",
+    ]
+    expect cutting_list(shop) == ["B2 | Ceiling | Plumbing | #2 | 3000 | Ø 20"]
+  })
+}
