@@ -21,7 +21,11 @@ pub fn passes_in(beam: Beam, hole: Opening) -> Bool {
     and beam.holes.all(other => are_apart(hole, other.opening, beam.spec.limits.spacing))
 }
 
-pub fn passes(beams: [Beam], hole: Opening) -> Bool { beams.all(beam => passes_in(beam, hole)) }
+pub fn passes_through(beam: Beam, run: Opening) -> Bool {
+  beam.spec.hole_for(run) is some(hole) and passes_in(beam, hole)
+}
+
+pub fn passes(beams: [Beam], run: Opening) -> Bool { beams.all(beam => passes_through(beam, run)) }
 
 // ## The harm that these checks prevent
 

@@ -6,7 +6,8 @@ pub type Purpose = Text
 
 pub type BeamIds = List<Text> where 1 <= it.size <= 100, "Choose from 1 to 100 beams."
 
-// A straight run of pipe or cable, which needs the same hole in each of its beams.
+// A straight run of pipe or cable, which needs a hole in each of its beams. The position of `hole`
+// is measured from the reference line.
 pub data Plan { purpose: Purpose, hole: Opening, beam_ids: BeamIds }
 
 pub fn Plan.beams_among(self, beams: [Beam]) -> List<Beam> {

@@ -15,10 +15,10 @@ pub fn gap_to_end(beam: Beam, opening: Opening) -> Int {
 }
 
 // A sentence for each problem, after the names of the beams that have it.
-pub fn explain(beams: [Beam], hole: Opening) -> List<Text> {
+pub fn explain(beams: [Beam], run: Opening) -> List<Text> {
   var beam_names = Map<Text, List<Text>>()
   for beam in beams {
-    if problem_in(beam, hole) is some(problem) {
+    if problem_through(beam, run) is some(problem) {
       beam_names.get_or_insert(problem, []).push(beam.spec.name)
     }
   }
@@ -26,7 +26,16 @@ pub fn explain(beams: [Beam], hole: Opening) -> List<Text> {
   beam_names.map((problem, names) => "{names.join(", ")}: {problem}")
 }
 
-fn problem_in(beam: Beam, hole: Opening) -> Text? {
+fn problem_through(beam: Beam, run: Opening) -> Text? {
+  claim (result is none) == fit.passes_through(beam, run)
+
+  (start, end) = (beam.spec.start, beam.spec.start + beam.spec.length)
+  hole = beam.spec.hole_for(run)
+    else return "is missed by the run, since it lies from {start} to {end} mm."
+  problem_in(beam, hole)
+}
+
+pub fn problem_in(beam: Beam, hole: Opening) -> Text? {
   claim (result is none) == fit.passes_in(beam, hole)
 
   limits = beam.spec.limits

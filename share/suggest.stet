@@ -1,8 +1,8 @@
 // Finds the positions at which a hole would pass.
 import ./fit
-import ./timber { Beam, Millimeters, Opening, longest_beam }
+import ./timber { Beam, BeamSpec, Millimeters, Opening, longest_beam }
 
-// Positions along a beam, including both ends.
+// Positions from the reference line, including both ends.
 pub data Stretch { first: Millimeters, last: Millimeters } where first <= last
 
 spec fn covers(stretches: [Stretch], position: Int) -> Bool {
@@ -60,33 +60,37 @@ pub fn free_stretches(beams: [Beam], width: Millimeters) -> List<Stretch> {
 fn free_in(beam: Beam, width: Millimeters, among: [Stretch]) -> List<Stretch> {
   claim every position: Millimeters {
     covers(result, position)
-      == (covers(among, position) and fit.passes_in(beam, Opening { position, width }))
+      == (covers(among, position) and fit.passes_through(beam, Opening { position, width }))
   }
 
-  limits = beam.spec.limits
+  (limits, start) = (beam.spec.limits, beam.spec.start)
   if width > limits.max_diameter { return [] }
 
   margin = limits.end_distance + width.ceil_div(2)
-  var free = without(without(among, 1, margin - 1), beam.spec.length - margin + 1, longest_beam)
-  for joint in beam.spec.joints { free = away_from(joint.opening, width, limits.spacing, free) }
-  for hole in beam.holes { free = away_from(hole.opening, width, limits.spacing, free) }
+  var free = without(among, 1, start + margin - 1)
+  free = without(free, start + beam.spec.length - margin + 1, longest_beam)
+  for joint in beam.spec.joints { free = away_from(joint.opening, beam.spec, width, free) }
+  for hole in beam.holes { free = away_from(hole.opening, beam.spec, width, free) }
 
   free
 }
 
 fn away_from(
   other: Opening,
+  beam: BeamSpec,
   width: Millimeters,
-  spacing: Millimeters,
   among: [Stretch],
 ) -> List<Stretch> {
   claim every position: Millimeters {
     covers(result, position)
-      == (covers(among, position) and fit.are_apart(Opening { position, width }, other, spacing))
+      == (covers(among, position)
+        and 2 * (position - beam.start - other.position).abs()
+          >= width + other.width + 2 * beam.limits.spacing)
   }
 
-  reach = spacing + (width + other.width).ceil_div(2) - 1
-  without(among, other.position - reach, other.position + reach)
+  reach = beam.limits.spacing + (width + other.width).ceil_div(2) - 1
+  center = beam.start + other.position
+  without(among, center - reach, center + reach)
 }
 
 // Takes the positions from `low` to `high` out of the stretches.

@@ -44,6 +44,7 @@ test "the offer is the one that trying every millimeter finds" (
   wanted: Position,
   width: Width,
   spacing: Width,
+  start: Width,
 ) {
   var beams = [first, second].map(
     holes => joist_with("B", holes[..min(3, holes.size)].map(((at, size)) => opening(at, size)))
@@ -52,6 +53,8 @@ test "the offer is the one that trying every millimeter finds" (
     beam.spec.length = 110
     beam.spec.limits = Limits { max_diameter: 11, end_distance: 7, spacing }
   }
+
+  beams[1].spec.start = start
 
   var passing = List<Int>()
   for position in 1..=120 {

@@ -1,11 +1,13 @@
-// Beams, and the openings in them. A position is measured from a beam's marked end to the center of
-// an opening.
+// Beams, and the openings in them. A position is measured to the center of an opening. In a beam
+// it's from the marked end, and for a `run` through several it's from the building's reference line.
 import ./trades { Trade }
 
 pub const longest_beam = 30_000
 
 pub type Millimeters = Int
   where 1 <= it <= longest_beam, "Enter whole millimeters, from 1 to 30000."
+
+pub type Offset = Int where 0 <= it <= longest_beam, "Enter whole millimeters, from 0 to 30000."
 
 pub type Label = Text
   where not it.is_blank() and it.char_count() <= 40, "Enter a name of up to 40 characters."
@@ -28,6 +30,17 @@ pub data BeamSpec {
   height: Millimeters,
   limits: Limits,
   joints: List<Joint> = [],
+  start: Offset = 0,  // from the reference line to the marked end
+}
+
+// How far from the marked end a run passes, which may be outside the beam.
+pub fn BeamSpec.center_of(self, run: Opening) -> Int { run.position - @start }
+
+// The hole that a run makes in this beam, or none if it misses.
+pub fn BeamSpec.hole_for(self, run: Opening) -> Opening? {
+  position = try Millimeters.of(@center_of(run))
+  if position > @length { return none }
+  Opening { position, width: run.width }
 }
 
 // Why a hole holds its place.

@@ -115,19 +115,19 @@ fn State.unsorted_beams(self, viewer: Viewer) -> List<Beam> {
   claim @are_its_beams(viewer.project_id, result)
 
   requests = @requests_of(viewer)
-  @beam_specs(viewer).map(((id, spec)) => Beam { id, spec, holes: holes_in(id, requests) })
+  @beam_specs(viewer).map(((id, spec)) => Beam { id, spec, holes: holes_in(id, spec, requests) })
 }
 
-fn holes_in(beam_id: Str, requests: [(Int, Request)]) -> List<Hole> {
+fn holes_in(beam_id: Str, beam: BeamSpec, requests: [(Int, Request)]) -> List<Hole> {
   claim every hole in result {
     any (number, request) in requests {
-      request.has_hole_in(beam_id) and shows(hole, number, request)
+      request.has_hole_in(beam_id) and shows(hole, number, request, beam)
     }
   }
 
   claim every (number, request) in requests {
     if request.has_hole_in(beam_id) {
-      any hole in result { shows(hole, number, request) }
+      any hole in result { shows(hole, number, request, beam) }
     }
   }
 
@@ -137,7 +137,8 @@ fn holes_in(beam_id: Str, requests: [(Int, Request)]) -> List<Hole> {
     holes.push(Hole {
       number,
       trade: request.trade,
-      opening: request.plan.hole,
+      opening: beam.hole_for(request.plan.hole)
+        else panic("a hole that holds a place is in its beam"),
       stage: match request.status {
         :approved => :approved
         :unsettled => :unsettled
@@ -182,6 +183,12 @@ pub fn State.would_pass(self, viewer: Viewer, number: Int, plan: Plan) -> Bool {
 
 pub fn State.would_suit(self, viewer: Viewer, beam_id: Str, beam: BeamSpec) -> Bool {
   @suits_its_holes(viewer.project_id, beam_id, beam)
+}
+
+// The first request whose holes have to stay where they are, and that an edit of this beam has
+// moved.
+pub fn State.moved_since(self, before: State, viewer: Viewer, beam_id: Str) -> Int? {
+  before.first_moved(@beams, viewer.project_id, beam_id)
 }
 
 // A beam's name is fixed while a hole holds a place in it, apart from how it's typed.

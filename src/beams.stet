@@ -3,9 +3,9 @@ import calls { Edit, Seen }
 import server/backend { Staff, Tx, User }
 import ../share/problems
 import ../share/series
-import ../share/timber { Beam, BeamSpec, Label }
+import ../share/timber { Beam, BeamSpec, Label, longest_beam }
 import ./beam_names
-import ./state { State, Viewer }
+import ./state { Request, State, Viewer }
 
 export query list(user: User, db: State, project_id: Text) -> List<Beam> {
   claim if succeeds { db.are_its_beams(project_id, result) }
@@ -30,7 +30,10 @@ export mutation add(
   tidied = tidy(beam)
   for text in series.names(tidied.name, count) {
     name = Label.of(text) else fail calls.invalid("“{text}” is too long a name.", field: "name")
-    save(edit db, lead, tx.new_id(), BeamSpec { ..copy tidied, name })
+    (id, added) = (tx.new_id(), BeamSpec { ..copy tidied, name })
+    check_shape(added)
+    check_name_is_free(db, lead, id, name)
+    db.add_beam(lead, id, added)
   }
 }
 
@@ -65,11 +68,22 @@ fn save(edit db: State, lead: Viewer, id: Str, beam: BeamSpec) {
   }
 
   check_name_is_free(db, lead, id, beam.name)
-  if not db.would_suit(lead, id, beam) {
-    fail calls.invalid(why_not(Beam { ..db.beam(lead, id), spec: beam }))
+
+  // A refusal undoes this, as it does all of a mutation.
+  before = copy db
+  db.put_beam(lead, id, beam)
+  if db.moved_since(before, lead, id) is some(number) {
+    fail calls.invalid(why_hole_is_fixed(number, db.request(lead, number)))
   }
 
-  db.put_beam(lead, id, beam)
+  if not db.would_suit(lead, id, beam) {
+    fail calls.invalid(why_not(Beam { ..before.beam(lead, id), spec: beam }))
+  }
+}
+
+fn why_hole_is_fixed(number: Int, request: Request) -> Text {
+  named = "request #{number} ({request.status.label.lower_ascii()})"
+  "That would move a hole of {named}. A hole stays where it was approved while it's cut or can be marked as cut."
 }
 
 fn why_name_is_fixed(beam: Beam) -> Text {
@@ -80,10 +94,9 @@ fn why_name_is_fixed(beam: Beam) -> Text {
 // Explains the first hole that would stop passing in a changed beam.
 fn why_not(beam: Beam) -> Text {
   for hole in beam.holes {
-    without_it = beam.without_hole(hole.number)
-    if problems.explain([without_it], hole.opening).first() is some(problem) {
+    if problems.problem_in(beam.without_hole(hole.number), hole.opening) is some(problem) {
       aside = if hole.stage is :unsettled { " ({hole.stage.label})" } else { "" }
-      return "Hole #{hole.number}{aside} would no longer pass. {problem}"
+      return "Hole #{hole.number}{aside} would no longer pass. {beam.spec.name}: {problem}"
     }
   }
 
@@ -95,6 +108,13 @@ fn check_shape(beam: BeamSpec) {
     fail calls.invalid(
       "A hole has to be smaller than the beam's height.",
       field: "limits.max_diameter",
+    )
+  }
+
+  if beam.start + beam.length > longest_beam {
+    fail calls.invalid(
+      "A beam has to end within {longest_beam} mm of the reference line.",
+      field: "start",
     )
   }
 

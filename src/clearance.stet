@@ -1,4 +1,5 @@
-// The test that every hole that holds a place has to pass, against the saved rows.
+// The test that every hole that holds a place has to pass, against the saved rows. Each `hole` here
+// is a plan's, so its position is from the reference line.
 part of state
 
 // Whether a request's hole passes in all of its beams, beside every other request's.
@@ -60,7 +61,7 @@ fn State.has_room_in(
     if not fit.are_apart(hole, other.plan.hole, beam.limits.spacing) { return false }
   }
 
-  fit.keeps_limits(beam, hole)
+  beam.hole_for(hole) is some(in_beam) and fit.keeps_limits(beam, in_beam)
 }
 
 // Whether any request names this beam, whatever has become of the request.
@@ -99,11 +100,13 @@ spec fn fits(
   beam_id: Str,
   beam: BeamSpec,
 ) -> Bool {
-  fit.keeps_limits(beam, hole) and every other_number: Int {
-    if other_number != number
-        and requests.row((project_id, other_number)) is some(other)
-        and other.has_hole_in(beam_id) {
-      fit.are_apart(hole, other.plan.hole, beam.limits.spacing)
+  beam.hole_for(hole) is some(in_beam)
+    and fit.keeps_limits(beam, in_beam)
+    and every other_number: Int {
+      if other_number != number
+          and requests.row((project_id, other_number)) is some(other)
+          and other.has_hole_in(beam_id) {
+        fit.are_apart(hole, other.plan.hole, beam.limits.spacing)
+      }
     }
-  }
 }

@@ -26,19 +26,20 @@ spec fn State.is_as_saved(self, project_id: Str, beam: Beam) -> Bool {
     and (every hole in beam.holes {
       @requests.row((project_id, hole.number)) is some(request)
         and request.has_hole_in(beam.id)
-        and shows(hole, hole.number, request)
+        and shows(hole, hole.number, request, beam.spec)
     })
     and every number: Int {
       if @requests.row((project_id, number)) is some(request) and request.has_hole_in(beam.id) {
-        any hole in beam.holes { shows(hole, number, request) }
+        any hole in beam.holes { shows(hole, number, request, beam.spec) }
       }
     }
 }
 
-spec fn shows(hole: Hole, number: Int, request: Request) -> Bool {
+spec fn shows(hole: Hole, number: Int, request: Request, beam: BeamSpec) -> Bool {
   hole.number == number
     and hole.trade == request.trade
-    and hole.opening == request.plan.hole
+    and hole.opening.position == request.plan.hole.position - beam.start
+    and hole.opening.width == request.plan.hole.width
     and (hole.stage is :approved) == (request.status is :approved)
     and (hole.stage is :cut) == request.status.is_cut()
 }

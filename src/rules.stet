@@ -31,6 +31,14 @@ pub State is saved_state.Stored {
       tx.keeps_rule("a beam keeps its name while a hole holds a place in it", do_names_stay)
     proved require kept_beam_names
 
+    // A plan is fixed once it's approved, so only an edit of a beam could move its holes.
+    do_holes_stay = beams.all_changes(before.beams, (key, was, now) => {
+      was is none or now is none or before.first_moved(beams, key.0, key.1) is none
+    })
+
+    kept_centers = tx.keeps_rule("once approved, a hole never moves in its beam", do_holes_stay)
+    proved require kept_centers
+
     is_own = requests.all_changes(before.requests, (key, was, now) => {
       request = now else return false
       earlier = was

@@ -91,16 +91,31 @@ test "a beam keeps its name while a hole holds a place in it" {
   name: timber.Label = each("X3", "B 3", "b3", " B\u{ad}3")
   is_same = name is not "X3" | "B 3"
   for status in Status.all {
-    var before = sample_state()
-    change(edit before, 4, it => {
-      it.status = status
-      it.plan.beam_ids = ["B3"]
-    })
-
+    before = sample_in_b3(status)
     is_fixed = status is :approved | :unsettled | :cut | :withdrawn_after_cut
     expect broken_rule(before, "lead", db => db.beams.put(("barn", "B3"), SavedBeam {
       spec: joist(name),
     })) == if is_fixed and not is_same { rule } else { none }
+  }
+}
+
+// Number 4 goes through B3 alone, and has this status.
+fn sample_in_b3(status: Status) -> State {
+  var sample = sample_state()
+  change(edit sample, 4, it => {
+    it.status = status
+    it.plan.beam_ids = ["B3"]
+  })
+
+  sample
+}
+
+test "once approved, a hole never moves in its beam" {
+  rule = "once approved, a hole never moves in its beam"
+  shifted = SavedBeam { spec: BeamSpec { ..joist("B3"), start: 1 } }
+  for status in Status.all {
+    expect broken_rule(sample_in_b3(status), "lead", db => db.beams.put(("barn", "B3"), shifted))
+      == if status is :waiting | :declined | :withdrawn { none } else { rule }
   }
 }
 

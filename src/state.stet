@@ -4,6 +4,7 @@ part access
 part clearance
 part isolation
 part offers
+part placement
 part rules
 part soundness
 
@@ -41,15 +42,16 @@ fn Request.has_hole_in(self, beam_id: Str) -> Bool {
 }
 
 pub type Names = store.Table<Text, Name>
+type Beams = store.Table<(Text, Text), SavedBeam>
 type Requests = store.Table<(Text, Int), Request>
 
 pub type State {
   // By user id. These are shown to others, in place of email addresses.
   pub names: store.Table<Text, Name> = store.Table(),
   projects: store.Table<Text, Project> = store.Table(),
-  crew: store.Table<(Text, Text), Trade> = store.Table(),       // by project and user
-  beams: store.Table<(Text, Text), SavedBeam> = store.Table(),  // by project and id
-  requests: Requests = store.Table(),                           // by project and number
+  crew: store.Table<(Text, Text), Trade> = store.Table(),  // by project and user
+  beams: Beams = store.Table(),                            // by project and id
+  requests: Requests = store.Table(),                      // by project and number
 }
 
 pub State is store.Tables
@@ -79,6 +81,10 @@ pub fn State.take_off_crew(edit self, viewer: Viewer, person_id: Str) {
 
 pub fn State.take_off_every_crew(edit self, person_id: Str) {
   for project_id in @projects.all().keys() { @crew.remove((project_id, person_id)) }
+}
+
+pub fn State.add_beam(edit self, viewer: Viewer, id: Str, take beam: BeamSpec) {
+  @beams.insert((viewer.project_id, id), SavedBeam { spec: beam })
 }
 
 pub fn State.put_beam(edit self, viewer: Viewer, id: Str, take beam: BeamSpec) {

@@ -1,5 +1,5 @@
 // The people and the project that most scenes start from.
-import calls { Seen }
+import calls { Edit, Seen }
 import test_tabs { css }
 import server/scenarios { TestClient }
 import ../share/fit { joist, opening }
@@ -32,6 +32,13 @@ fn workshop_with(first_beam: BeamSpec, count: series.Count) -> Workshop {
 pub fn beam_named(shop: Workshop, name: Str) -> Beam {
   shop.lead.send(Server.beams.list(shop.id)).first_where(beam => beam.spec.name == name)
     else panic("no such beam")
+}
+
+pub fn change_beam(shop: Workshop, name: Str, make_edit: fn(edit BeamSpec)) {
+  beam = beam_named(shop, name)
+  var edited = copy beam.spec
+  make_edit(edit edited)
+  _ = shop.lead.send(Server.beams.update(shop.id, beam.id, Edit.of(beam.spec, edited)))
 }
 
 pub fn plan(shop: Workshop, hole: Opening, beam_names: [Str]) -> Plan {
@@ -89,5 +96,17 @@ pub fn waiting_drain() -> Workshop {
 pub fn approved_drain() -> Workshop {
   shop = waiting_drain()
   shop.lead.send(Server.requests.approve(seen(shop, 1)))
+  shop
+}
+
+pub const all_four: [Str] = ["B1", "B2", "B3", "B4"]
+
+// B1 to B3 are 4000 long, and B4 is 2800 long and starts at 1200. They have a spacing of 100.
+pub fn stair_opening() -> Workshop {
+  var beam = joist("B1")
+  beam.limits.spacing = 100
+  shop = workshop_with(beam, 3)
+  short = BeamSpec { ..beam, name: "B4", length: 2800, start: 1200 }
+  shop.lead.send(Server.beams.add(shop.id, short, 1))
   shop
 }

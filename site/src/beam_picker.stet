@@ -128,7 +128,7 @@ view Proposal(beam: Beam, hole: Opening?, free: [Stretch]) {
     <CenterLine position={wanted.position} height={@height}/>
     <circle
       class="proposed"
-      class.failing={not fit.passes_in(beam, wanted)}
+      class.failing={not fit.passes_through(beam, wanted)}
       cx={wanted.position}
       cy={F64(@height) / 2.0}
       r={F64(wanted.width) / 2.0}

@@ -1,0 +1,34 @@
+// Where a request's holes lie in the saved beams, and whether an edit of a beam moves them.
+part of state
+
+// Whether this request goes through the beam, and is cut or can still be marked as cut.
+fn Request.is_fixed_in(self, beam_id: Str) -> Bool {
+  was_approved(@status) and @plan.beam_ids.has(beam_id)
+}
+
+// The first request that's fixed in this beam, and whose holes lie elsewhere in the `edited` beams.
+fn State.first_moved(self, edited: Beams, project_id: Str, beam_id: Str) -> Int? {
+  claim (result is none) == every number: Int {
+    if @requests.row((project_id, number)) is some(request) and request.is_fixed_in(beam_id) {
+      stays(@beams, edited, project_id, request.plan)
+    }
+  }
+
+  for row in @requests.all().under(project_id) {
+    request = row.value()
+    prove @requests.row((project_id, row.key().1)) is some(saved) and identical(saved, request)
+    if not request.is_fixed_in(beam_id) { continue }
+    if not stays(@beams, edited, project_id, request.plan) { return row.key().1 }
+  }
+
+  none
+}
+
+// Whether each of a plan's holes is at the same place in its beam, before and after.
+fn stays(before: Beams, after: Beams, project_id: Str, plan: Plan) -> Bool {
+  plan.beam_ids.all(id => {
+    was = before.get((project_id, id)) else return true
+    now = after.get((project_id, id)) else return false
+    now.spec.center_of(plan.hole) == was.spec.center_of(plan.hole)
+  })
+}

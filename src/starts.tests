@@ -1,0 +1,93 @@
+// A position is measured from the building's reference line, wherever each beam starts.
+import test_tabs
+import server/scenarios
+import ../share/fit { joist, opening }
+import ../share/timber { BeamSpec, Joint }
+import ./beams
+import ./main { play }
+import ./old_data { old_workshop, play_on_old_data }
+import ./requests
+import ./workshop {
+  all_four, ask, beam_named, card, change_beam, cutting_list, seen, stair_opening,
+}
+
+with scenarios, test_tabs
+
+test "a run's center in each beam is its position less the beam's start" {
+  play(() => {
+    shop = stair_opening()
+    _ = ask(shop, shop.elke, opening(2000, 20), all_four)
+    shop.lead.send(Server.requests.approve(seen(shop, 1)))
+    expect cutting_list(shop) == [
+      "B1 | Ceiling | Electrical | #1 | 2000 | Ø 20",
+      "B2 | Ceiling | Electrical | #1 | 2000 | Ø 20",
+      "B3 | Ceiling | Electrical | #1 | 2000 | Ø 20",
+      "B4 | Ceiling | Electrical | #1 | 800 | Ø 20",
+    ]
+    expect ask(shop, shop.paul, opening(2050, 20), ["B4"]) fails e
+      and e.message
+        == "That hole doesn't pass. B4: leaves 30 mm to approved electrical hole #1, and needs 100 mm. The nearest position that passes is 2120 mm."
+  })
+}
+
+test "a run has to keep from each beam's own ends and joints, and can't miss one" {
+  play(() => {
+    shop = stair_opening()
+    expect ask(shop, shop.elke, opening(1400, 20), all_four) fails e
+      and e.message
+        == "That hole doesn't pass. B4: leaves 190 mm to the marked end, and needs 300 mm. The nearest position that passes is 1510 mm."
+    expect ask(shop, shop.elke, opening(1000, 20), all_four) fails e
+      and e.message
+        == "That hole doesn't pass. B4: is missed by the run, since it lies from 1200 to 4000 mm. The nearest position that passes is 1510 mm."
+    expect ask(shop, shop.elke, opening(1000, 20), ["B1", "B2", "B3"]) == 1
+
+    mortise = Joint { id: 1, name: "Mortise", opening: opening(400, 40) }
+    change_beam(shop, "B4", beam => beam.joints.push(mortise))
+    expect ask(shop, shop.elke, opening(1400, 20), all_four) fails e
+      and e.message.ends_with("The nearest position that passes is 1730 mm.")
+  })
+}
+
+test "a beam has to end within 30000 of the reference line" {
+  play(() => {
+    shop = stair_opening()
+    beam = BeamSpec { ..joist("C1"), length: 2800, start: 27_201 }
+    message = "A beam has to end within 30000 mm of the reference line."
+    expect shop.lead.send(Server.beams.add(shop.id, beam, 1)) fails e and e.message == message
+    shop.lead.send(Server.beams.add(shop.id, BeamSpec { ..beam, start: 27_200 }, 1))
+    expect change_beam(shop, "C1", it => { it.length = 2801 }) fails e and e.message == message
+    expect ask(shop, shop.elke, opening(30_000, 20), ["C1"]) fails e
+      and e.message.ends_with("The nearest position that passes is 29690 mm.")
+  })
+}
+
+test "a start is fixed by a hole that's cut or can still be marked as cut" {
+  play(() => {
+    shop = stair_opening()
+    _ = ask(shop, shop.paul, opening(2500, 50), all_four)
+    for step in 0..4 {
+      match step {
+        0 => shop.lead.send(Server.requests.approve(seen(shop, 1)))
+        1 => shop.paul.send(Server.requests.withdraw(seen(shop, 1)))
+        2 => shop.lead.send(Server.requests.mark_not_drilled(seen(shop, 1)))
+        else => shop.lead.send(Server.requests.mark_cut(seen(shop, 1)))
+      }
+
+      status = card(shop, 1).status.label.lower_ascii()
+      expect change_beam(shop, "B4", beam => { beam.start = 1201 }) fails e
+        and e.message.starts_with("That would move a hole of request #1 ({status}).")
+    }
+
+    expect beam_named(shop, "B4").holes.map(hole => hole.opening) == [opening(1300, 50)]
+  })
+}
+
+test "so it is by one that older data has as withdrawn, though its beam can still be shortened" {
+  play_on_old_data(() => {
+    shop = old_workshop("Shed")
+    expect change_beam(shop, "B1", beam => { beam.start = 100 }) fails e
+      and e.message.contains("request #1 (withdrawn after approval)")
+    change_beam(shop, "B1", beam => { beam.length = 900 })
+    change_beam(shop, "B3", beam => { beam.start = 100 })
+  })
+}
