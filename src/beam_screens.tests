@@ -22,7 +22,7 @@ test "an assembly's beams are drawn to one scale, with their joints" {
       == ["Ceiling", "B1", "B2", "B3", "B4", "Roof", "A1"]
     expect tab.attribute(css("[aria-label='Drawing of B1']"), "viewBox") == "0 0 5000 240"
     expect tab.attribute(css("[aria-label='Drawing of B1'] .timber"), "width") == "4000"
-    expect tab.attribute(css("[aria-label='Drawing of B1'] .end-zone[x]"), "x") == "3700"
+    expect tab.attribute(css("[aria-label='Drawing of B1'] .end-zone + .end-zone"), "x") == "3700"
     expect tab.attribute(css("svg .joint"), "x") == "1940"
     expect tab.texts(css(".ruler span"))[..6] == ["0", "1000", "2000", "3000", "4000", "5000"]
   })
@@ -48,6 +48,7 @@ test "the lead adds a row of beams, after correcting a mistake" {
       ("Length", "5000"),
       ("Height", "200"),
       ("How many", "2"),
+      ("Start", "700"),
       ("Largest diameter", "200"),
       ("Distance from the ends", "400"),
       ("Spacing", "250"),
@@ -62,7 +63,7 @@ test "the lead adds a row of beams, after correcting a mistake" {
     tab.click("Add to project")
 
     tab.click("R2")
-    expect tab.texts(css(".stats dd")) == ["5000 × 200", "60 mm", "400 mm", "250 mm"]
+    expect tab.texts(css(".stats dd")) == ["5000 × 200", "700 mm", "60 mm", "400 mm", "250 mm"]
     expect tab.texts(css("tbody td")) == ["Bolt", "4850", "18", "141", ""]
   })
 }

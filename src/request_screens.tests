@@ -89,7 +89,7 @@ test "a hole's tag, its center line and the ruler all line up with it" {
 }
 
 // How far across the window the first match is centered, in pixels.
-fn middle_of(tab: BrowserTab, target: Str) -> F64 {
+pub fn middle_of(tab: BrowserTab, target: Str) -> F64 {
   box = copy tab.bounding_boxes(target)[0]
   box.x + box.width / 2.0
 }

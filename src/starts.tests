@@ -1,11 +1,12 @@
 // A position is measured from the building's reference line, wherever each beam starts.
-import test_tabs
+import test_tabs { css }
 import server/scenarios
 import ../share/fit { joist, opening }
 import ../share/timber { BeamSpec, Joint }
 import ./beams
 import ./main { play }
 import ./old_data { old_workshop, play_on_old_data }
+import ./request_screens { middle_of }
 import ./requests
 import ./workshop {
   all_four, ask, beam_named, card, change_beam, cutting_list, seen, stair_opening,
@@ -89,5 +90,43 @@ test "so it is by one that older data has as withdrawn, though its beam can stil
       and e.message.contains("request #1 (withdrawn after approval)")
     change_beam(shop, "B1", beam => { beam.length = 900 })
     change_beam(shop, "B3", beam => { beam.start = 100 })
+  })
+}
+
+test "a run's holes are drawn one above another, over one ruler" {
+  play(() => {
+    shop = stair_opening()
+    mortise = Joint { id: 1, name: "Mortise", opening: opening(1800, 40) }
+    change_beam(shop, "B4", beam => beam.joints.push(mortise))
+    _ = ask(shop, shop.elke, opening(2000, 20), all_four)
+    if each(false, true) { shop.lead.send(Server.requests.approve(seen(shop, 1))) }
+
+    tab = shop.paul.open_tab("/projects/{shop.id}/{each("beams", "requests/1")}")
+    tick = middle_of(tab, css(".ruler span", text: "2000"))
+    for name in all_four {
+      in_it = ".beam-drawing:has([aria-label='Drawing of {name}'])"
+      expect (middle_of(tab, css("{in_it} circle")) - tick).abs() < 1.0
+      expect (middle_of(tab, css("{in_it} .tag")) - tick).abs() < 1.0
+    }
+
+    expect tab.attribute(css("[aria-label='Drawing of B4'] .timber"), "x") == "1200"
+    expect tab.attribute(css("svg .joint"), "x") == "2980"
+  })
+}
+
+test "a drawing begins at its lowest start, and a click in it is measured from the reference line" {
+  play(() => {
+    shop = stair_opening()
+    change_beam(shop, "B4", beam => { beam.assembly = "Landing" })
+    tab = shop.elke.open_tab("/projects/{shop.id}/requests/new")
+    tab.type("Diameter", "20")
+    tab.click(css(".pointer-area:has([aria-label='Drawing of B4']) .target"))
+    expect tab.value("Position") == "2600"
+    expect tab.attribute(css("[aria-label='Drawing of B4']"), "viewBox") == "1200 0 2800 240"
+    expect tab.count(css(".free[x='1510'][width='2180']")) == 1
+
+    tab.type("Position", "3500")
+    tick = middle_of(tab, css("fieldset > div:last-of-type .ruler span", text: "3500"))
+    expect (middle_of(tab, css(".proposed")) - tick).abs() < 1.0
   })
 }

@@ -116,6 +116,14 @@ view BeamFields(
       "Its name is fixed while a hole holds a place in it, since the workshop finds a beam by its name. Only the name's case and spare spaces can change."
     </p>
   }
+  <h2>"Place in the building"</h2>
+  <div class="fields">
+    <MeasureField
+      label="Start"
+      hint="From the reference line to the marked end."
+      value={edit @beam.start}
+    />
+  </div>
   <h2>"Limits for holes"</h2>
   <div class="fields">
     <MeasureField label="Largest diameter" value={edit @beam.limits.max_diameter}/>
@@ -144,7 +152,7 @@ view JointFields(edit joints: Draft<List<Joint>>) {
   <hgroup>
     <h2>"Joints"</h2>
     <p>
-      "The workshop's own openings, such as mortises and bolt holes. Holes keep their spacing from these too."
+      "The workshop's own openings, such as mortises and bolt holes, measured from the marked end. Holes keep their spacing from these too."
     </p>
   </hgroup>
   for index, _joint in @joints {

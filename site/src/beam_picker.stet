@@ -5,7 +5,7 @@ import ../../share/lifecycle { Plan }
 import ../../share/suggest { Stretch }
 import ../../share/timber { Beam, Millimeters, Opening }
 import ../../src/board { Card }
-import ./drawing { BeamDrawing, CenterLine, DrawingRow, Legend, Ruler }
+import ./drawing { BeamDrawing, CenterLine, DrawingRow, Legend, Ruler, Span }
 import ./layout { Empty }
 import ./request_parts { waiting_marks }
 
@@ -69,7 +69,7 @@ pub view BeamPicker(
                 others={waiting_marks(cards, beam.id)}
               >
                 if is_chosen {
-                  <Proposal beam={beam} hole={@plan.hole.value()} free={@free}/>
+                  <Proposal beam={beam} span={span} hole={@plan.hole.value()} free={@free}/>
                 }
               </BeamDrawing>
             </PointerArea>
@@ -87,13 +87,13 @@ pub view BeamPicker(
 
 // Reports the position that's clicked or dragged to. A finger only taps, so that it can still
 // scroll.
-view PointerArea(span: Int, is_chosen: Bool, on.point: Millimeters, children: view()) {
+view PointerArea(span: Span, is_chosen: Bool, on.point: Millimeters, children: view()) {
   var is_dragging = false
 
   fn point(event: PointerEvent) {
     if event.width <= 0.0 { return }
-    tens =
-      (event.x / event.width * F64(span) / 10.0).round().to_int_clamped(1, timber.longest_beam / 10)
+    position = F64(span.first) + event.x / event.width * F64(span.length)
+    tens = (position / 10.0).round().to_int_clamped(1, timber.longest_beam / 10)
     on.point(10 * tens)
   }
 
@@ -113,7 +113,7 @@ view PointerArea(span: Int, is_chosen: Bool, on.point: Millimeters, children: vi
   </div>
 }
 
-view Proposal(beam: Beam, hole: Opening?, free: [Stretch]) {
+view Proposal(beam: Beam, span: Span, hole: Opening?, free: [Stretch]) {
   live height = beam.spec.height
 
   for stretch in free key stretch.first {
@@ -124,7 +124,7 @@ view Proposal(beam: Beam, hole: Opening?, free: [Stretch]) {
       height={@height}
     />
   }
-  if hole is some(wanted) {
+  if hole is some(wanted) and span.has(wanted.position) {
     <CenterLine position={wanted.position} height={@height}/>
     <circle
       class="proposed"

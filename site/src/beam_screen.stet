@@ -34,6 +34,7 @@ view BeamScreen(project_id: Text, id: Text) at "/projects/{project_id}/beams/{id
   </header>
   <dl class="stats">
     <div><dt>"Length × height"</dt><dd>"{@beam.spec.length} × {@beam.spec.height}"</dd></div>
+    <div><dt>"Start"</dt><dd>"{@beam.spec.start} mm"</dd></div>
     <div><dt>"Largest diameter"</dt><dd>"{@limits.max_diameter} mm"</dd></div>
     <div><dt>"Distance from the ends"</dt><dd>"{@limits.end_distance} mm"</dd></div>
     <div><dt>"Spacing"</dt><dd>"{@limits.spacing} mm"</dd></div>
@@ -79,7 +80,7 @@ OpeningRow is fields.Fields
 view OpeningsTable(beam: Beam) {
   live columns = [
     data_table.column("name", "Opening"),
-    data_table.column("position", "Center (mm)"),
+    data_table.column("position", "Center from marked end (mm)"),
     data_table.column("width", "Size (mm)"),
     data_table.column("to_end", "Timber to nearer end"),
     data_table.column("to_neighbor", "Timber to nearest opening"),

@@ -16,7 +16,7 @@ view BeamsScreen(project_id: Text) at "/projects/{project_id}/beams" in Shell {
   <header>
     <hgroup>
       <h1>"Beams"</h1>
-      <p>"Drawn to scale, in millimeters from the marked end on the left."</p>
+      <p>"Drawn to scale, in millimeters from the reference line. Marked ends are on the left."</p>
     </hgroup>
     if @project.is_lead {
       <a class="button primary" href="/projects/{project_id}/beams/new">"Add beams"</a>

@@ -34,7 +34,7 @@ view CuttingScreen(project_id: Text) at "/projects/{project_id}/cutting" in Shel
         if @table.total is some(shown) and shown < @cuts.size {
           <strong>"Only {shown} of "</strong>
         }
-        "{@cuts.size.with_noun("hole", "holes")} to cut, at mid-height, measured from the marked end."
+        "{@cuts.size.with_noun("hole", "holes")} to cut, at mid-height, measured from each beam's marked end."
       </p>
     </hgroup>
     <button on.click={Window.print()}><Icon name={icons.printer}/>"Print"</button>

@@ -1,5 +1,6 @@
-// Beams drawn from the side, to scale. One unit of each SVG is a millimeter.
-import ../../share/timber { Beam, Joint, Opening }
+// Beams drawn from the side, to scale. One unit of each SVG is a millimeter, and its x is measured
+// from the reference line.
+import ../../share/timber { Beam, BeamSpec, Joint }
 import ../../share/trades { Trade }
 
 pub table Look | label: Str {
@@ -10,8 +11,8 @@ pub table Look | label: Str {
   blocked      | "blocked"
 }
 
-// A request's hole, as it's drawn in one beam.
-pub data Mark { key number: Int, trade: Trade, opening: Opening, look: Look }
+// A request's hole, as it's drawn in one beam. Its position is from the reference line.
+pub data Mark { key number: Int, trade: Trade, position: Int, diameter: Int, look: Look }
 
 pub data Assembly { key name: Text, beams: List<Beam> }
 
@@ -22,38 +23,48 @@ pub fn assemblies(beams: [Beam]) -> List<Assembly> {
   by_name.map((name, members) => Assembly { name, beams: members })
 }
 
-// The length that fills a drawing's width. Beams that share it have their positions lined up.
-pub fn span_of(beams: [Beam]) -> Int {
-  beams.map(beam => max(Int(beam.spec.length), 8 * beam.spec.height)).max() else 1000
+// The positions that fill a drawing's width. Beams that share it have their runs lined up.
+pub data Span { first: Int, length: Int }
+
+pub fn span_of(beams: [Beam]) -> Span {
+  first: Int = beams.map(beam => beam.spec.start).min() else 0
+  lengths = beams.map(beam => max(beam.spec.start + beam.spec.length - first, 8 * beam.spec.height))
+  Span { first, length: lengths.max() else 1000 }
 }
 
-pub fn percent(length: Int, span: Int) -> F64 { 100.0 * F64(length) / F64(span) }
+fn Span.last(self) -> Int { @first + @length }
+
+pub fn Span.has(self, position: Int) -> Bool { @first <= position <= @last() }
+
+// How much of the drawing's width lies between two positions.
+fn Span.percent(self, from: Int, to: Int) -> F64 { 100.0 * F64(to - from) / F64(@length) }
 
 // `others` are drawn beside the beam's own holes, and `children` inside its SVG.
 pub view BeamDrawing(
   project_id: Str,
   beam: Beam,
-  span: Int,
+  span: Span,
   others: [Mark] = [],
   children: view(),
 ) {
   live height = beam.spec.height
+  live start = beam.spec.start
   live end_zone = min(beam.spec.limits.end_distance, beam.spec.length)
-  live marks = (marks_in(beam) + others).sorted_by(mark => mark.opening.position)
+  live marks = (marks_in(beam) + others).filter(mark => span.has(mark.position)).sorted_by(mark => mark.position)
 
   <div class="beam-drawing">
     <Tags project_id={project_id} marks={@marks} span={span}/>
-    <svg viewBox="0 0 {span} {@height}" role="img" aria-label="Drawing of {beam.spec.name}">
-      <rect class="timber" width={beam.spec.length} height={@height}/>
-      <rect class="end-zone" width={@end_zone} height={@height}/>
-      <rect class="end-zone" x={beam.spec.length - @end_zone} width={@end_zone} height={@height}/>
-      for joint in beam.spec.joints { <JointShape joint={joint} height={@height}/> }
+    <svg viewBox="{span.first} 0 {span.length} {@height}" role="img" aria-label="Drawing of {beam.spec.name}">
+      <rect class="timber" x={@start} width={beam.spec.length} height={@height}/>
+      <rect class="end-zone" x={@start} width={@end_zone} height={@height}/>
+      <rect class="end-zone" x={@start + beam.spec.length - @end_zone} width={@end_zone} height={@height}/>
+      for joint in beam.spec.joints { <JointShape joint={joint} beam={beam.spec}/> }
       for mark in @marks {
         <circle
           class="hole {mark.trade.name} {mark.look.name}"
-          cx={mark.opening.position}
+          cx={mark.position}
           cy={F64(@height) / 2.0}
-          r={F64(mark.opening.width) / 2.0}
+          r={F64(mark.diameter) / 2.0}
         />
       }
       children()
@@ -65,7 +76,8 @@ fn marks_in(beam: Beam) -> List<Mark> {
   beam.holes.map(hole => Mark {
     number: hole.number,
     trade: hole.trade,
-    opening: hole.opening,
+    position: beam.spec.start + hole.opening.position,
+    diameter: hole.opening.width,
     look: match hole.stage {
       :approved => :approved
       :unsettled => :unsettled
@@ -74,14 +86,14 @@ fn marks_in(beam: Beam) -> List<Mark> {
   })
 }
 
-view JointShape(joint: Joint, height: Int) {
+view JointShape(joint: Joint, beam: BeamSpec) {
   <rect
     class="joint"
-    x={F64(joint.opening.position) - F64(joint.opening.width) / 2.0}
-    y={F64(height) * 0.2}
+    x={F64(beam.start + joint.opening.position) - F64(joint.opening.width) / 2.0}
+    y={F64(beam.height) * 0.2}
     width={joint.opening.width}
-    height={F64(height) * 0.6}
-    data-tip="{joint.name}, {joint.opening.width} mm wide at {joint.opening.position} mm"
+    height={F64(beam.height) * 0.6}
+    data-tip="{joint.name}, {joint.opening.width} mm wide at {joint.opening.position} mm from the marked end"
   />
 }
 
@@ -92,16 +104,16 @@ pub view CenterLine(position: Int, height: Int) {
 
 // Each hole's number, above it. A tag's box reaches to the next hole, but is never narrower than
 // the tag, so crowded tags push each other aside and don't overlap.
-view Tags(project_id: Str, marks: [Mark], span: Int) {
+view Tags(project_id: Str, marks: [Mark], span: Span) {
   <div class="tags">
-    <span style.width="{percent(marks.first()?.opening.position else span, span)}%"></span>
+    <span style.width="{span.percent(span.first, marks.first()?.position else span.last())}%"></span>
     for index, mark in marks {
-      next: Int = marks.get(index + 1)?.opening.position else span
-      <span style.width="{percent(next - mark.opening.position, span)}%">
+      next = marks.get(index + 1)?.position else span.last()
+      <span style.width="{span.percent(mark.position, next)}%">
         <a
           class="tag {mark.trade.name} {mark.look.name}"
           href="/projects/{project_id}/requests/{mark.number}"
-          data-tip="{mark.trade.label}, Ø {mark.opening.width} at {mark.opening.position} mm, {mark.look.label}"
+          data-tip="{mark.trade.label}, Ø {mark.diameter} at {mark.position} mm, {mark.look.label}"
         >
           {mark.number}
         </a>
@@ -115,12 +127,12 @@ pub view DrawingRow(label: view(), children: view(), ...div) {
   <div class="drawing-row" ...><div class="row-label">label()</div><div>children()</div></div>
 }
 
-pub view Ruler(span: Int) {
-  live step = [100, 200, 500, 1000, 2000].first_where(it => span <= 8 * it) else 5000
+pub view Ruler(span: Span) {
+  live step = [100, 200, 500, 1000, 2000].first_where(it => span.length <= 8 * it) else 5000
 
   <div class="ruler" aria-hidden="true">
-    for tick in 0..=span / @step {
-      <span style.left="{percent(tick * @step, span)}%">{tick * @step}</span>
+    for tick in span.first.ceil_div(@step)..=span.last() / @step {
+      <span style.left="{span.percent(span.first, tick * @step)}%">{tick * @step}</span>
     }
   </div>
 }

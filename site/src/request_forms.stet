@@ -137,7 +137,7 @@ view PlanEditor(
           <LiveCheck chosen={@chosen} hole={hole} on.move={@plan.hole.position.set(value)}/>
         } else {
           <p class="muted">
-            "Tick the beams. Then click in the drawing, or type the distance from the marked end to the hole's center."
+            "Tick the beams. Then click in the drawing, or type the distance from the reference line to the hole's center."
           </p>
         }
       </div>

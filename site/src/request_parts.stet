@@ -19,7 +19,8 @@ pub fn waiting_marks(cards: [Card], beam_id: Str) -> List<Mark> {
   for card in cards {
     if card.status is not :waiting or not card.plan.beam_ids.has(beam_id) { continue }
     look: drawing.Look = if card.verdict is some(:passes(_, _)) { :waiting } else { :blocked }
-    marks.push(Mark { number: card.number, trade: card.trade, opening: card.plan.hole, look })
+    (position, diameter) = (card.plan.hole.position, card.plan.hole.width)
+    marks.push(Mark { number: card.number, trade: card.trade, position, diameter, look })
   }
 
   marks

@@ -56,7 +56,9 @@ view RunDrawing(card: Card, run: [Beam], cards: [Card]) {
           span={@span}
           others={waiting_marks(cards, beam.id)}
         >
-          <CenterLine position={card.plan.hole.position} height={beam.spec.height}/>
+          if @span.has(card.plan.hole.position) {
+            <CenterLine position={card.plan.hole.position} height={beam.spec.height}/>
+          }
         </BeamDrawing>
       </DrawingRow>
     }
