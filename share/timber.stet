@@ -31,6 +31,7 @@ pub data BeamSpec {
   limits: Limits,
   joints: List<Joint> = [],
   start: Offset = 0,  // from the reference line to the marked end
+  across: Offset? = none,  // where it lies across its ceiling
 }
 
 // How far from the marked end a run passes, which may be outside the beam.

@@ -49,6 +49,8 @@ test "the lead adds a row of beams, after correcting a mistake" {
       ("Height", "200"),
       ("How many", "2"),
       ("Start", "700"),
+      ("Across", "100"),
+      ("Step", "625"),
       ("Largest diameter", "200"),
       ("Distance from the ends", "400"),
       ("Spacing", "250"),
@@ -63,7 +65,8 @@ test "the lead adds a row of beams, after correcting a mistake" {
     tab.click("Add to project")
 
     tab.click("R2")
-    expect tab.texts(css(".stats dd")) == ["5000 × 200", "700 mm", "60 mm", "400 mm", "250 mm"]
+    expect tab.texts(css(".stats dd"))
+      == ["5000 × 200", "700 mm", "725 mm", "60 mm", "400 mm", "250 mm"]
     expect tab.texts(css("tbody td")) == ["Bolt", "4850", "18", "141", ""]
   })
 }

@@ -3,7 +3,7 @@ import calls { Edit, Seen }
 import server/backend { Staff, Tx, User }
 import ../share/problems
 import ../share/series
-import ../share/timber { Beam, BeamSpec, Label, longest_beam }
+import ../share/timber { Beam, BeamSpec, Label, Offset, longest_beam }
 import ./beam_names
 import ./state { Request, State, Viewer }
 
@@ -17,7 +17,8 @@ export query one(user: User, db: State, project_id: Text, id: Text) -> Beam {
   db.beam(db.viewer(user, project_id), id)
 }
 
-// Adds `count` identical beams, whose names count on from the one that's given.
+// Adds `count` beams, whose names count on from the one that's given. They're alike, except that
+// each lies `step` further across.
 export mutation add(
   _: Staff,
   edit db: State,
@@ -25,12 +26,14 @@ export mutation add(
   project_id: Text,
   beam: BeamSpec,
   count: series.Count,
+  step: Offset? = none,
 ) {
   lead = db.actor(tx, project_id)
   tidied = tidy(beam)
-  for text in series.names(tidied.name, count) {
+  for index, text in series.names(tidied.name, count) {
     name = Label.of(text) else fail calls.invalid("“{text}” is too long a name.", field: "name")
-    (id, added) = (tx.new_id(), BeamSpec { ..copy tidied, name })
+    across = across_in_row(tidied, index, step)
+    (id, added) = (tx.new_id(), BeamSpec { ..copy tidied, name, across })
     check_shape(added)
     check_name_is_free(db, lead, id, name)
     db.add_beam(lead, id, added)
@@ -59,6 +62,16 @@ export mutation remove(_: Staff, edit db: State, edit tx: Tx, project_id: Text, 
   }
 
   db.remove_beam(lead, seen.value.id)
+}
+
+fn across_in_row(first: BeamSpec, index: Int, step: Offset?) -> Offset? {
+  distance = step else return first.across
+  from = first.across
+    else fail calls.invalid("A step needs an across for the first beam.", field: "across")
+  Offset.of(from + index * distance) else fail calls.invalid(
+    "The last beam would lie more than {longest_beam} mm across.",
+    field: "step",
+  )
 }
 
 fn save(edit db: State, lead: Viewer, id: Str, beam: BeamSpec) {

@@ -21,6 +21,22 @@ test "a row of beams is numbered, and listed in the order that people count" {
   })
 }
 
+test "each beam of a row lies one step further across" {
+  play(() => {
+    shop = open_workshop()
+    first = BeamSpec { ..joist("C1"), across: 28_750 }
+    expect shop.lead.send(Server.beams.add(shop.id, joist("C1"), 3, step: 625)) fails e
+      and e.message == "A step needs an across for the first beam."
+    expect shop.lead.send(Server.beams.add(shop.id, first, 3, step: 626)) fails e
+      and e.message == "The last beam would lie more than 30000 mm across."
+
+    shop.lead.send(Server.beams.add(shop.id, first, 3, step: 625))
+    shop.lead.send(Server.beams.add(shop.id, BeamSpec { ..joist("D1"), across: 0 }, 2))
+    expect shop.paul.send(Server.beams.list(shop.id)).map(beam => beam.spec.across)
+      == [none, none, none, 28_750, 29_375, 30_000, 0, 0]
+  })
+}
+
 test "if one name in a row is taken, none of the row is added" {
   play(() => {
     shop = open_workshop()

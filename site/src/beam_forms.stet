@@ -4,21 +4,21 @@ import editing { Draft }
 import icons { Icon }
 import router
 import ../../share/series
-import ../../share/timber { Beam, BeamSpec, Joint }
+import ../../share/timber { Beam, BeamSpec, Joint, Offset }
 import ../../src/beams
 import ../../src/projects
 import ./drawing { BeamDrawing, Ruler }
 import ./layout { Field, MeasureField, Shell }
 import ./project_bar { ProjectBar }
 
-// The count is in the draft so that it's kept with the rest.
-data NewBeams { beam: BeamSpec, count: series.Count = 1 }
+// The count and the step are in the draft so that they're kept with the rest.
+data NewBeams { beam: BeamSpec, count: series.Count = 1, step: Offset? = none }
 
 view NewBeamsScreen(project_id: Text) at "/projects/{project_id}/beams/new" in Shell {
   live project = await Server.projects.one(project_id)
   var draft = Draft<NewBeams>.blank()
 
-  fn add(typed: NewBeams) { await Server.beams.add(project_id, typed.beam, typed.count) }
+  fn add(typed: NewBeams) { await Server.beams.add(project_id, typed.beam, typed.count, step: typed.step) }
 
   <ProjectBar project={@project}/>
   <h1>"Add beams"</h1>
@@ -40,6 +40,12 @@ view NewBeamsScreen(project_id: Text) at "/projects/{project_id}/beams/new" in S
           <small>"D1 and 6 make D1 to D6."</small>
         </label>
       </div>
+      <MeasureField
+        label="Step"
+        hint="Optional. Each beam lies this much further across."
+        is_optional={true}
+        value={edit @draft.step}
+      />
     </BeamFields>
     <drafts.Autosave name="beam"/>
     <footer>
@@ -109,7 +115,6 @@ view BeamFields(
     />
     <MeasureField label="Length" value={edit @beam.length}/>
     <MeasureField label="Height" value={edit @beam.height}/>
-    children()
   </div>
   if not holes.is_empty() {
     <p class="muted">
@@ -123,6 +128,13 @@ view BeamFields(
       hint="From the reference line to the marked end."
       value={edit @beam.start}
     />
+    <MeasureField
+      label="Across"
+      hint="Optional. Where it lies across its ceiling, which a fall needs."
+      is_optional={true}
+      value={edit @beam.across}
+    />
+    children()
   </div>
   <h2>"Limits for holes"</h2>
   <div class="fields">

@@ -35,6 +35,7 @@ view BeamScreen(project_id: Text, id: Text) at "/projects/{project_id}/beams/{id
   <dl class="stats">
     <div><dt>"Length × height"</dt><dd>"{@beam.spec.length} × {@beam.spec.height}"</dd></div>
     <div><dt>"Start"</dt><dd>"{@beam.spec.start} mm"</dd></div>
+    <div><dt>"Across"</dt><dd>{if_given(@beam.spec.across)}</dd></div>
     <div><dt>"Largest diameter"</dt><dd>"{@limits.max_diameter} mm"</dd></div>
     <div><dt>"Distance from the ends"</dt><dd>"{@limits.end_distance} mm"</dd></div>
     <div><dt>"Spacing"</dt><dd>"{@limits.spacing} mm"</dd></div>
@@ -55,6 +56,8 @@ view BeamScreen(project_id: Text, id: Text) at "/projects/{project_id}/beams/{id
   <Legend/>
   <OpeningsTable beam={@beam}/>
 }
+
+fn if_given(measure: Int?) -> Text { measure.map(it => "{it} mm") else "Not given" }
 
 view RemoveButton(project_id: Text, beam: Beam) {
   live decision = calls.deciding_on(beam)
