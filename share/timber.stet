@@ -19,8 +19,14 @@ pub data Opening { position: Millimeters, width: Millimeters }
 // isn't bound by their limits.
 pub data Joint { key id: Int, name: Label, opening: Opening }
 
-// `end_distance` and `spacing` are the least timber that has to be left beside a hole's edge.
-pub data Limits { max_diameter: Millimeters, end_distance: Millimeters, spacing: Millimeters }
+// `end_distance` and `spacing` are the least timber that has to be left beside a hole's edge, and
+// `edge_distance` is the least above and below it.
+pub data Limits {
+  max_diameter: Millimeters,
+  end_distance: Millimeters,
+  spacing: Millimeters,
+  edge_distance: Millimeters? = none,
+}
 
 // What the lead says about a beam. Its `assembly` is the ceiling, wall or roof that it belongs to.
 pub data BeamSpec {
@@ -43,6 +49,10 @@ pub fn BeamSpec.hole_for(self, run: Opening) -> Opening? {
   if position > @length { return none }
   Opening { position, width: run.width }
 }
+
+// How far below a beam's top edge a hole's center is. That's unknown if its run has a fall, and one
+// of the run's beams has no across.
+pub type Level = mid_height | at(Int) | unknown
 
 // Why a hole holds its place.
 pub table Stage | label: Str {
