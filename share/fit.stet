@@ -1,5 +1,6 @@
 // Whether a hole passes. An odd diameter puts a hole's edges on half millimeters, so every
 // comparison is doubled, and nothing is rounded.
+import ./depths { Depth }
 import ./timber { Beam, BeamSpec, Millimeters, Opening }
 
 // Whether there's at least `spacing` of timber between two openings.
@@ -25,7 +26,12 @@ pub fn passes_through(beam: Beam, run: Opening) -> Bool {
   beam.spec.hole_for(run) is some(hole) and passes_in(beam, hole)
 }
 
-pub fn passes(beams: [Beam], run: Opening) -> Bool { beams.all(beam => passes_through(beam, run)) }
+// Spacing is measured along the beams alone, so a run's position and its depth are checked apart.
+pub fn passes_along(beams: [Beam], run: Opening) -> Bool { beams.all(beam => passes_through(beam, run)) }
+
+pub fn passes(beams: [Beam], run: Opening, depth: Depth?) -> Bool {
+  passes_along(beams, run) and depths.passes(beams, run.width, depth)
+}
 
 // ## The harm that these checks prevent
 

@@ -1,4 +1,5 @@
 // What a request asks for, and the steps that it goes through.
+import ./depths { Depth }
 import ./timber { Beam, Opening }
 
 pub type Purpose = Text
@@ -7,8 +8,8 @@ pub type Purpose = Text
 pub type BeamIds = List<Text> where 1 <= it.size <= 100, "Choose from 1 to 100 beams."
 
 // A straight run of pipe or cable, which needs a hole in each of its beams. The position of `hole`
-// is measured from the reference line.
-pub data Plan { purpose: Purpose, hole: Opening, beam_ids: BeamIds }
+// is measured from the reference line. With no depth, the holes are at mid-height.
+pub data Plan { purpose: Purpose, hole: Opening, beam_ids: BeamIds, depth: Depth? = none }
 
 pub fn Plan.beams_among(self, beams: [Beam]) -> List<Beam> {
   beams.filter(beam => @beam_ids.has(beam.id))

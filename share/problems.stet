@@ -1,6 +1,7 @@
 // Says in words why a hole doesn't pass.
+import ./depths { Course, Depth }
 import ./fit
-import ./timber { Beam, Hole, Opening }
+import ./timber { Beam, BeamSpec, Hole, Level, Millimeters, Opening }
 
 // The timber between two openings, rounded down. It's negative if they overlap.
 pub fn gap(a: Opening, b: Opening) -> Int {
@@ -15,10 +16,15 @@ pub fn gap_to_end(beam: Beam, opening: Opening) -> Int {
 }
 
 // A sentence for each problem, after the names of the beams that have it.
-pub fn explain(beams: [Beam], run: Opening) -> List<Text> {
+pub fn explain(beams: [Beam], run: Opening, depth: Depth?) -> List<Text> {
+  course = depths.course_through(beams, depth)
   var beam_names = Map<Text, List<Text>>()
   for beam in beams {
     if problem_through(beam, run) is some(problem) {
+      beam_names.get_or_insert(problem, []).push(beam.spec.name)
+    }
+
+    if depth_problem(beam.spec, run.width, course) is some(problem) {
       beam_names.get_or_insert(problem, []).push(beam.spec.name)
     }
   }
@@ -57,6 +63,35 @@ pub fn problem_in(beam: Beam, hole: Opening) -> Text? {
 
   joint = try beam.spec.joints.first_where(it => gap(hole, it.opening) < limits.spacing)
   too_near("the joint “{joint.name}”", gap(hole, joint.opening), limits.spacing)
+}
+
+fn depth_problem(beam: BeamSpec, width: Millimeters, course: Course) -> Text? {
+  lacks_edge = course.depth is not none and beam.limits.edge_distance is none
+  lacks_across = course.depth?.fall is not none and beam.across is none
+  match (lacks_edge, lacks_across) {
+    (true, true) => "an edge distance and an across are missing, and a fall needs both."
+    (true, false) => "an edge distance is missing, and a depth needs one."
+    (false, true) => "an across is missing, and a fall needs one."
+    (false, false) => edge_problem(beam, width, course.level_in(beam))
+  }
+}
+
+pub fn edge_problem(beam: BeamSpec, width: Millimeters, level: Level) -> Text? {
+  claim if beam.limits.edge_distance is not none and level is not :unknown {
+    (result is none) == depths.keeps_edges(beam, width, level)
+  }
+
+  edge = try beam.limits.edge_distance
+  doubled_depth: Int = match level {
+    :mid_height => beam.height
+    :at(depth) => 2 * depth
+    :unknown => return none
+  }
+
+  above = (doubled_depth - width).floor_div(2)
+  below = (2 * beam.height - doubled_depth - width).floor_div(2)
+  if above < edge { return too_near("the top edge", above, edge) }
+  if below < edge { too_near("the bottom edge", below, edge) } else { none }
 }
 
 pub fn name_of(hole: Hole) -> Text {

@@ -11,11 +11,11 @@ spec fn covers(stretches: [Stretch], position: Int) -> Bool {
 
 // The position nearest to the wanted one that passes in all of the beams.
 pub fn nearest(beams: [Beam], wanted: Opening) -> Millimeters? {
-  claim if result is some(position) { fit.passes(beams, Opening { position, width: wanted.width }) }
+  claim if result is some(position) { fit.passes_along(beams, Opening { position, width: wanted.width }) }
 
   // If any position passes, one is offered. None is nearer, and a tie goes to the lower.
   claim every position: Millimeters {
-    if fit.passes(beams, Opening { position, width: wanted.width }) {
+    if fit.passes_along(beams, Opening { position, width: wanted.width }) {
       result is some(offered) and not is_nearer(position, offered, wanted.position)
     }
   }
@@ -48,7 +48,7 @@ fn nearest_among(stretches: [Stretch], wanted: Millimeters) -> Millimeters? {
 // Everywhere that a hole of this diameter passes in all of the beams.
 pub fn free_stretches(beams: [Beam], width: Millimeters) -> List<Stretch> {
   claim every position: Millimeters {
-    covers(result, position) == fit.passes(beams, Opening { position, width })
+    covers(result, position) == fit.passes_along(beams, Opening { position, width })
   }
 
   var free: List<Stretch> = [Stretch { first: 1, last: longest_beam }]

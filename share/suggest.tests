@@ -58,7 +58,7 @@ test "the offer is the one that trying every millimeter finds" (
 
   var passing = List<Int>()
   for position in 1..=120 {
-    if fit.passes(beams, opening(position, width)) { passing.push(position) }
+    if fit.passes_along(beams, opening(position, width)) { passing.push(position) }
   }
 
   expect nearest(beams, opening(wanted, width)) == passing.min_by(it => ((it - wanted).abs(), it))

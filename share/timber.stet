@@ -54,6 +54,14 @@ pub fn BeamSpec.hole_for(self, run: Opening) -> Opening? {
 // of the run's beams has no across.
 pub type Level = mid_height | at(Int) | unknown
 
+pub fn Level.text(self) -> Text {
+  match self {
+    :mid_height => "mid-height"
+    :at(depth) => "{depth}"
+    :unknown => "unknown"
+  }
+}
+
 // Why a hole holds its place.
 pub table Stage | label: Str {
   approved      | "approved"
@@ -62,7 +70,7 @@ pub table Stage | label: Str {
 }
 
 // A hole that holds a place. `number` is its request's.
-pub data Hole { key number: Int, trade: Trade, opening: Opening, stage: Stage }
+pub data Hole { key number: Int, trade: Trade, opening: Opening, level: Level, stage: Stage }
 
 // A beam with all that a new hole has to be checked against.
 pub data Beam { key id: Text, spec: BeamSpec, holes: List<Hole> = [] }

@@ -115,30 +115,35 @@ fn State.unsorted_beams(self, viewer: Viewer) -> List<Beam> {
   claim @are_its_beams(viewer.project_id, result)
 
   requests = @requests_of(viewer)
+    .filter(((_, request)) => request.status.holds_place())
+    .map(
+      ((number, request)) => (number, request, course_of(@beams, viewer.project_id, request.plan))
+    )
   @beam_specs(viewer).map(((id, spec)) => Beam { id, spec, holes: holes_in(id, spec, requests) })
 }
 
-fn holes_in(beam_id: Str, beam: BeamSpec, requests: [(Int, Request)]) -> List<Hole> {
+fn holes_in(beam_id: Str, beam: BeamSpec, requests: [(Int, Request, Course)]) -> List<Hole> {
   claim every hole in result {
-    any (number, request) in requests {
-      request.has_hole_in(beam_id) and shows(hole, number, request, beam)
+    any (number, request, course) in requests {
+      request.has_hole_in(beam_id) and shows(hole, number, request, beam, course)
     }
   }
 
-  claim every (number, request) in requests {
+  claim every (number, request, course) in requests {
     if request.has_hole_in(beam_id) {
-      any hole in result { shows(hole, number, request, beam) }
+      any hole in result { shows(hole, number, request, beam, course) }
     }
   }
 
   var holes = List<Hole>()
-  for (number, request) in requests {
+  for (number, request, course) in requests {
     if not request.has_hole_in(beam_id) { continue }
     holes.push(Hole {
       number,
       trade: request.trade,
       opening: beam.hole_for(request.plan.hole)
         else panic("a hole that holds a place is in its beam"),
+      level: course.level_in(beam),
       stage: match request.status {
         :approved => :approved
         :unsettled => :unsettled
@@ -181,7 +186,8 @@ pub fn State.would_pass(self, viewer: Viewer, number: Int, plan: Plan) -> Bool {
   @has_room(viewer.project_id, number, plan)
 }
 
-pub fn State.would_suit(self, viewer: Viewer, beam_id: Str, beam: BeamSpec) -> Bool {
+// Whether the beam, which has just been saved, suits the holes that hold a place in it.
+pub fn State.suits(self, viewer: Viewer, beam_id: Str, beam: BeamSpec) -> Bool {
   @suits_its_holes(viewer.project_id, beam_id, beam)
 }
 

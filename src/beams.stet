@@ -86,16 +86,24 @@ fn save(edit db: State, lead: Viewer, id: Str, beam: BeamSpec) {
   before = copy db
   db.put_beam(lead, id, beam)
   if db.moved_since(before, lead, id) is some(number) {
-    fail calls.invalid(why_hole_is_fixed(number, db.request(lead, number)))
+    fail calls.invalid(why_hole_is_fixed(beam, number, db.request(lead, number)))
   }
 
-  if not db.would_suit(lead, id, beam) {
+  if not db.suits(lead, id, beam) {
     fail calls.invalid(why_not(Beam { ..before.beam(lead, id), spec: beam }))
   }
 }
 
-fn why_hole_is_fixed(number: Int, request: Request) -> Text {
+fn why_hole_is_fixed(edited: BeamSpec, number: Int, request: Request) -> Text {
   named = "request #{number} ({request.status.label.lower_ascii()})"
+  if request.plan.depth is not none and edited.limits.edge_distance is none {
+    return "{edited.name} needs an edge distance, for the depth of {named}."
+  }
+
+  if request.plan.depth?.fall is not none and edited.across is none {
+    return "{edited.name} needs an across, for the fall of {named}."
+  }
+
   "That would move a hole of {named}. A hole stays where it was approved while it's cut or can be marked as cut."
 }
 
@@ -107,7 +115,9 @@ fn why_name_is_fixed(beam: Beam) -> Text {
 // Explains the first hole that would stop passing in a changed beam.
 fn why_not(beam: Beam) -> Text {
   for hole in beam.holes {
-    if problems.problem_in(beam.without_hole(hole.number), hole.opening) is some(problem) {
+    found = problems.problem_in(beam.without_hole(hole.number), hole.opening)
+      else problems.edge_problem(beam.spec, hole.opening.width, hole.level)
+    if found is some(problem) {
       aside = if hole.stage is :unsettled { " ({hole.stage.label})" } else { "" }
       return "Hole #{hole.number}{aside} would no longer pass. {beam.spec.name}: {problem}"
     }

@@ -141,8 +141,8 @@ fn card_for(
 }
 
 fn judge(number: Int, plan: Plan, beams: [Beam], unplaced: Unplaced) -> Verdict {
-  if not fit.passes(beams, plan.hole) {
-    return :blocked(problems.explain(beams, plan.hole), suggest.nearest(beams, plan.hole))
+  if not fit.passes(beams, plan.hole, plan.depth) {
+    return :blocked(problems.explain(beams, plan.hole, plan.depth), suggest.nearest(beams, plan.hole))
   }
 
   :passes(

@@ -4,17 +4,26 @@ part of state
 
 // Whether a request's hole passes in all of its beams, beside every other request's.
 fn State.has_room(self, project_id: Str, number: Int, plan: Plan) -> Bool {
-  claim result == every beam_id in plan.beam_ids {
-    @beams.row((project_id, beam_id)) is some(beam)
-      and fits(@requests, project_id, number, plan.hole, beam_id, beam.spec)
-  }
+  claim result
+    == (keeps_edges(@beams, project_id, plan) and every beam_id in plan.beam_ids {
+      @beams.row((project_id, beam_id)) is some(beam)
+        and fits(@requests, project_id, number, plan.hole, beam_id, beam.spec)
+    })
 
   for beam_id in plan.beam_ids {
     beam = @beams.get((project_id, beam_id)) else return false
     if not @has_room_in(project_id, number, plan.hole, beam_id, beam.spec) { return false }
   }
 
-  true
+  keeps_edges(@beams, project_id, plan)
+}
+
+// Whether each of a plan's holes leaves its beam's edge distance above and below it.
+fn keeps_edges(beams: Beams, project_id: Str, plan: Plan) -> Bool {
+  course = course_of(beams, project_id, plan)
+  plan.beam_ids.all(id => {
+    beams.get((project_id, id)) is some(beam) and course.passes_in(beam.spec, plan.hole.width)
+  })
 }
 
 fn State.has_beams(self, project_id: Str, plan: Plan) -> Bool {
@@ -27,11 +36,13 @@ fn State.has_beams(self, project_id: Str, plan: Plan) -> Bool {
   true
 }
 
-// Whether all of a beam's holes would pass if it had these measures.
+// Whether all of a beam's holes pass, once it's been saved with these measures. Its across bears on
+// the depths in the rest of each run, so those are checked too.
 fn State.suits_its_holes(self, project_id: Str, beam_id: Str, beam: BeamSpec) -> Bool {
   claim result == every number: Int {
     if @requests.row((project_id, number)) is some(request) and request.has_hole_in(beam_id) {
       fits(@requests, project_id, number, request.plan.hole, beam_id, beam)
+        and keeps_edges(@beams, project_id, request.plan)
     }
   }
 
@@ -39,6 +50,7 @@ fn State.suits_its_holes(self, project_id: Str, beam_id: Str, beam: BeamSpec) ->
     request = row.value()
     if not request.has_hole_in(beam_id) { continue }
     if not @has_room_in(project_id, row.key().1, request.plan.hole, beam_id, beam) { return false }
+    if not keeps_edges(@beams, project_id, request.plan) { return false }
   }
 
   true

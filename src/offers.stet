@@ -26,20 +26,29 @@ spec fn State.is_as_saved(self, project_id: Str, beam: Beam) -> Bool {
     and (every hole in beam.holes {
       @requests.row((project_id, hole.number)) is some(request)
         and request.has_hole_in(beam.id)
-        and shows(hole, hole.number, request, beam.spec)
+        and shows(
+          hole,
+          hole.number,
+          request,
+          beam.spec,
+          course_of(@beams, project_id, request.plan),
+        )
     })
     and every number: Int {
       if @requests.row((project_id, number)) is some(request) and request.has_hole_in(beam.id) {
-        any hole in beam.holes { shows(hole, number, request, beam.spec) }
+        any hole in beam.holes {
+          shows(hole, number, request, beam.spec, course_of(@beams, project_id, request.plan))
+        }
       }
     }
 }
 
-spec fn shows(hole: Hole, number: Int, request: Request, beam: BeamSpec) -> Bool {
+spec fn shows(hole: Hole, number: Int, request: Request, beam: BeamSpec, course: Course) -> Bool {
   hole.number == number
     and hole.trade == request.trade
     and hole.opening.position == request.plan.hole.position - beam.start
     and hole.opening.width == request.plan.hole.width
+    and hole.level == course.level_in(beam)
     and (hole.stage is :approved) == (request.status is :approved)
     and (hole.stage is :cut) == request.status.is_cut()
 }
@@ -111,7 +120,7 @@ pub proof fn both_checks_agree(
   claim every position: Millimeters {
     if db.has_beams(project_id, plan)
         and db.saved_request(project_id, number)?.status.holds_place() != true {
-      fit.passes(plan.beams_among(all_beams), Opening { position, width: plan.hole.width })
+      fit.passes_along(plan.beams_among(all_beams), Opening { position, width: plan.hole.width })
         == db.would_pass_at(project_id, number, plan, position)
     }
   }

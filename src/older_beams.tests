@@ -4,13 +4,15 @@
 // in B2, and is approved, and #3 is Ø 20 at 1050 in B1, and is waiting.
 import test_tabs { css }
 import server/scenarios
+import ../share/depths { Depth, falling }
+import ../share/fit { opening }
 import ./board { findings }
 import ./crew
 import ./main { play_with_files }
 import ./old_data { with_new_password }
 import ./people { invited }
 import ./projects
-import ./workshop { Workshop, cutting_list }
+import ./workshop { Workshop, ask, beam_named, change_beam, cutting_list }
 
 with scenarios, test_tabs
 
@@ -40,6 +42,32 @@ test "every card and the cutting list have the figures that they had" {
       "B1: leaves 10 mm to cut plumbing hole #1, and needs 100 mm.",
       "The nearest position that passes is 1140 mm.",
     ]
-    expect cutting_list(shop) == ["B2 | Ceiling | Plumbing | #2 | 3000 | Ø 20"]
+    expect cutting_list(shop) == ["B2 | Ceiling | Plumbing | #2 | 3000 | mid-height | Ø 20"]
+  })
+}
+
+test "older beams take a depth once they have an edge distance, and a fall once they have an across" {
+  play_on_older_beams(shop => {
+    older = beam_named(shop, "B2").spec
+    expect (older.start, older.across, older.limits.edge_distance) is (0, none, none)
+    (hole, both) = (opening(2000, 20), ["B1", "B2"])
+    expect ask(shop, shop.paul, hole, both, depth: Depth { upstream: 110 }) fails e
+      and e.message.contains("B1, B2: an edge distance is missing, and a depth needs one.")
+    for name in both {
+      expect change_beam(shop, name, beam => { beam.limits.edge_distance = 91 }) fails e
+        and e.message.starts_with("Hole #1 would no longer pass.")
+      change_beam(shop, name, beam => { beam.limits.edge_distance = 90 })
+    }
+
+    expect ask(shop, shop.paul, hole, both, depth: Depth { upstream: 110 }) == 4
+    for index, name in both {
+      expect ask(shop, shop.paul, hole, both, depth: falling(110, 10)) fails e
+        and e.message.contains("B2: an across is missing, and a fall needs one.")
+      change_beam(shop, name, beam => { beam.across = 625 * index })
+      expect change_beam(shop, name, beam => { beam.start = 100 }) fails e
+        and e.message.starts_with("That would move a hole of request #1 (cut).")
+    }
+
+    expect ask(shop, shop.paul, hole, both, depth: falling(110, 10)) == 5
   })
 }

@@ -1,12 +1,18 @@
 // Where a request's holes lie in the saved beams, and whether an edit of a beam moves them.
 part of state
 
+fn course_of(beams: Beams, project_id: Str, plan: Plan) -> Course {
+  fall = plan.depth?.fall else return Course { depth: plan.depth, head: none }
+  acrosses = plan.beam_ids.map(id => beams.get((project_id, id))?.spec.across)
+  Course { depth: plan.depth, head: depths.head_of(acrosses, fall.toward) }
+}
+
 // Whether this request goes through the beam, and is cut or can still be marked as cut.
 fn Request.is_fixed_in(self, beam_id: Str) -> Bool {
   was_approved(@status) and @plan.beam_ids.has(beam_id)
 }
 
-// The first request that's fixed in this beam, and whose holes lie elsewhere in the `edited` beams.
+// The first request that's fixed in this beam, and whose holes don't stay in the `edited` beams.
 fn State.first_moved(self, edited: Beams, project_id: Str, beam_id: Str) -> Int? {
   claim (result is none) == every number: Int {
     if @requests.row((project_id, number)) is some(request) and request.is_fixed_in(beam_id) {
@@ -24,11 +30,16 @@ fn State.first_moved(self, edited: Beams, project_id: Str, beam_id: Str) -> Int?
   none
 }
 
-// Whether each of a plan's holes is at the same place in its beam, before and after.
+// Whether each of a plan's holes has the same center and depth in its beam, before and after, and
+// keeps the edge distance that a depth needs. A fall that loses an across leaves its depths
+// unknown.
 fn stays(before: Beams, after: Beams, project_id: Str, plan: Plan) -> Bool {
+  (earlier, later) = (course_of(before, project_id, plan), course_of(after, project_id, plan))
   plan.beam_ids.all(id => {
     was = before.get((project_id, id)) else return true
     now = after.get((project_id, id)) else return false
     now.spec.center_of(plan.hole) == was.spec.center_of(plan.hole)
+      and later.level_in(now.spec) == earlier.level_in(was.spec)
+      and (plan.depth is none or now.spec.limits.edge_distance is not none)
   })
 }

@@ -301,6 +301,7 @@ fn compare_beams(client: TestClient, site: Site) {
         number: index + 1,
         trade: wish.trade,
         opening: wish.plan.hole,
+        level: :mid_height,
         stage: if wish.stage is :cut {
           :cut
         } else if wish.is_withdrawn {

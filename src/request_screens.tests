@@ -66,13 +66,13 @@ test "the cutting list has the approved holes that aren't cut, along each beam" 
     expect tab.has_text(css("hgroup"), "3 holes to cut")
     expect tab.texts(css("tbody td"))
         .filter(text => text != "")
-        .chunks(6)
+        .chunks(7)
         .list()
         .map(row => row.join(" | "))
       == [
-        "B1 | Ceiling | Plumbing | #1 | 1000 | Ø 60",
-        "B2 | Ceiling | Electrical | #7 | 500 | Ø 30",
-        "B2 | Ceiling | Plumbing | #1 | 1000 | Ø 60",
+        "B1 | Ceiling | Plumbing | #1 | 1000 | mid-height | Ø 60",
+        "B2 | Ceiling | Electrical | #7 | 500 | mid-height | Ø 30",
+        "B2 | Ceiling | Plumbing | #1 | 1000 | mid-height | Ø 60",
       ]
   })
 }

@@ -181,7 +181,7 @@ fn why_not(db: State, viewer: Viewer, plan: Plan) -> Text {
     none => "No position passes at this diameter."
   }
 
-  "That hole doesn't pass. {problems.explain(beams, plan.hole).join(" ")} {offer}"
+  "That hole doesn't pass. {problems.explain(beams, plan.hole, plan.depth).join(" ")} {offer}"
 }
 
 // ## What the claims share

@@ -1,5 +1,6 @@
 // These tests break each rule on purpose. The mutations never do, so nothing else would notice if a
 // rule were weakened or removed. The rules overlap, so each test names the one that has to refuse.
+import ../share/depths { falling, joist_across }
 import ../share/fit { joist, opening }
 
 // Paul has three requests through B1 and B2. Number 1 is waiting at 1000, 2 is approved at 2000,
@@ -116,6 +117,37 @@ test "once approved, a hole never moves in its beam" {
   for status in Status.all {
     expect broken_rule(sample_in_b3(status), "lead", db => db.beams.put(("barn", "B3"), shifted))
       == if status is :waiting | :declined | :withdrawn { none } else { rule }
+  }
+}
+
+// B1 and B2 lie 1000 apart, with an edge distance of 60. Number 1 falls from 90 to 100 in them.
+fn sample_with_drain(status: Status) -> State {
+  var sample = sample_with(status)
+  sample.beams.put(("barn", "B1"), SavedBeam { spec: joist_across("B1", 0).spec })
+  sample.beams.put(("barn", "B2"), SavedBeam { spec: joist_across("B2", 1000).spec })
+  change(edit sample, 1, it => { it.plan.depth = falling(90, 10) })
+  sample
+}
+
+fn broken_by_editing(before: State, id: Str, make_edit: fn(edit BeamSpec)) -> Text? {
+  broken_rule(before, "lead", db => {
+    expect db.beams.update(("barn", id), beam => make_edit(edit beam.spec))
+  })
+}
+
+test "nor does its depth change in any beam of its run, and it keeps the measures that it needs" {
+  id = each("B1", "B2")
+  for status in Status.all {
+    before = sample_with_drain(status)
+    rule = if status is :waiting | :declined | :withdrawn {
+      none
+    } else {
+      some("once approved, a hole never moves in its beam")
+    }
+
+    expect broken_by_editing(before, id, beam => { beam.across = 500 }) == rule
+    expect broken_by_editing(before, id, beam => { beam.across = none }) == rule
+    expect broken_by_editing(before, id, beam => { beam.limits.edge_distance = none }) == rule
   }
 }
 
@@ -329,4 +361,17 @@ test "a beam isn't changed or removed from under its holes" {
   beam.spec.limits.spacing = 941
   expect broken_by("lead", db => db.beams.put(("barn", "B1"), beam)) == rule
   expect broken_by("lead", db => db.beams.remove(("barn", each("B1", "B3")))) == rule
+}
+
+test "neither an approval nor an edit leaves a hole less than its beam's edge distance" {
+  var waiting = sample_with_drain(:waiting)
+  expect broken_rule(waiting, "lead", db => record(edit db, 1, "lead", :approve, :approved)) is none
+  change(edit waiting, 1, it => { it.plan.depth = falling(each(89, 141), 10) })
+  expect broken_rule(waiting, "lead", db => record(edit db, 1, "lead", :approve, :approved))
+    == "a hole that holds a place passes in all of its beams"
+
+  approved = sample_with_drain(:approved)
+  expect broken_by_editing(approved, "B2", beam => { beam.height = 190 }) is none
+  expect broken_by_editing(approved, "B2", beam => { beam.height = 189 })
+    == "a beam isn't changed or removed from under its holes"
 }

@@ -15,7 +15,8 @@ spec fn State.is_sound_at(self, project_id: Str, number: Int, beam_id: Str) -> B
   if @requests.row((project_id, number)) is some(request) and request.plan.beam_ids.has(beam_id) {
     @beams.row((project_id, beam_id)) is some(beam)
       and (not request.status.holds_place()
-        or fits(@requests, project_id, number, request.plan.hole, beam_id, beam.spec))
+        or (fits(@requests, project_id, number, request.plan.hole, beam_id, beam.spec)
+          and keeps_edges(@beams, project_id, request.plan)))
   }
 }
 

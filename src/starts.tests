@@ -20,10 +20,10 @@ test "a run's center in each beam is its position less the beam's start" {
     _ = ask(shop, shop.elke, opening(2000, 20), all_four)
     shop.lead.send(Server.requests.approve(seen(shop, 1)))
     expect cutting_list(shop) == [
-      "B1 | Ceiling | Electrical | #1 | 2000 | Ø 20",
-      "B2 | Ceiling | Electrical | #1 | 2000 | Ø 20",
-      "B3 | Ceiling | Electrical | #1 | 2000 | Ø 20",
-      "B4 | Ceiling | Electrical | #1 | 800 | Ø 20",
+      "B1 | Ceiling | Electrical | #1 | 2000 | mid-height | Ø 20",
+      "B2 | Ceiling | Electrical | #1 | 2000 | mid-height | Ø 20",
+      "B3 | Ceiling | Electrical | #1 | 2000 | mid-height | Ø 20",
+      "B4 | Ceiling | Electrical | #1 | 800 | mid-height | Ø 20",
     ]
     expect ask(shop, shop.paul, opening(2050, 20), ["B4"]) fails e
       and e.message

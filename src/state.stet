@@ -14,6 +14,7 @@ import server/backend { User }
 import server/members
 import server/saved_state
 import server/store
+import ../share/depths { Course }
 import ../share/fit
 import ../share/lifecycle { Plan, Status, Step }
 import ../share/timber { Beam, BeamSpec, Hole, Millimeters, Opening }

@@ -2,6 +2,7 @@
 import calls { Edit, Seen }
 import test_tabs { css }
 import server/scenarios { TestClient }
+import ../share/depths { Depth, falling }
 import ../share/fit { joist, opening }
 import ../share/lifecycle { Plan }
 import ../share/series
@@ -20,12 +21,12 @@ pub data Workshop { id: Text, lead: TestClient, paul: TestClient, elke: TestClie
 // The project has the joists B1, B2 and B3.
 pub fn open_workshop() -> Workshop { workshop_with(joist("B1"), 3) }
 
-fn workshop_with(first_beam: BeamSpec, count: series.Count) -> Workshop {
+fn workshop_with(first_beam: BeamSpec, count: series.Count, step: timber.Offset? = none) -> Workshop {
   (lead, (paul, paul_id), (elke, elke_id)) = (signed_in("lead"), invited("paul"), invited("elke"))
   id = lead.send(Server.projects.add("Barn"))
   lead.send(Server.crew.add(id, paul_id, :plumbing))
   lead.send(Server.crew.add(id, elke_id, :electrical))
-  lead.send(Server.beams.add(id, first_beam, count))
+  lead.send(Server.beams.add(id, first_beam, count, step: step))
   Workshop { id, lead, paul, elke, paul_id }
 }
 
@@ -41,13 +42,13 @@ pub fn change_beam(shop: Workshop, name: Str, make_edit: fn(edit BeamSpec)) {
   _ = shop.lead.send(Server.beams.update(shop.id, beam.id, Edit.of(beam.spec, edited)))
 }
 
-pub fn plan(shop: Workshop, hole: Opening, beam_names: [Str]) -> Plan {
-  Plan { purpose: "Kitchen", hole, beam_ids: beam_names.map(name => beam_named(shop, name).id) }
+pub fn plan(shop: Workshop, hole: Opening, beam_names: [Str], depth: Depth? = none) -> Plan {
+  Plan { purpose: "Kitchen", hole, beam_ids: beam_names.map(name => beam_named(shop, name).id), depth }
 }
 
 // Sends a request, and returns its number.
-pub fn ask(shop: Workshop, installer: TestClient, hole: Opening, beam_names: [Str]) -> Int {
-  installer.send(Server.requests.send(shop.id, plan(shop, hole, beam_names)))
+pub fn ask(shop: Workshop, installer: TestClient, hole: Opening, beam_names: [Str], depth: Depth? = none) -> Int {
+  installer.send(Server.requests.send(shop.id, plan(shop, hole, beam_names, depth: depth)))
 }
 
 // A request as the lead sees it now.
@@ -61,7 +62,7 @@ pub fn seen(shop: Workshop, number: Int) -> Seen<Version> { Seen.of(card(shop, n
 pub fn cutting_list(shop: Workshop) -> List<Text> {
   tab = shop.lead.open_tab("/projects/{shop.id}/cutting")
   cells = tab.texts(css("tbody td")).filter(text => text != "")
-  cells.chunks(6).list().map(row => row.join(" | "))
+  cells.chunks(7).list().map(row => row.join(" | "))
 }
 
 // #1 and #7 are approved, #2 waits but clashes with #1, #3 was cut and then withdrawn, #4 waits and
@@ -101,12 +102,23 @@ pub fn approved_drain() -> Workshop {
 
 pub const all_four: [Str] = ["B1", "B2", "B3", "B4"]
 
-// B1 to B3 are 4000 long, and B4 is 2800 long and starts at 1200. They have a spacing of 100.
+// B1 to B3 are 4000 long, and B4 is 2800 long and starts at 1200. They lie 625 apart from across 0,
+// and have a spacing of 100 and an edge distance of 60.
 pub fn stair_opening() -> Workshop {
-  var beam = joist("B1")
+  var beam = BeamSpec { ..joist("B1"), across: 0 }
   beam.limits.spacing = 100
-  shop = workshop_with(beam, 3)
-  short = BeamSpec { ..beam, name: "B4", length: 2800, start: 1200 }
+  beam.limits.edge_distance = 60
+  shop = workshop_with(beam, 3, step: 625)
+  short = BeamSpec { ..beam, name: "B4", length: 2800, start: 1200, across: 1875 }
   shop.lead.send(Server.beams.add(shop.id, short, 1))
+  shop
+}
+
+// The same, once Paul's #1 is approved. It's Ø 50 at 2500 through all four, at a depth of 90, with a
+// fall of 10 toward B4.
+pub fn stair_with_drain() -> Workshop {
+  shop = stair_opening()
+  _ = ask(shop, shop.paul, opening(2500, 50), all_four, depth: falling(90, 10))
+  shop.lead.send(Server.requests.approve(seen(shop, 1)))
   shop
 }

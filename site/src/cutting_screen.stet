@@ -8,7 +8,7 @@ import ../../src/projects
 import ./layout { Shell }
 import ./project_bar { ProjectBar }
 
-data Cut { beam: Text, assembly: Text, position: Int, diameter: Int, number: Int, trade: Text }
+data Cut { beam: Text, assembly: Text, position: Int, depth: Text, diameter: Int, number: Int, trade: Text }
 
 Cut is fields.Fields
 
@@ -22,6 +22,7 @@ view CuttingScreen(project_id: Text) at "/projects/{project_id}/cutting" in Shel
     data_table.column("trade", "Trade"),
     data_table.column("number", "Request"),
     data_table.column("position", "Center (mm)"),
+    data_table.column("depth", "Depth (mm)", numeric: true),
     data_table.column("diameter", "Diameter (mm)"),
   ]
   live table = data_table.table(@cuts, cut => "{cut.number} {cut.beam}", @columns, is_paged: false)
@@ -34,7 +35,7 @@ view CuttingScreen(project_id: Text) at "/projects/{project_id}/cutting" in Shel
         if @table.total is some(shown) and shown < @cuts.size {
           <strong>"Only {shown} of "</strong>
         }
-        "{@cuts.size.with_noun("hole", "holes")} to cut, at mid-height, measured from each beam's marked end."
+        "{@cuts.size.with_noun("hole", "holes")} to cut. A center is measured from its beam's marked end, and a depth from the top edge."
       </p>
     </hgroup>
     <button on.click={Window.print()}><Icon name={icons.printer}/>"Print"</button>
@@ -50,6 +51,7 @@ view CuttingScreen(project_id: Text) at "/projects/{project_id}/cutting" in Shel
       match field {
         "number" => <a href="/projects/{project_id}/requests/{cut.number}">"#{cut.number}"</a>
         "position" => <strong>{cut.position}</strong>
+        "depth" => <strong>{cut.depth}</strong>
         "diameter" => <strong>"Ø {cut.diameter}"</strong>
         else => "{@table.cell_text(cut, field)}"
       }
@@ -65,6 +67,7 @@ fn cuts_in(beam: Beam) -> List<Cut> {
       beam: beam.spec.name,
       assembly: beam.spec.assembly,
       position: hole.opening.position,
+      depth: hole.level.text(),
       diameter: hole.opening.width,
       number: hole.number,
       trade: hole.trade.label,

@@ -154,13 +154,13 @@ view PlanEditor(
 }
 
 view LiveCheck(chosen: [Beam], hole: Opening, on.move: Millimeters) {
-  if fit.passes(chosen, hole) {
+  if fit.passes(chosen, hole, none) {
     <p class="finding success">
       <Icon name={icons.circle_check}/>"Passes in {chosen.size.with_noun("beam", "beams")}."
     </p>
   } else {
     nearest = suggest.nearest(chosen, hole)
-    <Problems problems={problems.explain(chosen, hole)} nearest={nearest}/>
+    <Problems problems={problems.explain(chosen, hole, none)} nearest={nearest}/>
     if nearest is some(position) {
       <button type="button" on.click={on.move(position)}>"Use {position} mm"</button>
     }

@@ -1,0 +1,126 @@
+// Runs at a depth, and drains that fall.
+import test_tabs
+import server/scenarios { kill, start }
+import ../share/depths { Depth, falling }
+import ../share/fit { opening }
+import ../share/timber { Level }
+import ./main { play }
+import ./requests
+import ./workshop {
+  Workshop, all_four, ask, beam_named, change_beam, cutting_list, seen, stair_opening,
+  stair_with_drain,
+}
+
+with scenarios, test_tabs
+
+fn levels(shop: Workshop) -> List<Level> {
+  all_four.flat_map(name => beam_named(shop, name).holes.map(hole => hole.level))
+}
+
+test "the cutting list has the drain's center and depth in each beam, whatever order they're ticked in" {
+  play(() => {
+    shop = stair_opening()
+    ticked: List<Str> = each(["B1", "B2", "B3", "B4"], ["B3", "B4", "B1", "B2"])
+    _ = ask(shop, shop.paul, opening(2500, 50), ticked, depth: falling(90, 10))
+    shop.lead.send(Server.requests.approve(seen(shop, 1)))
+    if each(false, true) {
+      kill()
+      start([])
+    }
+
+    expect cutting_list(shop) == [
+      "B1 | Ceiling | Plumbing | #1 | 2500 | 90 | Ø 50",
+      "B2 | Ceiling | Plumbing | #1 | 2500 | 96 | Ø 50",
+      "B3 | Ceiling | Plumbing | #1 | 2500 | 103 | Ø 50",
+      "B4 | Ceiling | Plumbing | #1 | 1300 | 109 | Ø 50",
+    ]
+  })
+}
+
+test "a drain's depth is that in the most upstream of its own beams" {
+  play(() => {
+    shop = stair_opening()
+    _ = ask(shop, shop.paul, opening(2500, 50), all_four, depth: falling(90, 10, toward: :lower))
+    shop.lead.send(Server.requests.approve(seen(shop, 1)))
+    expect levels(shop) == [:at(109), :at(103), :at(96), :at(90)]
+
+    shop.lead.send(Server.requests.take_back(seen(shop, 1)))
+    _ = ask(shop, shop.paul, opening(2500, 50), ["B4", "B2"], depth: falling(90, 10))
+    shop.lead.send(Server.requests.approve(seen(shop, 2)))
+    expect levels(shop) == [:at(90), :at(103)]
+  })
+}
+
+test "an edge distance binds a hole at mid-height too" {
+  play(() => {
+    shop = stair_opening()
+    change_beam(shop, "B2", beam => { beam.height = 170 })
+    expect ask(shop, shop.paul, opening(2500, 51), all_four) fails e
+      and e.message.contains("B2: leaves 59 mm to the top edge, and needs 60 mm.")
+    _ = ask(shop, shop.paul, opening(2500, 50), all_four)
+    shop.lead.send(Server.requests.approve(seen(shop, 1)))
+    expect change_beam(shop, "B2", beam => { beam.height = 169 }) fails e
+      and e.message.starts_with("Hole #1 would no longer pass.")
+  })
+}
+
+test "an edit can't move the drain's holes, or take a measure that they need" {
+  play(() => {
+    shop = stair_with_drain()
+    for step in 0..3 {
+      if step == 1 { shop.paul.send(Server.requests.withdraw(seen(shop, 1))) }
+      if step == 2 {
+        shop.lead.send(Server.requests.mark_not_drilled(seen(shop, 1)))
+      }
+
+      moving = "That would move a hole of request #1"
+      expect change_beam(shop, "B4", beam => { beam.start = 1100 }) fails e
+        and e.message.starts_with(moving)
+      expect change_beam(shop, "B2", beam => { beam.across = 650 }) fails e
+        and e.message.starts_with(moving)
+
+      // B1's own hole would stay at 90, and B3's would rise to 102.
+      expect change_beam(shop, "B1", beam => { beam.across = 1 }) fails e
+        and e.message.starts_with(moving)
+      expect change_beam(shop, "B3", beam => { beam.across = none }) fails e
+        and e.message.starts_with("B3 needs an across, for the fall of request #1")
+      expect change_beam(shop, "B3", beam => { beam.limits.edge_distance = none }) fails e
+        and e.message.starts_with("B3 needs an edge distance, for the depth of request #1")
+    }
+
+    // A fall of 6.49 is still 6, so this moves nothing.
+    change_beam(shop, "B2", beam => { beam.across = 649 })
+    shop.lead.send(Server.requests.mark_cut(seen(shop, 1)))
+    expect levels(shop) == [:at(90), :at(96), :at(103), :at(109)]
+  })
+}
+
+test "a new height or edge distance has to suit the holes that hold a place" {
+  play(() => {
+    shop = stair_with_drain()
+    change_beam(shop, "B1", beam => { beam.limits.edge_distance = 65 })
+    expect change_beam(shop, "B1", beam => { beam.limits.edge_distance = 66 }) fails e
+      and e.message
+        == "Hole #1 would no longer pass. B1: leaves 65 mm to the top edge, and needs 66 mm."
+    change_beam(shop, "B4", beam => { beam.height = 194 })
+    expect change_beam(shop, "B4", beam => { beam.height = 193 }) fails e
+      and e.message
+        == "Hole #1 would no longer pass. B4: leaves 59 mm to the bottom edge, and needs 60 mm."
+
+    shop.paul.send(Server.requests.withdraw(seen(shop, 1)))
+    shop.lead.send(Server.requests.mark_not_drilled(seen(shop, 1)))
+    change_beam(shop, "B4", beam => { beam.height = 193 })
+    expect shop.lead.send(Server.requests.mark_cut(seen(shop, 1))) fails e
+      and e.message.contains("B4: leaves 59 mm to the bottom edge")
+  })
+}
+
+test "a depth with no fall doesn't fix an across" {
+  play(() => {
+    shop = stair_opening()
+    _ = ask(shop, shop.elke, opening(2500, 20), all_four, depth: Depth { upstream: 80 })
+    shop.lead.send(Server.requests.approve(seen(shop, 1)))
+    change_beam(shop, "B2", beam => { beam.across = each(none, some(5000)) })
+    expect levels(shop) == [:at(80), :at(80), :at(80), :at(80)]
+  })
+}
