@@ -13,6 +13,11 @@ pub data Fall { per_meter: Slope, toward: Direction }
 // it's the same in all of them.
 pub data Depth { upstream: Millimeters, fall: Fall? = none }
 
+// The same fall, from another depth. With no `upstream`, it's left as it was.
+pub fn begun_at(depth: Depth?, upstream: Millimeters?) -> Depth? {
+  Depth { upstream: upstream else return depth, fall: depth?.fall }
+}
+
 // ## Where the holes lie
 
 // A depth, as it's laid through one run's beams. With no depth, the holes are at mid-height. `head`

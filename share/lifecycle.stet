@@ -1,6 +1,6 @@
 // What a request asks for, and the steps that it goes through.
 import ./depths { Depth }
-import ./timber { Beam, Opening }
+import ./timber { Beam, Millimeters, Opening }
 
 pub type Purpose = Text
   where not it.is_blank() and it.char_count() <= 80, "Say what it's for, in up to 80 characters."
@@ -10,6 +10,11 @@ pub type BeamIds = List<Text> where 1 <= it.size <= 100, "Choose from 1 to 100 b
 // A straight run of pipe or cable, which needs a hole in each of its beams. The position of `hole`
 // is measured from the reference line. With no depth, the holes are at mid-height.
 pub data Plan { purpose: Purpose, hole: Opening, beam_ids: BeamIds, depth: Depth? = none }
+
+// This keeps the diameter and the fall, and the depth too if none is given.
+pub fn Plan.moved_to(self, position: Millimeters, depth: Millimeters?) -> Plan {
+  Plan { ..self, hole: Opening { position, width: @hole.width }, depth: depths.begun_at(@depth, depth) }
+}
 
 pub fn Plan.beams_among(self, beams: [Beam]) -> List<Beam> {
   beams.filter(beam => @beam_ids.has(beam.id))

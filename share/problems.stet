@@ -1,6 +1,7 @@
-// Says in words why a hole doesn't pass.
+// Says in words why a hole doesn't pass, and where it would.
 import ./depths { Course, Depth }
 import ./fit
+import ./suggest { Offer }
 import ./timber { Beam, BeamSpec, Hole, Level, Millimeters, Opening }
 
 // The timber between two openings, rounded down. It's negative if they overlap.
@@ -92,6 +93,17 @@ pub fn edge_problem(beam: BeamSpec, width: Millimeters, level: Level) -> Text? {
   below = (2 * beam.height - doubled_depth - width).floor_div(2)
   if above < edge { return too_near("the top edge", above, edge) }
   if below < edge { too_near("the bottom edge", below, edge) } else { none }
+}
+
+pub fn describe(offer: Offer) -> Text {
+  match offer {
+    :at(position, none) => "The nearest position that passes is {position} mm."
+    :at(position, some(depth)) =>
+      "The nearest position that passes is {position} mm, and the nearest depth is {depth} mm."
+    :no_position => "No position passes at this diameter."
+    :no_depth => "No depth passes in all of these beams."
+    :neither => "No position passes at this diameter, and no depth passes in all of these beams."
+  }
 }
 
 pub fn name_of(hole: Hole) -> Text {

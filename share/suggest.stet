@@ -1,4 +1,5 @@
-// Finds the positions at which a hole would pass.
+// Finds the positions and depths at which a hole would pass.
+import ./depths { Depth }
 import ./fit
 import ./timber { Beam, BeamSpec, Millimeters, Opening, longest_beam }
 
@@ -9,9 +10,60 @@ spec fn covers(stretches: [Stretch], position: Int) -> Bool {
   any stretch in stretches { stretch.first <= position <= stretch.last }
 }
 
-// The position nearest to the wanted one that passes in all of the beams.
+// Where a run would pass, or else which measure has no value that does. A run at mid-height is
+// offered no depth.
+pub type Offer = at(position: Millimeters, depth: Millimeters?) | no_position | no_depth | neither
+
+pub fn offer(beams: [Beam], run: Opening, depth: Depth?) -> Offer {
+  claim if result is :at(position, upstream) {
+    (upstream is none) == (depth is none)
+      and fit.passes(
+        beams,
+        Opening { position, width: run.width },
+        depths.begun_at(depth, upstream),
+      )
+  }
+
+  wanted = depth else {
+    if not depths.passes(beams, run.width, none) { return :no_position }
+    return :at(nearest(beams, run) else return :no_position, none)
+  }
+
+  match (nearest(beams, run), nearest_depth(beams, run.width, wanted)) {
+    (some(position), some(upstream)) => :at(position, upstream)
+    (none, some(_)) => :no_position
+    (some(_), none) => :no_depth
+    (none, none) => :neither
+  }
+}
+
+// The depth nearest to the wanted one that passes in all of the beams, with the same fall.
+fn nearest_depth(beams: [Beam], width: Millimeters, wanted: Depth) -> Millimeters? {
+  claim if result is some(upstream) { depths.passes(beams, width, Depth { ..wanted, upstream }) }
+  claim every upstream: Millimeters {
+    if depths.passes(beams, width, Depth { ..wanted, upstream }) {
+      result is some(offered) and not is_nearer(upstream, offered, wanted.upstream)
+    }
+  }
+
+  course = depths.course_through(beams, wanted)
+  var least: Int = 1, most: Int = longest_beam
+  for beam in beams {
+    :at(depth) = course.level_in(beam.spec) else return none
+    margin = (try beam.spec.limits.edge_distance) + width.ceil_div(2)
+    drop = depth - wanted.upstream
+    least = max(least, margin - drop)
+    most = min(most, beam.spec.height - margin - drop)
+  }
+
+  if least > most { none } else { wanted.upstream.clamp(least, most) }
+}
+
+// The position nearest to the wanted one that passes along all of the beams.
 pub fn nearest(beams: [Beam], wanted: Opening) -> Millimeters? {
-  claim if result is some(position) { fit.passes_along(beams, Opening { position, width: wanted.width }) }
+  claim if result is some(position) {
+    fit.passes_along(beams, Opening { position, width: wanted.width })
+  }
 
   // If any position passes, one is offered. None is nearer, and a tie goes to the lower.
   claim every position: Millimeters {
@@ -45,7 +97,7 @@ fn nearest_among(stretches: [Stretch], wanted: Millimeters) -> Millimeters? {
   best
 }
 
-// Everywhere that a hole of this diameter passes in all of the beams.
+// Everywhere that a hole of this diameter passes along all of the beams.
 pub fn free_stretches(beams: [Beam], width: Millimeters) -> List<Stretch> {
   claim every position: Millimeters {
     covers(result, position) == fit.passes_along(beams, Opening { position, width })

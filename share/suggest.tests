@@ -1,3 +1,4 @@
+import ./depths { ceiling, falling }
 import ./fit { joist_with, opening }
 import ./timber { Limits }
 
@@ -62,4 +63,20 @@ test "the offer is the one that trying every millimeter finds" (
   }
 
   expect nearest(beams, opening(wanted, width)) == passing.min_by(it => ((it - wanted).abs(), it))
+}
+
+test "an offer has the nearest depth too, or says which measure has none" {
+  drain = opening(2500, 50)
+  expect offer(ceiling(), opening(100, 50), falling(84, 20)) == :at(325, 85)
+  expect offer(ceiling(), drain, falling(90, 38)) is :no_depth
+  expect offer(ceiling(), opening(2500, 81), falling(90, 1)) is :no_position
+  expect offer(ceiling(), opening(2500, 81), falling(90, 38)) is :neither
+  expect offer([joist_with("B1", [])], drain, Depth { upstream: 90 }) is :no_depth
+}
+
+test "a run at mid-height is offered no depth, and nothing if it breaks an edge distance" {
+  var beams = ceiling()
+  expect offer(beams, opening(100, 50), none) == :at(325, none)
+  beams[2].spec.height = 169
+  expect offer(beams, opening(100, 50), none) is :no_position
 }

@@ -181,7 +181,7 @@ pub spec fn State.unused_number(self, project_id: Str) -> Int {
 }
 
 pub fn State.would_pass(self, viewer: Viewer, number: Int, plan: Plan) -> Bool {
-  claim result == @would_pass_at(viewer.project_id, number, plan, plan.hole.position)
+  claim result == @would_pass_as(viewer.project_id, number, plan)
 
   @has_room(viewer.project_id, number, plan)
 }

@@ -3,8 +3,8 @@ import server/backend { User }
 import ../share/fit
 import ../share/lifecycle { Plan, Status, Step }
 import ../share/problems
-import ../share/suggest
-import ../share/timber { Beam, Millimeters }
+import ../share/suggest { Offer }
+import ../share/timber { Beam }
 import ../share/trades { Trade }
 import ./account
 import ./requests { Version }
@@ -29,7 +29,7 @@ pub data Card {
 // `maybe_drilled` are those in its way that were withdrawn after their approval, yet hold no place.
 pub type Verdict =
   | passes(rivals: Rivals, maybe_drilled: Rivals)
-  | blocked(problems: List<Text>, nearest: Millimeters?)
+  | blocked(problems: List<Text>, offer: Offer)
 
 pub data HistoryLine { step: Step, name: Text, at: Moment, note: Text }
 
@@ -77,7 +77,7 @@ export query history(user: User, db: State, project_id: Text, number: Int) -> Li
 spec fn is_right(db: State, project_id: Str, shown: Card) -> Bool {
   (number, plan) = (shown.number, shown.plan)
   request = db.saved_request(project_id, number) else return false
-  would_pass = db.would_pass_at(project_id, number, plan, plan.hole.position)
+  would_pass = db.would_pass_as(project_id, number, plan)
   plan == request.plan
     and shown.status == request.status
     and (shown.verdict is not none) == (request.status is :waiting)
@@ -142,7 +142,10 @@ fn card_for(
 
 fn judge(number: Int, plan: Plan, beams: [Beam], unplaced: Unplaced) -> Verdict {
   if not fit.passes(beams, plan.hole, plan.depth) {
-    return :blocked(problems.explain(beams, plan.hole, plan.depth), suggest.nearest(beams, plan.hole))
+    return :blocked(
+      problems.explain(beams, plan.hole, plan.depth),
+      suggest.offer(beams, plan.hole, plan.depth),
+    )
   }
 
   :passes(

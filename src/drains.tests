@@ -1,13 +1,14 @@
 // Runs at a depth, and drains that fall.
-import test_tabs
+import test_tabs { css }
 import server/scenarios { kill, start }
 import ../share/depths { Depth, falling }
 import ../share/fit { opening }
 import ../share/timber { Level }
+import ./board { findings }
 import ./main { play }
 import ./requests
 import ./workshop {
-  Workshop, all_four, ask, beam_named, change_beam, cutting_list, seen, stair_opening,
+  Workshop, all_four, ask, beam_named, card, change_beam, cutting_list, seen, stair_opening,
   stair_with_drain,
 }
 
@@ -122,5 +123,69 @@ test "a depth with no fall doesn't fix an across" {
     shop.lead.send(Server.requests.approve(seen(shop, 1)))
     change_beam(shop, "B2", beam => { beam.across = each(none, some(5000)) })
     expect levels(shop) == [:at(80), :at(80), :at(80), :at(80)]
+  })
+}
+
+test "a drain that's too shallow, too deep or too steep is refused, with the nearest depth" {
+  play(() => {
+    shop = stair_opening()
+    for depth in [85, 117] {
+      _ = ask(shop, shop.paul, opening(2500, 50), all_four, depth: falling(depth, 20))
+    }
+
+    nearest = "The nearest position that passes is 2500 mm, and the nearest depth is"
+    refused: [(Int, Depth, Text)] = [
+      (50, falling(84, 20), "B1: leaves 59 mm to the top edge, and needs 60 mm. {nearest} 85 mm."),
+      (
+        50,
+        falling(118, 20),
+        "B4: leaves 59 mm to the bottom edge, and needs 60 mm. {nearest} 117 mm.",
+      ),
+      (51, falling(85, 20), "B1: leaves 59 mm to the top edge, and needs 60 mm. {nearest} 86 mm."),
+      (
+        50,
+        falling(90, 37),
+        "B4: leaves 56 mm to the bottom edge, and needs 60 mm. {nearest} 86 mm.",
+      ),
+      (
+        50,
+        falling(90, 38),
+        "B4: leaves 54 mm to the bottom edge, and needs 60 mm. No depth passes in all of these beams.",
+      ),
+    ]
+    for (diameter, depth, why) in refused {
+      expect ask(shop, shop.paul, opening(2500, diameter), all_four, depth: depth) fails e
+        and e.message == "That hole doesn't pass. {why}"
+    }
+  })
+}
+
+test "a hole below the drain still has to keep its spacing along the beam" {
+  play(() => {
+    (shop, upstream) = (stair_with_drain(), each(170, 171))
+    expect ask(shop, shop.elke, opening(2500, 20), ["B1"], depth: Depth { upstream }) fails e
+      and e.message.contains("B1: runs into approved plumbing hole #1")
+      and e.message.ends_with("passes is 2365 mm, and the nearest depth is 170 mm.")
+  })
+}
+
+test "a waiting drain is checked again when a beam is edited, and one press takes up its offer" {
+  play(() => {
+    shop = stair_with_drain()
+    shop.lead.send(Server.requests.take_back(seen(shop, 1)))
+    change_beam(shop, "B4", beam => { beam.start = 2200 })
+    (edge, depth) = each((60, 90), (70, 95))
+    change_beam(shop, "B1", beam => { beam.limits.edge_distance = edge })
+    expect shop.lead.send(Server.requests.approve(seen(shop, 1))) fails e and e.kind is :invalid
+
+    tab = shop.paul.open_tab("/projects/{shop.id}/requests")
+    expect tab.texts(css(".measures strong"))
+      == ["Ø 50 at 2500 mm, depth 90 mm, falling 10 mm/m toward higher across"]
+    expect findings(tab, 1).last()
+      == "The nearest position that passes is 2525 mm, and the nearest depth is {depth} mm."
+    tab.click("Move to 2525 mm at depth {depth} mm")
+    shop.lead.send(Server.requests.approve(seen(shop, 1)))
+    expect card(shop, 1).plan.depth == falling(depth, 10)
+    expect cutting_list(shop)[3] == "B4 | Ceiling | Plumbing | #1 | 325 | {depth + 19} | Ø 50"
   })
 }

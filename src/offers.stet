@@ -75,36 +75,36 @@ pub spec fn State.differs_only_at(self, before: State, project_id: Str, number: 
     and @requests.differs_only_at(before.requests, (project_id, number))
 }
 
-// Whether the check that an approval makes would pass this plan, if it were moved to `position`.
-pub spec fn State.would_pass_at(
-  self,
-  project_id: Str,
-  number: Int,
-  plan: Plan,
-  position: Millimeters,
-) -> Bool {
-  hole = Opening { position, width: plan.hole.width }
-  every beam_id in plan.beam_ids {
+// Whether the check that an approval makes would pass this plan.
+pub spec fn State.would_pass_as(self, project_id: Str, number: Int, plan: Plan) -> Bool {
+  keeps_edges(@beams, project_id, plan) and every beam_id in plan.beam_ids {
     @beams.row((project_id, beam_id)) is some(beam)
-      and fits(@requests, project_id, number, hole, beam_id, beam.spec)
+      and fits(@requests, project_id, number, plan.hole, beam_id, beam.spec)
   }
 }
 
-// The offer would pass that check, and no nearer position would. It's none only if none would.
-pub spec fn State.is_best_offer(
-  self,
-  project_id: Str,
-  number: Int,
-  plan: Plan,
-  offer: Millimeters?,
-) -> Bool {
-  wanted = plan.hole.position
-  (if offer is some(offered) { @would_pass_at(project_id, number, plan, offered) })
-    and every position: Millimeters {
-      if @would_pass_at(project_id, number, plan, position) {
-        offer is some(offered) and (offered - wanted).abs() <= (position - wanted).abs()
+// The offer would pass that check, and no nearer position or depth would. There's none only if none
+// would. It has a depth just if the plan does.
+pub spec fn State.is_best_offer(self, project_id: Str, number: Int, plan: Plan, offer: Offer) -> Bool {
+  (if offer is :at(position, depth) {
+    (depth is none) == (plan.depth is none)
+      and @would_pass_as(project_id, number, plan.moved_to(position, depth))
+  }) and every position: Millimeters {
+    every depth: Millimeters? {
+      if (depth is none) == (plan.depth is none)
+          and @would_pass_as(project_id, number, plan.moved_to(position, depth)) {
+        offer is :at(offered, offered_depth)
+          and is_as_near(offered, position, plan.hole.position)
+          and is_as_near(offered_depth, depth, plan.depth?.upstream)
       }
     }
+  }
+}
+
+spec fn is_as_near(offered: Int?, other: Int?, wanted: Int?) -> Bool {
+  if (offered, other, wanted) is (some(a), some(b), some(from)) {
+    (a - from).abs() <= (b - from).abs()
+  }
 }
 
 // A plan passes in the beams that are shown just where it passes against the saved rows. That isn't
@@ -117,12 +117,10 @@ pub proof fn both_checks_agree(
   all_beams: [Beam],
 ) {
   require db.are_its_beams(project_id, all_beams)
-  claim every position: Millimeters {
-    if db.has_beams(project_id, plan)
-        and db.saved_request(project_id, number)?.status.holds_place() != true {
-      fit.passes_along(plan.beams_among(all_beams), Opening { position, width: plan.hole.width })
-        == db.would_pass_at(project_id, number, plan, position)
-    }
+  claim if db.has_beams(project_id, plan)
+      and db.saved_request(project_id, number)?.status.holds_place() != true {
+    fit.passes(plan.beams_among(all_beams), plan.hole, plan.depth)
+      == db.would_pass_as(project_id, number, plan)
   }
 }
 
@@ -133,9 +131,8 @@ pub proof fn own_row_is_immaterial(
   project_id: Str,
   number: Int,
   plan: Plan,
-  position: Millimeters,
 ) {
   require after.differs_only_at(before, project_id, number)
-  require before.would_pass_at(project_id, number, plan, position)
-  claim after.would_pass_at(project_id, number, plan, position)
+  require before.would_pass_as(project_id, number, plan)
+  claim after.would_pass_as(project_id, number, plan)
 }

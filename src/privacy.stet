@@ -27,7 +27,7 @@ pub type Query =
 pub type Mutation =
   | send(Plan)
   | revise(Seen<Version>, change: Edit<Plan>)
-  | move(Seen<Version>, position: Millimeters)
+  | move(Seen<Version>, position: Millimeters, depth: Millimeters?)
   | withdraw(Seen<Version>)
   | approve(Seen<Version>)
   | decline(Seen<Version>, reason: Reason)
@@ -66,7 +66,7 @@ pub fn an_outsider_changes_nothing(
   is_turned_away(() => match mutation {
     :send(plan) => { _ = requests.send(edit db, edit tx, project_id, plan) }
     :revise(seen, change) => { _ = requests.revise(edit db, edit tx, seen, change) }
-    :move(seen, position) => requests.move(edit db, edit tx, seen, position)
+    :move(seen, position, depth) => requests.move(edit db, edit tx, seen, position, depth: depth)
     :withdraw(seen) => requests.withdraw(edit db, edit tx, seen)
     :approve(seen) => requests.approve(edit db, edit tx, seen)
     :decline(seen, reason) => requests.decline(edit db, edit tx, seen, reason)
@@ -115,7 +115,7 @@ spec fn is_about(mutation: Mutation, project_id: Str) -> Bool {
   match mutation {
     :send(_) => true
     :revise(seen, _)
-      | :move(seen, _)
+      | :move(seen, _, _)
       | :decline(seen, _)
       | :withdraw(seen)
       | :approve(seen)

@@ -338,7 +338,9 @@ fn Run.compare_cards(edit self, site: Site, person: Person) {
       }
       some(:blocked(problems, offer)) => {
         expect wish.is_waiting() and not problems.is_empty()
-        expect offer == site.nearest_free(number, wish.plan) and offer != wish.plan.hole.position
+        nearest = site.nearest_free(number, wish.plan)
+        expect offer == if nearest is some(position) { :at(position, none) } else { :no_position }
+        expect nearest != wish.plan.hole.position
         @tried.add(("offer", :accepted))
       }
     }

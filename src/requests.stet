@@ -62,15 +62,15 @@ export mutation revise(
   request.plan
 }
 
-// Takes up the position that was offered.
-export mutation move(edit db: State, edit tx: Tx, seen: Seen<Version>, position: Millimeters) {
+// Takes up the position and the depth that were offered.
+export mutation move(edit db: State, edit tx: Tx, seen: Seen<Version>, position: Millimeters, depth: Millimeters? = none) {
   spec version = seen.value
   claim succeeds
     == (current(old db, version) is some(request)
       and request.status is :waiting | :declined
       and request.author_id == tx.user_id
       and (old db).is_on_crew(version.project_id, tx.user_id)
-      and (old db).would_pass_at(version.project_id, version.number, request.plan, position))
+      and (old db).would_pass_as(version.project_id, version.number, request.plan.moved_to(position, depth)))
 
   claim db.differs_only_at(old db, version.project_id, version.number)
   claim if succeeds {
@@ -79,11 +79,13 @@ export mutation move(edit db: State, edit tx: Tx, seen: Seen<Version>, position:
       and later.status is :waiting
       and later.plan.beam_ids == earlier.plan.beam_ids
       and later.plan.hole == Opening { position, width: earlier.plan.hole.width }
+      and later.plan.depth?.fall == earlier.plan.depth?.fall
+      and later.plan.depth?.upstream == (depth else earlier.plan.depth?.upstream)
   }
 
   (author, number) = (db.actor(tx, seen.value.project_id), seen.value.number)
   var request = author.take_step(as_seen(db, author, seen), :revise, tx.now)
-  request.plan.hole.position = position
+  request.plan = request.plan.moved_to(position, depth)
   check_passes(db, author, number, request.plan)
   db.put_request(author, number, request)
 }
@@ -176,11 +178,7 @@ fn why_not(db: State, viewer: Viewer, plan: Plan) -> Text {
     return "One of those beams has been removed."
   }
 
-  offer = match suggest.nearest(beams, plan.hole) {
-    some(position) => "The nearest position that passes is {position} mm."
-    none => "No position passes at this diameter."
-  }
-
+  offer = problems.describe(suggest.offer(beams, plan.hole, plan.depth))
   "That hole doesn't pass. {problems.explain(beams, plan.hole, plan.depth).join(" ")} {offer}"
 }
 
@@ -201,11 +199,11 @@ spec fn lead_finds_room(db: State, tx: Tx, version: Version) -> Bool {
   plan = saved(db, version)?.plan else return false
   roles.is_lead(tx.role)
     and db.has_project(version.project_id)
-    and db.would_pass_at(version.project_id, version.number, plan, plan.hole.position)
+    and db.would_pass_as(version.project_id, version.number, plan)
 }
 
 // The caller is on the crew, and the plan passes.
 spec fn may_send(db: State, tx: Tx, project_id: Str, plan: Plan) -> Bool {
   db.is_on_crew(project_id, tx.user_id)
-    and db.would_pass_at(project_id, db.unused_number(project_id), plan, plan.hole.position)
+    and db.would_pass_as(project_id, db.unused_number(project_id), plan)
 }

@@ -17,6 +17,7 @@ import server/store
 import ../share/depths { Course }
 import ../share/fit
 import ../share/lifecycle { Plan, Status, Step }
+import ../share/suggest { Offer }
 import ../share/timber { Beam, BeamSpec, Hole, Millimeters, Opening }
 import ../share/trades { Trade }
 import ./beam_names

@@ -159,9 +159,9 @@ view LiveCheck(chosen: [Beam], hole: Opening, on.move: Millimeters) {
       <Icon name={icons.circle_check}/>"Passes in {chosen.size.with_noun("beam", "beams")}."
     </p>
   } else {
-    nearest = suggest.nearest(chosen, hole)
-    <Problems problems={problems.explain(chosen, hole, none)} nearest={nearest}/>
-    if nearest is some(position) {
+    offer = suggest.offer(chosen, hole, none)
+    <Problems found={problems.explain(chosen, hole, none)} offer={offer}/>
+    if offer is :at(position, _) {
       <button type="button" on.click={on.move(position)}>"Use {position} mm"</button>
     }
   }

@@ -5,13 +5,25 @@ import locale
 import widgets/dialog
 import widgets/toasts
 import ../../share/lifecycle { Status, Step }
+import ../../share/problems
+import ../../share/suggest { Offer }
 import ../../src/board { Card }
 import ../../src/requests
 import ../../src/rivals { Rivals }
 import ./drawing { Mark }
 import ./layout { Field }
 
-pub fn measures(card: Card) -> Text { "Ø {card.plan.hole.width} at {card.plan.hole.position} mm" }
+pub fn measures(card: Card) -> Text {
+  along = "Ø {card.plan.hole.width} at {card.plan.hole.position} mm"
+  depth = card.plan.depth else return along
+  fall = depth.fall else return "{along}, depth {depth.upstream} mm"
+  "{along}, depth {depth.upstream} mm, falling {fall.per_meter} mm/m toward {fall.toward.name} across"
+}
+
+// What a button says of the offer that it takes up.
+pub fn spot(position: Int, depth: Int?) -> Text {
+  "{position} mm{depth.map(it => " at depth {it} mm") else ""}"
+}
 
 // The holes that waiting requests would make in a beam.
 pub fn waiting_marks(cards: [Card], beam_id: Str) -> List<Mark> {
@@ -60,7 +72,7 @@ pub view Findings(card: Card) {
         </p>
       }
     }
-    some(:blocked(problems, nearest)) => <Problems problems={problems} nearest={nearest}/>
+    some(:blocked(found, offer)) => <Problems found={found} offer={offer}/>
     none => {}
   }
   if card.status is :declined {
@@ -88,16 +100,13 @@ pub view Findings(card: Card) {
   }
 }
 
-pub view Problems(problems: [Text], nearest: Int?) {
-  for problem in problems {
+pub view Problems(found: [Text], offer: Offer) {
+  for problem in found {
     <p class="finding danger"><Icon name={icons.circle_x}/>{problem}</p>
   }
   <p class="finding">
     <Icon name={icons.move_horizontal}/>
-    match nearest {
-      some(position) => "The nearest position that passes is {position} mm."
-      none => "No position passes at this diameter."
-    }
+    {problems.describe(offer)}
   </p>
 }
 
@@ -174,9 +183,9 @@ pub view StepButtons(card: Card) {
       </button>
     }
     if card.steps.has(:revise) {
-      if card.verdict is some(:blocked(_, some(position))) {
-        <button class="small" on.click={await Server.requests.move(@decision.seen, position)}>
-          "Move to {position} mm"
+      if card.verdict is some(:blocked(_, :at(position, depth))) {
+        <button class="small" on.click={await Server.requests.move(@decision.seen, position, depth: depth)}>
+          "Move to {spot(position, depth)}"
         </button>
       }
       <a
