@@ -54,6 +54,7 @@ test "the lead adds a row of beams, after correcting a mistake" {
       ("Largest diameter", "200"),
       ("Distance from the ends", "400"),
       ("Spacing", "250"),
+      ("Edge distance", "45"),
       ("Joint 1", "Bolt"),
       ("Center of joint 1", "4850"),
       ("Width of joint 1", "18"),
@@ -66,8 +67,8 @@ test "the lead adds a row of beams, after correcting a mistake" {
 
     tab.click("R2")
     expect tab.texts(css(".stats dd"))
-      == ["5000 × 200", "700 mm", "725 mm", "60 mm", "400 mm", "250 mm"]
-    expect tab.texts(css("tbody td")) == ["Bolt", "4850", "18", "141", ""]
+      == ["5000 × 200", "700 mm", "725 mm", "60 mm", "400 mm", "250 mm", "45 mm"]
+    expect tab.texts(css("tbody td")) == ["Bolt", "4850", "18", "", "141", ""]
   })
 }
 

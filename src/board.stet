@@ -1,5 +1,6 @@
 // A project's requests, as the page shows them.
 import server/backend { User }
+import ../share/depths { Course }
 import ../share/fit
 import ../share/lifecycle { Plan, Status, Step }
 import ../share/problems
@@ -18,6 +19,7 @@ pub data Card {
   is_mine: Bool,
   trade: Trade,
   plan: Plan,
+  course: Course,  // gives its depth in each beam
   beam_names: List<Text>,
   status: Status,
   note: Text,         // from the last step, such as why it was declined
@@ -128,6 +130,7 @@ fn card_for(
     is_mine: request.author_id == viewer.user_id,
     trade: request.trade,
     plan: request.plan,
+    course: depths.course_through(beams, request.plan.depth),
     beam_names: beams.map(beam => Text(beam.spec.name)),
     status: request.status,
     note: request.history.last()?.note else "",

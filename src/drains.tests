@@ -3,13 +3,13 @@ import test_tabs { css }
 import server/scenarios { kill, start }
 import ../share/depths { Depth, falling }
 import ../share/fit { opening }
-import ../share/timber { Level }
+import ../share/timber { BeamSpec, Level }
 import ./board { findings }
 import ./main { play }
 import ./requests
 import ./workshop {
-  Workshop, all_four, ask, beam_named, card, change_beam, cutting_list, seen, stair_opening,
-  stair_with_drain,
+  Workshop, all_four, ask, beam_named, card, change_beam, cutting_list, run_table, seen,
+  stair_opening, stair_with_drain,
 }
 
 with scenarios, test_tabs
@@ -187,5 +187,36 @@ test "a waiting drain is checked again when a beam is edited, and one press take
     shop.lead.send(Server.requests.approve(seen(shop, 1)))
     expect card(shop, 1).plan.depth == falling(depth, 10)
     expect cutting_list(shop)[3] == "B4 | Ceiling | Plumbing | #1 | 325 | {depth + 19} | Ø 50"
+  })
+}
+
+test "a drain is drawn at its depth in each beam, and its screen lists each center and depth" {
+  play(() => {
+    shop = stair_with_drain()
+    if each(false, true) { shop.lead.send(Server.requests.take_back(seen(shop, 1))) }
+    tab = shop.elke.open_tab("/projects/{shop.id}/requests/1")
+    expect run_table(tab) == ["B1 2500 90", "B2 2500 96", "B3 2500 103", "B4 1300 109"]
+    expect all_four.map(name => tab.attribute(css("[aria-label='Drawing of {name}'] circle"), "cy"))
+      == ["90", "96", "103", "109"]
+
+    tab.click("B4")
+    expect tab.attribute(css("circle.hole"), "cy") == "109"
+    expect tab.attribute(css(".tags .tag"), "data-tip")?.contains("at 2500 mm, depth 109 mm")
+      == true
+  })
+}
+
+test "a waiting drain's screen says so once it misses a beam, or its depths can't be worked out" {
+  play(() => {
+    shop = stair_opening()
+    _ = ask(shop, shop.paul, opening(2500, 50), ["B1", "B4"], depth: falling(90, 10))
+    change_beam(shop, "B4", beam => { beam = BeamSpec { ..beam, start: 2600, across: none } })
+    tab = shop.elke.open_tab("/projects/{shop.id}/requests/1")
+    expect run_table(tab) == ["B1 2500 unknown", "B4 misses it unknown"]
+    expect tab.texts(css(".finding")) == [
+      "B4: is missed by the run, since it lies from 2600 to 5400 mm.",
+      "B4: an across is missing, and a fall needs one.",
+      "No depth passes in all of these beams.",
+    ]
   })
 }

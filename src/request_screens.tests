@@ -51,10 +51,10 @@ test "a beam's screen gives the timber that's left beside each hole" {
   play(() => {
     shop = busy_workshop()
     tab = shop.paul.open_tab("/projects/{shop.id}/beams/{beam_named(shop, "B2").id}")
-    expect tab.texts(css("tbody td")).chunks(5).list().map(row => row.join(" | ")) == [
-      "#7 Electrical, approved | 500 | 30 | 485 | 455",
-      "#1 Plumbing, approved | 1000 | 60 | 970 | 455",
-      "#3 Plumbing, cut | 3000 | 80 | 960 | 1930",
+    expect tab.texts(css("tbody td")).chunks(6).list().map(row => row.join(" | ")) == [
+      "#7 Electrical, approved | 500 | 30 | mid-height | 485 | 455",
+      "#1 Plumbing, approved | 1000 | 60 | mid-height | 970 | 455",
+      "#3 Plumbing, cut | 3000 | 80 | mid-height | 960 | 1930",
     ]
   })
 }

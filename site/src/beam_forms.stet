@@ -149,6 +149,12 @@ view BeamFields(
       hint="From a hole's edge to the next opening's."
       value={edit @beam.limits.spacing}
     />
+    <MeasureField
+      label="Edge distance"
+      hint="Optional. The least timber above and below a hole, which a depth needs."
+      is_optional={true}
+      value={edit @beam.limits.edge_distance}
+    />
   </div>
   <JointFields joints={edit @beam.joints}/>
   if @beam.value() is some(typed) {

@@ -66,7 +66,7 @@ pub view BeamPicker(
                 project_id={project_id}
                 beam={beam}
                 span={span}
-                others={waiting_marks(cards, beam.id)}
+                others={waiting_marks(cards, beam)}
               >
                 if is_chosen {
                   <Proposal beam={beam} span={span} hole={@plan.hole.value()} free={@free}/>

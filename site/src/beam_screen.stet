@@ -39,6 +39,7 @@ view BeamScreen(project_id: Text, id: Text) at "/projects/{project_id}/beams/{id
     <div><dt>"Largest diameter"</dt><dd>"{@limits.max_diameter} mm"</dd></div>
     <div><dt>"Distance from the ends"</dt><dd>"{@limits.end_distance} mm"</dd></div>
     <div><dt>"Spacing"</dt><dd>"{@limits.spacing} mm"</dd></div>
+    <div><dt>"Edge distance"</dt><dd>{if_given(@limits.edge_distance)}</dd></div>
   </dl>
   <div class="card frame">
     <Zoomable label="{@beam.spec.name}, to zoom in on">
@@ -47,7 +48,7 @@ view BeamScreen(project_id: Text, id: Text) at "/projects/{project_id}/beams/{id
           project_id={project_id}
           beam={@beam}
           span={@span}
-          others={waiting_marks(@cards, id)}
+          others={waiting_marks(@cards, @beam)}
         />
         <Ruler span={@span}/>
       </div>
@@ -76,7 +77,7 @@ view RemoveButton(project_id: Text, beam: Beam) {
   <button class="ghost" on.click={await remove()}>"Remove"</button>
 }
 
-data OpeningRow { id: Text, name: Text, position: Int, width: Int, to_end: Int, to_neighbor: Int? }
+data OpeningRow { id: Text, name: Text, position: Int, width: Int, depth: Text, to_end: Int, to_neighbor: Int? }
 
 OpeningRow is fields.Fields
 
@@ -85,6 +86,7 @@ view OpeningsTable(beam: Beam) {
     data_table.column("name", "Opening"),
     data_table.column("position", "Center from marked end (mm)"),
     data_table.column("width", "Size (mm)"),
+    data_table.column("depth", "Depth (mm)", numeric: true),
     data_table.column("to_end", "Timber to nearer end"),
     data_table.column("to_neighbor", "Timber to nearest opening"),
   ]
@@ -104,23 +106,24 @@ view OpeningsTable(beam: Beam) {
 }
 
 fn rows_for(beam: Beam) -> List<OpeningRow> {
-  var named: List<(Text, Opening)> =
-    beam.spec.joints.map(joint => (Text(joint.name), joint.opening))
+  var named: List<(Text, Opening, Text)> =
+    beam.spec.joints.map(joint => (Text(joint.name), joint.opening, ""))
   for hole in beam.holes {
-    named.push(("#{hole.number} {hole.trade.label}, {hole.stage.label}", hole.opening))
+    named.push(("#{hole.number} {hole.trade.label}, {hole.stage.label}", hole.opening, hole.level.text()))
   }
 
   var rows = List<OpeningRow>()
-  for index, (name, opening) in named {
+  for index, (name, opening, depth) in named {
     others = named[..index] + named[index + 1..]
     rows.push(OpeningRow {
       id: "{index}",
       name,
       position: opening.position,
       width: opening.width,
+      depth,
       // A joint may reach an end or overlap another joint, which leaves no timber.
       to_end: max(0, min(problems.gap_to_start(opening), problems.gap_to_end(beam, opening))),
-      to_neighbor: others.map(((_, other)) => max(0, problems.gap(opening, other))).min(),
+      to_neighbor: others.map(((_, other, _)) => max(0, problems.gap(opening, other))).min(),
     })
   }
 

@@ -49,7 +49,7 @@ view AssemblyDrawing(project_id: Str, assembly: Assembly, cards: [Card]) {
             project_id={project_id}
             beam={beam}
             span={@span}
-            others={waiting_marks(cards, beam.id)}
+            others={waiting_marks(cards, beam)}
           />
         </DrawingRow>
       }

@@ -1,6 +1,6 @@
 // Beams drawn from the side, to scale. One unit of each SVG is a millimeter, and its x is measured
 // from the reference line.
-import ../../share/timber { Beam, BeamSpec, Joint }
+import ../../share/timber { Beam, BeamSpec, Joint, Level }
 import ../../share/trades { Trade }
 
 pub table Look | label: Str {
@@ -12,7 +12,7 @@ pub table Look | label: Str {
 }
 
 // A request's hole, as it's drawn in one beam. Its position is from the reference line.
-pub data Mark { key number: Int, trade: Trade, position: Int, diameter: Int, look: Look }
+pub data Mark { key number: Int, trade: Trade, position: Int, diameter: Int, level: Level, look: Look }
 
 pub data Assembly { key name: Text, beams: List<Beam> }
 
@@ -39,6 +39,15 @@ pub fn Span.has(self, position: Int) -> Bool { @first <= position <= @last() }
 // How much of the drawing's width lies between two positions.
 fn Span.percent(self, from: Int, to: Int) -> F64 { 100.0 * F64(to - from) / F64(@length) }
 
+// A hole isn't drawn if its depth is unknown, or is below its beam, where it would cover the next.
+pub fn y_of(level: Level, height: Int) -> F64? {
+  match level {
+    :mid_height => F64(height) / 2.0
+    :at(depth) if depth <= height => F64(depth)
+    else => none
+  }
+}
+
 // `others` are drawn beside the beam's own holes, and `children` inside its SVG.
 pub view BeamDrawing(
   project_id: Str,
@@ -60,10 +69,11 @@ pub view BeamDrawing(
       <rect class="end-zone" x={@start + beam.spec.length - @end_zone} width={@end_zone} height={@height}/>
       for joint in beam.spec.joints { <JointShape joint={joint} beam={beam.spec}/> }
       for mark in @marks {
+        y = y_of(mark.level, @height) else continue
         <circle
           class="hole {mark.trade.name} {mark.look.name}"
           cx={mark.position}
-          cy={F64(@height) / 2.0}
+          cy={y}
           r={F64(mark.diameter) / 2.0}
         />
       }
@@ -78,6 +88,7 @@ fn marks_in(beam: Beam) -> List<Mark> {
     trade: hole.trade,
     position: beam.spec.start + hole.opening.position,
     diameter: hole.opening.width,
+    level: hole.level,
     look: match hole.stage {
       :approved => :approved
       :unsettled => :unsettled
@@ -109,11 +120,12 @@ view Tags(project_id: Str, marks: [Mark], span: Span) {
     <span style.width="{span.percent(span.first, marks.first()?.position else span.last())}%"></span>
     for index, mark in marks {
       next = marks.get(index + 1)?.position else span.last()
+      depth = if mark.level is :at(given) { ", depth {given} mm" } else { "" }
       <span style.width="{span.percent(mark.position, next)}%">
         <a
           class="tag {mark.trade.name} {mark.look.name}"
           href="/projects/{project_id}/requests/{mark.number}"
-          data-tip="{mark.trade.label}, Ø {mark.diameter} at {mark.position} mm, {mark.look.label}"
+          data-tip="{mark.trade.label}, Ø {mark.diameter} at {mark.position} mm{depth}, {mark.look.label}"
         >
           {mark.number}
         </a>

@@ -7,6 +7,7 @@ import widgets/toasts
 import ../../share/lifecycle { Status, Step }
 import ../../share/problems
 import ../../share/suggest { Offer }
+import ../../share/timber { Beam }
 import ../../src/board { Card }
 import ../../src/requests
 import ../../src/rivals { Rivals }
@@ -26,13 +27,13 @@ pub fn spot(position: Int, depth: Int?) -> Text {
 }
 
 // The holes that waiting requests would make in a beam.
-pub fn waiting_marks(cards: [Card], beam_id: Str) -> List<Mark> {
+pub fn waiting_marks(cards: [Card], beam: Beam) -> List<Mark> {
   var marks = List<Mark>()
   for card in cards {
-    if card.status is not :waiting or not card.plan.beam_ids.has(beam_id) { continue }
+    if card.status is not :waiting or not card.plan.beam_ids.has(beam.id) { continue }
     look: drawing.Look = if card.verdict is some(:passes(_, _)) { :waiting } else { :blocked }
     (position, diameter) = (card.plan.hole.position, card.plan.hole.width)
-    marks.push(Mark { number: card.number, trade: card.trade, position, diameter, look })
+    marks.push(Mark { number: card.number, trade: card.trade, position, diameter, level: card.course.level_in(beam.spec), look })
   }
 
   marks

@@ -7,6 +7,7 @@ import ../../src/projects
 import ./drawing { BeamDrawing, CenterLine, DrawingRow, Legend, Ruler }
 import ./layout { Shell }
 import ./project_bar { ProjectBar }
+import ./run_table { RunTable }
 import ./request_parts { Findings, StatusBadge, StepButtons, measures, waiting_marks }
 
 view RequestScreen(
@@ -18,6 +19,7 @@ view RequestScreen(
   live history = await Server.board.history(project_id, number)
   live cards = await Server.board.cards(project_id)
   live all_beams = await Server.beams.list(project_id)
+  live run = @card.plan.beams_among(@all_beams)
 
   <ProjectBar project={@project}/>
   <header>
@@ -33,10 +35,11 @@ view RequestScreen(
   </div>
   <RunDrawing
     card={@card}
-    run={@all_beams.filter(beam => @card.plan.beam_ids.has(beam.id))}
+    run={@run}
     cards={@cards}
   />
   <Legend/>
+  <RunTable beams={@run} run={@card.plan.hole} course={@card.course}/>
   <History lines={@history}/>
 }
 
@@ -54,7 +57,7 @@ view RunDrawing(card: Card, run: [Beam], cards: [Card]) {
           project_id={@project_id}
           beam={beam}
           span={@span}
-          others={waiting_marks(cards, beam.id)}
+          others={waiting_marks(cards, beam)}
         >
           if @span.has(card.plan.hole.position) {
             <CenterLine position={card.plan.hole.position} height={beam.spec.height}/>
