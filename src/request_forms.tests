@@ -1,6 +1,7 @@
 import calls { Seen }
 import test_tabs { BrowserTab, css }
 import server/scenarios { wait }
+import ../share/depths { Depth, falling }
 import ../share/fit { opening }
 import ../share/lifecycle { Status }
 import ./beams
@@ -8,7 +9,10 @@ import ./board
 import ./main { play }
 import ./old_data { old_workshop, play_on_old_data }
 import ./requests
-import ./workshop { Workshop, ask, beam_named, busy_workshop, card, open_workshop, seen }
+import ./workshop {
+  Workshop, ask, beam_named, busy_workshop, card, open_workshop, run_table, seen, stair_opening,
+  stair_with_drain,
+}
 
 with scenarios, test_tabs
 
@@ -187,5 +191,78 @@ test "at every stage, the form finds what the server does, and can be sent only 
 test "that's so at the stage which only older data has, too" {
   play_on_old_data(() => {
     expect check_each_form(old_workshop("Shed"))[0].status is :withdrawn_after_approval
+  })
+}
+
+fn give_depth(tab: BrowserTab, depth: Str) {
+  tab.click("Give a depth, in place of mid-height")
+  tab.type("Depth", depth)
+}
+
+test "the form lists and draws a drain's holes as it's typed, and sends it" {
+  play(() => {
+    shop = stair_opening()
+    tab = fill_in(shop, "50", "2500", ["B4", "B1", "B3", "B2"])
+    expect run_table(tab)[2..] == ["B3 2500 mid-height", "B4 1300 mid-height"]
+    give_depth(tab, "90")
+    expect run_table(tab)[2..] == ["B3 2500 90", "B4 1300 90"]
+
+    // A fall that's only half given isn't taken for none.
+    tab.click("Give it a fall")
+    tab.type("Fall", "10")
+    tab.click("Send request")
+    expect tab.count(css(".finding, .run-table")) == 0 and tab.address().ends_with("/new")
+
+    tab.type("Toward", "Lower across (B1)")
+    expect run_table(tab) == ["B1 2500 109", "B2 2500 103", "B3 2500 96", "B4 1300 90"]
+    tab.type("Toward", "Higher across (B4)")
+    expect run_table(tab) == ["B1 2500 90", "B2 2500 96", "B3 2500 103", "B4 1300 109"]
+    expect tab.attribute(css("[aria-label='Drawing of B4'] .proposed"), "cy") == "109"
+    tab.click("Send request")
+    expect card(shop, 1).plan.depth == falling(90, 10)
+  })
+}
+
+test "one press takes up both the position and the depth" {
+  play(() => {
+    shop = stair_with_drain()
+    tab = fill_in(shop, "20", "2500", ["B1"])
+    give_depth(tab, "171")
+    expect tab.count(css(".free")) == 0 and tab.count(css(".failing")) == 1
+    tab.click("Use 2365 mm at depth 170 mm")
+    expect tab.texts(css(".finding")) == ["Passes in 1 beam."] and tab.count(css(".free")) == 2
+    tab.click("Send request")
+    sent = card(shop, 2).plan
+    expect sent.hole == opening(2365, 20) and sent.depth == Depth { upstream: 170 }
+  })
+}
+
+test "a change keeps a drain's depth and fall, until they're unticked" {
+  play(() => {
+    shop = stair_with_drain()
+    shop.lead.send(Server.requests.take_back(seen(shop, 1)))
+    tab = shop.paul.open_tab("/projects/{shop.id}/requests/1/edit")
+    tab.type("Position", "100")
+    (unticked, depth, offered) = each(
+      ("B3", some(falling(90, 10)), " at depth 90 mm"),
+      ("Give it a fall", some(Depth { upstream: 90 }), " at depth 90 mm"),
+      ("Give a depth, in place of mid-height", none, ""),
+    )
+    tab.click(unticked)
+    tab.click("Use 1525 mm{offered}")
+    tab.click("Send again")
+    expect card(shop, 1).plan.hole.position == 1525 and card(shop, 1).plan.depth == depth
+  })
+}
+
+test "a depth and a fall are still in the form after a reload" {
+  play(() => {
+    tab = fill_in(stair_opening(), "50", "2500", ["B2", "B4"])
+    give_depth(tab, "90")
+    tab.click("Give it a fall")
+    tab.type("Fall", "10")
+    tab.type("Toward", "Higher across (B4)")
+    tab.reload()
+    expect run_table(tab) == ["B2 2500 90", "B4 1300 103"]
   })
 }

@@ -1,5 +1,6 @@
 // The drawing in a request's form, where beams are ticked and the hole is placed.
 import editing { Draft }
+import ../../share/depths { Course }
 import ../../share/fit
 import ../../share/lifecycle { Plan }
 import ../../share/suggest { Stretch }
@@ -14,10 +15,12 @@ pub view BeamPicker(
   edit plan: Draft<Plan>,
   all_beams: [Beam],
   chosen: [Beam],
+  course: Course?,  // none until a depth that's been begun is filled in
   cards: [Card],
 ) {
   live diameter = @plan.hole.width.value()
-  live free: List<Stretch> = if @diameter is some(width) {
+  live free: List<Stretch> = if @diameter is some(width)
+      and not is_depth_refused(chosen, width, course) {
     suggest.free_stretches(chosen, width)
   } else {
     []
@@ -69,7 +72,13 @@ pub view BeamPicker(
                 others={waiting_marks(cards, beam)}
               >
                 if is_chosen {
-                  <Proposal beam={beam} span={span} hole={@plan.hole.value()} free={@free}/>
+                  <Proposal
+                    beam={beam}
+                    span={span}
+                    hole={@plan.hole.value()}
+                    course={course}
+                    free={@free}
+                  />
                 }
               </BeamDrawing>
             </PointerArea>
@@ -80,9 +89,13 @@ pub view BeamPicker(
     }
     <Legend/>
     <small class="muted">
-      "Green shows where your hole's center passes in all of the ticked beams."
+      "Green shows where your hole's center passes in all of the ticked beams, at its depth."
     </small>
   </fieldset>
+}
+
+fn is_depth_refused(chosen: [Beam], width: Millimeters, course: Course?) -> Bool {
+  course is some(known) and not depths.passes(chosen, width, known.depth)
 }
 
 // Reports the position that's clicked or dragged to. A finger only taps, so that it can still
@@ -113,7 +126,7 @@ view PointerArea(span: Span, is_chosen: Bool, on.point: Millimeters, children: v
   </div>
 }
 
-view Proposal(beam: Beam, span: Span, hole: Opening?, free: [Stretch]) {
+view Proposal(beam: Beam, span: Span, hole: Opening?, course: Course?, free: [Stretch]) {
   live height = beam.spec.height
 
   for stretch in free key stretch.first {
@@ -126,12 +139,16 @@ view Proposal(beam: Beam, span: Span, hole: Opening?, free: [Stretch]) {
   }
   if hole is some(wanted) and span.has(wanted.position) {
     <CenterLine position={wanted.position} height={@height}/>
-    <circle
-      class="proposed"
-      class.failing={not fit.passes_through(beam, wanted)}
-      cx={wanted.position}
-      cy={F64(@height) / 2.0}
-      r={F64(wanted.width) / 2.0}
-    />
+    if course is some(known) and drawing.y_of(known.level_in(beam.spec), @height) is some(y) {
+      <circle
+        class="proposed"
+        class.failing={
+          not (fit.passes_through(beam, wanted) and known.passes_in(beam.spec, wanted.width))
+        }
+        cx={wanted.position}
+        cy={y}
+        r={F64(wanted.width) / 2.0}
+      />
+    }
   }
 }

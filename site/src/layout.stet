@@ -71,13 +71,19 @@ pub view Shell(children: view()) in Layout {
 // the div.
 pub view Field(label: Str, ...input) {<div><label>{label} <input .../></label></div>}
 
-pub view MeasureField(label: Str, hint: Str = "", is_optional: Bool = false, ...input) {
+pub view MeasureField(
+  label: Str,
+  hint: Str = "",
+  unit: Str = "mm",
+  is_optional: Bool = false,
+  ...input,
+) {
   <div>
     <label>
       {label}
       <span class="input">
         <input type="number" inputmode="numeric" aria-label={label} required={not is_optional} .../>
-        <span class="unit">"mm"</span>
+        <span class="unit">{unit}</span>
       </span>
       if not hint.is_empty() { <small>{hint}</small> }
     </label>

@@ -6,5 +6,5 @@
 
 @media (min-width: 56rem) {
   .plan { grid-template-columns: 20rem minmax(0, 1fr) }
-  .panel { order: 0; position: sticky; top: 5rem }
+  .panel { order: 0; position: sticky; top: 5rem; max-height: calc(100dvh - 6rem); overflow-y: auto }
 }

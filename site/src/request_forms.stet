@@ -5,6 +5,7 @@ import drafts
 import editing { Draft }
 import icons { Icon }
 import router
+import ../../share/depths { Course, Depth }
 import ../../share/fit
 import ../../share/lifecycle { Plan }
 import ../../share/problems
@@ -17,7 +18,8 @@ import ../../src/requests
 import ./beam_picker { BeamPicker }
 import ./layout { Field, MeasureField, Shell }
 import ./project_bar { ProjectBar }
-import ./request_parts { Findings, Problems, StatusBadge }
+import ./request_parts { Findings, Problems, StatusBadge, spot }
+import ./run_table { RunTable }
 
 view NewRequestScreen(project_id: Text) at "/projects/{project_id}/requests/new" in Shell {
   live project = await Server.projects.one(project_id)
@@ -118,6 +120,18 @@ view PlanEditor(
 ) {
   live chosen = all_beams.filter(beam => @plan.beam_ids.any(id => id.value() == beam.id))
 
+  // This is none while a depth or a fall is ticked and isn't filled in, which isn't mid-height.
+  live course: Course? = if @plan.depth.is_on() and @plan.depth.value() is none {
+    none
+  } else {
+    depths.course_through(@chosen, @plan.depth.value())
+  }
+
+  fn take_up(position: Millimeters, upstream: Millimeters?) {
+    @plan.hole.position.set(position)
+    if upstream is some(offered) { @plan.depth.upstream.set(offered) }
+  }
+
   // A beam that the lead has just removed has no box left to untick.
   task drop_removed_beams {
     restart on @chosen
@@ -132,9 +146,17 @@ view PlanEditor(
         <MeasureField label="Diameter" value={edit @plan.hole.width}/>
         <MeasureField label="Position" value={edit @plan.hole.position}/>
       </div>
+      <DepthFields depth={edit @plan.depth} chosen={@chosen}/>
       <div class="stack verdict" role="status">
-        if @plan.hole.value() is some(hole) and not @chosen.is_empty() {
-          <LiveCheck chosen={@chosen} hole={hole} on.move={@plan.hole.position.set(value)}/>
+        if @course is none {
+          <p class="muted">"Fill in the depth and any fall, or untick them for mid-height."</p>
+        } else if @plan.hole.value() is some(hole) and not @chosen.is_empty() {
+          <LiveCheck
+            chosen={@chosen}
+            hole={hole}
+            depth={@course?.depth}
+            on.move={take_up(value.0, value.1)}
+          />
         } else {
           <p class="muted">
             "Tick the beams. Then click in the drawing, or type the distance from the reference line to the hole's center."
@@ -142,27 +164,72 @@ view PlanEditor(
         }
       </div>
       <div class="row">children()</div>
+      if @course is some(known) and @plan.hole.value() is some(hole) and not @chosen.is_empty() {
+        <RunTable beams={@chosen} run={hole} course={known}/>
+      }
     </div>
     <BeamPicker
       project_id={project_id}
       plan={edit @plan}
       all_beams={all_beams}
       chosen={@chosen}
+      course={@course}
       cards={cards}
     />
   </div>
 }
 
-view LiveCheck(chosen: [Beam], hole: Opening, on.move: Millimeters) {
-  if fit.passes(chosen, hole, none) {
+view DepthFields(edit depth: Draft<Depth?>, chosen: [Beam]) {
+  <label>
+    <input type="checkbox" checked={edit @depth}/>"Give a depth, in place of mid-height"
+  </label>
+  if not @depth.is_on() { return }
+  <MeasureField
+    label="Depth"
+    hint={
+      if @depth.fall.is_on() {
+        "From the top edge to the center, in the most upstream beam."
+      } else {
+        "From the top edge to the center."
+      }
+    }
+    value={edit @depth.upstream}
+  />
+  <label><input type="checkbox" checked={edit @depth.fall}/>"Give it a fall"</label>
+  if not @depth.fall.is_on() { return }
+  <MeasureField label="Fall" unit="mm/m" value={edit @depth.fall.per_meter}/>
+  <div>
+    <label>
+      "Toward"
+      <select aria-label="Toward" value={edit @depth.fall.toward} required>
+        <option value="">"Choose…"</option>
+        <option value="higher">"Higher across" {downstream(chosen, :higher)}</option>
+        <option value="lower">"Lower across" {downstream(chosen, :lower)}</option>
+      </select>
+    </label>
+  </div>
+}
+
+// Names the ticked beam that a fall would end at, since an installer knows beams by their names.
+fn downstream(chosen: [Beam], toward: depths.Direction) -> Text {
+  if chosen.any(beam => beam.spec.across is none) { return "" }
+  sign = if toward is :higher { 1 } else { -1 }
+  last = chosen.max_by(beam => sign * (beam.spec.across else 0)) else return ""
+  " ({last.spec.name})"
+}
+
+view LiveCheck(chosen: [Beam], hole: Opening, depth: Depth?, on.move: (Millimeters, Millimeters?)) {
+  if fit.passes(chosen, hole, depth) {
     <p class="finding success">
       <Icon name={icons.circle_check}/>"Passes in {chosen.size.with_noun("beam", "beams")}."
     </p>
   } else {
-    offer = suggest.offer(chosen, hole, none)
-    <Problems found={problems.explain(chosen, hole, none)} offer={offer}/>
-    if offer is :at(position, _) {
-      <button type="button" on.click={on.move(position)}>"Use {position} mm"</button>
+    offer = suggest.offer(chosen, hole, depth)
+    <Problems found={problems.explain(chosen, hole, depth)} offer={offer}/>
+    if offer is :at(position, upstream) {
+      <button type="button" on.click={on.move((position, upstream))}>
+        "Use {spot(position, upstream)}"
+      </button>
     }
   }
 }
