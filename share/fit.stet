@@ -27,7 +27,9 @@ pub fn passes_through(beam: Beam, run: Opening) -> Bool {
 }
 
 // Spacing is measured along the beams alone, so a run's position and its depth are checked apart.
-pub fn passes_along(beams: [Beam], run: Opening) -> Bool { beams.all(beam => passes_through(beam, run)) }
+pub fn passes_along(beams: [Beam], run: Opening) -> Bool {
+  beams.all(beam => passes_through(beam, run))
+}
 
 pub fn passes(beams: [Beam], run: Opening, depth: Depth?) -> Bool {
   passes_along(beams, run) and depths.passes(beams, run.width, depth)

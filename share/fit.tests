@@ -12,7 +12,13 @@ pub fn joist_with(name: timber.Label, holes: [Opening]) -> Beam {
   var beam = Beam { id: name, spec: joist(name) }
   for index, hole in holes {
     number = index + 1
-    beam.holes.push(Hole { number, trade: :plumbing, opening: hole, level: :mid_height, stage: :approved })
+    beam.holes.push(Hole {
+      number,
+      trade: :plumbing,
+      opening: hole,
+      level: :mid_height,
+      stage: :approved,
+    })
   }
 
   beam
@@ -55,5 +61,6 @@ test "a hole keeps its distance from a joint too" {
 
 test "a hole that fails in one beam doesn't pass" {
   (free, taken) = (joist_with("B1", []), joist_with("B2", [opening(1000, 60)]))
-  expect passes([copy free], opening(1100, 40), none) and not passes([free, taken], opening(1100, 40), none)
+  expect passes([copy free], opening(1100, 40), none)
+    and not passes([free, taken], opening(1100, 40), none)
 }

@@ -13,7 +13,11 @@ pub data Plan { purpose: Purpose, hole: Opening, beam_ids: BeamIds, depth: Depth
 
 // This keeps the diameter and the fall, and the depth too if none is given.
 pub fn Plan.moved_to(self, position: Millimeters, depth: Millimeters?) -> Plan {
-  Plan { ..self, hole: Opening { position, width: @hole.width }, depth: depths.begun_at(@depth, depth) }
+  Plan {
+    ..copy self,
+    hole: Opening { position, width: @hole.width },
+    depth: depths.begun_at(@depth, depth),
+  }
 }
 
 pub fn Plan.beams_among(self, beams: [Beam]) -> List<Beam> {

@@ -1,5 +1,5 @@
 // Beams, and the openings in them. A position is measured to the center of an opening. In a beam
-// it's from the marked end, and for a `run` through several it's from the building's reference line.
+// it's from the marked end, and for a `run` through several it's from the reference line.
 import ./trades { Trade }
 
 pub const longest_beam = 30_000
@@ -36,7 +36,7 @@ pub data BeamSpec {
   height: Millimeters,
   limits: Limits,
   joints: List<Joint> = [],
-  start: Offset = 0,  // from the reference line to the marked end
+  start: Offset = 0,       // from the reference line to the marked end
   across: Offset? = none,  // where it lies across its ceiling
 }
 

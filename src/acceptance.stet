@@ -6,8 +6,8 @@ import ./requests
 import ./roles
 import ./state { State }
 
-// If a card offers a position and a depth, its author can move the request there, and a lead can then approve
-// it there, as long as nothing else is saved in between.
+// If a card offers a position and a depth, its author can move the request there, and a lead can
+// then approve it there, as long as nothing else is saved in between.
 pub fn an_offer_is_accepted(
   edit db: State,
   user: User,
@@ -24,10 +24,21 @@ pub fn an_offer_is_accepted(
   card = board.card(user, db, project_id, number) catch _ { return false }
   some(:blocked(_, :at(position, depth))) = card.verdict else return true
   spec before = db
-  requests.move(edit db, edit author, Seen.of(card.version), position, depth: depth) catch _ { return false }
-  proof state.own_row_is_immaterial(before, db, project_id, number, card.plan.moved_to(position, depth))
+  requests.move(edit db, edit author, Seen.of(card.version), position, depth: depth) catch _ {
+    return false
+  }
+
+  proof state.own_row_is_immaterial(
+    before,
+    db,
+    project_id,
+    number,
+    card.plan.moved_to(position, depth),
+  )
   moved = board.card(user, db, project_id, number) catch _ { return false }
   requests.approve(edit db, edit lead, Seen.of(moved.version)) catch _ { return false }
   approved = board.card(user, db, project_id, number) catch _ { return false }
-  approved.status is :approved and approved.plan.hole.position == position and approved.plan.depth?.upstream == depth
+  approved.status is :approved
+    and approved.plan.hole.position == position
+    and approved.plan.depth?.upstream == depth
 }

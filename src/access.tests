@@ -150,7 +150,14 @@ fn set_up_users(name: Str) -> Customer {
   lead.send(Server.crew.add(project_id, user_id, :plumbing))
   lead.send(Server.crew.add(project_id, leaver_id, :electrical))
   joints = List.filled_by(2, id => Joint { id, name: "{name}'s bolt", opening: opening(100, 18) })
-  lead.send(Server.beams.add(project_id, BeamSpec { ..joist_across("{name} 1", 0).spec, joints }, 2, step: 625))
+  lead.send(
+    Server.beams.add(
+      project_id,
+      BeamSpec { ..joist_across("{name} 1", 0).spec, joints },
+      2,
+      step: 625,
+    )
+  )
   add_requests(lead, user, project_id, name)
   Customer {
     people: [user],
@@ -166,7 +173,13 @@ fn set_up_users(name: Str) -> Customer {
 fn add_requests(lead: TestClient, installer: TestClient, project_id: Str, name: Str) {
   beam_id = copy lead.send(Server.beams.list(project_id))[0].id
   for number in 1..=8 {
-    drain = Plan { purpose: "{name}'s drain", hole: opening(450 * number, 40), beam_ids: [beam_id], depth: falling(100, 10) }
+    drain = Plan {
+      purpose: "{name}'s drain",
+      hole: opening(450 * number, 40),
+      beam_ids: [beam_id],
+      depth: falling(100, 10),
+    }
+
     _ = installer.send(Server.requests.send(project_id, drain))
     version = lead.send(Server.board.card(project_id, number)).version
     if number is 1 | 2 | 7 | 8 { lead.send(Server.requests.approve(Seen.of(version))) }
@@ -178,7 +191,10 @@ fn add_requests(lead: TestClient, installer: TestClient, project_id: Str, name: 
       _ = installer.send(Server.requests.revise(Seen.of(version), Edit.of(drain, drain)))
     }
 
-    if number == 6 { installer.send(Server.requests.move(Seen.of(version), 1500, depth: 110)) }
+    if number == 6 {
+      installer.send(Server.requests.move(Seen.of(version), 1500, depth: 110))
+    }
+
     if number >= 7 {
       installer.send(Server.requests.withdraw(Seen.of(Version { ..version, revision: 2 })))
     }

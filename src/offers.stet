@@ -85,20 +85,27 @@ pub spec fn State.would_pass_as(self, project_id: Str, number: Int, plan: Plan) 
 
 // The offer would pass that check, and no nearer position or depth would. There's none only if none
 // would. It has a depth just if the plan does.
-pub spec fn State.is_best_offer(self, project_id: Str, number: Int, plan: Plan, offer: Offer) -> Bool {
+pub spec fn State.is_best_offer(
+  self,
+  project_id: Str,
+  number: Int,
+  plan: Plan,
+  offer: Offer,
+) -> Bool {
   (if offer is :at(position, depth) {
     (depth is none) == (plan.depth is none)
       and @would_pass_as(project_id, number, plan.moved_to(position, depth))
-  }) and every position: Millimeters {
-    every depth: Millimeters? {
-      if (depth is none) == (plan.depth is none)
-          and @would_pass_as(project_id, number, plan.moved_to(position, depth)) {
-        offer is :at(offered, offered_depth)
-          and is_as_near(offered, position, plan.hole.position)
-          and is_as_near(offered_depth, depth, plan.depth?.upstream)
+  })
+    and every position: Millimeters {
+      every depth: Millimeters? {
+        if (depth is none) == (plan.depth is none)
+            and @would_pass_as(project_id, number, plan.moved_to(position, depth)) {
+          offer is :at(offered, offered_depth)
+            and is_as_near(offered, position, plan.hole.position)
+            and is_as_near(offered_depth, depth, plan.depth?.upstream)
+        }
       }
     }
-  }
 }
 
 spec fn is_as_near(offered: Int?, other: Int?, wanted: Int?) -> Bool {

@@ -63,14 +63,24 @@ export mutation revise(
 }
 
 // Takes up the position and the depth that were offered.
-export mutation move(edit db: State, edit tx: Tx, seen: Seen<Version>, position: Millimeters, depth: Millimeters? = none) {
+export mutation move(
+  edit db: State,
+  edit tx: Tx,
+  seen: Seen<Version>,
+  position: Millimeters,
+  depth: Millimeters? = none,
+) {
   spec version = seen.value
   claim succeeds
     == (current(old db, version) is some(request)
       and request.status is :waiting | :declined
       and request.author_id == tx.user_id
       and (old db).is_on_crew(version.project_id, tx.user_id)
-      and (old db).would_pass_as(version.project_id, version.number, request.plan.moved_to(position, depth)))
+      and (old db).would_pass_as(
+        version.project_id,
+        version.number,
+        request.plan.moved_to(position, depth),
+      ))
 
   claim db.differs_only_at(old db, version.project_id, version.number)
   claim if succeeds {

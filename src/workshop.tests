@@ -21,7 +21,11 @@ pub data Workshop { id: Text, lead: TestClient, paul: TestClient, elke: TestClie
 // The project has the joists B1, B2 and B3.
 pub fn open_workshop() -> Workshop { workshop_with(joist("B1"), 3) }
 
-fn workshop_with(first_beam: BeamSpec, count: series.Count, step: timber.Offset? = none) -> Workshop {
+fn workshop_with(
+  first_beam: BeamSpec,
+  count: series.Count,
+  step: timber.Offset? = none,
+) -> Workshop {
   (lead, (paul, paul_id), (elke, elke_id)) = (signed_in("lead"), invited("paul"), invited("elke"))
   id = lead.send(Server.projects.add("Barn"))
   lead.send(Server.crew.add(id, paul_id, :plumbing))
@@ -43,11 +47,22 @@ pub fn change_beam(shop: Workshop, name: Str, make_edit: fn(edit BeamSpec)) {
 }
 
 pub fn plan(shop: Workshop, hole: Opening, beam_names: [Str], depth: Depth? = none) -> Plan {
-  Plan { purpose: "Kitchen", hole, beam_ids: beam_names.map(name => beam_named(shop, name).id), depth }
+  Plan {
+    purpose: "Kitchen",
+    hole,
+    beam_ids: beam_names.map(name => beam_named(shop, name).id),
+    depth,
+  }
 }
 
 // Sends a request, and returns its number.
-pub fn ask(shop: Workshop, installer: TestClient, hole: Opening, beam_names: [Str], depth: Depth? = none) -> Int {
+pub fn ask(
+  shop: Workshop,
+  installer: TestClient,
+  hole: Opening,
+  beam_names: [Str],
+  depth: Depth? = none,
+) -> Int {
   installer.send(Server.requests.send(shop.id, plan(shop, hole, beam_names, depth: depth)))
 }
 
@@ -120,8 +135,8 @@ pub fn stair_opening() -> Workshop {
   shop
 }
 
-// The same, once Paul's #1 is approved. It's Ø 50 at 2500 through all four, at a depth of 90, with a
-// fall of 10 toward B4.
+// The same, once Paul's #1 is approved. It's Ø 50 at 2500 through all four, at a depth of 90, with
+// a fall of 10 toward B4.
 pub fn stair_with_drain() -> Workshop {
   shop = stair_opening()
   _ = ask(shop, shop.paul, opening(2500, 50), all_four, depth: falling(90, 10))

@@ -18,7 +18,9 @@ view NewBeamsScreen(project_id: Text) at "/projects/{project_id}/beams/new" in S
   live project = await Server.projects.one(project_id)
   var draft = Draft<NewBeams>.blank()
 
-  fn add(typed: NewBeams) { await Server.beams.add(project_id, typed.beam, typed.count, step: typed.step) }
+  fn add(typed: NewBeams) {
+    await Server.beams.add(project_id, typed.beam, typed.count, step: typed.step)
+  }
 
   <ProjectBar project={@project}/>
   <h1>"Add beams"</h1>

@@ -77,7 +77,15 @@ view RemoveButton(project_id: Text, beam: Beam) {
   <button class="ghost" on.click={await remove()}>"Remove"</button>
 }
 
-data OpeningRow { id: Text, name: Text, position: Int, width: Int, depth: Text, to_end: Int, to_neighbor: Int? }
+data OpeningRow {
+  id: Text,
+  name: Text,
+  position: Int,
+  width: Int,
+  depth: Text,
+  to_end: Int,
+  to_neighbor: Int?,
+}
 
 OpeningRow is fields.Fields
 
@@ -109,7 +117,9 @@ fn rows_for(beam: Beam) -> List<OpeningRow> {
   var named: List<(Text, Opening, Text)> =
     beam.spec.joints.map(joint => (Text(joint.name), joint.opening, ""))
   for hole in beam.holes {
-    named.push(("#{hole.number} {hole.trade.label}, {hole.stage.label}", hole.opening, hole.level.text()))
+    named.push(
+      ("#{hole.number} {hole.trade.label}, {hole.stage.label}", hole.opening, hole.level.text())
+    )
   }
 
   var rows = List<OpeningRow>()

@@ -8,7 +8,15 @@ import ../../src/projects
 import ./layout { Shell }
 import ./project_bar { ProjectBar }
 
-data Cut { beam: Text, assembly: Text, position: Int, depth: Text, diameter: Int, number: Int, trade: Text }
+data Cut {
+  beam: Text,
+  assembly: Text,
+  position: Int,
+  depth: Text,
+  diameter: Int,
+  number: Int,
+  trade: Text,
+}
 
 Cut is fields.Fields
 

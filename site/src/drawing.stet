@@ -12,7 +12,14 @@ pub table Look | label: Str {
 }
 
 // A request's hole, as it's drawn in one beam. Its position is from the reference line.
-pub data Mark { key number: Int, trade: Trade, position: Int, diameter: Int, level: Level, look: Look }
+pub data Mark {
+  key number: Int,
+  trade: Trade,
+  position: Int,
+  diameter: Int,
+  level: Level,
+  look: Look,
+}
 
 pub data Assembly { key name: Text, beams: List<Beam> }
 
@@ -59,14 +66,25 @@ pub view BeamDrawing(
   live height = beam.spec.height
   live start = beam.spec.start
   live end_zone = min(beam.spec.limits.end_distance, beam.spec.length)
-  live marks = (marks_in(beam) + others).filter(mark => span.has(mark.position)).sorted_by(mark => mark.position)
+  live marks = (marks_in(beam) + others)
+    .filter(mark => span.has(mark.position))
+    .sorted_by(mark => mark.position)
 
   <div class="beam-drawing">
     <Tags project_id={project_id} marks={@marks} span={span}/>
-    <svg viewBox="{span.first} 0 {span.length} {@height}" role="img" aria-label="Drawing of {beam.spec.name}">
+    <svg
+      viewBox="{span.first} 0 {span.length} {@height}"
+      role="img"
+      aria-label="Drawing of {beam.spec.name}"
+    >
       <rect class="timber" x={@start} width={beam.spec.length} height={@height}/>
       <rect class="end-zone" x={@start} width={@end_zone} height={@height}/>
-      <rect class="end-zone" x={@start + beam.spec.length - @end_zone} width={@end_zone} height={@height}/>
+      <rect
+        class="end-zone"
+        x={@start + beam.spec.length - @end_zone}
+        width={@end_zone}
+        height={@height}
+      />
       for joint in beam.spec.joints { <JointShape joint={joint} beam={beam.spec}/> }
       for mark in @marks {
         y = y_of(mark.level, @height) else continue

@@ -33,7 +33,14 @@ pub fn waiting_marks(cards: [Card], beam: Beam) -> List<Mark> {
     if card.status is not :waiting or not card.plan.beam_ids.has(beam.id) { continue }
     look: drawing.Look = if card.verdict is some(:passes(_, _)) { :waiting } else { :blocked }
     (position, diameter) = (card.plan.hole.position, card.plan.hole.width)
-    marks.push(Mark { number: card.number, trade: card.trade, position, diameter, level: card.course.level_in(beam.spec), look })
+    marks.push(Mark {
+      number: card.number,
+      trade: card.trade,
+      position,
+      diameter,
+      level: card.course.level_in(beam.spec),
+      look,
+    })
   }
 
   marks
@@ -185,7 +192,10 @@ pub view StepButtons(card: Card) {
     }
     if card.steps.has(:revise) {
       if card.verdict is some(:blocked(_, :at(position, depth))) {
-        <button class="small" on.click={await Server.requests.move(@decision.seen, position, depth: depth)}>
+        <button
+          class="small"
+          on.click={await Server.requests.move(@decision.seen, position, depth: depth)}
+        >
           "Move to {spot(position, depth)}"
         </button>
       }

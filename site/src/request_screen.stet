@@ -33,11 +33,7 @@ view RequestScreen(
     <div><StatusBadge status={@card.status}/></div>
     <Findings card={@card}/>
   </div>
-  <RunDrawing
-    card={@card}
-    run={@run}
-    cards={@cards}
-  />
+  <RunDrawing card={@card} run={@run} cards={@cards}/>
   <Legend/>
   <RunTable beams={@run} run={@card.plan.hole} course={@card.course}/>
   <History lines={@history}/>

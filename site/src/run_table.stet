@@ -15,6 +15,7 @@ pub view RunTable(beams: [Beam], run: Opening, course: Course) {
     center: beam.spec.hole_for(run).map(hole => "{hole.position}") else "misses it",
     depth: course.level_in(beam.spec).text(),
   })
+
   live columns = [
     data_table.column("beam", "Beam", sortable: false),
     data_table.column("center", "Center", sortable: false, numeric: true),
