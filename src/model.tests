@@ -1,7 +1,9 @@
 // A slow model of one project, written from SPEC.md and NOTES.md. It shares the server's types and
 // none of its functions. random_runs.tests compares the two.
+import ../share/depths { Depth }
 import ../share/lifecycle { Plan, Status, Step }
-import ../share/timber { BeamSpec, Opening }
+import ../share/suggest { Offer }
+import ../share/timber { BeamSpec, Level, Millimeters, Opening }
 import ../share/trades { Trade }
 
 pub type Person = lead | paul | elke
@@ -98,16 +100,55 @@ fn crowds(position: Int, width: Int, other: Opening, spacing: Int) -> Bool {
   left < other_right + F64(spacing) and other_left < right + F64(spacing)
 }
 
-// Whether wish `number` could have this plan, at this position.
-pub fn Site.is_free(self, number: Int, plan: Plan, position: Int) -> Bool {
-  width = plan.hole.width
-  (left, right) = edges(position, width)
+// How deep the plan's hole is in one of its beams. It's the deepest that a fall from any of them
+// would make it.
+pub fn Site.level(self, plan: Plan, id: Str) -> Level {
+  depth = plan.depth else return :mid_height
+  fall = depth.fall else return :at(depth.upstream)
+  here = @beams.get(id)?.across else return :unknown
+  var deepest = 0.0
+  for other in plan.beam_ids {
+    there = @beams.get(other)?.across else return :unknown
+    distance = if fall.toward is :higher { here - there } else { there - here }
+    deepest = max(deepest, F64(distance * fall.per_meter) / 1000.0)
+  }
+
+  :at(depth.upstream + ((deepest + 0.5).floor().to_int() else panic("it's small")))
+}
+
+fn Site.is_within_edges(self, plan: Plan) -> Bool {
   for id in plan.beam_ids {
     beam = @beams.get(id) else return false
+    if beam.limits.edge_distance is none and plan.depth is none { continue }
+    least = F64(beam.limits.edge_distance else return false)
+    center = match @level(plan, id) {
+      :mid_height => F64(beam.height) / 2.0
+      :at(depth) => F64(depth)
+      :unknown => return false
+    }
+
+    radius = F64(plan.hole.width) / 2.0
+    if center - radius < least or center + radius > F64(beam.height) - least { return false }
+  }
+
+  true
+}
+
+// Whether wish `number` could have this plan.
+pub fn Site.is_free(self, number: Int, plan: Plan) -> Bool {
+  @is_within_edges(plan) and @is_free_along(number, plan, plan.hole.position)
+}
+
+fn Site.is_free_along(self, number: Int, plan: Plan, position: Int) -> Bool {
+  width = plan.hole.width
+  for id in plan.beam_ids {
+    beam = @beams.get(id) else return false
+    center = position - beam.start
+    (left, right) = edges(center, width)
     (end_distance, spacing) = (beam.limits.end_distance, beam.limits.spacing)
     if width > beam.limits.max_diameter { return false }
     if left < F64(end_distance) or right > F64(beam.length - end_distance) { return false }
-    if beam.joints.any(joint => crowds(position, width, joint.opening, spacing)) { return false }
+    if beam.joints.any(joint => crowds(center, width, joint.opening, spacing)) { return false }
     for index, other in @wishes {
       if index + 1 == number or not other.is_hole() or not other.plan.beam_ids.has(id) { continue }
       if crowds(position, width, other.plan.hole, spacing) { return false }
@@ -117,16 +158,45 @@ pub fn Site.is_free(self, number: Int, plan: Plan, position: Int) -> Bool {
   true
 }
 
-pub const longest = 3000
+// No beam ends further from the reference line, or is higher.
+pub const longest = 3600
+const highest = 300
 
 pub fn Site.nearest_free(self, number: Int, plan: Plan) -> Int? {
   for distance in 0..longest {
     for position in [plan.hole.position - distance, plan.hole.position + distance] {
-      if @is_free(number, plan, position) { return position }
+      if @is_free_along(number, plan, position) { return position }
     }
   }
 
   none
+}
+
+pub fn Site.nearest_depth(self, plan: Plan) -> Int? {
+  wanted = try plan.depth
+  var passing = List<Int>(), probe = copy plan
+  for upstream in 1..=highest {
+    probe.depth = Depth { ..wanted, upstream }
+    if @is_within_edges(probe) { passing.push(upstream) }
+  }
+
+  passing.min_by(depth => (depth - wanted.upstream).abs())
+}
+
+pub fn Site.offer(self, number: Int, plan: Plan) -> Offer {
+  (position, depth) = (@nearest_free(number, plan), @nearest_depth(plan))
+  if plan.depth is not none and depth is none { return if position is none { :neither } else { :no_depth } }
+  if plan.depth is none and not @is_within_edges(plan) { return :no_position }
+  :at(position else return :no_position, depth.map(it => Millimeters(it)))
+}
+
+// Whether an edit of the beams moves a hole that's cut or could be, or takes a measure from it.
+pub fn Site.has_moved_a_hole(self, before: Site) -> Bool {
+  @wishes.any(wish => wish.stage is :approved | :cut and wish.plan.beam_ids.any(id => {
+    @beams.get(id)?.start != before.beams.get(id)?.start
+      or @level(wish.plan, id) != before.level(wish.plan, id)
+      or (wish.plan.depth is not none and @beams.get(id)?.limits.edge_distance is none)
+  }))
 }
 
 // The wishes with a status that would keep this one from passing, if they were holes.
@@ -137,7 +207,7 @@ pub fn Site.rivals(self, number: Int, status: Status) -> List<Int> {
     if other.status() != status { continue }
     var imagined = copy self
     imagined.wishes[index].stage = :cut
-    if not imagined.is_free(number, plan, plan.hole.position) { rivals.push(index + 1) }
+    if not imagined.is_free(number, plan) { rivals.push(index + 1) }
   }
 
   rivals
@@ -145,7 +215,7 @@ pub fn Site.rivals(self, number: Int, status: Status) -> List<Int> {
 
 pub fn Site.do_all_holes_pass(self) -> Bool {
   for index, wish in @wishes {
-    if wish.is_hole() and not @is_free(index + 1, wish.plan, wish.plan.hole.position) {
+    if wish.is_hole() and not @is_free(index + 1, wish.plan) {
       return false
     }
   }

@@ -3,6 +3,7 @@
 import calls { Edit, Seen }
 import random
 import server/scenarios { TestClient, kill, start }
+import ../share/depths { Depth, Direction, Fall }
 import ../share/fit { opening }
 import ../share/lifecycle { Plan, Step }
 import ../share/timber { BeamSpec, Hole, Joint, Limits }
@@ -87,6 +88,16 @@ fn Run.some_position(edit self, site: Site, number: Int, plan: Plan) -> Int {
   if @one_in(4) { probe.hole.position } else { edge + @pick([-1, 0, 0, 0, 1]) }
 }
 
+// So are most of these.
+fn Run.some_depth(edit self, site: Site, plan: Plan, fall: Fall?) -> Depth {
+  var depth = Depth { upstream: @between(1, 240), fall }
+  if site.nearest_depth(Plan { ..copy plan, depth }) is some(edge) and not @one_in(5) {
+    depth.upstream = edge + @pick([-1, 0, 0, 0, 0, 0, 1])
+  }
+
+  depth
+}
+
 fn Run.some_plan(edit self, site: Site, number: Int) -> Plan {
   ids = site.beams.keys()
   var plan = Plan {
@@ -97,6 +108,12 @@ fn Run.some_plan(edit self, site: Site, number: Int) -> Plan {
 
   for _ in 0..@between(0, 2) { plan.beam_ids.push(@pick(ids)) }
   plan.hole.position = @some_position(site, number, plan)
+  if @one_in(2) {
+    per_meter = if @one_in(4) { @between(1, 100) } else { @pick([2, 10, 20]) }
+    fall = Fall { per_meter, toward: @pick(Direction.all) }
+    plan.depth = @some_depth(site, plan, if @one_in(4) { none } else { fall })
+  }
+
   plan
 }
 
@@ -106,7 +123,7 @@ fn Run.send(edit self, edit site: Site) {
   asking = Server.requests.send(site.id, plan)
   is_sent = @call("send", site, author, asking, [
     (:forbidden, not site.crew.has(author)),
-    (:invalid, not site.is_free(number, plan, plan.hole.position)),
+    (:invalid, not site.is_free(number, plan)),
   ])
   trade = site.crew.get(author) else return
   if is_sent {
@@ -114,9 +131,12 @@ fn Run.send(edit self, edit site: Site) {
     return
   }
 
-  offer = match site.nearest_free(number, plan) {
-    some(position) => "The nearest position that passes is {position} mm."
-    none => "No position passes at this diameter."
+  offer = match site.offer(number, plan) {
+    :at(position, none) => "The nearest position that passes is {position} mm."
+    :at(position, some(depth)) => "passes is {position} mm, and the nearest depth is {depth} mm."
+    :no_position => "No position passes at this diameter."
+    :no_depth => "No depth passes in all of these beams."
+    :neither => "No position passes at this diameter, and no depth passes in all of these beams."
   }
 
   expect @client(author).send(asking) fails e and e.message.ends_with(offer)
@@ -148,6 +168,7 @@ fn Run.take_step(edit self, edit site: Site, step: Step) {
   var plan = copy wish.plan
   if is_move {
     plan.hole.position = @some_position(site, number, plan)
+    if wish.plan.depth is some(was) { plan.depth = @some_depth(site, plan, was.fall) }
   } else if step is :revise {
     plan = @some_plan(site, number)
   }
@@ -157,7 +178,7 @@ fn Run.take_step(edit self, edit site: Site, step: Step) {
     (:out_of_date, is_stale),
     (:forbidden, not site.entitles(person, wish, step)),
     (:invalid, not wish.is_ready_for(step)),
-    (:invalid, needs_room and not site.is_free(number, plan, plan.hole.position)),
+    (:invalid, needs_room and not site.is_free(number, plan)),
   ]
   note = if step is :decline { "Knot {@between(1, 99)}" } else { "" }
   is_taken = if step is :revise and not is_move {
@@ -175,7 +196,7 @@ fn Run.take_step(edit self, edit site: Site, step: Step) {
     @call("revise", site, person, revising, objections)
   } else {
     call = match step {
-      :send | :revise => Server.requests.move(seen, plan.hole.position)
+      :send | :revise => Server.requests.move(seen, plan.hole.position, depth: plan.depth?.upstream)
       :approve => Server.requests.approve(seen)
       :decline => Server.requests.decline(seen, note)
       :take_back => Server.requests.take_back(seen)
@@ -198,14 +219,24 @@ fn Run.take_step(edit self, edit site: Site, step: Step) {
 fn Run.some_name(edit self) -> timber.Label { "{@pick(["B", "b"])}{@between(1, 6)}" }
 
 fn Run.some_beam(edit self, name: timber.Label) -> BeamSpec {
-  length = @between(1500, model.longest)
+  length = @between(1500, 3000)
   limits = Limits {
     max_diameter: @between(50, 90),
     end_distance: @between(50, 300),
     spacing: @between(40, 250),
+    edge_distance: if @one_in(8) { none } else { @between(20, 90) },
   }
 
-  var beam = BeamSpec { name, assembly: @pick(["Ceiling", "Wall"]), length, height: 240, limits }
+  var beam = BeamSpec {
+    name,
+    assembly: @pick(["Ceiling", "Wall"]),
+    length,
+    height: @between(200, 300),
+    limits,
+  }
+
+  if @one_in(2) { beam.start = @between(0, model.longest - 3000) }
+  if not @one_in(8) { beam.across = 25 * @between(0, 80) }
   for id in 0..@between(0, 2) {
     beam.joints.push(Joint {
       id,
@@ -232,23 +263,35 @@ fn Run.edit_beam(edit self, edit site: Site) {
   before = site.beams.get(id) else panic("it was picked from these")
   (other, was) = (@some_beam(before.name), copy before)
   var beam = copy was
-  match @between(1, 7) {
+  match @between(1, 13) {
     1 => beam.limits.max_diameter = @between(20, 90)
     2 => beam.limits.end_distance += @pick([-10, 1, 100])
     3 => beam.limits.spacing += @pick([-5, 1, 100])
     4 => beam = BeamSpec { ..beam, length: other.length, joints: other.joints }
     5 => beam = other
     6 => beam.name = @some_name()
+    7 => beam.start = other.start
+    8 => beam.across = other.across
+    9 => beam.across = (beam.across else 0) + @pick([1, 25])
+    10 => beam.limits.edge_distance = other.limits.edge_distance
+    11 => beam.height += @pick([-20, -1, 1])
+    12 => if @one_in(2) { beam.across = none } else { beam.limits.edge_distance = none }
     else => beam.name = "X{@between(1, 9)}"
   }
 
+  beam.height = beam.height.clamp(100, 300)
   is_renamed = beam.name.lower_ascii() != was.name.lower_ascii()
   has_hole = site.wishes.any(wish => wish.is_hole() and wish.plan.beam_ids.has(id))
 
   var edited = copy site
   edited.beams[id] = beam
+  if edited.has_moved_a_hole(site) and edited.do_all_holes_pass() {
+    @tried.add(("move_hole", :invalid))
+  }
+
   editing = Server.beams.update(site.id, id, Edit.of(was, beam))
   if @call(if is_renamed { "rename_beam" } else { "edit_beam" }, site, :lead, editing, [
+    (:invalid, edited.has_moved_a_hole(site)),
     (:invalid, not edited.do_all_holes_pass()),
     (:invalid, is_renamed and (has_hole or site.has_beam_called(beam.name))),
   ]) {
@@ -300,8 +343,8 @@ fn compare_beams(client: TestClient, site: Site) {
       holes.push(Hole {
         number: index + 1,
         trade: wish.trade,
-        opening: wish.plan.hole,
-        level: :mid_height,
+        opening: opening(wish.plan.hole.position - beam.spec.start, wish.plan.hole.width),
+        level: site.level(wish.plan, beam.id),
         stage: if wish.stage is :cut {
           :cut
         } else if wish.is_withdrawn {
@@ -328,19 +371,22 @@ fn Run.compare_cards(edit self, site: Site, person: Person) {
     expect card.version == Version { project_id: site.id, number, revision: wish.history.size }
     expect card.steps
       == Step.all.filter(step => site.entitles(person, wish, step) and wish.is_ready_for(step))
+    for id in wish.plan.beam_ids {
+      expect site.beams.get(id).map(beam => card.course.level_in(beam)) == site.level(wish.plan, id)
+    }
+
+    if wish.is_hole() and wish.plan.depth?.fall is not none { @tried.add(("fall", :accepted)) }
     match card.verdict {
       none => expect not wish.is_waiting()
       some(:passes(rivals, maybe_drilled)) => {
-        expect wish.is_waiting() and site.is_free(number, wish.plan, wish.plan.hole.position)
+        expect wish.is_waiting() and site.is_free(number, wish.plan)
         expect rivals == as_named(site.rivals(number, :waiting))
         expect maybe_drilled == as_named(site.rivals(number, :withdrawn_after_approval))
         if not rivals.numbers.is_empty() { @tried.add(("rivals", :accepted)) }
       }
       some(:blocked(problems, offer)) => {
         expect wish.is_waiting() and not problems.is_empty()
-        nearest = site.nearest_free(number, wish.plan)
-        expect offer == if nearest is some(position) { :at(position, none) } else { :no_position }
-        expect nearest != wish.plan.hole.position
+        expect offer == site.offer(number, wish.plan) and not site.is_free(number, wish.plan)
         @tried.add(("offer", :accepted))
       }
     }
@@ -494,6 +540,7 @@ test "a long run agrees too, and has each kind of step both accepted and refused
     }
 
     expect tried.has(("rivals", :accepted)) and tried.has(("offer", :accepted))
+    expect tried.has(("fall", :accepted)) and tried.has(("move_hole", :invalid))
     expect Answer.all.all(answer => tried.has(("approve", answer)))
   })
 }
