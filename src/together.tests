@@ -2,13 +2,16 @@
 import calls { Edit, Seen }
 import tasks
 import server/scenarios { kill, start }
+import ../share/depths { falling }
 import ../share/fit { opening }
 import ../share/timber { BeamSpec, Opening }
 import ./beams
 import ./board
 import ./main { play }
 import ./requests
-import ./workshop { Workshop, ask, beam_named, card, open_workshop, plan, seen, waiting_drain }
+import ./workshop {
+  Workshop, ask, beam_named, card, open_workshop, plan, seen, stair_opening, waiting_drain,
+}
 
 with scenarios
 
@@ -44,6 +47,27 @@ test "an approval and a tighter limit race, and only one of them wins" {
 
     after = beam_named(shop, "B1")
     expect (after.holes.size, after.spec.length) is (1, 4000) | (0, 3100)
+  })
+}
+
+test "an approval races an across that would sink the drain in another beam, and only one wins" {
+  play(() => {
+    shop = stair_opening()
+    drain =
+      seen(shop, ask(shop, shop.paul, opening(2500, 50), ["B2", "B4"], depth: falling(130, 20)))
+    beam = beam_named(shop, "B2")
+    further = Edit.of(beam.spec, BeamSpec { ..beam.spec, across: 600 })
+    simulate(only: [], () => {
+      _ = tasks.map_index(2, i => if i == 0 {
+        shop.lead.post_call(Server.requests.approve(drain))
+      } else {
+        shop.lead.post_call(Server.beams.update(shop.id, beam.id, further))
+      })
+    })
+
+    levels = beam_named(shop, "B4").holes.map(hole => hole.level.text())
+    expect (levels.first() else "", beam_named(shop, "B2").spec.across) is ("155", some(625))
+      | ("", some(600))
   })
 }
 

@@ -43,15 +43,16 @@ def wait_for_server():
 def add_building():
     project = call("projects/add", name="School")
     call("crew/add", project_id=project, person_id=call("people/list")[0]["id"], trade="plumbing")
-    limits = {"max_diameter": 80, "end_distance": 300, "spacing": 200}
+    limits = {"max_diameter": 80, "end_distance": 300, "spacing": 200, "edge_distance": 60}
     for floor in range(10):
         beam = {"name": f"F{floor}-1", "assembly": f"Floor {floor}", "length": 30000, "height": 400}
-        call("beams/add", project_id=project, beam={**beam, "limits": limits, "joints": []}, count=50)
+        beam = {**beam, "limits": limits, "joints": [], "across": 0}
+        call("beams/add", project_id=project, beam=beam, count=50, step=600)
     return project
 
 
-def ask(project, beam_ids, position):
-    plan = {"purpose": "Pipe", "hole": {"position": position, "width": 50}, "beam_ids": beam_ids}
+def ask(project, beam_ids, position, **more):
+    plan = {"purpose": "Pipe", "hole": {"position": position, "width": 50}, "beam_ids": beam_ids, **more}
     return call("requests/send", project_id=project, plan=plan)
 
 
@@ -75,6 +76,7 @@ def check_large_building():
     cards = call("board/cards", project_id=project)
     assert sum("runs into" in json.dumps(card) for card in cards) == 300
     check_settling(project)
+    check_drains(project, ids[:100])
 
 
 def check_settling(project):
@@ -91,6 +93,26 @@ def check_settling(project):
         call(f"requests/{step}", seen={"project_id": project, "number": number, "revision": 3})
     beam = call("beams/list", project_id=project)[0]
     assert [hole["stage"] for hole in beam["holes"]] == ["approved"] * 5 + ["cut"] * 4
+
+
+def check_drains(project, beam_ids):
+    """Thirty drains fall through two floors of 50 beams, and each has a rival that waits."""
+    depth = {"upstream": 100, "fall": {"per_meter": 5, "toward": "higher"}}
+    for position in range(20000, 29000, 300):
+        for _ in range(2):
+            number = ask(project, beam_ids, position, depth=depth)
+        call("requests/approve", seen={"project_id": project, "number": number, "revision": 1})
+    call("requests/move", seen={"project_id": project, "number": number - 1, "revision": 1}, position=29500, depth=101)
+
+    beams = call("beams/list", project_id=project)[:100]
+    assert [beam["holes"][-1]["level"] for beam in beams] == [{"at": 100 + 3 * (i % 50)} for i in range(100)]
+    cards = call("board/cards", project_id=project)[600:]
+    assert sum("runs into" in json.dumps(card) for card in cards) == 29
+
+    # This is too little to change a depth, so every drain is checked in all of its beams.
+    beam = beams[1]
+    nudged = {**beam["spec"], "across": 601}
+    call("beams/update", project_id=project, id=beam["id"], change={"was": beam["spec"], "now": nudged})
 
 
 def check_crowded_spot():
