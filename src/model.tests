@@ -185,18 +185,23 @@ pub fn Site.nearest_depth(self, plan: Plan) -> Int? {
 
 pub fn Site.offer(self, number: Int, plan: Plan) -> Offer {
   (position, depth) = (@nearest_free(number, plan), @nearest_depth(plan))
-  if plan.depth is not none and depth is none { return if position is none { :neither } else { :no_depth } }
+  if plan.depth is not none and depth is none {
+    return if position is none { :neither } else { :no_depth }
+  }
+
   if plan.depth is none and not @is_within_edges(plan) { return :no_position }
   :at(position else return :no_position, depth.map(it => Millimeters(it)))
 }
 
 // Whether an edit of the beams moves a hole that's cut or could be, or takes a measure from it.
 pub fn Site.has_moved_a_hole(self, before: Site) -> Bool {
-  @wishes.any(wish => wish.stage is :approved | :cut and wish.plan.beam_ids.any(id => {
-    @beams.get(id)?.start != before.beams.get(id)?.start
-      or @level(wish.plan, id) != before.level(wish.plan, id)
-      or (wish.plan.depth is not none and @beams.get(id)?.limits.edge_distance is none)
-  }))
+  @wishes.any(
+    wish => wish.stage is :approved | :cut and wish.plan.beam_ids.any(id => {
+      @beams.get(id)?.start != before.beams.get(id)?.start
+        or @level(wish.plan, id) != before.level(wish.plan, id)
+        or (wish.plan.depth is not none and @beams.get(id)?.limits.edge_distance is none)
+    })
+  )
 }
 
 // The wishes with a status that would keep this one from passing, if they were holes.
@@ -215,9 +220,7 @@ pub fn Site.rivals(self, number: Int, status: Status) -> List<Int> {
 
 pub fn Site.do_all_holes_pass(self) -> Bool {
   for index, wish in @wishes {
-    if wish.is_hole() and not @is_free(index + 1, wish.plan) {
-      return false
-    }
+    if wish.is_hole() and not @is_free(index + 1, wish.plan) { return false }
   }
 
   true

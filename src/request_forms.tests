@@ -10,8 +10,8 @@ import ./main { play }
 import ./old_data { old_workshop, play_on_old_data }
 import ./requests
 import ./workshop {
-  Workshop, ask, beam_named, busy_workshop, card, open_workshop, run_table, seen, stair_opening,
-  stair_with_drain,
+  Workshop, ask, beam_named, busy_workshop, card, change_beam, open_workshop, run_table, seen,
+  stair_opening, stair_with_drain,
 }
 
 with scenarios, test_tabs
@@ -264,5 +264,21 @@ test "a depth and a fall are still in the form after a reload" {
     tab.type("Toward", "Higher across (B4)")
     tab.reload()
     expect run_table(tab) == ["B2 2500 90", "B4 1300 103"]
+  })
+}
+
+test "each beam's center and depth fit on a phone, in the form and on the request's screen" {
+  play(() => {
+    shop = stair_opening()
+    change_beam(shop, "B4", beam => { beam.name = "Trimmer-beside-the-stair-opening-north-4" })
+    tab = fill_in(shop, "20", "2000", [])
+    tab.click("Tick all of Ceiling")
+    tab.resize(320, 700)
+    if each(false, true) { tab.click("Send request") }
+    frame = copy tab.bounding_boxes(css(".run-table"))[0]
+    expect frame.x + frame.width <= 320.0 and run_table(tab).size == 4
+    for cell in tab.bounding_boxes(css(".run-table tbody td")) {
+      expect cell.x + cell.width <= frame.x + frame.width + 1.0
+    }
   })
 }

@@ -56,6 +56,9 @@ view BeamScreen(project_id: Text, id: Text) at "/projects/{project_id}/beams/{id
   </div>
   <Legend/>
   <OpeningsTable beam={@beam}/>
+  <small class="muted">
+    "The ruler is measured from the reference line, and each center from the marked end."
+  </small>
 }
 
 fn if_given(measure: Int?) -> Text { measure.map(it => "{it} mm") else "Not given" }
@@ -92,7 +95,7 @@ OpeningRow is fields.Fields
 view OpeningsTable(beam: Beam) {
   live columns = [
     data_table.column("name", "Opening"),
-    data_table.column("position", "Center from marked end (mm)"),
+    data_table.column("position", "Center (mm)"),
     data_table.column("width", "Size (mm)"),
     data_table.column("depth", "Depth (mm)", numeric: true),
     data_table.column("to_end", "Timber to nearer end"),

@@ -164,9 +164,6 @@ view PlanEditor(
         }
       </div>
       <div class="row">children()</div>
-      if @course is some(known) and @plan.hole.value() is some(hole) and not @chosen.is_empty() {
-        <RunTable beams={@chosen} run={hole} course={known}/>
-      }
     </div>
     <BeamPicker
       project_id={project_id}
@@ -176,6 +173,9 @@ view PlanEditor(
       course={@course}
       cards={cards}
     />
+    if @course is some(known) and @plan.hole.value() is some(hole) and not @chosen.is_empty() {
+      <div class="holes"><RunTable beams={@chosen} run={hole} course={known}/></div>
+    }
   </div>
 }
 

@@ -21,11 +21,14 @@ pub view RunTable(beams: [Beam], run: Opening, course: Course) {
     data_table.column("center", "Center", sortable: false, numeric: true),
     data_table.column("depth", "Depth", sortable: false, numeric: true),
   ]
-  live table = data_table.table(@rows, row => row.id, @columns, is_paged: false)
+
+  // A long list has columns of a fixed width, which a phone cuts off. One page holds any run.
+  live table =
+    data_table.table(@rows, row => row.id, @columns, query: data_table.Query { page_size: 100 })
 
   <div class="run-table">
     // Three short columns fit on a phone, where they're easier to compare than cards.
-    <data_table.Table table={@table} label="The hole in each beam" cards={false} class="holes"/>
+    <data_table.Table table={@table} label="The hole in each beam" cards={false}/>
     <small class="muted">"In millimeters, from each beam's marked end and its top edge."</small>
   </div>
 }
