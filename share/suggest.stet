@@ -1,5 +1,5 @@
 // Finds the positions and depths at which a hole would pass.
-import ./depths { Depth }
+import ./depths { Course, Depth }
 import ./fit
 import ./timber { Beam, BeamSpec, Millimeters, Opening, longest_beam }
 
@@ -22,6 +22,24 @@ pub fn offer(beams: [Beam], run: Opening, depth: Depth?) -> Offer {
         Opening { position, width: run.width },
         depths.begun_at(depth, upstream),
       )
+  }
+
+  // If any position and depth pass, a pair is offered, and neither of those is nearer.
+  claim every position: Millimeters {
+    every upstream: Millimeters? {
+      if (upstream is none) == (depth is none)
+          and fit.passes(
+            beams,
+            Opening { position, width: run.width },
+            depths.begun_at(depth, upstream),
+          ) {
+        result is :at(offered, offered_depth)
+          and not is_nearer(position, offered, run.position)
+          and if (upstream, offered_depth, depth) is (some(other), some(found), some(wanted)) {
+            not is_nearer(other, found, wanted.upstream)
+          }
+      }
+    }
   }
 
   wanted = depth else {
@@ -48,7 +66,16 @@ fn nearest_depth(beams: [Beam], width: Millimeters, wanted: Depth) -> Millimeter
 
   course = depths.course_through(beams, wanted)
   var least: Int = 1, most: Int = longest_beam
-  for beam in beams {
+  for done, beam in beams {
+    invariant 1 <= least and most <= longest_beam
+    invariant every upstream: Millimeters {
+      (least <= upstream <= most) == every earlier in beams[..done] {
+        Course { depth: Depth { ..wanted, upstream }, head: course.head }.passes_in(
+          earlier.spec, width,
+        )
+      }
+    }
+
     :at(depth) = course.level_in(beam.spec) else return none
     margin = (try beam.spec.limits.edge_distance) + width.ceil_div(2)
     drop = depth - wanted.upstream

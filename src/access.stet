@@ -114,12 +114,27 @@ pub fn State.beams_of(self, viewer: Viewer) -> List<Beam> {
 fn State.unsorted_beams(self, viewer: Viewer) -> List<Beam> {
   claim @are_its_beams(viewer.project_id, result)
 
-  requests = @requests_of(viewer)
-    .filter(((_, request)) => request.status.holds_place())
-    .map(
-      ((number, request)) => (number, request, course_of(@beams, viewer.project_id, request.plan))
-    )
+  requests = @placed_requests(viewer)
   @beam_specs(viewer).map(((id, spec)) => Beam { id, spec, holes: holes_in(id, spec, requests) })
+}
+
+// The requests that hold a place, each with its number and its course.
+fn State.placed_requests(self, viewer: Viewer) -> List<(Int, Request, Course)> {
+  claim every (number, request, course) in result {
+    @saved_request(viewer.project_id, number) is some(saved)
+      and identical(saved, request)
+      and identical(course, course_of(@beams, viewer.project_id, saved.plan))
+  }
+
+  claim every number: Int {
+    if @saved_request(viewer.project_id, number) is some(saved) and saved.status.holds_place() {
+      any placed in result { placed.0 == number }
+    }
+  }
+
+  rows_in(@requests, viewer.project_id)
+    .filter(((_, request)) => request.status.holds_place())
+    .map(((key, request)) => (key.1, request, course_of(@beams, viewer.project_id, request.plan)))
 }
 
 fn holes_in(beam_id: Str, beam: BeamSpec, requests: [(Int, Request, Course)]) -> List<Hole> {

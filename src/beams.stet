@@ -30,7 +30,10 @@ export mutation add(
 ) {
   lead = db.actor(tx, project_id)
   tidied = tidy(beam)
+  spec before = db
   for index, text in series.names(tidied.name, count) {
+    invariant db.has_only_gained_beams(before)
+
     name = Label.of(text) else fail calls.invalid("“{text}” is too long a name.", field: "name")
     across = across_in_row(tidied, index, step)
     (id, added) = (tx.new_id(), BeamSpec { ..copy tidied, name, across })

@@ -105,7 +105,9 @@ proof fn card_is_right(
     is_right(db, viewer.project_id, card_for(db.names, viewer, number, request, beams, unplaced))
   }
 
-  state.both_checks_agree(db, viewer.project_id, number, request.plan, beams)
+  (project_id, plan) = (viewer.project_id, request.plan)
+  state.both_checks_agree(db, project_id, number, plan, beams)
+  state.offer_is_best(db, project_id, number, plan, beams)
 }
 
 // This isn't given the State, so that privacy.stet can prove what the cards depend on.

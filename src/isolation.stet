@@ -48,6 +48,18 @@ pub proof fn same_rows_in(a: State, b: State, project_id: Str) {
   claim identical(rows_in(a.beams, project_id), rows_in(b.beams, project_id))
   claim identical(rows_in(a.requests, project_id), rows_in(b.requests, project_id))
 
+  claim every viewer: Viewer {
+    if viewer.project_id == project_id {
+      identical(a.placed_requests(viewer), b.placed_requests(viewer))
+    }
+  }
+
+  prove every plan: Plan {
+    identical(course_of(a.beams, project_id, plan), course_of(b.beams, project_id, plan))
+  } by {
+    only_own_beams_count(a.beams, b.beams, project_id, plan)
+  }
+
   same_rows(a.crew, b.crew, project_id)
   same_rows(a.beams, b.beams, project_id)
   same_rows(a.requests, b.requests, project_id)

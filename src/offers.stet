@@ -131,6 +131,32 @@ pub proof fn both_checks_agree(
   }
 }
 
+// So what's offered from those beams is the best offer there is.
+pub proof fn offer_is_best(db: State, project_id: Str, number: Int, plan: Plan, all_beams: [Beam]) {
+  require db.are_its_beams(project_id, all_beams)
+
+  spec is_checked = db.has_beams(project_id, plan)
+    and db.saved_request(project_id, number)?.status.holds_place() != true
+  spec beams = plan.beams_among(all_beams)
+  claim if is_checked {
+    db.is_best_offer(project_id, number, plan, suggest.offer(beams, plan.hole, plan.depth))
+  }
+
+  prove every position: Millimeters {
+    every depth: Millimeters? {
+      if is_checked {
+        fit.passes(
+          beams,
+          Opening { position, width: plan.hole.width },
+          depths.begun_at(plan.depth, depth),
+        ) == db.would_pass_as(project_id, number, plan.moved_to(position, depth))
+      }
+    }
+  } by {
+    both_checks_agree(db, project_id, number, plan.moved_to(position, depth), all_beams)
+  }
+}
+
 // A request is only checked against the others, so saving it doesn't change where it would pass.
 pub proof fn own_row_is_immaterial(
   before: State,

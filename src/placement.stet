@@ -7,6 +7,17 @@ fn course_of(beams: Beams, project_id: Str, plan: Plan) -> Course {
   Course { depth: plan.depth, head: depths.head_of(acrosses, fall.toward) }
 }
 
+spec fn are_alike_for(a: Beams, b: Beams, project_id: Str, plan: Plan) -> Bool {
+  every id in plan.beam_ids { a.row((project_id, id)) == b.row((project_id, id)) }
+}
+
+// A run's depths depend on its own beams, and on no others.
+proof fn only_own_beams_count(a: Beams, b: Beams, project_id: Str, plan: Plan) {
+  require are_alike_for(a, b, project_id, plan)
+  claim identical(course_of(a, project_id, plan), course_of(b, project_id, plan))
+  claim keeps_edges(a, project_id, plan) == keeps_edges(b, project_id, plan)
+}
+
 // Whether this request goes through the beam, and is cut or can still be marked as cut.
 fn Request.is_fixed_in(self, beam_id: Str) -> Bool {
   was_approved(@status) and @plan.beam_ids.has(beam_id)

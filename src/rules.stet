@@ -175,6 +175,16 @@ pub State is saved_state.Stored {
       "all of the saved holes pass",
       before.requests.size() > 0 or after.do_all_holes_pass(),
     )
+    prove every project_id: Text {
+      every plan: Plan {
+        if are_alike_for(before.beams, after.beams, project_id, plan) {
+          keeps_edges(before.beams, project_id, plan) == keeps_edges(after.beams, project_id, plan)
+        }
+      }
+    } by {
+      only_own_beams_count(before.beams, after.beams, project_id, plan)
+    }
+
     proved require if before.is_sound() and checks.have_passed() { after.is_sound() }
   }
 }

@@ -34,6 +34,20 @@ fn State.do_all_holes_pass(self) -> Bool {
   true
 }
 
+// The beams that differ are new, and no request names them.
+pub spec fn State.has_only_gained_beams(self, before: State) -> Bool {
+  identical(self, State { ..before, beams: @beams }) and every project_id: Text {
+    every id: Text {
+      identical(@beams.row((project_id, id)), before.beams.row((project_id, id)))
+        or (before.beams.row((project_id, id)) is none and every number: Int {
+          if @requests.row((project_id, number)) is some(request) {
+            not request.plan.beam_ids.has(id)
+          }
+        })
+    }
+  }
+}
+
 pub proof fn a_new_server_is_sound() { claim State {}.is_sound() }
 
 // The harm that all this prevents, in words that share no function with the checks.

@@ -86,6 +86,7 @@ pub fn State.take_off_every_crew(edit self, person_id: Str) {
 }
 
 pub fn State.add_beam(edit self, viewer: Viewer, id: Str, take beam: BeamSpec) {
+  if @is_named(viewer.project_id, id) { panic("no request can name a new beam") }
   @beams.insert((viewer.project_id, id), SavedBeam { spec: beam })
 }
 
