@@ -42,6 +42,18 @@ pub fn offer(beams: [Beam], run: Opening, depth: Depth?) -> Offer {
     }
   }
 
+  // With no offer, it's right about which of them has none.
+  claim if depth is not none {
+    (result is :no_position | :neither) == every position: Millimeters {
+      not fit.passes_along(beams, Opening { position, width: run.width })
+    }
+  }
+
+  claim (result is :no_depth | :neither)
+    == (depth is some(wanted) and every upstream: Millimeters {
+      not depths.passes(beams, run.width, Depth { ..wanted, upstream })
+    })
+
   wanted = depth else {
     if not depths.passes(beams, run.width, none) { return :no_position }
     return :at(nearest(beams, run) else return :no_position, none)

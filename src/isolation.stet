@@ -54,10 +54,9 @@ pub proof fn same_rows_in(a: State, b: State, project_id: Str) {
     }
   }
 
+  only_own_beams_count(a.beams, b.beams)
   prove every plan: Plan {
     identical(course_of(a.beams, project_id, plan), course_of(b.beams, project_id, plan))
-  } by {
-    only_own_beams_count(a.beams, b.beams, project_id, plan)
   }
 
   same_rows(a.crew, b.crew, project_id)

@@ -7,17 +7,6 @@ fn course_of(beams: Beams, project_id: Str, plan: Plan) -> Course {
   Course { depth: plan.depth, head: depths.head_of(acrosses, fall.toward) }
 }
 
-spec fn are_alike_for(a: Beams, b: Beams, project_id: Str, plan: Plan) -> Bool {
-  every id in plan.beam_ids { a.row((project_id, id)) == b.row((project_id, id)) }
-}
-
-// A run's depths depend on its own beams, and on no others.
-proof fn only_own_beams_count(a: Beams, b: Beams, project_id: Str, plan: Plan) {
-  require are_alike_for(a, b, project_id, plan)
-  claim identical(course_of(a, project_id, plan), course_of(b, project_id, plan))
-  claim keeps_edges(a, project_id, plan) == keeps_edges(b, project_id, plan)
-}
-
 // Whether this request goes through the beam, and is cut or can still be marked as cut.
 fn Request.is_fixed_in(self, beam_id: Str) -> Bool {
   was_approved(@status) and @plan.beam_ids.has(beam_id)
@@ -51,6 +40,60 @@ fn stays(before: Beams, after: Beams, project_id: Str, plan: Plan) -> Bool {
     now = after.get((project_id, id)) else return false
     now.spec.center_of(plan.hole) == was.spec.center_of(plan.hole)
       and later.level_in(now.spec) == earlier.level_in(was.spec)
-      and (plan.depth is none or now.spec.limits.edge_distance is not none)
+      and (plan.depth is none
+        or was.spec.limits.edge_distance is none
+        or now.spec.limits.edge_distance is not none)
   })
+}
+
+// ## Proofs
+
+spec fn are_alike_for(a: Beams, b: Beams, project_id: Str, plan: Plan) -> Bool {
+  every id in plan.beam_ids { a.row((project_id, id)) == b.row((project_id, id)) }
+}
+
+// A run's depths depend on its own beams, and on no others.
+proof fn only_own_beams_count(a: Beams, b: Beams) {
+  claim every project_id: Text {
+    every plan: Plan {
+      if are_alike_for(a, b, project_id, plan) {
+        identical(course_of(a, project_id, plan), course_of(b, project_id, plan))
+          and keeps_edges(a, project_id, plan) == keeps_edges(b, project_id, plan)
+          and stays(a, b, project_id, plan)
+      }
+    }
+  }
+}
+
+// Each request that was cut, or could be marked as cut, has its holes where they were.
+pub spec fn State.keeps_holes_of(self, before: State) -> Bool {
+  every project_id: Text {
+    every number: Int {
+      if before.requests.row((project_id, number)) is some(request)
+          and was_approved(request.status) {
+        stays(before.beams, @beams, project_id, request.plan)
+      }
+    }
+  }
+}
+
+// The harm that this prevents, in terms of the list that the drawings and the cutting list show.
+pub proof fn a_listed_hole_never_moves(
+  before: State,
+  after: State,
+  project_id: Text,
+  was: Beam,
+  now: Beam,
+  earlier: Hole,
+  later: Hole,
+) {
+  require after.keeps_holes_of(before)
+  require before.is_as_saved(project_id, was) and after.is_as_saved(project_id, now)
+  require was.id == now.id and was.holes.has(earlier) and now.holes.has(later)
+  require earlier.number == later.number
+
+  // This is the rule that what was approved is what gets cut.
+  require after.saved_request(project_id, later.number)?.plan
+    == before.saved_request(project_id, earlier.number)?.plan
+  claim later.opening == earlier.opening and later.level == earlier.level
 }

@@ -39,6 +39,12 @@ pub State is saved_state.Stored {
     kept_centers = tx.keeps_rule("once approved, a hole never moves in its beam", do_holes_stay)
     proved require kept_centers
 
+    // Testing the requests of the beams that changed is enough to keep all holes where they are.
+    proof only_own_beams_count(before.beams, beams)
+    if not tx.skips_proof {
+      proved require after.keeps_holes_of(before)
+    }
+
     is_own = requests.all_changes(before.requests, (key, was, now) => {
       request = now else return false
       earlier = was
@@ -175,16 +181,7 @@ pub State is saved_state.Stored {
       "all of the saved holes pass",
       before.requests.size() > 0 or after.do_all_holes_pass(),
     )
-    prove every project_id: Text {
-      every plan: Plan {
-        if are_alike_for(before.beams, after.beams, project_id, plan) {
-          keeps_edges(before.beams, project_id, plan) == keeps_edges(after.beams, project_id, plan)
-        }
-      }
-    } by {
-      only_own_beams_count(before.beams, after.beams, project_id, plan)
-    }
-
+    proof only_own_beams_count(before.beams, after.beams)
     proved require if before.is_sound() and checks.have_passed() { after.is_sound() }
   }
 }
