@@ -1,8 +1,10 @@
 # Holes in Timber Beams
 
-A timber workshop's request board. The lead lists each building's beams with their limits, and puts its plumbers and electricians on the crew. They place their holes on a scale drawing, which shows where a hole passes and offers the nearest position that does. The lead approves requests, prints a cutting list and marks them as cut. A request that's withdrawn while approved is *unsettled*: it may have been drilled, so it keeps its place until the lead marks it as cut or says "Not drilled".
+A timber workshop's request board. The lead lists each building's beams with their limits, and puts its plumbers and electricians on the crew. They place their holes on a scale drawing, which shows where a hole passes and offers the nearest position that does. A run is measured from the building's reference line, so it lines up wherever each beam starts. It lies at mid-height or at a given depth, and a drain can have a fall. The lead approves requests, prints a cutting list and marks them as cut. A request that's withdrawn while approved is *unsettled*: it may have been drilled, so it keeps its place until the lead marks it as cut or says "Not drilled".
 
-It checks the limits that the lead enters, and makes no structural calculation of its own. Nothing that breaks a beam's limits can be recorded. **When a real joint, hole or tighter limit is refused, the checks don't know of it, so the lead takes that beam to an engineer before approving more holes in it.** NOTES.md has the rules.
+It checks the limits that the lead enters, and makes no structural calculation of its own. Nothing that breaks a beam's limits can be recorded. **When a real joint, hole or tighter limit is refused, the checks don't know of it, so the lead takes that beam to an engineer before approving more holes in it.**
+
+**Top edges count as level, and beams as parallel, with their marked ends facing the same way.** If a run's beams lie otherwise, as in a sloping roof, its holes won't line up or fall as shown. NOTES.md has the rules.
 
 ## Starting it
     ADMIN_EMAIL=you@example.com ADMIN_PASSWORD=a-long-password stet run --watch
@@ -14,10 +16,12 @@ Open http://127.0.0.1:8081 and sign in with those, as the lead. Add a project an
 ## What's proved
 The proofs trust Stet's store, and its word for who is calling. They say nothing of a call that panics, which saves nothing.
 
-**Saved data.** No call to the server, including one that's added later, can break these. They're also checked as each change is saved. Data that another release saved is checked for the first three as the server starts.
+**Saved data.** No call to the server, including one that's added later, can break these. They're also checked as each change is saved. Data that another release saved is checked for the first four as the server starts.
 - Any two approved, unsettled or cut holes in a beam have at least its spacing between them, whichever trades they're from.
 - An approved, unsettled or cut request keeps to the size limit, the end distance and the spacing from joints, in every one of its beams. Editing or removing a beam can't undo that.
+- No approved, unsettled or cut hole leaves less than its beam's edge distance above or below it, at mid-height or at a depth. One that has a depth is in a beam with an edge distance.
 - Every beam that a request names is in its project.
+- While a request is approved, cut or can still be marked as cut, no edit of a beam changes any of its holes' centers or depths, or takes away an edge distance or an across that they need. A hole at mid-height stays at mid-height, even if its beam's height is changed.
 - A hole that's been cut stays where it is, and in those checks, even if it's withdrawn.
 - Once a request is approved, nothing that an installer does frees its place. Only a lead frees it, by taking the approval back or by "Not drilled", and never after it's cut.
 - "Not drilled" is said only by a lead, only once, and only of a request that was withdrawn while approved and isn't cut.
@@ -28,8 +32,9 @@ The proofs trust Stet's store, and its word for who is calling. They say nothing
 - Each change to a request adds one step to its history, in the caller's name, and leaves the earlier steps alone.
 
 **Offers and decisions.** These are about today's routes.
-- The list of beams has all of the project's beams, with just their approved, unsettled and cut holes, and says which each is.
-- A waiting request's card says that it passes just when an approval's check would pass it. Otherwise it offers the nearest position that this check would pass, if there's any.
+- The list of beams has all of the project's beams, with just their approved, unsettled and cut holes, and says which each is. A hole's center there is its position less its beam's start, and its depth is the one that was checked.
+- A fall is measured from the run's most upstream beam, whatever order the beams are in, and is rounded to the nearest millimeter with halves going deeper. A drain never runs uphill.
+- A waiting request's card says that it passes just when an approval's check would pass it. Otherwise it offers the nearest position, and the nearest depth if the request has one, that this check would pass with the same diameter and fall. If there's none for a request with a depth, the offer is right about which is lacking.
 - Its author can then move it there, and a lead can approve it there, as long as the author is on the crew and nothing else is saved in between.
 - A request that passes is accepted from anyone on the crew, with the plan that they asked for, and one that doesn't is refused. Moving, approving and marking as cut are accepted just when it's the right person, their screen is up to date, the request is ready for that step, and the hole passes.
 - A lead whose screen is up to date is never refused when they mark an approved or unsettled request as cut, or say "Not drilled" of an unsettled one.
@@ -45,16 +50,16 @@ The proofs trust Stet's store, and its word for who is calling. They say nothing
 - That only a lead sets someone else's name.
 
 ## What's only tested
-- That changing, declining, taking back and withdrawing a request, and changes to beams, their names and crews, are accepted when they should be, and save what was asked for. Also that the board lists every request, with its rivals, warnings and buttons, and the offer in a refusal's words. Random runs of three people in two projects, on unlike beams with joints, are compared with a slow model.
-- That a project's beams have names that differ in more than case, spare spaces or invisible characters, and that a beam's largest hole is smaller than its height.
+- That changing, declining, taking back and withdrawing a request, and changes to beams, their names and crews, are accepted when they should be, and save what was asked for. That includes each across in a row of beams. Also that the board lists every request, with its rivals, warnings, buttons and depth in each beam, and the offer in a refusal's words. Random runs of three people in two projects, on unlike beams with joints, starts and falls, are compared with a slow model.
+- That a project's beams have names that differ in more than case, spare spaces or invisible characters, that a beam's largest hole is smaller than its height, and that it ends within 30000 mm of the reference line.
 - The rest of privacy: visitors, the routes that are only for leads, email addresses, and what an installer's own changes might reveal about another project. Tests try every route as an outsider, and compare two servers that differ in every kind of change to a project.
 - Accounts and roles.
-- That older data opens, and its withdrawn requests still warn. test/old_data is such a store.
+- That older data opens, and its withdrawn requests still warn. test/old_data and test/data_without_starts are such stores.
 - Races, forms that are out of date, lost replies, crashes, a project of 500 beams, and a board with 8000 waiting requests.
-- Everything on the page, including the drawings, the cutting list and the wording of refusals. The request form's offer is proved nearest for the beams that it's given, and picking out the ticked ones is only tested.
+- Everything on the page, including the drawings, the cutting list and the wording of refusals. The request form's offer is proved nearest for the beams that it's given, and picking out the ticked ones, and the depth that's typed, is only tested.
 
 ## Finding your way
-- share/ has the geometry (fit.stet, suggest.stet) and a request's steps (lifecycle.stet), for both the server and the page.
+- share/ has the geometry (fit.stet along a beam, depths.stet down it, and suggest.stet) and a request's steps (lifecycle.stet), for both the server and the page.
 - src/ is the server. Start at state.stet and its parts, which have the data and the rules. acceptance.stet and privacy.stet are only proofs.
 - site/src/ is the page, with a file for each screen.
 
@@ -66,6 +71,6 @@ Stet's pages are experimental.
 For a hosting service, run `stet release --verify --target x86_64-linux-gnu` and then `stet deploy docker`, which adds a Dockerfile and out/backup. Ship everything in out/, and give it these settings. `stet doc DEPLOY BACKUPS` has the rest.
 - HOST=0.0.0.0 serves other machines, and PORT is 8080 by default. HOSTS lists the names that people call it by, separated by commas, such as notes.example.com or a router's nas.lan or nas.fritz.box. The server refuses any other, apart from an address or a local name such as localhost.
 - STET_BEHIND_PROXY=https says that a proxy in front of it handles TLS. With no proxy, as on a local network, set it to `none`. Passwords and cookies then travel unencrypted.
-- DATA is the folder that it saves in, which has to be on a disk that lasts. After the first start, set DATA_THERE=1, so that it won't start empty if that disk is missing. Back it up with `out/backup --from FOLDER --to NEW_FOLDER`, and never with cp. A release from before "Not drilled" can't read what's been saved with it or with an unsettled request, so going back to one takes a backup.
+- DATA is the folder that it saves in, which has to be on a disk that lasts. After the first start, set DATA_THERE=1, so that it won't start empty if that disk is missing. Back it up with `out/backup --from FOLDER --to NEW_FOLDER`, and never with cp. A release from before starts and depths can't read beams or requests that have been saved since, so going back to one takes a backup.
 - ADMIN_EMAIL and ADMIN_PASSWORD add the first lead. Use an address that's yours, since its mail can reset the password. If no lead can sign in, a new address adds another.
 - SMTP is the mail relay's HOST:PORT, and SMTP_LOGIN is user:password@HOST if it needs a login. MAIL_FROM is the sender's address, and SITE_URL is where a mail's links lead.
