@@ -19,7 +19,7 @@ pub fn keeps_limits(beam: BeamSpec, hole: Opening) -> Bool {
 
 pub fn passes_in(beam: Beam, hole: Opening) -> Bool {
   keeps_limits(beam.spec, hole)
-    and beam.holes.all(other => are_apart(hole, other.opening, beam.spec.limits.spacing))
+    and beam.holes.all(other => are_apart(hole, other.bore, beam.spec.limits.spacing))
 }
 
 pub fn passes_through(beam: Beam, run: Opening) -> Bool {

@@ -15,7 +15,7 @@ pub fn joist_with(name: timber.Label, holes: [Opening]) -> Beam {
     beam.holes.push(Hole {
       number,
       trade: :plumbing,
-      opening: hole,
+      bore: hole,
       level: :mid_height,
       stage: :approved,
     })

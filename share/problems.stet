@@ -58,8 +58,8 @@ pub fn problem_in(beam: Beam, hole: Opening) -> Text? {
     return too_near("the far end", gap_to_end(beam, hole), limits.end_distance)
   }
 
-  if beam.holes.first_where(it => gap(hole, it.opening) < limits.spacing) is some(other) {
-    return too_near(name_of(other), gap(hole, other.opening), limits.spacing)
+  if beam.holes.first_where(it => gap(hole, it.bore) < limits.spacing) is some(other) {
+    return too_near(name_of(other), gap(hole, other.bore), limits.spacing)
   }
 
   joint = try beam.spec.joints.first_where(it => gap(hole, it.opening) < limits.spacing)

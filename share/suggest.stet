@@ -161,7 +161,7 @@ fn free_in(beam: Beam, width: Millimeters, among: [Stretch]) -> List<Stretch> {
   var free = without(among, 1, start + margin - 1)
   free = without(free, start + beam.spec.length - margin + 1, longest_beam)
   for joint in beam.spec.joints { free = away_from(joint.opening, beam.spec, width, free) }
-  for hole in beam.holes { free = away_from(hole.opening, beam.spec, width, free) }
+  for hole in beam.holes { free = away_from(hole.bore, beam.spec, width, free) }
 
   free
 }

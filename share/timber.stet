@@ -69,8 +69,8 @@ pub table Stage | label: Str {
   cut           | "cut"
 }
 
-// A hole that holds a place. `number` is its request's.
-pub data Hole { key number: Int, trade: Trade, opening: Opening, level: Level, stage: Stage }
+// A hole that holds a place. `number` is its request's, and `bore` is from the marked end.
+pub data Hole { key number: Int, trade: Trade, bore: Opening, level: Level, stage: Stage }
 
 // A beam with all that a new hole has to be checked against.
 pub data Beam { key id: Text, spec: BeamSpec, holes: List<Hole> = [] }

@@ -156,8 +156,7 @@ fn holes_in(beam_id: Str, beam: BeamSpec, requests: [(Int, Request, Course)]) ->
     holes.push(Hole {
       number,
       trade: request.trade,
-      opening: beam.hole_for(request.plan.hole)
-        else panic("a hole that holds a place is in its beam"),
+      bore: beam.hole_for(request.plan.hole) else panic("a hole that holds a place is in its beam"),
       level: course.level_in(beam),
       stage: match request.status {
         :approved => :approved

@@ -118,8 +118,8 @@ fn why_name_is_fixed(beam: Beam) -> Text {
 // Explains the first hole that would stop passing in a changed beam.
 fn why_not(beam: Beam) -> Text {
   for hole in beam.holes {
-    found = problems.problem_in(beam.without_hole(hole.number), hole.opening)
-      else problems.edge_problem(beam.spec, hole.opening.width, hole.level)
+    found = problems.problem_in(beam.without_hole(hole.number), hole.bore)
+      else problems.edge_problem(beam.spec, hole.bore.width, hole.level)
     if found is some(problem) {
       aside = if hole.stage is :unsettled { " ({hole.stage.label})" } else { "" }
       return "Hole #{hole.number}{aside} would no longer pass. {beam.spec.name}: {problem}"

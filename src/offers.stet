@@ -46,8 +46,8 @@ spec fn State.is_as_saved(self, project_id: Str, beam: Beam) -> Bool {
 spec fn shows(hole: Hole, number: Int, request: Request, beam: BeamSpec, course: Course) -> Bool {
   hole.number == number
     and hole.trade == request.trade
-    and hole.opening.position == request.plan.hole.position - beam.start
-    and hole.opening.width == request.plan.hole.width
+    and hole.bore.position == request.plan.hole.position - beam.start
+    and hole.bore.width == request.plan.hole.width
     and hole.level == course.level_in(beam)
     and (hole.stage is :approved) == (request.status is :approved)
     and (hole.stage is :cut) == request.status.is_cut()

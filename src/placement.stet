@@ -95,5 +95,5 @@ pub proof fn a_listed_hole_never_moves(
   // This is the rule that what was approved is what gets cut.
   require after.saved_request(project_id, later.number)?.plan
     == before.saved_request(project_id, earlier.number)?.plan
-  claim later.opening == earlier.opening and later.level == earlier.level
+  claim later.bore == earlier.bore and later.level == earlier.level
 }

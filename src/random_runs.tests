@@ -343,7 +343,7 @@ fn compare_beams(client: TestClient, site: Site) {
       holes.push(Hole {
         number: index + 1,
         trade: wish.trade,
-        opening: opening(wish.plan.hole.position - beam.spec.start, wish.plan.hole.width),
+        bore: opening(wish.plan.hole.position - beam.spec.start, wish.plan.hole.width),
         level: site.level(wish.plan, beam.id),
         stage: if wish.stage is :cut {
           :cut

@@ -79,7 +79,7 @@ test "a start is fixed by a hole that's cut or can still be marked as cut" {
         and e.message.starts_with("That would move a hole of request #1 ({status}).")
     }
 
-    expect beam_named(shop, "B4").holes.map(hole => hole.opening) == [opening(1300, 50)]
+    expect beam_named(shop, "B4").holes.map(hole => hole.bore) == [opening(1300, 50)]
   })
 }
 

@@ -70,13 +70,13 @@ view CuttingScreen(project_id: Text) at "/projects/{project_id}/cutting" in Shel
 fn cuts_in(beam: Beam) -> List<Cut> {
   beam.holes
     .filter(hole => hole.stage is :approved)
-    .sorted_by(hole => hole.opening.position)
+    .sorted_by(hole => hole.bore.position)
     .map(hole => Cut {
       beam: beam.spec.name,
       assembly: beam.spec.assembly,
-      position: hole.opening.position,
+      position: hole.bore.position,
       depth: hole.level.text(),
-      diameter: hole.opening.width,
+      diameter: hole.bore.width,
       number: hole.number,
       trade: hole.trade.label,
     })

@@ -104,8 +104,8 @@ fn marks_in(beam: Beam) -> List<Mark> {
   beam.holes.map(hole => Mark {
     number: hole.number,
     trade: hole.trade,
-    position: beam.spec.start + hole.opening.position,
-    diameter: hole.opening.width,
+    position: beam.spec.start + hole.bore.position,
+    diameter: hole.bore.width,
     level: hole.level,
     look: match hole.stage {
       :approved => :approved
