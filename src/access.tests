@@ -171,12 +171,12 @@ fn set_up_users(name: Str) -> Customer {
 // Leaves some requests waiting, some approved and one unsettled, so that each step has one to work
 // on.
 fn add_requests(lead: TestClient, installer: TestClient, project_id: Str, name: Str) {
-  beam_id = copy lead.send(Server.beams.list(project_id))[0].id
+  beam_ids = lead.send(Server.beams.list(project_id)).map(beam => beam.id)
   for number in 1..=8 {
     drain = Plan {
       purpose: "{name}'s drain",
       hole: opening(450 * number, 40),
-      beam_ids: [beam_id],
+      beam_ids: copy beam_ids,
       depth: falling(100, 10),
     }
 
