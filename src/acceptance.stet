@@ -2,7 +2,7 @@
 import calls { Seen }
 import server/backend { Tx, User }
 import ./board
-import ./requests
+import ./requests { Version }
 import ./roles
 import ./state { State }
 
@@ -23,20 +23,23 @@ pub fn an_offer_is_accepted(
 
   card = board.card(user, db, project_id, number) catch _ { return false }
   some(:blocked(_, :at(position, depth))) = card.verdict else return true
+  prove card.version.project_id == project_id and card.version.number == number
   spec before = db
+  spec offered = card.plan.moved_to(position, depth)
+  prove db.would_pass_as(project_id, number, offered) and offered.depth?.upstream == depth
   requests.move(edit db, edit author, Seen.of(card.version), position, depth: depth) catch _ {
     return false
   }
 
-  proof state.own_row_is_immaterial(
-    before,
-    db,
-    project_id,
-    number,
-    card.plan.moved_to(position, depth),
-  )
+  proof state.own_row_is_immaterial(before, db, project_id, number, offered)
+  prove db.saved_request(project_id, number)?.plan == offered
   moved = board.card(user, db, project_id, number) catch _ { return false }
+  prove moved.version == Version { ..card.version, revision: card.version.revision + 1 }
+  prove db.has_project(project_id)
+    and db.saved_request(project_id, number)?.status is some(:waiting)
+  prove db.saved_request(project_id, number)?.history.size == moved.version.revision
   requests.approve(edit db, edit lead, Seen.of(moved.version)) catch _ { return false }
+  prove db.saved_request(project_id, number)?.plan == offered
   approved = board.card(user, db, project_id, number) catch _ { return false }
   approved.status is :approved
     and approved.plan.hole.position == position
