@@ -34,7 +34,7 @@ The proofs trust Stet's store, and its word for who is calling. They say nothing
 **Offers and decisions.** These are about today's routes.
 - The list of beams has all of the project's beams, with just their approved, unsettled and cut holes, and says which each is. A hole's center there is its position less its beam's start, and its depth is the one that was checked.
 - A fall is measured from the run's most upstream beam, whatever order the beams are in, and is rounded to the nearest millimeter with halves going deeper. A drain never runs uphill.
-- A waiting request's card says that it passes just when an approval's check would pass it. Otherwise it offers the nearest position, and the nearest depth if the request has one, that this check would pass with the same diameter and fall. If there's none for a request with a depth, the offer is right about which is lacking.
+- A waiting request's card says that it passes just when an approval's check would pass it. Otherwise it offers the nearest position, and the nearest depth if the request has one, that this check would pass with the same diameter and fall. It offers none only if none would pass.
 - Its author can then move it there, and a lead can approve it there, as long as the author is on the crew and nothing else is saved in between.
 - A request that passes is accepted from anyone on the crew, with the plan that they asked for, and one that doesn't is refused. Moving, approving and marking as cut are accepted just when it's the right person, their screen is up to date, the request is ready for that step, and the hole passes.
 - A lead whose screen is up to date is never refused when they mark an approved or unsettled request as cut, or say "Not drilled" of an unsettled one.
@@ -50,7 +50,7 @@ The proofs trust Stet's store, and its word for who is calling. They say nothing
 - That only a lead sets someone else's name.
 
 ## What's only tested
-- That changing, declining, taking back and withdrawing a request, and changes to beams, their names and crews, are accepted when they should be, and save what was asked for. That includes each across in a row of beams. Also that the board lists every request, with its rivals, warnings, buttons and depth in each beam, and the offer in a refusal's words. Random runs of three people in two projects, on unlike beams with joints, starts and falls, are compared with a slow model.
+- That changing, declining, taking back and withdrawing a request, and changes to beams, their names and crews, are accepted when they should be, and save what was asked for. That includes each across in a row of beams. Also that the board lists every request, with its rivals, warnings, buttons and depth in each beam, which measure a card says has no offer, and the offer in a refusal's words. Random runs of three people in two projects, on unlike beams with joints, starts and falls, are compared with a slow model.
 - That a project's beams have names that differ in more than case, spare spaces or invisible characters, that a beam's largest hole is smaller than its height, and that it ends within 30000 mm of the reference line.
 - The rest of privacy: visitors, the routes that are only for leads, email addresses, and what an installer's own changes might reveal about another project. Tests try every route as an outsider, and compare two servers that differ in every kind of change to a project.
 - Accounts and roles.

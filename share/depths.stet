@@ -59,6 +59,25 @@ fn drop(per_meter: Slope, head: Offset, across: Offset) -> Int {
   (per_meter * (across - head).abs() + 500) / 1000
 }
 
+// If every beam has an across, each hole is deeper by the fall from the most upstream one, `first`.
+pub proof fn depths_follow_the_fall(
+  beams: [Beam],
+  upstream: Millimeters,
+  fall: Fall,
+  first: Beam,
+  beam: Beam,
+) {
+  require beams.has(first) and beams.has(beam)
+  require every other in beams {
+    (first.spec.across, other.spec.across) is (some(from), some(to))
+      and if fall.toward is :higher { from <= to } else { from >= to }
+  }
+
+  spec distance = ((beam.spec.across else 0) - (first.spec.across else 0)).abs()
+  claim course_through(beams, Depth { upstream, fall }).level_in(beam.spec) is :at(depth)
+    and -500 < 1000 * (depth - upstream) - fall.per_meter * distance <= 500
+}
+
 // ## Whether they pass
 
 // A beam with no edge distance takes holes at mid-height, and no others.
