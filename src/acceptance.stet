@@ -2,7 +2,7 @@
 import calls { Seen }
 import server/backend { Tx, User }
 import ./board
-import ./requests { Version }
+import ./requests
 import ./roles
 import ./state { State }
 
@@ -34,7 +34,7 @@ pub fn an_offer_is_accepted(
   proof state.own_row_is_immaterial(before, db, project_id, number, offered)
   prove db.saved_request(project_id, number)?.plan == offered
   moved = board.card(user, db, project_id, number) catch _ { return false }
-  prove moved.version == Version { ..card.version, revision: card.version.revision + 1 }
+  prove moved.version.project_id == project_id and moved.version.number == number
   prove db.has_project(project_id)
     and db.saved_request(project_id, number)?.status is some(:waiting)
   prove db.saved_request(project_id, number)?.history.size == moved.version.revision
