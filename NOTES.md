@@ -1,7 +1,7 @@
 # Notes
 
 ## Open questions
-- Should a new height be refused while a mid-height hole holds a place in the beam? Today it's accepted if the edge distance still holds, as the ticket says of any new height. The hole then counts as being at the new mid-height, which is right if the old height was a slip, and wrong if the beam was drilled and then planed on one side.
+- What should Approve all do when two of the requests clash with each other? Both cards say that they pass, so the ticket would have both approved, but two clashing requests never are. Today it goes oldest first, as the lead would down the lane, so the later one stops passing and is left waiting. The question names them beforehand. The other choice is to leave both for the lead, which would keep an early cable from taking a drain's only place.
 
 ## Rules that always hold
 Who may see and do what:
@@ -19,6 +19,8 @@ Requests:
 - "Not drilled" is said only once, and only of a request that was withdrawn while approved and isn't cut. No card warns of it afterward. If that was a mistake, the lead can still mark it as cut while its place is clear.
 - Each change to a request adds one step to its history, which is never rewritten.
 - A decision or a change is refused if the request has taken a step since the person saw it.
+- A request that Approve all approves is like any other approved one. It gets one step in its history, in the lead's name, it's on the cutting list, and its approval can be taken back by itself.
+- Approve all changes no request that the board wasn't showing as waiting, and it moves and declines nothing.
 - Every beam that a request names is in its project, so such a beam can be edited but not removed, even after a withdrawal.
 
 Holes:
@@ -41,6 +43,7 @@ Holes:
 - Holes are at mid-height unless the request has a depth, from the top edge to the center. That needs an edge distance on every beam of the run.
 - A request with a depth may have a fall of 1 to 100 mm per meter, toward higher or lower across. That needs an across on every beam of the run. The depth is then that in the most upstream beam, and each other hole is deeper by the fall over its distance across from that beam, to the nearest millimeter, with halves going deeper. The order of ticking doesn't matter.
 - A new across that leaves each of those depths as it was, once rounded, moves no hole, and is accepted.
+- A new height corrects a slip, so a mid-height hole stays at mid-height. It's accepted if the edge distance still holds.
 - A request that was marked as not drilled can still be marked as cut, so it goes on fixing its beams' starts, and the measures that it needs. Their heights and limits only have to suit the holes that hold a place.
 - When a beam is edited, a waiting request keeps its position, depth and fall, and its card is checked again.
 - The openings that a hole is checked against are every trade's approved, unsettled and cut holes, and the joints that the lead lists on a beam, such as mortises and bolt holes.
@@ -50,6 +53,9 @@ Holes:
 - A mid-height request that breaks an edge distance has no offer, since no position passes, and an offer doesn't give it a depth.
 - A request that doesn't pass can't be sent. One that's waiting holds no place, so it can stop passing when another is approved.
 - A card names at most ten of the waiting requests that it can't be approved together with, and says if there are others.
+- A lead has Approve all at the top of the Waiting lane, unless its count is 0. It counts the waiting requests that are shown, after any search or "Only mine", and whose cards say that they pass.
+- Approve all asks once, giving the count, and takes those requests as they were when it was pressed, oldest first. One that has taken a step since, or doesn't pass when its turn comes, is left as it is and doesn't hold up the others. A message then says how many were approved, and how many of those shown are still waiting, and names any that were counted and left.
+- A card's warning doesn't keep it out of Approve all. The question names the requests that have a rival, that are near a hole which may have been drilled, or that were changed while the board was open, up to ten of each.
 - An unsettled request isn't among the holes to cut. Messages say that it's withdrawn and may have been drilled, and the board shows it first, apart from other withdrawn ones. The question before such a withdrawal says that the place stays held until the lead has checked.
 - Taking an approval back frees its place at once. Before that, and before "Not drilled", the page asks the lead to confirm that none of the holes has been drilled, and that they're struck off any printed list.
 - In older data, a request that was already withdrawn after its approval holds no place. Until the lead settles it, it's shown with the unsettled ones, and a card in its way warns of it but can still be approved. It can be marked as cut while its place is clear.
@@ -63,5 +69,5 @@ Holes:
 - If an installer's trade is changed, each of their requests keeps the trade that it was sent for, and they can still change it.
 - A lead who puts themselves on a crew can ask for holes, and approve their own.
 - Drawings shift each beam by its start, over one ruler that's measured from the reference line and begins at the lowest start. They show each hole at its depth.
-- Cards give the depth and fall. The form and a request's page list each beam's center and depth. The cutting list gives each hole's center from its own beam's marked end, and its depth or "mid-height".
+- Cards give the depth and fall. Wherever a fall is given, it names the run's last beam in that direction, as in "toward higher across (B4)", unless one of its beams has no across. The form and a request's page list each beam's center and depth. The cutting list gives each hole's center from its own beam's marked end, and its depth or "mid-height".
 - The page is in English.
