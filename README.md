@@ -4,7 +4,9 @@ A timber workshop's request board. The lead lists each building's beams with the
 
 It checks the limits that the lead enters, and makes no structural calculation of its own. Nothing that breaks a beam's limits can be recorded. **When a real joint, hole or tighter limit is refused, the checks don't know of it, so the lead takes that beam to an engineer before approving more holes in it.**
 
-**Top edges count as level, and beams as parallel, with their marked ends facing the same way.** If a run's beams lie otherwise, as in a sloping roof, its holes won't line up or fall as shown. NOTES.md has the rules.
+**Top edges count as level, and beams as parallel, with their marked ends facing the same way.** If a run's beams lie otherwise, as in a sloping roof, its holes won't line up or fall as shown.
+
+A new height is taken to correct a slip, so a mid-height hole stays at mid-height. **The checks don't know where such a hole lies in a beam that was planed on one side after drilling.** NOTES.md has the rules.
 
 ## Starting it
     ADMIN_EMAIL=you@example.com ADMIN_PASSWORD=a-long-password stet run --watch

@@ -65,6 +65,21 @@ test "an edge distance binds a hole at mid-height too" {
   })
 }
 
+test "a cut hole stays at mid-height when its beam's height is corrected" {
+  play(() => {
+    shop = stair_opening()
+    _ = ask(shop, shop.paul, opening(3000, 60), ["B1"])
+    shop.lead.send(Server.requests.approve(seen(shop, 1)))
+    shop.lead.send(Server.requests.mark_cut(seen(shop, 1)))
+    expect change_beam(shop, "B1", beam => { beam.height = 179 }) fails e
+      and e.message.starts_with("Hole #1 would no longer pass.")
+    change_beam(shop, "B1", beam => { beam.height = 180 })
+    expect beam_named(shop, "B1").spec.height == 180 and levels(shop) == [:mid_height]
+    tab = shop.lead.open_tab("/projects/{shop.id}/beams/{beam_named(shop, "B1").id}")
+    expect tab.is_visible("mid-height")
+  })
+}
+
 test "an edit can't move the drain's holes, or take a measure that they need" {
   play(() => {
     shop = stair_with_drain()
