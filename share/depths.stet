@@ -45,6 +45,14 @@ pub fn head_of(acrosses: [Offset?], toward: Direction) -> Offset? {
   head
 }
 
+// Names the beam that a fall ends at, since people know beams by their names. That's unknown if one
+// of them has no across.
+pub fn downstream(beams: [Beam], toward: Direction) -> Text? {
+  if beams.any(beam => beam.spec.across is none) { return none }
+  sign = if toward is :higher { 1 } else { -1 }
+  beams.max_by(beam => sign * (beam.spec.across else 0))?.spec.name
+}
+
 pub fn Course.level_in(self, beam: BeamSpec) -> Level {
   depth = @depth else return :mid_height
   fall = depth.fall else return :at(depth.upstream)

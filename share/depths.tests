@@ -32,6 +32,13 @@ test "only the run's own beams count, in any order" {
   expect levels([b4, copy b2, b2], falling(90, 10)) == [:at(103), :at(90), :at(90)]
 }
 
+test "a fall ends at the beam that lies furthest that way, whatever its name" {
+  beams = [joist_across("B1", 625), joist_across("B2", 1250), joist_across("B3", 0)]
+  expect downstream(beams, :higher) == "B2" and downstream(beams, :lower) == "B3"
+  expect downstream([joist_across("B1", 0), joist_across("B2", none)], :higher) is none
+  expect downstream([], :higher) is none
+}
+
 test "only a fall needs an across, and it needs one on every beam" {
   beams = [joist_across("B1", 0), joist_across("B2", none)]
   expect levels(beams, none) == [:mid_height, :mid_height]

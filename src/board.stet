@@ -20,6 +20,7 @@ pub data Card {
   trade: Trade,
   plan: Plan,
   course: Course,  // gives its depth in each beam
+  downstream: Text?,  // the beam that its fall ends at
   beam_names: List<Text>,
   status: Status,
   note: Text,         // from the last step, such as why it was declined
@@ -133,6 +134,11 @@ fn card_for(
     trade: request.trade,
     plan: request.plan,
     course: depths.course_through(beams, request.plan.depth),
+    downstream: if request.plan.depth?.fall is some(fall) {
+      depths.downstream(beams, fall.toward)
+    } else {
+      none
+    },
     beam_names: beams.map(beam => Text(beam.spec.name)),
     status: request.status,
     note: request.history.last()?.note else "",

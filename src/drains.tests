@@ -1,4 +1,5 @@
 // Runs at a depth, and drains that fall.
+import calls { Edit }
 import test_tabs { css }
 import server/scenarios { kill, start }
 import ../share/depths { Depth, falling }
@@ -8,7 +9,7 @@ import ./board { findings }
 import ./main { play }
 import ./requests
 import ./workshop {
-  Workshop, all_four, ask, beam_named, card, change_beam, cutting_list, run_table, seen,
+  Workshop, all_four, ask, beam_named, card, change_beam, cutting_list, plan, run_table, seen,
   stair_opening, stair_with_drain,
 }
 
@@ -195,7 +196,7 @@ test "a waiting drain is checked again when a beam is edited, and one press take
 
     tab = shop.paul.open_tab("/projects/{shop.id}/requests")
     expect tab.texts(css(".measures strong"))
-      == ["Ø 50 at 2500 mm, depth 90 mm, falling 10 mm/m toward higher across"]
+      == ["Ø 50 at 2500 mm, depth 90 mm, falling 10 mm/m toward higher across (B4)"]
     expect findings(tab, 1).last()
       == "The nearest position that passes is 2525 mm, and the nearest depth is {depth} mm."
     tab.click("Move to 2525 mm at depth {depth} mm")
@@ -221,12 +222,38 @@ test "a drain is drawn at its depth in each beam, and its screen lists each cent
   })
 }
 
+test "a drain's card and its screen name the beam that it falls toward" {
+  play(() => {
+    shop = stair_opening()
+    _ = ask(shop, shop.paul, opening(2500, 50), ["B3", "B4", "B1", "B2"], depth: falling(90, 10))
+    (changed, toward) = each(
+      (plan(shop, opening(2500, 50), all_four, depth: falling(90, 10)), "higher across (B4)"),
+      (
+        plan(shop, opening(2500, 50), all_four, depth: falling(90, 10, toward: :lower)),
+        "lower across (B1)",
+      ),
+      (plan(shop, opening(2500, 50), ["B3", "B2"], depth: falling(90, 10)), "higher across (B3)"),
+    )
+    _ = shop.paul.send(Server.requests.revise(seen(shop, 1), Edit.of(card(shop, 1).plan, changed)))
+
+    measures = "Ø 50 at 2500 mm, depth 90 mm, falling 10 mm/m toward {toward}"
+    tab = shop.lead.open_tab("/projects/{shop.id}/requests")
+    expect tab.texts(css(".measures strong")) == [measures]
+    tab.click("#1 Kitchen")
+    expect tab.texts(css("hgroup p")) == ["{measures} · Plumbing · paul"]
+    tab.click("Approve #1")
+    tab.click("Mark as cut #1")
+    expect tab.has_text(css("dialog"), measures)
+  })
+}
+
 test "a waiting drain's screen says so once it misses a beam, or its depths can't be worked out" {
   play(() => {
     shop = stair_opening()
     _ = ask(shop, shop.paul, opening(2500, 50), ["B1", "B4"], depth: falling(90, 10))
     change_beam(shop, "B4", beam => { beam = BeamSpec { ..beam, start: 2600, across: none } })
     tab = shop.elke.open_tab("/projects/{shop.id}/requests/1")
+    expect tab.texts(css("hgroup p"))[0].contains("toward higher across · ")
     expect run_table(tab) == ["B1 2500 unknown", "B4 misses it unknown"]
     expect tab.texts(css(".finding")) == [
       "B4: is missed by the run, since it lies from 2600 to 5400 mm.",

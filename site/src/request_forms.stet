@@ -18,7 +18,7 @@ import ../../src/requests
 import ./beam_picker { BeamPicker }
 import ./layout { Field, MeasureField, Shell }
 import ./project_bar { ProjectBar }
-import ./request_parts { Findings, Problems, StatusBadge, spot }
+import ./request_parts { Findings, Problems, StatusBadge, aside, spot }
 import ./run_table { RunTable }
 
 view NewRequestScreen(project_id: Text) at "/projects/{project_id}/requests/new" in Shell {
@@ -203,19 +203,11 @@ view DepthFields(edit depth: Draft<Depth?>, chosen: [Beam]) {
       "Toward"
       <select aria-label="Toward" value={edit @depth.fall.toward} required>
         <option value="">"Choose…"</option>
-        <option value="higher">"Higher across" {downstream(chosen, :higher)}</option>
-        <option value="lower">"Lower across" {downstream(chosen, :lower)}</option>
+        <option value="higher">"Higher across" {aside(depths.downstream(chosen, :higher))}</option>
+        <option value="lower">"Lower across" {aside(depths.downstream(chosen, :lower))}</option>
       </select>
     </label>
   </div>
-}
-
-// Names the ticked beam that a fall would end at, since an installer knows beams by their names.
-fn downstream(chosen: [Beam], toward: depths.Direction) -> Text {
-  if chosen.any(beam => beam.spec.across is none) { return "" }
-  sign = if toward is :higher { 1 } else { -1 }
-  last = chosen.max_by(beam => sign * (beam.spec.across else 0)) else return ""
-  " ({last.spec.name})"
 }
 
 view LiveCheck(chosen: [Beam], hole: Opening, depth: Depth?, on.move: (Millimeters, Millimeters?)) {

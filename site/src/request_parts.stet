@@ -18,8 +18,11 @@ pub fn measures(card: Card) -> Text {
   along = "Ø {card.plan.hole.width} at {card.plan.hole.position} mm"
   depth = card.plan.depth else return along
   fall = depth.fall else return "{along}, depth {depth.upstream} mm"
-  "{along}, depth {depth.upstream} mm, falling {fall.per_meter} mm/m toward {fall.toward.name} across"
+  toward = "{fall.toward.name} across{aside(card.downstream)}"
+  "{along}, depth {depth.upstream} mm, falling {fall.per_meter} mm/m toward {toward}"
 }
+
+pub fn aside(words: Text?) -> Text { words.map(it => " ({it})") else "" }
 
 // What a button says of the offer that it takes up.
 pub fn spot(position: Int, depth: Int?) -> Text {
