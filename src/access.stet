@@ -228,9 +228,15 @@ pub fn Viewer.own_trade(self) -> Trade {
   @trade else fail calls.forbidden("Only the project's crew can ask for holes.")
 }
 
+const not_a_lead = "Only the workshop lead can do that."
+
+pub fn Viewer.check_is_lead(self) {
+  if not @is_lead { fail calls.forbidden(not_a_lead) }
+}
+
 fn Viewer.refusal(self, request: Request, step: Step) -> Text? {
   if step is :approve | :decline | :take_back | :mark_cut | :mark_not_drilled {
-    return if @is_lead { none } else { "Only the workshop lead can do that." }
+    return if @is_lead { none } else { not_a_lead }
   }
 
   if request.author_id != @user_id { return "Only whoever sent a request can do that." }

@@ -82,6 +82,8 @@ test "nobody outside a project can tell what's been done in it" with scenarios {
     // Only one world has this version of the request, and only the other has a hole at 1000 mm.
     _ = shop.elke.post_call(Server.requests.withdraw(version))
     _ = nora.post_call(Server.requests.approve(version))
+    _ = nora.post_call(Server.requests.approve_all(shop.id, [version.value]))
+    _ = nora.post_call(Server.requests.approve_all(school.id, [version.value]))
     _ = nora.post_call(Server.requests.send(school.id, plan(school, opening(1000, 60), ["B1"])))
     _ = nora.post_call(Server.requests.send(school.id, plan(school, opening(100, 60), ["B1"])))
   })
@@ -131,6 +133,7 @@ fn use_every_route(shop: Workshop) -> Reply {
   paul.send(Server.requests.withdraw(seen(shop, 5)))
   paul.send(Server.requests.withdraw(seen(shop, 3)))
   lead.send(Server.requests.mark_not_drilled(seen(shop, 3)))
+  _ = lead.send(Server.requests.approve_all(shop.id, [card(shop, 4).version]))
   lead.post_call(Server.crew.remove(shop.id, shop.paul_id))
 }
 
@@ -138,7 +141,7 @@ const only_for_leads: List<Text> = [
   "/_calls/people/*", "/_calls/projects/add", "/_calls/projects/rename", "/_calls/crew/add",
   "/_calls/crew/remove", "/_calls/beams/add", "/_calls/beams/update", "/_calls/beams/remove",
   "/_calls/requests/approve", "/_calls/requests/decline", "/_calls/requests/take_back",
-  "/_calls/requests/mark_cut", "/_calls/requests/mark_not_drilled",
+  "/_calls/requests/mark_cut", "/_calls/requests/mark_not_drilled", "/_calls/requests/approve_all",
 ]
 
 // This is called for each of two users, on one server.

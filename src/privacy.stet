@@ -30,6 +30,7 @@ pub type Mutation =
   | move(Seen<Version>, position: Millimeters, depth: Millimeters?)
   | withdraw(Seen<Version>)
   | approve(Seen<Version>)
+  | approve_all(List<Version>)
   | decline(Seen<Version>, reason: Reason)
   | take_back(Seen<Version>)
   | mark_cut(Seen<Version>)
@@ -69,6 +70,7 @@ pub fn an_outsider_changes_nothing(
     :move(seen, position, depth) => requests.move(edit db, edit tx, seen, position, depth: depth)
     :withdraw(seen) => requests.withdraw(edit db, edit tx, seen)
     :approve(seen) => requests.approve(edit db, edit tx, seen)
+    :approve_all(shown) => { _ = requests.approve_all(edit db, edit tx, project_id, shown) }
     :decline(seen, reason) => requests.decline(edit db, edit tx, seen, reason)
     :take_back(seen) => requests.take_back(edit db, edit tx, seen)
     :mark_cut(seen) => requests.mark_cut(edit db, edit tx, seen)
@@ -113,7 +115,7 @@ fn is_alike<T, E>(a: State, b: State, query: fn(State) -> T fails E) -> ProofOnl
 
 spec fn is_about(mutation: Mutation, project_id: Str) -> Bool {
   match mutation {
-    :send(_) => true
+    :send(_) | :approve_all(_) => true
     :revise(seen, _)
       | :move(seen, _, _)
       | :decline(seen, _)

@@ -117,6 +117,30 @@ export mutation approve(edit db: State, edit tx: Tx, seen: Seen<Version>) {
   change_status(edit db, tx, seen, :approve)
 }
 
+// Approves these requests in turn, and returns the numbers of those that it did. Each is checked
+// against the ones before it, since two that pass alone can clash with each other.
+export mutation approve_all(
+  edit db: State,
+  edit tx: Tx,
+  project_id: Text,
+  shown: List<Version>,
+) -> List<Int> {
+  lead = db.actor(tx, project_id)
+  lead.check_is_lead()
+  var approved = List<Int>()
+  for version in shown {
+    (seen, number) = (Seen.of(version), version.number)
+
+    // One that has taken a step since, or no longer passes, doesn't hold up the others.
+    request = lead.take_step(as_seen(db, lead, seen), :approve, tx.now) catch _ { continue }
+    if not db.would_pass(lead, number, request.plan) { continue }
+    db.put_request(lead, number, request)
+    approved.push(number)
+  }
+
+  approved
+}
+
 export mutation decline(edit db: State, edit tx: Tx, seen: Seen<Version>, reason: Reason) {
   claim if succeeds { current(old db, seen.value) is not none }
 

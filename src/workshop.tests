@@ -4,7 +4,7 @@ import test_tabs { BrowserTab, css }
 import server/scenarios { TestClient }
 import ../share/depths { Depth, falling }
 import ../share/fit { joist, opening }
-import ../share/lifecycle { Plan }
+import ../share/lifecycle { Plan, Status, Step }
 import ../share/series
 import ../share/timber { Beam, BeamSpec, Opening }
 import ./account { signed_in }
@@ -142,4 +142,31 @@ pub fn stair_with_drain() -> Workshop {
   _ = ask(shop, shop.paul, opening(2500, 50), all_four, depth: falling(90, 10))
   shop.lead.send(Server.requests.approve(seen(shop, 1)))
   shop
+}
+
+// The same beams, with three requests waiting: that drain, and Elke's two at mid-height. #2 is Ø 20
+// at 2000 through all four, and #3 is Ø 25 at 1000 through B1 and B2.
+pub fn mornings_requests() -> Workshop {
+  shop = stair_opening()
+  _ = ask(shop, shop.paul, opening(2500, 50), all_four, depth: falling(90, 10))
+  _ = ask(shop, shop.elke, opening(2000, 20), all_four)
+  _ = ask(shop, shop.elke, opening(1000, 25), ["B1", "B2"])
+  shop
+}
+
+pub fn statuses(shop: Workshop) -> List<Status> {
+  shop.lead.send(Server.board.cards(shop.id)).map(shown => shown.status)
+}
+
+// Each step of a request, and who took it.
+pub fn steps_of(shop: Workshop, number: Int) -> List<(Step, Text)> {
+  shop.lead.send(Server.board.history(shop.id, number)).map(line => (line.step, line.name))
+}
+
+// A second project with Paul on its crew, and `count` beams like the first one's B1.
+pub fn another_project(shop: Workshop, count: series.Count) -> Workshop {
+  id = shop.lead.send(Server.projects.add("School"))
+  shop.lead.send(Server.crew.add(id, shop.paul_id, :plumbing))
+  shop.lead.send(Server.beams.add(id, beam_named(shop, "B1").spec, count))
+  Workshop { ..copy shop, id }
 }
