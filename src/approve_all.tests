@@ -12,7 +12,7 @@ import ./workshop {
 with scenarios
 
 fn approve_all(shop: Workshop, shown: [Seen<Version>]) -> List<Int> {
-  shop.lead.send(Server.requests.approve_all(shop.id, shown.map(it => it.value)))
+  shop.lead.send(Server.requests.approve_all(shop.id, shown.map(it => it.value))).approved
 }
 
 test "just the requests that are named are approved, each in one step" {

@@ -117,14 +117,17 @@ export mutation approve(edit db: State, edit tx: Tx, seen: Seen<Version>) {
   change_status(edit db, tx, seen, :approve)
 }
 
-// Approves these requests in turn, and returns the numbers of those that it did. Each is checked
-// against the ones before it, since two that pass alone can clash with each other.
+// The numbers of the requests that were just approved, and of all that the project has left waiting.
+pub data Approvals { approved: List<Int>, waiting: List<Int> }
+
+// Approves these requests in turn. Each is checked against the ones before it, since two that pass
+// alone can clash with each other.
 export mutation approve_all(
   edit db: State,
   edit tx: Tx,
   project_id: Text,
   shown: List<Version>,
-) -> List<Int> {
+) -> Approvals {
   lead = db.actor(tx, project_id)
   lead.check_is_lead()
   var approved = List<Int>()
@@ -138,7 +141,8 @@ export mutation approve_all(
     approved.push(number)
   }
 
-  approved
+  waiting = db.requests_of(lead).filter(((_, request)) => request.status is :waiting)
+  Approvals { approved, waiting: waiting.map(((number, _)) => number) }
 }
 
 export mutation decline(edit db: State, edit tx: Tx, seen: Seen<Version>, reason: Reason) {

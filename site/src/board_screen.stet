@@ -3,6 +3,7 @@ import text_search
 import ../../share/lifecycle { Status }
 import ../../src/board { Card }
 import ../../src/projects
+import ./approve_all { ApproveAll }
 import ./layout { Shell }
 import ./project_bar { ProjectBar }
 import ./request_parts { Findings, StepButtons, measures }
@@ -76,7 +77,10 @@ view LaneOf(lane: Lane, cards: [Card]) {
 
   if @own.is_empty() and lane.if_empty is none { return }
   <div class="lane lane-{lane.name}" role="group" aria-label={lane.title}>
-    <h2>{lane.title} " " <span class="count">{@own.size}</span></h2>
+    <div class="lane-top">
+      <h2>{lane.title} " " <span class="count">{@own.size}</span></h2>
+      if lane is :waiting { <ApproveAll waiting={@own}/> }
+    </div>
     if @own.is_empty() and lane.if_empty is some(words) { <p class="muted">{words}</p> }
     for card in @own { <RequestCard card={card}/> }
   </div>

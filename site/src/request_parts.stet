@@ -121,6 +121,10 @@ pub view Problems(found: [Text], offer: Offer) {
   </p>
 }
 
+pub fn can_approve(card: Card) -> Bool {
+  card.steps.has(:approve) and card.verdict is some(:passes(_, _))
+}
+
 // A button for each step that the server says this person may take.
 pub view StepButtons(card: Card) {
   live decision = calls.deciding_on(card.version)
@@ -178,7 +182,7 @@ pub view StepButtons(card: Card) {
   }
 
   <div class="row steps">
-    if card.steps.has(:approve) and card.verdict is some(:passes(_, _)) {
+    if can_approve(card) {
       <button class="small" aria-label="Approve {@name}" on.click={await approve()}>
         <Icon name={icons.check}/>"Approve"
       </button>

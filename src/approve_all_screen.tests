@@ -1,0 +1,158 @@
+// The Approve all button, on the lead's board.
+import test_tabs { BrowserTab, css }
+import server/scenarios { becomes_true, kill, start, wait }
+import ../share/fit { opening }
+import ./main { play }
+import ./people { id_of }
+import ./crew
+import ./requests
+import ./workshop {
+  Workshop, another_project, ask, change_beam, cutting_list, mornings_requests, seen, statuses,
+  steps_of,
+}
+
+with scenarios, test_tabs
+
+fn leads_board(shop: Workshop) -> BrowserTab { shop.lead.open_tab("/projects/{shop.id}/requests") }
+
+fn has_button(tab: BrowserTab) -> Bool { tab.screen().contains("Approve all") }
+
+fn press_and_confirm(tab: BrowserTab, count: Int) {
+  tab.click("Approve all ({count})")
+  tab.click("Approve {count}")
+}
+
+test "canceling changes nothing, and confirming approves each request like any other" {
+  play(() => {
+    shop = mornings_requests()
+    tab = leads_board(shop)
+    tab.click("Approve all (3)")
+    expect tab.is_visible("Approve 3 requests?")
+    tab.click("Cancel")
+    expect statuses(shop) == [:waiting, :waiting, :waiting] and tab.is_visible("Approve #2")
+
+    press_and_confirm(tab, 3)
+    expect tab.is_visible("3 requests were approved. 0 of those shown are still waiting.")
+    expect not has_button(tab)
+    if each(false, true) {
+      kill()
+      start([])
+    }
+
+    holes = cutting_list(shop)
+    expect holes.size == 10
+      and holes[8..] == [
+        "B4 | Ceiling | Electrical | #2 | 800 | mid-height | Ø 20",
+        "B4 | Ceiling | Plumbing | #1 | 1300 | 109 | Ø 50",
+      ]
+    for number, author in ["paul", "elke", "elke"] {
+      expect steps_of(shop, number + 1) == [(:send, author), (:approve, "Workshop lead")]
+    }
+
+    tab.click("Take back approval #2")
+    tab.click("Take it back")
+    expect statuses(shop) == [:approved, :waiting, :approved] and tab.is_visible("Approve all (1)")
+  })
+}
+
+test "with a search, it takes only those shown" {
+  play(() => {
+    shop = mornings_requests()
+    tab = leads_board(shop)
+    tab.type("Search", "Electrical")
+    press_and_confirm(tab, 2)
+    expect tab.is_visible("2 requests were approved. 0 of those shown are still waiting.")
+    expect statuses(shop) == [:waiting, :approved, :approved] and cutting_list(shop).size == 6
+  })
+}
+
+test "with Only mine, it takes only the lead's own" {
+  play(() => {
+    shop = mornings_requests()
+    shop.lead.send(Server.crew.add(shop.id, id_of(shop.lead, "lead"), :plumbing))
+    _ = ask(shop, shop.lead, opening(3000, 20), ["B1"])
+    tab = leads_board(shop)
+    tab.click("Only mine")
+    press_and_confirm(tab, 1)
+    expect tab.is_visible("1 request was approved. 0 of those shown are still waiting.")
+    expect statuses(shop) == [:waiting, :waiting, :waiting, :approved]
+  })
+}
+
+test "a request that doesn't pass isn't counted, and is left waiting" {
+  play(() => {
+    shop = mornings_requests()
+    change_beam(shop, "B3", beam => { beam.limits.max_diameter = 40 })
+    tab = leads_board(shop)
+    press_and_confirm(tab, 2)
+    expect tab.is_visible("2 requests were approved. 1 of those shown is still waiting.")
+    expect statuses(shop) == [:waiting, :approved, :approved]
+    expect steps_of(shop, 1) == [(:send, "paul")] and not has_button(tab)
+  })
+}
+
+test "declined and withdrawn requests stay as they were, and so do another project's" {
+  play(() => {
+    shop = mornings_requests()
+    school = another_project(shop, 1)
+    _ = ask(school, shop.paul, opening(1000, 20), ["B1"])
+    shop.lead.send(Server.requests.decline(seen(shop, 2), "There's a knot."))
+    shop.elke.send(Server.requests.withdraw(seen(shop, 3)))
+    press_and_confirm(leads_board(shop), 1)
+    expect statuses(shop) == [:approved, :declined, :withdrawn] and statuses(school) == [:waiting]
+    expect steps_of(shop, 2).size == 2 and steps_of(shop, 3).size == 2
+  })
+}
+
+test "an installer has no such button" {
+  play(() => {
+    shop = mornings_requests()
+    tab = shop.paul.open_tab("/projects/{shop.id}/requests")
+    expect tab.count(css(".request")) == 3 and not has_button(tab)
+  })
+}
+
+test "one press and one confirmation approve 200 requests" {
+  set_time_limit(3m)
+  play(() => {
+    school = another_project(mornings_requests(), 50)
+    for beam in 1..=50 {
+      for position in [1000, 1500, 2000, 2500] {
+        _ = ask(school, school.paul, opening(position, 20), ["B{beam}"])
+      }
+    }
+
+    tab = leads_board(school)
+    press_and_confirm(tab, 200)
+    expect tab.is_visible("200 requests were approved. 0 of those shown are still waiting.")
+    expect statuses(school) == List.filled(200, :approved)
+  })
+}
+
+test "what's sent, changed or withdrawn behind the question isn't approved" {
+  play(() => {
+    shop = mornings_requests()
+    tab = leads_board(shop)
+    tab.click("Approve all (3)")
+    _ = ask(shop, shop.elke, opening(3000, 20), ["B1"])
+    shop.paul.send(Server.requests.move(seen(shop, 1), 2600))
+    shop.elke.send(Server.requests.withdraw(seen(shop, 3)))
+    wait(each(0s, 30s))
+    tab.click("Approve 3")
+    expect tab.is_visible("1 request was approved. 1 of those shown is still waiting.")
+    expect statuses(shop) == [:waiting, :approved, :withdrawn, :waiting]
+  })
+}
+
+test "the message is right even if the first reply is lost" {
+  play(() => {
+    shop = mornings_requests()
+    tab = leads_board(shop)
+    tab.click("Approve all (3)")
+    tab.set_network(each(:lost_reply(1), :late_request(2s)))
+    tab.click("Approve 3")
+    message = "3 requests were approved. 0 of those shown are still waiting."
+    expect becomes_true(20s, () => tab.is_visible(message))
+    expect steps_of(shop, 1).size == 2
+  })
+}
