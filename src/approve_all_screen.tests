@@ -3,6 +3,7 @@ import test_tabs { BrowserTab, css }
 import server/scenarios { becomes_true, kill, start, wait }
 import ../share/fit { opening }
 import ./main { play }
+import ./old_data { old_workshop, play_on_old_data }
 import ./people { id_of }
 import ./crew
 import ./requests
@@ -17,6 +18,8 @@ fn leads_board(shop: Workshop) -> BrowserTab { shop.lead.open_tab("/projects/{sh
 
 fn has_button(tab: BrowserTab) -> Bool { tab.screen().contains("Approve all") }
 
+fn question(tab: BrowserTab) -> List<Text> { tab.texts(css("dialog h2, dialog p")) }
+
 fn press_and_confirm(tab: BrowserTab, count: Int) {
   tab.click("Approve all ({count})")
   tab.click("Approve {count}")
@@ -27,7 +30,7 @@ test "canceling changes nothing, and confirming approves each request like any o
     shop = mornings_requests()
     tab = leads_board(shop)
     tab.click("Approve all (3)")
-    expect tab.is_visible("Approve 3 requests?")
+    expect question(tab) == ["Approve 3 requests?"]
     tab.click("Cancel")
     expect statuses(shop) == [:waiting, :waiting, :waiting] and tab.is_visible("Approve #2")
 
@@ -139,7 +142,9 @@ test "what's sent, changed or withdrawn behind the question isn't approved" {
     shop.elke.send(Server.requests.withdraw(seen(shop, 3)))
     wait(each(0s, 30s))
     tab.click("Approve 3")
-    expect tab.is_visible("1 request was approved. 1 of those shown is still waiting.")
+    expect tab.is_visible(
+      "1 request was approved. 1 of those shown is still waiting. #1 and #3 had changed or no longer passed."
+    )
     expect statuses(shop) == [:waiting, :approved, :withdrawn, :waiting]
   })
 }
@@ -154,5 +159,64 @@ test "the message is right even if the first reply is lost" {
     message = "3 requests were approved. 0 of those shown are still waiting."
     expect becomes_true(20s, () => tab.is_visible(message))
     expect steps_of(shop, 1).size == 2
+  })
+}
+
+test "the question warns of rivals, and the message names the one that lost its place" {
+  play(() => {
+    shop = mornings_requests()
+    _ = ask(shop, shop.elke, opening(2550, 20), ["B4"])
+    tab = leads_board(shop)
+    tab.click("Approve all (4)")
+    expect question(tab) == [
+      "Approve 4 requests?",
+      "#1 and #4 can't be approved together with some other request that's waiting. The oldest are approved first, and any that then don't pass are left waiting.",
+    ]
+    tab.click("Approve 4")
+    wait(1m)
+    expect tab.is_visible(
+      "3 requests were approved. 1 of those shown is still waiting. #4 had changed or no longer passed."
+    )
+    expect statuses(shop) == [:approved, :approved, :approved, :waiting] and not has_button(tab)
+  })
+}
+
+test "a message names at most ten requests" {
+  play(() => {
+    (shop, (count, ending)) = (mornings_requests(), each((10, "and #13"), (11, "#13, and others")))
+    for _ in 0..count { _ = ask(shop, shop.elke, opening(2500, 20), ["B1"]) }
+    tab = leads_board(shop)
+    press_and_confirm(tab, 3 + count)
+    expect tab.screen().contains("#11, #12, {ending} had changed or no longer passed.")
+  })
+}
+
+test "the question names a request that changed after the lead could have read it" {
+  play(() => {
+    shop = mornings_requests()
+    tab = leads_board(shop)
+    for position in [3000, 3500] { _ = ask(shop, shop.paul, opening(position, 20), ["B1"]) }
+    expect becomes_true(30s, () => tab.is_visible("Approve all (5)"))
+    shop.paul.send(Server.requests.move(seen(shop, 1), 2600))
+    shop.paul.send(Server.requests.move(seen(shop, 4), 3100))
+    wait(30s)
+    tab.click("Approve all (5)")
+    expect question(tab) == ["Approve 5 requests?", "#1 and #4 changed while this board was open."]
+    tab.click("Approve 5")
+    expect statuses(shop) == List.filled(5, :approved)
+  })
+}
+
+test "the question warns of a hole in older data that may have been drilled" {
+  play_on_old_data(() => {
+    shop = old_workshop("Barn")
+    tab = leads_board(shop)
+    tab.click("Approve all (1)")
+    expect question(tab) == [
+      "Approve 1 request?",
+      "A withdrawn hole may have been drilled too near #3. Check the timber first.",
+    ]
+    tab.click("Approve 1")
+    expect statuses(shop) == [:withdrawn_after_approval, :approved, :approved]
   })
 }

@@ -1,28 +1,52 @@
 // The lead's button at the top of the Waiting lane.
 import icons { Icon }
+import locale
 import widgets/dialog
 import widgets/toasts
+import ../../share/lifecycle { Plan }
 import ../../src/board { Card }
 import ../../src/requests
 import ./request_parts { can_approve }
+
+const most_named = 10
 
 // `waiting` are the cards that the lane is showing, oldest first.
 pub view ApproveAll(waiting: [Card]) {
   live passing = waiting.filter(card => can_approve(card))
 
+  // Each plan as it was first shown, since the lead may have read a card before it was changed.
+  var first_plans = Map<Int, Plan>()
+
+  task remember_plans {
+    restart on waiting
+
+    for card in waiting {
+      if not @first_plans.has(card.number) { @first_plans[card.number] = card.plan }
+    }
+  }
+
   fn approve_all() {
     // The board goes on changing behind the question, which is only about these.
     (shown, counted) = (Set.of(waiting.map(card => card.number)), @passing.map(card => card.version))
     project_id = counted.first()?.project_id else return
-    question = "Approve {counted.size.with_noun("request", "requests")}?"
-    if not await dialog.confirm(question, accept: "Approve {counted.size}") { return }
+    if not await dialog.confirm(
+      "Approve {counted.size.with_noun("request", "requests")}?",
+      detail: warnings(@passing, @first_plans),
+      accept: "Approve {counted.size}",
+    ) {
+      return
+    }
 
     outcome = await Server.requests.approve_all(project_id, counted)
-    (approved, left) = (outcome.approved.size, outcome.waiting.count(number => shown.has(number)))
-    toasts.show(
-      "{approved.with_noun("request was", "requests were")} approved. {left.with_noun("of those shown is", "of those shown are")} still waiting.",
-      kind: if approved == counted.size { :success } else { :warning },
-    )
+    (approved, left) = (Set.of(outcome.approved), outcome.waiting.count(it => shown.has(it)))
+    message = "{approved.size.with_noun("request was", "requests were")} approved. {left.with_noun("of those shown is", "of those shown are")} still waiting."
+    missed = counted.map(version => version.number).filter(number => not approved.has(number))
+    if missed.is_empty() {
+      toasts.show(message, kind: :success)
+    } else {
+      // The lead agreed to more than was done, so this stays until it's dismissed.
+      toasts.show("{message} {all_of(missed)} had changed or no longer passed.", kind: :warning, duration: 0s)
+    }
   }
 
   if not @passing.is_empty() {
@@ -30,4 +54,37 @@ pub view ApproveAll(waiting: [Card]) {
       <Icon name={icons.check_check}/>"Approve all ({@passing.size})"
     </button>
   }
+}
+
+// What the lead would have been told, one card at a time.
+fn warnings(cards: [Card], first_plans: Map<Int, Plan>) -> Text {
+  var with_rivals = List<Int>(), near_drilled = List<Int>(), changed = List<Int>()
+  for card in cards {
+    some(:passes(rivals, maybe_drilled)) = card.verdict else continue
+    if not rivals.numbers.is_empty() { with_rivals.push(card.number) }
+    if not maybe_drilled.numbers.is_empty() { near_drilled.push(card.number) }
+    if first_plans.get(card.number) is some(first) and first != card.plan { changed.push(card.number) }
+  }
+
+  var sentences = List<Text>()
+  if not with_rivals.is_empty() {
+    sentences.push(
+      "{all_of(with_rivals)} can't be approved together with some other request that's waiting. The oldest are approved first, and any that then don't pass are left waiting."
+    )
+  }
+
+  if not near_drilled.is_empty() {
+    sentences.push(
+      "A withdrawn hole may have been drilled too near {all_of(near_drilled)}. Check the timber first."
+    )
+  }
+
+  if not changed.is_empty() { sentences.push("{all_of(changed)} changed while this board was open.") }
+  sentences.join(" ")
+}
+
+fn all_of(numbers: [Int]) -> Text {
+  var names = numbers[..min(numbers.size, most_named)].map(number => "#{number}")
+  if numbers.size > most_named { names.push("others") }
+  locale.list(names)
 }
