@@ -87,6 +87,21 @@ pub fn Wish.take_step(edit self, step: Step, person: Person, note: Str) {
   }
 }
 
+// The lead approves these one after another, apart from any that couldn't be approved by itself.
+// Each comes with how many steps it had taken when they saw it. Returns those that were approved.
+pub fn Site.approve_all(edit self, shown: [(Int, Int)]) -> List<Int> {
+  var approved = List<Int>()
+  for (number, steps) in shown {
+    wish = @wishes[number - 1]
+    if wish.history.size == steps and wish.is_waiting() and @is_free(number, wish.plan) {
+      @wishes[number - 1].take_step(:approve, :lead, "")
+      approved.push(number)
+    }
+  }
+
+  approved
+}
+
 // ## Geometry
 
 // Halves are exact in floating point.

@@ -17,7 +17,7 @@ import ./model { Person, Site, Wish }
 import ./old_data { old_workshop, play_on_old_data }
 import ./people { id_of, invited }
 import ./projects
-import ./requests { Version }
+import ./requests { Approvals, Version }
 import ./rivals { Rivals }
 import ./state
 
@@ -212,6 +212,40 @@ fn Run.take_step(edit self, edit site: Site, step: Step) {
     site.wishes[number - 1].plan = plan
     site.wishes[number - 1].take_step(step, person, note)
   }
+}
+
+// A few requests are sent first, since not many wait and pass at once otherwise. Then about half of
+// all the requests are named. They needn't be waiting, and some are named as they were a step ago.
+fn Run.approve_all(edit self, edit site: Site) {
+  for _ in 0..6 { @send(edit site) }
+
+  var shown = List<Version>(), waiting = List<Int>()
+  for index, wish in site.wishes {
+    revision = wish.history.size - if @one_in(8) { 1 } else { 0 }
+    if @one_in(2) {
+      shown.push(Version { project_id: site.id, number: index + 1, revision })
+    }
+  }
+
+  (person, call) = (@usually(:lead), Server.requests.approve_all(site.id, shown))
+  if person is not :lead {
+    _ = @call("approve_all", site, person, call, [(:forbidden, true)])
+    return
+  }
+
+  passing = shown.count(it => {
+    var alone = copy site
+    not alone.approve_all([(it.number, it.revision)]).is_empty()
+  })
+
+  approved = site.approve_all(shown.map(it => (it.number, it.revision)))
+  for index, wish in site.wishes {
+    if wish.is_waiting() { waiting.push(index + 1) }
+  }
+
+  expect @client(:lead).send(call) == Approvals { approved, waiting }
+  if approved.size > 1 { @tried.add(("approve_all", :accepted)) }
+  if approved.size < passing { @tried.add(("rival_left", :accepted)) }
 }
 
 // ## Beams and crews
@@ -454,7 +488,7 @@ fn Run.open_old_site(edit self, id: Str) -> Site {
 }
 
 fn Run.act(edit self, edit site: Site) {
-  match @between(1, 46) {
+  match @between(1, 47) {
     1..=11 => @send(edit site)
     12..=17 => @take_step(edit site, :approve)
     18..=21 => @take_step(edit site, :revise)
@@ -472,6 +506,7 @@ fn Run.act(edit self, edit site: Site) {
     )
     40..=41 => @take_step(edit site, :withdraw)
     42..=43 => @take_step(edit site, :mark_not_drilled)
+    46 => @approve_all(edit site)
     else => {
       kill()
       start([])
@@ -535,12 +570,14 @@ test "a long run agrees too, and has each kind of step both accepted and refused
     for kind in [
       "send", "revise", "move", "approve", "decline", "take_back", "mark_cut", "withdraw",
       "mark_not_drilled", "add_beam", "edit_beam", "rename_beam", "remove_beam", "look",
+      "approve_all",
     ] {
       expect tried.has((kind, :accepted)) and Answer.all.count(it => tried.has((kind, it))) > 1
     }
 
     expect tried.has(("rivals", :accepted)) and tried.has(("offer", :accepted))
     expect tried.has(("fall", :accepted)) and tried.has(("move_hole", :invalid))
+    expect tried.has(("rival_left", :accepted))
     expect Answer.all.all(answer => tried.has(("approve", answer)))
   })
 }

@@ -10,7 +10,8 @@ import ./board
 import ./main { play }
 import ./requests
 import ./workshop {
-  Workshop, ask, beam_named, card, open_workshop, plan, seen, stair_opening, waiting_drain,
+  Workshop, ask, beam_named, card, mornings_requests, open_workshop, plan, seen, stair_opening,
+  steps_of, waiting_drain,
 }
 
 with scenarios
@@ -28,6 +29,40 @@ test "of four clashing requests that are approved at once, exactly one is" {
 
     expect beam_named(shop, "B1").holes.size == 1
     expect beam_named(shop, "B1").holes == beam_named(shop, "B2").holes
+  })
+}
+
+test "two leads approve overlapping lists while a request is moved, and nothing is approved twice" {
+  play(() => {
+    shop = mornings_requests()
+    _ = ask(shop, shop.elke, opening(2550, 20), ["B4"])
+    lists = [[1, 2, 3], [2, 3, 4]].map(numbers => numbers.map(number => card(shop, number).version))
+    moving = Server.requests.move(seen(shop, 3), 1200)
+    simulate(only: [], () => {
+      _ = tasks.map_index(3, i => if i < 2 {
+        shop.lead.post_call(Server.requests.approve_all(shop.id, lists[i]))
+      } else {
+        shop.elke.post_call(moving)
+      })
+    })
+
+    expect (card(shop, 1).status, card(shop, 4).status) is (:approved, :waiting)
+      | (:waiting, :approved)
+    expect steps_of(shop, 2) == [(:send, "elke"), (:approve, "Workshop lead")]
+    expect (card(shop, 3).status, card(shop, 3).plan.hole.position) is (:approved, 1000)
+      | (:waiting, 1200)
+  })
+}
+
+test "a list is approved once, even if the server crashes or its disk fails" {
+  set_time_limit(3m)
+  play(() => {
+    shop = mornings_requests()
+    call = Server.requests.approve_all(shop.id, [1, 2, 3].map(number => card(shop, number).version))
+    same_call = shop.lead.with_header("idempotency-key", "first")
+    _ = simulate(() => same_call.post_call(call))
+    expect same_call.send(call).approved == [1, 2, 3]
+    expect [1, 2, 3].all(number => steps_of(shop, number).size == 2)
   })
 }
 
