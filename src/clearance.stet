@@ -10,12 +10,13 @@ fn State.has_room(self, project_id: Str, number: Int, plan: Plan) -> Bool {
         and fits(@requests, project_id, number, plan.hole, beam_id, beam.spec)
     })
 
+  var run = List<(Text, BeamSpec)>()
   for beam_id in plan.beam_ids {
     beam = @beams.get((project_id, beam_id)) else return false
-    if not @has_room_in(project_id, number, plan.hole, beam_id, beam.spec) { return false }
+    run.push((beam_id, beam.spec))
   }
 
-  keeps_edges(@beams, project_id, plan)
+  @has_room_in(project_id, number, plan.hole, run) and keeps_edges(@beams, project_id, plan)
 }
 
 // Whether each of a plan's holes leaves its beam's edge distance above and below it.
@@ -46,34 +47,41 @@ fn State.suits_its_holes(self, project_id: Str, beam_id: Str, beam: BeamSpec) ->
     }
   }
 
+  only_it = [(Text(beam_id), copy beam)]
   for row in @requests.all().under(project_id) {
     request = row.value()
     if not request.has_hole_in(beam_id) { continue }
-    if not @has_room_in(project_id, row.key().1, request.plan.hole, beam_id, beam) { return false }
+    if not @has_room_in(project_id, row.key().1, request.plan.hole, only_it) { return false }
     if not keeps_edges(@beams, project_id, request.plan) { return false }
   }
 
   true
 }
 
+// `run` has each beam's id and measures. Approve all asks this for hundreds of requests in one
+// change, so it walks the rows once for the whole run, and only compares ids for a hole that's
+// near.
 fn State.has_room_in(
   self,
   project_id: Str,
   number: Int,
   hole: Opening,
-  beam_id: Str,
-  beam: BeamSpec,
+  run: [(Text, BeamSpec)],
 ) -> Bool {
-  claim result == fits(@requests, project_id, number, hole, beam_id, beam)
+  claim result == every (id, beam) in run { fits(@requests, project_id, number, hole, id, beam) }
 
   for row in @requests.all().under(project_id) {
     other = row.value()
     prove @requests.row((project_id, row.key().1)) is some(saved) and identical(saved, other)
-    if row.key().1 == number or not other.has_hole_in(beam_id) { continue }
-    if not fit.are_apart(hole, other.plan.hole, beam.limits.spacing) { return false }
+    if row.key().1 == number or not other.status.holds_place() { continue }
+    for (id, beam) in run {
+      if not fit.are_apart(hole, other.plan.hole, beam.limits.spacing) and other.has_hole_in(id) {
+        return false
+      }
+    }
   }
 
-  beam.hole_for(hole) is some(in_beam) and fit.keeps_limits(beam, in_beam)
+  run.all(((_, beam)) => beam.hole_for(hole) is some(in_beam) and fit.keeps_limits(beam, in_beam))
 }
 
 // Whether any request names this beam, whatever has become of the request.

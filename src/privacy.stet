@@ -70,7 +70,9 @@ pub fn an_outsider_changes_nothing(
     :move(seen, position, depth) => requests.move(edit db, edit tx, seen, position, depth: depth)
     :withdraw(seen) => requests.withdraw(edit db, edit tx, seen)
     :approve(seen) => requests.approve(edit db, edit tx, seen)
-    :approve_all(shown) => { _ = requests.approve_all(edit db, edit tx, project_id, shown) }
+    :approve_all(shown) => {
+      _ = requests.approve_all(edit db, edit tx, project_id, shown)
+    }
     :decline(seen, reason) => requests.decline(edit db, edit tx, seen, reason)
     :take_back(seen) => requests.take_back(edit db, edit tx, seen)
     :mark_cut(seen) => requests.mark_cut(edit db, edit tx, seen)

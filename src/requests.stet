@@ -117,7 +117,8 @@ export mutation approve(edit db: State, edit tx: Tx, seen: Seen<Version>) {
   change_status(edit db, tx, seen, :approve)
 }
 
-// The numbers of the requests that were just approved, and of all that the project has left waiting.
+// The numbers of the requests that were just approved, and of all that the project has left
+// waiting.
 pub data Approvals { approved: List<Int>, waiting: List<Int> }
 
 // Approves these requests in turn. Each is checked against the ones before it, since two that pass

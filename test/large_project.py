@@ -115,12 +115,28 @@ def check_drains(project, beam_ids):
     call("beams/update", project_id=project, id=beam["id"], change={"was": beam["spec"], "now": nudged})
 
 
+def approve_all(project, numbers):
+    shown = [{"project_id": project, "number": number, "revision": 1} for number in numbers]
+    return call("requests/approve_all", project_id=project, shown=shown)
+
+
+def check_approving_all():
+    """One call approves 450 runs of 100 beams, and leaves the five that repeat the first ones."""
+    project = add_building()
+    ids = [beam["id"] for beam in call("beams/list", project_id=project)]
+    positions = [*range(1000, 28000, 300), 1000]
+    numbers = [ask(project, ids[first : first + 100], at) for at in positions for first in range(0, 500, 100)]
+    assert approve_all(project, numbers) == {"approved": numbers[:450], "waiting": numbers[450:]}
+    assert all(len(beam["holes"]) == 90 for beam in call("beams/list", project_id=project))
+
+
 def check_crowded_spot():
     project = add_building()
     beam_ids = [call("beams/list", project_id=project)[0]["id"]]
     for _ in range(8000):
         ask(project, beam_ids, 1000)
     assert len(call("board/cards", project_id=project)) == 8000
+    assert approve_all(project, range(1, 8001))["approved"] == [1]
 
 
 def cost_of_board(project):
@@ -158,6 +174,7 @@ def run():
     wait_for_server()
     call("account/sign_in", email="lead@example.com", password="a-long-password")
     check_large_building()
+    check_approving_all()
     for groups, spots, is_blocked in [(25, 1, False), (1, 90, False), (1, 1, False), (1, 1, True)]:
         check_cost_of_judging(groups, spots, is_blocked)
     check_crowded_spot()

@@ -27,7 +27,8 @@ pub view ApproveAll(waiting: [Card]) {
 
   fn approve_all() {
     // The board goes on changing behind the question, which is only about these.
-    (shown, counted) = (Set.of(waiting.map(card => card.number)), @passing.map(card => card.version))
+    (shown, counted) =
+      (Set.of(waiting.map(card => card.number)), @passing.map(card => card.version))
     project_id = counted.first()?.project_id else return
     if not await dialog.confirm(
       "Approve {counted.size.with_noun("request", "requests")}?",
@@ -45,7 +46,11 @@ pub view ApproveAll(waiting: [Card]) {
       toasts.show(message, kind: :success)
     } else {
       // The lead agreed to more than was done, so this stays until it's dismissed.
-      toasts.show("{message} {all_of(missed)} had changed or no longer passed.", kind: :warning, duration: 0s)
+      toasts.show(
+        "{message} {all_of(missed)} had changed or no longer passed.",
+        kind: :warning,
+        duration: 0s,
+      )
     }
   }
 
@@ -63,7 +68,9 @@ fn warnings(cards: [Card], first_plans: Map<Int, Plan>) -> Text {
     some(:passes(rivals, maybe_drilled)) = card.verdict else continue
     if not rivals.numbers.is_empty() { with_rivals.push(card.number) }
     if not maybe_drilled.numbers.is_empty() { near_drilled.push(card.number) }
-    if first_plans.get(card.number) is some(first) and first != card.plan { changed.push(card.number) }
+    if first_plans.get(card.number) is some(first) and first != card.plan {
+      changed.push(card.number)
+    }
   }
 
   var sentences = List<Text>()
@@ -79,7 +86,10 @@ fn warnings(cards: [Card], first_plans: Map<Int, Plan>) -> Text {
     )
   }
 
-  if not changed.is_empty() { sentences.push("{all_of(changed)} changed while this board was open.") }
+  if not changed.is_empty() {
+    sentences.push("{all_of(changed)} changed while this board was open.")
+  }
+
   sentences.join(" ")
 }
 
