@@ -1,6 +1,6 @@
 # Holes in Timber Beams
 
-A timber workshop's request board. The lead lists each building's beams with their limits, and puts its plumbers and electricians on the crew. They place their holes on a scale drawing, which shows where a hole passes and offers the nearest position that does. A run is measured from the building's reference line, so it lines up wherever each beam starts. It lies at mid-height or at a given depth, and a drain can have a fall. The lead approves requests, prints a cutting list and marks them as cut. A request that's withdrawn while approved is *unsettled*: it may have been drilled, so it keeps its place until the lead marks it as cut or says "Not drilled".
+A timber workshop's request board. The lead lists each building's beams with their limits, and puts its plumbers and electricians on the crew. They place their holes on a scale drawing, which shows where a hole passes and offers the nearest position that does. A run is measured from the building's reference line, so it lines up wherever each beam starts. It lies at mid-height or at a given depth, and a drain can have a fall. The lead approves requests, one at a time or with **Approve all**, prints a cutting list and marks them as cut. A request that's withdrawn while approved is *unsettled*: it may have been drilled, so it keeps its place until the lead marks it as cut or says "Not drilled".
 
 It checks the limits that the lead enters, and makes no structural calculation of its own. Nothing that breaks a beam's limits can be recorded. **When a real joint, hole or tighter limit is refused, the checks don't know of it, so the lead takes that beam to an engineer before approving more holes in it.**
 
@@ -39,6 +39,7 @@ The proofs trust Stet's store, and its word for who is calling. They say nothing
 - A waiting request's card says that it passes just when an approval's check would pass it. Otherwise it offers the nearest position, and the nearest depth if the request has one, that this check would pass with the same diameter and fall. It offers none only if none would pass.
 - Its author can then move it there, and a lead can approve it there, as long as the author is on the crew and nothing else is saved in between.
 - A request that passes is accepted from anyone on the crew, with the plan that they asked for, and one that doesn't is refused. Moving, approving and marking as cut are accepted just when it's the right person, their screen is up to date, the request is ready for that step, and the hole passes.
+- Approve all's call is accepted just from a lead, for a project that exists. It changes only requests that it was given, and that are still waiting as the lead saw them. Each of those either gets one step, an approval in the lead's name, or doesn't pass afterward and is left as it was. Its reply says just which were approved, and which are left waiting.
 - A lead whose screen is up to date is never refused when they mark an approved or unsettled request as cut, or say "Not drilled" of an unsettled one.
 - Nothing is changed, moved, decided or withdrawn if the request has taken a step since the person saw it. This one also covers any later route that saves a request through `State.put_request`.
 
@@ -53,11 +54,13 @@ The proofs trust Stet's store, and its word for who is calling. They say nothing
 
 ## What's only tested
 - That changing, declining, taking back and withdrawing a request, and changes to beams, their names and crews, are accepted when they should be, and save what was asked for. That includes each across in a row of beams. Also that the board lists every request, with its rivals, warnings, buttons and depth in each beam, which measure a card says has no offer, and the offer in a refusal's words. Random runs of three people in two projects, on unlike beams with joints, starts and falls, are compared with a slow model.
+- That Approve all sends just the cards that are shown and pass, that the older of two rivals is the one approved, and the counts and warnings in its question and its message. The random runs play its call too.
+- Which beam a fall is said to end at.
 - That a project's beams have names that differ in more than case, spare spaces or invisible characters, that a beam's largest hole is smaller than its height, and that it ends within 30000 mm of the reference line.
 - The rest of privacy: visitors, the routes that are only for leads, email addresses, and what an installer's own changes might reveal about another project. Tests try every route as an outsider, and compare two servers that differ in every kind of change to a project.
 - Accounts and roles.
 - That older data opens, and its withdrawn requests still warn. test/old_data and test/data_without_starts are such stores.
-- Races, forms that are out of date, lost replies, crashes, a project of 500 beams, and a board with 8000 waiting requests.
+- Races, forms that are out of date, lost replies, crashes, a project of 500 beams, a board with 8000 waiting requests, and approving 450 runs of 100 beams at once. By hand, approving 2000 at once took about a second, and 8000 ran into the server's limit of 10 s. That saves nothing and says so, and a search then lets the lead take them in parts.
 - Everything on the page, including the drawings, the cutting list and the wording of refusals. The request form's offer is proved nearest for the beams that it's given, and picking out the ticked ones, and the depth that's typed, is only tested.
 
 ## Finding your way

@@ -50,6 +50,7 @@ fn State.suits_its_holes(self, project_id: Str, beam_id: Str, beam: BeamSpec) ->
   only_it = [(Text(beam_id), copy beam)]
   for row in @requests.all().under(project_id) {
     request = row.value()
+    prove @requests.row((project_id, row.key().1)) is some(saved) and identical(saved, request)
     if not request.has_hole_in(beam_id) { continue }
     if not @has_room_in(project_id, row.key().1, request.plan.hole, only_it) { return false }
     if not keeps_edges(@beams, project_id, request.plan) { return false }
@@ -59,8 +60,7 @@ fn State.suits_its_holes(self, project_id: Str, beam_id: Str, beam: BeamSpec) ->
 }
 
 // `run` has each beam's id and measures. Approve all asks this for hundreds of requests in one
-// change, so it walks the rows once for the whole run, and only compares ids for a hole that's
-// near.
+// change, so it walks the rows just once for the whole run.
 fn State.has_room_in(
   self,
   project_id: Str,
@@ -73,15 +73,21 @@ fn State.has_room_in(
   for row in @requests.all().under(project_id) {
     other = row.value()
     prove @requests.row((project_id, row.key().1)) is some(saved) and identical(saved, other)
-    if row.key().1 == number or not other.status.holds_place() { continue }
-    for (id, beam) in run {
-      if not fit.are_apart(hole, other.plan.hole, beam.limits.spacing) and other.has_hole_in(id) {
-        return false
-      }
-    }
+    if row.key().1 != number and other.is_in_the_way(hole, run) { return false }
   }
 
   run.all(((_, beam)) => beam.hole_for(hole) is some(in_beam) and fit.keeps_limits(beam, in_beam))
+}
+
+// Ids are slow to compare, so that's only done for a hole that's near.
+fn Request.is_in_the_way(self, hole: Opening, run: [(Text, BeamSpec)]) -> Bool {
+  claim result == any (id, beam) in run {
+    @has_hole_in(id) and not fit.are_apart(hole, @plan.hole, beam.limits.spacing)
+  }
+
+  @status.holds_place() and run.any(((id, beam)) => {
+    not fit.are_apart(hole, @plan.hole, beam.limits.spacing) and @plan.beam_ids.has(id)
+  })
 }
 
 // Whether any request names this beam, whatever has become of the request.

@@ -67,12 +67,16 @@ pub spec fn State.saved_request(self, project_id: Str, number: Int) -> Request? 
   @requests.row((project_id, number))
 }
 
-// No project, crew, beam or other request has changed.
-pub spec fn State.differs_only_at(self, before: State, project_id: Str, number: Int) -> Bool {
+// No project, crew or beam has changed.
+pub spec fn State.has_same_setup(self, before: State) -> Bool {
   identical(@projects, before.projects)
     and identical(@crew, before.crew)
     and identical(@beams, before.beams)
-    and @requests.differs_only_at(before.requests, (project_id, number))
+}
+
+// Nor has any other request.
+pub spec fn State.differs_only_at(self, before: State, project_id: Str, number: Int) -> Bool {
+  @has_same_setup(before) and @requests.differs_only_at(before.requests, (project_id, number))
 }
 
 // Whether the check that an approval makes would pass this plan.

@@ -129,10 +129,35 @@ export mutation approve_all(
   project_id: Text,
   shown: List<Version>,
 ) -> Approvals {
+  claim succeeds == (roles.is_lead(tx.role) and (old db).has_project(project_id))
+  claim if succeeds {
+    approves_just(old db, db, tx, project_id, shown, result.approved)
+  }
+
+  claim if succeeds { all_pass(db, project_id, result.approved) }
+  claim if succeeds {
+    every version in shown {
+      is_dealt_with(old db, db, project_id, version, result.approved)
+    }
+  }
+
+  claim if succeeds {
+    every number: Int {
+      result.waiting.has(number) == (db.saved_request(project_id, number)?.status is some(:waiting))
+    }
+  }
+
   lead = db.actor(tx, project_id)
   lead.check_is_lead()
   var approved = List<Int>()
-  for version in shown {
+  spec before = db
+  for done, version in shown {
+    invariant approves_just(before, db, tx, project_id, shown, approved)
+    invariant all_pass(db, project_id, approved)
+    invariant every earlier in shown[..done] {
+      is_dealt_with(before, db, project_id, earlier, approved)
+    }
+
     (seen, number) = (Seen.of(version), version.number)
 
     // One that has taken a step since, or no longer passes, doesn't hold up the others.
@@ -245,4 +270,57 @@ spec fn lead_finds_room(db: State, tx: Tx, version: Version) -> Bool {
 spec fn may_send(db: State, tx: Tx, project_id: Str, plan: Plan) -> Bool {
   db.is_on_crew(project_id, tx.user_id)
     and db.would_pass_as(project_id, db.unused_number(project_id), plan)
+}
+
+// The `approved` requests were waiting, as they were shown, and have each taken the one step of an
+// approval by the caller. Nothing else has changed.
+spec fn approves_just(
+  before: State,
+  after: State,
+  tx: Tx,
+  project_id: Str,
+  shown: [Version],
+  approved: [Int],
+) -> Bool {
+  after.has_same_setup(before) and every id: Text {
+    every number: Int {
+      if id == project_id and approved.has(number) {
+        before.saved_request(id, number) is some(was)
+          and after.saved_request(id, number) is some(now)
+          and was.status is :waiting
+          and shown.has(version_of(id, number, was))
+          and now.status is :approved
+          and (now.author_id, now.trade, now.plan) == (was.author_id, was.trade, was.plan)
+          and now.history
+            == was.history + [Event { step: :approve, user_id: tx.user_id, at: tx.now }]
+      } else {
+        identical(after.saved_request(id, number), before.saved_request(id, number))
+      }
+    }
+  }
+}
+
+// Each of these requests passes beside all of the holes that hold a place, which include the
+// others.
+spec fn all_pass(db: State, project_id: Str, numbers: [Int]) -> Bool {
+  every number in numbers {
+    db.saved_request(project_id, number) is some(request)
+      and db.would_pass_as(project_id, number, request.plan)
+  }
+}
+
+// If this request was still waiting as it was shown, it has been approved or doesn't pass now.
+spec fn is_dealt_with(
+  before: State,
+  after: State,
+  project_id: Str,
+  version: Version,
+  approved: [Int],
+) -> Bool {
+  if version.project_id == project_id
+      and current(before, version) is some(request)
+      and request.status is :waiting {
+    approved.has(version.number)
+      or not after.would_pass_as(project_id, version.number, request.plan)
+  }
 }
