@@ -149,12 +149,25 @@ test "what's sent, changed or withdrawn behind the question isn't approved" {
   })
 }
 
-test "the message is right even if the first reply is lost" {
+test "the question goes with its button if another lead has approved them all meanwhile" {
+  play(() => {
+    shop = mornings_requests()
+    (slower, quicker) = (leads_board(shop), leads_board(shop))
+    slower.click("Approve all (3)")
+    press_and_confirm(quicker, 3)
+    wait(30s)
+    expect slower.screen().contains("This page changed before you could answer")
+    expect question(slower).is_empty() and not has_button(slower)
+    expect steps_of(shop, 1).size == 2
+  })
+}
+
+test "the message is right even if the reply is lost or late" {
   play(() => {
     shop = mornings_requests()
     tab = leads_board(shop)
     tab.click("Approve all (3)")
-    tab.set_network(each(:lost_reply(1), :late_request(2s)))
+    tab.set_network(each(:lost_reply(1), :lost_reply(3), :late_request(2s), :late_reply(5s)))
     tab.click("Approve 3")
     message = "3 requests were approved. 0 of those shown are still waiting."
     expect becomes_true(20s, () => tab.is_visible(message))
