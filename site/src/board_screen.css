@@ -6,6 +6,7 @@ input[type=search] { flex: 0 1 15rem; width: auto; min-width: 0 }
 .lane { display: grid; gap: 0.6rem; padding: 0.6rem; border-radius: calc(var(--radius) + 0.4rem); background: var(--secondary) }
 .lane :global(:is(h2, h3, p, .steps)) { margin: 0 }
 .lane-top { display: flex; flex-wrap: wrap; align-items: center; justify-content: space-between; gap: 0.4rem }
+.lane-top > :global(button:not(:hover)) { background: var(--card) }
 .lane h2, .lane > p { padding: 0.2rem 0.4rem }
 .lane h2 { font-size: 0.95rem }
 .count { margin-inline-start: 0.2rem; color: var(--muted-foreground); font-weight: 400 }
