@@ -16,7 +16,7 @@ Open http://127.0.0.1:8081 and sign in with those, as the lead. Add a project an
 `stet prove --thorough` and `stet test --thorough --scripts` check it. The tests need Node 22.15 or later, Chromium and Python 3.
 
 ## What's proved
-The proofs trust Stet's store, and its word for who is calling. They say nothing of a call that panics, which saves nothing.
+The proofs are about what the server saves and answers. They trust Stet's store, and its word for who is calling. They say nothing of a call that panics or runs out of time, which saves nothing. What the page sends and shows, including the drawings and the cutting list, is only tested.
 
 **Saved data.** No call to the server, including one that's added later, can break these. They're also checked as each change is saved. Data that another release saved is checked for the first four as the server starts.
 - Any two approved, unsettled or cut holes in a beam have at least its spacing between them, whichever trades they're from.
@@ -30,31 +30,34 @@ The proofs trust Stet's store, and its word for who is calling. They say nothing
 - A beam keeps its name while an approved, unsettled or cut hole is in it. Which spellings count as the same name is only tested.
 - Only what was approved gets marked as cut, and it can't be changed while it's approved.
 - A withdrawal is final, and no request is deleted. One that's withdrawn while it's approved stays on record as having been approved.
-- Only a lead changes projects, crews and beams, or decides on a request, and neither an installer nor a newcomer counts as one. Only someone on the crew sends one. Only its author changes it, sends it again or withdraws it, and only while they're on the crew.
+- Only a lead changes projects, crews and beams, or decides on a request. Neither an installer nor someone who has just joined counts as a lead.
+- Only someone on the crew sends a request. Only its author changes it, sends it again or withdraws it, and only while they're on the crew.
 - Each change to a request adds one step to its history, in the caller's name, and leaves the earlier steps alone.
 
-**Offers and decisions.** These are about today's routes.
-- The list of beams has all of the project's beams, with just their approved, unsettled and cut holes, and says which each is. A hole's center there is its position less its beam's start, and its depth is the one that was checked.
-- A fall is measured from the run's most upstream beam, whatever order the beams are in, and is rounded to the nearest millimeter with halves going deeper. A drain never runs uphill.
-- A waiting request's card says that it passes just when an approval's check would pass it. Otherwise it offers the nearest position, and the nearest depth if the request has one, that this check would pass with the same diameter and fall. It offers none only if none would pass.
-- Its author can then move it there, and a lead can approve it there, as long as the author is on the crew and nothing else is saved in between.
-- A request that passes is accepted from anyone on the crew, with the plan that they asked for, and one that doesn't is refused. Moving, approving and marking as cut are accepted just when it's the right person, their screen is up to date, the request is ready for that step, and the hole passes.
-- Approve all's call is accepted just from a lead, for a project that exists. It changes only requests that it was given, and that are still waiting as the lead saw them. Each of those either gets one step, an approval in the lead's name, or doesn't pass afterward and is left as it was. Its reply says just which were approved, and which are left waiting.
-- A lead whose screen is up to date is never refused when they mark an approved or unsettled request as cut, or say "Not drilled" of an unsettled one.
-- Nothing is changed, moved, decided or withdrawn if the request has taken a step since the person saw it. This one also covers any later route that saves a request through `State.put_request`.
+**Offers and decisions.** These are about today's routes. A call is *up to date* if the request has taken no step since the version that the page sent. An edit of a beam isn't a step, so an approval goes by the beams as they are at that moment.
+- The server's list of beams has all of the project's beams, with just their approved, unsettled and cut holes, and says which each is. A hole's center there is its position less its beam's start, and its depth is the one that was checked.
+- A fall is measured from the run's most upstream beam, whatever order the beams are in, and is rounded to the nearest millimeter with halves going deeper. A drain never runs uphill, but it's level between beams that have the same across.
+- A waiting request's card says that it passes exactly when an approval's check would pass it.
+- Otherwise the card offers the nearest position that passes, and the nearest depth if the request has one. An offer keeps the diameter and the fall, and a mid-height request stays at mid-height. There's no offer only if no such hole passes.
+- The author can move the request to that offer, and a lead can then approve it there, as long as the author is on the crew and nothing else is saved in between.
+- A request that passes is accepted from anyone on the crew, with the plan that they asked for, and one that doesn't is refused.
+- Moving, approving and marking as cut are accepted exactly when it's the right person, the call is up to date, the request is ready for that step, and the hole passes.
+- Any lead can use Approve all, and nobody else can. It changes only requests that the page sent, and that are waiting and up to date. Each of those is approved, with one step in the lead's name, or else doesn't pass once the others are approved and is left as it was. The reply lists exactly which were approved, and which are still waiting.
+- A lead whose call is up to date is never refused when they mark an approved or unsettled request as cut, or say "Not drilled" of an unsettled one.
+- No request is changed, moved, decided or withdrawn by a call that's out of date. A later route that saves through `State.put_request` has to check a version too, but it isn't proved to be the one that the caller sent.
 
 **Privacy.** These cover the routes that src/privacy.stet lists, which are today's queries about a project and its mutations of requests. They say nothing of how long a reply takes, or of when an open page refreshes.
 - Someone who is neither a lead nor on a project's crew gets one fixed refusal from each, whether or not the project exists. Their list of projects leaves it out.
 - What a query says about one project doesn't depend on any other project's name, crew, beams or requests.
 
-**Where they stop.** They take the lead's word that nothing was drilled, when an approval is taken back and at "Not drilled". In older data, a request that was already withdrawn after its approval holds no place and doesn't fix a beam's name. Until the lead settles it, there's only a warning.
+**Where they stop.** They take the lead's word that nothing was drilled, when an approval is taken back and at "Not drilled". They don't say that the lead has read what they approve: Approve all sends the requests as they are when it's pressed, including any that have only just arrived or changed. In older data, a request that was already withdrawn after its approval holds no place and doesn't fix a beam's name. Until the lead settles it, there's only a warning.
 
 ## What's only checked as it's saved
 - That only a lead sets someone else's name.
 
 ## What's only tested
 - That changing, declining, taking back and withdrawing a request, and changes to beams, their names and crews, are accepted when they should be, and save what was asked for. That includes each across in a row of beams. Also that the board lists every request, with its rivals, warnings, buttons and depth in each beam, which measure a card says has no offer, and the offer in a refusal's words. Random runs of three people in two projects, on unlike beams with joints, starts and falls, are compared with a slow model.
-- That Approve all sends just the cards that are shown and pass, that the older of two rivals is the one approved, and the counts and warnings in its question and its message. The random runs play its call too.
+- That Approve all sends just the cards that are shown and pass, that the older of two rivals is the one approved if both are shown, and the counts and warnings in its question and its message. The random runs play its call too.
 - Which beam a fall is said to end at.
 - That a project's beams have names that differ in more than case, spare spaces or invisible characters, that a beam's largest hole is smaller than its height, and that it ends within 30000 mm of the reference line.
 - The rest of privacy: visitors, the routes that are only for leads, email addresses, and what an installer's own changes might reveal about another project. Tests try every route as an outsider, and compare two servers that differ in every kind of change to a project.
