@@ -1,14 +1,22 @@
 // Names, addresses, reasons and states are shown whole, in a window of any width from 390 to 1920.
-import test_tabs { BrowserTab, css }
+import calls { Edit }
+import test_tabs { BrowserTab, css, role }
 import server/scenarios
+import ../share/depths { falling }
 import ../share/fit { opening }
-import ../share/timber { BeamSpec }
+import ../share/lifecycle { Plan }
+import ../share/timber { BeamSpec, Joint }
 import ./account { joined }
 import ./beams
 import ./board
+import ./crew
 import ./main { play }
+import ./people { id_of }
+import ./projects
 import ./requests
-import ./workshop { Workshop, ask, beam_named, mornings_requests, seen, stair_opening }
+import ./workshop {
+  Workshop, ask, beam_named, card, change_beam, mornings_requests, plan, seen, stair_opening,
+}
 
 with scenarios, test_tabs
 
@@ -73,5 +81,113 @@ test "two people of one name can be told apart by their addresses" {
     for mailbox in mailboxes {
       expect_whole(tab, css("small", text: "{mailbox}@example.com · installer"))
     }
+  })
+}
+
+// ## Every screen, with every text as long as it can be
+
+// Where the layout changes, its narrowest form is the likeliest to cut something off.
+const widths = [390, 520, 641, 705, 769, 820, 897, 1024, 1280, 1920]
+
+// These elements may hold more than fits in them. Everything else has to fit.
+const may_overflow: [Str] = [
+  // A drawing's tags and ticks hang a little over its ends, and so do a table and its buttons.
+  ".frame *, .beam-drawing, .beam-drawing *, .ruler, .ruler *, svg, svg *",
+  ":has(.beam-drawing, .ruler, .data-table), table, thead, thead > tr, th",
+  "input, .sr-only",                                // A field scrolls as it's typed in.
+  "[style*=contents], .table-toolbar-end, option",  // These have no box to measure.
+]
+
+// Whatever is on the screen, nothing holds more than it shows.
+fn expect_nothing_cut_off(tab: BrowserTab, screen: Str) {
+  for width in widths {
+    tab.resize(width, 1200)
+    is_cut_off = tab.overflows_horizontally(css("html, body *:not({may_overflow.join(", ")})"))
+    expect (screen, width, is_cut_off) == (screen, width, false)
+  }
+}
+
+// Each text is made of `word`. #1 is waiting, #2 is declined, #3 is unsettled, #4 is approved, and
+// #5 doesn't pass.
+fn wordy_workshop(word: Str) -> Workshop {
+  text = word.repeat(300)
+  (shop, mailbox) = (stair_opening(), "w".repeat(64))
+  author = joined(mailbox, calls_self: text[..100])
+  shop.lead.send(Server.crew.add(shop.id, id_of(shop.lead, mailbox), :electrical))
+  shop.lead.send(Server.people.invite(text[..100], "{mailbox}@{mailbox[..60]}.example", :lead))
+  _ = shop.lead.send(Server.projects.rename(shop.id, Edit.of("Barn", text[..100])))
+  names = ["{text[..39]}1", "{text[..39]}2"]
+  for index, name in names {
+    change_beam(shop, "B{index + 1}", beam => {
+      beam.name = name
+      beam.assembly = text[..40]
+      beam.joints = [Joint { id: 1, name: text[..40], opening: opening(3500, 60) }]
+    })
+  }
+
+  for position in [1000, 1500, 2000, 2500, 2500] {
+    drain = plan(shop, opening(position, 50), [names[0], names[1]], depth: falling(90, 10))
+    _ = author.send(Server.requests.send(shop.id, Plan { ..drain, purpose: text[..80] }))
+  }
+
+  shop.lead.send(Server.requests.decline(seen(shop, 2), text[..300]))
+  for number in [3, 4] { shop.lead.send(Server.requests.approve(seen(shop, number))) }
+  author.send(Server.requests.withdraw(seen(shop, 3)))
+  Workshop { ..shop, elke: author }
+}
+
+test "no screen cuts anything off, however long its texts are" {
+  set_time_limit(3m)
+  play(() => {
+    shop = wordy_workshop(each("W", "Wechsel am Kamin "))
+    (project, tab) = ("/projects/{shop.id}", shop.lead.open_tab("/"))
+    beam_id = copy card(shop, 1).plan.beam_ids[0]
+    for screen in ["/", "/people", "/account"] {
+      tab.visit(screen)
+      expect_nothing_cut_off(tab, screen)
+    }
+
+    for screen in [
+      "requests", "requests/2", "requests/3", "requests/5", "beams", "beams/{beam_id}",
+      "beams/{beam_id}/edit", "cutting", "crew",
+    ] {
+      tab.visit("{project}/{screen}")
+      expect_nothing_cut_off(tab, screen)
+    }
+
+    expect_nothing_cut_off(shop.elke.open_tab("{project}/requests/2/edit"), "a request's form")
+  })
+}
+
+test "nor does a question, a list to pick from or a refusal" {
+  set_time_limit(3m)
+  play(() => {
+    shop = wordy_workshop(each("W", "Wechsel am Kamin "))
+    (project, tab) = ("/projects/{shop.id}", shop.lead.open_tab("/"))
+    for (screen, button) in [
+      ("requests", "Decline #1"),
+      ("requests", "Mark as cut #4"),
+      ("crew", css("li button", showing: "Remove")),
+      ("cutting", css("button:not(th *)", text: "Assembly")),
+    ] {
+      tab.visit("{project}/{screen}")
+      tab.click(button)
+      expect_nothing_cut_off(tab, button)
+    }
+
+    tab.click(css("[role=option], [role=menuitemcheckbox], label", showing: "W"))
+    tab.press("escape")
+    expect_nothing_cut_off(tab, "a narrowed cutting list")
+
+    tab.visit("{project}/crew")
+    tab.type("Person", "www")
+    expect tab.count(role(:option, "")) >= 2
+    expect_nothing_cut_off(tab, "people to add")
+
+    tab.visit("{project}/beams/{card(shop, 1).plan.beam_ids[0]}/edit")
+    tab.type("Name", "X1")
+    tab.click("Save")
+    expect tab.has_text(css("form"), "can't be renamed")
+    expect_nothing_cut_off(tab, "a refusal")
   })
 }
