@@ -12,6 +12,13 @@
 .plumbing { --trade: light-dark(#14619e, #7cc0f5) }
 .electrical { --trade: light-dark(#8334a8, #dba4f5) }
 
+/* Names often differ only at their ends, so text takes more lines, and is never cut short. */
+h1, h2, p, .list li > div, .list small, .data-table td, .table-choices label,
+select, [role=option], [role=alert], [role=tooltip] { white-space: normal; overflow-wrap: anywhere }
+.table-sort, .table-sort span { white-space: normal; overflow-wrap: break-word; text-align: inherit }
+.table-sort, select { height: auto }
+.data-table table { min-width: 0 }
+
 .error-page { max-width: 36rem; margin-inline: auto; padding: 10vh 1rem }
 .account-link { text-decoration: none }
 .short-form { max-width: 28rem }

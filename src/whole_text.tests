@@ -1,7 +1,7 @@
 // Names, addresses, reasons and states are shown whole, in a window of any width from 390 to 1920.
 import calls { Edit }
 import test_tabs { BrowserTab, css, role }
-import server/scenarios
+import server/scenarios { wait }
 import ../share/depths { falling }
 import ../share/fit { opening }
 import ../share/lifecycle { Plan }
@@ -50,6 +50,11 @@ test "each row of the cutting list has its beam's whole name, and its measures" 
     tab = shop.lead.open_tab("/projects/{shop.id}/cutting")
     expect names.all(name => tab.count(css("td", text: name)) == 1)
     expect_whole(tab, css(".cuts, .cuts td:not(:empty)"))
+
+    // This is as wide as a sheet of A4.
+    tab.set_printing(true)
+    tab.resize(718, 1200)
+    expect not tab.overflows_horizontally(css("html, .cuts, .cuts td:not(:empty)"))
   })
 }
 
@@ -159,7 +164,7 @@ test "no screen cuts anything off, however long its texts are" {
   })
 }
 
-test "nor does a question, a list to pick from or a refusal" {
+test "nor does a question, a list to pick from, a refusal or a tooltip" {
   set_time_limit(3m)
   play(() => {
     shop = wordy_workshop(each("W", "Wechsel am Kamin "))
@@ -167,7 +172,7 @@ test "nor does a question, a list to pick from or a refusal" {
     for (screen, button) in [
       ("requests", "Decline #1"),
       ("requests", "Mark as cut #4"),
-      ("crew", css("li button", showing: "Remove")),
+      ("crew", css("[aria-label^='Remove W']")),
       ("cutting", css("button:not(th *)", text: "Assembly")),
     ] {
       tab.visit("{project}/{screen}")
@@ -189,5 +194,11 @@ test "nor does a question, a list to pick from or a refusal" {
     tab.click("Save")
     expect tab.has_text(css("form"), "can't be renamed")
     expect_nothing_cut_off(tab, "a refusal")
+
+    phone = shop.elke.open_tab("/")
+    phone.resize(390, 800)
+    phone.hover("Your account")
+    wait(2s)
+    expect phone.is_visible(role(:tooltip)) and not phone.overflows_horizontally(role(:tooltip))
   })
 }

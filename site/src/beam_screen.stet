@@ -95,11 +95,11 @@ OpeningRow is fields.Fields
 view OpeningsTable(beam: Beam) {
   live columns = [
     data_table.column("name", "Opening"),
-    data_table.column("position", "Center (mm)"),
-    data_table.column("width", "Size (mm)"),
-    data_table.column("depth", "Depth (mm)", numeric: true),
-    data_table.column("to_end", "Timber to nearer end"),
-    data_table.column("to_neighbor", "Timber to nearest opening"),
+    data_table.column("position", "Center (mm)", width: 96),
+    data_table.column("width", "Size (mm)", width: 96),
+    data_table.column("depth", "Depth (mm)", width: 96, numeric: true),
+    data_table.column("to_end", "Timber to nearer end", width: 120),
+    data_table.column("to_neighbor", "Timber to nearest opening", width: 144),
   ]
   live table = data_table.table(
     rows_for(beam),

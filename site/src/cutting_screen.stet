@@ -27,11 +27,11 @@ view CuttingScreen(project_id: Text) at "/projects/{project_id}/cutting" in Shel
   live columns = [
     data_table.column("beam", "Beam"),
     data_table.column("assembly", "Assembly", filter: true),
-    data_table.column("trade", "Trade"),
-    data_table.column("number", "Request"),
-    data_table.column("position", "Center (mm)"),
-    data_table.column("depth", "Depth (mm)", numeric: true),
-    data_table.column("diameter", "Diameter (mm)"),
+    data_table.column("trade", "Trade", width: 88),
+    data_table.column("number", "Request", width: 96),
+    data_table.column("position", "Center (mm)", width: 88),
+    data_table.column("depth", "Depth (mm)", width: 96, numeric: true),
+    data_table.column("diameter", "Diameter (mm)", width: 96),
   ]
   live table = data_table.table(@cuts, cut => "{cut.number} {cut.beam}", @columns, is_paged: false)
 

@@ -45,7 +45,7 @@ view InviteForm() {
 view PersonRow(person: Person) {
   <li tabindex="-1">
     <Avatar name={person.name}/>
-    <div>
+    <div class="person">
       {person.name}
       <small>
         "{person.email} · {person.role.name}"

@@ -1,2 +1,2 @@
 .run-table { display: grid; gap: 0.4rem; max-width: 32rem; grid-template-columns: minmax(0, 1fr) }
-.run-table :global(td:first-child) { white-space: normal; overflow-wrap: anywhere }
+.run-table :global(.numeric) { white-space: nowrap }
