@@ -120,6 +120,13 @@ pub proof fn edges_stay_whole(beam: BeamSpec, width: Millimeters, level: Level, 
   }
 }
 
+// Of any two beams that a drain passes through, one lies downstream of the other.
+pub proof fn a_drain_has_a_way_down(beams: [Beam], width: Millimeters, depth: Depth, a: Beam, b: Beam) {
+  require depth.fall is not none and passes(beams, width, depth)
+  require beams.has(a) and beams.has(b) and a.id != b.id
+  claim (a.spec.across, b.spec.across) is (some(from), some(to)) and (from < to or to < from)
+}
+
 // A drain never runs uphill, and it's at the depth that was asked for where it begins.
 pub proof fn water_runs_down(beams: [Beam], depth: Depth, a: Beam, b: Beam) {
   require beams.has(a) and beams.has(b)

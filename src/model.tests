@@ -149,8 +149,20 @@ fn Site.is_within_edges(self, plan: Plan) -> Bool {
   true
 }
 
-// Whether wish `number` could have this plan.
+// Whether a plan has a fall, and two of its beams have the same across.
+pub fn Site.is_level(self, plan: Plan) -> Bool {
+  if plan.depth?.fall is none { return false }
+  acrosses = @beams.keys().filter(id => plan.beam_ids.has(id)).filter_map(id => @beams.get(id)?.across)
+  Set.of(acrosses).size < acrosses.size
+}
+
+// Whether wish `number` could be sent or approved with this plan.
 pub fn Site.is_free(self, number: Int, plan: Plan) -> Bool {
+  @has_room(number, plan) and not @is_level(plan)
+}
+
+// This is all that's asked of one that has been approved.
+pub fn Site.has_room(self, number: Int, plan: Plan) -> Bool {
   @is_within_edges(plan) and @is_free_along(number, plan, plan.hole.position)
 }
 
@@ -189,6 +201,7 @@ pub fn Site.nearest_free(self, number: Int, plan: Plan) -> Int? {
 
 pub fn Site.nearest_depth(self, plan: Plan) -> Int? {
   wanted = try plan.depth
+  if @is_level(plan) { return none }
   var passing = List<Int>(), probe = copy plan
   for upstream in 1..=highest {
     probe.depth = Depth { ..wanted, upstream }
@@ -235,7 +248,7 @@ pub fn Site.rivals(self, number: Int, status: Status) -> List<Int> {
 
 pub fn Site.do_all_holes_pass(self) -> Bool {
   for index, wish in @wishes {
-    if wish.is_hole() and not @is_free(index + 1, wish.plan) { return false }
+    if wish.is_hole() and not @has_room(index + 1, wish.plan) { return false }
   }
 
   true

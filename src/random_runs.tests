@@ -131,6 +131,7 @@ fn Run.send(edit self, edit site: Site) {
     return
   }
 
+  if site.is_level(plan) { @tried.add(("level", :invalid)) }
   offer = match site.offer(number, plan) {
     :at(position, none) => "The nearest position that passes is {position} mm."
     :at(position, some(depth)) => "passes is {position} mm, and the nearest depth is {depth} mm."
@@ -173,12 +174,12 @@ fn Run.take_step(edit self, edit site: Site, step: Step) {
     plan = @some_plan(site, number)
   }
 
-  needs_room = step is :revise | :approve | :mark_cut
   objections: List<(Answer, Bool)> = [
     (:out_of_date, is_stale),
     (:forbidden, not site.entitles(person, wish, step)),
     (:invalid, not wish.is_ready_for(step)),
-    (:invalid, needs_room and not site.is_free(number, plan)),
+    (:invalid, step is :revise | :approve and not site.is_free(number, plan)),
+    (:invalid, step is :mark_cut and not site.has_room(number, plan)),
   ]
   note = if step is :decline { "Knot {@between(1, 99)}" } else { "" }
   is_taken = if step is :revise and not is_move {
@@ -297,7 +298,7 @@ fn Run.edit_beam(edit self, edit site: Site) {
   before = site.beams.get(id) else panic("it was picked from these")
   (other, was) = (@some_beam(before.name), copy before)
   var beam = copy was
-  match @between(1, 13) {
+  match @between(1, 15) {
     1 => beam.limits.max_diameter = @between(20, 90)
     2 => beam.limits.end_distance += @pick([-10, 1, 100])
     3 => beam.limits.spacing += @pick([-5, 1, 100])
@@ -310,6 +311,7 @@ fn Run.edit_beam(edit self, edit site: Site) {
     10 => beam.limits.edge_distance = other.limits.edge_distance
     11 => beam.height += @pick([-20, -1, 1])
     12 => if @one_in(2) { beam.across = none } else { beam.limits.edge_distance = none }
+    13..=14 => beam.across = @pick(site.beams.values()).across
     else => beam.name = "X{@between(1, 9)}"
   }
 
@@ -577,7 +579,7 @@ test "a long run agrees too, and has each kind of step both accepted and refused
 
     expect tried.has(("rivals", :accepted)) and tried.has(("offer", :accepted))
     expect tried.has(("fall", :accepted)) and tried.has(("move_hole", :invalid))
-    expect tried.has(("rival_left", :accepted))
+    expect tried.has(("rival_left", :accepted)) and tried.has(("level", :invalid))
     expect Answer.all.all(answer => tried.has(("approve", answer)))
   })
 }

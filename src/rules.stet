@@ -88,6 +88,16 @@ pub State is saved_state.Stored {
     kept_approvals = tx.keeps_rule("what was approved is what gets cut", is_as_approved)
     proved require kept_approvals
 
+    // This isn't an invariant, since a level drain in older data keeps its holes.
+    do_drains_fall = requests.all_changes(before.requests, (key, _, now) => {
+      request = now else return true
+      request.status is not :approved or can_fall(beams, key.0, request.plan)
+    })
+
+    kept_falls =
+      tx.keeps_rule("no fall is approved through beams with the same across", do_drains_fall)
+    proved require kept_falls
+
     do_cuts_stay = requests.all_changes(before.requests, (_, was, now) => {
       earlier = was else return true
       not earlier.status.is_cut()

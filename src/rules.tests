@@ -375,3 +375,13 @@ test "neither an approval nor an edit leaves a hole less than its beam's edge di
   expect broken_by_editing(approved, "B2", beam => { beam.height = 189 })
     == "a beam isn't changed or removed from under its holes"
 }
+
+test "no fall is approved through beams with the same across" {
+  var before = sample_with_drain(:waiting)
+  before.beams.put(("barn", "B2"), SavedBeam { spec: joist_across("B2", 0).spec })
+  expect broken_rule(before, "lead", db => record(edit db, 1, "lead", :approve, :approved))
+    == "no fall is approved through beams with the same across"
+
+  change(edit before, 1, it => { it.status = :approved })
+  expect broken_rule(before, "lead", db => record(edit db, 1, "lead", :mark_cut, :cut)) is none
+}
