@@ -28,6 +28,7 @@ Holes:
 - Once a request is approved, nothing that an installer does frees its place. Only a lead frees it, and never after it's cut.
 - No approved, unsettled or cut hole is too large for its beam, too near an end, or too near a joint.
 - A request is approved in all of its beams or in none.
+- No request with a fall is approved through two beams that have the same across. Such a drain that's approved already keeps its holes, and can be withdrawn and marked as cut like any other. If its approval is taken back, it doesn't pass.
 - What was approved is what gets cut: an approved request's size, position, depth, fall and beams don't change.
 - Once approved, a hole never moves in its beam: the checks, drawings and cutting list all have it where it was approved, unless that approval is taken back. So a beam's start or across can't change if that would move a hole that's approved, cut or can still be marked as cut, in any beam of its run. Nor can such a hole be left without an edge distance or an across that it needs. The refusal names the request.
 - No approved, unsettled or cut hole leaves less than its beam's edge distance above or below it.
@@ -42,7 +43,8 @@ Holes:
 - A request is a straight run, with one position, measured from the reference line. In each beam, the hole's center is the position less that beam's start. A run that misses one of its beams is refused, in words that name it. Joints are measured from the marked end.
 - Holes are at mid-height unless the request has a depth, from the top edge to the center. That needs an edge distance on every beam of the run.
 - A request with a depth may have a fall of 1 to 100 mm per meter, toward higher or lower across. That needs an across on every beam of the run. The depth is then that in the most upstream beam, and each other hole is deeper by the fall over its distance across from that beam, to the nearest millimeter, with halves going deeper. The order of ticking doesn't matter.
-- A new across that leaves each of those depths as it was, once rounded, moves no hole, and is accepted.
+- A request with a fall doesn't pass if two of its beams have the same across. The message names the first two, and there's no offer. Beams that differ at all are enough, even if the fall between them rounds to nothing.
+- A new across that leaves each of those depths as it was, once rounded, moves no hole, and is accepted, even if another beam of an approved drain has that across.
 - A new height corrects a slip, so a mid-height hole stays at mid-height. It's accepted if the edge distance still holds.
 - A request that was marked as not drilled can still be marked as cut, so it goes on fixing its beams' starts, and the measures that it needs. Their heights and limits only have to suit the holes that hold a place.
 - When a beam is edited, a waiting request keeps its position, depth and fall, and its card is checked again.

@@ -28,6 +28,7 @@ The proofs are about what the server saves and answers. They trust Stet's store,
 - Once a request is approved, nothing that an installer does frees its place. Only a lead frees it, by taking the approval back or by "Not drilled", and never after it's cut.
 - "Not drilled" is said only by a lead, only once, and only of a request that was withdrawn while approved and isn't cut.
 - A beam keeps its name while an approved, unsettled or cut hole is in it. Which spellings count as the same name is only tested.
+- No request with a fall is approved through two beams that have the same across. That's about the moment of approval, so older data can hold such a drain.
 - Only what was approved gets marked as cut, and it can't be changed while it's approved.
 - A withdrawal is final, and no request is deleted. One that's withdrawn while it's approved stays on record as having been approved.
 - Only a lead changes projects, crews and beams, or decides on a request. Neither an installer nor someone who has just joined counts as a lead.
@@ -36,12 +37,12 @@ The proofs are about what the server saves and answers. They trust Stet's store,
 
 **Offers and decisions.** These are about today's routes. A call is *up to date* if the request has taken no step since the version that the page sent. An edit of a beam isn't a step, so an approval goes by the beams as they are at that moment.
 - The server's list of beams has all of the project's beams, with just their approved, unsettled and cut holes, and says which each is. A hole's center there is its position less its beam's start, and its depth is the one that was checked.
-- A fall is measured from the run's most upstream beam, whatever order the beams are in, and is rounded to the nearest millimeter with halves going deeper. A drain never runs uphill, but it's level between beams that have the same across.
+- A fall is measured from the run's most upstream beam, whatever order the beams are in, and is rounded to the nearest millimeter with halves going deeper. A drain never runs uphill, and one that passes has no two beams at the same across. Two of its holes can still be at one depth, if their beams are so near that the fall rounds to nothing.
 - A waiting request's card says that it passes exactly when an approval's check would pass it.
 - Otherwise the card offers the nearest position that passes, and the nearest depth if the request has one. An offer keeps the diameter and the fall, and a mid-height request stays at mid-height. There's no offer only if no such hole passes.
 - The author can move the request to that offer, and a lead can then approve it there, as long as the author is on the crew and nothing else is saved in between.
 - A request that passes is accepted from anyone on the crew, with the plan that they asked for, and one that doesn't is refused.
-- Moving, approving and marking as cut are accepted exactly when it's the right person, the call is up to date, the request is ready for that step, and the hole passes.
+- Moving, approving and marking as cut are accepted exactly when it's the right person, the call is up to date, the request is ready for that step, and the hole passes. For marking as cut, it doesn't matter whether two beams have the same across.
 - Any lead can use Approve all, and nobody else can. It changes only requests that the page sent, and that are waiting and up to date. Each of those is approved, with one step in the lead's name, or else doesn't pass once the others are approved and is left as it was. The reply lists exactly which were approved, and which are still waiting.
 - A lead whose call is up to date is never refused when they mark an approved or unsettled request as cut, or say "Not drilled" of an unsettled one.
 - No request is changed, moved, decided or withdrawn by a call that's out of date. A later route that saves through `State.put_request` has to check a version too, but it isn't proved to be the one that the caller sent.
@@ -58,11 +59,11 @@ The proofs are about what the server saves and answers. They trust Stet's store,
 ## What's only tested
 - That changing, declining, taking back and withdrawing a request, and changes to beams, their names and crews, are accepted when they should be, and save what was asked for. That includes each across in a row of beams. Also that the board lists every request, with its rivals, warnings, buttons and depth in each beam, which measure a card says has no offer, and the offer in a refusal's words. Random runs of three people in two projects, on unlike beams with joints, starts and falls, are compared with a slow model.
 - That Approve all sends just the cards that are shown and pass, that the older of two rivals is the one approved if both are shown, and the counts and warnings in its question and its message. The random runs play its call too.
-- Which beam a fall is said to end at.
+- Which beam a fall is said to end at, and which two are named as having the same across.
 - That a project's beams have names that differ in more than case, spare spaces or invisible characters, that a beam's largest hole is smaller than its height, and that it ends within 30000 mm of the reference line.
 - The rest of privacy: visitors, the routes that are only for leads, email addresses, and what an installer's own changes might reveal about another project. Tests try every route as an outsider, and compare two servers that differ in every kind of change to a project.
 - Accounts and roles.
-- That older data opens, and its withdrawn requests still warn. test/old_data and test/data_without_starts are such stores.
+- That older data opens, its withdrawn requests still warn, and its level drains keep their holes. test/old_data, test/data_without_starts and test/data_with_level_drain are such stores.
 - Races, forms that are out of date, lost replies, crashes, a project of 500 beams, a board with 8000 waiting requests, and approving 450 runs of 100 beams at once. By hand, approving 2000 at once took about a second, and 8000 ran into the server's limit of 10 s. That saves nothing and says so, and a search then lets the lead take them in parts.
 - Everything on the page, including the drawings, the cutting list and the wording of refusals. The request form's offer is proved nearest for the beams that it's given, and picking out the ticked ones, and the depth that's typed, is only tested.
 

@@ -102,9 +102,25 @@ pub fn Course.passes_in(self, beam: BeamSpec, width: Millimeters) -> Bool {
   keeps_edges(beam, width, @level_in(beam))
 }
 
-pub fn passes(beams: [Beam], width: Millimeters, depth: Depth?) -> Bool {
+pub fn keeps_all_edges(beams: [Beam], width: Millimeters, depth: Depth?) -> Bool {
   course = course_through(beams, depth)
   beams.all(beam => course.passes_in(beam.spec, width))
+}
+
+// Whether a run that should fall would lie level between these two beams.
+pub fn are_level(a: Beam, b: Beam, depth: Depth?) -> Bool {
+  depth?.fall is not none
+    and a.spec.across is not none
+    and a.spec.across == b.spec.across
+    and a.id != b.id
+}
+
+pub fn can_fall(beams: [Beam], depth: Depth?) -> Bool {
+  depth?.fall is none or beams.all(a => beams.all(b => not are_level(a, b, depth)))
+}
+
+pub fn passes(beams: [Beam], width: Millimeters, depth: Depth?) -> Bool {
+  keeps_all_edges(beams, width, depth) and can_fall(beams, depth)
 }
 
 // ## The harm that these checks prevent
@@ -121,7 +137,13 @@ pub proof fn edges_stay_whole(beam: BeamSpec, width: Millimeters, level: Level, 
 }
 
 // Of any two beams that a drain passes through, one lies downstream of the other.
-pub proof fn a_drain_has_a_way_down(beams: [Beam], width: Millimeters, depth: Depth, a: Beam, b: Beam) {
+pub proof fn a_drain_has_a_way_down(
+  beams: [Beam],
+  width: Millimeters,
+  depth: Depth,
+  a: Beam,
+  b: Beam,
+) {
   require depth.fall is not none and passes(beams, width, depth)
   require beams.has(a) and beams.has(b) and a.id != b.id
   claim (a.spec.across, b.spec.across) is (some(from), some(to)) and (from < to or to < from)

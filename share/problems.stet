@@ -16,8 +16,28 @@ pub fn gap_to_end(beam: Beam, opening: Opening) -> Int {
   (2 * (beam.spec.length - opening.position) - opening.width).floor_div(2)
 }
 
-// A sentence for each problem, after the names of the beams that have it.
+// A sentence for each problem.
 pub fn explain(beams: [Beam], run: Opening, depth: Depth?) -> List<Text> {
+  var sentences = explain_holes(beams, run, depth)
+  if fall_problem(beams, depth) is some(problem) { sentences.push(problem) }
+  sentences
+}
+
+// Names the first two beams that a drain would lie level between.
+fn fall_problem(beams: [Beam], depth: Depth?) -> Text? {
+  claim (result is none) == depths.can_fall(beams, depth)
+
+  if depth?.fall is none { return none }
+  for beam in beams {
+    other = beams.first_where(it => depths.are_level(beam, it, depth)) else continue
+    return "{beam.spec.name} and {other.spec.name} have the same across, so the run can't fall between them."
+  }
+
+  none
+}
+
+// Each problem that a hole has in its own beam, after the names of the beams that have it.
+pub fn explain_holes(beams: [Beam], run: Opening, depth: Depth?) -> List<Text> {
   course = depths.course_through(beams, depth)
   var beam_names = Map<Text, List<Text>>()
   for beam in beams {

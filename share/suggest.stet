@@ -76,6 +76,8 @@ fn nearest_depth(beams: [Beam], width: Millimeters, wanted: Depth) -> Millimeter
     }
   }
 
+  if not depths.can_fall(beams, wanted) { return none }
+
   course = depths.course_through(beams, wanted)
   var least: Int = 1, most: Int = longest_beam
   for done, beam in beams {

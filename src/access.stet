@@ -197,6 +197,12 @@ pub spec fn State.unused_number(self, project_id: Str) -> Int {
 pub fn State.would_pass(self, viewer: Viewer, number: Int, plan: Plan) -> Bool {
   claim result == @would_pass_as(viewer.project_id, number, plan)
 
+  can_fall(@beams, viewer.project_id, plan) and @has_room(viewer.project_id, number, plan)
+}
+
+pub fn State.would_have_room(self, viewer: Viewer, number: Int, plan: Plan) -> Bool {
+  claim result == @has_room_as(viewer.project_id, number, plan)
+
   @has_room(viewer.project_id, number, plan)
 }
 

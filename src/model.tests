@@ -152,7 +152,8 @@ fn Site.is_within_edges(self, plan: Plan) -> Bool {
 // Whether a plan has a fall, and two of its beams have the same across.
 pub fn Site.is_level(self, plan: Plan) -> Bool {
   if plan.depth?.fall is none { return false }
-  acrosses = @beams.keys().filter(id => plan.beam_ids.has(id)).filter_map(id => @beams.get(id)?.across)
+  acrosses =
+    @beams.keys().filter(id => plan.beam_ids.has(id)).filter_map(id => @beams.get(id)?.across)
   Set.of(acrosses).size < acrosses.size
 }
 

@@ -81,6 +81,11 @@ pub spec fn State.differs_only_at(self, before: State, project_id: Str, number: 
 
 // Whether the check that an approval makes would pass this plan.
 pub spec fn State.would_pass_as(self, project_id: Str, number: Int, plan: Plan) -> Bool {
+  can_fall(@beams, project_id, plan) and @has_room_as(project_id, number, plan)
+}
+
+// Whether each of its holes would pass. That's all that's asked once a request has been approved.
+pub spec fn State.has_room_as(self, project_id: Str, number: Int, plan: Plan) -> Bool {
   keeps_edges(@beams, project_id, plan) and every beam_id in plan.beam_ids {
     @beams.row((project_id, beam_id)) is some(beam)
       and fits(@requests, project_id, number, plan.hole, beam_id, beam.spec)
@@ -133,6 +138,36 @@ pub proof fn both_checks_agree(
     fit.passes(plan.beams_among(all_beams), plan.hole, plan.depth)
       == db.would_pass_as(project_id, number, plan)
   }
+
+  both_find_room(db, project_id, number, plan, all_beams)
+  both_find_a_fall(db, project_id, plan, all_beams)
+}
+
+proof fn both_find_room(db: State, project_id: Str, number: Int, plan: Plan, all_beams: [Beam]) {
+  require db.are_its_beams(project_id, all_beams)
+
+  spec beams = plan.beams_among(all_beams)
+  claim if db.has_beams(project_id, plan)
+      and db.saved_request(project_id, number)?.status.holds_place() != true {
+    (fit.passes_along(beams, plan.hole)
+        and depths.keeps_all_edges(beams, plan.hole.width, plan.depth))
+      == db.has_room_as(project_id, number, plan)
+  }
+
+  prove if db.has_beams(project_id, plan) {
+    depths.course_through(beams, plan.depth) == course_of(db.beams, project_id, plan)
+  }
+
+  prove if db.has_beams(project_id, plan) {
+    depths.keeps_all_edges(beams, plan.hole.width, plan.depth)
+      == keeps_edges(db.beams, project_id, plan)
+  }
+}
+
+proof fn both_find_a_fall(db: State, project_id: Str, plan: Plan, all_beams: [Beam]) {
+  require db.are_its_beams(project_id, all_beams)
+  claim depths.can_fall(plan.beams_among(all_beams), plan.depth)
+    == can_fall(db.beams, project_id, plan)
 }
 
 // So what's offered from those beams is the best offer there is.

@@ -568,7 +568,7 @@ test "it agrees on older data too, where a withdrawn request has lost its place"
 test "a long run agrees too, and has each kind of step both accepted and refused" with scenarios {
   set_time_limit(3m)
   play(() => {
-    tried = play_run(1, 800)
+    tried = play_run(2, 800)
     for kind in [
       "send", "revise", "move", "approve", "decline", "take_back", "mark_cut", "withdraw",
       "mark_not_drilled", "add_beam", "edit_beam", "rename_beam", "remove_beam", "look",

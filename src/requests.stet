@@ -1,6 +1,7 @@
 // What installers and the lead do to requests. board.stet has the queries.
 import calls { Edit, Seen }
 import server/backend { Tx }
+import ../share/depths
 import ../share/lifecycle { Plan, Step }
 import ../share/problems
 import ../share/suggest
@@ -110,8 +111,10 @@ export mutation withdraw(edit db: State, edit tx: Tx, seen: Seen<Version>) {
 
 export mutation approve(edit db: State, edit tx: Tx, seen: Seen<Version>) {
   claim succeeds
-    == (lead_finds_room(old db, tx, seen.value)
-      and current(old db, seen.value)?.status is some(:waiting))
+    == (is_lead_of(old db, tx, seen.value)
+      and current(old db, seen.value) is some(request)
+      and request.status is :waiting
+      and (old db).would_pass_as(seen.value.project_id, seen.value.number, request.plan))
   claim if succeeds { saved(db, seen.value)?.status is some(:approved) }
 
   change_status(edit db, tx, seen, :approve)
@@ -185,9 +188,10 @@ export mutation take_back(edit db: State, edit tx: Tx, seen: Seen<Version>) {
 
 export mutation mark_cut(edit db: State, edit tx: Tx, seen: Seen<Version>) {
   claim succeeds
-    == (lead_finds_room(old db, tx, seen.value)
-      and current(old db, seen.value)?.status
-        is some(:approved | :unsettled | :withdrawn_after_approval | :not_drilled))
+    == (is_lead_of(old db, tx, seen.value)
+      and current(old db, seen.value) is some(request)
+      and request.status is :approved | :unsettled | :withdrawn_after_approval | :not_drilled
+      and (old db).has_room_as(seen.value.project_id, seen.value.number, request.plan))
   claim if succeeds {
     saved(db, seen.value)?.status is some(:cut | :withdrawn_after_cut)
   }
@@ -220,7 +224,12 @@ fn change_status(edit db: State, tx: Tx, seen: Seen<Version>, step: Step, note: 
 
   (actor, number) = (db.actor(tx, seen.value.project_id), seen.value.number)
   request = actor.take_step(as_seen(db, actor, seen), step, tx.now, note: note)
-  if request.status.holds_place() { check_passes(db, actor, number, request.plan) }
+  if step is :approve {
+    check_passes(db, actor, number, request.plan)
+  } else if request.status.holds_place() {
+    check_has_room(db, actor, number, request.plan)
+  }
+
   db.put_request(actor, number, request)
 }
 
@@ -234,6 +243,15 @@ fn as_seen(db: State, viewer: Viewer, seen: Seen<Version>) -> Request {
 
 fn check_passes(db: State, viewer: Viewer, number: Int, plan: Plan) {
   if not db.would_pass(viewer, number, plan) { fail calls.invalid(why_not(db, viewer, plan)) }
+}
+
+// A drain that's been approved may have been drilled, so being level isn't held against it.
+fn check_has_room(db: State, viewer: Viewer, number: Int, plan: Plan) {
+  if db.would_have_room(viewer, number, plan) { return }
+  beams = plan.beams_among(db.beams_of(viewer))
+  if depths.can_fall(beams, plan.depth) { fail calls.invalid(why_not(db, viewer, plan)) }
+  found = problems.explain_holes(beams, plan.hole, plan.depth)
+  fail calls.invalid("That hole doesn't pass. {found.join(" ")}")
 }
 
 fn why_not(db: State, viewer: Viewer, plan: Plan) -> Text {
@@ -258,12 +276,9 @@ spec fn current(db: State, version: Version) -> Request? {
   if request.history.size == version.revision { request } else { none }
 }
 
-// The caller is a lead, and the request passes where it is.
-spec fn lead_finds_room(db: State, tx: Tx, version: Version) -> Bool {
-  plan = saved(db, version)?.plan else return false
-  roles.is_lead(tx.role)
-    and db.has_project(version.project_id)
-    and db.would_pass_as(version.project_id, version.number, plan)
+// The caller is a lead, and the request's project exists.
+spec fn is_lead_of(db: State, tx: Tx, version: Version) -> Bool {
+  roles.is_lead(tx.role) and db.has_project(version.project_id)
 }
 
 // The caller is on the crew, and the plan passes.

@@ -45,9 +45,9 @@ def add_building():
     call("crew/add", project_id=project, person_id=call("people/list")[0]["id"], trade="plumbing")
     limits = {"max_diameter": 80, "end_distance": 300, "spacing": 200, "edge_distance": 60}
     for floor in range(10):
-        beam = {"name": f"F{floor}-1", "assembly": f"Floor {floor}", "length": 30000, "height": 400}
-        beam = {**beam, "limits": limits, "joints": [], "across": 0}
-        call("beams/add", project_id=project, beam=beam, count=50, step=600)
+        beam = {"name": f"F{floor}-1", "assembly": f"Floor {floor}", "length": 30000, "height": 600}
+        beam = {**beam, "limits": limits, "joints": [], "across": 15000 * (floor % 2)}
+        call("beams/add", project_id=project, beam=beam, count=50, step=300)
     return project
 
 
@@ -96,8 +96,8 @@ def check_settling(project):
 
 
 def check_drains(project, beam_ids):
-    """Thirty drains fall through two floors of 50 beams, and each has a rival that waits."""
-    depth = {"upstream": 100, "fall": {"per_meter": 5, "toward": "higher"}}
+    """Thirty drains fall through two floors of 50 beams that lie side by side, and each has a rival that waits."""
+    depth = {"upstream": 100, "fall": {"per_meter": 10, "toward": "higher"}}
     for position in range(20000, 29000, 300):
         for _ in range(2):
             number = ask(project, beam_ids, position, depth=depth)
@@ -105,13 +105,13 @@ def check_drains(project, beam_ids):
     call("requests/move", seen={"project_id": project, "number": number - 1, "revision": 1}, position=29500, depth=101)
 
     beams = call("beams/list", project_id=project)[:100]
-    assert [beam["holes"][-1]["level"] for beam in beams] == [{"at": 100 + 3 * (i % 50)} for i in range(100)]
+    assert [beam["holes"][-1]["level"] for beam in beams] == [{"at": 100 + 3 * i} for i in range(100)]
     cards = call("board/cards", project_id=project)[600:]
     assert sum("runs into" in json.dumps(card) for card in cards) == 29
 
     # This is too little to change a depth, so every drain is checked in all of its beams.
     beam = beams[1]
-    nudged = {**beam["spec"], "across": 601}
+    nudged = {**beam["spec"], "across": 301}
     call("beams/update", project_id=project, id=beam["id"], change={"was": beam["spec"], "now": nudged})
 
 

@@ -77,6 +77,7 @@ pub view BeamPicker(
                     span={span}
                     hole={@plan.hole.value()}
                     course={course}
+                    is_level={chosen.any(other => depths.are_level(beam, other, course?.depth))}
                     free={@free}
                   />
                 }
@@ -126,7 +127,14 @@ view PointerArea(span: Span, is_chosen: Bool, on.point: Millimeters, children: v
   </div>
 }
 
-view Proposal(beam: Beam, span: Span, hole: Opening?, course: Course?, free: [Stretch]) {
+view Proposal(
+  beam: Beam,
+  span: Span,
+  hole: Opening?,
+  course: Course?,
+  is_level: Bool,
+  free: [Stretch],
+) {
   live height = beam.spec.height
 
   for stretch in free key stretch.first {
@@ -143,7 +151,8 @@ view Proposal(beam: Beam, span: Span, hole: Opening?, course: Course?, free: [St
       <circle
         class="proposed"
         class.failing={
-          not (fit.passes_through(beam, wanted) and known.passes_in(beam.spec, wanted.width))
+          is_level
+            or not (fit.passes_through(beam, wanted) and known.passes_in(beam.spec, wanted.width))
         }
         cx={wanted.position}
         cy={y}
