@@ -2,6 +2,7 @@
 import test_tabs { BrowserTab, css }
 import server/scenarios { becomes_true, kill, start, wait }
 import ../share/fit { opening }
+import ./board { findings }
 import ./main { play }
 import ./old_data { old_workshop, play_on_old_data }
 import ./people { id_of }
@@ -231,5 +232,35 @@ test "the question warns of a hole in older data that may have been drilled" {
     ]
     tab.click("Approve 1")
     expect statuses(shop) == [:withdrawn_after_approval, :approved, :approved]
+  })
+}
+
+fn decline_and_send_again(shop: Workshop, reason: requests.Reason) {
+  shop.lead.send(Server.requests.decline(seen(shop, 3), reason))
+  shop.elke.send(Server.requests.move(seen(shop, 3), 1000))
+}
+
+test "a request that was declined comes back with its latest reason, and the question names it" {
+  play(() => {
+    (shop, passes) = (mornings_requests(), "Passes in every beam.")
+    decline_and_send_again(shop, "There's a knot at 1000.")
+    tab = leads_board(shop)
+    expect findings(tab, 3) == [passes, "It was declined before: There's a knot at 1000."]
+    expect findings(tab, 1) == [passes] and findings(tab, 2) == [passes]
+    tab.click("Approve all (3)")
+    expect question(tab) == ["Approve 3 requests?", "#3 was declined before."]
+    tab.click("Cancel")
+
+    decline_and_send_again(shop, "Still the knot.")
+    wait(30s)
+    expect findings(tab, 3) == [passes, "It was declined before: Still the knot."]
+    press_and_confirm(tab, 3)
+    expect statuses(shop) == [:approved, :approved, :approved] and findings(tab, 3).is_empty()
+
+    shop.lead.send(Server.requests.take_back(seen(shop, 3)))
+    change_beam(shop, "B1", beam => { beam.limits.end_distance = 1000 })
+    wait(30s)
+    expect findings(tab, 3).size == 3
+      and findings(tab, 3)[2] == "It was declined before: Still the knot."
   })
 }
