@@ -1,0 +1,90 @@
+// Plays random steps before and after the lead opens the board, and then reads what the cards and
+// Approve all's question say of each request's past.
+import random
+import test_tabs { BrowserTab, css }
+import server/scenarios { wait }
+import ../share/fit { opening }
+import ../share/lifecycle { Status }
+import ./board { findings }
+import ./main { play }
+import ./requests
+import ./workshop { Workshop, ask, open_workshop, seen }
+
+with scenarios, test_tabs
+
+// What has become of one of Elke's requests. Each has its own stretch of B1, so they all pass.
+data Story { number: Int, position: Int, status: Status = :waiting, reasons: List<Text> = [] }
+
+type Morning { shop: Workshop, rng: random.Rng, stories: List<Story> = [] }
+
+const most_requests = 6
+
+fn Morning.send(edit self) {
+  position = 500 * (@stories.size + 1)
+  number = ask(@shop, @shop.elke, opening(position, 20), ["B1"])
+  @stories.push(Story { number, position })
+}
+
+fn Morning.take_step(edit self) {
+  (index, choice) = (@rng.below(@stories.size + 1), @rng.below(6))
+  if index == @stories.size {
+    if index < most_requests { @send() }
+    return
+  }
+
+  edit story = @stories[index]
+  version = seen(@shop, story.number)
+  match (story.status, choice) {
+    (:approved, _) => {
+      @shop.lead.send(Server.requests.take_back(version))
+      story.status = :waiting
+    }
+    (:waiting, 0) => {
+      @shop.lead.send(Server.requests.approve(version))
+      story.status = :approved
+    }
+    (:waiting, 1..=2) => {
+      reason = "Knot {story.number}.{story.reasons.size}"
+      @shop.lead.send(Server.requests.decline(version, reason))
+      story.reasons.push(reason)
+      story.status = :declined
+    }
+    else => {
+      // It's sent again from one of two places, so it's often unchanged, or changed back.
+      story.position = 500 * story.number + 10 * @rng.below(2)
+      @shop.elke.send(Server.requests.move(version, story.position))
+      story.status = :waiting
+    }
+  }
+}
+
+// The numbers in the question's sentence that ends so.
+fn named(tab: BrowserTab, ending: Str) -> List<Int> {
+  sentences =
+    tab.texts(css("dialog p")).flat_map(text => text.split('.').list().map(it => Text(it)))
+  sentence = sentences.first_where(it => it.ends_with(ending)) else return []
+  sentence.replace(",", "").words().list().filter_map(word => word.strip_prefix("#")?.to_int())
+}
+
+test "the lead is told what has happened to each request that's waiting" (seed: u32) {
+  set_time_limit(3m)
+  play(() => {
+    var morning = Morning { shop: open_workshop(), rng: random.new(seed) }
+    for _ in 0..3 { morning.send() }
+    for _ in 0..6 { morning.take_step() }
+    tab = morning.shop.lead.open_tab("/projects/{morning.shop.id}/requests")
+    for _ in 0..10 { morning.take_step() }
+
+    wait(1m)
+    waiting = morning.stories.filter(story => story.status is :waiting)
+    if waiting.is_empty() { return }
+    for story in waiting {
+      expect findings(tab, story.number).get(1)
+        == story.reasons.last().map(reason => "It was declined before: {reason}")
+    }
+
+    tab.click("Approve all ({waiting.size})")
+    expect named(tab, "declined before")
+      == waiting.filter(story => not story.reasons.is_empty()).map(story => story.number)
+  })
+}
