@@ -264,3 +264,20 @@ test "a request that was declined comes back with its latest reason, and the que
       and findings(tab, 3)[2] == "It was declined before: Still the knot."
   })
 }
+
+test "the question names at most ten that were declined before" {
+  play(() => {
+    (shop, (count, ending)) = (mornings_requests(), each((10, "and #13"), (11, "#13, and others")))
+    for index in 0..count {
+      position = 400 + 150 * index
+      number = ask(shop, shop.elke, opening(position, 20), ["B3"])
+      shop.lead.send(Server.requests.decline(seen(shop, number), "There's a knot."))
+      shop.elke.send(Server.requests.move(seen(shop, number), position))
+    }
+
+    tab = leads_board(shop)
+    tab.click("Approve all ({3 + count})")
+    expect question(tab)[1]
+      .ends_with("#4, #5, #6, #7, #8, #9, #10, #11, #12, {ending} were declined before.")
+  })
+}

@@ -23,9 +23,10 @@ pub data Card {
   downstream: Text?,  // the beam that its fall ends at
   beam_names: List<Text>,
   status: Status,
-  note: Text,         // from the last step, such as why it was declined
-  verdict: Verdict?,  // only while it's waiting
-  steps: List<Step>,  // those that the caller may take
+  note: Text,             // from the last step, such as why it was declined
+  verdict: Verdict?,      // only while it's waiting
+  earlier_reason: Text?,  // why it was last declined, also only while it's waiting
+  steps: List<Step>,      // those that the caller may take
 }
 
 // `rivals` are the waiting requests that couldn't be approved along with this one, and
@@ -144,6 +145,11 @@ fn card_for(
     note: request.history.last()?.note else "",
     verdict: if request.status is :waiting {
       judge(number, request.plan, beams, unplaced)
+    } else {
+      none
+    },
+    earlier_reason: if request.status is :waiting {
+      request.history.last_where(event => event.step is :decline)?.note
     } else {
       none
     },

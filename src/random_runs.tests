@@ -404,6 +404,8 @@ fn Run.compare_cards(edit self, site: Site, person: Person) {
       == (number, wish.status(), wish.plan, wish.trade)
     expect card.author == name_of(wish.author) and card.is_mine == (wish.author == person)
     expect card.note == wish.history.last()?.2
+    reasons = wish.history.filter(it => it.0 is :decline).map(it => it.2)
+    expect card.earlier_reason == if wish.is_waiting() { reasons.last() } else { none }
     expect card.version == Version { project_id: site.id, number, revision: wish.history.size }
     expect card.steps
       == Step.all.filter(step => site.entitles(person, wish, step) and wish.is_ready_for(step))

@@ -86,6 +86,12 @@ fn warnings(cards: [Card], first_plans: Map<Int, Plan>) -> Text {
     )
   }
 
+  declined = cards.filter(card => card.earlier_reason is not none).map(card => card.number)
+  if not declined.is_empty() {
+    verb = if declined.size == 1 { "was" } else { "were" }
+    sentences.push("{all_of(declined)} {verb} declined before.")
+  }
+
   if not changed.is_empty() {
     sentences.push("{all_of(changed)} changed while this board was open.")
   }

@@ -86,6 +86,11 @@ pub view Findings(card: Card) {
     some(:blocked(found, offer)) => <Problems found={found} offer={offer}/>
     none => {}
   }
+  if card.earlier_reason is some(reason) {
+    <p class="finding warning">
+      <Icon name={icons.message_square}/>"It was declined before: {reason}"
+    </p>
+  }
   if card.status is :declined {
     <p class="finding"><Icon name={icons.message_square}/>{card.note}</p>
   }
