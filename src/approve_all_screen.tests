@@ -281,3 +281,45 @@ test "the question names at most ten that were declined before" {
       .ends_with("#4, #5, #6, #7, #8, #9, #10, #11, #12, {ending} were declined before.")
   })
 }
+
+test "the question names a request that changed while it was under Declined" {
+  play(() => {
+    shop = mornings_requests()
+    shop.lead.send(Server.requests.decline(seen(shop, 3), "There's a knot at 1000."))
+    tab = leads_board(shop)
+    shop.elke.send(Server.requests.move(seen(shop, 3), 1010))
+    wait(30s)
+    tab.click("Approve all (3)")
+    expect question(tab)
+      == ["Approve 3 requests?", "#3 was declined before. #3 changed while this board was open."]
+  })
+}
+
+test "it names one that changed while a search hid it" {
+  play(() => {
+    shop = mornings_requests()
+    tab = shop.lead.open_tab("/projects/{shop.id}/requests?search=Plumbing")
+    shop.elke.send(Server.requests.move(seen(shop, 3), 1010))
+    wait(30s)
+    tab.type("Search", "")
+    tab.click("Approve all (3)")
+    expect question(tab) == ["Approve 3 requests?", "#3 changed while this board was open."]
+  })
+}
+
+test "it names one that was changed and changed back, even if the tab heard of neither" {
+  play(() => {
+    shop = mornings_requests()
+    tab = leads_board(shop)
+    if each(false, true) { tab.hide() }
+    for position in [1010, 1000] {
+      shop.elke.send(Server.requests.move(seen(shop, 3), position))
+      wait(30s)
+    }
+
+    tab.show()
+    wait(30s)
+    tab.click("Approve all (3)")
+    expect question(tab) == ["Approve 3 requests?", "#3 changed while this board was open."]
+  })
+}
