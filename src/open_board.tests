@@ -1,5 +1,6 @@
 // Plays random steps before and after the lead opens the board, and then reads what the cards and
 // Approve all's question say of each request's past.
+import calls { Edit }
 import random
 import test_tabs { BrowserTab, css }
 import server/scenarios { wait }
@@ -8,12 +9,18 @@ import ../share/lifecycle { Status }
 import ./board { findings }
 import ./main { play }
 import ./requests
-import ./workshop { Workshop, ask, open_workshop, seen }
+import ./workshop { Workshop, ask, card, open_workshop, seen }
 
 with scenarios, test_tabs
 
 // What has become of one of Elke's requests. Each has its own stretch of B1, so they all pass.
-data Story { number: Int, position: Int, status: Status = :waiting, reasons: List<Text> = [] }
+data Story {
+  number: Int,
+  position: Int,
+  status: Status = :waiting,
+  reasons: List<Text> = [],
+  has_changed: Bool = false,
+}
 
 type Morning { shop: Workshop, rng: random.Rng, stories: List<Story> = [] }
 
@@ -51,9 +58,18 @@ fn Morning.take_step(edit self) {
     }
     else => {
       // It's sent again from one of two places, so it's often unchanged, or changed back.
-      story.position = 500 * story.number + 10 * @rng.below(2)
-      @shop.elke.send(Server.requests.move(version, story.position))
-      story.status = :waiting
+      position = 500 * story.number + 10 * @rng.below(2)
+      if choice < 4 {
+        @shop.elke.send(Server.requests.move(version, position))
+      } else {
+        was = card(@shop, story.number).plan
+        _ = @shop.elke.send(
+          Server.requests.revise(version, Edit.of(was, was.moved_to(position, none)))
+        )
+      }
+
+      if position != story.position { story.has_changed = true }
+      (story.position, story.status) = (position, :waiting)
     }
   }
 }
@@ -72,9 +88,23 @@ test "the lead is told what has happened to each request that's waiting" (seed: 
     var morning = Morning { shop: open_workshop(), rng: random.new(seed) }
     for _ in 0..3 { morning.send() }
     for _ in 0..6 { morning.take_step() }
-    tab = morning.shop.lead.open_tab("/projects/{morning.shop.id}/requests")
-    for _ in 0..10 { morning.take_step() }
+    for edit story in morning.stories { story.has_changed = false }
 
+    search = ["", "Plumbing"][morning.rng.below(2)]
+    tab = morning.shop.lead.open_tab("/projects/{morning.shop.id}/requests?search={search}")
+    for _ in 0..4 {
+      // The board hears of each step, or of three at once.
+      is_hidden = morning.rng.below(2) == 0
+      if is_hidden { tab.hide() }
+      for _ in 0..3 {
+        morning.take_step()
+        wait(5s)
+      }
+
+      if is_hidden { tab.show() }
+    }
+
+    tab.type("Search", "")
     wait(1m)
     waiting = morning.stories.filter(story => story.status is :waiting)
     if waiting.is_empty() { return }
@@ -86,5 +116,7 @@ test "the lead is told what has happened to each request that's waiting" (seed: 
     tab.click("Approve all ({waiting.size})")
     expect named(tab, "declined before")
       == waiting.filter(story => not story.reasons.is_empty()).map(story => story.number)
+    expect named(tab, "changed while this board was open")
+      == waiting.filter(story => story.has_changed).map(story => story.number)
   })
 }
