@@ -58,6 +58,7 @@ Holes:
 - A lead has Approve all at the top of the Waiting lane, unless its count is 0. It counts the waiting requests that are shown, after any search or "Only mine", and whose cards say that they pass.
 - Approve all asks once, giving the count, and takes those requests as they were when it was pressed, oldest first. One that has taken a step since, or doesn't pass when its turn comes, is left as it is and doesn't hold up the others. A message then says how many were approved, and how many of those shown are still waiting, and names any that were counted and left.
 - A card's warning doesn't keep it out of Approve all. The question names the requests that have a rival, that are near a hole which may have been drilled, that were declined before, or that were changed while the board was open, up to ten of each.
+- A request has changed if its purpose, measures or beams have, even if they were then changed back. Its lane, a search and a hidden tab make no difference. Sending it again as it was isn't a change, and nor is an edit of a beam.
 - An unsettled request isn't among the holes to cut. Messages say that it's withdrawn and may have been drilled, and the board shows it first, apart from other withdrawn ones. The question before such a withdrawal says that the place stays held until the lead has checked.
 - Taking an approval back frees its place at once. Before that, and before "Not drilled", the page asks the lead to confirm that none of the holes has been drilled, and that they're struck off any printed list.
 - In older data, a request that was already withdrawn after its approval holds no place. Until the lead settles it, it's shown with the unsettled ones, and a card in its way warns of it but can still be approved. It can be marked as cut while its place is clear.

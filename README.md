@@ -34,6 +34,7 @@ The proofs are about what the server saves and answers. They trust Stet's store,
 - Only a lead changes projects, crews and beams, or decides on a request. Neither an installer nor someone who has just joined counts as a lead.
 - Only someone on the crew sends a request. Only its author changes it, sends it again or withdraws it, and only while they're on the crew.
 - Each change to a request adds one step to its history, in the caller's name, and leaves the earlier steps alone.
+- A request's count of changes rises just when its plan changes. Approve all's question goes by that count, which is only tested.
 
 **Offers and decisions.** These are about today's routes. A call is *up to date* if the request has taken no step since the version that the page sent. An edit of a beam isn't a step, so an approval goes by the beams as they are at that moment.
 - The server's list of beams has all of the project's beams, with just their approved, unsettled and cut holes, and says which each is. A hole's center there is its position less its beam's start, and its depth is the one that was checked.
@@ -58,7 +59,7 @@ The proofs are about what the server saves and answers. They trust Stet's store,
 
 ## What's only tested
 - That changing, declining, taking back and withdrawing a request, and changes to beams, their names and crews, are accepted when they should be, and save what was asked for. That includes each across in a row of beams. Also that the board lists every request, with its rivals, warnings, buttons and depth in each beam, which measure a card says has no offer, and the offer in a refusal's words. Random runs of three people in two projects, on unlike beams with joints, starts and falls, are compared with a slow model.
-- That Approve all sends just the cards that are shown and pass, that the older of two rivals is the one approved if both are shown, and the counts and warnings in its question and its message. The random runs play its call too.
+- That Approve all sends just the cards that are shown and pass, that the older of two rivals is the one approved if both are shown, and the counts and warnings in its question and its message. The random runs play its call too. Other random runs check that a card gives the latest reason for a decline, and that the question names just the requests that were declined before or changed while the board was open.
 - Which beam a fall is said to end at, and which two are named as having the same across.
 - That a project's beams have names that differ in more than case, spare spaces or invisible characters, that a beam's largest hole is smaller than its height, and that it ends within 30000 mm of the reference line.
 - The rest of privacy: visitors, the routes that are only for leads, email addresses, and what an installer's own changes might reveal about another project. Tests try every route as an outsider, and compare two servers that differ in every kind of change to a project.
@@ -80,6 +81,6 @@ Stet's pages are experimental.
 For a hosting service, run `stet release --verify --target x86_64-linux-gnu` and then `stet deploy docker`, which adds a Dockerfile and out/backup. Ship everything in out/, and give it these settings. `stet doc DEPLOY BACKUPS` has the rest.
 - HOST=0.0.0.0 serves other machines, and PORT is 8080 by default. HOSTS lists the names that people call it by, separated by commas, such as notes.example.com or a router's nas.lan or nas.fritz.box. The server refuses any other, apart from an address or a local name such as localhost.
 - STET_BEHIND_PROXY=https says that a proxy in front of it handles TLS. With no proxy, as on a local network, set it to `none`. Passwords and cookies then travel unencrypted.
-- DATA is the folder that it saves in, which has to be on a disk that lasts. After the first start, set DATA_THERE=1, so that it won't start empty if that disk is missing. Back it up with `out/backup --from FOLDER --to NEW_FOLDER`, and never with cp. A release from before starts and depths can't read beams or requests that have been saved since, so going back to one takes a backup.
+- DATA is the folder that it saves in, which has to be on a disk that lasts. After the first start, set DATA_THERE=1, so that it won't start empty if that disk is missing. Back it up with `out/backup --from FOLDER --to NEW_FOLDER`, and never with cp. A release from before starts and depths can't read beams or requests that have been saved since, and one from before requests counted their changes won't start once a request has been changed. Going back to either takes a backup.
 - ADMIN_EMAIL and ADMIN_PASSWORD add the first lead. Use an address that's yours, since its mail can reset the password. If no lead can sign in, a new address adds another.
 - SMTP is the mail relay's HOST:PORT, and SMTP_LOGIN is user:password@HOST if it needs a login. MAIL_FROM is the sender's address, and SITE_URL is where a mail's links lead.

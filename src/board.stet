@@ -19,6 +19,7 @@ pub data Card {
   is_mine: Bool,
   trade: Trade,
   plan: Plan,
+  changes: Int,  // how often that has changed
   course: Course,     // gives its depth in each beam
   downstream: Text?,  // the beam that its fall ends at
   beam_names: List<Text>,
@@ -134,6 +135,7 @@ fn card_for(
     is_mine: request.author_id == viewer.user_id,
     trade: request.trade,
     plan: request.plan,
+    changes: request.changes,
     course: depths.course_through(beams, request.plan.depth),
     downstream: if request.plan.depth?.fall is some(fall) {
       depths.downstream(beams, fall.toward)

@@ -57,7 +57,7 @@ export mutation revise(
 
   (author, number) = (db.actor(tx, seen.value.project_id), seen.value.number)
   var request = author.take_step(as_seen(db, author, seen), :revise, tx.now)
-  request.plan = change.over(request.plan)
+  request.set_plan(change.over(request.plan))
   check_passes(db, author, number, request.plan)
   db.put_request(author, number, request)
   request.plan
@@ -96,7 +96,7 @@ export mutation move(
 
   (author, number) = (db.actor(tx, seen.value.project_id), seen.value.number)
   var request = author.take_step(as_seen(db, author, seen), :revise, tx.now)
-  request.plan = request.plan.moved_to(position, depth)
+  request.set_plan(request.plan.moved_to(position, depth))
   check_passes(db, author, number, request.plan)
   db.put_request(author, number, request)
 }

@@ -154,6 +154,19 @@ pub State is saved_state.Stored {
 
     kept_history = tx.keeps_rule("each change is one step, added to the history", is_recorded)
     proved require kept_history
+
+    // An open board goes by the count to tell the lead which requests have changed.
+    is_counted = all_edits(before, after, (earlier, later) => {
+      if later.plan == earlier.plan {
+        later.changes == earlier.changes
+      } else {
+        later.changes > earlier.changes
+      }
+    })
+
+    kept_count =
+      tx.keeps_rule("a request's count of changes rises just when its plan changes", is_counted)
+    proved require kept_count
   }
 
   // A hole can stop passing through a change to a request or to a beam, so each has a rule.

@@ -52,6 +52,7 @@ fn record(edit db: State, number: Int, user_id: Str, step: Step, status: Status,
   change(edit db, number, it => {
     it.status = status
     it.plan.hole.position += shift
+    if shift != 0 { it.changes += 1 }
     it.history.push(event(step, user_id))
   })
 }
@@ -292,6 +293,14 @@ test "each change is one step, added to the history" {
     request = Request { ..pauls(500, :waiting), history }
     expect broken_by("paul", db => db.requests.put(("barn", 5), request)) == rule
   }
+}
+
+test "a request's count of changes rises just when its plan changes" {
+  (shift, changes) = each((0, 1), (1, 0))
+  expect broken_by("paul", db => {
+    record(edit db, 1, "paul", :revise, :waiting, shift: shift)
+    change(edit db, 1, it => { it.changes = changes })
+  }) == "a request's count of changes rises just when its plan changes"
 }
 
 // Every step that NOTES.md allows. This is written out, so that it doesn't follow `Status.after`.

@@ -35,9 +35,22 @@ pub data Project { name: Name }
 pub data SavedBeam { spec: BeamSpec }
 
 // One status covers all of a request's beams, so it can't be approved or cut in only some of them.
-pub data Request { author_id: Text, trade: Trade, plan: Plan, status: Status, history: List<Event> }
+pub data Request {
+  author_id: Text,
+  trade: Trade,
+  plan: Plan,
+  status: Status,
+  history: List<Event>,
+  // How often its plan has changed. The history can't tell that from being sent again as it was.
+  changes: Int = 0,
+}
 
 pub data Event { step: Step, user_id: Text, at: Moment, note: Text = "" }
+
+pub fn Request.set_plan(edit self, take plan: Plan) {
+  if plan != @plan { @changes += 1 }
+  @plan = plan
+}
 
 fn Request.has_hole_in(self, beam_id: Str) -> Bool {
   @status.holds_place() and @plan.beam_ids.has(beam_id)

@@ -3,27 +3,16 @@ import icons { Icon }
 import locale
 import widgets/dialog
 import widgets/toasts
-import ../../share/lifecycle { Plan }
 import ../../src/board { Card }
 import ../../src/requests
 import ./request_parts { can_approve }
 
 const most_named = 10
 
-// `waiting` are the cards that the lane is showing, oldest first.
-pub view ApproveAll(waiting: [Card]) {
+// `waiting` are the cards that the lane is showing, oldest first. `changes_at_opening` has each
+// request's count of changes when the board was opened, by number.
+pub view ApproveAll(waiting: [Card], changes_at_opening: Map<Int, Int>) {
   live passing = waiting.filter(card => can_approve(card))
-
-  // Each plan as it was first shown, since the lead may have read a card before it was changed.
-  var first_plans = Map<Int, Plan>()
-
-  task remember_plans {
-    restart on waiting
-
-    for card in waiting {
-      if not @first_plans.has(card.number) { @first_plans[card.number] = card.plan }
-    }
-  }
 
   fn approve_all() {
     // The board goes on changing behind the question, which is only about these.
@@ -32,7 +21,7 @@ pub view ApproveAll(waiting: [Card]) {
     project_id = counted.first()?.project_id else return
     if not await dialog.confirm(
       "Approve {counted.size.with_noun("request", "requests")}?",
-      detail: warnings(@passing, @first_plans),
+      detail: warnings(@passing, changes_at_opening),
       accept: "Approve {counted.size}",
     ) {
       return
@@ -62,15 +51,13 @@ pub view ApproveAll(waiting: [Card]) {
 }
 
 // What the lead would have been told, one card at a time.
-fn warnings(cards: [Card], first_plans: Map<Int, Plan>) -> Text {
+fn warnings(cards: [Card], changes_at_opening: Map<Int, Int>) -> Text {
   var with_rivals = List<Int>(), near_drilled = List<Int>(), changed = List<Int>()
   for card in cards {
     some(:passes(rivals, maybe_drilled)) = card.verdict else continue
     if not rivals.numbers.is_empty() { with_rivals.push(card.number) }
     if not maybe_drilled.numbers.is_empty() { near_drilled.push(card.number) }
-    if first_plans.get(card.number) is some(first) and first != card.plan {
-      changed.push(card.number)
-    }
+    if card.changes > (changes_at_opening.get(card.number) else 0) { changed.push(card.number) }
   }
 
   var sentences = List<Text>()

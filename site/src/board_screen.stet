@@ -34,6 +34,7 @@ view BoardScreen(
   live project = await Server.projects.one(project_id)
   live cards = await Server.board.cards(project_id)
   live shown = @cards.filter(card => (card.is_mine or not @only_mine) and is_match(card, @search))
+  var changes_at_opening = Map.of(@cards, card => (card.number, card.changes))
 
   <ProjectBar project={@project}/>
   <header>
@@ -59,7 +60,9 @@ view BoardScreen(
   <div class="board" tabindex="-1">
     <div>
       <LaneOf lane={:unsettled} cards={@shown}/>
-      <LaneOf lane={:waiting} cards={@shown}/>
+      <LaneOf lane={:waiting} cards={@shown}>
+        view top(own) { <ApproveAll waiting={own} changes_at_opening={@changes_at_opening}/> }
+      </LaneOf>
       <LaneOf lane={:declined} cards={@shown}/>
     </div>
     <div><LaneOf lane={:approved} cards={@shown}/></div>
@@ -72,14 +75,15 @@ fn is_match(card: Card, search: Str) -> Bool {
   search.words().list().all(word => text_search.contains(text, word))
 }
 
-view LaneOf(lane: Lane, cards: [Card]) {
+// `top` is drawn beside the heading, and is given the lane's own cards.
+view LaneOf(lane: Lane, cards: [Card], top: view([Card]) = view(_) {}) {
   live own = cards.filter(card => lane_for(card.status) == lane)
 
   if @own.is_empty() and lane.if_empty is none { return }
   <div class="lane lane-{lane.name}" role="group" aria-label={lane.title}>
     <div class="lane-top">
       <h2>{lane.title} " " <span class="count">{@own.size}</span></h2>
-      if lane is :waiting { <ApproveAll waiting={@own}/> }
+      top(@own)
     </div>
     if @own.is_empty() and lane.if_empty is some(words) { <p class="muted">{words}</p> }
     for card in @own { <RequestCard card={card}/> }
