@@ -1,6 +1,6 @@
 // What a printed cutting list says of its own age.
 import test_tabs { BrowserTab, css }
-import server/scenarios { wait }
+import server/scenarios { kill, start, wait }
 import ./main { play }
 import ./people { invited }
 import ./requests
@@ -61,5 +61,70 @@ test "paper says when the list was last known to be current, and warns if that's
     tab.set_network(:ok)
     wait(10s)
     expect print(tab) == Paper { holes: 8, minute: 10 * 60, has_warning: false }
+  })
+}
+
+// The ways in which a list can stop hearing of changes.
+type Gap = offline | silent_line | server_down | hidden_tab | back_while_offline
+
+fn minute_now() -> Int { Clock.now().ms() / 60_000 % (24 * 60) }
+
+test "however a list falls behind, paper never makes it look newer than it is" {
+  set_time_limit(5m)
+  play(() => {
+    (shop, gap, length) = (all_approved(), each(Gap.all), each(45s, 3m, 4m + 30s))
+    tab = shop.lead.open_tab("/projects/{shop.id}/cutting")
+    wait(10m + 30s)
+    began = minute_now()
+    match gap {
+      :offline => tab.set_network(:offline)
+      :silent_line => tab.set_network(:hold_streams)
+      :server_down => {}
+      :hidden_tab => tab.hide()
+      :back_while_offline => tab.click("Crew")
+    }
+
+    if gap is :server_down {
+      kill()
+    } else {
+      shop.lead.send(Server.requests.take_back(seen(shop, 3)))
+    }
+
+    wait(length)
+    if gap is :back_while_offline {
+      tab.set_network(:offline)
+      tab.back()
+    }
+
+    // A list that has kept #3 has heard nothing since the gap began.
+    paper = print(tab)
+    (latest, is_old) = if paper.holes == 10 { (began, length > 2m) } else { (minute_now(), false) }
+    expect paper.minute is some(minute) and latest - 1 <= minute <= latest
+    expect paper.has_warning == is_old
+
+    tab.set_network(:ok)
+    tab.show()
+    if gap is :server_down { start([]) }
+    wait(10s)
+    again = print(tab)
+    expect again.holes == if gap is :server_down { 10 } else { 8 }
+    expect again.minute is some(minute) and minute >= minute_now() - 1 and not again.has_warning
+  })
+}
+
+test "going back past a newer list doesn't give an older one its time" {
+  play(() => {
+    shop = all_approved()
+    tab = shop.lead.open_tab("/projects/{shop.id}/cutting")
+    tab.click("Crew")
+    shop.lead.send(Server.requests.take_back(seen(shop, 3)))
+    wait(3m)
+    tab.click("Cutting list")
+    tab.set_network(:offline)
+    tab.back()
+    tab.back()
+    paper = print(tab)
+    expect paper == Paper { holes: 10, minute: 9 * 60, has_warning: true }
+      or paper == Paper { holes: 8, minute: 9 * 60 + 3, has_warning: false }
   })
 }
