@@ -73,5 +73,6 @@ Holes:
 - A lead who puts themselves on a crew can ask for holes, and approve their own.
 - Drawings shift each beam by its start, over one ruler that's measured from the reference line and begins at the lowest start. They show each hole at its depth.
 - Cards give the depth and fall. Wherever a fall is given, it names the run's last beam in that direction, as in "toward higher across (B4)", unless one of its beams has no across. The form and a request's page list each beam's center and depth. The cutting list gives each hole's center from its own beam's marked end, and its depth or "mid-height".
+- A printed cutting list gives the date and time at which it was last known to be current, by the device's clock. If that's over two minutes ago, it also says that it may be out of date. An open list asks the server twice a minute, unless its tab is hidden. Until the first answer, the time is that at which the page was loaded.
 - Names, addresses, reasons and states are shown whole at any width from 390 to 1920, on more lines if need be, and no table scrolls sideways. Only a field that's typed in keeps to one line.
 - The page is in English.

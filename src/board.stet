@@ -19,7 +19,7 @@ pub data Card {
   is_mine: Bool,
   trade: Trade,
   plan: Plan,
-  changes: Int,  // how often that has changed
+  changes: Int,       // how often that has changed
   course: Course,     // gives its depth in each beam
   downstream: Text?,  // the beam that its fall ends at
   beam_names: List<Text>,

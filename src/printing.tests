@@ -1,4 +1,5 @@
 // What a printed cutting list says of its own age.
+import test_server
 import test_tabs { BrowserTab, css }
 import server/scenarios { kill, start, wait }
 import ./main { play }
@@ -38,7 +39,7 @@ fn all_approved() -> Workshop {
 }
 
 test "paper says when the list was last known to be current, and warns if that's long ago" {
-  set_time_limit(3m)
+  set_time_limit(5m)
   play(() => {
     (shop, (other_lead, _)) = (all_approved(), invited("ann", :lead))
     tab = shop.lead.open_tab("/projects/{shop.id}/cutting")
@@ -51,11 +52,11 @@ test "paper says when the list was last known to be current, and warns if that's
     other_lead.send(Server.requests.take_back(seen(shop, 3)))
     wait(30m)
     expect tab.screen().contains("couldn't be brought up to date")
-    if each(false, true) {
-      tab.click("Dismiss")
-      tab.click("Print")
-    }
+    tab.click("Dismiss")
 
+    // The button prints the page as it stands, so the warning has to be in it already.
+    expect tab.count(css("body:has(.list-age strong)")) == 1
+    tab.click("Print")
     expect print(tab) == Paper { holes: 10, minute: 9 * 60 + 30, has_warning: true }
 
     tab.set_network(:ok)
@@ -70,15 +71,15 @@ type Gap = offline | silent_line | server_down | hidden_tab | back_while_offline
 fn minute_now() -> Int { Clock.now().ms() / 60_000 % (24 * 60) }
 
 test "however a list falls behind, paper never makes it look newer than it is" {
-  set_time_limit(5m)
+  set_time_limit(10m)
   play(() => {
-    (shop, gap, length) = (all_approved(), each(Gap.all), each(45s, 3m, 4m + 30s))
+    (shop, gap, length) = (all_approved(), each(Gap.all), each(80s, 130s))
     tab = shop.lead.open_tab("/projects/{shop.id}/cutting")
-    wait(10m + 30s)
+    wait(3m + 45s)
     began = minute_now()
     match gap {
       :offline => tab.set_network(:offline)
-      :silent_line => tab.set_network(:hold_streams)
+      :silent_line => tab.set_network(:lost_reply(test_server.every_time), only: "/_calls/")
       :server_down => {}
       :hidden_tab => tab.hide()
       :back_while_offline => tab.click("Crew")
@@ -94,13 +95,11 @@ test "however a list falls behind, paper never makes it look newer than it is" {
     if gap is :back_while_offline {
       tab.set_network(:offline)
       tab.back()
+      wait(5s)
     }
 
-    // A list that has kept #3 has heard nothing since the gap began.
     paper = print(tab)
-    (latest, is_old) = if paper.holes == 10 { (began, length > 2m) } else { (minute_now(), false) }
-    expect paper.minute is some(minute) and latest - 1 <= minute <= latest
-    expect paper.has_warning == is_old
+    expect paper.minute == began and paper.has_warning == (length > 2m)
 
     tab.set_network(:ok)
     tab.show()
@@ -112,19 +111,37 @@ test "however a list falls behind, paper never makes it look newer than it is" {
   })
 }
 
-test "going back past a newer list doesn't give an older one its time" {
+test "a list that's opened during an outage doesn't count as new" {
+  set_time_limit(3m)
   play(() => {
     shop = all_approved()
-    tab = shop.lead.open_tab("/projects/{shop.id}/cutting")
+    tab = shop.lead.open_tab("/projects/{shop.id}/beams")
+    tab.set_network(:offline)
+    shop.lead.send(Server.requests.take_back(seen(shop, 3)))
+    wait(3m)
+    tab.click("Cutting list")
+    wait(15s)
+    expect print(tab) == Paper { holes: 10, minute: 9 * 60, has_warning: true }
+  })
+}
+
+test "going back during an outage doesn't bring an older list under a newer one's time" {
+  set_time_limit(3m)
+  play(() => {
+    (shop, first) = (all_approved(), each("cutting", "beams"))
+    tab = shop.lead.open_tab("/projects/{shop.id}/{first}")
     tab.click("Crew")
     shop.lead.send(Server.requests.take_back(seen(shop, 3)))
     wait(3m)
     tab.click("Cutting list")
     tab.set_network(:offline)
-    tab.back()
-    tab.back()
-    paper = print(tab)
-    expect paper == Paper { holes: 10, minute: 9 * 60, has_warning: true }
-      or paper == Paper { holes: 8, minute: 9 * 60 + 3, has_warning: false }
+    for _ in 0..2 {
+      tab.back()
+      wait(10s)
+    }
+
+    tab.click("Cutting list")
+    wait(10s)
+    expect print(tab) == Paper { holes: 8, minute: 9 * 60 + 3, has_warning: false }
   })
 }

@@ -61,7 +61,9 @@ view BoardScreen(
     <div>
       <LaneOf lane={:unsettled} cards={@shown}/>
       <LaneOf lane={:waiting} cards={@shown}>
-        view top(own) { <ApproveAll waiting={own} changes_at_opening={@changes_at_opening}/> }
+        view top(own) {
+          <ApproveAll waiting={own} changes_at_opening={@changes_at_opening}/>
+        }
       </LaneOf>
       <LaneOf lane={:declined} cards={@shown}/>
     </div>

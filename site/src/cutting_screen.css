@@ -4,6 +4,6 @@
   button { display: none }
 
   /* The measures take just the room that they need, and leave the rest of the sheet to the names. */
-  .cuts :global(th.numeric) { width: auto }
+  .cuts :global(th.numeric) { width: 4.5rem }
   .cuts :global(td.numeric) { white-space: nowrap }
 }

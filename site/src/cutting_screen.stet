@@ -6,6 +6,7 @@ import ../../share/timber { Beam }
 import ../../src/beams
 import ../../src/projects
 import ./layout { Shell }
+import ./list_age { ListAge }
 import ./project_bar { ProjectBar }
 
 data Cut {
@@ -48,6 +49,7 @@ view CuttingScreen(project_id: Text) at "/projects/{project_id}/cutting" in Shel
     </hgroup>
     <button on.click={Window.print()}><Icon name={icons.printer}/>"Print"</button>
   </header>
+  <ListAge project_id={project_id} shown={@all_beams}/>
   <data_table.Toolbar table={@table}/>
   <data_table.Table
     table={@table}

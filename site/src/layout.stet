@@ -9,6 +9,9 @@ import widgets/tooltips
 import ../../src/account
 import ./sign_in { SignInAgain }
 
+// Nothing that the page shows was read from the server much before this.
+pub var loaded_at = Clock.now()
+
 // Goes around every screen.
 pub view Layout(children: view()) {
   <title>"Holes in Timber Beams"</title>
