@@ -1,7 +1,7 @@
 # Notes
 
 ## Open questions
-- What should Approve all do when two of the requests clash with each other? Both cards say that they pass, so the ticket would have both approved, but two clashing requests never are. Today it goes oldest first, as the lead would down the lane, so the later one stops passing and is left waiting. The question names them beforehand. The other choice is to leave both for the lead, which would keep an early cable from taking a drain's only place.
+None.
 
 ## Rules that always hold
 Who may see and do what:
@@ -21,6 +21,7 @@ Requests:
 - A decision or a change is refused if the request has taken a step since the person saw it.
 - A request that Approve all approves is like any other approved one. It gets one step in its history, in the lead's name, it's on the cutting list, and its approval can be taken back by itself.
 - Approve all changes no request that the board wasn't showing as waiting, and it moves and declines nothing.
+- Approve all's question names each counted request that was declined before or changed while the board was open, up to ten of each.
 - Every beam that a request names is in its project, so such a beam can be edited but not removed, even after a withdrawal.
 
 Holes:
@@ -57,7 +58,8 @@ Holes:
 - A card names at most ten of the waiting requests that it can't be approved together with, and says if there are others.
 - A lead has Approve all at the top of the Waiting lane, unless its count is 0. It counts the waiting requests that are shown, after any search or "Only mine", and whose cards say that they pass.
 - Approve all asks once, giving the count, and takes those requests as they were when it was pressed, oldest first. One that has taken a step since, or doesn't pass when its turn comes, is left as it is and doesn't hold up the others. A message then says how many were approved, and how many of those shown are still waiting, and names any that were counted and left.
-- A card's warning doesn't keep it out of Approve all. The question names the requests that have a rival, that are near a hole which may have been drilled, that were declined before, or that were changed while the board was open, up to ten of each.
+- Of two rivals that are shown, Approve all takes the older. One that a search hides holds no place, so a newer one that's shown can take it.
+- A card's warning doesn't keep it out of Approve all. The question also names the requests that have a rival, or that are near a hole which may have been drilled, up to ten of each.
 - A request has changed if its purpose, measures or beams have, even if they were then changed back. Its lane, a search and a hidden tab make no difference. Sending it again as it was isn't a change, and nor is an edit of a beam.
 - An unsettled request isn't among the holes to cut. Messages say that it's withdrawn and may have been drilled, and the board shows it first, apart from other withdrawn ones. The question before such a withdrawal says that the place stays held until the lead has checked.
 - Taking an approval back frees its place at once. Before that, and before "Not drilled", the page asks the lead to confirm that none of the holes has been drilled, and that they're struck off any printed list.

@@ -6,7 +6,14 @@ It checks the limits that the lead enters, and makes no structural calculation o
 
 **Top edges count as level, and beams as parallel, with their marked ends facing the same way.** If a run's beams lie otherwise, as in a sloping roof, its holes won't line up or fall as shown.
 
-A new height is taken to correct a slip, so a mid-height hole stays at mid-height. **The checks don't know where such a hole lies in a beam that was planed on one side after drilling.** NOTES.md has the rules.
+A new height is taken to correct a slip, so a mid-height hole stays at mid-height. **The checks don't know where such a hole lies in a beam that was planed on one side after drilling.**
+
+There are three more limits to know of:
+- **Nothing warns when a run skips a beam.** One through B1 and B3 is approved with no word about B2, though that lies between them.
+- **A waiting request follows a beam that's renamed.** If B2 becomes B3, the request now says B3, with no step in its history.
+- **"Not drilled" leaves a beam's start fixed,** since the request can still be marked as cut. So check the starts before approving a run.
+
+NOTES.md has the rules.
 
 ## Starting it
     ADMIN_EMAIL=you@example.com ADMIN_PASSWORD=a-long-password stet run --watch
@@ -66,7 +73,9 @@ The proofs are about what the server saves and answers. They trust Stet's store,
 - Accounts and roles.
 - That older data opens, its withdrawn requests still warn, and its level drains keep their holes. test/old_data, test/data_without_starts and test/data_with_level_drain are such stores.
 - Races, forms that are out of date, lost replies, crashes, a project of 500 beams, a board with 8000 waiting requests, and approving 450 runs of 100 beams at once. By hand, approving 2000 at once took about a second, and 8000 ran into the server's limit of 10 s. That saves nothing and says so, and a search then lets the lead take them in parts.
-- Everything on the page, including the drawings, the cutting list and the wording of refusals. The request form's offer is proved nearest for the beams that it's given, and picking out the ticked ones, and the depth that's typed, is only tested.
+- That no screen cuts off its text, in Chromium at ten widths from 390 to 1920, with every text as long as it can be.
+- The time and the warning on a printed cutting list, through outages, in a hidden tab and after Back. They go by the device's clock. A list can change after the time that it gives, and nothing recalls a sheet once it's printed.
+- Everything else on the page, including the drawings, the cutting list and the wording of refusals. The request form's offer is proved nearest for the beams that it's given, and picking out the ticked ones, and the depth that's typed, is only tested.
 
 ## Finding your way
 - share/ has the geometry (fit.stet along a beam, depths.stet down it, and suggest.stet) and a request's steps (lifecycle.stet), for both the server and the page.

@@ -195,6 +195,29 @@ test "the question warns of rivals, and the message names the one that lost its 
   })
 }
 
+test "an older rival that a search hides holds no place" {
+  play(() => {
+    shop = mornings_requests()
+    _ = ask(shop, shop.elke, opening(2550, 20), ["B4"])
+    tab = leads_board(shop)
+    tab.type("Search", "Electrical")
+    press_and_confirm(tab, 3)
+    expect statuses(shop) == [:waiting, :approved, :approved, :approved]
+  })
+}
+
+test "sending a request again from its form, as it was, isn't a change" {
+  play(() => {
+    shop = mornings_requests()
+    shop.lead.send(Server.requests.decline(seen(shop, 1), "There's a knot."))
+    tab = leads_board(shop)
+    shop.paul.open_tab("/projects/{shop.id}/requests/1/edit").click("Send again")
+    wait(30s)
+    tab.click("Approve all (3)")
+    expect question(tab) == ["Approve 3 requests?", "#1 was declined before."]
+  })
+}
+
 test "a message names at most ten requests" {
   play(() => {
     (shop, (count, ending)) = (mornings_requests(), each((10, "and #13"), (11, "#13, and others")))
