@@ -1,26 +1,51 @@
 # Holes in Timber Beams
 
-A timber workshop's request board. The lead lists each building's beams with their limits, and puts its plumbers and electricians on the crew. They place their holes on a scale drawing, which shows where a hole passes and offers the nearest position that does. A run is measured from the building's reference line, so it lines up wherever each beam starts. It lies at mid-height or at a given depth, and a drain can have a fall. The lead approves requests, one at a time or with **Approve all**, prints a cutting list and marks them as cut. A request that's withdrawn while approved is *unsettled*: it may have been drilled, so it keeps its place until the lead marks it as cut or says "Not drilled".
+Before a timber framer cuts a building's beams, plumbers and electricians need holes in them for their pipes and cables. This web app is the workshop's board for those requests. The workshop's *lead* lists the beams with their limits, and puts the installers on the project's *crew*. An installer places a hole on a scale drawing. The app checks it against the beam's limits, its joints and every trade's approved holes, and offers the nearest position that passes. The lead then approves the requests, one at a time or with **Approve all**, prints a cutting list and marks them as cut.
 
-It checks the limits that the lead enters, and makes no structural calculation of its own. Nothing that breaks a beam's limits can be recorded. **When a real joint, hole or tighter limit is refused, the checks don't know of it, so the lead takes that beam to an engineer before approving more holes in it.**
-
-**Top edges count as level, and beams as parallel, with their marked ends facing the same way.** If a run's beams lie otherwise, as in a sloping roof, its holes won't line up or fall as shown.
-
-A new height is taken to correct a slip, so a mid-height hole stays at mid-height. **The checks don't know where such a hole lies in a beam that was planed on one side after drilling.**
-
-There are three more limits to know of:
-- **Nothing warns when a run skips a beam.** One through B1 and B3 is approved with no word about B2, though that lies between them.
-- **A waiting request follows a beam that's renamed.** If B2 becomes B3, the request now says B3, with no step in its history.
-- **"Not drilled" leaves a beam's start fixed,** since the request can still be marked as cut. So check the starts before approving a run.
-
-NOTES.md has the rules.
+## The words that it uses
+- A request asks for a *run*, which is one straight pipe or cable with a hole in each of its beams. Its *position* is measured from the building's *reference line*, which is any line across the beams that everyone measures from.
+- A beam's *start* is how far its *marked end* lies from the reference line, and is 0 by default. The workshop measures from the marked end, so a run at 2500 mm has its *center* at 1300 mm in a beam that starts at 1200 mm. A beam's *joints*, such as mortises and bolt holes, are measured from that end too.
+- A beam's *across* is where it lies sideways in its ceiling. Three joists that are 625 mm apart might lie at across 0, 625 and 1250. You can leave it blank unless a run has a fall.
+- A hole is at mid-height, unless its request gives a *depth* from the top edge to its center. A beam's *edge distance* is the least timber that has to be left above and below a hole, and can be left blank too.
+- A *fall* is a drain's slope, in millimeters per meter, toward the beams with a higher across or a lower one. With a fall of 10 from a depth of 90, the holes in those three joists are 90, 96 and 103 mm deep.
+- A request is *unsettled* if it was withdrawn while it was approved. The workshop may have drilled it already, so it keeps its place until the lead marks it as cut or says "Not drilled". The page shows it as "Withdrawn but may have been drilled".
 
 ## Starting it
+Run this in the project's folder. It saves its data in the folder data/, which starts out empty.
+
     ADMIN_EMAIL=you@example.com ADMIN_PASSWORD=a-long-password stet run --watch
 
-Open http://127.0.0.1:8081 and sign in with those, as the lead. Add a project and its beams. Invite installers under People, or let them join, and add them under Crew. Mail is printed, and not sent. To try it alone, put yourself on the crew. Any lead can demote or disable another.
+Open http://127.0.0.1:8081 and sign in with that address and password. You're now the lead. Installers can join by themselves, or you can invite them under People, and you then add them to a project under Crew. Until the app is put online, its mail is printed in the terminal, and isn't sent.
 
-`stet prove --thorough` and `stet test --thorough --scripts` check it. The tests need Node 22.15 or later, Chromium and Python 3.
+## Limits
+The app checks the limits that the lead enters, and makes no structural calculation of its own.
+
+What the checks don't know:
+- Nothing that breaks a beam's limits can be recorded. **When a real joint, hole or tighter limit is refused, the checks don't know of it, so the lead takes that beam to an engineer before approving more holes in it.** That includes a hole that was drilled after all, if another has been approved beside it since "Not drilled".
+- **Top edges count as level, and beams as parallel, with their marked ends facing the same way.** If a run's beams lie otherwise, as in a sloping roof, its holes won't line up or fall as shown.
+- A new height is taken to correct a slip, so a mid-height hole stays at mid-height. **The checks don't know where such a hole lies in a beam that was planed on one side after drilling.**
+- **Nothing warns when a run skips a beam.** One through B1 and B3 is approved with no word about B2, though that lies between them.
+- Beams that differ at all in across are enough for a fall. If two are so near that the fall between them rounds to nothing, a drain passes at the same depth in both.
+
+When you edit a beam or approve a request:
+- **A waiting request follows a beam that's renamed.** If B2 becomes B3, the request now says B3, with no step in its history.
+- **"Not drilled" leaves a beam's start fixed,** since the request can still be marked as cut. So check the starts before approving a run.
+- An edit of a beam doesn't put an approval out of date. If a start is changed while the lead is deciding, the request is checked and approved by the new start, so its center in that beam isn't the one that they read.
+- Approve all takes the older of two rivals only if both are shown. If a search hides the older, the newer can take its place, and the message doesn't say so.
+
+On the page:
+- The cutting list's search doesn't find "#2" or "Ø 20", though the list writes them so. A bare "2" finds every row with that digit.
+- On a phone, crowded tags in a drawing push each other aside, so a hole can have another request's number above it. A beam's own page lists each approved hole's number beside its center.
+- The list of projects doesn't count unsettled requests, so look for them at the top of each project's board.
+- A printed cutting list's time comes from the device's clock. The list can change after that time, and nothing recalls a sheet once it's printed.
+- Anyone can join under any name, and "Make lead" asks no question, so go by the email address. Any lead can demote or disable another.
+- No screen changes a member's name, and every lead who is added by ADMIN_EMAIL is called "Workshop lead", so a history can't tell two of those apart.
+- The page is in English only.
+
+Sizes:
+- A measure is from 1 to 30000 mm, though a start, an across and the step in a row of beams may be 0. A beam has to end within 30000 mm of the reference line, and a fall is from 1 to 100 mm per meter.
+- You can add up to 50 beams at once, and a request goes through at most 100. There's no limit on how many requests someone sends.
+- Approving 2000 requests at once took about a second, and 8000 ran into the server's limit of 10 s, during which other saves wait. That approves nothing and says so, and a search then lets the lead take them in parts.
 
 ## What's proved
 The proofs are about what the server saves and answers. They trust Stet's store, and its word for who is calling. They say nothing of a call that panics or runs out of time, which saves nothing. What the page sends and shows, including the drawings and the cutting list, is only tested.
@@ -72,12 +97,14 @@ The proofs are about what the server saves and answers. They trust Stet's store,
 - The rest of privacy: visitors, the routes that are only for leads, email addresses, and what an installer's own changes might reveal about another project. Tests try every route as an outsider, and compare two servers that differ in every kind of change to a project.
 - Accounts and roles.
 - That older data opens, its withdrawn requests still warn, and its level drains keep their holes. test/old_data, test/data_without_starts and test/data_with_level_drain are such stores.
-- Races, forms that are out of date, lost replies, crashes, a project of 500 beams, a board with 8000 waiting requests, and approving 450 runs of 100 beams at once. By hand, approving 2000 at once took about a second, and 8000 ran into the server's limit of 10 s. That saves nothing and says so, and a search then lets the lead take them in parts.
+- Races, forms that are out of date, lost replies, crashes, a project of 500 beams, a board with 8000 waiting requests, and approving 450 runs of 100 beams at once.
 - That no screen cuts off its text, in Chromium at ten widths from 390 to 1920, with every text as long as it can be.
-- The time and the warning on a printed cutting list, through outages, in a hidden tab and after Back. They go by the device's clock. A list can change after the time that it gives, and nothing recalls a sheet once it's printed.
+- The time and the warning on a printed cutting list, through outages, in a hidden tab and after Back.
 - Everything else on the page, including the drawings, the cutting list and the wording of refusals. The request form's offer is proved nearest for the beams that it's given, and picking out the ticked ones, and the depth that's typed, is only tested.
 
 ## Finding your way
+NOTES.md has the rules. To check the program, run `stet prove --thorough` and then `stet test --thorough --scripts`. The tests need Node 22.15 or later, Chromium and Python 3.
+
 - share/ has the geometry (fit.stet along a beam, depths.stet down it, and suggest.stet) and a request's steps (lifecycle.stet), for both the server and the page.
 - src/ is the server. Start at state.stet and its parts, which have the data and the rules. acceptance.stet and privacy.stet are only proofs.
 - site/src/ is the page, with a file for each screen.
