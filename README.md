@@ -96,7 +96,7 @@ The proofs are about what the server saves and answers. They trust Stet's store,
 - That a project's beams have names that differ in more than case, spare spaces or invisible characters, that a beam's largest hole is smaller than its height, and that it ends within 30000 mm of the reference line.
 - The rest of privacy: visitors, the routes that are only for leads, email addresses, and what an installer's own changes might reveal about another project. Tests try every route as an outsider, and compare two servers that differ in every kind of change to a project.
 - Accounts and roles.
-- That older data opens, its withdrawn requests still warn, and its level drains keep their holes. test/old_data, test/data_without_starts and test/data_with_level_drain are such stores.
+- That older data opens, its withdrawn requests still warn, and its level drains keep their holes. test/old_stores has three such stores, which earlier releases saved.
 - Races, forms that are out of date, lost replies, crashes, a project of 500 beams, a board with 8000 waiting requests, and approving 450 runs of 100 beams at once.
 - That no screen cuts off its text, in Chromium at ten widths from 390 to 1920, with every text as long as it can be.
 - The time and the warning on a printed cutting list, through outages, in a hidden tab and after Back.

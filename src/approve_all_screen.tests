@@ -4,7 +4,7 @@ import server/scenarios { becomes_true, kill, start, wait }
 import ../share/fit { opening }
 import ./board { findings }
 import ./main { play }
-import ./old_data { old_workshop, play_on_old_data }
+import ./old_stores { old_workshop, play_on }
 import ./people { id_of }
 import ./crew
 import ./requests
@@ -245,7 +245,7 @@ test "the question names a request that changed after the lead could have read i
 }
 
 test "the question warns of a hole in older data that may have been drilled" {
-  play_on_old_data(() => {
+  play_on(:lost_places, () => {
     shop = old_workshop("Barn")
     tab = leads_board(shop)
     tab.click("Approve all (1)")

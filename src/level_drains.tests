@@ -6,8 +6,8 @@ import ../share/fit { opening }
 import ../share/timber { BeamSpec }
 import ./beams
 import ./board { findings }
-import ./main { play, play_with_files }
-import ./old_data { old_workshop }
+import ./main { play }
+import ./old_stores { old_workshop, play_on }
 import ./requests
 import ./workshop {
   Workshop, ask, beam_named, card, change_beam, cutting_list, mornings_requests, run_table, seen,
@@ -90,21 +90,12 @@ test "a waiting drain stops passing while two of its beams have the same across"
 
 // ## A level drain that's approved already
 
-// test/data_with_level_drain was saved by a release that let one pass. Its project has just C1 to
-// C3, and Paul's #1 is approved. That's Ø 50 at 2500, at a depth of 90 with a fall of 20.
-const first_file: [u8] = embed "../test/data_with_level_drain/state.0"
-const second_file: [u8] = embed "../test/data_with_level_drain/state.1"
-const end_file: [u8] = embed "../test/data_with_level_drain/state.end"
-
-fn play_on_level_drain(scene: fn(Workshop)) {
-  play_with_files(
-    [("data/state.0", first_file), ("data/state.1", second_file), ("data/state.end", end_file)],
-    () => scene(old_workshop("Barn")),
-  )
-}
+// The store `level_drain` was saved by a release that let one pass. Its project has just C1 to C3,
+// and Paul's #1 is approved. That's Ø 50 at 2500, at a depth of 90 with a fall of 20.
 
 test "it keeps its holes, in the cutting list and in every check" {
-  play_on_level_drain(shop => {
+  play_on(:level_drain, () => {
+    shop = old_workshop("Barn")
     change_beam(shop, "C2", beam => { beam.length = 4100 })
     expect cutting_list(shop)
       == row.map(name => "{name} | Ceiling | Plumbing | #1 | 2500 | 90 | Ø 50")
@@ -116,7 +107,8 @@ test "it keeps its holes, in the cutting list and in every check" {
 }
 
 test "it can be marked as cut, also after it's withdrawn or said to be not drilled" {
-  play_on_level_drain(shop => {
+  play_on(:level_drain, () => {
+    shop = old_workshop("Barn")
     steps = each(0..3)
     if steps >= 1 { shop.paul.send(Server.requests.withdraw(seen(shop, 1))) }
     if steps == 2 {
@@ -131,7 +123,8 @@ test "it can be marked as cut, also after it's withdrawn or said to be not drill
 }
 
 test "if another hole has taken its place, that's the only reason it can't be marked as cut" {
-  play_on_level_drain(shop => {
+  play_on(:level_drain, () => {
+    shop = old_workshop("Barn")
     shop.paul.send(Server.requests.withdraw(seen(shop, 1)))
     shop.lead.send(Server.requests.mark_not_drilled(seen(shop, 1)))
     lights = ask(shop, shop.elke, opening(2550, 20), ["C2"])
@@ -144,7 +137,8 @@ test "if another hole has taken its place, that's the only reason it can't be ma
 }
 
 test "once its approval is taken back, it's waiting and doesn't pass" {
-  play_on_level_drain(shop => {
+  play_on(:level_drain, () => {
+    shop = old_workshop("Barn")
     shop.lead.send(Server.requests.take_back(seen(shop, 1)))
     expect card(shop, 1).verdict == :blocked([why_not("C1 and C2")], :no_depth)
     expect shop.lead.send(Server.requests.approve(seen(shop, 1))) fails e and e.kind is :invalid

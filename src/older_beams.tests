@@ -1,4 +1,4 @@
-// These scenes start from test/data_without_starts, which was saved by a release in which a beam
+// These scenes start from the store `without_starts`, which was saved by a release in which a beam
 // had no start, across or edge distance. Its project has the joists B1 and B2, with a spacing of
 // 100. The lead is on the crew, and #1 is Ø 60 at 1000 through both, and is cut. #2 is Ø 20 at 3000
 // in B2, and is approved, and #3 is Ø 20 at 1050 in B1, and is waiting.
@@ -8,33 +8,25 @@ import ../share/depths { Depth, falling }
 import ../share/fit { opening }
 import ./board { findings }
 import ./crew
-import ./main { play_with_files }
-import ./old_data { with_new_password }
+import ./old_stores { play_on, with_new_password }
 import ./people { invited }
 import ./projects
 import ./workshop { Workshop, ask, beam_named, change_beam, cutting_list }
 
 with scenarios, test_tabs
 
-const first_file: [u8] = embed "../test/data_without_starts/state.0"
-const second_file: [u8] = embed "../test/data_without_starts/state.1"
-const end_file: [u8] = embed "../test/data_without_starts/state.end"
-
-fn play_on_older_beams(scene: fn(Workshop)) {
-  play_with_files(
-    [("data/state.0", first_file), ("data/state.1", second_file), ("data/state.end", end_file)],
-    () => {
-      lead = with_new_password("lead")
-      ((paul, paul_id), (elke, _)) = (invited("paul"), invited("elke"))
-      id = copy lead.send(Server.projects.list())[0].id
-      lead.send(Server.crew.add(id, paul_id, :plumbing))
-      scene(Workshop { id, lead, paul, elke, paul_id })
-    },
-  )
+// Only the lead has an account in that store.
+fn older_workshop() -> Workshop {
+  lead = with_new_password("lead")
+  ((paul, paul_id), (elke, _)) = (invited("paul"), invited("elke"))
+  id = copy lead.send(Server.projects.list())[0].id
+  lead.send(Server.crew.add(id, paul_id, :plumbing))
+  Workshop { id, lead, paul, elke, paul_id }
 }
 
 test "every card and the cutting list have the figures that they had" {
-  play_on_older_beams(shop => {
+  play_on(:without_starts, () => {
+    shop = older_workshop()
     tab = shop.lead.open_tab("/projects/{shop.id}/requests")
     expect tab.texts(css(".measures"))
       == ["Ø 20 at 1050 mm in B1", "Ø 20 at 3000 mm in B2", "Ø 60 at 1000 mm in B1, B2"]
@@ -47,7 +39,8 @@ test "every card and the cutting list have the figures that they had" {
 }
 
 test "older beams take a depth once they have an edge distance, and a fall once they have an across" {
-  play_on_older_beams(shop => {
+  play_on(:without_starts, () => {
+    shop = older_workshop()
     older = beam_named(shop, "B2").spec
     expect (older.start, older.across, older.limits.edge_distance) is (0, none, none)
     (hole, both) = (opening(2000, 20), ["B1", "B2"])

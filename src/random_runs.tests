@@ -14,7 +14,7 @@ import ./board
 import ./crew
 import ./main { play }
 import ./model { Person, Site, Wish }
-import ./old_data { old_workshop, play_on_old_data }
+import ./old_stores { old_workshop, play_on }
 import ./people { id_of, invited }
 import ./projects
 import ./requests { Approvals, Version }
@@ -466,7 +466,8 @@ fn Run.open_site(edit self, name: state.Name) -> Site {
   site
 }
 
-// The project that old_data.tests calls Shed, with its beams shortened to what the model searches.
+// The project that lost_places.tests calls Shed, with its beams shortened to what the model
+// searches.
 fn Run.open_old_site(edit self, id: Str) -> Site {
   (lead, plan) = (copy @client(:lead), @client(:lead).send(Server.board.card(id, 1)).plan)
   var site = Site { id }
@@ -549,7 +550,7 @@ test "the server accepts, refuses and shows just what the model does" (seed: u32
 test "it agrees on older data too, where a withdrawn request has lost its place" (seed: u32)
     with scenarios {
   set_time_limit(3m)
-  play_on_old_data(() => {
+  play_on(:lost_places, () => {
     shop = old_workshop("Shed")
     people = [(copy shop.lead, "lead"), (copy shop.paul, "paul"), (copy shop.elke, "elke")]
     var run = Run {

@@ -7,7 +7,7 @@ import ../share/lifecycle { Status }
 import ./beams
 import ./board
 import ./main { play }
-import ./old_data { old_workshop, play_on_old_data }
+import ./old_stores { old_workshop, play_on }
 import ./requests
 import ./workshop {
   Workshop, ask, beam_named, busy_workshop, card, change_beam, open_workshop, run_table, seen,
@@ -189,7 +189,7 @@ test "at every stage, the form finds what the server does, and can be sent only 
 }
 
 test "that's so at the stage which only older data has, too" {
-  play_on_old_data(() => {
+  play_on(:lost_places, () => {
     expect check_each_form(old_workshop("Shed"))[0].status is :withdrawn_after_approval
   })
 }

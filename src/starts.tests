@@ -5,7 +5,7 @@ import ../share/fit { joist, opening }
 import ../share/timber { BeamSpec, Joint }
 import ./beams
 import ./main { play }
-import ./old_data { old_workshop, play_on_old_data }
+import ./old_stores { old_workshop, play_on }
 import ./request_screens { middle_of }
 import ./requests
 import ./workshop {
@@ -84,7 +84,7 @@ test "a start is fixed by a hole that's cut or can still be marked as cut" {
 }
 
 test "so it is by one that older data has as withdrawn, though its beam can still be shortened" {
-  play_on_old_data(() => {
+  play_on(:lost_places, () => {
     shop = old_workshop("Shed")
     expect change_beam(shop, "B1", beam => { beam.start = 100 }) fails e
       and e.message.contains("request #1 (withdrawn after approval)")
