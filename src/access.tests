@@ -12,8 +12,8 @@ import ./main { play }
 import ./people { id_of, invited }
 import ./projects
 import ./requests { Version }
-import ./workshop { Workshop, ask, beam_named, card, open_workshop, plan, seen }
 import ./crew
+import ./workshop { Workshop, ask, beam_named, card, open_workshop, plan, seen }
 
 // This finds each export by itself, and fails if one lets an installer see or change what isn't
 // theirs, or use what's only for a lead.

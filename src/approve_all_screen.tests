@@ -2,24 +2,19 @@
 import test_tabs { BrowserTab, css }
 import server/scenarios { becomes_true, kill, start, wait }
 import ../share/fit { opening }
-import ./board { findings }
 import ./main { play }
 import ./old_stores { old_workshop, play_on }
 import ./people { id_of }
 import ./crew
 import ./requests
+import ./screens { cutting_list, findings, open_board, question }
 import ./workshop {
-  Workshop, another_project, ask, change_beam, cutting_list, mornings_requests, seen, statuses,
-  steps_of,
+  Workshop, another_project, ask, change_beam, mornings_requests, seen, statuses, steps_of,
 }
 
 with scenarios, test_tabs
 
-fn leads_board(shop: Workshop) -> BrowserTab { shop.lead.open_tab("/projects/{shop.id}/requests") }
-
 fn has_button(tab: BrowserTab) -> Bool { tab.screen().contains("Approve all") }
-
-fn question(tab: BrowserTab) -> List<Text> { tab.texts(css("dialog h2, dialog p")) }
 
 fn press_and_confirm(tab: BrowserTab, count: Int) {
   tab.click("Approve all ({count})")
@@ -29,7 +24,7 @@ fn press_and_confirm(tab: BrowserTab, count: Int) {
 test "canceling changes nothing, and confirming approves each request like any other" {
   play(() => {
     shop = mornings_requests()
-    tab = leads_board(shop)
+    tab = open_board(shop, shop.lead)
     tab.click("Approve all (3)")
     expect question(tab) == ["Approve 3 requests?"]
     tab.click("Cancel")
@@ -62,7 +57,7 @@ test "canceling changes nothing, and confirming approves each request like any o
 test "with a search, it takes only those shown" {
   play(() => {
     shop = mornings_requests()
-    tab = leads_board(shop)
+    tab = open_board(shop, shop.lead)
     tab.type("Search", "Electrical")
     press_and_confirm(tab, 2)
     expect tab.is_visible("2 requests were approved. 0 of those shown are still waiting.")
@@ -75,7 +70,7 @@ test "with Only mine, it takes only the lead's own" {
     shop = mornings_requests()
     shop.lead.send(Server.crew.add(shop.id, id_of(shop.lead, "lead"), :plumbing))
     _ = ask(shop, shop.lead, opening(3000, 20), ["B1"])
-    tab = leads_board(shop)
+    tab = open_board(shop, shop.lead)
     tab.click("Only mine")
     press_and_confirm(tab, 1)
     expect tab.is_visible("1 request was approved. 0 of those shown are still waiting.")
@@ -87,7 +82,7 @@ test "a request that doesn't pass isn't counted, and is left waiting" {
   play(() => {
     shop = mornings_requests()
     change_beam(shop, "B3", beam => { beam.limits.max_diameter = 40 })
-    tab = leads_board(shop)
+    tab = open_board(shop, shop.lead)
     press_and_confirm(tab, 2)
     expect tab.is_visible("2 requests were approved. 1 of those shown is still waiting.")
     expect statuses(shop) == [:waiting, :approved, :approved]
@@ -102,7 +97,7 @@ test "declined and withdrawn requests stay as they were, and so do another proje
     _ = ask(school, shop.paul, opening(1000, 20), ["B1"])
     shop.lead.send(Server.requests.decline(seen(shop, 2), "There's a knot."))
     shop.elke.send(Server.requests.withdraw(seen(shop, 3)))
-    press_and_confirm(leads_board(shop), 1)
+    press_and_confirm(open_board(shop, shop.lead), 1)
     expect statuses(shop) == [:approved, :declined, :withdrawn] and statuses(school) == [:waiting]
     expect steps_of(shop, 2).size == 2 and steps_of(shop, 3).size == 2
   })
@@ -111,7 +106,7 @@ test "declined and withdrawn requests stay as they were, and so do another proje
 test "an installer has no such button" {
   play(() => {
     shop = mornings_requests()
-    tab = shop.paul.open_tab("/projects/{shop.id}/requests")
+    tab = open_board(shop, shop.paul)
     expect tab.count(css(".request")) == 3 and not has_button(tab)
   })
 }
@@ -126,7 +121,7 @@ test "one press and one confirmation approve 200 requests" {
       }
     }
 
-    tab = leads_board(school)
+    tab = open_board(school, school.lead)
     press_and_confirm(tab, 200)
     expect tab.is_visible("200 requests were approved. 0 of those shown are still waiting.")
     expect statuses(school) == List.filled(200, :approved)
@@ -136,7 +131,7 @@ test "one press and one confirmation approve 200 requests" {
 test "what's sent, changed or withdrawn behind the question isn't approved" {
   play(() => {
     shop = mornings_requests()
-    tab = leads_board(shop)
+    tab = open_board(shop, shop.lead)
     tab.click("Approve all (3)")
     _ = ask(shop, shop.elke, opening(3000, 20), ["B1"])
     shop.paul.send(Server.requests.move(seen(shop, 1), 2600))
@@ -153,7 +148,7 @@ test "what's sent, changed or withdrawn behind the question isn't approved" {
 test "the question goes with its button if another lead has approved them all meanwhile" {
   play(() => {
     shop = mornings_requests()
-    (slower, quicker) = (leads_board(shop), leads_board(shop))
+    (slower, quicker) = (open_board(shop, shop.lead), open_board(shop, shop.lead))
     slower.click("Approve all (3)")
     press_and_confirm(quicker, 3)
     wait(30s)
@@ -166,7 +161,7 @@ test "the question goes with its button if another lead has approved them all me
 test "the message is right even if the reply is lost or late" {
   play(() => {
     shop = mornings_requests()
-    tab = leads_board(shop)
+    tab = open_board(shop, shop.lead)
     tab.click("Approve all (3)")
     tab.set_network(each(:lost_reply(1), :lost_reply(3), :late_request(2s), :late_reply(5s)))
     tab.click("Approve 3")
@@ -180,7 +175,7 @@ test "the question warns of rivals, and the message names the one that lost its 
   play(() => {
     shop = mornings_requests()
     _ = ask(shop, shop.elke, opening(2550, 20), ["B4"])
-    tab = leads_board(shop)
+    tab = open_board(shop, shop.lead)
     tab.click("Approve all (4)")
     expect question(tab) == [
       "Approve 4 requests?",
@@ -199,7 +194,7 @@ test "an older rival that a search hides holds no place" {
   play(() => {
     shop = mornings_requests()
     _ = ask(shop, shop.elke, opening(2550, 20), ["B4"])
-    tab = leads_board(shop)
+    tab = open_board(shop, shop.lead)
     tab.type("Search", "Electrical")
     press_and_confirm(tab, 3)
     expect statuses(shop) == [:waiting, :approved, :approved, :approved]
@@ -210,7 +205,7 @@ test "sending a request again from its form, as it was, isn't a change" {
   play(() => {
     shop = mornings_requests()
     shop.lead.send(Server.requests.decline(seen(shop, 1), "There's a knot."))
-    tab = leads_board(shop)
+    tab = open_board(shop, shop.lead)
     shop.paul.open_tab("/projects/{shop.id}/requests/1/edit").click("Send again")
     wait(30s)
     tab.click("Approve all (3)")
@@ -222,7 +217,7 @@ test "a message names at most ten requests" {
   play(() => {
     (shop, (count, ending)) = (mornings_requests(), each((10, "and #13"), (11, "#13, and others")))
     for _ in 0..count { _ = ask(shop, shop.elke, opening(2500, 20), ["B1"]) }
-    tab = leads_board(shop)
+    tab = open_board(shop, shop.lead)
     press_and_confirm(tab, 3 + count)
     expect tab.screen().contains("#11, #12, {ending} had changed or no longer passed.")
   })
@@ -231,7 +226,7 @@ test "a message names at most ten requests" {
 test "the question names a request that changed after the lead could have read it" {
   play(() => {
     shop = mornings_requests()
-    tab = leads_board(shop)
+    tab = open_board(shop, shop.lead)
     for position in [3000, 3500] { _ = ask(shop, shop.paul, opening(position, 20), ["B1"]) }
     expect becomes_true(30s, () => tab.is_visible("Approve all (5)"))
     shop.paul.send(Server.requests.move(seen(shop, 1), 2600))
@@ -247,7 +242,7 @@ test "the question names a request that changed after the lead could have read i
 test "the question warns of a hole in older data that may have been drilled" {
   play_on(:lost_places, () => {
     shop = old_workshop("Barn")
-    tab = leads_board(shop)
+    tab = open_board(shop, shop.lead)
     tab.click("Approve all (1)")
     expect question(tab) == [
       "Approve 1 request?",
@@ -267,7 +262,7 @@ test "a request that was declined comes back with its latest reason, and the que
   play(() => {
     (shop, passes) = (mornings_requests(), "Passes in every beam.")
     decline_and_send_again(shop, "There's a knot at 1000.")
-    tab = leads_board(shop)
+    tab = open_board(shop, shop.lead)
     expect findings(tab, 3) == [passes, "It was declined before: There's a knot at 1000."]
     expect findings(tab, 1) == [passes] and findings(tab, 2) == [passes]
     tab.click("Approve all (3)")
@@ -298,7 +293,7 @@ test "the question names at most ten that were declined before" {
       shop.elke.send(Server.requests.move(seen(shop, number), position))
     }
 
-    tab = leads_board(shop)
+    tab = open_board(shop, shop.lead)
     tab.click("Approve all ({3 + count})")
     expect question(tab)[1]
       .ends_with("#4, #5, #6, #7, #8, #9, #10, #11, #12, {ending} were declined before.")
@@ -309,7 +304,7 @@ test "the question names a request that changed while it was under Declined" {
   play(() => {
     shop = mornings_requests()
     shop.lead.send(Server.requests.decline(seen(shop, 3), "There's a knot at 1000."))
-    tab = leads_board(shop)
+    tab = open_board(shop, shop.lead)
     shop.elke.send(Server.requests.move(seen(shop, 3), 1010))
     wait(30s)
     tab.click("Approve all (3)")
@@ -321,7 +316,7 @@ test "the question names a request that changed while it was under Declined" {
 test "it names one that changed while a search hid it" {
   play(() => {
     shop = mornings_requests()
-    tab = shop.lead.open_tab("/projects/{shop.id}/requests?search=Plumbing")
+    tab = open_board(shop, shop.lead, query: "?search=Plumbing")
     shop.elke.send(Server.requests.move(seen(shop, 3), 1010))
     wait(30s)
     tab.type("Search", "")
@@ -333,7 +328,7 @@ test "it names one that changed while a search hid it" {
 test "it names one that was changed and changed back, even if the tab heard of neither" {
   play(() => {
     shop = mornings_requests()
-    tab = leads_board(shop)
+    tab = open_board(shop, shop.lead)
     if each(false, true) { tab.hide() }
     for position in [1010, 1000] {
       shop.elke.send(Server.requests.move(seen(shop, 3), position))

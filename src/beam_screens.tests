@@ -6,6 +6,7 @@ import ./beams
 import ./main { play }
 import ./projects
 import ./requests
+import ./screens { beam_address }
 import ./workshop { approved_drain, beam_named, open_workshop, seen }
 
 with scenarios, test_tabs
@@ -75,7 +76,7 @@ test "the lead adds a row of beams, after correcting a mistake" {
 test "two leads who edit one beam don't undo each other" {
   play(() => {
     shop = open_workshop()
-    editor = "/projects/{shop.id}/beams/{beam_named(shop, "B1").id}/edit"
+    editor = "{beam_address(shop, "B1")}/edit"
     (office, floor) = (shop.lead.open_tab(editor), shop.lead.open_tab(editor, browser: "tablet"))
     office.type("Spacing", "250")
     floor.type("Spacing", "150")
@@ -89,7 +90,7 @@ test "two leads who edit one beam don't undo each other" {
 test "the form says that a beam's name is fixed, for as long as it is" {
   play(() => {
     shop = approved_drain()
-    tab = shop.lead.open_tab("/projects/{shop.id}/beams/{beam_named(shop, "B1").id}/edit")
+    tab = shop.lead.open_tab("{beam_address(shop, "B1")}/edit")
     expect tab.has_text(css("form"), "Its name is fixed while a hole holds a place in it")
     tab.type("Name", "X1")
     tab.click("Save")
@@ -106,7 +107,7 @@ test "the form says that a beam's name is fixed, for as long as it is" {
 test "the lead removes a beam, and an installer isn't offered that" {
   play(() => {
     shop = open_workshop()
-    address = "/projects/{shop.id}/beams/{beam_named(shop, "B2").id}"
+    address = beam_address(shop, "B2")
     expect not shop.paul.open_tab(address).is_visible("Remove")
     tab = shop.lead.open_tab(address)
     tab.click("Remove")

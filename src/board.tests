@@ -1,19 +1,16 @@
-import test_tabs { BrowserTab, css }
+import test_tabs { css }
 import server/scenarios { becomes_true }
 import ../share/fit { opening }
 import ./main { play }
-import ./workshop { Workshop, ask, busy_workshop, card, open_workshop, seen }
+import ./screens { findings, open_board }
+import ./workshop { ask, busy_workshop, open_workshop, seen }
 
 with scenarios, test_tabs
-
-pub fn findings(tab: BrowserTab, number: Int) -> List<Text> {
-  tab.texts(css("#request-{number} .finding"))
-}
 
 test "each request is in its lane, with its measures" {
   play(() => {
     shop = busy_workshop()
-    tab = shop.elke.open_tab("/projects/{shop.id}/requests")
+    tab = open_board(shop, shop.elke)
     expect tab.texts(css(".lane h2, .measures")) == [
       "Waiting 2", "Ø 25 at 1100 mm in B2, B3", "Ø 20 at 2000 mm in B3",
       "Declined 1", "Ø 20 at 3500 mm in B2",
@@ -37,8 +34,7 @@ test "an approval blocks its rival, whose author takes the position that's offer
     _ = ask(shop, shop.paul, opening(1000, 60), ["B1", "B2"])
     _ = ask(shop, shop.elke, opening(1100, 20), ["B2"])
     _ = ask(shop, shop.elke, opening(1100, 20), ["B3"])
-    address = "/projects/{shop.id}/requests"
-    (office, van) = (shop.lead.open_tab(address), shop.elke.open_tab(address))
+    (office, van) = (open_board(shop, shop.lead), open_board(shop, shop.elke))
     expect findings(office, 1) == ["Passes in every beam.", "Can't be approved together with #2."]
     expect findings(office, 3) == ["Passes in every beam."]
 
@@ -59,7 +55,7 @@ test "of two leads who approve rivals, the slower is told what's in the way" {
     shop = open_workshop()
     _ = ask(shop, shop.paul, opening(1000, 60), ["B1"])
     _ = ask(shop, shop.elke, opening(1100, 20), ["B1"])
-    tab = shop.lead.open_tab("/projects/{shop.id}/requests")
+    tab = open_board(shop, shop.lead)
     tab.set_network(:late_request(2s))
     tab.click("Approve #2")
     shop.lead.send(Server.requests.approve(seen(shop, 1)))
@@ -73,7 +69,7 @@ test "of two leads who approve rivals, the slower is told what's in the way" {
 test "the lead declines, takes back and cuts, and an installer withdraws" {
   play(() => {
     shop = busy_workshop()
-    office = shop.lead.open_tab("/projects/{shop.id}/requests")
+    office = open_board(shop, shop.lead)
     office.click("Decline #4")
     office.type("Reason", "Use the shaft.")
     office.click("Decline it")
@@ -82,7 +78,7 @@ test "the lead declines, takes back and cuts, and an installer withdraws" {
     office.click("Mark as cut #1")
     office.click("Yes, it's cut")
 
-    van = shop.paul.open_tab("/projects/{shop.id}/requests")
+    van = open_board(shop, shop.paul)
     expect findings(van, 4) == ["Use the shaft."]
     van.click("Withdraw #1")
     expect van.is_visible("Its holes have been cut, so they'll stay in every check.")
@@ -97,7 +93,7 @@ test "a withdrawn or declined request is nobody's rival" {
   play(() => {
     shop = busy_workshop()
     number = ask(shop, shop.paul, opening(each(2500, 3500), 20), ["B2"])
-    tab = shop.lead.open_tab("/projects/{shop.id}/requests")
+    tab = open_board(shop, shop.lead)
     expect findings(tab, number) == ["Passes in every beam."]
   })
 }
@@ -111,7 +107,7 @@ test "a card names its first ten rivals, whichever beams they're in, and says if
       _ = ask(shop, shop.elke, opening(1100, 20), [beam, beam])
     }
 
-    tab = shop.lead.open_tab("/projects/{shop.id}/requests")
+    tab = open_board(shop, shop.lead)
     first_nine = "Can't be approved together with #2, #3, #4, #5, #6, #7, #8, #9, #10"
     expect findings(tab, 1)[1] == "{first_nine}, or #11."
     _ = ask(shop, shop.elke, opening(900, 20), ["B1"])
@@ -123,7 +119,7 @@ test "a card names its first ten rivals, whichever beams they're in, and says if
 test "a lead who's sent a link with Only mine can switch that off" {
   play(() => {
     shop = busy_workshop()
-    tab = shop.lead.open_tab("/projects/{shop.id}/requests?only_mine=true")
+    tab = open_board(shop, shop.lead, query: "?only_mine=true")
     tab.click("Only mine")
     expect tab.count(css(".request")) == 7
   })
@@ -134,7 +130,7 @@ test "whoever opens a narrowed board is told so, and can see all of it again" {
     shop = busy_workshop()
     (search, only_mine) = each(("b3", false), ("", true), ("b3", true))
     person = each(copy shop.lead, copy shop.paul)
-    tab = person.open_tab("/projects/{shop.id}/requests?search={search}&only_mine={only_mine}")
+    tab = open_board(shop, person, query: "?search={search}&only_mine={only_mine}")
     expect tab.is_visible("Showing {tab.count(css(".request"))} of 7 requests.")
     tab.type("Search", "")
     if only_mine { tab.click("Only mine") }

@@ -5,12 +5,12 @@ import server/scenarios { kill, start }
 import ../share/depths { Depth, falling }
 import ../share/fit { opening }
 import ../share/timber { BeamSpec, Level }
-import ./board { findings }
 import ./main { play }
 import ./requests
+import ./screens { beam_address, cutting_list, findings, open_board, run_table }
 import ./workshop {
-  Workshop, all_four, ask, beam_named, card, change_beam, cutting_list, plan, run_table, seen,
-  stair_opening, stair_with_drain,
+  Workshop, all_four, ask, beam_named, card, change_beam, plan, seen, stair_opening,
+  stair_with_drain,
 }
 
 with scenarios, test_tabs
@@ -76,7 +76,7 @@ test "a cut hole stays at mid-height when its beam's height is corrected" {
       and e.message.starts_with("Hole #1 would no longer pass.")
     change_beam(shop, "B1", beam => { beam.height = 180 })
     expect beam_named(shop, "B1").spec.height == 180 and levels(shop) == [:mid_height]
-    tab = shop.lead.open_tab("/projects/{shop.id}/beams/{beam_named(shop, "B1").id}")
+    tab = shop.lead.open_tab(beam_address(shop, "B1"))
     expect tab.is_visible("mid-height")
   })
 }
@@ -194,7 +194,7 @@ test "a waiting drain is checked again when a beam is edited, and one press take
     change_beam(shop, "B1", beam => { beam.limits.edge_distance = edge })
     expect shop.lead.send(Server.requests.approve(seen(shop, 1))) fails e and e.kind is :invalid
 
-    tab = shop.paul.open_tab("/projects/{shop.id}/requests")
+    tab = open_board(shop, shop.paul)
     expect tab.texts(css(".measures strong"))
       == ["Ø 50 at 2500 mm, depth 90 mm, falling 10 mm/m toward higher across (B4)"]
     expect findings(tab, 1).last()
@@ -237,7 +237,7 @@ test "a drain's card and its screen name the beam that it falls toward" {
     _ = shop.paul.send(Server.requests.revise(seen(shop, 1), Edit.of(card(shop, 1).plan, changed)))
 
     measures = "Ø 50 at 2500 mm, depth 90 mm, falling 10 mm/m toward {toward}"
-    tab = shop.lead.open_tab("/projects/{shop.id}/requests")
+    tab = open_board(shop, shop.lead)
     expect tab.texts(css(".measures strong")) == [measures]
     tab.click("#1 Kitchen")
     expect tab.texts(css("hgroup p")) == ["{measures} · Plumbing · paul"]

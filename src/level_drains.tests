@@ -5,13 +5,12 @@ import ../share/depths { Depth, falling }
 import ../share/fit { opening }
 import ../share/timber { BeamSpec }
 import ./beams
-import ./board { findings }
 import ./main { play }
 import ./old_stores { old_workshop, play_on }
 import ./requests
+import ./screens { cutting_list, findings, open_board, run_table }
 import ./workshop {
-  Workshop, ask, beam_named, card, change_beam, cutting_list, mornings_requests, run_table, seen,
-  stair_opening,
+  Workshop, ask, beam_named, card, change_beam, mornings_requests, seen, stair_opening,
 }
 
 with scenarios, test_tabs
@@ -75,7 +74,7 @@ test "a waiting drain stops passing while two of its beams have the same across"
   play(() => {
     shop = mornings_requests()
     change_beam(shop, "B3", beam => { beam.across = 625 })
-    tab = shop.lead.open_tab("/projects/{shop.id}/requests")
+    tab = open_board(shop, shop.lead)
     expect findings(tab, 1) == [why_not("B2 and B3"), no_offer]
     expect tab.is_visible("Approve all (2)")
     expect shop.lead.send(Server.requests.approve(seen(shop, 1))) fails e

@@ -7,9 +7,9 @@
 import test_tabs { css }
 import server/scenarios
 import ../share/fit { opening }
-import ./board { findings }
 import ./old_stores { old_workshop, play_on }
 import ./requests
+import ./screens { findings, open_board }
 import ./workshop { ask, beam_named, card, seen }
 
 with scenarios, test_tabs
@@ -18,7 +18,7 @@ test "the lead is warned of a withdrawn hole that holds no place, until they set
   play_on(:lost_places, () => {
     shop = old_workshop("Barn")
     expect card(shop, 2).status is :approved
-    tab = shop.lead.open_tab("/projects/{shop.id}/requests")
+    tab = open_board(shop, shop.lead)
     expect findings(tab, 3) == [
       "Passes in every beam.",
       "Too near if the workshop has drilled #1, withdrawn after approval. Check the timber first.",

@@ -6,12 +6,12 @@ import test_tabs { css }
 import server/scenarios
 import ../share/depths { Depth, falling }
 import ../share/fit { opening }
-import ./board { findings }
 import ./crew
 import ./old_stores { play_on, with_new_password }
 import ./people { invited }
 import ./projects
-import ./workshop { Workshop, ask, beam_named, change_beam, cutting_list }
+import ./screens { cutting_list, findings, open_board }
+import ./workshop { Workshop, ask, beam_named, change_beam }
 
 with scenarios, test_tabs
 
@@ -27,7 +27,7 @@ fn older_workshop() -> Workshop {
 test "every card and the cutting list have the figures that they had" {
   play_on(:without_starts, () => {
     shop = older_workshop()
-    tab = shop.lead.open_tab("/projects/{shop.id}/requests")
+    tab = open_board(shop, shop.lead)
     expect tab.texts(css(".measures"))
       == ["Ø 20 at 1050 mm in B1", "Ø 20 at 3000 mm in B2", "Ø 60 at 1000 mm in B1, B2"]
     expect findings(tab, 3) == [

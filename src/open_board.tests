@@ -6,9 +6,9 @@ import test_tabs { BrowserTab, css }
 import server/scenarios { wait }
 import ../share/fit { opening }
 import ../share/lifecycle { Status }
-import ./board { findings }
 import ./main { play }
 import ./requests
+import ./screens { findings, open_board }
 import ./workshop { Workshop, ask, card, open_workshop, seen }
 
 with scenarios, test_tabs
@@ -91,7 +91,7 @@ test "the lead is told what has happened to each request that's waiting" (seed: 
     for edit story in morning.stories { story.has_changed = false }
 
     search = ["", "Plumbing"][morning.rng.below(2)]
-    tab = morning.shop.lead.open_tab("/projects/{morning.shop.id}/requests?search={search}")
+    tab = open_board(morning.shop, morning.shop.lead, query: "?search={search}")
     for _ in 0..4 {
       // The board hears of each step, or of three at once.
       is_hidden = morning.rng.below(2) == 0

@@ -5,6 +5,7 @@ import server/scenarios { kill, start, wait }
 import ./main { play }
 import ./people { invited }
 import ./requests
+import ./screens { open_cutting_list }
 import ./workshop { Workshop, mornings_requests, seen }
 
 with scenarios, test_tabs
@@ -42,7 +43,7 @@ test "paper says when the list was last known to be current, and warns if that's
   set_time_limit(5m)
   play(() => {
     (shop, (other_lead, _)) = (all_approved(), invited("ann", :lead))
-    tab = shop.lead.open_tab("/projects/{shop.id}/cutting")
+    tab = open_cutting_list(shop)
     expect print(tab) == Paper { holes: 10, minute: 9 * 60, has_warning: false }
     wait(30m + 30s)
     expect print(tab) == Paper { holes: 10, minute: 9 * 60 + 30, has_warning: false }
@@ -74,7 +75,7 @@ test "however a list falls behind, paper never makes it look newer than it is" {
   set_time_limit(10m)
   play(() => {
     (shop, gap, length) = (all_approved(), each(Gap.all), each(80s, 130s))
-    tab = shop.lead.open_tab("/projects/{shop.id}/cutting")
+    tab = open_cutting_list(shop)
     wait(3m + 45s)
     began = minute_now()
     match gap {

@@ -9,15 +9,16 @@ import ./board
 import ./main { play }
 import ./old_stores { old_workshop, play_on }
 import ./requests
+import ./screens { open_board, run_table }
 import ./workshop {
-  Workshop, ask, beam_named, busy_workshop, card, change_beam, open_workshop, run_table, seen,
-  stair_opening, stair_with_drain,
+  Workshop, ask, beam_named, busy_workshop, card, change_beam, open_workshop, seen, stair_opening,
+  stair_with_drain,
 }
 
 with scenarios, test_tabs
 
 fn fill_in(shop: Workshop, diameter: Str, position: Str, beam_names: [Str]) -> BrowserTab {
-  tab = shop.elke.open_tab("/projects/{shop.id}/requests")
+  tab = open_board(shop, shop.elke)
   tab.click("Ask for holes")
   tab.type("What it's for", "Cooker")
   tab.type("Diameter", diameter)
@@ -111,7 +112,7 @@ test "a request that is being changed is drawn once" {
 test "a declined request is changed and sent again" {
   play(() => {
     shop = busy_workshop()
-    tab = shop.elke.open_tab("/projects/{shop.id}/requests")
+    tab = open_board(shop, shop.elke)
     tab.click("Change #6")
     tab.type("Position", "3400")
     tab.click("B3")

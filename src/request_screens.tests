@@ -5,7 +5,8 @@ import ../share/timber { BeamSpec }
 import ./beams
 import ./main { play }
 import ./requests
-import ./workshop { ask, beam_named, busy_workshop, seen }
+import ./screens { beam_address, cutting_list, middle_of, open_board, open_cutting_list }
+import ./workshop { Workshop, ask, busy_workshop, seen }
 
 with scenarios, test_tabs
 
@@ -18,7 +19,7 @@ fn circle(tab: BrowserTab, beam: Str, classes: Str) -> Text {
 test "a request's screen has just its beams, and says who did what" {
   play(() => {
     shop = busy_workshop()
-    tab = shop.elke.open_tab("/projects/{shop.id}/requests")
+    tab = open_board(shop, shop.elke)
     tab.click("#3 Kitchen")
     expect tab.is_visible("Ø 80 at 3000 mm · Plumbing · paul")
       and tab.is_visible("Cut, then withdrawn")
@@ -50,7 +51,7 @@ test "waiting, approved and cut holes are drawn, and the rest aren't" {
 test "a beam's screen gives the timber that's left beside each hole" {
   play(() => {
     shop = busy_workshop()
-    tab = shop.paul.open_tab("/projects/{shop.id}/beams/{beam_named(shop, "B2").id}")
+    tab = shop.paul.open_tab(beam_address(shop, "B2"))
     expect tab.texts(css("tbody td")).chunks(6).list().map(row => row.join(" | ")) == [
       "#7 Electrical, approved | 500 | 30 | mid-height | 485 | 455",
       "#1 Plumbing, approved | 1000 | 60 | mid-height | 970 | 455",
@@ -62,18 +63,12 @@ test "a beam's screen gives the timber that's left beside each hole" {
 test "the cutting list has the approved holes that aren't cut, along each beam" {
   play(() => {
     shop = busy_workshop()
-    tab = shop.lead.open_tab("/projects/{shop.id}/cutting")
-    expect tab.has_text(css("hgroup"), "3 holes to cut")
-    expect tab.texts(css("tbody td"))
-        .filter(text => text != "")
-        .chunks(7)
-        .list()
-        .map(row => row.join(" | "))
-      == [
-        "B1 | Ceiling | Plumbing | #1 | 1000 | mid-height | Ø 60",
-        "B2 | Ceiling | Electrical | #7 | 500 | mid-height | Ø 30",
-        "B2 | Ceiling | Plumbing | #1 | 1000 | mid-height | Ø 60",
-      ]
+    expect open_cutting_list(shop).has_text(css("hgroup"), "3 holes to cut")
+    expect cutting_list(shop) == [
+      "B1 | Ceiling | Plumbing | #1 | 1000 | mid-height | Ø 60",
+      "B2 | Ceiling | Electrical | #7 | 500 | mid-height | Ø 30",
+      "B2 | Ceiling | Plumbing | #1 | 1000 | mid-height | Ø 60",
+    ]
   })
 }
 
@@ -88,16 +83,10 @@ test "a hole's tag, its center line and the ruler all line up with it" {
   })
 }
 
-// How far across the window the first match is centered, in pixels.
-pub fn middle_of(tab: BrowserTab, target: Str) -> F64 {
-  box = copy tab.bounding_boxes(target)[0]
-  box.x + box.width / 2.0
-}
-
 test "a cutting list that's been narrowed says so" {
   play(() => {
     shop = busy_workshop()
-    tab = shop.lead.open_tab("/projects/{shop.id}/cutting")
+    tab = open_cutting_list(shop)
     tab.type(css("input[type=search]"), "B1")
     wait(2s)
     expect tab.has_text(css("hgroup"), "Only 1 of 3 holes to cut")
@@ -111,7 +100,7 @@ test "however the cutting list is narrowed, its heading counts the rows that are
     shop.lead.send(Server.requests.approve(seen(shop, ask(shop, shop.paul, opening(2000, 60), [
       "B1", "R1",
     ]))))
-    tab = shop.lead.open_tab("/projects/{shop.id}/cutting")
+    tab = open_cutting_list(shop)
     tab.type(css("input[type=search]"), each("", "Plumbing", "B2", "Attic"))
     wait(2s)
     if each(false, true) {

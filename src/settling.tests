@@ -5,9 +5,9 @@ import server/scenarios { kill, start, wait }
 import ../share/fit { opening }
 import ../share/timber
 import ./beams
-import ./board { findings }
 import ./main { play }
 import ./requests
+import ./screens { beam_address, findings, open_board, open_cutting_list }
 import ./workshop { Workshop, approved_drain, ask, beam_named, card, plan, seen, waiting_drain }
 
 with scenarios, test_tabs
@@ -28,9 +28,7 @@ test "a request that's withdrawn while approved keeps its place, and can be mark
     on_top_of_it = Server.requests.send(shop.id, plan(shop, opening(1000, 20), ["B1"]))
     expect shop.elke.send(on_top_of_it) fails e
       and e.message.ends_with("The nearest position that passes is 860 mm.")
-    expect shop.lead.open_tab("/projects/{shop.id}/cutting")
-      .texts(css("hgroup p"))[0]
-      .starts_with("0 holes to cut")
+    expect open_cutting_list(shop).texts(css("hgroup p"))[0].starts_with("0 holes to cut")
 
     shop.lead.send(Server.requests.mark_cut(seen(shop, 1)))
     expect card(shop, 1).status is :withdrawn_after_cut
@@ -43,7 +41,7 @@ test "the plumber is told that the place stays held, and the board and the drawi
     shop.elke.send(Server.requests.withdraw(seen(shop, ask(shop, shop.elke, opening(2000, 20), [
       "B1",
     ]))))
-    tab = shop.paul.open_tab("/projects/{shop.id}/requests")
+    tab = open_board(shop, shop.paul)
     tab.click("Withdraw #1")
     expect tab.is_visible(
       "It may have been drilled already, so its place stays held until the lead has checked."
@@ -61,7 +59,7 @@ test "the plumber is told that the place stays held, and the board and the drawi
     expect findings(tab, 1)
       == ["Withdrawn, but it may have been drilled. Its place is held until the lead has checked."]
 
-    tab.visit("/projects/{shop.id}/beams/{beam_named(shop, each("B1", "B2")).id}")
+    tab.visit(beam_address(shop, each("B1", "B2")))
     expect tab.attribute(css("circle.plumbing.unsettled"), "cx") == "1000"
     expect tab.attribute(css(".tags .tag"), "data-tip")
       == "Plumbing, Ø 60 at 1000 mm, withdrawn but may have been drilled"
@@ -78,7 +76,7 @@ test "a rival is blocked until the lead says that the withdrawn request wasn't d
     shop.paul.send(Server.requests.withdraw(seen(shop, 1)))
     expect shop.lead.send(Server.requests.approve(seen(shop, lights))) fails e
       and e.kind is :invalid
-    tab = shop.lead.open_tab("/projects/{shop.id}/requests")
+    tab = open_board(shop, shop.lead)
     expect findings(tab, lights)[1] == "The nearest position that passes is 1140 mm."
 
     tab.click("Not drilled #1")
@@ -150,7 +148,7 @@ test "a beam's limits have to suit a hole that may have been drilled" {
 test "taking an approval back frees its place, once the lead confirms that it wasn't drilled" {
   play(() => {
     shop = approved_drain()
-    tab = shop.lead.open_tab("/projects/{shop.id}/requests")
+    tab = open_board(shop, shop.lead)
     tab.click("Take back approval #1")
     expect tab.has_text(
       css("dialog"),

@@ -6,11 +6,9 @@ import ../share/timber { BeamSpec, Joint }
 import ./beams
 import ./main { play }
 import ./old_stores { old_workshop, play_on }
-import ./request_screens { middle_of }
 import ./requests
-import ./workshop {
-  all_four, ask, beam_named, card, change_beam, cutting_list, seen, stair_opening,
-}
+import ./screens { cutting_list, middle_of }
+import ./workshop { all_four, ask, beam_named, card, change_beam, seen, stair_opening }
 
 with scenarios, test_tabs
 

@@ -14,6 +14,7 @@ import ./main { play }
 import ./people { id_of }
 import ./projects
 import ./requests
+import ./screens { beam_address, open_cutting_list }
 import ./workshop {
   Workshop, ask, beam_named, card, change_beam, mornings_requests, plan, seen, stair_opening,
 }
@@ -47,7 +48,7 @@ test "each row of the cutting list has its beam's whole name, and its measures" 
     for name in names { _ = ask(shop, shop.elke, opening(1000, 20), [name]) }
     approve_everything(shop)
 
-    tab = shop.lead.open_tab("/projects/{shop.id}/cutting")
+    tab = open_cutting_list(shop)
     expect names.all(name => tab.count(css("td", text: name)) == 1)
     expect_whole(tab, css(".cuts, .cuts td:not(:empty)"))
 
@@ -63,7 +64,7 @@ test "a beam's screen says in full that a withdrawn hole may have been drilled" 
     shop = mornings_requests()
     shop.lead.send(Server.requests.approve(seen(shop, 1)))
     shop.paul.send(Server.requests.withdraw(seen(shop, 1)))
-    tab = shop.lead.open_tab("/projects/{shop.id}/beams/{beam_named(shop, "B1").id}")
+    tab = shop.lead.open_tab(beam_address(shop, "B1"))
     expect_whole(tab, css("td", text: "#1 Plumbing, withdrawn but may have been drilled"))
   })
 }

@@ -1,6 +1,5 @@
 // The people and the project that most scenes start from.
 import calls { Edit, Seen }
-import test_tabs { BrowserTab, css }
 import server/scenarios { TestClient }
 import ../share/depths { Depth, falling }
 import ../share/fit { joist, opening }
@@ -72,19 +71,6 @@ pub fn card(shop: Workshop, number: Int) -> Card {
 }
 
 pub fn seen(shop: Workshop, number: Int) -> Seen<Version> { Seen.of(card(shop, number).version) }
-
-// Each row of the cutting list, as the lead's page shows it.
-pub fn cutting_list(shop: Workshop) -> List<Text> {
-  tab = shop.lead.open_tab("/projects/{shop.id}/cutting")
-  cells = tab.texts(css("tbody td")).filter(text => text != "")
-  cells.chunks(7).list().map(row => row.join(" | "))
-}
-
-// Each beam's center and depth, as a request's form or its screen lists them.
-pub fn run_table(tab: BrowserTab) -> List<Text> {
-  cells = tab.texts(css(".run-table tbody td")).filter(text => text != "")
-  cells.chunks(3).list().map(row => row.join(" "))
-}
 
 // #1 and #7 are approved, #2 waits but clashes with #1, #3 was cut and then withdrawn, #4 waits and
 // passes, #5 is withdrawn, and #6 is declined.
