@@ -13,7 +13,10 @@ import ./people { id_of, invited }
 import ./projects
 import ./requests { Version }
 import ./crew
-import ./workshop { Workshop, ask, beam_named, card, open_workshop, plan, seen }
+import ./workshop {
+  Workshop, approve, ask, beam_named, card, decline, mark_cut, mark_not_drilled, move,
+  open_workshop, plan, seen, take_back, withdraw,
+}
 
 // This finds each export by itself, and fails if one lets an installer see or change what isn't
 // theirs, or use what's only for a lead.
@@ -121,18 +124,18 @@ fn use_every_route(shop: Workshop) -> Reply {
   beam = beam_named(shop, "B2")
   longer = BeamSpec { ..beam.spec, length: 5000 }
   _ = lead.send(Server.beams.update(shop.id, beam.id, Edit.of(beam.spec, longer)))
-  lead.send(Server.requests.decline(seen(shop, 1), "There's a knot."))
+  decline(shop, 1, "There's a knot.")
 
   for position in [1000, 1500, 2000, 2500] { _ = ask(shop, paul, opening(position, 60), ["B1"]) }
-  for number in 2..=4 { lead.send(Server.requests.approve(seen(shop, number))) }
-  lead.send(Server.requests.mark_cut(seen(shop, 2)))
-  lead.send(Server.requests.take_back(seen(shop, 4)))
-  paul.send(Server.requests.move(seen(shop, 4), 2100))
+  for number in 2..=4 { approve(shop, number) }
+  mark_cut(shop, 2)
+  take_back(shop, 4)
+  move(shop, paul, 4, 2100)
   change = Edit.of(card(shop, 4).plan, plan(shop, opening(900, 40), ["B2"]))
   _ = paul.send(Server.requests.revise(seen(shop, 4), change))
-  paul.send(Server.requests.withdraw(seen(shop, 5)))
-  paul.send(Server.requests.withdraw(seen(shop, 3)))
-  lead.send(Server.requests.mark_not_drilled(seen(shop, 3)))
+  withdraw(shop, paul, 5)
+  withdraw(shop, paul, 3)
+  mark_not_drilled(shop, 3)
   _ = lead.send(Server.requests.approve_all(shop.id, [card(shop, 4).version]))
   lead.post_call(Server.crew.remove(shop.id, shop.paul_id))
 }

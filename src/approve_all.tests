@@ -6,7 +6,7 @@ import ./main { play }
 import ./requests { Version }
 import ./workshop {
   Workshop, another_project, ask, change_beam, mornings_requests, seen, stair_opening, statuses,
-  steps_of,
+  steps_of, take_back,
 }
 
 with scenarios
@@ -47,7 +47,7 @@ test "a request that has taken a step or stopped passing is left, and the others
       "declined" => shop.lead.send(Server.requests.decline(shown[0], "There's a knot."))
       "taken back" => {
         shop.lead.send(Server.requests.approve(shown[0]))
-        shop.lead.send(Server.requests.take_back(seen(shop, 1)))
+        take_back(shop, 1)
       }
       else => change_beam(shop, "B3", beam => { beam.limits.max_diameter = 40 })
     }

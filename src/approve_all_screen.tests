@@ -9,7 +9,8 @@ import ./crew
 import ./requests
 import ./screens { cutting_list, findings, open_board, question }
 import ./workshop {
-  Workshop, another_project, ask, change_beam, mornings_requests, seen, statuses, steps_of,
+  Workshop, another_project, ask, change_beam, decline, mornings_requests, move, statuses, steps_of,
+  take_back, withdraw,
 }
 
 with scenarios, test_tabs
@@ -95,8 +96,8 @@ test "declined and withdrawn requests stay as they were, and so do another proje
     shop = mornings_requests()
     school = another_project(shop, 1)
     _ = ask(school, shop.paul, opening(1000, 20), ["B1"])
-    shop.lead.send(Server.requests.decline(seen(shop, 2), "There's a knot."))
-    shop.elke.send(Server.requests.withdraw(seen(shop, 3)))
+    decline(shop, 2, "There's a knot.")
+    withdraw(shop, shop.elke, 3)
     press_and_confirm(open_board(shop, shop.lead), 1)
     expect statuses(shop) == [:approved, :declined, :withdrawn] and statuses(school) == [:waiting]
     expect steps_of(shop, 2).size == 2 and steps_of(shop, 3).size == 2
@@ -134,8 +135,8 @@ test "what's sent, changed or withdrawn behind the question isn't approved" {
     tab = open_board(shop, shop.lead)
     tab.click("Approve all (3)")
     _ = ask(shop, shop.elke, opening(3000, 20), ["B1"])
-    shop.paul.send(Server.requests.move(seen(shop, 1), 2600))
-    shop.elke.send(Server.requests.withdraw(seen(shop, 3)))
+    move(shop, shop.paul, 1, 2600)
+    withdraw(shop, shop.elke, 3)
     wait(each(0s, 30s))
     tab.click("Approve 3")
     expect tab.is_visible(
@@ -204,7 +205,7 @@ test "an older rival that a search hides holds no place" {
 test "sending a request again from its form, as it was, isn't a change" {
   play(() => {
     shop = mornings_requests()
-    shop.lead.send(Server.requests.decline(seen(shop, 1), "There's a knot."))
+    decline(shop, 1, "There's a knot.")
     tab = open_board(shop, shop.lead)
     shop.paul.open_tab("/projects/{shop.id}/requests/1/edit").click("Send again")
     wait(30s)
@@ -229,8 +230,8 @@ test "the question names a request that changed after the lead could have read i
     tab = open_board(shop, shop.lead)
     for position in [3000, 3500] { _ = ask(shop, shop.paul, opening(position, 20), ["B1"]) }
     expect becomes_true(30s, () => tab.is_visible("Approve all (5)"))
-    shop.paul.send(Server.requests.move(seen(shop, 1), 2600))
-    shop.paul.send(Server.requests.move(seen(shop, 4), 3100))
+    move(shop, shop.paul, 1, 2600)
+    move(shop, shop.paul, 4, 3100)
     wait(30s)
     tab.click("Approve all (5)")
     expect question(tab) == ["Approve 5 requests?", "#1 and #4 changed while this board was open."]
@@ -254,8 +255,8 @@ test "the question warns of a hole in older data that may have been drilled" {
 }
 
 fn decline_and_send_again(shop: Workshop, reason: requests.Reason) {
-  shop.lead.send(Server.requests.decline(seen(shop, 3), reason))
-  shop.elke.send(Server.requests.move(seen(shop, 3), 1000))
+  decline(shop, 3, reason)
+  move(shop, shop.elke, 3, 1000)
 }
 
 test "a request that was declined comes back with its latest reason, and the question names it" {
@@ -275,7 +276,7 @@ test "a request that was declined comes back with its latest reason, and the que
     press_and_confirm(tab, 3)
     expect statuses(shop) == [:approved, :approved, :approved] and findings(tab, 3).is_empty()
 
-    shop.lead.send(Server.requests.take_back(seen(shop, 3)))
+    take_back(shop, 3)
     change_beam(shop, "B1", beam => { beam.limits.end_distance = 1000 })
     wait(30s)
     expect findings(tab, 3).size == 3
@@ -289,8 +290,8 @@ test "the question names at most ten that were declined before" {
     for index in 0..count {
       position = 400 + 150 * index
       number = ask(shop, shop.elke, opening(position, 20), ["B3"])
-      shop.lead.send(Server.requests.decline(seen(shop, number), "There's a knot."))
-      shop.elke.send(Server.requests.move(seen(shop, number), position))
+      decline(shop, number, "There's a knot.")
+      move(shop, shop.elke, number, position)
     }
 
     tab = open_board(shop, shop.lead)
@@ -303,9 +304,9 @@ test "the question names at most ten that were declined before" {
 test "the question names a request that changed while it was under Declined" {
   play(() => {
     shop = mornings_requests()
-    shop.lead.send(Server.requests.decline(seen(shop, 3), "There's a knot at 1000."))
+    decline(shop, 3, "There's a knot at 1000.")
     tab = open_board(shop, shop.lead)
-    shop.elke.send(Server.requests.move(seen(shop, 3), 1010))
+    move(shop, shop.elke, 3, 1010)
     wait(30s)
     tab.click("Approve all (3)")
     expect question(tab)
@@ -317,7 +318,7 @@ test "it names one that changed while a search hid it" {
   play(() => {
     shop = mornings_requests()
     tab = open_board(shop, shop.lead, query: "?search=Plumbing")
-    shop.elke.send(Server.requests.move(seen(shop, 3), 1010))
+    move(shop, shop.elke, 3, 1010)
     wait(30s)
     tab.type("Search", "")
     tab.click("Approve all (3)")
@@ -331,7 +332,7 @@ test "it names one that was changed and changed back, even if the tab heard of n
     tab = open_board(shop, shop.lead)
     if each(false, true) { tab.hide() }
     for position in [1010, 1000] {
-      shop.elke.send(Server.requests.move(seen(shop, 3), position))
+      move(shop, shop.elke, 3, position)
       wait(30s)
     }
 

@@ -5,9 +5,8 @@ import ../share/timber { BeamSpec, Joint }
 import ./beams
 import ./main { play }
 import ./projects
-import ./requests
 import ./screens { beam_address }
-import ./workshop { approved_drain, beam_named, open_workshop, seen }
+import ./workshop { approved_drain, beam_named, open_workshop, take_back }
 
 with scenarios, test_tabs
 
@@ -96,7 +95,7 @@ test "the form says that a beam's name is fixed, for as long as it is" {
     tab.click("Save")
     expect tab.has_text(css("form"), "B1 can't be renamed, because approved plumbing hole #1")
 
-    shop.lead.send(Server.requests.take_back(seen(shop, 1)))
+    take_back(shop, 1)
     wait(15s)
     expect not tab.has_text(css("form"), "Its name is fixed")
     tab.click("Save")

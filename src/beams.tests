@@ -4,7 +4,10 @@ import ../share/timber { Joint, Label }
 import ./main { play }
 import ./projects
 import ./requests
-import ./workshop { Workshop, approved_drain, ask, beam_named, open_workshop, plan, seen }
+import ./workshop {
+  Workshop, approve, approved_drain, ask, beam_named, mark_cut, mark_not_drilled, open_workshop,
+  plan, withdraw,
+}
 
 with scenarios
 
@@ -82,9 +85,9 @@ test "a beam can't be shortened so that a withdrawn but cut hole is too near its
   play(() => {
     shop = open_workshop()
     drain = ask(shop, shop.paul, opening(3000, 60), ["B1"])
-    shop.lead.send(Server.requests.approve(seen(shop, drain)))
-    shop.lead.send(Server.requests.mark_cut(seen(shop, drain)))
-    shop.paul.send(Server.requests.withdraw(seen(shop, drain)))
+    approve(shop, drain)
+    mark_cut(shop, drain)
+    withdraw(shop, shop.paul, drain)
 
     beam = beam_named(shop, "B1")
     too_short = Edit.of(beam.spec, BeamSpec { ..beam.spec, length: 3329 })
@@ -174,8 +177,8 @@ fn rename(shop: Workshop, from: Str, to: Label) -> Text {
 test "a beam with a cut hole can't be renamed, even after a withdrawal" {
   play(() => {
     shop = approved_drain()
-    shop.lead.send(Server.requests.mark_cut(seen(shop, 1)))
-    if each(false, true) { shop.paul.send(Server.requests.withdraw(seen(shop, 1))) }
+    mark_cut(shop, 1)
+    if each(false, true) { withdraw(shop, shop.paul, 1) }
     expect rename(shop, "B1", "X1") fails e
       and e.message
         == "B1 can't be renamed, because cut plumbing hole #1 holds a place in it, and the workshop finds a beam by its name."
@@ -187,7 +190,7 @@ test "a beam keeps its name until the lead frees its hole's place, but its case 
   play(() => {
     shop = approved_drain()
     expect rename(shop, "B1", "X1") fails e and e.message.contains("approved plumbing hole #1")
-    shop.paul.send(Server.requests.withdraw(seen(shop, 1)))
+    withdraw(shop, shop.paul, 1)
     expect rename(shop, "B1", "X1") fails e
       and e.message.contains("withdrawn plumbing hole #1 (may have been drilled)")
 
@@ -196,7 +199,7 @@ test "a beam keeps its name until the lead frees its hole's place, but its case 
     moving = Edit.of(beam.spec, BeamSpec { ..beam.spec, assembly: "Roof" })
     expect shop.lead.send(Server.beams.update(shop.id, beam.id, moving)).assembly == "Roof"
 
-    shop.lead.send(Server.requests.mark_not_drilled(seen(shop, 1)))
+    mark_not_drilled(shop, 1)
     expect rename(shop, "b1", "X1") == "X1"
   })
 }

@@ -3,7 +3,7 @@ import server/scenarios { becomes_true }
 import ../share/fit { opening }
 import ./main { play }
 import ./screens { findings, open_board }
-import ./workshop { ask, busy_workshop, open_workshop, seen }
+import ./workshop { approve, ask, busy_workshop, open_workshop }
 
 with scenarios, test_tabs
 
@@ -58,7 +58,7 @@ test "of two leads who approve rivals, the slower is told what's in the way" {
     tab = open_board(shop, shop.lead)
     tab.set_network(:late_request(2s))
     tab.click("Approve #2")
-    shop.lead.send(Server.requests.approve(seen(shop, 1)))
+    approve(shop, 1)
     expect becomes_true(
       10s,
       () => tab.has_text(css("body"), "That hole doesn't pass. B1: leaves 60 mm"),

@@ -9,8 +9,8 @@ import ./main { play }
 import ./requests
 import ./screens { beam_address, cutting_list, findings, open_board, run_table }
 import ./workshop {
-  Workshop, all_four, ask, beam_named, card, change_beam, plan, seen, stair_opening,
-  stair_with_drain,
+  Workshop, all_four, approve, ask, beam_named, card, change_beam, mark_cut, mark_not_drilled, plan,
+  seen, stair_opening, stair_with_drain, take_back, withdraw,
 }
 
 with scenarios, test_tabs
@@ -24,7 +24,7 @@ test "the cutting list has the drain's center and depth in each beam, whatever o
     shop = stair_opening()
     ticked: List<Str> = each(["B1", "B2", "B3", "B4"], ["B3", "B4", "B1", "B2"])
     _ = ask(shop, shop.paul, opening(2500, 50), ticked, depth: falling(90, 10))
-    shop.lead.send(Server.requests.approve(seen(shop, 1)))
+    approve(shop, 1)
     if each(false, true) {
       kill()
       start([])
@@ -43,12 +43,12 @@ test "a drain's depth is that in the most upstream of its own beams" {
   play(() => {
     shop = stair_opening()
     _ = ask(shop, shop.paul, opening(2500, 50), all_four, depth: falling(90, 10, toward: :lower))
-    shop.lead.send(Server.requests.approve(seen(shop, 1)))
+    approve(shop, 1)
     expect levels(shop) == [:at(109), :at(103), :at(96), :at(90)]
 
-    shop.lead.send(Server.requests.take_back(seen(shop, 1)))
+    take_back(shop, 1)
     _ = ask(shop, shop.paul, opening(2500, 50), ["B4", "B2"], depth: falling(90, 10))
-    shop.lead.send(Server.requests.approve(seen(shop, 2)))
+    approve(shop, 2)
     expect levels(shop) == [:at(90), :at(103)]
   })
 }
@@ -60,7 +60,7 @@ test "an edge distance binds a hole at mid-height too" {
     expect ask(shop, shop.paul, opening(2500, 51), all_four) fails e
       and e.message.contains("B2: leaves 59 mm to the top edge, and needs 60 mm.")
     _ = ask(shop, shop.paul, opening(2500, 50), all_four)
-    shop.lead.send(Server.requests.approve(seen(shop, 1)))
+    approve(shop, 1)
     expect change_beam(shop, "B2", beam => { beam.height = 169 }) fails e
       and e.message.starts_with("Hole #1 would no longer pass.")
   })
@@ -70,8 +70,8 @@ test "a cut hole stays at mid-height when its beam's height is corrected" {
   play(() => {
     shop = stair_opening()
     _ = ask(shop, shop.paul, opening(3000, 60), ["B1"])
-    shop.lead.send(Server.requests.approve(seen(shop, 1)))
-    shop.lead.send(Server.requests.mark_cut(seen(shop, 1)))
+    approve(shop, 1)
+    mark_cut(shop, 1)
     expect change_beam(shop, "B1", beam => { beam.height = 179 }) fails e
       and e.message.starts_with("Hole #1 would no longer pass.")
     change_beam(shop, "B1", beam => { beam.height = 180 })
@@ -85,10 +85,8 @@ test "an edit can't move the drain's holes, or take a measure that they need" {
   play(() => {
     shop = stair_with_drain()
     for step in 0..3 {
-      if step == 1 { shop.paul.send(Server.requests.withdraw(seen(shop, 1))) }
-      if step == 2 {
-        shop.lead.send(Server.requests.mark_not_drilled(seen(shop, 1)))
-      }
+      if step == 1 { withdraw(shop, shop.paul, 1) }
+      if step == 2 { mark_not_drilled(shop, 1) }
 
       moving = "That would move a hole of request #1"
       expect change_beam(shop, "B4", beam => { beam.start = 1100 }) fails e
@@ -107,7 +105,7 @@ test "an edit can't move the drain's holes, or take a measure that they need" {
 
     // A fall of 6.49 is still 6, so this moves nothing.
     change_beam(shop, "B2", beam => { beam.across = 649 })
-    shop.lead.send(Server.requests.mark_cut(seen(shop, 1)))
+    mark_cut(shop, 1)
     expect levels(shop) == [:at(90), :at(96), :at(103), :at(109)]
   })
 }
@@ -124,11 +122,10 @@ test "a new height or edge distance has to suit the holes that hold a place" {
       and e.message
         == "Hole #1 would no longer pass. B4: leaves 59 mm to the bottom edge, and needs 60 mm."
 
-    shop.paul.send(Server.requests.withdraw(seen(shop, 1)))
-    shop.lead.send(Server.requests.mark_not_drilled(seen(shop, 1)))
+    withdraw(shop, shop.paul, 1)
+    mark_not_drilled(shop, 1)
     change_beam(shop, "B4", beam => { beam.height = 193 })
-    expect shop.lead.send(Server.requests.mark_cut(seen(shop, 1))) fails e
-      and e.message.contains("B4: leaves 59 mm to the bottom edge")
+    expect mark_cut(shop, 1) fails e and e.message.contains("B4: leaves 59 mm to the bottom edge")
   })
 }
 
@@ -136,7 +133,7 @@ test "a depth with no fall doesn't fix an across" {
   play(() => {
     shop = stair_opening()
     _ = ask(shop, shop.elke, opening(2500, 20), all_four, depth: Depth { upstream: 80 })
-    shop.lead.send(Server.requests.approve(seen(shop, 1)))
+    approve(shop, 1)
     change_beam(shop, "B2", beam => { beam.across = each(none, some(5000)) })
     expect levels(shop) == [:at(80), :at(80), :at(80), :at(80)]
   })
@@ -188,11 +185,11 @@ test "a hole below the drain still has to keep its spacing along the beam" {
 test "a waiting drain is checked again when a beam is edited, and one press takes up its offer" {
   play(() => {
     shop = stair_with_drain()
-    shop.lead.send(Server.requests.take_back(seen(shop, 1)))
+    take_back(shop, 1)
     change_beam(shop, "B4", beam => { beam.start = 2200 })
     (edge, depth) = each((60, 90), (70, 95))
     change_beam(shop, "B1", beam => { beam.limits.edge_distance = edge })
-    expect shop.lead.send(Server.requests.approve(seen(shop, 1))) fails e and e.kind is :invalid
+    expect approve(shop, 1) fails e and e.kind is :invalid
 
     tab = open_board(shop, shop.paul)
     expect tab.texts(css(".measures strong"))
@@ -200,7 +197,7 @@ test "a waiting drain is checked again when a beam is edited, and one press take
     expect findings(tab, 1).last()
       == "The nearest position that passes is 2525 mm, and the nearest depth is {depth} mm."
     tab.click("Move to 2525 mm at depth {depth} mm")
-    shop.lead.send(Server.requests.approve(seen(shop, 1)))
+    approve(shop, 1)
     expect card(shop, 1).plan.depth == falling(depth, 10)
     expect cutting_list(shop)[3] == "B4 | Ceiling | Plumbing | #1 | 325 | {depth + 19} | Ø 50"
   })
@@ -209,7 +206,7 @@ test "a waiting drain is checked again when a beam is edited, and one press take
 test "a drain is drawn at its depth in each beam, and its screen lists each center and depth" {
   play(() => {
     shop = stair_with_drain()
-    if each(false, true) { shop.lead.send(Server.requests.take_back(seen(shop, 1))) }
+    if each(false, true) { take_back(shop, 1) }
     tab = shop.elke.open_tab("/projects/{shop.id}/requests/1")
     expect run_table(tab) == ["B1 2500 90", "B2 2500 96", "B3 2500 103", "B4 1300 109"]
     expect all_four.map(name => tab.attribute(css("[aria-label='Drawing of {name}'] circle"), "cy"))

@@ -10,7 +10,8 @@ import ./old_stores { old_workshop, play_on }
 import ./requests
 import ./screens { cutting_list, findings, open_board, run_table }
 import ./workshop {
-  Workshop, ask, beam_named, card, change_beam, mornings_requests, seen, stair_opening,
+  Workshop, approve, ask, beam_named, card, change_beam, mark_cut, mark_not_drilled,
+  mornings_requests, stair_opening, take_back, withdraw,
 }
 
 with scenarios, test_tabs
@@ -77,8 +78,7 @@ test "a waiting drain stops passing while two of its beams have the same across"
     tab = open_board(shop, shop.lead)
     expect findings(tab, 1) == [why_not("B2 and B3"), no_offer]
     expect tab.is_visible("Approve all (2)")
-    expect shop.lead.send(Server.requests.approve(seen(shop, 1))) fails e
-      and e.message.contains(why_not("B2 and B3"))
+    expect approve(shop, 1) fails e and e.message.contains(why_not("B2 and B3"))
     expect shop.lead.send(Server.requests.approve_all(shop.id, [card(shop, 1).version])).approved
       .is_empty()
 
@@ -109,13 +109,11 @@ test "it can be marked as cut, also after it's withdrawn or said to be not drill
   play_on(:level_drain, () => {
     shop = old_workshop("Barn")
     steps = each(0..3)
-    if steps >= 1 { shop.paul.send(Server.requests.withdraw(seen(shop, 1))) }
-    if steps == 2 {
-      shop.lead.send(Server.requests.mark_not_drilled(seen(shop, 1)))
-    }
+    if steps >= 1 { withdraw(shop, shop.paul, 1) }
+    if steps == 2 { mark_not_drilled(shop, 1) }
 
-    shop.lead.send(Server.requests.mark_cut(seen(shop, 1)))
-    if steps == 0 { shop.paul.send(Server.requests.withdraw(seen(shop, 1))) }
+    mark_cut(shop, 1)
+    if steps == 0 { withdraw(shop, shop.paul, 1) }
     expect card(shop, 1).status is :withdrawn_after_cut
     expect row.all(name => beam_named(shop, name).holes.map(hole => hole.level) == [:at(90)])
   })
@@ -124,11 +122,11 @@ test "it can be marked as cut, also after it's withdrawn or said to be not drill
 test "if another hole has taken its place, that's the only reason it can't be marked as cut" {
   play_on(:level_drain, () => {
     shop = old_workshop("Barn")
-    shop.paul.send(Server.requests.withdraw(seen(shop, 1)))
-    shop.lead.send(Server.requests.mark_not_drilled(seen(shop, 1)))
+    withdraw(shop, shop.paul, 1)
+    mark_not_drilled(shop, 1)
     lights = ask(shop, shop.elke, opening(2550, 20), ["C2"])
-    shop.lead.send(Server.requests.approve(seen(shop, lights)))
-    expect shop.lead.send(Server.requests.mark_cut(seen(shop, 1))) fails e
+    approve(shop, lights)
+    expect mark_cut(shop, 1) fails e
       and e.message.contains("C2: leaves 15 mm to approved electrical hole #2")
       and not e.message.contains("across")
       and not e.message.contains(no_offer)
@@ -138,8 +136,8 @@ test "if another hole has taken its place, that's the only reason it can't be ma
 test "once its approval is taken back, it's waiting and doesn't pass" {
   play_on(:level_drain, () => {
     shop = old_workshop("Barn")
-    shop.lead.send(Server.requests.take_back(seen(shop, 1)))
+    take_back(shop, 1)
     expect card(shop, 1).verdict == :blocked([why_not("C1 and C2")], :no_depth)
-    expect shop.lead.send(Server.requests.approve(seen(shop, 1))) fails e and e.kind is :invalid
+    expect approve(shop, 1) fails e and e.kind is :invalid
   })
 }

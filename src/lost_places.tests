@@ -10,7 +10,7 @@ import ../share/fit { opening }
 import ./old_stores { old_workshop, play_on }
 import ./requests
 import ./screens { findings, open_board }
-import ./workshop { ask, beam_named, card, seen }
+import ./workshop { ask, beam_named, card, mark_cut, seen, take_back }
 
 with scenarios, test_tabs
 
@@ -49,11 +49,10 @@ test "a card warns just when approving it would keep a drilled hole from being r
 test "a hole that was drilled before its withdrawal can be recorded, once its place is clear" {
   play_on(:lost_places, () => {
     shop = old_workshop("Barn")
-    expect shop.lead.send(Server.requests.mark_cut(seen(shop, 1))) fails e
-      and e.message.contains("approved electrical hole #2")
+    expect mark_cut(shop, 1) fails e and e.message.contains("approved electrical hole #2")
 
-    shop.lead.send(Server.requests.take_back(seen(shop, 2)))
-    shop.lead.send(Server.requests.mark_cut(seen(shop, 1)))
+    take_back(shop, 2)
+    mark_cut(shop, 1)
     expect card(shop, 1).status is :withdrawn_after_cut
     expect ["B1", "B2"].map(name => beam_named(shop, name).holes.map(it => it.number)) == [[1], [1]]
   })

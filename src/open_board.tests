@@ -9,7 +9,7 @@ import ../share/lifecycle { Status }
 import ./main { play }
 import ./requests
 import ./screens { findings, open_board }
-import ./workshop { Workshop, ask, card, open_workshop, seen }
+import ./workshop { Workshop, approve, ask, card, decline, move, open_workshop, seen, take_back }
 
 with scenarios, test_tabs
 
@@ -40,19 +40,18 @@ fn Morning.take_step(edit self) {
   }
 
   edit story = @stories[index]
-  version = seen(@shop, story.number)
   match (story.status, choice) {
     (:approved, _) => {
-      @shop.lead.send(Server.requests.take_back(version))
+      take_back(@shop, story.number)
       story.status = :waiting
     }
     (:waiting, 0) => {
-      @shop.lead.send(Server.requests.approve(version))
+      approve(@shop, story.number)
       story.status = :approved
     }
     (:waiting, 1..=2) => {
       reason = "Knot {story.number}.{story.reasons.size}"
-      @shop.lead.send(Server.requests.decline(version, reason))
+      decline(@shop, story.number, reason)
       story.reasons.push(reason)
       story.status = :declined
     }
@@ -60,9 +59,9 @@ fn Morning.take_step(edit self) {
       // It's sent again from one of two places, so it's often unchanged, or changed back.
       position = 500 * story.number + 10 * @rng.below(2)
       if choice < 4 {
-        @shop.elke.send(Server.requests.move(version, position))
+        move(@shop, @shop.elke, story.number, position)
       } else {
-        was = card(@shop, story.number).plan
+        (version, was) = (seen(@shop, story.number), card(@shop, story.number).plan)
         _ = @shop.elke.send(
           Server.requests.revise(version, Edit.of(was, was.moved_to(position, none)))
         )

@@ -6,7 +6,7 @@ import ./main { play }
 import ./people { invited }
 import ./requests
 import ./screens { open_cutting_list }
-import ./workshop { Workshop, mornings_requests, seen }
+import ./workshop { Workshop, approve, mornings_requests, seen, take_back }
 
 with scenarios, test_tabs
 
@@ -35,7 +35,7 @@ fn minute_in(words: Str) -> Int? {
 
 fn all_approved() -> Workshop {
   shop = mornings_requests()
-  for number in 1..=3 { shop.lead.send(Server.requests.approve(seen(shop, number))) }
+  for number in 1..=3 { approve(shop, number) }
   shop
 }
 
@@ -86,11 +86,7 @@ test "however a list falls behind, paper never makes it look newer than it is" {
       :back_while_offline => tab.click("Crew")
     }
 
-    if gap is :server_down {
-      kill()
-    } else {
-      shop.lead.send(Server.requests.take_back(seen(shop, 3)))
-    }
+    if gap is :server_down { kill() } else { take_back(shop, 3) }
 
     wait(length)
     if gap is :back_while_offline {
@@ -118,7 +114,7 @@ test "a list that's opened during an outage doesn't count as new" {
     shop = all_approved()
     tab = shop.lead.open_tab("/projects/{shop.id}/beams")
     tab.set_network(:offline)
-    shop.lead.send(Server.requests.take_back(seen(shop, 3)))
+    take_back(shop, 3)
     wait(3m)
     tab.click("Cutting list")
     wait(15s)
@@ -132,7 +128,7 @@ test "going back during an outage doesn't bring an older list under a newer one'
     (shop, first) = (all_approved(), each("cutting", "beams"))
     tab = shop.lead.open_tab("/projects/{shop.id}/{first}")
     tab.click("Crew")
-    shop.lead.send(Server.requests.take_back(seen(shop, 3)))
+    take_back(shop, 3)
     wait(3m)
     tab.click("Cutting list")
     tab.set_network(:offline)

@@ -2,8 +2,7 @@ import test_tabs { css }
 import server/scenarios { anonymous }
 import ./account { joined, signed_in }
 import ./main { play }
-import ./requests
-import ./workshop { busy_workshop, open_workshop, seen }
+import ./workshop { busy_workshop, mark_cut, open_workshop, take_back }
 
 test "a lead adds projects, and sees the newest first" with scenarios, test_tabs {
   play(() => {
@@ -44,8 +43,8 @@ test "a lead renames a project, and an installer can't" with scenarios, test_tab
 test "a project's card counts its own requests at each stage" with scenarios, test_tabs {
   play(() => {
     shop = busy_workshop()
-    shop.lead.send(Server.requests.mark_cut(seen(shop, 1)))
-    shop.lead.send(Server.requests.take_back(seen(shop, 7)))
+    mark_cut(shop, 1)
+    take_back(shop, 7)
     _ = shop.lead.send(Server.projects.add("School"))
     expect shop.lead.open_tab("/").texts(css(".project .badge"))
       == ["0 waiting", "0 approved", "0 cut", "3 waiting", "0 approved", "2 cut"]

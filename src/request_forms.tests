@@ -8,11 +8,10 @@ import ./beams
 import ./board
 import ./main { play }
 import ./old_stores { old_workshop, play_on }
-import ./requests
 import ./screens { open_board, run_table }
 import ./workshop {
-  Workshop, ask, beam_named, busy_workshop, card, change_beam, open_workshop, seen, stair_opening,
-  stair_with_drain,
+  Workshop, approve, ask, beam_named, busy_workshop, card, change_beam, decline, mark_cut,
+  mark_not_drilled, open_workshop, stair_opening, stair_with_drain, take_back, withdraw,
 }
 
 with scenarios, test_tabs
@@ -136,7 +135,7 @@ test "a change doesn't undo a decline that its author hasn't seen" {
       tab.click("Send again")
     }
 
-    shop.lead.send(Server.requests.decline(seen(shop, 4), "Use the shaft."))
+    decline(shop, 4, "Use the shaft.")
     wait(15s)
     tab.set_network(:ok)
     if not is_overtaken { tab.click("Send again") }
@@ -152,7 +151,7 @@ test "a request that's approved while its form is open isn't said to clash with 
     shop = busy_workshop()
     tab = shop.paul.open_tab("/projects/{shop.id}/requests/4/edit")
     tab.type("What it's for", "Bath")
-    shop.lead.send(Server.requests.approve(seen(shop, 4)))
+    approve(shop, 4)
     wait(15s)
     expect tab.texts(css("form .finding")) == ["Passes in 1 beam."]
     expect tab.is_disabled("Send again") and tab.value("What it's for") == "Bath"
@@ -176,13 +175,13 @@ fn check_each_form(shop: Workshop) -> List<board.Card> {
 test "at every stage, the form finds what the server does, and can be sent only if it may be" {
   play(() => {
     shop = busy_workshop()
-    shop.elke.send(Server.requests.withdraw(seen(shop, 7)))
-    shop.lead.send(Server.requests.approve(seen(shop, 4)))
-    shop.lead.send(Server.requests.mark_cut(seen(shop, 4)))
+    withdraw(shop, shop.elke, 7)
+    approve(shop, 4)
+    mark_cut(shop, 4)
     undrilled = ask(shop, shop.paul, opening(3000, 20), ["B3"])
-    shop.lead.send(Server.requests.approve(seen(shop, undrilled)))
-    shop.paul.send(Server.requests.withdraw(seen(shop, undrilled)))
-    shop.lead.send(Server.requests.mark_not_drilled(seen(shop, undrilled)))
+    approve(shop, undrilled)
+    withdraw(shop, shop.paul, undrilled)
+    mark_not_drilled(shop, undrilled)
     cards = check_each_form(shop)
     expect Status.all.filter(status => not cards.any(shown => shown.status == status))
       == [:withdrawn_after_approval]
@@ -241,7 +240,7 @@ test "one press takes up both the position and the depth" {
 test "a change keeps a drain's depth and fall, until they're unticked" {
   play(() => {
     shop = stair_with_drain()
-    shop.lead.send(Server.requests.take_back(seen(shop, 1)))
+    take_back(shop, 1)
     tab = shop.paul.open_tab("/projects/{shop.id}/requests/1/edit")
     tab.type("Position", "100")
     (unticked, depth, offered) = each(

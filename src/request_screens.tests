@@ -4,9 +4,8 @@ import ../share/fit { joist, opening }
 import ../share/timber { BeamSpec }
 import ./beams
 import ./main { play }
-import ./requests
 import ./screens { beam_address, cutting_list, middle_of, open_board, open_cutting_list }
-import ./workshop { Workshop, ask, busy_workshop, seen }
+import ./workshop { Workshop, approve, ask, busy_workshop }
 
 with scenarios, test_tabs
 
@@ -97,9 +96,7 @@ test "however the cutting list is narrowed, its heading counts the rows that are
   play(() => {
     shop = busy_workshop()
     shop.lead.send(Server.beams.add(shop.id, BeamSpec { ..joist("R1"), assembly: "Roof" }, 1))
-    shop.lead.send(Server.requests.approve(seen(shop, ask(shop, shop.paul, opening(2000, 60), [
-      "B1", "R1",
-    ]))))
+    approve(shop, ask(shop, shop.paul, opening(2000, 60), ["B1", "R1"]))
     tab = open_cutting_list(shop)
     tab.type(css("input[type=search]"), each("", "Plumbing", "B2", "Attic"))
     wait(2s)

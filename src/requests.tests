@@ -4,7 +4,10 @@ import ../share/fit { opening }
 import ./board
 import ./main { play }
 import ./people { invited }
-import ./workshop { Workshop, ask, beam_named, card, open_workshop, plan, seen }
+import ./workshop {
+  Workshop, approve, ask, beam_named, card, decline, mark_cut, move, open_workshop, plan, seen,
+  withdraw,
+}
 
 with scenarios
 
@@ -17,16 +20,15 @@ test "of two trades' clashing requests, the second isn't approved in any of its 
     shop = open_workshop()
     drain = ask(shop, shop.paul, opening(1000, 60), ["B1", "B2"])
     lights = ask(shop, shop.elke, opening(1239, 20), ["B3", "B2"])
-    shop.lead.send(Server.requests.approve(seen(shop, drain)))
-    expect shop.lead.send(Server.requests.approve(seen(shop, lights))) fails e
+    approve(shop, drain)
+    expect approve(shop, lights) fails e
       and e.message
         == "That hole doesn't pass. B2: leaves 199 mm to approved plumbing hole #1, and needs 200 mm. The nearest position that passes is 1240 mm."
     expect holes_in(shop) == [[1], [1], []]
 
-    expect shop.elke.send(Server.requests.move(seen(shop, lights), 761)) fails e
-      and e.kind is :invalid
-    shop.elke.send(Server.requests.move(seen(shop, lights), 1240))
-    shop.lead.send(Server.requests.approve(seen(shop, lights)))
+    expect move(shop, shop.elke, lights, 761) fails e and e.kind is :invalid
+    move(shop, shop.elke, lights, 1240)
+    approve(shop, lights)
     expect holes_in(shop) == [[1], [1, 2], [2]]
   })
 }
@@ -35,9 +37,9 @@ test "a withdrawal doesn't free a hole's place, whether or not it's been cut" {
   play(() => {
     (shop, is_cut) = (open_workshop(), each(false, true))
     drain = ask(shop, shop.paul, opening(1000, 60), ["B1"])
-    shop.lead.send(Server.requests.approve(seen(shop, drain)))
-    if is_cut { shop.lead.send(Server.requests.mark_cut(seen(shop, drain))) }
-    shop.paul.send(Server.requests.withdraw(seen(shop, drain)))
+    approve(shop, drain)
+    if is_cut { mark_cut(shop, drain) }
+    withdraw(shop, shop.paul, drain)
 
     asking = Server.requests.send(shop.id, plan(shop, opening(1000, 20), ["B1"]))
     kind = if is_cut { "cut" } else { "withdrawn" }
@@ -51,9 +53,9 @@ test "a declined request waits again once it's changed, and an approved one can'
     shop = open_workshop()
     (first, second) = (plan(shop, opening(1000, 60), ["B1"]), plan(shop, opening(900, 50), ["B2"]))
     drain = shop.paul.send(Server.requests.send(shop.id, first))
-    shop.lead.send(Server.requests.decline(seen(shop, drain), "There's a knot."))
+    decline(shop, drain, "There's a knot.")
     _ = shop.paul.send(Server.requests.revise(seen(shop, drain), Edit.of(first, second)))
-    shop.lead.send(Server.requests.approve(seen(shop, drain)))
+    approve(shop, drain)
     expect shop.paul.send(Server.requests.revise(seen(shop, drain), Edit.of(second, first))) fails e
       and e.message == "That can't be done to a request that's approved."
     expect card(shop, drain).plan == second

@@ -8,14 +8,17 @@ import ./beams
 import ./main { play }
 import ./requests
 import ./screens { beam_address, findings, open_board, open_cutting_list }
-import ./workshop { Workshop, approved_drain, ask, beam_named, card, plan, seen, waiting_drain }
+import ./workshop {
+  Workshop, approve, approved_drain, ask, beam_named, card, mark_cut, mark_not_drilled, move, plan,
+  seen, take_back, waiting_drain, withdraw,
+}
 
 with scenarios, test_tabs
 
 test "a request that's withdrawn while approved keeps its place, and can be marked as cut" {
   play(() => {
     shop = approved_drain()
-    shop.paul.send(Server.requests.withdraw(seen(shop, 1)))
+    withdraw(shop, shop.paul, 1)
     if each(false, true) {
       kill()
       start([])
@@ -30,7 +33,7 @@ test "a request that's withdrawn while approved keeps its place, and can be mark
       and e.message.ends_with("The nearest position that passes is 860 mm.")
     expect open_cutting_list(shop).texts(css("hgroup p"))[0].starts_with("0 holes to cut")
 
-    shop.lead.send(Server.requests.mark_cut(seen(shop, 1)))
+    mark_cut(shop, 1)
     expect card(shop, 1).status is :withdrawn_after_cut
   })
 }
@@ -38,9 +41,7 @@ test "a request that's withdrawn while approved keeps its place, and can be mark
 test "the plumber is told that the place stays held, and the board and the drawings show it" {
   play(() => {
     shop = approved_drain()
-    shop.elke.send(Server.requests.withdraw(seen(shop, ask(shop, shop.elke, opening(2000, 20), [
-      "B1",
-    ]))))
+    withdraw(shop, shop.elke, ask(shop, shop.elke, opening(2000, 20), ["B1"]))
     tab = open_board(shop, shop.paul)
     tab.click("Withdraw #1")
     expect tab.is_visible(
@@ -72,10 +73,9 @@ test "a rival is blocked until the lead says that the withdrawn request wasn't d
   play(() => {
     shop = waiting_drain()
     lights = ask(shop, shop.elke, opening(1050, 20), ["B2"])
-    shop.lead.send(Server.requests.approve(seen(shop, 1)))
-    shop.paul.send(Server.requests.withdraw(seen(shop, 1)))
-    expect shop.lead.send(Server.requests.approve(seen(shop, lights))) fails e
-      and e.kind is :invalid
+    approve(shop, 1)
+    withdraw(shop, shop.paul, 1)
+    expect approve(shop, lights) fails e and e.kind is :invalid
     tab = open_board(shop, shop.lead)
     expect findings(tab, lights)[1] == "The nearest position that passes is 1140 mm."
 
@@ -91,8 +91,7 @@ test "a rival is blocked until the lead says that the withdrawn request wasn't d
     tab.click("Approve #{lights}")
     expect tab.texts(css(".lane h2")) == ["Waiting 0", "Approved 1", "Cut 0", "Withdrawn 1"]
     expect findings(tab, 1) == ["It wasn't drilled, so it holds no place."]
-    expect shop.lead.send(Server.requests.mark_cut(seen(shop, 1))) fails e
-      and e.message.contains("approved electrical hole #2")
+    expect mark_cut(shop, 1) fails e and e.message.contains("approved electrical hole #2")
 
     tab.click("#1 Kitchen")
     expect tab.texts(css(".history span")) == [
@@ -110,16 +109,16 @@ test "only a lead who is up to date says Not drilled, once, and can still mark i
     too_early = Server.requests.mark_not_drilled(seen(shop, 1))
     expect shop.lead.send(too_early) fails e
       and e.message == "That can't be done to a request that's approved."
-    shop.paul.send(Server.requests.withdraw(seen(shop, 1)))
+    withdraw(shop, shop.paul, 1)
     expect shop.lead.send(too_early) fails e and e.code == "changed_elsewhere"
 
     in_time = Server.requests.mark_not_drilled(seen(shop, 1))
     expect shop.paul.send(in_time) fails e and e.kind is :forbidden
     shop.lead.send(in_time)
-    expect shop.lead.send(Server.requests.mark_not_drilled(seen(shop, 1))) fails e
+    expect mark_not_drilled(shop, 1) fails e
       and e.message == "That can't be done to a request that's withdrawn and not drilled."
 
-    shop.lead.send(Server.requests.mark_cut(seen(shop, 1)))
+    mark_cut(shop, 1)
     on_top_of_it = Server.requests.send(shop.id, plan(shop, opening(1000, 20), ["B1"]))
     expect shop.elke.send(on_top_of_it) fails e and e.message.contains("cut plumbing hole #1")
   })
@@ -135,12 +134,12 @@ fn set_end_distance(shop: Workshop, distance: timber.Millimeters) {
 test "a beam's limits have to suit a hole that may have been drilled" {
   play(() => {
     shop = approved_drain()
-    shop.paul.send(Server.requests.withdraw(seen(shop, 1)))
+    withdraw(shop, shop.paul, 1)
     set_end_distance(shop, 970)
     expect set_end_distance(shop, 971) fails e
       and e.message
         == "Hole #1 (withdrawn but may have been drilled) would no longer pass. B1: leaves 970 mm to the marked end, and needs 971 mm."
-    shop.lead.send(Server.requests.mark_not_drilled(seen(shop, 1)))
+    mark_not_drilled(shop, 1)
     set_end_distance(shop, 971)
   })
 }
@@ -169,9 +168,9 @@ test "an answer frees no place if the request has moved on while the question wa
     shop = approved_drain()
     tab = shop.lead.open_tab("/projects/{shop.id}/requests/1")
     tab.click("Take back approval #1")
-    shop.lead.send(Server.requests.take_back(seen(shop, 1)))
-    shop.paul.send(Server.requests.move(seen(shop, 1), 2000))
-    shop.lead.send(Server.requests.approve(seen(shop, 1)))
+    take_back(shop, 1)
+    move(shop, shop.paul, 1, 2000)
+    approve(shop, 1)
     wait(each(0s, 15s))
     tab.click("Take it back")
     expect card(shop, 1).status is :approved

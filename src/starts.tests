@@ -6,9 +6,11 @@ import ../share/timber { BeamSpec, Joint }
 import ./beams
 import ./main { play }
 import ./old_stores { old_workshop, play_on }
-import ./requests
 import ./screens { cutting_list, middle_of }
-import ./workshop { all_four, ask, beam_named, card, change_beam, seen, stair_opening }
+import ./workshop {
+  all_four, approve, ask, beam_named, card, change_beam, mark_cut, mark_not_drilled, stair_opening,
+  withdraw,
+}
 
 with scenarios, test_tabs
 
@@ -16,7 +18,7 @@ test "a run's center in each beam is its position less the beam's start" {
   play(() => {
     shop = stair_opening()
     _ = ask(shop, shop.elke, opening(2000, 20), all_four)
-    shop.lead.send(Server.requests.approve(seen(shop, 1)))
+    approve(shop, 1)
     expect cutting_list(shop) == [
       "B1 | Ceiling | Electrical | #1 | 2000 | mid-height | Ø 20",
       "B2 | Ceiling | Electrical | #1 | 2000 | mid-height | Ø 20",
@@ -66,10 +68,10 @@ test "a start is fixed by a hole that's cut or can still be marked as cut" {
     _ = ask(shop, shop.paul, opening(2500, 50), all_four)
     for step in 0..4 {
       match step {
-        0 => shop.lead.send(Server.requests.approve(seen(shop, 1)))
-        1 => shop.paul.send(Server.requests.withdraw(seen(shop, 1)))
-        2 => shop.lead.send(Server.requests.mark_not_drilled(seen(shop, 1)))
-        else => shop.lead.send(Server.requests.mark_cut(seen(shop, 1)))
+        0 => approve(shop, 1)
+        1 => withdraw(shop, shop.paul, 1)
+        2 => mark_not_drilled(shop, 1)
+        else => mark_cut(shop, 1)
       }
 
       status = card(shop, 1).status.label.lower_ascii()
@@ -97,7 +99,7 @@ test "a run's holes are drawn one above another, over one ruler" {
     mortise = Joint { id: 1, name: "Mortise", opening: opening(1800, 40) }
     change_beam(shop, "B4", beam => beam.joints.push(mortise))
     _ = ask(shop, shop.elke, opening(2000, 20), all_four)
-    if each(false, true) { shop.lead.send(Server.requests.approve(seen(shop, 1))) }
+    if each(false, true) { approve(shop, 1) }
 
     tab = shop.paul.open_tab("/projects/{shop.id}/{each("beams", "requests/1")}")
     tick = middle_of(tab, css(".ruler span", text: "2000"))

@@ -10,8 +10,8 @@ import ./board
 import ./main { play }
 import ./requests
 import ./workshop {
-  Workshop, ask, beam_named, card, mornings_requests, open_workshop, plan, seen, stair_opening,
-  steps_of, waiting_drain,
+  Workshop, approve, ask, beam_named, card, mark_cut, mornings_requests, open_workshop, plan, seen,
+  stair_opening, steps_of, take_back, waiting_drain, withdraw,
 }
 
 with scenarios
@@ -110,7 +110,7 @@ test "a withdrawal and a cut race, and the hole can be recorded whichever wins" 
   play(() => {
     shop = open_workshop()
     drain = ask(shop, shop.paul, opening(1000, 60), ["B1"])
-    shop.lead.send(Server.requests.approve(seen(shop, drain)))
+    approve(shop, drain)
     version = seen(shop, drain)
     simulate(only: [], () => {
       replies = tasks.map_index(2, i => if i == 0 {
@@ -123,9 +123,9 @@ test "a withdrawal and a cut race, and the hole can be recorded whichever wins" 
     })
 
     if card(shop, drain).status is :cut {
-      shop.paul.send(Server.requests.withdraw(seen(shop, drain)))
+      withdraw(shop, shop.paul, drain)
     } else {
-      shop.lead.send(Server.requests.mark_cut(seen(shop, drain)))
+      mark_cut(shop, drain)
     }
 
     expect card(shop, drain).status is :withdrawn_after_cut
@@ -136,8 +136,8 @@ test "two leads settle a request in opposite ways while its rival is approved, a
   play(() => {
     shop = waiting_drain()
     lights = seen(shop, ask(shop, shop.elke, opening(1050, 20), ["B2"]))
-    shop.lead.send(Server.requests.approve(seen(shop, 1)))
-    shop.paul.send(Server.requests.withdraw(seen(shop, 1)))
+    approve(shop, 1)
+    withdraw(shop, shop.paul, 1)
     drain = seen(shop, 1)
     steps = [
       Server.requests.mark_cut(drain),
@@ -187,7 +187,7 @@ test "a late approval doesn't undo taking one back" {
     shop = open_workshop()
     approval = Server.requests.approve(seen(shop, ask(shop, shop.paul, opening(1000, 60), ["B1"])))
     shop.lead.send(approval)
-    shop.lead.send(Server.requests.take_back(seen(shop, 1)))
+    take_back(shop, 1)
     expect shop.lead.send(approval) fails e and e.code == "changed_elsewhere"
   })
 }
@@ -209,12 +209,11 @@ test "a cut hole is still in the way after a withdrawal and a restart" {
     shop = open_workshop()
     drain = ask(shop, shop.paul, opening(1000, 60), ["B1"])
     lights = ask(shop, shop.elke, opening(1100, 20), ["B1"])
-    shop.lead.send(Server.requests.approve(seen(shop, drain)))
-    shop.lead.send(Server.requests.mark_cut(seen(shop, drain)))
-    shop.paul.send(Server.requests.withdraw(seen(shop, drain)))
+    approve(shop, drain)
+    mark_cut(shop, drain)
+    withdraw(shop, shop.paul, drain)
     kill()
     start([])
-    expect shop.lead.send(Server.requests.approve(seen(shop, lights))) fails e
-      and e.message.contains("cut plumbing hole #1")
+    expect approve(shop, lights) fails e and e.message.contains("cut plumbing hole #1")
   })
 }

@@ -16,7 +16,8 @@ import ./projects
 import ./requests
 import ./screens { beam_address, open_cutting_list }
 import ./workshop {
-  Workshop, ask, beam_named, card, change_beam, mornings_requests, plan, seen, stair_opening,
+  Workshop, approve, ask, beam_named, card, change_beam, decline, mornings_requests, plan,
+  stair_opening, withdraw,
 }
 
 with scenarios, test_tabs
@@ -62,8 +63,8 @@ test "each row of the cutting list has its beam's whole name, and its measures" 
 test "a beam's screen says in full that a withdrawn hole may have been drilled" {
   play(() => {
     shop = mornings_requests()
-    shop.lead.send(Server.requests.approve(seen(shop, 1)))
-    shop.paul.send(Server.requests.withdraw(seen(shop, 1)))
+    approve(shop, 1)
+    withdraw(shop, shop.paul, 1)
     tab = shop.lead.open_tab(beam_address(shop, "B1"))
     expect_whole(tab, css("td", text: "#1 Plumbing, withdrawn but may have been drilled"))
   })
@@ -73,7 +74,7 @@ test "a history has all of a decline's reason" {
   play(() => {
     (shop, reason) =
       (mornings_requests(), "There's a knot at 2000. Move.".pad_end(30, fill: '.').repeat(10))
-    shop.lead.send(Server.requests.decline(seen(shop, 2), reason))
+    decline(shop, 2, reason)
     tab = shop.lead.open_tab("/projects/{shop.id}/requests/2")
     expect_whole(tab, css(".history small", text: reason))
   })
@@ -136,9 +137,9 @@ fn wordy_workshop(word: Str) -> Workshop {
     _ = author.send(Server.requests.send(shop.id, Plan { ..drain, purpose: text[..80] }))
   }
 
-  shop.lead.send(Server.requests.decline(seen(shop, 2), text[..300]))
-  for number in [3, 4] { shop.lead.send(Server.requests.approve(seen(shop, number))) }
-  author.send(Server.requests.withdraw(seen(shop, 3)))
+  decline(shop, 2, text[..300])
+  for number in [3, 4] { approve(shop, number) }
+  withdraw(shop, author, 3)
   Workshop { ..shop, elke: author }
 }
 

@@ -5,33 +5,19 @@ import ../share/depths { Depth, falling }
 import ../share/fit { joist, opening }
 import ../share/lifecycle { Plan, Status, Step }
 import ../share/series
-import ../share/timber { Beam, BeamSpec, Opening }
+import ../share/timber { Beam, BeamSpec, Millimeters, Opening }
 import ./account { signed_in }
 import ./beams
 import ./board { Card }
 import ./crew
 import ./people { invited }
 import ./projects
-import ./requests { Version }
+import ./requests { Reason, Version }
 
 // Paul is a plumber and Elke is an electrician. `id` is their project's.
 pub data Workshop { id: Text, lead: TestClient, paul: TestClient, elke: TestClient, paul_id: Text }
 
-// The project has the joists B1, B2 and B3.
-pub fn open_workshop() -> Workshop { workshop_with(joist("B1"), 3) }
-
-fn workshop_with(
-  first_beam: BeamSpec,
-  count: series.Count,
-  step: timber.Offset? = none,
-) -> Workshop {
-  (lead, (paul, paul_id), (elke, elke_id)) = (signed_in("lead"), invited("paul"), invited("elke"))
-  id = lead.send(Server.projects.add("Barn"))
-  lead.send(Server.crew.add(id, paul_id, :plumbing))
-  lead.send(Server.crew.add(id, elke_id, :electrical))
-  lead.send(Server.beams.add(id, first_beam, count, step: step))
-  Workshop { id, lead, paul, elke, paul_id }
-}
+// ## Beams and requests
 
 pub fn beam_named(shop: Workshop, name: Str) -> Beam {
   shop.lead.send(Server.beams.list(shop.id)).first_where(beam => beam.spec.name == name)
@@ -72,6 +58,63 @@ pub fn card(shop: Workshop, number: Int) -> Card {
 
 pub fn seen(shop: Workshop, number: Int) -> Seen<Version> { Seen.of(card(shop, number).version) }
 
+pub fn statuses(shop: Workshop) -> List<Status> {
+  shop.lead.send(Server.board.cards(shop.id)).map(shown => shown.status)
+}
+
+// Each step of a request, and who took it.
+pub fn steps_of(shop: Workshop, number: Int) -> List<(Step, Text)> {
+  shop.lead.send(Server.board.history(shop.id, number)).map(line => (line.step, line.name))
+}
+
+// ## Steps, each taken on a request as it is now
+
+pub fn approve(shop: Workshop, number: Int) {
+  shop.lead.send(Server.requests.approve(seen(shop, number)))
+}
+
+pub fn decline(shop: Workshop, number: Int, reason: Reason) {
+  shop.lead.send(Server.requests.decline(seen(shop, number), reason))
+}
+
+pub fn take_back(shop: Workshop, number: Int) {
+  shop.lead.send(Server.requests.take_back(seen(shop, number)))
+}
+
+pub fn mark_cut(shop: Workshop, number: Int) {
+  shop.lead.send(Server.requests.mark_cut(seen(shop, number)))
+}
+
+pub fn mark_not_drilled(shop: Workshop, number: Int) {
+  shop.lead.send(Server.requests.mark_not_drilled(seen(shop, number)))
+}
+
+pub fn move(shop: Workshop, author: TestClient, number: Int, position: Millimeters) {
+  author.send(Server.requests.move(seen(shop, number), position))
+}
+
+pub fn withdraw(shop: Workshop, author: TestClient, number: Int) {
+  author.send(Server.requests.withdraw(seen(shop, number)))
+}
+
+// ## Projects to start from
+
+// The project has the joists B1, B2 and B3.
+pub fn open_workshop() -> Workshop { workshop_with(joist("B1"), 3) }
+
+fn workshop_with(
+  first_beam: BeamSpec,
+  count: series.Count,
+  step: timber.Offset? = none,
+) -> Workshop {
+  (lead, (paul, paul_id), (elke, elke_id)) = (signed_in("lead"), invited("paul"), invited("elke"))
+  id = lead.send(Server.projects.add("Barn"))
+  lead.send(Server.crew.add(id, paul_id, :plumbing))
+  lead.send(Server.crew.add(id, elke_id, :electrical))
+  lead.send(Server.beams.add(id, first_beam, count, step: step))
+  Workshop { id, lead, paul, elke, paul_id }
+}
+
 // #1 and #7 are approved, #2 waits but clashes with #1, #3 was cut and then withdrawn, #4 waits and
 // passes, #5 is withdrawn, and #6 is declined.
 pub fn busy_workshop() -> Workshop {
@@ -83,11 +126,11 @@ pub fn busy_workshop() -> Workshop {
   _ = ask(shop, shop.elke, opening(2500, 20), ["B2"])
   _ = ask(shop, shop.elke, opening(3500, 20), ["B2"])
   _ = ask(shop, shop.elke, opening(500, 30), ["B2"])
-  for number in [1, 3, 7] { shop.lead.send(Server.requests.approve(seen(shop, number))) }
-  shop.lead.send(Server.requests.mark_cut(seen(shop, 3)))
-  shop.paul.send(Server.requests.withdraw(seen(shop, 3)))
-  shop.elke.send(Server.requests.withdraw(seen(shop, 5)))
-  shop.lead.send(Server.requests.decline(seen(shop, 6), "There's a knot."))
+  for number in [1, 3, 7] { approve(shop, number) }
+  mark_cut(shop, 3)
+  withdraw(shop, shop.paul, 3)
+  withdraw(shop, shop.elke, 5)
+  decline(shop, 6, "There's a knot.")
   shop
 }
 
@@ -103,7 +146,7 @@ pub fn waiting_drain() -> Workshop {
 // The same, once #1 is approved.
 pub fn approved_drain() -> Workshop {
   shop = waiting_drain()
-  shop.lead.send(Server.requests.approve(seen(shop, 1)))
+  approve(shop, 1)
   shop
 }
 
@@ -126,7 +169,7 @@ pub fn stair_opening() -> Workshop {
 pub fn stair_with_drain() -> Workshop {
   shop = stair_opening()
   _ = ask(shop, shop.paul, opening(2500, 50), all_four, depth: falling(90, 10))
-  shop.lead.send(Server.requests.approve(seen(shop, 1)))
+  approve(shop, 1)
   shop
 }
 
@@ -138,15 +181,6 @@ pub fn mornings_requests() -> Workshop {
   _ = ask(shop, shop.elke, opening(2000, 20), all_four)
   _ = ask(shop, shop.elke, opening(1000, 25), ["B1", "B2"])
   shop
-}
-
-pub fn statuses(shop: Workshop) -> List<Status> {
-  shop.lead.send(Server.board.cards(shop.id)).map(shown => shown.status)
-}
-
-// Each step of a request, and who took it.
-pub fn steps_of(shop: Workshop, number: Int) -> List<(Step, Text)> {
-  shop.lead.send(Server.board.history(shop.id, number)).map(line => (line.step, line.name))
 }
 
 // A second project with Paul on its crew, and `count` beams like the first one's B1.
