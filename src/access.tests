@@ -14,8 +14,8 @@ import ./projects
 import ./requests { Version }
 import ./crew
 import ./workshop {
-  Workshop, approve, ask, beam_named, card, decline, mark_cut, mark_not_drilled, move,
-  open_workshop, plan, seen, take_back, withdraw,
+  Workshop, another_project, approve, ask, beam_named, card, change_beam, decline, mark_cut,
+  mark_not_drilled, move, open_workshop, plan, seen, take_back, withdraw,
 }
 
 // This finds each export by itself, and fails if one lets an installer see or change what isn't
@@ -61,7 +61,7 @@ test "nobody outside a project can tell what's been done in it" with scenarios {
   set_time_limit(5m)
   two_worlds.run(play, worlds => {
     shop = open_workshop()
-    (school, (nora, nora_id)) = (add_school(shop), invited("nora"))
+    (school, (nora, nora_id)) = (another_project(shop, 3), invited("nora"))
     shop.lead.send(Server.crew.add(school.id, nora_id, :plumbing))
 
     // Elke has asked for a hole in the barn, and has since left it for the school.
@@ -107,13 +107,6 @@ test "nobody outside a project can tell that it exists" with scenarios {
   })
 }
 
-// A second project, whose beams have the same names as the first's.
-fn add_school(shop: Workshop) -> Workshop {
-  id = shop.lead.send(Server.projects.add("School"))
-  shop.lead.send(Server.beams.add(id, joist("B1"), 3))
-  Workshop { ..copy shop, id }
-}
-
 // Makes each kind of change that there is to a project, and returns the last one's reply.
 fn use_every_route(shop: Workshop) -> Reply {
   (lead, paul) = (shop.lead, shop.paul)
@@ -121,9 +114,7 @@ fn use_every_route(shop: Workshop) -> Reply {
   lead.send(Server.crew.add(shop.id, id_of(lead, "lead"), :electrical))
   lead.send(Server.beams.add(shop.id, joist("C1"), 2))
   lead.send(Server.beams.remove(shop.id, Seen.of(beam_named(shop, "B3"))))
-  beam = beam_named(shop, "B2")
-  longer = BeamSpec { ..beam.spec, length: 5000 }
-  _ = lead.send(Server.beams.update(shop.id, beam.id, Edit.of(beam.spec, longer)))
+  change_beam(shop, "B2", beam => { beam.length = 5000 })
   decline(shop, 1, "There's a knot.")
 
   for position in [1000, 1500, 2000, 2500] { _ = ask(shop, paul, opening(position, 60), ["B1"]) }

@@ -5,8 +5,8 @@ import ./main { play }
 import ./projects
 import ./requests
 import ./workshop {
-  Workshop, approve, approved_drain, ask, beam_named, mark_cut, mark_not_drilled, open_workshop,
-  plan, withdraw,
+  Workshop, approve, approved_drain, ask, beam_edit, beam_named, change_beam, mark_cut,
+  mark_not_drilled, open_workshop, plan, withdraw,
 }
 
 with scenarios
@@ -89,13 +89,10 @@ test "a beam can't be shortened so that a withdrawn but cut hole is too near its
     mark_cut(shop, drain)
     withdraw(shop, shop.paul, drain)
 
-    beam = beam_named(shop, "B1")
-    too_short = Edit.of(beam.spec, BeamSpec { ..beam.spec, length: 3329 })
-    expect shop.lead.send(Server.beams.update(shop.id, beam.id, too_short)) fails e
+    expect change_beam(shop, "B1", beam => { beam.length = 3329 }) fails e
       and e.message
         == "Hole #1 would no longer pass. B1: leaves 299 mm to the far end, and needs 300 mm."
-    long_enough = Edit.of(beam.spec, BeamSpec { ..beam.spec, length: 3330 })
-    expect shop.lead.send(Server.beams.update(shop.id, beam.id, long_enough)).length == 3330
+    expect shop.lead.send(beam_edit(shop, "B1", beam => { beam.length = 3330 })).length == 3330
   })
 }
 
@@ -146,13 +143,11 @@ test "names that look the same are the same, whether a beam is added or edited" 
   play(() => {
     (shop, typed) = (open_workshop(), look_alike())
     shop.lead.send(Server.beams.add(shop.id, BeamSpec { ..joist(typed), assembly: typed }, 2))
-    beam = beam_named(shop, "B1")
-    renaming = Edit.of(beam.spec, BeamSpec { ..beam.spec, name: typed })
-    expect shop.lead.send(Server.beams.update(shop.id, beam.id, renaming)) fails e
+    expect change_beam(shop, "B1", beam => { beam.name = typed }) fails e
       and e.message == "This project already has a beam called Süd 1."
 
-    moving = Edit.of(beam.spec, BeamSpec { ..beam.spec, assembly: typed })
-    expect shop.lead.send(Server.beams.update(shop.id, beam.id, moving)).assembly == "Süd 1"
+    moving = beam_edit(shop, "B1", beam => { beam.assembly = typed })
+    expect shop.lead.send(moving).assembly == "Süd 1"
     expect shop.lead.send(Server.beams.list(shop.id))
         .map(it => "{it.spec.assembly}: {it.spec.name}")
       == ["Ceiling: B2", "Ceiling: B3", "Süd 1: B1", "Süd 1: Süd 1", "Süd 1: Süd 2"]
@@ -168,18 +163,12 @@ test "a name has to have something that shows" {
   })
 }
 
-fn rename(shop: Workshop, from: Str, to: Label) -> Text {
-  beam = beam_named(shop, from)
-  renaming = Edit.of(beam.spec, BeamSpec { ..beam.spec, name: to })
-  shop.lead.send(Server.beams.update(shop.id, beam.id, renaming)).name
-}
-
 test "a beam with a cut hole can't be renamed, even after a withdrawal" {
   play(() => {
     shop = approved_drain()
     mark_cut(shop, 1)
     if each(false, true) { withdraw(shop, shop.paul, 1) }
-    expect rename(shop, "B1", "X1") fails e
+    expect change_beam(shop, "B1", beam => { beam.name = "X1" }) fails e
       and e.message
         == "B1 can't be renamed, because cut plumbing hole #1 holds a place in it, and the workshop finds a beam by its name."
     expect shop.lead.send(Server.beams.add(shop.id, joist("B1"), 1)) fails e and e.kind is :invalid
@@ -189,25 +178,27 @@ test "a beam with a cut hole can't be renamed, even after a withdrawal" {
 test "a beam keeps its name until the lead frees its hole's place, but its case and assembly can change" {
   play(() => {
     shop = approved_drain()
-    expect rename(shop, "B1", "X1") fails e and e.message.contains("approved plumbing hole #1")
+    expect change_beam(shop, "B1", beam => { beam.name = "X1" }) fails e
+      and e.message.contains("approved plumbing hole #1")
     withdraw(shop, shop.paul, 1)
-    expect rename(shop, "B1", "X1") fails e
+    expect change_beam(shop, "B1", beam => { beam.name = "X1" }) fails e
       and e.message.contains("withdrawn plumbing hole #1 (may have been drilled)")
 
-    expect rename(shop, "B1", "b1") == "b1"
-    beam = beam_named(shop, "b1")
-    moving = Edit.of(beam.spec, BeamSpec { ..beam.spec, assembly: "Roof" })
-    expect shop.lead.send(Server.beams.update(shop.id, beam.id, moving)).assembly == "Roof"
+    expect shop.lead.send(beam_edit(shop, "B1", beam => { beam.name = "b1" })).name == "b1"
+    expect shop.lead.send(beam_edit(shop, "b1", beam => { beam.assembly = "Roof" })).assembly
+      == "Roof"
 
     mark_not_drilled(shop, 1)
-    expect rename(shop, "b1", "X1") == "X1"
+    expect shop.lead.send(beam_edit(shop, "b1", beam => { beam.name = "X1" })).name == "X1"
   })
 }
 
 test "a fixed name can still be typed in any way that reads the same" {
   play(() => {
     shop = approved_drain()
-    expect rename(shop, "B1", each(" B1 ", "B\u{ad}1", "\u{200b}B1\u{a0}")) == "B1"
-    expect rename(shop, "B1", "B 1") fails e and e.message.contains("can't be renamed")
+    typed: Label = each(" B1 ", "B\u{ad}1", "\u{200b}B1\u{a0}")
+    expect shop.lead.send(beam_edit(shop, "B1", beam => { beam.name = typed })).name == "B1"
+    expect change_beam(shop, "B1", beam => { beam.name = "B 1" }) fails e
+      and e.message.contains("can't be renamed")
   })
 }

@@ -3,13 +3,11 @@ import calls { Edit }
 import test_tabs { css }
 import server/scenarios { kill, start, wait }
 import ../share/fit { opening }
-import ../share/timber
-import ./beams
 import ./main { play }
 import ./requests
 import ./screens { beam_address, findings, open_board, open_cutting_list }
 import ./workshop {
-  Workshop, approve, approved_drain, ask, beam_named, card, mark_cut, mark_not_drilled, move, plan,
+  Workshop, approve, approved_drain, ask, card, change_beam, mark_cut, mark_not_drilled, move, plan,
   seen, take_back, waiting_drain, withdraw,
 }
 
@@ -124,23 +122,16 @@ test "only a lead who is up to date says Not drilled, once, and can still mark i
   })
 }
 
-fn set_end_distance(shop: Workshop, distance: timber.Millimeters) {
-  beam = beam_named(shop, "B1")
-  var edited = copy beam.spec
-  edited.limits.end_distance = distance
-  _ = shop.lead.send(Server.beams.update(shop.id, beam.id, Edit.of(beam.spec, edited)))
-}
-
 test "a beam's limits have to suit a hole that may have been drilled" {
   play(() => {
     shop = approved_drain()
     withdraw(shop, shop.paul, 1)
-    set_end_distance(shop, 970)
-    expect set_end_distance(shop, 971) fails e
+    change_beam(shop, "B1", beam => { beam.limits.end_distance = 970 })
+    expect change_beam(shop, "B1", beam => { beam.limits.end_distance = 971 }) fails e
       and e.message
         == "Hole #1 (withdrawn but may have been drilled) would no longer pass. B1: leaves 970 mm to the marked end, and needs 971 mm."
     mark_not_drilled(shop, 1)
-    set_end_distance(shop, 971)
+    change_beam(shop, "B1", beam => { beam.limits.end_distance = 971 })
   })
 }
 

@@ -4,14 +4,13 @@ import tasks
 import server/scenarios { kill, start }
 import ../share/depths { falling }
 import ../share/fit { opening }
-import ../share/timber { BeamSpec, Opening }
 import ./beams
 import ./board
 import ./main { play }
 import ./requests
 import ./workshop {
-  Workshop, approve, ask, beam_named, card, mark_cut, mornings_requests, open_workshop, plan, seen,
-  stair_opening, steps_of, take_back, waiting_drain, withdraw,
+  Workshop, approve, ask, beam_edit, beam_named, card, mark_cut, mornings_requests, open_workshop,
+  plan, seen, stair_opening, steps_of, take_back, waiting_drain, withdraw,
 }
 
 with scenarios
@@ -69,14 +68,13 @@ test "a list is approved once, even if the server crashes or its disk fails" {
 test "an approval and a tighter limit race, and only one of them wins" {
   play(() => {
     shop = open_workshop()
-    (drain, beam) =
-      (seen(shop, ask(shop, shop.paul, opening(3000, 60), ["B1"])), beam_named(shop, "B1"))
-    shorter = Edit.of(beam.spec, BeamSpec { ..beam.spec, length: 3100 })
+    drain = seen(shop, ask(shop, shop.paul, opening(3000, 60), ["B1"]))
+    shortening = beam_edit(shop, "B1", beam => { beam.length = 3100 })
     simulate(only: [], () => {
       _ = tasks.map_index(2, i => if i == 0 {
         shop.lead.post_call(Server.requests.approve(drain))
       } else {
-        shop.lead.post_call(Server.beams.update(shop.id, beam.id, shorter))
+        shop.lead.post_call(shortening)
       })
     })
 
@@ -90,13 +88,12 @@ test "an approval races an across that would sink the drain in another beam, and
     shop = stair_opening()
     drain =
       seen(shop, ask(shop, shop.paul, opening(2500, 50), ["B2", "B4"], depth: falling(130, 20)))
-    beam = beam_named(shop, "B2")
-    further = Edit.of(beam.spec, BeamSpec { ..beam.spec, across: 600 })
+    shifting = beam_edit(shop, "B2", beam => { beam.across = 600 })
     simulate(only: [], () => {
       _ = tasks.map_index(2, i => if i == 0 {
         shop.lead.post_call(Server.requests.approve(drain))
       } else {
-        shop.lead.post_call(Server.beams.update(shop.id, beam.id, further))
+        shop.lead.post_call(shifting)
       })
     })
 

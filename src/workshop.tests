@@ -1,5 +1,5 @@
 // The people and the project that most scenes start from.
-import calls { Edit, Seen }
+import calls { Edit, ExportCall, Seen }
 import server/scenarios { TestClient }
 import ../share/depths { Depth, falling }
 import ../share/fit { joist, opening }
@@ -24,11 +24,17 @@ pub fn beam_named(shop: Workshop, name: Str) -> Beam {
     else panic("no such beam")
 }
 
-pub fn change_beam(shop: Workshop, name: Str, make_edit: fn(edit BeamSpec)) {
+// The call that saves this edit of the beam as it is now, for a test that races it or reads its
+// reply.
+pub fn beam_edit(shop: Workshop, name: Str, make_edit: fn(edit BeamSpec)) -> ExportCall<BeamSpec> {
   beam = beam_named(shop, name)
   var edited = copy beam.spec
   make_edit(edit edited)
-  _ = shop.lead.send(Server.beams.update(shop.id, beam.id, Edit.of(beam.spec, edited)))
+  Server.beams.update(shop.id, beam.id, Edit.of(beam.spec, edited))
+}
+
+pub fn change_beam(shop: Workshop, name: Str, make_edit: fn(edit BeamSpec)) {
+  _ = shop.lead.send(beam_edit(shop, name, make_edit))
 }
 
 pub fn plan(shop: Workshop, hole: Opening, beam_names: [Str], depth: Depth? = none) -> Plan {
