@@ -50,7 +50,7 @@ test "two odd diameters lose nothing to rounding" {
   expect passes_in(joist_with("B1", [opening(1000, 25)]), opening(1225, 25))
 }
 
-test "a hole keeps its distance from a joint too" {
+test "a hole keeps its distance from a joint" {
   beam = BeamSpec {
     ..joist("B1"),
     joints: [Joint { id: 1, name: "Mortise", opening: opening(2000, 120) }],

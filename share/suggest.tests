@@ -65,7 +65,7 @@ test "the offer is the one that trying every millimeter finds" (
   expect nearest(beams, opening(wanted, width)) == passing.min_by(it => ((it - wanted).abs(), it))
 }
 
-test "an offer has the nearest depth too, or says which measure has none" {
+test "an offer has the nearest position and depth, or says which measure has none" {
   drain = opening(2500, 50)
   expect offer(ceiling(), opening(100, 50), falling(84, 20)) == :at(325, 85)
   expect offer(ceiling(), drain, falling(90, 38)) is :no_depth

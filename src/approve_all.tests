@@ -15,7 +15,7 @@ fn approve_all(shop: Workshop, shown: [Seen<Version>]) -> List<Int> {
   shop.lead.send(Server.requests.approve_all(shop.id, shown.map(it => it.value))).approved
 }
 
-test "just the requests that are named are approved, each in one step" {
+test "Approve all's call approves just the requests that it names, each in one step" {
   play(() => {
     shop = mornings_requests()
     expect approve_all(shop, []).is_empty()
@@ -25,7 +25,7 @@ test "just the requests that are named are approved, each in one step" {
   })
 }
 
-test "of requests that clash with each other, one is left just if an earlier one took its place" {
+test "Approve all leaves one of several rivals just if an earlier one took its place" {
   play(() => {
     shop = stair_opening()
     shown = [1000, 1100, 1200, 1200, 3000].map(
@@ -37,7 +37,7 @@ test "of requests that clash with each other, one is left just if an earlier one
   })
 }
 
-test "a request that has taken a step or stopped passing is left, and the others are approved" {
+test "Approve all leaves a request that has taken a step or stopped passing, and takes the others" {
   play(() => {
     shop = mornings_requests()
     shown = [1, 2, 3].map(number => seen(shop, number))
@@ -57,7 +57,7 @@ test "a request that has taken a step or stopped passing is left, and the others
   })
 }
 
-test "another project's request isn't approved, and nor is this one's with the same number" {
+test "Approve all takes neither another project's request, nor this one's with the same number" {
   play(() => {
     shop = mornings_requests()
     school = another_project(shop, 1)
@@ -68,7 +68,7 @@ test "another project's request isn't approved, and nor is this one's with the s
   })
 }
 
-test "an installer who sends the lead's call is refused" {
+test "an installer who sends Approve all's call is refused" {
   play(() => {
     shop = mornings_requests()
     call = Server.requests.approve_all(shop.id, [1, 2, 3].map(number => seen(shop, number).value))

@@ -22,7 +22,7 @@ fn press_and_confirm(tab: BrowserTab, count: Int) {
   tab.click("Approve {count}")
 }
 
-test "canceling changes nothing, and confirming approves each request like any other" {
+test "canceling Approve all changes nothing, and confirming approves each request like any other" {
   play(() => {
     shop = mornings_requests()
     tab = open_board(shop, shop.lead)
@@ -55,7 +55,7 @@ test "canceling changes nothing, and confirming approves each request like any o
   })
 }
 
-test "with a search, it takes only those shown" {
+test "with a search, Approve all takes only the requests that are shown" {
   play(() => {
     shop = mornings_requests()
     tab = open_board(shop, shop.lead)
@@ -66,7 +66,7 @@ test "with a search, it takes only those shown" {
   })
 }
 
-test "with Only mine, it takes only the lead's own" {
+test "with Only mine, Approve all takes only the lead's own requests" {
   play(() => {
     shop = mornings_requests()
     shop.lead.send(Server.crew.add(shop.id, id_of(shop.lead, "lead"), :plumbing))
@@ -79,7 +79,7 @@ test "with Only mine, it takes only the lead's own" {
   })
 }
 
-test "a request that doesn't pass isn't counted, and is left waiting" {
+test "Approve all doesn't count a request that doesn't pass, and leaves it waiting" {
   play(() => {
     shop = mornings_requests()
     change_beam(shop, "B3", beam => { beam.limits.max_diameter = 40 })
@@ -91,7 +91,7 @@ test "a request that doesn't pass isn't counted, and is left waiting" {
   })
 }
 
-test "declined and withdrawn requests stay as they were, and so do another project's" {
+test "Approve all leaves declined and withdrawn requests as they were, and another project's too" {
   play(() => {
     shop = mornings_requests()
     school = another_project(shop, 1)
@@ -104,7 +104,7 @@ test "declined and withdrawn requests stay as they were, and so do another proje
   })
 }
 
-test "an installer has no such button" {
+test "an installer's board has no Approve all" {
   play(() => {
     shop = mornings_requests()
     tab = open_board(shop, shop.paul)
@@ -129,7 +129,7 @@ test "one press and one confirmation approve 200 requests" {
   })
 }
 
-test "what's sent, changed or withdrawn behind the question isn't approved" {
+test "what's sent, changed or withdrawn behind Approve all's question isn't approved" {
   play(() => {
     shop = mornings_requests()
     tab = open_board(shop, shop.lead)
@@ -146,7 +146,7 @@ test "what's sent, changed or withdrawn behind the question isn't approved" {
   })
 }
 
-test "the question goes with its button if another lead has approved them all meanwhile" {
+test "Approve all's question goes with its button if another lead has approved everything" {
   play(() => {
     shop = mornings_requests()
     (slower, quicker) = (open_board(shop, shop.lead), open_board(shop, shop.lead))
@@ -159,7 +159,7 @@ test "the question goes with its button if another lead has approved them all me
   })
 }
 
-test "the message is right even if the reply is lost or late" {
+test "Approve all's message is right even if the reply is lost or late" {
   play(() => {
     shop = mornings_requests()
     tab = open_board(shop, shop.lead)
@@ -172,7 +172,7 @@ test "the message is right even if the reply is lost or late" {
   })
 }
 
-test "the question warns of rivals, and the message names the one that lost its place" {
+test "Approve all's question warns of rivals, and its message names the one that lost its place" {
   play(() => {
     shop = mornings_requests()
     _ = ask(shop, shop.elke, opening(2550, 20), ["B4"])
@@ -191,7 +191,7 @@ test "the question warns of rivals, and the message names the one that lost its 
   })
 }
 
-test "an older rival that a search hides holds no place" {
+test "Approve all keeps no place for an older rival that a search hides" {
   play(() => {
     shop = mornings_requests()
     _ = ask(shop, shop.elke, opening(2550, 20), ["B4"])
@@ -214,7 +214,7 @@ test "sending a request again from its form, as it was, isn't a change" {
   })
 }
 
-test "a message names at most ten requests" {
+test "Approve all's message names at most ten requests" {
   play(() => {
     (shop, (count, ending)) = (mornings_requests(), each((10, "and #13"), (11, "#13, and others")))
     for _ in 0..count { _ = ask(shop, shop.elke, opening(2500, 20), ["B1"]) }
@@ -224,7 +224,7 @@ test "a message names at most ten requests" {
   })
 }
 
-test "the question names a request that changed after the lead could have read it" {
+test "Approve all's question names a request that changed after the lead could have read it" {
   play(() => {
     shop = mornings_requests()
     tab = open_board(shop, shop.lead)
@@ -240,7 +240,7 @@ test "the question names a request that changed after the lead could have read i
   })
 }
 
-test "the question warns of a hole in older data that may have been drilled" {
+test "Approve all's question warns of a hole in older data that may have been drilled" {
   play_on(:lost_places, () => {
     shop = old_workshop("Barn")
     tab = open_board(shop, shop.lead)
@@ -259,7 +259,7 @@ fn decline_and_send_again(shop: Workshop, reason: requests.Reason) {
   move(shop, shop.elke, 3, 1000)
 }
 
-test "a request that was declined comes back with its latest reason, and the question names it" {
+test "a declined request comes back with its latest reason, and Approve all's question names it" {
   play(() => {
     (shop, passes) = (mornings_requests(), "Passes in every beam.")
     decline_and_send_again(shop, "There's a knot at 1000.")
@@ -284,7 +284,7 @@ test "a request that was declined comes back with its latest reason, and the que
   })
 }
 
-test "the question names at most ten that were declined before" {
+test "Approve all's question names at most ten requests that were declined before" {
   play(() => {
     (shop, (count, ending)) = (mornings_requests(), each((10, "and #13"), (11, "#13, and others")))
     for index in 0..count {
@@ -301,7 +301,7 @@ test "the question names at most ten that were declined before" {
   })
 }
 
-test "the question names a request that changed while it was under Declined" {
+test "Approve all's question names a request that changed while it was under Declined" {
   play(() => {
     shop = mornings_requests()
     decline(shop, 3, "There's a knot at 1000.")
@@ -314,7 +314,7 @@ test "the question names a request that changed while it was under Declined" {
   })
 }
 
-test "it names one that changed while a search hid it" {
+test "Approve all's question names a request that changed while a search hid it" {
   play(() => {
     shop = mornings_requests()
     tab = open_board(shop, shop.lead, query: "?search=Plumbing")
@@ -326,7 +326,7 @@ test "it names one that changed while a search hid it" {
   })
 }
 
-test "it names one that was changed and changed back, even if the tab heard of neither" {
+test "Approve all's question names a request that was changed and changed back, even in a hidden tab" {
   play(() => {
     shop = mornings_requests()
     tab = open_board(shop, shop.lead)

@@ -6,7 +6,7 @@ import ./beams
 import ./main { play }
 import ./projects
 import ./screens { beam_address }
-import ./workshop { approved_drain, beam_named, open_workshop, take_back }
+import ./workshop { approved_pipe, beam_named, open_workshop, take_back }
 
 with scenarios, test_tabs
 
@@ -88,7 +88,7 @@ test "two leads who edit one beam don't undo each other" {
 
 test "the form says that a beam's name is fixed, for as long as it is" {
   play(() => {
-    shop = approved_drain()
+    shop = approved_pipe()
     tab = shop.lead.open_tab("{beam_address(shop, "B1")}/edit")
     expect tab.has_text(css("form"), "Its name is fixed while a hole holds a place in it")
     tab.type("Name", "X1")

@@ -5,7 +5,7 @@ import ./main { play }
 import ./projects
 import ./requests
 import ./workshop {
-  Workshop, approve, approved_drain, ask, beam_edit, beam_named, change_beam, mark_cut,
+  Workshop, approve, approved_pipe, ask, beam_edit, beam_named, change_beam, mark_cut,
   mark_not_drilled, open_workshop, plan, withdraw,
 }
 
@@ -84,10 +84,10 @@ test "an installer can't add, change or remove a beam" {
 test "a beam can't be shortened so that a withdrawn but cut hole is too near its end" {
   play(() => {
     shop = open_workshop()
-    drain = ask(shop, shop.paul, opening(3000, 60), ["B1"])
-    approve(shop, drain)
-    mark_cut(shop, drain)
-    withdraw(shop, shop.paul, drain)
+    pipe = ask(shop, shop.paul, opening(3000, 60), ["B1"])
+    approve(shop, pipe)
+    mark_cut(shop, pipe)
+    withdraw(shop, shop.paul, pipe)
 
     expect change_beam(shop, "B1", beam => { beam.length = 3329 }) fails e
       and e.message
@@ -154,7 +154,7 @@ test "names that look the same are the same, whether a beam is added or edited" 
   })
 }
 
-test "a name has to have something that shows" {
+test "a beam's name and its assembly have to have something that shows" {
   play(() => {
     shop = open_workshop()
     beam = each(joist("\u{ad}"), BeamSpec { ..joist("C1"), assembly: "\u{200e}" })
@@ -165,7 +165,7 @@ test "a name has to have something that shows" {
 
 test "a beam with a cut hole can't be renamed, even after a withdrawal" {
   play(() => {
-    shop = approved_drain()
+    shop = approved_pipe()
     mark_cut(shop, 1)
     if each(false, true) { withdraw(shop, shop.paul, 1) }
     expect change_beam(shop, "B1", beam => { beam.name = "X1" }) fails e
@@ -177,7 +177,7 @@ test "a beam with a cut hole can't be renamed, even after a withdrawal" {
 
 test "a beam keeps its name until the lead frees its hole's place, but its case and assembly can change" {
   play(() => {
-    shop = approved_drain()
+    shop = approved_pipe()
     expect change_beam(shop, "B1", beam => { beam.name = "X1" }) fails e
       and e.message.contains("approved plumbing hole #1")
     withdraw(shop, shop.paul, 1)
@@ -195,7 +195,7 @@ test "a beam keeps its name until the lead frees its hole's place, but its case 
 
 test "a fixed name can still be typed in any way that reads the same" {
   play(() => {
-    shop = approved_drain()
+    shop = approved_pipe()
     typed: Label = each(" B1 ", "B\u{ad}1", "\u{200b}B1\u{a0}")
     expect shop.lead.send(beam_edit(shop, "B1", beam => { beam.name = typed })).name == "B1"
     expect change_beam(shop, "B1", beam => { beam.name = "B 1" }) fails e

@@ -59,15 +59,15 @@ test "a lead who leaves the crew can still decide on their request, but not chan
     shop = open_workshop()
     lead_id = id_of(shop.lead, "lead")
     shop.lead.send(Server.crew.add(shop.id, lead_id, :plumbing))
-    drain = ask(shop, shop.lead, opening(1000, 60), ["B1"])
+    pipe = ask(shop, shop.lead, opening(1000, 60), ["B1"])
     shop.lead.send(Server.crew.remove(shop.id, lead_id))
 
-    version = seen(shop, drain)
+    version = seen(shop, pipe)
     for call in [Server.requests.move(version, 2000), Server.requests.withdraw(version)] {
       expect shop.lead.send(call) fails e and e.message == "Only the project's crew can do that."
     }
 
-    expect card(shop, drain).steps == [:approve, :decline]
+    expect card(shop, pipe).steps == [:approve, :decline]
     shop.lead.send(Server.requests.approve(version))
   })
 }

@@ -19,7 +19,7 @@ fn levels(shop: Workshop) -> List<Level> {
   all_four.flat_map(name => beam_named(shop, name).holes.map(hole => hole.level))
 }
 
-test "the cutting list has the drain's center and depth in each beam, whatever order they're ticked in" {
+test "the cutting list has a drain's center and depth in each beam, in any order of ticking" {
   play(() => {
     shop = stair_opening()
     ticked: List<Str> = each(["B1", "B2", "B3", "B4"], ["B3", "B4", "B1", "B2"])
@@ -53,7 +53,7 @@ test "a drain's depth is that in the most upstream of its own beams" {
   })
 }
 
-test "an edge distance binds a hole at mid-height too" {
+test "an edge distance binds a hole at mid-height" {
   play(() => {
     shop = stair_opening()
     change_beam(shop, "B2", beam => { beam.height = 170 })
@@ -81,7 +81,7 @@ test "a cut hole stays at mid-height when its beam's height is corrected" {
   })
 }
 
-test "an edit can't move the drain's holes, or take a measure that they need" {
+test "an edit of a beam can't move a drain's holes, or take a measure that they need" {
   play(() => {
     shop = stair_with_drain()
     for step in 0..3 {
@@ -173,7 +173,7 @@ test "a drain that's too shallow, too deep or too steep is refused, with the nea
   })
 }
 
-test "a hole below the drain still has to keep its spacing along the beam" {
+test "a hole below a drain still has to keep its spacing along the beam" {
   play(() => {
     (shop, upstream) = (stair_with_drain(), each(170, 171))
     expect ask(shop, shop.elke, opening(2500, 20), ["B1"], depth: Depth { upstream }) fails e

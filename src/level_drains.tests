@@ -42,7 +42,7 @@ test "the server refuses a fall through a row with no step, and takes the other 
   })
 }
 
-test "the form refuses it too, until the beams lie apart" {
+test "the form refuses a fall through a row with no step, until the beams lie apart" {
   play(() => {
     shop = row_with_no_step()
     tab = shop.paul.open_tab("/projects/{shop.id}/requests/new")
@@ -92,7 +92,7 @@ test "a waiting drain stops passing while two of its beams have the same across"
 // The store `level_drain` was saved by a release that let one pass. Its project has just C1 to C3,
 // and Paul's #1 is approved. That's Ø 50 at 2500, at a depth of 90 with a fall of 20.
 
-test "it keeps its holes, in the cutting list and in every check" {
+test "an approved level drain keeps its holes, in the cutting list and in every check" {
   play_on(:level_drain, () => {
     shop = old_workshop("Barn")
     change_beam(shop, "C2", beam => { beam.length = 4100 })
@@ -105,7 +105,7 @@ test "it keeps its holes, in the cutting list and in every check" {
   })
 }
 
-test "it can be marked as cut, also after it's withdrawn or said to be not drilled" {
+test "an approved level drain can be marked as cut, also once it's withdrawn or not drilled" {
   play_on(:level_drain, () => {
     shop = old_workshop("Barn")
     steps = each(0..3)
@@ -119,7 +119,7 @@ test "it can be marked as cut, also after it's withdrawn or said to be not drill
   })
 }
 
-test "if another hole has taken its place, that's the only reason it can't be marked as cut" {
+test "a level drain that has lost its place can't be marked as cut, and its fall isn't blamed" {
   play_on(:level_drain, () => {
     shop = old_workshop("Barn")
     withdraw(shop, shop.paul, 1)
@@ -133,7 +133,7 @@ test "if another hole has taken its place, that's the only reason it can't be ma
   })
 }
 
-test "once its approval is taken back, it's waiting and doesn't pass" {
+test "once a level drain's approval is taken back, it's waiting and doesn't pass" {
   play_on(:level_drain, () => {
     shop = old_workshop("Barn")
     take_back(shop, 1)

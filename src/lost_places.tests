@@ -46,7 +46,7 @@ test "a card warns just when approving it would keep a drilled hole from being r
   })
 }
 
-test "a hole that was drilled before its withdrawal can be recorded, once its place is clear" {
+test "in older data, a hole that was drilled before its withdrawal can be recorded, once its place is clear" {
   play_on(:lost_places, () => {
     shop = old_workshop("Barn")
     expect mark_cut(shop, 1) fails e and e.message.contains("approved electrical hole #2")

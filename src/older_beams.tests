@@ -24,7 +24,7 @@ fn older_workshop() -> Workshop {
   Workshop { id, lead, paul, elke, paul_id }
 }
 
-test "every card and the cutting list have the figures that they had" {
+test "data from before starts has the same figures on every card and in the cutting list" {
   play_on(:without_starts, () => {
     shop = older_workshop()
     tab = open_board(shop, shop.lead)

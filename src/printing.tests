@@ -39,7 +39,7 @@ fn all_approved() -> Workshop {
   shop
 }
 
-test "paper says when the list was last known to be current, and warns if that's long ago" {
+test "a printed cutting list says when it was last known to be current, and warns if that's long ago" {
   set_time_limit(5m)
   play(() => {
     (shop, (other_lead, _)) = (all_approved(), invited("ann", :lead))
@@ -71,7 +71,7 @@ type Gap = offline | silent_line | server_down | hidden_tab | back_while_offline
 
 fn minute_now() -> Int { Clock.now().ms() / 60_000 % (24 * 60) }
 
-test "however a list falls behind, paper never makes it look newer than it is" {
+test "however a cutting list falls behind, paper never makes it look newer than it is" {
   set_time_limit(10m)
   play(() => {
     (shop, gap, length) = (all_approved(), each(Gap.all), each(80s, 130s))
@@ -108,7 +108,7 @@ test "however a list falls behind, paper never makes it look newer than it is" {
   })
 }
 
-test "a list that's opened during an outage doesn't count as new" {
+test "a cutting list that's opened during an outage doesn't count as new" {
   set_time_limit(3m)
   play(() => {
     shop = all_approved()
@@ -122,7 +122,7 @@ test "a list that's opened during an outage doesn't count as new" {
   })
 }
 
-test "going back during an outage doesn't bring an older list under a newer one's time" {
+test "going back during an outage doesn't bring an older cutting list under a newer one's time" {
   set_time_limit(3m)
   play(() => {
     (shop, first) = (all_approved(), each("cutting", "beams"))

@@ -18,7 +18,8 @@ test "a lead adds projects, and sees the newest first" with scenarios, test_tabs
   })
 }
 
-test "nobody else adds a project, or sees one" with scenarios {
+test "neither a newcomer nor a visitor sees a project, and a newcomer can't add one"
+    with scenarios {
   play(() => {
     _ = signed_in("lead").send(Server.projects.add("Barn"))
     newcomer = joined("nora")

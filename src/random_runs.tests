@@ -478,7 +478,7 @@ fn Run.open_old_site(edit self, id: Str) -> Site {
     site.beams[beam.id] = lead.send(Server.beams.update(id, beam.id, Edit.of(beam.spec, shorter)))
   }
 
-  var drain = Wish {
+  var pipe = Wish {
     author: :paul,
     trade: :plumbing,
     plan,
@@ -486,9 +486,9 @@ fn Run.open_old_site(edit self, id: Str) -> Site {
     has_lost_place: true,
   }
 
-  drain.take_step(:approve, :lead, "")
-  drain.take_step(:withdraw, :paul, "")
-  site.wishes.push(drain)
+  pipe.take_step(:approve, :lead, "")
+  pipe.take_step(:withdraw, :paul, "")
+  site.wishes.push(pipe)
   site
 }
 
@@ -547,8 +547,9 @@ test "the server accepts, refuses and shows just what the model does" (seed: u32
   play(() => { _ = play_run(seed, 60) })
 }
 
-test "it agrees on older data too, where a withdrawn request has lost its place" (seed: u32)
-    with scenarios {
+test "the server agrees with the model on older data, where a request has lost its place" (
+  seed: u32,
+) with scenarios {
   set_time_limit(3m)
   play_on(:lost_places, () => {
     shop = old_workshop("Shed")
@@ -568,7 +569,8 @@ test "it agrees on older data too, where a withdrawn request has lost its place"
   })
 }
 
-test "a long run agrees too, and has each kind of step both accepted and refused" with scenarios {
+test "a long run agrees with the model, and has each kind of step both accepted and refused"
+    with scenarios {
   set_time_limit(3m)
   play(() => {
     tried = play_run(2, 800)

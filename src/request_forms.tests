@@ -65,7 +65,7 @@ test "clicking in the drawing ticks the beam and places the hole" {
   })
 }
 
-test "mistakes are explained" {
+test "a request's form explains a bad diameter, and that no beam is ticked" {
   play(() => {
     tab = fill_in(open_workshop(), "0", "2000", [])
     tab.click("Send request")
@@ -188,7 +188,7 @@ test "at every stage, the form finds what the server does, and can be sent only 
   })
 }
 
-test "that's so at the stage which only older data has, too" {
+test "the form finds what the server does for a withdrawn request that has lost its place" {
   play_on(:lost_places, () => {
     expect check_each_form(old_workshop("Shed"))[0].status is :withdrawn_after_approval
   })
@@ -223,7 +223,7 @@ test "the form lists and draws a drain's holes as it's typed, and sends it" {
   })
 }
 
-test "one press takes up both the position and the depth" {
+test "one press takes up both the position and the depth that the form offers" {
   play(() => {
     shop = stair_with_drain()
     tab = fill_in(shop, "20", "2500", ["B1"])

@@ -18,9 +18,9 @@ fn holes_in(shop: Workshop) -> List<List<Int>> {
 test "of two trades' clashing requests, the second isn't approved in any of its beams" {
   play(() => {
     shop = open_workshop()
-    drain = ask(shop, shop.paul, opening(1000, 60), ["B1", "B2"])
+    pipe = ask(shop, shop.paul, opening(1000, 60), ["B1", "B2"])
     lights = ask(shop, shop.elke, opening(1239, 20), ["B3", "B2"])
-    approve(shop, drain)
+    approve(shop, pipe)
     expect approve(shop, lights) fails e
       and e.message
         == "That hole doesn't pass. B2: leaves 199 mm to approved plumbing hole #1, and needs 200 mm. The nearest position that passes is 1240 mm."
@@ -36,10 +36,10 @@ test "of two trades' clashing requests, the second isn't approved in any of its 
 test "a withdrawal doesn't free a hole's place, whether or not it's been cut" {
   play(() => {
     (shop, is_cut) = (open_workshop(), each(false, true))
-    drain = ask(shop, shop.paul, opening(1000, 60), ["B1"])
-    approve(shop, drain)
-    if is_cut { mark_cut(shop, drain) }
-    withdraw(shop, shop.paul, drain)
+    pipe = ask(shop, shop.paul, opening(1000, 60), ["B1"])
+    approve(shop, pipe)
+    if is_cut { mark_cut(shop, pipe) }
+    withdraw(shop, shop.paul, pipe)
 
     asking = Server.requests.send(shop.id, plan(shop, opening(1000, 20), ["B1"]))
     kind = if is_cut { "cut" } else { "withdrawn" }
@@ -52,26 +52,25 @@ test "a declined request waits again once it's changed, and an approved one can'
   play(() => {
     shop = open_workshop()
     (first, second) = (plan(shop, opening(1000, 60), ["B1"]), plan(shop, opening(900, 50), ["B2"]))
-    drain = shop.paul.send(Server.requests.send(shop.id, first))
-    decline(shop, drain, "There's a knot.")
-    _ = shop.paul.send(Server.requests.revise(seen(shop, drain), Edit.of(first, second)))
-    approve(shop, drain)
-    expect shop.paul.send(Server.requests.revise(seen(shop, drain), Edit.of(second, first))) fails e
+    pipe = shop.paul.send(Server.requests.send(shop.id, first))
+    decline(shop, pipe, "There's a knot.")
+    _ = shop.paul.send(Server.requests.revise(seen(shop, pipe), Edit.of(first, second)))
+    approve(shop, pipe)
+    expect shop.paul.send(Server.requests.revise(seen(shop, pipe), Edit.of(second, first))) fails e
       and e.message == "That can't be done to a request that's approved."
-    expect card(shop, drain).plan == second
+    expect card(shop, pipe).plan == second
   })
 }
 
 test "each step is refused to everyone who isn't offered it" {
   play(() => {
     (shop, (stranger, _)) = (open_workshop(), invited("nora"))
-    drain = ask(shop, shop.paul, opening(1000, 60), ["B1"])
-    offers = [shop.lead, shop.paul, shop.elke].map(
-      who => who.send(Server.board.card(shop.id, drain)).steps
-    )
+    pipe = ask(shop, shop.paul, opening(1000, 60), ["B1"])
+    offers =
+      [shop.lead, shop.paul, shop.elke].map(who => who.send(Server.board.card(shop.id, pipe)).steps)
     expect offers == [[:approve, :decline], [:revise, :withdraw], []]
 
-    version = seen(shop, drain)
+    version = seen(shop, pipe)
     for call in [
       Server.requests.approve(version),
       Server.requests.decline(version, "No"),
@@ -90,7 +89,7 @@ test "each step is refused to everyone who isn't offered it" {
       expect shop.lead.send(call) fails e and e.kind is :forbidden
     }
 
-    asking = Server.requests.send(shop.id, card(shop, drain).plan)
+    asking = Server.requests.send(shop.id, card(shop, pipe).plan)
     expect shop.lead.send(asking) fails e
       and e.message == "Only the project's crew can ask for holes."
     expect shop.lead.send(Server.requests.mark_cut(version)) fails e and e.kind is :invalid

@@ -30,7 +30,7 @@ fn sample_state() -> State {
 }
 
 fn pauls(position: timber.Millimeters, status: Status) -> Request {
-  plan = Plan { purpose: "Drain", hole: opening(position, 60), beam_ids: ["B1", "B2"] }
+  plan = Plan { purpose: "Pipe", hole: opening(position, 60), beam_ids: ["B1", "B2"] }
   Request { author_id: "paul", trade: :plumbing, plan, status, history: [event(:send, "paul")] }
 }
 
@@ -136,7 +136,7 @@ fn broken_by_editing(before: State, id: Str, make_edit: fn(edit BeamSpec)) -> Te
   })
 }
 
-test "nor does its depth change in any beam of its run, and it keeps the measures that it needs" {
+test "once approved, a drain keeps its depth in every beam, and the measures that it needs" {
   id = each("B1", "B2")
   for status in Status.all {
     before = sample_with_drain(status)

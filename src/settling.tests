@@ -7,15 +7,15 @@ import ./main { play }
 import ./requests
 import ./screens { beam_address, findings, open_board, open_cutting_list }
 import ./workshop {
-  Workshop, approve, approved_drain, ask, card, change_beam, mark_cut, mark_not_drilled, move, plan,
-  seen, take_back, waiting_drain, withdraw,
+  Workshop, approve, approved_pipe, ask, card, change_beam, mark_cut, mark_not_drilled, move, plan,
+  seen, take_back, waiting_pipe, withdraw,
 }
 
 with scenarios, test_tabs
 
 test "a request that's withdrawn while approved keeps its place, and can be marked as cut" {
   play(() => {
-    shop = approved_drain()
+    shop = approved_pipe()
     withdraw(shop, shop.paul, 1)
     if each(false, true) {
       kill()
@@ -36,9 +36,9 @@ test "a request that's withdrawn while approved keeps its place, and can be mark
   })
 }
 
-test "the plumber is told that the place stays held, and the board and the drawings show it" {
+test "whoever withdraws an approved request is told that its place stays held, and the page shows it" {
   play(() => {
-    shop = approved_drain()
+    shop = approved_pipe()
     withdraw(shop, shop.elke, ask(shop, shop.elke, opening(2000, 20), ["B1"]))
     tab = open_board(shop, shop.paul)
     tab.click("Withdraw #1")
@@ -69,7 +69,7 @@ test "the plumber is told that the place stays held, and the board and the drawi
 
 test "a rival is blocked until the lead says that the withdrawn request wasn't drilled" {
   play(() => {
-    shop = waiting_drain()
+    shop = waiting_pipe()
     lights = ask(shop, shop.elke, opening(1050, 20), ["B2"])
     approve(shop, 1)
     withdraw(shop, shop.paul, 1)
@@ -103,7 +103,7 @@ test "a rival is blocked until the lead says that the withdrawn request wasn't d
 
 test "only a lead who is up to date says Not drilled, once, and can still mark it as cut" {
   play(() => {
-    shop = approved_drain()
+    shop = approved_pipe()
     too_early = Server.requests.mark_not_drilled(seen(shop, 1))
     expect shop.lead.send(too_early) fails e
       and e.message == "That can't be done to a request that's approved."
@@ -124,7 +124,7 @@ test "only a lead who is up to date says Not drilled, once, and can still mark i
 
 test "a beam's limits have to suit a hole that may have been drilled" {
   play(() => {
-    shop = approved_drain()
+    shop = approved_pipe()
     withdraw(shop, shop.paul, 1)
     change_beam(shop, "B1", beam => { beam.limits.end_distance = 970 })
     expect change_beam(shop, "B1", beam => { beam.limits.end_distance = 971 }) fails e
@@ -137,7 +137,7 @@ test "a beam's limits have to suit a hole that may have been drilled" {
 
 test "taking an approval back frees its place, once the lead confirms that it wasn't drilled" {
   play(() => {
-    shop = approved_drain()
+    shop = approved_pipe()
     tab = open_board(shop, shop.lead)
     tab.click("Take back approval #1")
     expect tab.has_text(
@@ -154,9 +154,9 @@ test "taking an approval back frees its place, once the lead confirms that it wa
   })
 }
 
-test "an answer frees no place if the request has moved on while the question was open" {
+test "taking an approval back frees no place if the request moved on behind the question" {
   play(() => {
-    shop = approved_drain()
+    shop = approved_pipe()
     tab = shop.lead.open_tab("/projects/{shop.id}/requests/1")
     tab.click("Take back approval #1")
     take_back(shop, 1)

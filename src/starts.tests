@@ -83,7 +83,7 @@ test "a start is fixed by a hole that's cut or can still be marked as cut" {
   })
 }
 
-test "so it is by one that older data has as withdrawn, though its beam can still be shortened" {
+test "a withdrawn hole in older data fixes its beam's start, but not its length" {
   play_on(:lost_places, () => {
     shop = old_workshop("Shed")
     expect change_beam(shop, "B1", beam => { beam.start = 100 }) fails e

@@ -10,7 +10,7 @@ import ./main { play }
 import ./requests
 import ./workshop {
   Workshop, approve, ask, beam_edit, beam_named, card, mark_cut, mornings_requests, open_workshop,
-  plan, seen, stair_opening, steps_of, take_back, waiting_drain, withdraw,
+  plan, seen, stair_opening, steps_of, take_back, waiting_pipe, withdraw,
 }
 
 with scenarios
@@ -53,7 +53,7 @@ test "two leads approve overlapping lists while a request is moved, and nothing 
   })
 }
 
-test "a list is approved once, even if the server crashes or its disk fails" {
+test "Approve all takes effect once, even if the server crashes or its disk fails" {
   set_time_limit(3m)
   play(() => {
     shop = mornings_requests()
@@ -68,11 +68,11 @@ test "a list is approved once, even if the server crashes or its disk fails" {
 test "an approval and a tighter limit race, and only one of them wins" {
   play(() => {
     shop = open_workshop()
-    drain = seen(shop, ask(shop, shop.paul, opening(3000, 60), ["B1"]))
+    pipe = seen(shop, ask(shop, shop.paul, opening(3000, 60), ["B1"]))
     shortening = beam_edit(shop, "B1", beam => { beam.length = 3100 })
     simulate(only: [], () => {
       _ = tasks.map_index(2, i => if i == 0 {
-        shop.lead.post_call(Server.requests.approve(drain))
+        shop.lead.post_call(Server.requests.approve(pipe))
       } else {
         shop.lead.post_call(shortening)
       })
@@ -106,9 +106,9 @@ test "an approval races an across that would sink the drain in another beam, and
 test "a withdrawal and a cut race, and the hole can be recorded whichever wins" {
   play(() => {
     shop = open_workshop()
-    drain = ask(shop, shop.paul, opening(1000, 60), ["B1"])
-    approve(shop, drain)
-    version = seen(shop, drain)
+    pipe = ask(shop, shop.paul, opening(1000, 60), ["B1"])
+    approve(shop, pipe)
+    version = seen(shop, pipe)
     simulate(only: [], () => {
       replies = tasks.map_index(2, i => if i == 0 {
         shop.lead.post_call(Server.requests.mark_cut(version))
@@ -119,26 +119,26 @@ test "a withdrawal and a cut race, and the hole can be recorded whichever wins" 
       expect replies.count(reply => reply.contains("changed_elsewhere")) == 1
     })
 
-    if card(shop, drain).status is :cut {
-      withdraw(shop, shop.paul, drain)
+    if card(shop, pipe).status is :cut {
+      withdraw(shop, shop.paul, pipe)
     } else {
-      mark_cut(shop, drain)
+      mark_cut(shop, pipe)
     }
 
-    expect card(shop, drain).status is :withdrawn_after_cut
+    expect card(shop, pipe).status is :withdrawn_after_cut
   })
 }
 
 test "two leads settle a request in opposite ways while its rival is approved, and nothing clashes" {
   play(() => {
-    shop = waiting_drain()
+    shop = waiting_pipe()
     lights = seen(shop, ask(shop, shop.elke, opening(1050, 20), ["B2"]))
     approve(shop, 1)
     withdraw(shop, shop.paul, 1)
-    drain = seen(shop, 1)
+    pipe = seen(shop, 1)
     steps = [
-      Server.requests.mark_cut(drain),
-      Server.requests.mark_not_drilled(drain),
+      Server.requests.mark_cut(pipe),
+      Server.requests.mark_not_drilled(pipe),
       Server.requests.approve(lights),
     ]
     simulate(only: [], () => {
@@ -204,11 +204,11 @@ test "a request is saved once, even if the server crashes or its disk fails" {
 test "a cut hole is still in the way after a withdrawal and a restart" {
   play(() => {
     shop = open_workshop()
-    drain = ask(shop, shop.paul, opening(1000, 60), ["B1"])
+    pipe = ask(shop, shop.paul, opening(1000, 60), ["B1"])
     lights = ask(shop, shop.elke, opening(1100, 20), ["B1"])
-    approve(shop, drain)
-    mark_cut(shop, drain)
-    withdraw(shop, shop.paul, drain)
+    approve(shop, pipe)
+    mark_cut(shop, pipe)
+    withdraw(shop, shop.paul, pipe)
     kill()
     start([])
     expect approve(shop, lights) fails e and e.message.contains("cut plumbing hole #1")

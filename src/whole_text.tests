@@ -166,7 +166,7 @@ test "no screen cuts anything off, however long its texts are" {
   })
 }
 
-test "nor does a question, a list to pick from, a refusal or a tooltip" {
+test "no question, list to pick from, refusal or tooltip cuts anything off" {
   set_time_limit(3m)
   play(() => {
     shop = wordy_workshop(each("W", "Wechsel am Kamin "))

@@ -140,8 +140,9 @@ pub fn busy_workshop() -> Workshop {
   shop
 }
 
-// B1 and B2 have a spacing of 100. Paul's #1 is Ø 60 at 1000 through both, and is waiting.
-pub fn waiting_drain() -> Workshop {
+// B1 and B2 have a spacing of 100. Paul's #1 is waiting, and is Ø 60 at 1000 through both, at
+// mid-height.
+pub fn waiting_pipe() -> Workshop {
   var beam = joist("B1")
   beam.limits.spacing = 100
   shop = workshop_with(beam, 2)
@@ -150,8 +151,8 @@ pub fn waiting_drain() -> Workshop {
 }
 
 // The same, once #1 is approved.
-pub fn approved_drain() -> Workshop {
-  shop = waiting_drain()
+pub fn approved_pipe() -> Workshop {
+  shop = waiting_pipe()
   approve(shop, 1)
   shop
 }
