@@ -1,7 +1,9 @@
 // The Approve all button, on the lead's board.
+import calls { Edit }
 import test_tabs { BrowserTab, css }
 import server/scenarios { becomes_true, kill, start, wait }
 import ../share/fit { opening }
+import ../share/lifecycle { Plan }
 import ./main { play }
 import ./old_stores { old_workshop, play_on }
 import ./people { id_of }
@@ -9,8 +11,8 @@ import ./crew
 import ./requests
 import ./screens { cutting_list, findings, open_board, question }
 import ./workshop {
-  Workshop, another_project, ask, change_beam, decline, mornings_requests, move, statuses, steps_of,
-  take_back, withdraw,
+  Workshop, another_project, ask, card, change_beam, decline, mornings_requests, move, seen,
+  statuses, steps_of, take_back, withdraw,
 }
 
 with scenarios, test_tabs
@@ -340,5 +342,28 @@ test "Approve all's question names a request that was changed and changed back, 
     wait(30s)
     tab.click("Approve all (3)")
     expect question(tab) == ["Approve 3 requests?", "#3 changed while this board was open."]
+  })
+}
+
+test "Approve all's question gives rivals, declines and changes in that order, and no edit of a beam" {
+  play(() => {
+    shop = mornings_requests()
+    _ = ask(shop, shop.elke, opening(2550, 20), ["B4"])
+    decline_and_send_again(shop, "There's a knot at 1000.")
+    tab = open_board(shop, shop.lead)
+    was = card(shop, 2).plan
+    change = Edit.of(was, Plan { ..was, purpose: "Cooker" })
+    _ = shop.elke.send(Server.requests.revise(seen(shop, 2), change))
+    change_beam(shop, "B1", beam => { beam.length = 4100 })
+    wait(30s)
+    tab.click("Approve all (4)")
+    expect question(tab) == [
+      "Approve 4 requests?",
+      "#1 and #4 can't be approved together with some other request that's waiting. The oldest are approved first, and any that then don't pass are left waiting. #3 was declined before. #2 changed while this board was open.",
+    ]
+
+    tab.visit("/projects/{shop.id}/requests/3")
+    expect tab.texts(css(".finding"))
+      == ["Passes in every beam.", "It was declined before: There's a knot at 1000."]
   })
 }

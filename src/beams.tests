@@ -5,8 +5,8 @@ import ./main { play }
 import ./projects
 import ./requests
 import ./workshop {
-  Workshop, approve, approved_pipe, ask, beam_edit, beam_named, change_beam, mark_cut,
-  mark_not_drilled, open_workshop, plan, withdraw,
+  Workshop, approve, approved_pipe, ask, beam_edit, beam_named, card, change_beam, mark_cut,
+  mark_not_drilled, open_workshop, plan, stair_opening, steps_of, withdraw,
 }
 
 with scenarios
@@ -51,6 +51,24 @@ test "if one name in a row is taken, none of the row is added" {
       Server.beams.update(shop.id, beam_named(shop, "B1").id, Edit.of(joist("B1"), joist("B2")))
     expect shop.lead.send(renaming) fails e and e.message.contains("already has a beam")
     shop.lead.send(Server.beams.add(shop.lead.send(Server.projects.add("School")), joist("B1"), 1))
+  })
+}
+
+test "if one name in a row is too long, none of the row is added" {
+  play(() => {
+    (shop, stem) = (open_workshop(), "D".repeat(39))
+    expect shop.lead.send(Server.beams.add(shop.id, joist("{stem}9"), 2)) fails e
+      and e.message == "“{stem}10” is too long a name."
+    expect names_in(shop) == ["B1", "B2", "B3"]
+  })
+}
+
+test "a beam can't have the same joint twice" {
+  play(() => {
+    shop = open_workshop()
+    joints = List.filled(2, Joint { id: 1, name: "Mortise", opening: opening(2000, 60) })
+    expect shop.lead.send(Server.beams.add(shop.id, BeamSpec { ..joist("C1"), joints }, 1)) fails e
+      and e.message == "A joint is listed twice."
   })
 }
 
@@ -200,5 +218,16 @@ test "a fixed name can still be typed in any way that reads the same" {
     expect shop.lead.send(beam_edit(shop, "B1", beam => { beam.name = typed })).name == "B1"
     expect change_beam(shop, "B1", beam => { beam.name = "B 1" }) fails e
       and e.message.contains("can't be renamed")
+  })
+}
+
+test "a waiting request follows a beam that's renamed, and takes no step" {
+  play(() => {
+    shop = stair_opening()
+    lights = ask(shop, shop.elke, opening(3000, 20), ["B2"])
+    change_beam(shop, "B2", beam => { beam.name = "X2" })
+    expect card(shop, lights).beam_names == ["X2"] and steps_of(shop, lights) == [(:send, "elke")]
+    approve(shop, lights)
+    expect card(shop, lights).status is :approved
   })
 }

@@ -3,7 +3,9 @@ import server/scenarios { becomes_true }
 import ../share/fit { opening }
 import ./main { play }
 import ./screens { findings, open_board }
-import ./workshop { approve, ask, busy_workshop, open_workshop }
+import ./workshop {
+  all_four, approve, ask, beam_named, busy_workshop, open_workshop, stair_opening,
+}
 
 with scenarios, test_tabs
 
@@ -86,6 +88,16 @@ test "the lead declines, takes back and cuts, and an installer withdraws" {
     expect findings(van, 1) == ["Withdrawn, but its holes stay in every check."]
     expect van.texts(css(".lane h2"))
       == ["Waiting 2", "Declined 2", "Approved 0", "Cut 2", "Withdrawn 1"]
+  })
+}
+
+test "a run that skips a beam passes with no warning, and makes no hole in that beam" {
+  play(() => {
+    shop = stair_opening()
+    lights = ask(shop, shop.elke, opening(2000, 20), ["B1", "B3"])
+    expect findings(open_board(shop, shop.lead), lights) == ["Passes in every beam."]
+    approve(shop, lights)
+    expect all_four.map(name => beam_named(shop, name).holes.size) == [1, 0, 1, 0]
   })
 }
 

@@ -42,6 +42,15 @@ test "the server refuses a fall through a row with no step, and takes the other 
   })
 }
 
+test "a level drain that's also too near an end is refused for both" {
+  play(() => {
+    shop = row_with_no_step()
+    expect ask(shop, shop.paul, opening(100, 50), row, depth: falling(90, 20)) fails e
+      and e.message
+        == "That hole doesn't pass. C1, C2, C3: leaves 75 mm to the marked end, and needs 300 mm. {why_not("C1 and C2")} {no_offer}"
+  })
+}
+
 test "the form refuses a fall through a row with no step, until the beams lie apart" {
   play(() => {
     shop = row_with_no_step()
@@ -84,6 +93,27 @@ test "a waiting drain stops passing while two of its beams have the same across"
 
     change_beam(shop, "B3", beam => { beam.across = 1250 })
     expect becomes_true(15s, () => findings(tab, 1) == ["Passes in every beam."])
+  })
+}
+
+test "a drain whose fall rounds to nothing is approved, and an edit can then make it level" {
+  play(() => {
+    (shop, both) = (stair_opening(), ["C1", "C2"])
+    first = BeamSpec { ..beam_named(shop, "B1").spec, name: "C1" }
+    shop.lead.send(Server.beams.add(shop.id, first, 2, step: 24))
+    approve(shop, ask(shop, shop.paul, opening(2500, 50), both, depth: falling(90, 20)))
+    expect both.all(name => beam_named(shop, name).holes.map(hole => hole.level) == [:at(90)])
+    expect change_beam(shop, "C2", beam => { beam.across = 25 }) fails e
+      and e.message.starts_with("That would move a hole of request #1")
+
+    change_beam(shop, "C2", beam => { beam.across = 0 })
+    if each(false, true) {
+      mark_cut(shop, 1)
+      expect card(shop, 1).status is :cut
+    } else {
+      take_back(shop, 1)
+      expect card(shop, 1).verdict == :blocked([why_not("C1 and C2")], :no_depth)
+    }
   })
 }
 

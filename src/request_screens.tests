@@ -5,7 +5,7 @@ import ../share/timber { BeamSpec }
 import ./beams
 import ./main { play }
 import ./screens { beam_address, cutting_list, middle_of, open_board, open_cutting_list }
-import ./workshop { Workshop, approve, ask, busy_workshop }
+import ./workshop { Workshop, approve, ask, busy_workshop, mark_cut, mornings_requests, withdraw }
 
 with scenarios, test_tabs
 
@@ -44,6 +44,44 @@ test "waiting, approved and cut holes are drawn, and the rest aren't" {
     expect circle(tab, "B2", ".plumbing.cut") == "3000 r40"
     expect circle(tab, "B3", ".blocked") == "1100 r12.5"
     expect circle(tab, "B3", ".waiting") == "2000 r10"
+  })
+}
+
+test "each state of a hole has its words in a tooltip, in the legend and on its request's badge" {
+  play(() => {
+    shop = mornings_requests()
+    for position in [2550, 3000] { _ = ask(shop, shop.elke, opening(position, 20), ["B1"]) }
+    for number in 1..=3 { approve(shop, number) }
+    mark_cut(shop, 2)
+    for number in [2, 3] { withdraw(shop, shop.elke, number) }
+
+    tab = shop.lead.open_tab(beam_address(shop, "B1"))
+    numbers = [1, 2, 3, 4, 5]
+    expect numbers.map(number => tab.attribute(css(".tags .tag", text: "{number}"), "data-tip"))
+      == [
+        "Plumbing, Ø 50 at 2500 mm, depth 90 mm, approved",
+        "Electrical, Ø 20 at 2000 mm, cut",
+        "Electrical, Ø 25 at 1000 mm, withdrawn but may have been drilled",
+        "Electrical, Ø 20 at 2550 mm, blocked",
+        "Electrical, Ø 20 at 3000 mm, waiting",
+      ]
+    expect tab.texts(css(".legend li")) == [
+      "Plumbing", "Electrical", "Waiting", "Doesn't pass", "Approved",
+      "Withdrawn but may have been drilled", "Cut", "Joint", "Too near an end",
+    ]
+
+    badges = numbers.flat_map(number => {
+      tab.visit("/projects/{shop.id}/requests/{number}")
+      tab.texts(css(".verdict .badge"))
+    })
+
+    expect badges == [
+      "Approved",
+      "Cut, then withdrawn",
+      "Withdrawn but may have been drilled",
+      "Waiting",
+      "Waiting",
+    ]
   })
 }
 

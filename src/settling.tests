@@ -7,8 +7,8 @@ import ./main { play }
 import ./requests
 import ./screens { beam_address, findings, open_board, open_cutting_list }
 import ./workshop {
-  Workshop, approve, approved_pipe, ask, card, change_beam, mark_cut, mark_not_drilled, move, plan,
-  seen, take_back, waiting_pipe, withdraw,
+  Workshop, approve, approved_pipe, ask, card, change_beam, mark_cut, mark_not_drilled,
+  mornings_requests, move, plan, seen, take_back, waiting_pipe, withdraw,
 }
 
 with scenarios, test_tabs
@@ -119,6 +119,19 @@ test "only a lead who is up to date says Not drilled, once, and can still mark i
     mark_cut(shop, 1)
     on_top_of_it = Server.requests.send(shop.id, plan(shop, opening(1000, 20), ["B1"]))
     expect shop.elke.send(on_top_of_it) fails e and e.message.contains("cut plumbing hole #1")
+  })
+}
+
+test "a drain whose place was taken after Not drilled can't be marked as cut, and has an offer" {
+  play(() => {
+    shop = mornings_requests()
+    approve(shop, 1)
+    withdraw(shop, shop.paul, 1)
+    mark_not_drilled(shop, 1)
+    approve(shop, ask(shop, shop.elke, opening(2550, 20), ["B4"]))
+    expect mark_cut(shop, 1) fails e
+      and e.message
+        == "That hole doesn't pass. B4: leaves 15 mm to approved electrical hole #4, and needs 100 mm. The nearest position that passes is 2415 mm, and the nearest depth is 90 mm."
   })
 }
 
