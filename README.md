@@ -13,9 +13,41 @@ Before a timber framer cuts a building's beams, plumbers and electricians need h
 ## Starting it
 Run this in the project's folder. It saves its data in the folder data/, which starts out empty.
 
-    ADMIN_EMAIL=you@example.com ADMIN_PASSWORD=a-long-password stet run --watch
+    ADMIN_EMAIL=lead@example.com ADMIN_PASSWORD=a-long-password stet run --watch
 
 Open http://127.0.0.1:8081 and sign in with that address and password. You're now the lead. Installers can join by themselves, or you can invite them under People, and you then add them to a project under Crew. Until the app is put online, its mail is printed in the terminal, and isn't sent.
+
+## An example
+This goes from an empty data folder to a cutting list. You play both the lead and a plumber, so you need no second account. Start the app and sign in, as above.
+
+1. **Add a project.** Type `Barn` as the name of a new project, and press "Add project". The page says "No beams yet".
+2. **Add three beams.** Press "Add beams", fill in these fields, and leave the others as they are. When you press "Add to project", the page draws B1, B2 and B3.
+
+   | Name | Assembly | Length | Height | How many | Largest diameter | Distance from the ends | Spacing |
+   |-|-|-|-|-|-|-|-|
+   | `B1` | `Ceiling` | `4000` | `240` | `3` | `80` | `300` | `100` |
+
+3. **Join the crew,** since only its members can ask for holes. Open "Crew", type `lead` under "Person", pick "lead@example.com (Workshop lead)" and press "Add to crew". You're listed as a plumber.
+4. **Ask for a first run, and approve it.** Open "Requests" and press "Ask for holes". Type `Cold water` under "What it's for", `50` under "Diameter" and `2000` under "Position", and press "Tick all". The form says "Passes in 3 beams." Press "Send request" and then "Approve". The page says "#1 is approved."
+5. **Ask for a run that clashes with it.** Open "Requests" and press "Ask for holes" again. Type `Hot water`, `20` and `2050` in the same fields, and tick B1 and B2. The form says:
+
+   > B1, B2: leaves 15 mm to approved plumbing hole #1, and needs 100 mm.
+   >
+   > The nearest position that passes is 2135 mm.
+
+6. **Take the offer.** Press "Use 2135 mm", and the form says "Passes in 2 beams." Press "Send request", and the request's page says "Passes in every beam."
+7. **Approve it.** Press "Approve". The page says "#2 is approved."
+8. **Read the cutting list.** Open "Cutting list", which says "5 holes to cut" and lists them for the workshop:
+
+   | Beam | Assembly | Trade | Request | Center (mm) | Depth (mm) | Diameter (mm) |
+   |-|-|-|-|-|-|-|
+   | B1 | Ceiling | Plumbing | #1 | 2000 | mid-height | Ø 50 |
+   | B1 | Ceiling | Plumbing | #2 | 2135 | mid-height | Ø 20 |
+   | B2 | Ceiling | Plumbing | #1 | 2000 | mid-height | Ø 50 |
+   | B2 | Ceiling | Plumbing | #2 | 2135 | mid-height | Ø 20 |
+   | B3 | Ceiling | Plumbing | #1 | 2000 | mid-height | Ø 50 |
+
+Once a request's holes are drilled, press "Mark as cut" on its card under "Requests". They then leave the cutting list, and stay in every later check.
 
 ## Limits
 The app checks the limits that the lead enters, and makes no structural calculation of its own.

@@ -23,11 +23,13 @@ pub fn findings(tab: BrowserTab, number: Int) -> List<Text> {
 // The heading and the detail of the question that's open.
 pub fn question(tab: BrowserTab) -> List<Text> { tab.texts(css("dialog h2, dialog p")) }
 
-// Each row of the cutting list, as the lead's page shows it.
-pub fn cutting_list(shop: Workshop) -> List<Text> {
-  cells = open_cutting_list(shop).texts(css("tbody td")).filter(text => text != "")
+// Each row of the cutting list that's open in this tab.
+pub fn rows_to_cut(tab: BrowserTab) -> List<Text> {
+  cells = tab.texts(css("tbody td")).filter(text => text != "")
   cells.chunks(7).list().map(row => row.join(" | "))
 }
+
+pub fn cutting_list(shop: Workshop) -> List<Text> { rows_to_cut(open_cutting_list(shop)) }
 
 // Each beam's center and depth, as a request's form or its screen lists them.
 pub fn run_table(tab: BrowserTab) -> List<Text> {
