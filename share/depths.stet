@@ -1,6 +1,6 @@
 // How deep a run's holes lie, and whether they leave enough timber above and below. Nothing here
 // depends on a position along the beams. As in fit.stet, every comparison is doubled.
-import ./timber { Beam, BeamSpec, Level, Millimeters, Offset }
+import ./timber { Beam, BeamSpec, HoleDepth, Millimeters, Offset }
 
 pub type Slope = Int where 1 <= it <= 100, "Enter whole millimeters per meter, from 1 to 100."
 
@@ -53,7 +53,7 @@ pub fn downstream(beams: [Beam], toward: Direction) -> Text? {
   beams.max_by(beam => sign * (beam.spec.across else 0))?.spec.name
 }
 
-pub fn Course.level_in(self, beam: BeamSpec) -> Level {
+pub fn Course.depth_in(self, beam: BeamSpec) -> HoleDepth {
   depth = @depth else return :mid_height
   fall = depth.fall else return :at(depth.upstream)
   (some(head), some(across)) = (@head, beam.across) else return :unknown
@@ -82,24 +82,24 @@ pub proof fn depths_follow_the_fall(
   }
 
   spec distance = ((beam.spec.across else 0) - (first.spec.across else 0)).abs()
-  claim course_through(beams, Depth { upstream, fall }).level_in(beam.spec) is :at(depth)
+  claim course_through(beams, Depth { upstream, fall }).depth_in(beam.spec) is :at(depth)
     and -500 < 1000 * (depth - upstream) - fall.per_meter * distance <= 500
 }
 
 // ## Whether they pass
 
 // A beam with no edge distance takes holes at mid-height, and no others.
-pub fn keeps_edges(beam: BeamSpec, width: Millimeters, level: Level) -> Bool {
-  edge = beam.limits.edge_distance else return level is :mid_height
-  match level {
+pub fn keeps_edges(beam: BeamSpec, width: Millimeters, depth: HoleDepth) -> Bool {
+  edge = beam.limits.edge_distance else return depth is :mid_height
+  match depth {
     :mid_height => beam.height - width >= 2 * edge
-    :at(depth) => 2 * depth - width >= 2 * edge and 2 * (beam.height - depth) - width >= 2 * edge
+    :at(down) => 2 * down - width >= 2 * edge and 2 * (beam.height - down) - width >= 2 * edge
     :unknown => false
   }
 }
 
 pub fn Course.passes_in(self, beam: BeamSpec, width: Millimeters) -> Bool {
-  keeps_edges(beam, width, @level_in(beam))
+  keeps_edges(beam, width, @depth_in(beam))
 }
 
 pub fn keeps_all_edges(beams: [Beam], width: Millimeters, depth: Depth?) -> Bool {
@@ -127,10 +127,10 @@ pub fn passes(beams: [Beam], width: Millimeters, depth: Depth?) -> Bool {
 
 // No point of a hole is within the edge distance of the top or the bottom. `center` and `point` are
 // in half millimeters from the top.
-pub proof fn edges_stay_whole(beam: BeamSpec, width: Millimeters, level: Level, point: Int) {
-  require keeps_edges(beam, width, level)
+pub proof fn edges_stay_whole(beam: BeamSpec, width: Millimeters, depth: HoleDepth, point: Int) {
+  require keeps_edges(beam, width, depth)
 
-  spec center = if level is :at(depth) { 2 * depth } else { beam.height }
+  spec center = if depth is :at(down) { 2 * down } else { beam.height }
   claim if beam.limits.edge_distance is some(edge) and center - width <= point <= center + width {
     2 * edge <= point <= 2 * (beam.height - edge)
   }
@@ -157,10 +157,10 @@ pub proof fn water_runs_down(beams: [Beam], depth: Depth, a: Beam, b: Beam) {
   claim if depth.fall is some(fall)
       and (a.spec.across, b.spec.across) is (some(from), some(to))
       and (if fall.toward is :higher { from <= to } else { from >= to })
-      and (course.level_in(a.spec), course.level_in(b.spec)) is (:at(before), :at(after)) {
+      and (course.depth_in(a.spec), course.depth_in(b.spec)) is (:at(before), :at(after)) {
     depth.upstream <= before <= after
   }
 
-  claim course.level_in(a.spec) is :unknown
-    or any first in beams { course.level_in(first.spec) == :at(depth.upstream) }
+  claim course.depth_in(a.spec) is :unknown
+    or any first in beams { course.depth_in(first.spec) == :at(depth.upstream) }
 }

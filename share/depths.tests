@@ -15,21 +15,21 @@ pub fn falling(upstream: Millimeters, per_meter: Slope, toward: Direction = :hig
   Depth { upstream, fall: Fall { per_meter, toward } }
 }
 
-fn levels(beams: [Beam], depth: Depth?) -> List<Level> {
+fn hole_depths(beams: [Beam], depth: Depth?) -> List<HoleDepth> {
   course = course_through(beams, depth)
-  beams.map(beam => course.level_in(beam.spec))
+  beams.map(beam => course.depth_in(beam.spec))
 }
 
 test "each hole is deeper by the fall from the most upstream beam, and halves go deeper" {
-  expect levels(ceiling(), falling(90, 10)) == [:at(90), :at(96), :at(103), :at(109)]
-  expect levels(ceiling(), falling(90, 10, toward: :lower))
+  expect hole_depths(ceiling(), falling(90, 10)) == [:at(90), :at(96), :at(103), :at(109)]
+  expect hole_depths(ceiling(), falling(90, 10, toward: :lower))
     == [:at(109), :at(103), :at(96), :at(90)]
 }
 
 test "only the run's own beams count, in any order" {
   (b2, b4) = (joist_across("B2", 625), joist_across("B4", 1875))
-  expect levels([copy b2, copy b4], falling(90, 10)) == [:at(90), :at(103)]
-  expect levels([b4, copy b2, b2], falling(90, 10)) == [:at(103), :at(90), :at(90)]
+  expect hole_depths([copy b2, copy b4], falling(90, 10)) == [:at(90), :at(103)]
+  expect hole_depths([b4, copy b2, b2], falling(90, 10)) == [:at(103), :at(90), :at(90)]
 }
 
 test "a fall ends at the beam that lies furthest that way, whatever its name" {
@@ -41,9 +41,9 @@ test "a fall ends at the beam that lies furthest that way, whatever its name" {
 
 test "only a fall needs an across, and it needs one on every beam" {
   beams = [joist_across("B1", 0), joist_across("B2", none)]
-  expect levels(beams, none) == [:mid_height, :mid_height]
-  expect levels(beams, Depth { upstream: 90 }) == [:at(90), :at(90)]
-  expect levels(beams, falling(90, 10)) == [:unknown, :unknown]
+  expect hole_depths(beams, none) == [:mid_height, :mid_height]
+  expect hole_depths(beams, Depth { upstream: 90 }) == [:at(90), :at(90)]
+  expect hole_depths(beams, falling(90, 10)) == [:unknown, :unknown]
   expect passes(beams, 50, Depth { upstream: 90 }) and not passes(beams, 50, falling(90, 10))
 }
 
@@ -61,5 +61,5 @@ test "an edge distance binds a hole at mid-height, and a depth needs one" {
 
 test "the steepest fall across the widest ceiling is worked out" {
   beams = [joist_across("B1", 0), joist_across("B2", 30_000)]
-  expect levels(beams, falling(30_000, 100)) == [:at(30_000), :at(33_000)]
+  expect hole_depths(beams, falling(30_000, 100)) == [:at(30_000), :at(33_000)]
 }

@@ -16,7 +16,7 @@ pub fn joist_with(name: timber.Label, holes: [Opening]) -> Beam {
       number,
       trade: :plumbing,
       bore: hole,
-      level: :mid_height,
+      depth: :mid_height,
       stage: :approved,
     })
   }

@@ -2,7 +2,7 @@
 import ./depths { Course, Depth }
 import ./fit
 import ./suggest { Offer }
-import ./timber { Beam, BeamSpec, Hole, Level, Millimeters, Opening }
+import ./timber { Beam, BeamSpec, Hole, HoleDepth, Millimeters, Opening }
 
 // The timber between two openings, rounded down. It's negative if they overlap.
 pub fn gap(a: Opening, b: Opening) -> Int {
@@ -93,19 +93,19 @@ fn depth_problem(beam: BeamSpec, width: Millimeters, course: Course) -> Text? {
     (true, true) => "an edge distance and an across are missing, and a fall needs both."
     (true, false) => "an edge distance is missing, and a depth needs one."
     (false, true) => "an across is missing, and a fall needs one."
-    (false, false) => edge_problem(beam, width, course.level_in(beam))
+    (false, false) => edge_problem(beam, width, course.depth_in(beam))
   }
 }
 
-pub fn edge_problem(beam: BeamSpec, width: Millimeters, level: Level) -> Text? {
-  claim if beam.limits.edge_distance is not none and level is not :unknown {
-    (result is none) == depths.keeps_edges(beam, width, level)
+pub fn edge_problem(beam: BeamSpec, width: Millimeters, depth: HoleDepth) -> Text? {
+  claim if beam.limits.edge_distance is not none and depth is not :unknown {
+    (result is none) == depths.keeps_edges(beam, width, depth)
   }
 
   edge = try beam.limits.edge_distance
-  doubled_depth: Int = match level {
+  doubled_depth: Int = match depth {
     :mid_height => beam.height
-    :at(depth) => 2 * depth
+    :at(down) => 2 * down
     :unknown => return none
   }
 

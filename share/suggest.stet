@@ -1,7 +1,7 @@
 // Finds the positions and depths at which a hole would pass.
 import ./depths { Course, Depth }
 import ./fit
-import ./timber { Beam, BeamSpec, Millimeters, Opening, longest_beam }
+import ./timber { Beam, BeamSpec, Millimeters, Opening, largest_measure }
 
 // Positions from the reference line, including both ends.
 pub data Stretch { first: Millimeters, last: Millimeters } where first <= last
@@ -79,9 +79,9 @@ fn nearest_depth(beams: [Beam], width: Millimeters, wanted: Depth) -> Millimeter
   if not depths.can_fall(beams, wanted) { return none }
 
   course = depths.course_through(beams, wanted)
-  var least: Int = 1, most: Int = longest_beam
+  var least: Int = 1, most: Int = largest_measure
   for done, beam in beams {
-    invariant 1 <= least and most <= longest_beam
+    invariant 1 <= least and most <= largest_measure
     invariant every upstream: Millimeters {
       (least <= upstream <= most) == every earlier in beams[..done] {
         Course { depth: Depth { ..wanted, upstream }, head: course.head }.passes_in(
@@ -90,7 +90,7 @@ fn nearest_depth(beams: [Beam], width: Millimeters, wanted: Depth) -> Millimeter
       }
     }
 
-    :at(depth) = course.level_in(beam.spec) else return none
+    :at(depth) = course.depth_in(beam.spec) else return none
     margin = (try beam.spec.limits.edge_distance) + width.ceil_div(2)
     drop = depth - wanted.upstream
     least = max(least, margin - drop)
@@ -144,7 +144,7 @@ pub fn free_stretches(beams: [Beam], width: Millimeters) -> List<Stretch> {
     covers(result, position) == fit.passes_along(beams, Opening { position, width })
   }
 
-  var free: List<Stretch> = [Stretch { first: 1, last: longest_beam }]
+  var free: List<Stretch> = [Stretch { first: 1, last: largest_measure }]
   for beam in beams { free = free_in(beam, width, free) }
 
   free
@@ -161,7 +161,7 @@ fn free_in(beam: Beam, width: Millimeters, among: [Stretch]) -> List<Stretch> {
 
   margin = limits.end_distance + width.ceil_div(2)
   var free = without(among, 1, start + margin - 1)
-  free = without(free, start + beam.spec.length - margin + 1, longest_beam)
+  free = without(free, start + beam.spec.length - margin + 1, largest_measure)
   for joint in beam.spec.joints { free = away_from(joint.opening, beam.spec, width, free) }
   for hole in beam.holes { free = away_from(hole.bore, beam.spec, width, free) }
 

@@ -1,13 +1,15 @@
 // Beams, and the openings in them. A position is measured to the center of an opening. In a beam
 // it's from the marked end, and for a `run` through several it's from the reference line.
+import json { Json }
 import ./trades { Trade }
 
-pub const longest_beam = 30_000
+// No length, position, across or depth is more than this.
+pub const largest_measure = 30_000
 
 pub type Millimeters = Int
-  where 1 <= it <= longest_beam, "Enter whole millimeters, from 1 to 30000."
+  where 1 <= it <= largest_measure, "Enter whole millimeters, from 1 to 30000."
 
-pub type Offset = Int where 0 <= it <= longest_beam, "Enter whole millimeters, from 0 to 30000."
+pub type Offset = Int where 0 <= it <= largest_measure, "Enter whole millimeters, from 0 to 30000."
 
 pub type Label = Text
   where not it.is_blank() and it.char_count() <= 40, "Enter a name of up to 40 characters."
@@ -52,9 +54,9 @@ pub fn BeamSpec.hole_for(self, run: Opening) -> Opening? {
 
 // How far below a beam's top edge a hole's center is. That's unknown if its run has a fall, and one
 // of the run's beams has no across.
-pub type Level = mid_height | at(Int) | unknown
+pub type HoleDepth = mid_height | at(Int) | unknown
 
-pub fn Level.text(self) -> Text {
+pub fn HoleDepth.text(self) -> Text {
   match self {
     :mid_height => "mid-height"
     :at(depth) => "{depth}"
@@ -70,7 +72,10 @@ pub table Stage | label: Str {
 }
 
 // A hole that holds a place. `number` is its request's, and `bore` is from the marked end.
-pub data Hole { key number: Int, trade: Trade, bore: Opening, level: Level, stage: Stage }
+pub data Hole { key number: Int, trade: Trade, bore: Opening, depth: HoleDepth, stage: Stage }
+
+// Open pages and other callers know the depth by its older name.
+pub Hole is Json { depth as "level" }
 
 // A beam with all that a new hole has to be checked against.
 pub data Beam { key id: Text, spec: BeamSpec, holes: List<Hole> = [] }

@@ -157,7 +157,7 @@ fn holes_in(beam_id: Str, beam: BeamSpec, requests: [(Int, Request, Course)]) ->
       number,
       trade: request.trade,
       bore: beam.hole_for(request.plan.hole) else panic("a hole that holds a place is in its beam"),
-      level: course.level_in(beam),
+      depth: course.depth_in(beam),
       stage: match request.status {
         :approved => :approved
         :unsettled => :unsettled

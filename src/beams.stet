@@ -3,7 +3,7 @@ import calls { Edit, Seen }
 import server/backend { Staff, Tx, User }
 import ../share/problems
 import ../share/series
-import ../share/timber { Beam, BeamSpec, Label, Offset, longest_beam }
+import ../share/timber { Beam, BeamSpec, Label, Offset, largest_measure }
 import ./beam_names
 import ./state { Request, State, Viewer }
 
@@ -72,7 +72,7 @@ fn across_in_row(first: BeamSpec, index: Int, step: Offset?) -> Offset? {
   from = first.across
     else fail calls.invalid("A step needs an across for the first beam.", field: "across")
   Offset.of(from + index * distance) else fail calls.invalid(
-    "The last beam would lie more than {longest_beam} mm across.",
+    "The last beam would lie more than {largest_measure} mm across.",
     field: "step",
   )
 }
@@ -119,7 +119,7 @@ fn why_name_is_fixed(beam: Beam) -> Text {
 fn why_not(beam: Beam) -> Text {
   for hole in beam.holes {
     found = problems.problem_in(beam.without_hole(hole.number), hole.bore)
-      else problems.edge_problem(beam.spec, hole.bore.width, hole.level)
+      else problems.edge_problem(beam.spec, hole.bore.width, hole.depth)
     if found is some(problem) {
       aside = if hole.stage is :unsettled { " ({hole.stage.label})" } else { "" }
       return "Hole #{hole.number}{aside} would no longer pass. {beam.spec.name}: {problem}"
@@ -137,9 +137,9 @@ fn check_shape(beam: BeamSpec) {
     )
   }
 
-  if beam.start + beam.length > longest_beam {
+  if beam.start + beam.length > largest_measure {
     fail calls.invalid(
-      "A beam has to end within {longest_beam} mm of the reference line.",
+      "A beam has to end within {largest_measure} mm of the reference line.",
       field: "start",
     )
   }

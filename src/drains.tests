@@ -4,7 +4,7 @@ import test_tabs { css }
 import server/scenarios { kill, start }
 import ../share/depths { Depth, falling }
 import ../share/fit { opening }
-import ../share/timber { BeamSpec, Level }
+import ../share/timber { BeamSpec, HoleDepth }
 import ./main { play }
 import ./requests
 import ./screens { beam_address, cutting_list, findings, open_board, run_table }
@@ -15,8 +15,8 @@ import ./workshop {
 
 with scenarios, test_tabs
 
-fn levels(shop: Workshop) -> List<Level> {
-  all_four.flat_map(name => beam_named(shop, name).holes.map(hole => hole.level))
+fn hole_depths(shop: Workshop) -> List<HoleDepth> {
+  all_four.flat_map(name => beam_named(shop, name).holes.map(hole => hole.depth))
 }
 
 test "the cutting list has a drain's center and depth in each beam, in any order of ticking" {
@@ -44,12 +44,12 @@ test "a drain's depth is that in the most upstream of its own beams" {
     shop = stair_opening()
     _ = ask(shop, shop.paul, opening(2500, 50), all_four, depth: falling(90, 10, toward: :lower))
     approve(shop, 1)
-    expect levels(shop) == [:at(109), :at(103), :at(96), :at(90)]
+    expect hole_depths(shop) == [:at(109), :at(103), :at(96), :at(90)]
 
     take_back(shop, 1)
     _ = ask(shop, shop.paul, opening(2500, 50), ["B4", "B2"], depth: falling(90, 10))
     approve(shop, 2)
-    expect levels(shop) == [:at(90), :at(103)]
+    expect hole_depths(shop) == [:at(90), :at(103)]
   })
 }
 
@@ -75,7 +75,7 @@ test "a cut hole stays at mid-height when its beam's height is corrected" {
     expect change_beam(shop, "B1", beam => { beam.height = 179 }) fails e
       and e.message.starts_with("Hole #1 would no longer pass.")
     change_beam(shop, "B1", beam => { beam.height = 180 })
-    expect beam_named(shop, "B1").spec.height == 180 and levels(shop) == [:mid_height]
+    expect beam_named(shop, "B1").spec.height == 180 and hole_depths(shop) == [:mid_height]
     tab = shop.lead.open_tab(beam_address(shop, "B1"))
     expect tab.is_visible("mid-height")
   })
@@ -106,7 +106,7 @@ test "an edit of a beam can't move a drain's holes, or take a measure that they 
     // A fall of 6.49 is still 6, so this moves nothing.
     change_beam(shop, "B2", beam => { beam.across = 649 })
     mark_cut(shop, 1)
-    expect levels(shop) == [:at(90), :at(96), :at(103), :at(109)]
+    expect hole_depths(shop) == [:at(90), :at(96), :at(103), :at(109)]
   })
 }
 
@@ -135,7 +135,7 @@ test "a depth with no fall doesn't fix an across" {
     _ = ask(shop, shop.elke, opening(2500, 20), all_four, depth: Depth { upstream: 80 })
     approve(shop, 1)
     change_beam(shop, "B2", beam => { beam.across = each(none, some(5000)) })
-    expect levels(shop) == [:at(80), :at(80), :at(80), :at(80)]
+    expect hole_depths(shop) == [:at(80), :at(80), :at(80), :at(80)]
   })
 }
 

@@ -102,7 +102,7 @@ test "a drain whose fall rounds to nothing is approved, and an edit can then mak
     first = BeamSpec { ..beam_named(shop, "B1").spec, name: "C1" }
     shop.lead.send(Server.beams.add(shop.id, first, 2, step: 24))
     approve(shop, ask(shop, shop.paul, opening(2500, 50), both, depth: falling(90, 20)))
-    expect both.all(name => beam_named(shop, name).holes.map(hole => hole.level) == [:at(90)])
+    expect both.all(name => beam_named(shop, name).holes.map(hole => hole.depth) == [:at(90)])
     expect change_beam(shop, "C2", beam => { beam.across = 25 }) fails e
       and e.message.starts_with("That would move a hole of request #1")
 
@@ -145,7 +145,7 @@ test "an approved level drain can be marked as cut, also once it's withdrawn or 
     mark_cut(shop, 1)
     if steps == 0 { withdraw(shop, shop.paul, 1) }
     expect card(shop, 1).status is :withdrawn_after_cut
-    expect row.all(name => beam_named(shop, name).holes.map(hole => hole.level) == [:at(90)])
+    expect row.all(name => beam_named(shop, name).holes.map(hole => hole.depth) == [:at(90)])
   })
 }
 

@@ -3,7 +3,7 @@
 import ../share/depths { Depth }
 import ../share/lifecycle { Plan, Status, Step }
 import ../share/suggest { Offer }
-import ../share/timber { BeamSpec, Level, Millimeters, Opening }
+import ../share/timber { BeamSpec, HoleDepth, Millimeters, Opening }
 import ../share/trades { Trade }
 
 pub type Person = lead | paul | elke
@@ -117,7 +117,7 @@ fn crowds(position: Int, width: Int, other: Opening, spacing: Int) -> Bool {
 
 // How deep the plan's hole is in one of its beams. It's the deepest that a fall from any of them
 // would make it.
-pub fn Site.level(self, plan: Plan, id: Str) -> Level {
+pub fn Site.depth_in(self, plan: Plan, id: Str) -> HoleDepth {
   depth = plan.depth else return :mid_height
   fall = depth.fall else return :at(depth.upstream)
   here = @beams.get(id)?.across else return :unknown
@@ -136,7 +136,7 @@ fn Site.is_within_edges(self, plan: Plan) -> Bool {
     beam = @beams.get(id) else return false
     if beam.limits.edge_distance is none and plan.depth is none { continue }
     least = F64(beam.limits.edge_distance else return false)
-    center = match @level(plan, id) {
+    center = match @depth_in(plan, id) {
       :mid_height => F64(beam.height) / 2.0
       :at(depth) => F64(depth)
       :unknown => return false
@@ -227,7 +227,7 @@ pub fn Site.has_moved_a_hole(self, before: Site) -> Bool {
   @wishes.any(
     wish => wish.stage is :approved | :cut and wish.plan.beam_ids.any(id => {
       @beams.get(id)?.start != before.beams.get(id)?.start
-        or @level(wish.plan, id) != before.level(wish.plan, id)
+        or @depth_in(wish.plan, id) != before.depth_in(wish.plan, id)
         or (wish.plan.depth is not none and @beams.get(id)?.limits.edge_distance is none)
     })
   )

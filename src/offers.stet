@@ -48,7 +48,7 @@ spec fn shows(hole: Hole, number: Int, request: Request, beam: BeamSpec, course:
     and hole.trade == request.trade
     and hole.bore.position == request.plan.hole.position - beam.start
     and hole.bore.width == request.plan.hole.width
-    and hole.level == course.level_in(beam)
+    and hole.depth == course.depth_in(beam)
     and (hole.stage is :approved) == (request.status is :approved)
     and (hole.stage is :cut) == request.status.is_cut()
 }

@@ -55,7 +55,7 @@ fn stays(before: Beams, after: Beams, project_id: Str, plan: Plan) -> Bool {
     was = before.get((project_id, id)) else return true
     now = after.get((project_id, id)) else return false
     now.spec.center_of(plan.hole) == was.spec.center_of(plan.hole)
-      and later.level_in(now.spec) == earlier.level_in(was.spec)
+      and later.depth_in(now.spec) == earlier.depth_in(was.spec)
       and (plan.depth is none
         or was.spec.limits.edge_distance is none
         or now.spec.limits.edge_distance is not none)
@@ -111,5 +111,5 @@ pub proof fn a_listed_hole_never_moves(
   // This is the rule that what was approved is what gets cut.
   require after.saved_request(project_id, later.number)?.plan
     == before.saved_request(project_id, earlier.number)?.plan
-  claim later.bore == earlier.bore and later.level == earlier.level
+  claim later.bore == earlier.bore and later.depth == earlier.depth
 }

@@ -380,7 +380,7 @@ fn compare_beams(client: TestClient, site: Site) {
         number: index + 1,
         trade: wish.trade,
         bore: opening(wish.plan.hole.position - beam.spec.start, wish.plan.hole.width),
-        level: site.level(wish.plan, beam.id),
+        depth: site.depth_in(wish.plan, beam.id),
         stage: if wish.stage is :cut {
           :cut
         } else if wish.is_withdrawn {
@@ -410,7 +410,8 @@ fn Run.compare_cards(edit self, site: Site, person: Person) {
     expect card.steps
       == Step.all.filter(step => site.entitles(person, wish, step) and wish.is_ready_for(step))
     for id in wish.plan.beam_ids {
-      expect site.beams.get(id).map(beam => card.course.level_in(beam)) == site.level(wish.plan, id)
+      expect site.beams.get(id).map(beam => card.course.depth_in(beam))
+        == site.depth_in(wish.plan, id)
     }
 
     if wish.is_hole() and wish.plan.depth?.fall is not none { @tried.add(("fall", :accepted)) }

@@ -72,7 +72,7 @@ pub proof fn no_hole_is_too_near_an_edge(db: State, project_id: Text, beam: Beam
   require db.is_sound() and db.is_as_saved(project_id, beam) and beam.holes.has(hole)
 
   spec (height, width) = (beam.spec.height, hole.bore.width)
-  claim match (hole.level, beam.spec.limits.edge_distance) {
+  claim match (hole.depth, beam.spec.limits.edge_distance) {
     (:at(depth), some(edge)) => 2 * edge + width <= 2 * depth <= 2 * (height - edge) - width
     (:mid_height, some(edge)) => edge + width + edge <= height
     (:mid_height, none) => true

@@ -97,8 +97,8 @@ test "an approval races an across that would sink the drain in another beam, and
       })
     })
 
-    levels = beam_named(shop, "B4").holes.map(hole => hole.level.text())
-    expect (levels.first() else "", beam_named(shop, "B2").spec.across) is ("155", some(625))
+    hole_depths = beam_named(shop, "B4").holes.map(hole => hole.depth.text())
+    expect (hole_depths.first() else "", beam_named(shop, "B2").spec.across) is ("155", some(625))
       | ("", some(600))
   })
 }

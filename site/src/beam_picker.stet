@@ -107,7 +107,7 @@ view PointerArea(span: Span, is_chosen: Bool, on.point: Millimeters, children: v
   fn point(event: PointerEvent) {
     if event.width <= 0.0 { return }
     position = F64(span.first) + event.x / event.width * F64(span.length)
-    tens = (position / 10.0).round().to_int_clamped(1, timber.longest_beam / 10)
+    tens = (position / 10.0).round().to_int_clamped(1, timber.largest_measure / 10)
     on.point(10 * tens)
   }
 
@@ -147,7 +147,7 @@ view Proposal(
   }
   if hole is some(wanted) and span.has(wanted.position) {
     <CenterLine position={wanted.position} height={@height}/>
-    if course is some(known) and drawing.y_of(known.level_in(beam.spec), @height) is some(y) {
+    if course is some(known) and drawing.y_of(known.depth_in(beam.spec), @height) is some(y) {
       <circle
         class="proposed"
         class.failing={

@@ -121,7 +121,7 @@ fn rows_for(beam: Beam) -> List<OpeningRow> {
     beam.spec.joints.map(joint => (Text(joint.name), joint.opening, ""))
   for hole in beam.holes {
     named.push(
-      ("#{hole.number} {hole.trade.label}, {hole.stage.label}", hole.bore, hole.level.text())
+      ("#{hole.number} {hole.trade.label}, {hole.stage.label}", hole.bore, hole.depth.text())
     )
   }
 

@@ -77,7 +77,7 @@ fn cuts_in(beam: Beam) -> List<Cut> {
       beam: beam.spec.name,
       assembly: beam.spec.assembly,
       position: hole.bore.position,
-      depth: hole.level.text(),
+      depth: hole.depth.text(),
       diameter: hole.bore.width,
       number: hole.number,
       trade: hole.trade.label,

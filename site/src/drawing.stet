@@ -1,6 +1,6 @@
 // Beams drawn from the side, to scale. One unit of each SVG is a millimeter, and its x is measured
 // from the reference line.
-import ../../share/timber { Beam, BeamSpec, Joint, Level }
+import ../../share/timber { Beam, BeamSpec, Joint, HoleDepth }
 import ../../share/trades { Trade }
 
 pub table Look | label: Str {
@@ -17,7 +17,7 @@ pub data Mark {
   trade: Trade,
   position: Int,
   diameter: Int,
-  level: Level,
+  depth: HoleDepth,
   look: Look,
 }
 
@@ -47,10 +47,10 @@ pub fn Span.has(self, position: Int) -> Bool { @first <= position <= @last() }
 fn Span.percent(self, from: Int, to: Int) -> F64 { 100.0 * F64(to - from) / F64(@length) }
 
 // A hole isn't drawn if its depth is unknown, or is below its beam, where it would cover the next.
-pub fn y_of(level: Level, height: Int) -> F64? {
-  match level {
+pub fn y_of(depth: HoleDepth, height: Int) -> F64? {
+  match depth {
     :mid_height => F64(height) / 2.0
-    :at(depth) if depth <= height => F64(depth)
+    :at(down) if down <= height => F64(down)
     else => none
   }
 }
@@ -87,7 +87,7 @@ pub view BeamDrawing(
       />
       for joint in beam.spec.joints { <JointShape joint={joint} beam={beam.spec}/> }
       for mark in @marks {
-        y = y_of(mark.level, @height) else continue
+        y = y_of(mark.depth, @height) else continue
         <circle
           class="hole {mark.trade.name} {mark.look.name}"
           cx={mark.position}
@@ -106,7 +106,7 @@ fn marks_in(beam: Beam) -> List<Mark> {
     trade: hole.trade,
     position: beam.spec.start + hole.bore.position,
     diameter: hole.bore.width,
-    level: hole.level,
+    depth: hole.depth,
     look: match hole.stage {
       :approved => :approved
       :unsettled => :unsettled
@@ -138,7 +138,7 @@ view Tags(project_id: Str, marks: [Mark], span: Span) {
     <span style.width="{span.percent(span.first, marks.first()?.position else span.last())}%"></span>
     for index, mark in marks {
       next = marks.get(index + 1)?.position else span.last()
-      depth = if mark.level is :at(given) { ", depth {given} mm" } else { "" }
+      depth = if mark.depth is :at(given) { ", depth {given} mm" } else { "" }
       <span style.width="{span.percent(mark.position, next)}%">
         <a
           class="tag {mark.trade.name} {mark.look.name}"

@@ -41,7 +41,7 @@ pub fn waiting_marks(cards: [Card], beam: Beam) -> List<Mark> {
       trade: card.trade,
       position,
       diameter,
-      level: card.course.level_in(beam.spec),
+      depth: card.course.depth_in(beam.spec),
       look,
     })
   }

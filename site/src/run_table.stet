@@ -13,7 +13,7 @@ pub view RunTable(beams: [Beam], run: Opening, course: Course) {
     id: beam.id,
     beam: beam.spec.name,
     center: beam.spec.hole_for(run).map(hole => "{hole.position}") else "misses it",
-    depth: course.level_in(beam.spec).text(),
+    depth: course.depth_in(beam.spec).text(),
   })
 
   live columns = [
