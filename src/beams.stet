@@ -88,11 +88,11 @@ fn save(edit db: State, lead: Viewer, id: Str, beam: BeamSpec) {
   // A refusal undoes this, as it does all of a mutation.
   before = copy db
   db.put_beam(lead, id, beam)
-  if db.moved_since(before, lead, id) is some(number) {
+  if db.first_moved(before, lead, id) is some(number) {
     fail calls.invalid(why_hole_is_fixed(beam, number, db.request(lead, number)))
   }
 
-  if not db.suits(lead, id, beam) {
+  if not db.suits_its_holes(lead, id, beam) {
     fail calls.invalid(why_not(Beam { ..before.beam(lead, id), spec: beam }))
   }
 }

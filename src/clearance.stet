@@ -2,6 +2,18 @@
 // is a plan's, so its position is from the reference line.
 part of state
 
+pub fn State.would_pass(self, viewer: Viewer, number: Int, plan: Plan) -> Bool {
+  claim result == @would_pass_as(viewer.project_id, number, plan)
+
+  can_fall(@beams, viewer.project_id, plan) and @has_room(viewer.project_id, number, plan)
+}
+
+pub fn State.would_have_room(self, viewer: Viewer, number: Int, plan: Plan) -> Bool {
+  claim result == @has_room_as(viewer.project_id, number, plan)
+
+  @has_room(viewer.project_id, number, plan)
+}
+
 // Whether a request's hole passes in all of its beams, beside every other request's.
 fn State.has_room(self, project_id: Str, number: Int, plan: Plan) -> Bool {
   claim result
@@ -37,28 +49,6 @@ fn State.has_beams(self, project_id: Str, plan: Plan) -> Bool {
   true
 }
 
-// Whether all of a beam's holes pass, once it's been saved with these measures. Its across bears on
-// the depths in the rest of each run, so those are checked too.
-fn State.suits_its_holes(self, project_id: Str, beam_id: Str, beam: BeamSpec) -> Bool {
-  claim result == every number: Int {
-    if @requests.row((project_id, number)) is some(request) and request.has_hole_in(beam_id) {
-      fits(@requests, project_id, number, request.plan.hole, beam_id, beam)
-        and keeps_edges(@beams, project_id, request.plan)
-    }
-  }
-
-  only_it = [(Text(beam_id), copy beam)]
-  for row in @requests.all().under(project_id) {
-    request = row.value()
-    prove @requests.row((project_id, row.key().1)) is some(saved) and identical(saved, request)
-    if not request.has_hole_in(beam_id) { continue }
-    if not @has_room_in(project_id, row.key().1, request.plan.hole, only_it) { return false }
-    if not keeps_edges(@beams, project_id, request.plan) { return false }
-  }
-
-  true
-}
-
 // `run` has each beam's id and measures. Approve all asks this for hundreds of requests in one
 // change, so it walks the rows just once for the whole run.
 fn State.has_room_in(
@@ -88,34 +78,6 @@ fn Request.is_in_the_way(self, hole: Opening, run: [(Text, BeamSpec)]) -> Bool {
   @status.holds_place() and run.any(((id, beam)) => {
     not fit.are_apart(hole, @plan.hole, beam.limits.spacing) and @plan.beam_ids.has(id)
   })
-}
-
-// Whether any request names this beam, whatever has become of the request.
-fn State.is_named(self, project_id: Str, beam_id: Str) -> Bool {
-  claim result == any number: Int {
-    @requests.row((project_id, number)) is some(request) and request.plan.beam_ids.has(beam_id)
-  }
-
-  for row in @requests.all().under(project_id) {
-    if row.value().plan.beam_ids.has(beam_id) { return true }
-  }
-
-  false
-}
-
-// Whether any hole holds a place in this beam.
-fn State.has_holes_in(self, project_id: Str, beam_id: Str) -> Bool {
-  claim result == any number: Int {
-    @requests.row((project_id, number)) is some(request) and request.has_hole_in(beam_id)
-  }
-
-  for row in @requests.all().under(project_id) {
-    request = row.value()
-    prove @requests.row((project_id, row.key().1)) is some(saved) and identical(saved, request)
-    if request.has_hole_in(beam_id) { return true }
-  }
-
-  false
 }
 
 spec fn fits(

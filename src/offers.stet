@@ -2,83 +2,6 @@
 // that an approval is checked against.
 part of state
 
-// These are all of a project's beams, each with its saved measures and all of its holes.
-pub spec fn State.are_its_beams(self, project_id: Str, beams: [Beam]) -> Bool {
-  (every beam in beams { @is_as_saved(project_id, beam) }) and every id: Text {
-    if @beams.row((project_id, id)) is not none {
-      any beam in beams { beam.id == id }
-    }
-  }
-}
-
-proof fn order_is_immaterial(db: State, project_id: Str, unsorted: [Beam], sorted: [Beam]) {
-  require db.are_its_beams(project_id, unsorted) and is_permutation(sorted, unsorted)
-  claim db.are_its_beams(project_id, sorted)
-
-  prove every beam in sorted { unsorted.has(beam) }
-  prove every beam in unsorted { sorted.has(beam) }
-}
-
-spec fn State.is_as_saved(self, project_id: Str, beam: Beam) -> Bool {
-  opaque
-  @beams.row((project_id, beam.id)) is some(saved)
-    and saved.spec == beam.spec
-    and (every hole in beam.holes {
-      @requests.row((project_id, hole.number)) is some(request)
-        and request.has_hole_in(beam.id)
-        and shows(
-          hole,
-          hole.number,
-          request,
-          beam.spec,
-          course_of(@beams, project_id, request.plan),
-        )
-    })
-    and every number: Int {
-      if @requests.row((project_id, number)) is some(request) and request.has_hole_in(beam.id) {
-        any hole in beam.holes {
-          shows(hole, number, request, beam.spec, course_of(@beams, project_id, request.plan))
-        }
-      }
-    }
-}
-
-spec fn shows(hole: Hole, number: Int, request: Request, beam: BeamSpec, course: Course) -> Bool {
-  hole.number == number
-    and hole.trade == request.trade
-    and hole.bore.position == request.plan.hole.position - beam.start
-    and hole.bore.width == request.plan.hole.width
-    and hole.depth == course.depth_in(beam)
-    and (hole.stage is :approved) == (request.status is :approved)
-    and (hole.stage is :cut) == request.status.is_cut()
-}
-
-// These are all of a project's requests, each with its number.
-pub spec fn State.are_its_requests(self, project_id: Str, requests: [(Int, Request)]) -> Bool {
-  (every (number, request) in requests { @saved_request(project_id, number) == request })
-    and every number: Int {
-      if @saved_request(project_id, number) is some(request) {
-        any listed in requests { listed.0 == number and listed.1 == request }
-      }
-    }
-}
-
-pub spec fn State.saved_request(self, project_id: Str, number: Int) -> Request? {
-  @requests.row((project_id, number))
-}
-
-// No project, crew or beam has changed.
-pub spec fn State.has_same_setup(self, before: State) -> Bool {
-  identical(@projects, before.projects)
-    and identical(@crew, before.crew)
-    and identical(@beams, before.beams)
-}
-
-// Nor has any other request.
-pub spec fn State.differs_only_at(self, before: State, project_id: Str, number: Int) -> Bool {
-  @has_same_setup(before) and @requests.differs_only_at(before.requests, (project_id, number))
-}
-
 // Whether the check that an approval makes would pass this plan.
 pub spec fn State.would_pass_as(self, project_id: Str, number: Int, plan: Plan) -> Bool {
   can_fall(@beams, project_id, plan) and @has_room_as(project_id, number, plan)

@@ -29,21 +29,26 @@ fn Request.is_fixed_in(self, beam_id: Str) -> Bool {
 }
 
 // The first request that's fixed in this beam, and whose holes don't stay in the `edited` beams.
-fn State.first_moved(self, edited: Beams, project_id: Str, beam_id: Str) -> Int? {
+fn first_moved(before: State, edited: Beams, project_id: Str, beam_id: Str) -> Int? {
   claim (result is none) == every number: Int {
-    if @requests.row((project_id, number)) is some(request) and request.is_fixed_in(beam_id) {
-      stays(@beams, edited, project_id, request.plan)
+    if before.requests.row((project_id, number)) is some(request) and request.is_fixed_in(beam_id) {
+      stays(before.beams, edited, project_id, request.plan)
     }
   }
 
-  for row in @requests.all().under(project_id) {
+  for row in before.requests.all().under(project_id) {
     request = row.value()
-    prove @requests.row((project_id, row.key().1)) is some(saved) and identical(saved, request)
+    prove before.requests.row((project_id, row.key().1)) is some(saved)
+      and identical(saved, request)
     if not request.is_fixed_in(beam_id) { continue }
-    if not stays(@beams, edited, project_id, request.plan) { return row.key().1 }
+    if not stays(before.beams, edited, project_id, request.plan) { return row.key().1 }
   }
 
   none
+}
+
+pub fn State.first_moved(self, before: State, viewer: Viewer, beam_id: Str) -> Int? {
+  first_moved(before, @beams, viewer.project_id, beam_id)
 }
 
 // Whether each of a plan's holes has the same center and depth in its beam, before and after, and

@@ -33,7 +33,7 @@ pub State is saved_state.Stored {
 
     // A plan is fixed once it's approved, so only an edit of a beam could move its holes.
     do_holes_stay = beams.all_changes(before.beams, (key, was, now) => {
-      was is none or now is none or before.first_moved(beams, key.0, key.1) is none
+      was is none or now is none or first_moved(before, beams, key.0, key.1) is none
     })
 
     kept_centers = tx.keeps_rule("once approved, a hole never moves in its beam", do_holes_stay)
@@ -190,8 +190,8 @@ pub State is saved_state.Stored {
     proved require kept_holes
 
     do_beams_suit = after.beams.all_changes(before.beams, (key, _, now) => {
-      beam = now else return not after.is_named(key.0, key.1)
-      after.suits_its_holes(key.0, key.1, beam.spec)
+      beam = now else return not is_requested(after, key.0, key.1)
+      suits_its_holes(after, key.0, key.1, beam.spec)
     })
 
     kept_beams =

@@ -1,10 +1,16 @@
 // What the server saves. The tables are private to this module, whose other parts say who may read
 // them and what every change has to obey.
+//
+// Where the rules and the routes ask the same question, it has one name. The rules call a private
+// function with a project's id, and the routes call a method with a Viewer.
 part access
+part beam_edits
 part clearance
+part holes
 part isolation
 part offers
 part placement
+part rows
 part rules
 part soundness
 
@@ -99,7 +105,7 @@ pub fn State.take_off_every_crew(edit self, person_id: Str) {
 }
 
 pub fn State.add_beam(edit self, viewer: Viewer, id: Str, take beam: BeamSpec) {
-  if @is_named(viewer.project_id, id) { panic("no request can name a new beam") }
+  if @is_requested(viewer, id) { panic("no request can name a new beam") }
   @beams.insert((viewer.project_id, id), SavedBeam { spec: beam })
 }
 
