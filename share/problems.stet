@@ -16,9 +16,9 @@ pub fn gap_to_end(beam: Beam, opening: Opening) -> Int {
   (2 * (beam.spec.length - opening.position) - opening.width).floor_div(2)
 }
 
-// A sentence for each problem.
+// Why a run doesn't pass, with a sentence for each problem.
 pub fn explain(beams: [Beam], run: Opening, depth: Depth?) -> List<Text> {
-  var sentences = explain_holes(beams, run, depth)
+  var sentences = explain_room(beams, run, depth)
   if fall_problem(beams, depth) is some(problem) { sentences.push(problem) }
   sentences
 }
@@ -36,8 +36,9 @@ fn fall_problem(beams: [Beam], depth: Depth?) -> Text? {
   none
 }
 
-// Each problem that a hole has in its own beam, after the names of the beams that have it.
-pub fn explain_holes(beams: [Beam], run: Opening, depth: Depth?) -> List<Text> {
+// Why its holes have no room, which leaves out whether it can fall. Each problem follows the names
+// of the beams that have it.
+pub fn explain_room(beams: [Beam], run: Opening, depth: Depth?) -> List<Text> {
   course = depths.course_through(beams, depth)
   var beam_names = Map<Text, List<Text>>()
   for beam in beams {

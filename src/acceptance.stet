@@ -26,7 +26,7 @@ pub fn an_offer_is_accepted(
   prove card.version.project_id == project_id and card.version.number == number
   spec before = db
   spec offered = card.plan.moved_to(position, depth)
-  prove db.would_pass_as(project_id, number, offered) and offered.depth?.upstream == depth
+  prove db.passes_spec(project_id, number, offered) and offered.depth?.upstream == depth
   requests.move(edit db, edit author, Seen.of(card.version), position, depth: depth) catch _ {
     return false
   }

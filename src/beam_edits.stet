@@ -53,7 +53,7 @@ fn suits_its_holes(db: State, project_id: Str, beam_id: Str, beam: BeamSpec) -> 
   claim result == every number: Int {
     if db.requests.row((project_id, number)) is some(request) and request.has_hole_in(beam_id) {
       fits(db.requests, project_id, number, request.plan.hole, beam_id, beam)
-        and keeps_edges(db.beams, project_id, request.plan)
+        and keeps_all_edges(db.beams, project_id, request.plan)
     }
   }
 
@@ -62,8 +62,11 @@ fn suits_its_holes(db: State, project_id: Str, beam_id: Str, beam: BeamSpec) -> 
     request = row.value()
     prove db.requests.row((project_id, row.key().1)) is some(saved) and identical(saved, request)
     if not request.has_hole_in(beam_id) { continue }
-    if not db.has_room_in(project_id, row.key().1, request.plan.hole, only_it) { return false }
-    if not keeps_edges(db.beams, project_id, request.plan) { return false }
+    if not fits_all(db.requests, project_id, row.key().1, request.plan.hole, only_it) {
+      return false
+    }
+
+    if not keeps_all_edges(db.beams, project_id, request.plan) { return false }
   }
 
   true

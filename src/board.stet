@@ -82,14 +82,13 @@ export query history(user: User, db: State, project_id: Text, number: Int) -> Li
 spec fn is_right(db: State, project_id: Str, shown: Card) -> Bool {
   (number, plan) = (shown.number, shown.plan)
   request = db.saved_request(project_id, number) else return false
-  would_pass = db.would_pass_as(project_id, number, plan)
+  passes = db.passes_spec(project_id, number, plan)
   plan == request.plan
     and shown.status == request.status
     and (shown.verdict is not none) == (request.status is :waiting)
     and match shown.verdict {
-      some(:passes(_, _)) => would_pass
-      some(:blocked(_, offer)) =>
-        not would_pass and db.is_best_offer(project_id, number, plan, offer)
+      some(:passes(_, _)) => passes
+      some(:blocked(_, offer)) => not passes and db.is_best_offer(project_id, number, plan, offer)
       none => true
     }
 }

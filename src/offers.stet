@@ -2,21 +2,8 @@
 // that an approval is checked against.
 part of state
 
-// Whether the check that an approval makes would pass this plan.
-pub spec fn State.would_pass_as(self, project_id: Str, number: Int, plan: Plan) -> Bool {
-  can_fall(@beams, project_id, plan) and @has_room_as(project_id, number, plan)
-}
-
-// Whether each of its holes would pass. That's all that's asked once a request has been approved.
-pub spec fn State.has_room_as(self, project_id: Str, number: Int, plan: Plan) -> Bool {
-  keeps_edges(@beams, project_id, plan) and every beam_id in plan.beam_ids {
-    @beams.row((project_id, beam_id)) is some(beam)
-      and fits(@requests, project_id, number, plan.hole, beam_id, beam.spec)
-  }
-}
-
-// The offer would pass that check, and no nearer position or depth would. There's none only if none
-// would. It has a depth just if the plan does.
+// The offer would pass an approval's check, and no nearer position or depth would. There's none
+// only if none would. It has a depth just if the plan does.
 pub spec fn State.is_best_offer(
   self,
   project_id: Str,
@@ -26,12 +13,12 @@ pub spec fn State.is_best_offer(
 ) -> Bool {
   (if offer is :at(position, depth) {
     (depth is none) == (plan.depth is none)
-      and @would_pass_as(project_id, number, plan.moved_to(position, depth))
+      and @passes_spec(project_id, number, plan.moved_to(position, depth))
   })
     and every position: Millimeters {
       every depth: Millimeters? {
         if (depth is none) == (plan.depth is none)
-            and @would_pass_as(project_id, number, plan.moved_to(position, depth)) {
+            and @passes_spec(project_id, number, plan.moved_to(position, depth)) {
           offer is :at(offered, offered_depth)
             and is_as_near(offered, position, plan.hole.position)
             and is_as_near(offered_depth, depth, plan.depth?.upstream)
@@ -59,7 +46,7 @@ pub proof fn both_checks_agree(
   claim if db.has_beams(project_id, plan)
       and db.saved_request(project_id, number)?.status.holds_place() != true {
     fit.passes(plan.beams_among(all_beams), plan.hole, plan.depth)
-      == db.would_pass_as(project_id, number, plan)
+      == db.passes_spec(project_id, number, plan)
   }
 
   both_find_room(db, project_id, number, plan, all_beams)
@@ -74,7 +61,7 @@ proof fn both_find_room(db: State, project_id: Str, number: Int, plan: Plan, all
       and db.saved_request(project_id, number)?.status.holds_place() != true {
     (fit.passes_along(beams, plan.hole)
         and depths.keeps_all_edges(beams, plan.hole.width, plan.depth))
-      == db.has_room_as(project_id, number, plan)
+      == db.has_room_spec(project_id, number, plan)
   }
 
   prove if db.has_beams(project_id, plan) {
@@ -83,7 +70,7 @@ proof fn both_find_room(db: State, project_id: Str, number: Int, plan: Plan, all
 
   prove if db.has_beams(project_id, plan) {
     depths.keeps_all_edges(beams, plan.hole.width, plan.depth)
-      == keeps_edges(db.beams, project_id, plan)
+      == keeps_all_edges(db.beams, project_id, plan)
   }
 }
 
@@ -111,7 +98,7 @@ pub proof fn offer_is_best(db: State, project_id: Str, number: Int, plan: Plan, 
           beams,
           Opening { position, width: plan.hole.width },
           depths.begun_at(plan.depth, depth),
-        ) == db.would_pass_as(project_id, number, plan.moved_to(position, depth))
+        ) == db.passes_spec(project_id, number, plan.moved_to(position, depth))
       }
     }
   } by {
@@ -128,6 +115,6 @@ pub proof fn own_row_is_immaterial(
   plan: Plan,
 ) {
   require after.differs_only_at(before, project_id, number)
-  require before.would_pass_as(project_id, number, plan)
-  claim after.would_pass_as(project_id, number, plan)
+  require before.passes_spec(project_id, number, plan)
+  claim after.passes_spec(project_id, number, plan)
 }

@@ -7,22 +7,6 @@ fn course_of(beams: Beams, project_id: Str, plan: Plan) -> Course {
   Course { depth: plan.depth, head: depths.head_of(acrosses, fall.toward) }
 }
 
-// A plan with a fall would lie level between two beams that have the same across.
-fn can_fall(beams: Beams, project_id: Str, plan: Plan) -> Bool {
-  claim result
-    == (plan.depth?.fall is none or every a in plan.beam_ids {
-      every b in plan.beam_ids {
-        beams.row((project_id, a))?.spec.across is none
-          or beams.row((project_id, a))?.spec.across != beams.row((project_id, b))?.spec.across
-          or a == b
-      }
-    })
-
-  if plan.depth?.fall is none { return true }
-  run = plan.beam_ids.map(id => (Text(id), beams.get((project_id, id))?.spec.across))
-  run.all(((id, across)) => across is none or run.all(other => other.1 != across or other.0 == id))
-}
-
 // Whether this request goes through the beam, and is cut or can still be marked as cut.
 fn Request.is_fixed_in(self, beam_id: Str) -> Bool {
   was_approved(@status) and @plan.beam_ids.has(beam_id)
@@ -79,7 +63,7 @@ proof fn only_own_beams_count(a: Beams, b: Beams) {
     every plan: Plan {
       if are_alike_for(a, b, project_id, plan) {
         identical(course_of(a, project_id, plan), course_of(b, project_id, plan))
-          and keeps_edges(a, project_id, plan) == keeps_edges(b, project_id, plan)
+          and keeps_all_edges(a, project_id, plan) == keeps_all_edges(b, project_id, plan)
           and stays(a, b, project_id, plan)
       }
     }

@@ -5,7 +5,7 @@ import ../share/depths
 import ../share/lifecycle { Plan, Step }
 import ../share/problems
 import ../share/suggest
-import ../share/timber { Millimeters, Opening }
+import ../share/timber { Beam, Millimeters, Opening }
 import ./roles
 import ./state { Event, Request, State, Viewer }
 
@@ -77,7 +77,7 @@ export mutation move(
       and request.status is :waiting | :declined
       and request.author_id == tx.user_id
       and (old db).is_on_crew(version.project_id, tx.user_id)
-      and (old db).would_pass_as(
+      and (old db).passes_spec(
         version.project_id,
         version.number,
         request.plan.moved_to(position, depth),
@@ -114,7 +114,7 @@ export mutation approve(edit db: State, edit tx: Tx, seen: Seen<Version>) {
     == (is_lead_of(old db, tx, seen.value)
       and current(old db, seen.value) is some(request)
       and request.status is :waiting
-      and (old db).would_pass_as(seen.value.project_id, seen.value.number, request.plan))
+      and (old db).passes_spec(seen.value.project_id, seen.value.number, request.plan))
   claim if succeeds { saved(db, seen.value)?.status is some(:approved) }
 
   change_status(edit db, tx, seen, :approve)
@@ -165,7 +165,7 @@ export mutation approve_all(
 
     // One that has taken a step since, or no longer passes, doesn't hold up the others.
     request = lead.take_step(as_seen(db, lead, seen), :approve, tx.now) catch _ { continue }
-    if not db.would_pass(lead, number, request.plan) { continue }
+    if not db.passes(lead, number, request.plan) { continue }
     db.put_request(lead, number, request)
     approved.push(number)
   }
@@ -191,7 +191,7 @@ export mutation mark_cut(edit db: State, edit tx: Tx, seen: Seen<Version>) {
     == (is_lead_of(old db, tx, seen.value)
       and current(old db, seen.value) is some(request)
       and request.status is :approved | :unsettled | :withdrawn_after_approval | :not_drilled
-      and (old db).has_room_as(seen.value.project_id, seen.value.number, request.plan))
+      and (old db).has_room_spec(seen.value.project_id, seen.value.number, request.plan))
   claim if succeeds {
     saved(db, seen.value)?.status is some(:cut | :withdrawn_after_cut)
   }
@@ -242,26 +242,35 @@ fn as_seen(db: State, viewer: Viewer, seen: Seen<Version>) -> Request {
 }
 
 fn check_passes(db: State, viewer: Viewer, number: Int, plan: Plan) {
-  if not db.would_pass(viewer, number, plan) { fail calls.invalid(why_not(db, viewer, plan)) }
+  if db.passes(viewer, number, plan) { return }
+  beams = plan.beams_among(db.beams_of(viewer))
+  if not plan.beam_ids.all(id => beams.any(beam => beam.id == id)) {
+    fail calls.invalid("One of those beams has been removed.")
+  }
+
+  var sentences = problems.explain(beams, plan.hole, plan.depth)
+  sentences.push(offer_in_words(beams, plan))
+  fail refusal(sentences)
 }
 
 // A drain that's been approved may have been drilled, so being level isn't held against it.
 fn check_has_room(db: State, viewer: Viewer, number: Int, plan: Plan) {
-  if db.would_have_room(viewer, number, plan) { return }
+  if db.has_room(viewer, number, plan) { return }
   beams = plan.beams_among(db.beams_of(viewer))
-  if depths.can_fall(beams, plan.depth) { fail calls.invalid(why_not(db, viewer, plan)) }
-  found = problems.explain_holes(beams, plan.hole, plan.depth)
-  fail calls.invalid("That hole doesn't pass. {found.join(" ")}")
+  var sentences = problems.explain_room(beams, plan.hole, plan.depth)
+
+  // An offer has to pass, and a level drain passes nowhere. To say that no depth passes would blame
+  // its fall after all, so it gets no word of an offer.
+  if depths.can_fall(beams, plan.depth) { sentences.push(offer_in_words(beams, plan)) }
+  fail refusal(sentences)
 }
 
-fn why_not(db: State, viewer: Viewer, plan: Plan) -> Text {
-  beams = plan.beams_among(db.beams_of(viewer))
-  if not plan.beam_ids.all(id => beams.any(beam => beam.id == id)) {
-    return "One of those beams has been removed."
-  }
+fn offer_in_words(beams: [Beam], plan: Plan) -> Text {
+  problems.describe(suggest.offer(beams, plan.hole, plan.depth))
+}
 
-  offer = problems.describe(suggest.offer(beams, plan.hole, plan.depth))
-  "That hole doesn't pass. {problems.explain(beams, plan.hole, plan.depth).join(" ")} {offer}"
+fn refusal(sentences: [Text]) -> calls.CallError {
+  calls.invalid("That hole doesn't pass. {sentences.join(" ")}")
 }
 
 // ## What the claims share
@@ -284,7 +293,7 @@ spec fn is_lead_of(db: State, tx: Tx, version: Version) -> Bool {
 // The caller is on the crew, and the plan passes.
 spec fn may_send(db: State, tx: Tx, project_id: Str, plan: Plan) -> Bool {
   db.is_on_crew(project_id, tx.user_id)
-    and db.would_pass_as(project_id, db.unused_number(project_id), plan)
+    and db.passes_spec(project_id, db.unused_number(project_id), plan)
 }
 
 // The `approved` requests were waiting, as they were shown, and have each taken the one step of an
@@ -320,7 +329,7 @@ spec fn approves_just(
 spec fn all_pass(db: State, project_id: Str, numbers: [Int]) -> Bool {
   every number in numbers {
     db.saved_request(project_id, number) is some(request)
-      and db.would_pass_as(project_id, number, request.plan)
+      and db.passes_spec(project_id, number, request.plan)
   }
 }
 
@@ -335,7 +344,6 @@ spec fn is_dealt_with(
   if version.project_id == project_id
       and current(before, version) is some(request)
       and request.status is :waiting {
-    approved.has(version.number)
-      or not after.would_pass_as(project_id, version.number, request.plan)
+    approved.has(version.number) or not after.passes_spec(project_id, version.number, request.plan)
   }
 }

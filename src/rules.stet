@@ -182,7 +182,7 @@ pub State is saved_state.Stored {
 
     do_holes_pass = after.requests.all_changes(before.requests, (key, _, now) => {
       request = now else return true
-      not request.status.holds_place() or after.has_room(key.0, key.1, request.plan)
+      not request.status.holds_place() or has_room(after, key.0, key.1, request.plan)
     })
 
     kept_holes =

@@ -16,8 +16,19 @@ spec fn State.is_sound_at(self, project_id: Str, number: Int, beam_id: Str) -> B
     @beams.row((project_id, beam_id)) is some(beam)
       and (not request.status.holds_place()
         or (fits(@requests, project_id, number, request.plan.hole, beam_id, beam.spec)
-          and keeps_edges(@beams, project_id, request.plan)))
+          and keeps_all_edges(@beams, project_id, request.plan)))
   }
+}
+
+// Whether all of a plan's beams are in the project.
+fn State.has_beams(self, project_id: Str, plan: Plan) -> Bool {
+  claim result == every beam_id in plan.beam_ids { @beams.row((project_id, beam_id)) is not none }
+
+  for beam_id in plan.beam_ids {
+    if not @beams.has((project_id, beam_id)) { return false }
+  }
+
+  true
 }
 
 fn State.do_all_holes_pass(self) -> Bool {
@@ -26,7 +37,7 @@ fn State.do_all_holes_pass(self) -> Bool {
   for row in @requests.all() {
     ((project_id, number), request) = (row.key(), row.value())
     if not @has_beams(project_id, request.plan) { return false }
-    if request.status.holds_place() and not @has_room(project_id, number, request.plan) {
+    if request.status.holds_place() and not has_room(self, project_id, number, request.plan) {
       return false
     }
   }
