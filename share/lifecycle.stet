@@ -7,8 +7,9 @@ pub type Purpose = Text
 
 pub type BeamIds = List<Text> where 1 <= it.size <= 100, "Choose from 1 to 100 beams."
 
-// A straight run of pipe or cable, which needs a hole in each of its beams. The position of `hole`
-// is measured from the reference line. With no depth, the holes are at mid-height.
+// A straight run of pipe or cable, which needs a hole in each of its beams. With no depth, those
+// are at mid-height. `hole` keeps the name that it's saved under, but it's the run, so its position
+// is from the reference line.
 pub data Plan { purpose: Purpose, hole: Opening, beam_ids: BeamIds, depth: Depth? = none }
 
 // This keeps the diameter and the fall, and the depth too if none is given.

@@ -1,5 +1,5 @@
-// Beams, and the openings in them. A position is measured to the center of an opening. In a beam
-// it's from the marked end, and for a `run` through several it's from the reference line.
+// Beams, and the openings in them. A position is measured to the center of an opening. For a `hole`
+// or a joint in one beam it's from the marked end, and for a `run` it's from the reference line.
 import json { Json }
 import ./trades { Trade }
 

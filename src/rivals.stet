@@ -1,4 +1,4 @@
-// Finds the requests that hold no place, but that a hole would clash with. Any number of them can
+// Finds the requests that hold no place, but that a run would clash with. Any number of them can
 // want one spot, so only the first few are looked for.
 import ../share/fit
 import ../share/lifecycle { Status }
@@ -10,21 +10,21 @@ const most_named = 10
 // The lowest numbers of the requests that were found, and whether there are others.
 pub data Rivals { numbers: List<Int> = [], has_more: Bool = false }
 
-// Some requests' holes, by beam id and then in order of number.
-pub type Holes { by_beam: Map<Text, List<(Int, Opening)>> }
+// Some requests' runs, by beam id and then in order of number.
+pub type Runs { by_beam: Map<Text, List<(Int, Opening)>> }
 
 // In older data, a request that was withdrawn after its approval holds no place, though it may have
 // been drilled.
-pub data Unplaced { waiting: Holes, maybe_drilled: Holes }
+pub data Unplaced { waiting: Runs, maybe_drilled: Runs }
 
 pub fn Unplaced.new(requests: [(Int, Request)]) -> Unplaced {
   Unplaced {
-    waiting: holes_of(requests, :waiting),
-    maybe_drilled: holes_of(requests, :withdrawn_after_approval),
+    waiting: runs_of(requests, :waiting),
+    maybe_drilled: runs_of(requests, :withdrawn_after_approval),
   }
 }
 
-fn holes_of(requests: [(Int, Request)], status: Status) -> Holes {
+fn runs_of(requests: [(Int, Request)], status: Status) -> Runs {
   var by_beam = Map<Text, List<(Int, Opening)>>()
   for (number, request) in requests {
     if request.status != status { continue }
@@ -33,16 +33,16 @@ fn holes_of(requests: [(Int, Request)], status: Status) -> Holes {
     }
   }
 
-  Holes { by_beam }
+  Runs { by_beam }
 }
 
-pub fn Holes.rivals_of(self, number: Int, hole: Opening, beams: [Beam]) -> Rivals {
+pub fn Runs.rivals_of(self, number: Int, run: Opening, beams: [Beam]) -> Rivals {
   var found = Set<Int>()
   for beam in beams {
     others = @by_beam.get(beam.id) else continue
     var count = 0
     for (other_number, other) in others {
-      if other_number == number or fit.are_apart(hole, other, beam.spec.limits.spacing) { continue }
+      if other_number == number or fit.are_apart(run, other, beam.spec.limits.spacing) { continue }
       found.add(other_number)
       count += 1
       if count > most_named { break }

@@ -75,7 +75,7 @@ pub view BeamPicker(
                   <Proposal
                     beam={beam}
                     span={span}
-                    hole={@plan.hole.value()}
+                    run={@plan.hole.value()}
                     course={course}
                     is_level={chosen.any(other => depths.are_level(beam, other, course?.depth))}
                     free={@free}
@@ -130,7 +130,7 @@ view PointerArea(span: Span, is_chosen: Bool, on.point: Millimeters, children: v
 view Proposal(
   beam: Beam,
   span: Span,
-  hole: Opening?,
+  run: Opening?,
   course: Course?,
   is_level: Bool,
   free: [Stretch],
@@ -145,7 +145,7 @@ view Proposal(
       height={@height}
     />
   }
-  if hole is some(wanted) and span.has(wanted.position) {
+  if run is some(wanted) and span.has(wanted.position) {
     <CenterLine position={wanted.position} height={@height}/>
     if course is some(known) and drawing.y_of(known.depth_in(beam.spec), @height) is some(y) {
       <circle

@@ -150,10 +150,10 @@ view PlanEditor(
       <div class="stack verdict" role="status">
         if @course is none {
           <p class="muted">"Fill in the depth and any fall, or untick them for mid-height."</p>
-        } else if @plan.hole.value() is some(hole) and not @chosen.is_empty() {
+        } else if @plan.hole.value() is some(run) and not @chosen.is_empty() {
           <LiveCheck
             chosen={@chosen}
-            hole={hole}
+            run={run}
             depth={@course?.depth}
             on.move={take_up(value.0, value.1)}
           />
@@ -173,8 +173,8 @@ view PlanEditor(
       course={@course}
       cards={cards}
     />
-    if @course is some(known) and @plan.hole.value() is some(hole) and not @chosen.is_empty() {
-      <div class="holes"><RunTable beams={@chosen} run={hole} course={known}/></div>
+    if @course is some(known) and @plan.hole.value() is some(run) and not @chosen.is_empty() {
+      <div class="holes"><RunTable beams={@chosen} run={run} course={known}/></div>
     }
   </div>
 }
@@ -210,14 +210,14 @@ view DepthFields(edit depth: Draft<Depth?>, chosen: [Beam]) {
   </div>
 }
 
-view LiveCheck(chosen: [Beam], hole: Opening, depth: Depth?, on.move: (Millimeters, Millimeters?)) {
-  if fit.passes(chosen, hole, depth) {
+view LiveCheck(chosen: [Beam], run: Opening, depth: Depth?, on.move: (Millimeters, Millimeters?)) {
+  if fit.passes(chosen, run, depth) {
     <p class="finding success">
       <Icon name={icons.circle_check}/>"Passes in {chosen.size.with_noun("beam", "beams")}."
     </p>
   } else {
-    offer = suggest.offer(chosen, hole, depth)
-    <Problems found={problems.explain(chosen, hole, depth)} offer={offer}/>
+    offer = suggest.offer(chosen, run, depth)
+    <Problems found={problems.explain(chosen, run, depth)} offer={offer}/>
     if offer is :at(position, upstream) {
       <button type="button" on.click={on.move((position, upstream))}>
         "Use {spot(position, upstream)}"

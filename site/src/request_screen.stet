@@ -19,7 +19,7 @@ view RequestScreen(
   live history = await Server.board.history(project_id, number)
   live cards = await Server.board.cards(project_id)
   live all_beams = await Server.beams.list(project_id)
-  live run = @card.plan.beams_among(@all_beams)
+  live own_beams = @card.plan.beams_among(@all_beams)
 
   <ProjectBar project={@project}/>
   <header>
@@ -33,18 +33,18 @@ view RequestScreen(
     <div><StatusBadge status={@card.status}/></div>
     <Findings card={@card}/>
   </div>
-  <RunDrawing card={@card} run={@run} cards={@cards}/>
+  <RunDrawing card={@card} beams={@own_beams} cards={@cards}/>
   <Legend/>
-  <RunTable beams={@run} run={@card.plan.hole} course={@card.course}/>
+  <RunTable beams={@own_beams} run={@card.plan.hole} course={@card.course}/>
   <History lines={@history}/>
 }
 
-view RunDrawing(card: Card, run: [Beam], cards: [Card]) {
+view RunDrawing(card: Card, beams: [Beam], cards: [Card]) {
   live project_id = card.version.project_id
-  live span = drawing.span_of(run)
+  live span = drawing.span_of(beams)
 
   <div>
-    for beam in run {
+    for beam in beams {
       <DrawingRow>
         view label() {
           <a href="/projects/{@project_id}/beams/{beam.id}">{beam.spec.name}</a>
