@@ -45,6 +45,14 @@ pub fn Status.is_cut(self) -> Bool { self is :cut | :withdrawn_after_cut }
 // Whether other holes have to keep their distance from this request's.
 pub fn Status.holds_place(self) -> Bool { self is :approved | :unsettled or @is_cut() }
 
+// Whether it's cut or can still be marked as cut, which is so from its approval until that's taken
+// back. Its holes may then be in the timber, so they mustn't move, even if they hold no place.
+pub fn Status.is_cut_or_can_be(self) -> Bool {
+  claim result == (@is_cut() or @after(:mark_cut) is not none)
+
+  @holds_place() or self is :withdrawn_after_approval | :not_drilled
+}
+
 pub fn Status.is_withdrawn(self) -> Bool {
   self is :withdrawn | :withdrawn_after_approval | :withdrawn_after_cut | :unsettled | :not_drilled
 }

@@ -16,7 +16,7 @@ pub fn State.viewer(self, user: User, project_id: Str) -> Viewer {
 }
 
 // The same for a mutation. The rules go by its Tx, so this does too.
-pub fn State.actor(self, tx: saved_state.Tx, project_id: Str) -> Viewer {
+pub fn State.actor(self, tx: Tx, project_id: Str) -> Viewer {
   @admit(tx.user_id, tx.role, project_id) else fail calls.not_found(no_such_project)
 }
 

@@ -9,7 +9,7 @@ fn course_of(beams: Beams, project_id: Str, plan: Plan) -> Course {
 
 // Whether this request goes through the beam, and is cut or can still be marked as cut.
 fn Request.is_fixed_in(self, beam_id: Str) -> Bool {
-  was_approved(@status) and @plan.beam_ids.has(beam_id)
+  @status.is_cut_or_can_be() and @plan.beam_ids.has(beam_id)
 }
 
 // The first request that's fixed in this beam, and whose holes don't stay in the `edited` beams.
@@ -75,7 +75,7 @@ pub spec fn State.keeps_holes_of(self, before: State) -> Bool {
   every project_id: Text {
     every number: Int {
       if before.requests.row((project_id, number)) is some(request)
-          and was_approved(request.status) {
+          and request.status.is_cut_or_can_be() {
         stays(before.beams, @beams, project_id, request.plan)
       }
     }

@@ -31,7 +31,7 @@ fn State.has_beams(self, project_id: Str, plan: Plan) -> Bool {
   true
 }
 
-fn State.do_all_holes_pass(self) -> Bool {
+fn State.do_all_holes_have_room(self) -> Bool {
   claim if result { @is_sound() }
 
   for row in @requests.all() {

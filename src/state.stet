@@ -5,20 +5,23 @@
 // function with a project's id, and the routes call a method with a Viewer.
 part access
 part beam_edits
+part beam_rules
 part clearance
 part holes
 part isolation
 part offers
+part people_rules
 part placement
 part rows
 part rules
 part soundness
+part step_rules
 
 import calls
 import extra/text_order
 import server/backend { User }
 import server/members
-import server/saved_state
+import server/saved_state { Tx }
 import server/store
 import ../share/depths { Course }
 import ../share/fit
