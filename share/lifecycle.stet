@@ -57,6 +57,22 @@ pub fn Status.is_withdrawn(self) -> Bool {
   self is :withdrawn | :withdrawn_after_approval | :withdrawn_after_cut | :unsettled | :not_drilled
 }
 
+// Why a hole holds its place, which is all that a beam shows of its request's status.
+pub table Stage | label: Str {
+  approved      | Status.approved.label
+  unsettled     | Status.unsettled.label
+  cut           | Status.cut.label
+}
+
+// The stage of its holes, if they hold a place. A withdrawal doesn't undo a cut.
+pub table Status.stage(self) -> Stage? {
+  :approved                                 => :approved
+  :unsettled                                => :unsettled
+  :cut or :withdrawn_after_cut              => :cut
+  :waiting or :declined or :withdrawn       => none
+  :withdrawn_after_approval or :not_drilled => none
+}
+
 pub table Step     | done: Str {
   send             | "Sent"
   revise           | "Changed"

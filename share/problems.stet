@@ -130,7 +130,7 @@ pub fn describe(offer: Offer) -> Text {
 pub fn name_of(hole: Hole) -> Text {
   name = "{hole.trade.name} hole #{hole.number}"
   match hole.stage {
-    :approved | :cut => "{hole.stage.label} {name}"
+    :approved | :cut => "{hole.stage.name} {name}"
     :unsettled => "withdrawn {name} (may have been drilled)"
   }
 }

@@ -1,6 +1,7 @@
 // Beams, and the openings in them. A position is measured to the center of an opening. For a `hole`
 // or a joint in one beam it's from the marked end, and for a `run` it's from the reference line.
 import json { Json }
+import ./lifecycle { Stage }
 import ./trades { Trade }
 
 // No length, position, across or depth is more than this.
@@ -62,13 +63,6 @@ pub fn HoleDepth.text(self) -> Text {
     :at(depth) => "{depth}"
     :unknown => "unknown"
   }
-}
-
-// Why a hole holds its place.
-pub table Stage | label: Str {
-  approved      | "approved"
-  unsettled     | "withdrawn but may have been drilled"
-  cut           | "cut"
 }
 
 // A hole that holds a place. `number` is its request's, and `bore` is from the marked end.

@@ -121,7 +121,7 @@ fn why_not(beam: Beam) -> Text {
     found = problems.problem_in(beam.without_hole(hole.number), hole.bore)
       else problems.edge_problem(beam.spec, hole.bore.width, hole.depth)
     if found is some(problem) {
-      aside = if hole.stage is :unsettled { " ({hole.stage.label})" } else { "" }
+      aside = if hole.stage is :unsettled { " ({hole.stage.label.lower_ascii()})" } else { "" }
       return "Hole #{hole.number}{aside} would no longer pass. {beam.spec.name}: {problem}"
     }
   }

@@ -61,11 +61,7 @@ fn holes_in(beam_id: Str, beam: BeamSpec, requests: [(Int, Request, Course)]) ->
       trade: request.trade,
       bore: beam.hole_for(request.plan.hole) else panic("a hole that holds a place is in its beam"),
       depth: course.depth_in(beam),
-      stage: match request.status {
-        :approved => :approved
-        :unsettled => :unsettled
-        else => :cut
-      },
+      stage: request.status.stage() else panic("a hole that holds a place has a stage"),
     })
   }
 

@@ -120,9 +120,8 @@ fn rows_for(beam: Beam) -> List<OpeningRow> {
   var named: List<(Text, Opening, Text)> =
     beam.spec.joints.map(joint => (Text(joint.name), joint.opening, ""))
   for hole in beam.holes {
-    named.push(
-      ("#{hole.number} {hole.trade.label}, {hole.stage.label}", hole.bore, hole.depth.text())
-    )
+    name = "#{hole.number} {hole.trade.label}, {hole.stage.label.lower_ascii()}"
+    named.push((name, hole.bore, hole.depth.text()))
   }
 
   var rows = List<OpeningRow>()

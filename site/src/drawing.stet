@@ -1,14 +1,22 @@
 // Beams drawn from the side, to scale. One unit of each SVG is a millimeter, and its x is measured
 // from the reference line.
-import ../../share/timber { Beam, BeamSpec, Joint, HoleDepth }
+import ../../share/lifecycle { Stage }
+import ../../share/timber { Beam, BeamSpec, HoleDepth, Joint }
 import ../../share/trades { Trade }
 
-pub table Look | label: Str {
-  cut          | "cut"
-  unsettled    | "withdrawn but may have been drilled"
-  approved     | "approved"
-  waiting      | "waiting"
-  blocked      | "blocked"
+// How a hole is drawn. One that holds no place is a waiting request's, which passes or is blocked.
+pub type Look = placed(Stage) | waiting | blocked
+
+table Look.css_class(self) -> Literal {
+  :placed(stage) => stage.name
+  :waiting       => "waiting"
+  :blocked       => "blocked"
+}
+
+table Look.words(self) -> Text {
+  :placed(stage) => stage.label.lower_ascii()
+  :waiting       => "waiting"
+  :blocked       => "blocked"
 }
 
 // A request's hole, as it's drawn in one beam. Its position is from the reference line.
@@ -89,7 +97,7 @@ pub view BeamDrawing(
       for mark in @marks {
         y = y_of(mark.depth, @height) else continue
         <circle
-          class="hole {mark.trade.name} {mark.look.name}"
+          class="hole {mark.trade.name} {mark.look.css_class()}"
           cx={mark.position}
           cy={y}
           r={F64(mark.diameter) / 2.0}
@@ -107,11 +115,7 @@ fn marks_in(beam: Beam) -> List<Mark> {
     position: beam.spec.start + hole.bore.position,
     diameter: hole.bore.width,
     depth: hole.depth,
-    look: match hole.stage {
-      :approved => :approved
-      :unsettled => :unsettled
-      :cut => :cut
-    },
+    look: :placed(hole.stage),
   })
 }
 
@@ -141,9 +145,9 @@ view Tags(project_id: Str, marks: [Mark], span: Span) {
       depth = if mark.depth is :at(given) { ", depth {given} mm" } else { "" }
       <span style.width="{span.percent(mark.position, next)}%">
         <a
-          class="tag {mark.trade.name} {mark.look.name}"
+          class="tag {mark.trade.name} {mark.look.css_class()}"
           href="/projects/{project_id}/requests/{mark.number}"
-          data-tip="{mark.trade.label}, Ø {mark.diameter} at {mark.position} mm{depth}, {mark.look.label}"
+          data-tip="{mark.trade.label}, Ø {mark.diameter} at {mark.position} mm{depth}, {mark.look.words()}"
         >
           {mark.number}
         </a>
@@ -172,9 +176,7 @@ pub view Legend() {
     for trade in Trade.all { <li><i class="{trade.name} swatch"></i>{trade.label}</li> }
     <li><i class="tag waiting"></i>"Waiting"</li>
     <li><i class="tag blocked"></i>"Doesn't pass"</li>
-    <li><i class="tag approved"></i>"Approved"</li>
-    <li><i class="tag unsettled"></i>"Withdrawn but may have been drilled"</li>
-    <li><i class="tag cut"></i>"Cut"</li>
+    for stage in Stage.all { <li><i class="tag {stage.name}"></i>{stage.label}</li> }
     <li><i class="swatch joint"></i>"Joint"</li>
     <li><i class="swatch end-zone"></i>"Too near an end"</li>
   </ul>
