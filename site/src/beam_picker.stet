@@ -8,7 +8,7 @@ import ../../share/timber { Beam, Millimeters, Opening }
 import ../../src/board { Card }
 import ./drawing { BeamDrawing, CenterLine, DrawingRow, Legend, Ruler, Span }
 import ./layout { Empty }
-import ./request_parts { waiting_marks }
+import ./marks { waiting_marks }
 
 pub view BeamPicker(
   project_id: Str,

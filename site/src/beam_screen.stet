@@ -12,8 +12,8 @@ import ../../src/board
 import ../../src/projects
 import ./drawing { BeamDrawing, Legend, Ruler }
 import ./layout { Shell }
+import ./marks { waiting_marks }
 import ./project_bar { ProjectBar }
-import ./request_parts { waiting_marks }
 
 view BeamScreen(project_id: Text, id: Text) at "/projects/{project_id}/beams/{id}" in Shell {
   live project = await Server.projects.one(project_id)

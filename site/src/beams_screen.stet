@@ -1,11 +1,11 @@
 // All of a project's beams, drawn by assembly.
 import ../../src/beams
-import ../../src/board { Card }
+import ../../src/board
 import ../../src/projects
-import ./drawing { Assembly, BeamDrawing, DrawingRow, Legend, Ruler }
+import ./beam_rows { BeamRows }
+import ./drawing { Legend }
 import ./layout { Empty, Shell }
 import ./project_bar { ProjectBar }
-import ./request_parts { waiting_marks }
 
 view BeamsScreen(project_id: Text) at "/projects/{project_id}/beams" in Shell {
   live project = await Server.projects.one(project_id)
@@ -30,30 +30,9 @@ view BeamsScreen(project_id: Text) at "/projects/{project_id}/beams" in Shell {
     <Legend/>
   }
   for assembly in drawing.assemblies(@all_beams) {
-    <AssemblyDrawing project_id={project_id} assembly={assembly} cards={@cards}/>
+    <section>
+      <h2>{assembly.name}</h2>
+      <BeamRows project_id={project_id} beams={assembly.beams} cards={@cards}/>
+    </section>
   }
-}
-
-view AssemblyDrawing(project_id: Str, assembly: Assembly, cards: [Card]) {
-  live span = drawing.span_of(assembly.beams)
-
-  <section>
-    <h2>{assembly.name}</h2>
-    <div>
-      for beam in assembly.beams {
-        <DrawingRow>
-          view label() {
-            <a href="/projects/{project_id}/beams/{beam.id}">{beam.spec.name}</a>
-          }
-          <BeamDrawing
-            project_id={project_id}
-            beam={beam}
-            span={@span}
-            others={waiting_marks(cards, beam)}
-          />
-        </DrawingRow>
-      }
-      <DrawingRow><Ruler span={@span}/></DrawingRow>
-    </div>
-  </section>
 }

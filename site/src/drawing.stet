@@ -3,31 +3,7 @@
 import ../../share/lifecycle { Stage }
 import ../../share/timber { Beam, BeamSpec, HoleDepth, Joint }
 import ../../share/trades { Trade }
-
-// How a hole is drawn. One that holds no place is a waiting request's, which passes or is blocked.
-pub type Look = placed(Stage) | waiting | blocked
-
-table Look.css_class(self) -> Literal {
-  :placed(stage) => stage.name
-  :waiting       => "waiting"
-  :blocked       => "blocked"
-}
-
-table Look.words(self) -> Text {
-  :placed(stage) => stage.label.lower_ascii()
-  :waiting       => "waiting"
-  :blocked       => "blocked"
-}
-
-// A request's hole, as it's drawn in one beam. Its position is from the reference line.
-pub data Mark {
-  key number: Int,
-  trade: Trade,
-  position: Int,
-  diameter: Int,
-  depth: HoleDepth,
-  look: Look,
-}
+import ./marks { Mark, placed_marks }
 
 pub data Assembly { key name: Text, beams: List<Beam> }
 
@@ -74,7 +50,7 @@ pub view BeamDrawing(
   live height = beam.spec.height
   live start = beam.spec.start
   live end_zone = min(beam.spec.limits.end_distance, beam.spec.length)
-  live marks = (marks_in(beam) + others)
+  live marks = (placed_marks(beam) + others)
     .filter(mark => span.has(mark.position))
     .sorted_by(mark => mark.position)
 
@@ -106,17 +82,6 @@ pub view BeamDrawing(
       children()
     </svg>
   </div>
-}
-
-fn marks_in(beam: Beam) -> List<Mark> {
-  beam.holes.map(hole => Mark {
-    number: hole.number,
-    trade: hole.trade,
-    position: beam.spec.start + hole.bore.position,
-    diameter: hole.bore.width,
-    depth: hole.depth,
-    look: :placed(hole.stage),
-  })
 }
 
 view JointShape(joint: Joint, beam: BeamSpec) {

@@ -11,7 +11,6 @@ import ../../share/timber { Beam }
 import ../../src/board { Card }
 import ../../src/requests
 import ../../src/rivals { Rivals }
-import ./drawing { Mark }
 import ./layout { Field }
 
 pub fn measures(card: Card) -> Text {
@@ -27,26 +26,6 @@ pub fn aside(words: Text?) -> Text { words.map(it => " ({it})") else "" }
 // What a button says of the offer that it takes up.
 pub fn spot(position: Int, depth: Int?) -> Text {
   "{position} mm{depth.map(it => " at depth {it} mm") else ""}"
-}
-
-// The holes that waiting requests would make in a beam.
-pub fn waiting_marks(cards: [Card], beam: Beam) -> List<Mark> {
-  var marks = List<Mark>()
-  for card in cards {
-    if card.status is not :waiting or not card.plan.beam_ids.has(beam.id) { continue }
-    look: drawing.Look = if card.verdict is some(:passes(_, _)) { :waiting } else { :blocked }
-    (position, diameter) = (card.plan.hole.position, card.plan.hole.width)
-    marks.push(Mark {
-      number: card.number,
-      trade: card.trade,
-      position,
-      diameter,
-      depth: card.course.depth_in(beam.spec),
-      look,
-    })
-  }
-
-  marks
 }
 
 table tone(status: Status) -> Literal {

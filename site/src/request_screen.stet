@@ -1,14 +1,14 @@
 // One request, with its beams and its history.
 import locale
-import ../../share/timber { Beam }
 import ../../src/beams
-import ../../src/board { Card, HistoryLine }
+import ../../src/board { HistoryLine }
 import ../../src/projects
-import ./drawing { BeamDrawing, CenterLine, DrawingRow, Legend, Ruler }
+import ./beam_rows { BeamRows }
+import ./drawing { Legend }
 import ./layout { Shell }
 import ./project_bar { ProjectBar }
 import ./run_table { RunTable }
-import ./request_parts { Findings, StatusBadge, StepButtons, measures, waiting_marks }
+import ./request_parts { Findings, StatusBadge, StepButtons, measures }
 
 view RequestScreen(
   project_id: Text,
@@ -33,36 +33,15 @@ view RequestScreen(
     <div><StatusBadge status={@card.status}/></div>
     <Findings card={@card}/>
   </div>
-  <RunDrawing card={@card} beams={@own_beams} cards={@cards}/>
+  <BeamRows
+    project_id={project_id}
+    beams={@own_beams}
+    cards={@cards}
+    position={@card.plan.hole.position}
+  />
   <Legend/>
   <RunTable beams={@own_beams} run={@card.plan.hole} course={@card.course}/>
   <History lines={@history}/>
-}
-
-view RunDrawing(card: Card, beams: [Beam], cards: [Card]) {
-  live project_id = card.version.project_id
-  live span = drawing.span_of(beams)
-
-  <div>
-    for beam in beams {
-      <DrawingRow>
-        view label() {
-          <a href="/projects/{@project_id}/beams/{beam.id}">{beam.spec.name}</a>
-        }
-        <BeamDrawing
-          project_id={@project_id}
-          beam={beam}
-          span={@span}
-          others={waiting_marks(cards, beam)}
-        >
-          if @span.has(card.plan.hole.position) {
-            <CenterLine position={card.plan.hole.position} height={beam.spec.height}/>
-          }
-        </BeamDrawing>
-      </DrawingRow>
-    }
-    <DrawingRow><Ruler span={@span}/></DrawingRow>
-  </div>
 }
 
 view History(lines: [HistoryLine]) {
