@@ -2,10 +2,9 @@
 // want one spot, so only the first few are looked for.
 import ../share/fit
 import ../share/lifecycle { Status }
+import ../share/mentions { most_named }
 import ../share/timber { Beam, Opening }
 import ./state { Request }
-
-const most_named = 10
 
 // The lowest numbers of the requests that were found, and whether there are others.
 pub data Rivals { numbers: List<Int> = [], has_more: Bool = false }

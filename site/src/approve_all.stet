@@ -1,13 +1,11 @@
 // The lead's button at the top of the Waiting lane.
 import icons { Icon }
-import locale
 import widgets/dialog
 import widgets/toasts
 import ../../src/board { Card }
 import ../../src/requests
-import ./request_parts { can_approve }
-
-const most_named = 10
+import ./step_buttons { can_approve }
+import ./wording { list_requests }
 
 // `waiting` are the cards that the lane is showing, oldest first. `changes_at_opening` has each
 // request's count of changes when the board was opened, by number.
@@ -36,7 +34,7 @@ pub view ApproveAll(waiting: [Card], changes_at_opening: Map<Int, Int>) {
     } else {
       // The lead agreed to more than was done, so this stays until it's dismissed.
       toasts.show(
-        "{message} {all_of(missed)} had changed or no longer passed.",
+        "{message} {list_requests(missed)} had changed or no longer passed.",
         kind: :warning,
         duration: 0s,
       )
@@ -52,42 +50,43 @@ pub view ApproveAll(waiting: [Card], changes_at_opening: Map<Int, Int>) {
 
 // What the lead would have been told, one card at a time.
 fn warnings(cards: [Card], changes_at_opening: Map<Int, Int>) -> Text {
-  var with_rivals = List<Int>(), near_drilled = List<Int>(), changed = List<Int>()
-  for card in cards {
-    some(:passes(rivals, maybe_drilled)) = card.verdict else continue
-    if not rivals.numbers.is_empty() { with_rivals.push(card.number) }
-    if not maybe_drilled.numbers.is_empty() { near_drilled.push(card.number) }
-    if card.changes > (changes_at_opening.get(card.number) else 0) { changed.push(card.number) }
-  }
+  with_rivals = numbers_where(
+    cards,
+    card => card.verdict is some(:passes(rivals, _)) and not rivals.numbers.is_empty(),
+  )
+  near_drilled = numbers_where(
+    cards,
+    card => card.verdict is some(:passes(_, drilled)) and not drilled.numbers.is_empty(),
+  )
+  declined = numbers_where(cards, card => card.earlier_reason is not none)
+  changed =
+    numbers_where(cards, card => card.changes > (changes_at_opening.get(card.number) else 0))
 
   var sentences = List<Text>()
   if not with_rivals.is_empty() {
     sentences.push(
-      "{all_of(with_rivals)} can't be approved together with some other request that's waiting. The oldest are approved first, and any that then don't pass are left waiting."
+      "{list_requests(with_rivals)} can't be approved together with some other request that's waiting. The oldest are approved first, and any that then don't pass are left waiting."
     )
   }
 
   if not near_drilled.is_empty() {
     sentences.push(
-      "A withdrawn hole may have been drilled too near {all_of(near_drilled)}. Check the timber first."
+      "A withdrawn hole may have been drilled too near {list_requests(near_drilled)}. Check the timber first."
     )
   }
 
-  declined = cards.filter(card => card.earlier_reason is not none).map(card => card.number)
   if not declined.is_empty() {
     verb = if declined.size == 1 { "was" } else { "were" }
-    sentences.push("{all_of(declined)} {verb} declined before.")
+    sentences.push("{list_requests(declined)} {verb} declined before.")
   }
 
   if not changed.is_empty() {
-    sentences.push("{all_of(changed)} changed while this board was open.")
+    sentences.push("{list_requests(changed)} changed while this board was open.")
   }
 
   sentences.join(" ")
 }
 
-fn all_of(numbers: [Int]) -> Text {
-  var names = numbers[..min(numbers.size, most_named)].map(number => "#{number}")
-  if numbers.size > most_named { names.push("others") }
-  locale.list(names)
+fn numbers_where(cards: [Card], applies: fn(Card) -> Bool) -> List<Int> {
+  cards.filter_map(card => if applies(card) { card.number } else { none })
 }

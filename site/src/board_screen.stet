@@ -4,9 +4,11 @@ import ../../share/lifecycle { Status }
 import ../../src/board { Card }
 import ../../src/projects
 import ./approve_all { ApproveAll }
+import ./findings { Findings }
 import ./layout { Shell }
 import ./project_bar { ProjectBar }
-import ./request_parts { Findings, StepButtons, measures }
+import ./step_buttons { StepButtons }
+import ./wording { measures }
 
 table Lane  | title: Str              | if_empty: Str? {
   unsettled | "May have been drilled" | none

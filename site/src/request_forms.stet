@@ -16,10 +16,11 @@ import ../../src/board { Card }
 import ../../src/projects
 import ../../src/requests
 import ./beam_picker { BeamPicker }
+import ./findings { Finding, Findings, Problems, StatusBadge }
 import ./layout { Field, MeasureField, Shell }
 import ./project_bar { ProjectBar }
-import ./request_parts { Findings, Problems, StatusBadge, aside, spot }
 import ./run_table { RunTable }
+import ./wording { aside, spot }
 
 view NewRequestScreen(project_id: Text) at "/projects/{project_id}/requests/new" in Shell {
   live project = await Server.projects.one(project_id)
@@ -212,9 +213,11 @@ view DepthFields(edit depth: Draft<Depth?>, chosen: [Beam]) {
 
 view LiveCheck(chosen: [Beam], run: Opening, depth: Depth?, on.move: (Millimeters, Millimeters?)) {
   if fit.passes(chosen, run, depth) {
-    <p class="finding success">
-      <Icon name={icons.circle_check}/>"Passes in {chosen.size.with_noun("beam", "beams")}."
-    </p>
+    <Finding
+      tone="success"
+      icon={icons.circle_check}
+      text="Passes in {chosen.size.with_noun("beam", "beams")}."
+    />
   } else {
     offer = suggest.offer(chosen, run, depth)
     <Problems found={problems.explain(chosen, run, depth)} offer={offer}/>

@@ -5,10 +5,12 @@ import ../../src/board { HistoryLine }
 import ../../src/projects
 import ./beam_rows { BeamRows }
 import ./drawing { Legend }
+import ./findings { Findings, StatusBadge }
 import ./layout { Shell }
 import ./project_bar { ProjectBar }
 import ./run_table { RunTable }
-import ./request_parts { Findings, StatusBadge, StepButtons, measures }
+import ./step_buttons { StepButtons }
+import ./wording { measures }
 
 view RequestScreen(
   project_id: Text,

@@ -1,109 +1,12 @@
-// The parts of a request that both the board and its own screen show.
+// The buttons for a request's steps, which both the board and its own screen show.
 import calls
 import icons { Icon }
-import locale
 import widgets/dialog
 import widgets/toasts
-import ../../share/lifecycle { Status, Step }
-import ../../share/problems
-import ../../share/suggest { Offer }
-import ../../share/timber { Beam }
 import ../../src/board { Card }
 import ../../src/requests
-import ../../src/rivals { Rivals }
 import ./layout { Field }
-
-pub fn measures(card: Card) -> Text {
-  along = "Ø {card.plan.hole.width} at {card.plan.hole.position} mm"
-  depth = card.plan.depth else return along
-  fall = depth.fall else return "{along}, depth {depth.upstream} mm"
-  toward = "{fall.toward.name} across{aside(card.downstream)}"
-  "{along}, depth {depth.upstream} mm, falling {fall.per_meter} mm/m toward {toward}"
-}
-
-pub fn aside(words: Text?) -> Text { words.map(it => " ({it})") else "" }
-
-// What a button says of the offer that it takes up.
-pub fn spot(position: Int, depth: Int?) -> Text {
-  "{position} mm{depth.map(it => " at depth {it} mm") else ""}"
-}
-
-table tone(status: Status) -> Literal {
-  :waiting or :unsettled       => "warning"
-  :declined                    => "danger"
-  :approved                    => "success"
-  :cut or :withdrawn_after_cut => "primary"
-  else                         => "muted"
-}
-
-pub view StatusBadge(status: Status) { <span class="badge {tone(status)}">{status.label}</span> }
-
-fn any_of(found: Rivals) -> Text {
-  var names = found.numbers.map(number => "#{number}")
-  if found.has_more { names.push("others") }
-  locale.list(names, list_type: :disjunction)
-}
-
-// What someone needs to know before they act on a request.
-pub view Findings(card: Card) {
-  match card.verdict {
-    some(:passes(rivals, maybe_drilled)) => {
-      <p class="finding success"><Icon name={icons.circle_check}/>"Passes in every beam."</p>
-      if not rivals.numbers.is_empty() {
-        <p class="finding warning">
-          <Icon name={icons.triangle_alert}/>
-          "Can't be approved together with {any_of(rivals)}."
-        </p>
-      }
-      if not maybe_drilled.numbers.is_empty() {
-        <p class="finding warning">
-          <Icon name={icons.triangle_alert}/>
-          "Too near if the workshop has drilled {any_of(maybe_drilled)}, withdrawn after approval. Check the timber first."
-        </p>
-      }
-    }
-    some(:blocked(found, offer)) => <Problems found={found} offer={offer}/>
-    none => {}
-  }
-  if card.earlier_reason is some(reason) {
-    <p class="finding warning">
-      <Icon name={icons.message_square}/>"It was declined before: {reason}"
-    </p>
-  }
-  if card.status is :declined {
-    <p class="finding"><Icon name={icons.message_square}/>{card.note}</p>
-  }
-  if card.status is :unsettled {
-    <p class="finding warning">
-      <Icon name={icons.triangle_alert}/>
-      "Withdrawn, but it may have been drilled. Its place is held until the lead has checked."
-    </p>
-  }
-  if card.status is :withdrawn_after_approval {
-    <p class="finding muted">
-      <Icon name={icons.info}/>
-      "Withdrawn, and it holds no place. If it had been drilled already, the lead should mark it as cut."
-    </p>
-  }
-  if card.status is :not_drilled {
-    <p class="finding muted"><Icon name={icons.info}/>"It wasn't drilled, so it holds no place."</p>
-  }
-  if card.status is :withdrawn_after_cut {
-    <p class="finding muted">
-      <Icon name={icons.info}/>"Withdrawn, but its holes stay in every check."
-    </p>
-  }
-}
-
-pub view Problems(found: [Text], offer: Offer) {
-  for problem in found {
-    <p class="finding danger"><Icon name={icons.circle_x}/>{problem}</p>
-  }
-  <p class="finding">
-    <Icon name={icons.move_horizontal}/>
-    {problems.describe(offer)}
-  </p>
-}
+import ./wording { measures, spot }
 
 pub fn can_approve(card: Card) -> Bool {
   card.steps.has(:approve) and card.verdict is some(:passes(_, _))
