@@ -33,12 +33,12 @@ fn row_with_no_step() -> Workshop {
 
 test "the server refuses a fall through a row with no step, and takes the other runs" {
   play(() => {
-    (shop, hole) = (row_with_no_step(), opening(2500, 50))
-    expect ask(shop, shop.paul, hole, row, depth: falling(90, 20)) fails e
+    (shop, run) = (row_with_no_step(), opening(2500, 50))
+    expect ask(shop, shop.paul, run, row, depth: falling(90, 20)) fails e
       and e.message == "That hole doesn't pass. {why_not("C1 and C2")} {no_offer}"
-    expect ask(shop, shop.paul, hole, row, depth: Depth { upstream: 90 }) == 1
-    expect ask(shop, shop.paul, hole, ["C1"], depth: falling(90, 20)) == 2
-    expect ask(shop, shop.paul, hole, ["C1", "C1"], depth: falling(90, 20)) == 3
+    expect ask(shop, shop.paul, run, row, depth: Depth { upstream: 90 }) == 1
+    expect ask(shop, shop.paul, run, ["C1"], depth: falling(90, 20)) == 2
+    expect ask(shop, shop.paul, run, ["C1", "C1"], depth: falling(90, 20)) == 3
   })
 }
 

@@ -43,8 +43,8 @@ test "older beams take a depth once they have an edge distance, and a fall once 
     shop = older_workshop()
     older = beam_named(shop, "B2").spec
     expect (older.start, older.across, older.limits.edge_distance) is (0, none, none)
-    (hole, both) = (opening(2000, 20), ["B1", "B2"])
-    expect ask(shop, shop.paul, hole, both, depth: Depth { upstream: 110 }) fails e
+    (run, both) = (opening(2000, 20), ["B1", "B2"])
+    expect ask(shop, shop.paul, run, both, depth: Depth { upstream: 110 }) fails e
       and e.message.contains("B1, B2: an edge distance is missing, and a depth needs one.")
     for name in both {
       expect change_beam(shop, name, beam => { beam.limits.edge_distance = 91 }) fails e
@@ -52,15 +52,15 @@ test "older beams take a depth once they have an edge distance, and a fall once 
       change_beam(shop, name, beam => { beam.limits.edge_distance = 90 })
     }
 
-    expect ask(shop, shop.paul, hole, both, depth: Depth { upstream: 110 }) == 4
+    expect ask(shop, shop.paul, run, both, depth: Depth { upstream: 110 }) == 4
     for index, name in both {
-      expect ask(shop, shop.paul, hole, both, depth: falling(110, 10)) fails e
+      expect ask(shop, shop.paul, run, both, depth: falling(110, 10)) fails e
         and e.message.contains("B2: an across is missing, and a fall needs one.")
       change_beam(shop, name, beam => { beam.across = 625 * index })
       expect change_beam(shop, name, beam => { beam.start = 100 }) fails e
         and e.message.starts_with("That would move a hole of request #1 (cut).")
     }
 
-    expect ask(shop, shop.paul, hole, both, depth: falling(110, 10)) == 5
+    expect ask(shop, shop.paul, run, both, depth: falling(110, 10)) == 5
   })
 }

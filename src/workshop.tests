@@ -1,4 +1,4 @@
-// The people and the project that most scenes start from.
+// The people and the projects that most scenes start from, and the calls that they make.
 import calls { Edit, ExportCall, Seen }
 import server/scenarios { TestClient }
 import ../share/depths { Depth, falling }
@@ -37,10 +37,10 @@ pub fn change_beam(shop: Workshop, name: Str, make_edit: fn(edit BeamSpec)) {
   _ = shop.lead.send(beam_edit(shop, name, make_edit))
 }
 
-pub fn plan(shop: Workshop, hole: Opening, beam_names: [Str], depth: Depth? = none) -> Plan {
+pub fn plan(shop: Workshop, run: Opening, beam_names: [Str], depth: Depth? = none) -> Plan {
   Plan {
     purpose: "Kitchen",
-    hole,
+    hole: run,
     beam_ids: beam_names.map(name => beam_named(shop, name).id),
     depth,
   }
@@ -50,11 +50,11 @@ pub fn plan(shop: Workshop, hole: Opening, beam_names: [Str], depth: Depth? = no
 pub fn ask(
   shop: Workshop,
   installer: TestClient,
-  hole: Opening,
+  run: Opening,
   beam_names: [Str],
   depth: Depth? = none,
 ) -> Int {
-  installer.send(Server.requests.send(shop.id, plan(shop, hole, beam_names, depth: depth)))
+  installer.send(Server.requests.send(shop.id, plan(shop, run, beam_names, depth: depth)))
 }
 
 // A request as the lead sees it now.
