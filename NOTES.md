@@ -29,10 +29,9 @@ Holes:
 ## Other rules
 Measures:
 - Spacing, the end distance and the edge distance are the timber that's left beside a hole's edge. Spacing is measured along the beam alone, whatever the depths. Exactly the limit passes, and half a millimeter less, which an odd diameter can leave, doesn't.
-- Measures are whole millimeters. Gaps are shown rounded down, and there's no thousands separator, since "1,250" is a fraction in Germany.
+- Gaps are shown rounded down, and measures have no thousands separator, since "1,250" is a fraction in Germany.
 - A depth needs an edge distance on every beam of the run, and a fall needs an across on each too. An edge distance also binds mid-height holes. One of those that breaks it gets no offer, since an offer never adds a depth.
-- With a fall, the depth that's given is the one in the most upstream beam. A refusal for two beams with the same across names the first two, and has no offer.
-- A run that misses one of its beams is refused, in words that name that beam.
+- A run that misses one of its beams is refused, in words that name that beam. The refusal of a fall through beams with the same across names the first two, and has no offer.
 - Of two positions that are equally near, the one nearer the reference line is offered. One press takes up both the position and the depth.
 
 Beams:
@@ -42,11 +41,11 @@ Beams:
 - While a beam's name is fixed, its form says so, and a refusal says why. Its assembly can still change.
 
 Requests:
-- A request that doesn't pass can't be sent. One that's waiting holds no place, so it can stop passing when another is approved. Its card names up to ten waiting rivals, and says if there are others.
+- A waiting request holds no place, so it can stop passing when another is approved. Its card names up to ten waiting rivals, and says if there are others.
 - Declining takes a reason, and the author can then send the request again. Whenever it's waiting after that, its card and its page say that it was declined before, with the latest reason.
 - Approve all counts the waiting requests that are shown, after any search or "Only mine", and whose cards say that they pass, with or without a warning. It's hidden if there are none. It asks once, and also names up to ten that have a rival, and ten that are near a hole which may have been drilled. It takes them oldest first, as they were when it was pressed, and leaves any that has taken a step since or no longer passes. A message then says how many were approved and how many of those shown are still waiting, and names those that it left.
 - A request has changed if its purpose, measures or beams have, even if they were changed back, and whether or not the board was showing it. Sending it again as it was isn't a change, and nor is an edit of a beam.
-- An unsettled request isn't on the cutting list. The board shows it first, in a lane of its own, and messages say that it may have been drilled. In older data, one that was already withdrawn after its approval is shown and settled in the same way, but holds no place, so a card in its way only warns of it.
+- An unsettled request isn't on the cutting list. The board shows it first, in a lane of its own, and messages say that it may have been drilled. In older data, one that was already withdrawn after its approval is shown and settled in the same way, but holds no place. So a card in its way only warns of it, and it can only be marked as cut while its place is clear.
 - The page asks before marking a request as cut, which can't be undone, and before a withdrawal, saying whether the place stays held. Before taking an approval back, which frees the place at once, and before "Not drilled", it asks the lead to confirm that nothing was drilled and that the holes are struck off any printed list.
 - Someone who is taken off a crew leaves their requests and holes behind, for the lead to decide on. If their trade is changed, each request keeps the one that it was sent for. A lead who is on the crew can approve their own.
 

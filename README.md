@@ -47,7 +47,7 @@ This goes from an empty data folder to a cutting list. You play both the lead an
    | B2 | Ceiling | Plumbing | #2 | 2135 | mid-height | Ø 20 |
    | B3 | Ceiling | Plumbing | #1 | 2000 | mid-height | Ø 50 |
 
-Once a request's holes are drilled, press "Mark as cut" on its card under "Requests". They then leave the cutting list, and stay in every later check.
+Once a request's holes are drilled, press "Mark as cut" on its card under "Requests", and confirm. They then leave the cutting list, and stay in every later check.
 
 ## Limits
 The app checks the limits that the lead enters, and makes no structural calculation of its own.
@@ -75,12 +75,12 @@ On the page:
 - The page is in English only.
 
 Sizes:
-- A measure is from 1 to 30000 mm, though a start, an across and the step in a row of beams may be 0. A beam has to end within 30000 mm of the reference line, and a fall is from 1 to 100 mm per meter.
+- A measure is a whole number from 1 to 30000 mm, though a start, an across and the step in a row of beams may be 0. A beam has to end within 30000 mm of the reference line, and a fall is from 1 to 100 mm per meter.
 - You can add up to 50 beams at once, and a request goes through at most 100. There's no limit on how many requests someone sends.
 - Approving 2000 requests at once took about a second, and 8000 ran into the server's limit of 10 s, during which other saves wait. That approves nothing and says so, and a search then lets the lead take them in parts.
 
 ## What's proved
-The proofs are about what the server saves and answers. They trust Stet's store, and its word for who is calling. They say nothing of a call that panics or runs out of time, which saves nothing. What the page sends and shows, including the drawings and the cutting list, is only tested.
+Stet's prover has shown that these hold for every input, and not just for those that a test tries. The proofs are about what the server saves and answers. They trust Stet's store, and its word for who is calling. They say nothing of a call that panics or runs out of time, which saves nothing. What the page sends and shows, including the drawings and the cutting list, is only tested.
 
 **Saved data.** No call to the server, including one that's added later, can break these. They're also checked as each change is saved. Data that another release saved is checked for the first four as the server starts.
 - Any two approved, unsettled or cut holes in a beam have at least its spacing between them, whichever trades they're from.
@@ -102,7 +102,7 @@ The proofs are about what the server saves and answers. They trust Stet's store,
 
 **Offers and decisions.** These are about today's routes. A call is *up to date* if the request has taken no step since the version that the page sent. An edit of a beam isn't a step, so an approval goes by the beams as they are at that moment.
 - The server's list of beams has all of the project's beams, with just their approved, unsettled and cut holes, and says which each is. A hole's center there is its position less its beam's start, and its depth is the one that was checked.
-- A fall is measured from the run's most upstream beam, whatever order the beams are in, and is rounded to the nearest millimeter with halves going deeper. A drain never runs uphill, and one that passes has no two beams at the same across. Two of its holes can still be at one depth, if their beams are so near that the fall rounds to nothing.
+- A fall is measured from the run's most upstream beam, whatever order the beams are in, and is rounded to the nearest millimeter with halves going deeper. A drain never runs uphill, and one that passes has no two beams at the same across.
 - A waiting request's card says that it passes exactly when an approval's check would pass it.
 - Otherwise the card offers the nearest position that passes, and the nearest depth if the request has one. An offer keeps the diameter and the fall, and a mid-height request stays at mid-height. There's no offer only if no such hole passes.
 - The author can move the request to that offer, and a lead can then approve it there, as long as the author is on the crew and nothing else is saved in between.
@@ -118,28 +118,29 @@ The proofs are about what the server saves and answers. They trust Stet's store,
 
 **Where they stop.** They take the lead's word that nothing was drilled, when an approval is taken back and at "Not drilled". They don't say that the lead has read what they approve: Approve all sends the requests as they are when it's pressed, including any that have only just arrived or changed. In older data, a request that was already withdrawn after its approval holds no place and doesn't fix a beam's name. Until the lead settles it, there's only a warning.
 
-## What's only checked as it's saved
-- That only a lead sets someone else's name.
-
 ## What's only tested
-- That changing, declining, taking back and withdrawing a request, and changes to beams, their names and crews, are accepted when they should be, and save what was asked for. That includes each across in a row of beams. Also that the board lists every request, with its rivals, warnings, buttons and depth in each beam, which measure a card says has no offer, and the offer in a refusal's words. Random runs of three people in two projects, on unlike beams with joints, starts and falls, are compared with a slow model.
-- That Approve all sends just the cards that are shown and pass, that the older of two rivals is the one approved if both are shown, and the counts and warnings in its question and its message. The random runs play its call too. Other random runs check that a card gives the latest reason for a decline, and that the question names just the requests that were declined before or changed while the board was open.
-- Which beam a fall is said to end at, and which two are named as having the same across.
-- That a project's beams have names that differ in more than case, spare spaces or invisible characters, that a beam's largest hole is smaller than its height, and that it ends within 30000 mm of the reference line.
-- The rest of privacy: visitors, the routes that are only for leads, email addresses, and what an installer's own changes might reveal about another project. Tests try every route as an outsider, and compare two servers that differ in every kind of change to a project.
-- Accounts and roles.
-- That older data opens, its withdrawn requests still warn, and its level drains keep their holes. test/old_stores has three such stores, which earlier releases saved.
-- Races, forms that are out of date, lost replies, crashes, a project of 500 beams, a board with 8000 waiting requests, and approving 450 runs of 100 beams at once.
-- That no screen cuts off its text, in Chromium at ten widths from 390 to 1920, with every text as long as it can be.
-- The time and the warning on a printed cutting list, through outages, in a hidden tab and after Back.
-- Everything else on the page, including the drawings, the cutting list and the wording of refusals. The request form's offer is proved nearest for the beams that it's given, and picking out the ticked ones, and the depth that's typed, is only tested.
+None of this is proved.
+- Only a lead sets someone else's name. That's also checked as each change is saved.
+- Changing, declining, taking back and withdrawing a request are accepted when they should be, and save what was asked for. So are changes to beams, their names and crews, including each across in a row of beams. Random runs of three people in two projects, on unlike beams with joints, starts and falls, are compared with a slow model.
+- The board lists every request, with its rivals, warnings, buttons and depth in each beam. A card says which measure has no offer, and a refusal gives the offer in words. The same random runs check those.
+- Approve all sends just the cards that are shown and pass, and approves the older of two rivals if both are shown. Its question and its message have the right counts and warnings. The random runs play its call too. Other random runs check that a card gives the latest reason for a decline, and that the question names just the requests that were declined before or changed while the board was open.
+- The page names the right beam as the one that a fall ends at, and the right two as having the same across.
+- A project's beams have names that differ in more than case, spare spaces or invisible characters. A beam's largest hole is smaller than its height, and the beam ends within 30000 mm of the reference line.
+- The rest of privacy covers visitors, the routes that are only for leads, email addresses, and what an installer's own changes might reveal about another project. Tests try every route as an outsider, and compare two servers that differ in every kind of change to a project.
+- People can join, sign in and reset a password, and only a lead changes someone's role.
+- Older data opens, its withdrawn requests still warn, and its level drains keep their holes. test/old_stores has three stores that earlier releases saved.
+- The app copes with races, forms that are out of date, lost replies and crashes. It also handles a project of 500 beams, a board with 8000 waiting requests, and approving 450 runs of 100 beams at once.
+- No screen cuts off its text. That's tried in Chromium at ten widths from 390 to 1920, with every text as long as it can be.
+- A printed cutting list has the right time and warning through outages, in a hidden tab and after Back.
+- Everything else on the page is only tested too, including the drawings, the cutting list, the wording of refusals and the example above. The request form's offer is proved nearest for the beams that it's given, but picking out the ticked beams and the typed depth is only tested.
 
 ## Finding your way
 NOTES.md has the rules. To check the program, run `stet prove --thorough` and then `stet test --thorough --scripts`. The tests need Node 22.15 or later, Chromium and Python 3.
 
-- share/ has the geometry (fit.stet along a beam, depths.stet down it, and suggest.stet) and a request's steps (lifecycle.stet), for both the server and the page.
-- src/ is the server. Start at state.stet and its parts, which have the data and the rules. acceptance.stet and privacy.stet are only proofs.
-- site/src/ is the page, with a file for each screen.
+- share/ is for both the server and the page. It has the geometry, in fit.stet along a beam and depths.stet down it, the offers in suggest.stet, and a request's statuses and steps in lifecycle.stet.
+- src/ is the server. Start at state.stet, which has the data. Among its parts, access.stet says who may do what, clearance.stet says whether a request passes and whether it has room, and rules.stet lists what every change has to obey. acceptance.stet, isolation.stet, offers.stet and privacy.stet are only proofs.
+- site/src/ is the page, with a file for each screen, and others for the parts that they share.
+- The scenes are in src/ too. They share workshop.tests for projects and steps, screens.tests for reading the page, and old_stores.tests for older data.
 
 The page uses Stet's look, data tables, zoomable frame, dialogs, drafts, combobox, toasts, tooltips and icons. It leaves three parts that might have fitted. Beams are ticked in the drawing and not in a MultiSelect, so that people see what's in each one. The board isn't extra/sortable, since its cards have no order to choose, and a slip of the hand mustn't mark one as cut. A project's sections are links and not widgets/tabs, since each has its own address.
 
