@@ -47,8 +47,8 @@ pub fn State.may_be_named(self, viewer: Viewer, beam_id: Str, name: Str) -> Bool
 
 // ## Changing its measures
 
-// Whether all of a beam's holes have room, once it's been saved with these measures. Its across bears on
-// the depths in the rest of each run, so those are checked too.
+// Whether all of a beam's holes have room, once it's been saved with these measures. Its across
+// bears on the depths in the rest of each run, so those are checked too.
 fn suits_its_holes(db: State, project_id: Str, beam_id: Str, beam: BeamSpec) -> Bool {
   claim result == every number: Int {
     if db.requests.row((project_id, number)) is some(request) and request.has_hole_in(beam_id) {
